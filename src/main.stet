@@ -1,0 +1,40 @@
+// valves --listen HOST:PORT [--data DIR]
+//
+// Plans water shutoffs for the repairs in one tower. TOKENS lists the plumbers, as
+// `name:token,name:token`, and README.md has the protocol.
+import cli
+import net
+import system
+import tasks
+import server/config
+import server/listener
+import server/saved_state
+import ./state { database }
+import ./talk
+
+data Options is cli.Cli {
+  listen: net.Address,  // where the plumbers' apps connect
+  data: cli.File?,      // the folder that holds the saved state (data by default)
+}
+
+fn serve(address: net.Address, tokens: config.Tokens) {
+  has_listened = listener.serve(
+    address.host,
+    address.port,
+    talk.options,
+    port => Console.line("listening on {address.line_with_port(port)}"),
+    connection => talk.handle_connection(edit connection, tokens),
+    talk.send_goodbye,
+  )
+  if not has_listened { tasks.quit(1) }
+}
+
+fn main() {
+  system.private_file_modes()  // so that this machine's other users can't read what it saves
+  options = cli.read<Options>("valves")
+  tokens = config.tokens_from_env("TOKENS")
+  data: Path = options.data?.path() else "data"
+  with saved_state.Store = database.open_in(data, saved_state.Options {}) {
+    database.upkeep().run(() => serve(options.listen, tokens))
+  }
+}

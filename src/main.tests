@@ -1,0 +1,73 @@
+// These tests run the real main on a simulated network, disk and clock.
+import server/scenarios { checkpoint, send_sigterm, stored_rows, wait, write_bytes }
+import ./samples { ring }
+
+with scenarios
+
+fn token_of(plumber: Str) -> Text { "{plumber}-0123456789abcdef" }
+
+fn with_server(scenario: fn()) {
+  tokens = ["ann", "bo", "cy"].map(plumber => "{plumber}:{token_of(plumber)}").join(",")
+  scenarios.run(main, settings: ["--listen", "127.0.0.1:8090", "TOKENS={tokens}"], scenario)
+}
+
+fn lines_from(connection: Str, sent: Str) -> List<Text> {
+  write_bytes(connection, sent, 2s).bytes().utf8_lossy().lines().map(line => "{line}")
+}
+
+// Sends a request on the named connection, which stays open, and returns the lines that arrive.
+fn send(connection: Str, request: Str) -> List<Text> { lines_from(connection, "{request}\n") }
+
+// A connection is named after its plumber, with a suffix such as "/2" if it isn't their first.
+fn sign_in(connection: Str) -> List<Text> {
+  send(connection, "HELLO {token_of(connection.cut('/').0)}")
+}
+
+fn load(connection: Str, drawing: [Text]) -> List<Text> {
+  send(connection, "LOAD {drawing.size}\n{drawing.join("\n")}")
+}
+
+// Sends a request that should end the connection, and returns the last thing that the server said.
+fn last_words(connection: Str, request: Str) -> Text {
+  reply = write_bytes(connection, "{request}\nPING\n", 5s)
+  expect reply.is_closed()
+  reply.bytes().utf8_lossy()
+}
+
+test "nothing can be done without a plumber's token" {
+  with_server(() => {
+    expect last_words("stranger", "HELLO {token_of("eve")}") == "ERR token\n"
+    expect last_words("hasty", "LOAD 0") == "ERR token\n"
+  })
+}
+
+test "a line that isn't a request closes the connection" {
+  line = each("FLOOD", "", "LOAD -1", "LOAD 20001", "LOAD 18446744073709551615", "x".repeat(257))
+  with_server(() => {
+    _ = sign_in("ann")
+    expect last_words("ann", line) == "ERR syntax\n"
+  })
+}
+
+test "a good drawing is saved, and a bad one is refused with its line" {
+  with_server(() => {
+    _ = sign_in("ann")
+    expect load("ann", ["TANK t", "VALVE v t p", "PIPE p"]) == ["ERR drawing 2 unknown_pipe"]
+    expect stored_rows("drawings").size == 0
+    expect load("ann", ring) == ["OK"]
+    expect stored_rows("drawings").size == 1
+  })
+}
+
+test "a plumber may be silent for hours, but doesn't hold up a shutdown" {
+  with_server(() => {
+    _ = sign_in("ann")
+    wait(3h)
+    expect send("ann", "PING") == ["OK"]
+
+    since = checkpoint()
+    send_sigterm()
+    expect since.exit_codes() == [0]
+    expect checkpoint().at - since.at < 1000
+  })
+}

@@ -1,0 +1,23 @@
+// The requests that an app sends. Each is one line of words.
+import ./drawing
+
+pub type Request = ping | load(line_count: Int)
+
+// Returns the token from a connection's first line.
+pub fn parse_hello(line: [u8]) -> Text? {
+  ["HELLO", token] = (try line.utf8()).words().list() else return none
+  token
+}
+
+pub fn parse_request(line: [u8]) -> Request? {
+  match (try line.utf8()).words().list() {
+    ["PING"] => :ping
+    ["LOAD", count] => {
+      line_count = try parse_number(count)
+      if line_count <= drawing.max_lines { :load(line_count) } else { none }
+    }
+    else => none
+  }
+}
+
+fn parse_number(word: Str) -> Int? { Int.of(try word.parse_digits(10)) }

@@ -1,0 +1,13 @@
+// A tower that several files' tests use. Its two tanks feed a ring, which has a dead end.
+//
+//     west -w- a -ab- b -bc- c -e- east
+//              |             |
+//              ad---- d ----cd
+//                     |
+//                     ds- spur
+pub const ring: List<Text> = [
+  "TANK west", "TANK east", "PIPE a", "PIPE b", "PIPE c", "PIPE d", "PIPE spur",
+  "VALVE w west a", "VALVE e east c",
+  "VALVE ab a b", "VALVE bc b c", "VALVE cd c d", "VALVE ad a d", "VALVE ds d spur",
+  "APARTMENT 1A a", "APARTMENT 1B b", "APARTMENT 1C c", "APARTMENT 1D d", "APARTMENT 1S spur",
+]
