@@ -10,6 +10,7 @@ pub type Fault =
   | duplicate     // An earlier line gave this name to something of the same kind.
   | unknown_pipe  // No earlier line declares this pipe or tank.
   | same_pipe     // Both ends of a link are on one pipe.
+  | unfed         // No tank feeds this pipe, even with every valve open.
 
 // Lines are numbered from 1.
 pub data BadDrawing { line: Int, fault: Fault }
@@ -18,6 +19,8 @@ type Reader {
   pipes: List<Pipe> = [],
   links: List<Link> = [],
   apartments: List<Apartment> = [],
+  line: Int = 0,               // the one that's being read
+  pipe_lines: List<Int> = [],  // the one that declared each pipe
   pipe_ids: Map<Text, PipeId> = Map(),
   valve_names: Set<Text> = Set(),
   apartment_names: Set<Text> = Set(),
@@ -25,14 +28,23 @@ type Reader {
 
 pub fn parse(lines: [Text]) -> Pipework fails BadDrawing {
   var reader = Reader {}
-  for index, line in lines {
-    reader.read_line(line) catch fault { fail BadDrawing { line: index + 1, fault } }
+  for line in lines {
+    reader.read_line(line) catch fault { fail BadDrawing { line: reader.line, fault } }
   }
 
-  Pipework { pipes: reader.pipes, links: reader.links, apartments: reader.apartments }
+  pipework = Pipework { pipes: reader.pipes, links: reader.links, apartments: reader.apartments }
+
+  // A link is probably missing, and the pipe would count as isolated with nothing closed.
+  fed = pipework.wet_pipes(Set())
+  for id, line in reader.pipe_lines {
+    if not fed.has(id) { fail BadDrawing { line, fault: :unfed } }
+  }
+
+  pipework
 }
 
 fn Reader.read_line(edit self, line: Str) {
+  @line += 1
   match line.words().list() {
     ["TANK", name] => @add_pipe(Pipe { name, is_tank: true })
     ["PIPE", name] => @add_pipe(Pipe { name, is_tank: false })
@@ -55,6 +67,7 @@ fn Reader.add_pipe(edit self, take pipe: Pipe) {
   check_new_name(pipe.name, @pipe_ids.has(pipe.name))
   @pipe_ids[pipe.name] = @pipes.size
   @pipes.push(pipe)
+  @pipe_lines.push(@line)
 }
 
 fn Reader.add_link(edit self, from: Str, to: Str, take valve: Text?) {

@@ -35,3 +35,4 @@ expect fault_of("APARTMENT v p") is none
 expect fault_of("VALVE w p q") == :unknown_pipe
 expect fault_of("APARTMENT b q") == :unknown_pipe
 expect fault_of("JOINT p p") == :same_pipe
+expect fault_of("PIPE q") == :unfed

@@ -1,4 +1,5 @@
 // The tower's pipework, as a graph. Its nodes are pipes and tanks, and its edges are links.
+import graph
 
 // A position in `Pipework.pipes`.
 pub type PipeId = Int
@@ -18,3 +19,39 @@ pub data Pipework {
 }
   where links.all(link => 0 <= link.from < pipes.size and 0 <= link.to < pipes.size),
     apartments.all(apartment => 0 <= apartment.pipe < pipes.size)
+
+// ## Where water goes
+// In these, `shut` names the valves that are closed. All the others let water through.
+
+fn Link.is_open(self, shut: Set<Text>) -> Bool { not (@valve is some(name) and shut.has(name)) }
+
+// Returns `starts`, and every pipe that water could reach from one of them.
+fn Pipework.spread(self, starts: [PipeId], shut: Set<Text>) -> Set<PipeId> {
+  var edges = List<(Int, Int)>()
+  for link in @links {
+    if link.is_open(shut) {
+      edges.push((link.from, link.to))
+      edges.push((link.to, link.from))
+    }
+  }
+
+  open = graph.Graph.from_edges(@pipes.size, edges) else panic("a drawing's size is limited")
+  Set.of(open.reachable(starts).map(pipe => Int(pipe)))
+}
+
+fn Pipework.tanks(self) -> List<PipeId> {
+  var tanks = List<PipeId>()
+  for id, pipe in @pipes {
+    if pipe.is_tank { tanks.push(id) }
+  }
+
+  tanks
+}
+
+pub fn Pipework.wet_pipes(self, shut: Set<Text>) -> Set<PipeId> { @spread(@tanks(), shut) }
+
+// Returns their names, in the drawing's order.
+pub fn Pipework.dry_apartments(self, shut: Set<Text>) -> List<Text> {
+  wet = @wet_pipes(shut)
+  @apartments.filter(apartment => not wet.has(apartment.pipe)).map(apartment => apartment.name)
+}
