@@ -55,3 +55,34 @@ pub fn Pipework.dry_apartments(self, shut: Set<Text>) -> List<Text> {
   wet = @wet_pipes(shut)
   @apartments.filter(apartment => not wet.has(apartment.pipe)).map(apartment => apartment.name)
 }
+
+// ## Planning a shutoff
+
+// Returns the nearest valves that cut `pipe` off from every tank, in the drawing's order, without
+// using any that are `unusable`. Returns none if there aren't any that do.
+//
+// It doesn't matter which valves are closed at present, since they may be reopened.
+pub fn Pipework.plan(self, pipe: PipeId, unusable: Set<Text>) -> Set<Text>? {
+  // The zone is what can't be separated from the pipe.
+  usable = @valves_where(_ => true).difference(unusable)
+  zone = @spread([pipe], usable)
+  if @tanks().any(tank => zone.has(tank)) { return none }
+
+  // Of the valves around it, those that only lead to dead ends can stay open.
+  enclosing = @valves_where(link => zone.has(link.from) != zone.has(link.to))
+  wet = @wet_pipes(enclosing)
+  @valves_where(link => wet.has(link.from) != wet.has(link.to))
+}
+
+fn Pipework.valves_where(self, test: fn(Link) -> Bool) -> Set<Text> {
+  var names = Set<Text>()
+  for link in @links {
+    if link.valve is some(name) and test(link) { names.add(name) }
+  }
+
+  names
+}
+
+pub fn Pipework.find_pipe(self, name: Str) -> PipeId? {
+  @pipes.find_where(pipe => pipe.name == name)
+}

@@ -14,3 +14,30 @@ expect dry("ab bc") == "1B"
 expect dry("ad cd") == "1D 1S"
 expect dry("w bc cd") == "1A 1B 1D 1S"
 expect dry("w e") == "1A 1B 1C 1D 1S"
+
+fn plan_in(lines: [Text], pipe: Str, unusable: Str) -> Text {
+  pipework = drawing.parse(lines)
+  id = pipework.find_pipe(pipe) else panic("no such pipe")
+  pipework.plan(id, valves(unusable))?.keys().join(" ") else "blocked"
+}
+
+// The nearest valves, apart from `ds`, which only leads to a dead end.
+expect plan_in(ring, "b", "") == "ab bc"
+expect plan_in(ring, "d", "") == "cd ad"
+expect plan_in(ring, "d", "ds") == "cd ad"
+expect plan_in(ring, "spur", "") == "ds"
+
+// A plan widens past each valve that it can't use, until it meets a tank.
+expect plan_in(ring, "b", "ab") == "w bc ad"
+expect plan_in(ring, "b", "ab bc") == "w e"
+expect plan_in(ring, "b", "ab w") == "blocked"
+expect plan_in(ring, "west", "") == "blocked"
+
+test "a plan looks past joints, and closes both a valve and its bypass" {
+  lines: List<Text> = [
+    "TANK t", "PIPE p", "PIPE q", "VALVE main t p", "VALVE bypass p t", "JOINT q p",
+    "VALVE idle p q",
+  ]
+  expect plan_in(lines, "q", "") == "main bypass"
+  expect plan_in(lines + ["JOINT t p"], "q", "") == "blocked"
+}
