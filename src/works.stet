@@ -1,0 +1,109 @@
+// The repairs in progress, and what's known about each valve. Nothing here waits.
+//
+// Each valve that isn't simply open is in the charge of one call, and has at most one unanswered
+// order. So two plumbers are never sent to the same valve, and answers can't cross.
+import server/store
+import ./pipework { PipeId, Pipework }
+import ./rejection { Rejection }
+
+const max_calls_per_plumber = 32
+
+// Neither is ever reused, so a late or repeated request can't be taken for a newer one.
+pub type CallId = Int
+pub type OrderId = Int
+
+pub type Stage =
+  | planned(valves: Set<Text>)  // Closing these isolates the pipe.
+  | blocked                     // No valves can isolate the pipe.
+
+pub data Call { plumber: Text, pipe: PipeId, stage: Stage }
+
+pub type Step =
+  | closing(OrderId)  // It was open, and the plumber may be closing it.
+  | closed            // It's confirmed closed, and nobody has leave to touch it.
+
+pub data Valve { call: CallId, step: Step }
+
+// How a plumber left a valve.
+pub type Position = open | closed
+
+pub type Works {
+  pub readonly calls: Map<CallId, Call> = Map(),
+  pub readonly valves: Map<Text, Valve> = Map(),  // Any valve that isn't here is open.
+  last_call: CallId = 0,
+  last_order: OrderId = 0,
+}
+
+pub Works is store.Row
+
+// ## Questions
+
+pub fn Valve.order(self) -> OrderId? {
+  match @step {
+    :closing(order) => order
+    :closed => none
+  }
+}
+
+pub fn Works.is_confirmed_closed(self, name: Str) -> Bool {
+  @valves.get(name) is some(valve) and valve.step is :closed
+}
+
+pub fn Works.is_isolated(self, call: Call) -> Bool {
+  call.stage is :planned(valves) and valves.all(name => @is_confirmed_closed(name))
+}
+
+// ## Changes
+
+pub fn Works.open_call(edit self, pipework: Pipework, plumber: Str, pipe_name: Str) -> CallId {
+  pipe = pipework.find_pipe(pipe_name) else fail Rejection.no_pipe
+  if @calls.any((_, call) => call.plumber == plumber and call.pipe == pipe) {
+    fail Rejection.duplicate
+  }
+
+  if @calls.count((_, call) => call.plumber == plumber) >= max_calls_per_plumber {
+    fail Rejection.too_many
+  }
+
+  @last_call += 1
+  @calls[@last_call] = Call { plumber, pipe, stage: plan(pipework, pipe) }
+  @settle()
+  @last_call
+}
+
+pub fn Works.answer(edit self, plumber: Str, order: OrderId, position: Position) {
+  name = @valve_with_order(order) else fail Rejection.no_order
+  call = @valves[name].call
+  if @calls[call].plumber != plumber { fail Rejection.not_yours }
+
+  match position {
+    :closed => @valves[name] = Valve { call, step: :closed }
+    :open => @valves.retain((other, _) => other != name)
+  }
+
+  @settle()
+}
+
+fn Works.valve_with_order(self, order: OrderId) -> Text? {
+  for name, valve in @valves {
+    if valve.order() == order { return name }
+  }
+
+  none
+}
+
+fn plan(pipework: Pipework, pipe: PipeId) -> Stage {
+  :planned(pipework.plan(pipe, Set()) else return :blocked)
+}
+
+// Gives whatever orders the plans now call for. Every change ends with this.
+fn Works.settle(edit self) {
+  for id, call in @calls {
+    :planned(planned) = call.stage else continue
+    for name in planned {
+      if @valves.has(name) { continue }
+      @last_order += 1
+      @valves[name] = Valve { call: id, step: :closing(@last_order) }
+    }
+  }
+}

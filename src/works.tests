@@ -1,0 +1,71 @@
+import ./drawing
+import ./samples { ring }
+
+fn Works.repair(edit self, plumber: Str, pipe: Str) -> CallId {
+  @open_call(drawing.parse(ring), plumber, pipe)
+}
+
+fn Works.order_for(self, name: Str) -> OrderId { @valves[name].order() else panic("no order") }
+
+// Answers each valve's order, as the plumber who has it.
+fn Works.leave(edit self, names: Str, position: Position) {
+  for name in names.words() {
+    plumber = copy @calls[@valves[name].call].plumber
+    @answer(plumber, @order_for(name), position)
+  }
+}
+
+fn Works.isolates(self, id: CallId) -> Bool { @is_isolated(@calls[id]) }
+
+test "a pipe is isolated once its last valve is confirmed" {
+  var works = Works {}
+  call = works.repair("ann", "b")
+  works.leave("ab", :closed)
+  expect not works.isolates(call)
+  works.leave("bc", :closed)
+  expect works.isolates(call)
+}
+
+test "a valve that's left open is ordered again, and the old order is void" {
+  var works = Works {}
+  _ = works.repair("ann", "spur")
+  first = works.order_for("ds")
+  works.leave("ds", :open)
+  expect works.order_for("ds") != first
+  expect works.answer("ann", first, :closed) fails :no_order
+}
+
+test "a valve that two repairs need is closed by one plumber, for both" {
+  var works = Works {}
+  _ = works.repair("ann", "b")
+  second = works.repair("bo", "c")
+  expect works.answer("bo", works.order_for("bc"), :closed) fails :not_yours
+  works.leave("e cd", :closed)
+  expect not works.isolates(second)
+  works.leave("bc", :closed)
+  expect works.isolates(second)
+}
+
+test "a tank can't be isolated" {
+  var works = Works {}
+  call = works.repair("ann", "west")
+  expect works.calls[call].stage is :blocked and not works.isolates(call)
+}
+
+test "a call needs a real pipe, and one that the plumber isn't repairing already" {
+  var works = Works {}
+  expect works.repair("ann", "z") fails :no_pipe
+  _ = works.repair("ann", "b")
+  expect works.repair("ann", "b") fails :duplicate
+  _ = works.repair("bo", "b")
+}
+
+test "one plumber's quota doesn't stop another" {
+  var lines: List<Text> = ["TANK t"], works = Works {}
+  for i in 0..=32 { lines.append(["PIPE p{i}", "VALVE v{i} t p{i}"]) }
+  pipework = drawing.parse(lines)
+
+  for i in 0..32 { _ = works.open_call(pipework, "ann", "p{i}") }
+  expect works.open_call(pipework, "ann", "p32") fails :too_many
+  _ = works.open_call(pipework, "bo", "p32")
+}
