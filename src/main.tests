@@ -1,5 +1,5 @@
 // These tests run the real main on a simulated network, disk and clock.
-import server/scenarios { checkpoint, send_sigterm, stored_rows, wait, write_bytes }
+import server/scenarios { checkpoint, close, send_sigterm, stored_rows, wait, write_bytes }
 import ./samples { ring }
 
 with scenarios
@@ -25,6 +25,18 @@ fn sign_in(connection: Str) -> List<Text> {
 
 fn load(connection: Str, drawing: [Text]) -> List<Text> {
   send(connection, "LOAD {drawing.size}\n{drawing.join("\n")}")
+}
+
+fn receive(connection: Str) -> List<Text> { lines_from(connection, "") }
+
+// Starts a server on the ring, with ann and bo signed in.
+fn with_ring(scenario: fn()) {
+  with_server(() => {
+    _ = sign_in("ann")
+    expect load("ann", ring) == ["OK"]
+    _ = sign_in("bo")
+    scenario()
+  })
 }
 
 // Sends a request that should end the connection, and returns the last thing that the server said.
@@ -69,5 +81,42 @@ test "a plumber may be silent for hours, but doesn't hold up a shutdown" {
     send_sigterm()
     expect since.exit_codes() == [0]
     expect checkpoint().at - since.at < 1000
+  })
+}
+
+test "the server calls back for each valve, and then declares the pipe isolated" {
+  with_ring(() => {
+    expect send("ann", "REPAIR b")
+      == ["CLOSING 1 b", "PLAN 1 ab bc", "CLOSE 1 1 ab", "CLOSE 1 2 bc", "OK 1"]
+    expect send("ann", "ANSWER 2 closed") == ["ANSWERED 1 2", "OK"]
+    expect send("ann", "ANSWER 2 closed") == ["ERR no_order"]
+    expect send("ann", "ANSWER 1 closed") == ["ANSWERED 1 1", "ISOLATED 1 b", "OK"]
+  })
+}
+
+test "a plumber who waits for another's valve hears when it's closed" {
+  with_ring(() => {
+    _ = send("ann", "REPAIR spur")
+    expect send("bo", "REPAIR spur") == ["CLOSING 2 spur", "PLAN 2 ds", "WAITING 2 ds ann", "OK 2"]
+    _ = send("ann", "ANSWER 1 closed")
+    expect receive("bo") == ["CLEARED 2 ds", "ISOLATED 2 spur"]
+  })
+}
+
+test "an app that reconnects is told its calls and orders again" {
+  with_ring(() => {
+    _ = send("ann", "REPAIR b")
+    _ = send("ann", "ANSWER 1 closed")
+    close("ann")
+    expect sign_in("ann") == ["CLOSING 1 b", "PLAN 1 ab bc", "CLOSE 1 2 bc", "OK"]
+  })
+}
+
+test "the pipework can't change under a repair" {
+  with_ring(() => {
+    _ = send("ann", "REPAIR b")
+    _ = receive("bo")
+    expect load("bo", ring + ["JOINT west b"]) == ["ERR busy"]
+    expect load("bo", ring) == ["OK"]
   })
 }

@@ -1,7 +1,10 @@
 // The requests that an app sends. Each is one line of words.
 import ./drawing
+import ./works { OrderId, Position }
 
-pub type Request = ping | load(line_count: Int)
+pub type Command = repair(pipe: Text) | answer(order: OrderId, position: Position)
+
+pub type Request = ping | load(line_count: Int) | command(Command)
 
 // Returns the token from a connection's first line.
 pub fn parse_hello(line: [u8]) -> Text? {
@@ -16,6 +19,15 @@ pub fn parse_request(line: [u8]) -> Request? {
       line_count = try parse_number(count)
       if line_count <= drawing.max_lines { :load(line_count) } else { none }
     }
+    words => :command(try parse_command(words))
+  }
+}
+
+fn parse_command(words: [Str]) -> Command? {
+  match words {
+    ["REPAIR", pipe] => :repair(pipe)
+    ["ANSWER", order, position] =>
+      :answer(try parse_number(order), try Position.from_name(position))
     else => none
   }
 }

@@ -5,3 +5,4 @@ pub type Rejection =
   | not_yours  // The call belongs to another plumber.
   | duplicate  // This plumber already has a repair under way on that pipe.
   | too_many   // This plumber has too many open calls.
+  | busy       // The pipework can't change while a call is open.

@@ -2,11 +2,19 @@
 import server/saved_state
 import server/store
 import ./pipework { Pipework }
+import ./protocol { Command }
+import ./rejection { Rejection }
+import ./works { CallId, Works }
 
 // The pipework is large and seldom changes. In a row of its own, it's only written when it does.
 const drawn = "pipework"
 
-pub type State { drawings: store.Table<Text, Frozen<Pipework>> = store.Table(max_rows: 1) }
+pub type State {
+  drawings: store.Table<Text, Frozen<Pipework>> = store.Table(max_rows: 1),
+  pub readonly works: Works = Works.new(),
+  pub readonly revision: Int = 0,  // Connections watch this, to know when there may be news.
+}
+
 pub State is store.Tables
 
 pub State is saved_state.Stored {
@@ -18,4 +26,22 @@ pub const database = saved_state.Database<State>.new()
 // It's empty until an app has loaded one.
 pub fn State.pipework(self) -> Frozen<Pipework> { @drawings.get(drawn) else Frozen.of(Pipework {}) }
 
-pub fn State.load(edit self, take pipework: Pipework) { @drawings.put(drawn, Frozen.of(pipework)) }
+// Every app may load the drawing as it starts, so the same one is accepted at any time.
+pub fn State.load(edit self, take pipework: Pipework) {
+  if pipework == @pipework().value { return }
+  if not @works.calls.is_empty() { fail Rejection.busy }
+  @drawings.put(drawn, Frozen.of(pipework))
+  @revision += 1
+}
+
+// Returns the call that the command opened, if it's one that does.
+pub fn State.run(edit self, plumber: Str, command: Command) -> CallId? {
+  pipework = @pipework()
+  @revision += 1
+  match command {
+    :repair(pipe) => return @works.open_call(pipework.value, plumber, pipe)
+    :answer(order, position) => @works.answer(plumber, order, position)
+  }
+
+  none
+}

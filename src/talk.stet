@@ -7,7 +7,10 @@ import server/config
 import server/listener
 import server/rules
 import ./drawing { BadDrawing }
+import ./feed { Feed }
+import ./notices
 import ./protocol { Request }
+import ./rejection { Rejection }
 import ./state { database }
 
 const max_line_size = 256
@@ -21,24 +24,62 @@ pub const options: listener.Options = listener.Options {
   memory_per_connection: 4 << 20,
 }
 
+// `revision` is that of the state which the app was last told about.
+type Session { plumber: Text, feed: Feed = Feed.new(), revision: Int? = none }
+
 pub fn handle_connection(edit connection: listener.Connection, tokens: config.Tokens) {
-  _plumber = sign_in(edit connection, tokens) else return connection.send("ERR token\n")
+  plumber = sign_in(edit connection, tokens) else return connection.send("ERR token\n")
 
   // A repair can take hours. TCP keepalive drops a connection that's dead.
   connection.idle_timeout = forever
-  connection.send("OK\n")
+  var session = Session { plumber }
+
+  // News goes before each reply, so an app that has its reply is up to date.
+  connection.send("{session.news()}OK\n")
   loop {
-    connection.mark_idle()
-    line = connection.read_line(max_line_size)
+    line = session.next_line(edit connection)
 
     // After a line that isn't a request, there's no telling what the next one is.
     request = protocol.parse_request(line) else return connection.send("ERR syntax\n")
-    reply = respond(edit connection, request) catch error.Error(failure) {
-      Log.line("can't save a change: {failure}")
-      return connection.send("ERR down\n")
+    reply = respond(edit connection, plumber, request) catch e {
+      match e {
+        Rejection(reason) => "ERR {reason.name}"
+        BadDrawing(bad) => "ERR drawing {bad.line} {bad.fault.name}"
+        listener.EndReason(reason) => fail reason
+        error.Error(failure) => {
+          Log.line("can't save a change: {failure}")
+          return connection.send("ERR down\n")
+        }
+      }
     }
 
-    connection.send("{reply}\n")
+    connection.send("{session.news()}{reply}\n")
+  }
+}
+
+// Returns the lines that the app hasn't had yet.
+fn Session.news(edit self) -> Text {
+  state = database.state()
+  if @revision == state.revision { return "" }
+  @revision = state.revision
+  @feed.advance(notices.for_plumber(state.pipework().value, state.works, @plumber))
+}
+
+// Waits for the app's next line, and meanwhile sends it what other connections' changes mean for
+// it.
+fn Session.next_line(edit self, edit connection: listener.Connection) -> List<u8> {
+  loop {
+    seen = @revision
+    change = database.watch(state => seen != state.revision) catch _ {
+      fail listener.EndReason.aborted
+    }
+
+    connection.mark_idle()
+    if connection.read_line_or(max_line_size, change.key, () => change.is_due()) is some(line) {
+      return line
+    }
+
+    connection.send(@news())
   }
 }
 
@@ -52,19 +93,22 @@ fn sign_in(edit connection: listener.Connection, tokens: config.Tokens) -> Text?
   }
 }
 
-fn respond(edit connection: listener.Connection, request: Request) -> Text {
+fn respond(edit connection: listener.Connection, plumber: Str, request: Request) -> Text {
   match request {
-    :ping => "OK"
-    :load(line_count) => load(edit connection, line_count)
+    :ping => {}
+    :load(line_count) => {
+      var lines = List<Text>()
+      for _ in 0..line_count { lines.push(connection.read_line(max_line_size).utf8_lossy()) }
+
+      pipework = drawing.parse(lines)
+      database.change(rules.no_caller(), (state, _) => state.load(pipework))
+    }
+    :command(command) => {
+      opened = database.change(rules.no_caller(), (state, _) => state.run(plumber, command))
+      if opened is some(call) { return "OK {call}" }
+    }
   }
-}
 
-fn load(edit connection: listener.Connection, line_count: Int) -> Text {
-  var lines = List<Text>()
-  for _ in 0..line_count { lines.push(connection.read_line(max_line_size).utf8_lossy()) }
-
-  pipework = drawing.parse(lines) catch e { return "ERR drawing {e.line} {e.fault.name}" }
-  database.change(rules.no_caller(), (state, _) => state.load(pipework))
   "OK"
 }
 

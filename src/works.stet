@@ -36,7 +36,11 @@ pub type Works {
 
 pub Works is store.Row
 
+pub fn Works.new() -> Works { Works {} }
+
 // ## Questions
+
+pub fn Call.needs(self, name: Str) -> Bool { @stage is :planned(valves) and valves.has(name) }
 
 pub fn Valve.order(self) -> OrderId? {
   match @step {

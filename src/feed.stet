@@ -1,0 +1,53 @@
+// Turns notices into lines, and sends each connection only what's new to it.
+import ./notices { Notice }
+
+pub type Feed {
+  // The notices that the app is showing.
+  lines: Set<Text> = Set(),
+
+  // For each call, order or wait that they're about, the line to send when it's over.
+  endings: Set<Text> = Set(),
+}
+
+pub fn Feed.new() -> Feed { Feed {} }
+
+// Returns the lines that bring the app up to date. Endings come first.
+pub fn Feed.advance(edit self, notices: [Notice]) -> Text {
+  lines = Set.of(notices.map(line_for))
+  endings = Set.of(notices.filter_map(ending_for))
+  var news = ""
+  for ending in @endings {
+    if not endings.has(ending) { news.add("{ending}\n") }
+  }
+
+  for line in lines {
+    if not @lines.has(line) { news.add("{line}\n") }
+  }
+
+  self = Feed { lines, endings }
+  news
+}
+
+fn line_for(notice: Notice) -> Text {
+  match notice {
+    :closing(call, pipe) => "CLOSING {call} {pipe}"
+    :isolated(call, pipe) => "ISOLATED {call} {pipe}"
+    :blocked(call, pipe) => "BLOCKED {call} {pipe}"
+    :plan(call, valves) => listing("PLAN {call}", valves)
+    :close(call, order, valve) => "CLOSE {call} {order} {valve}"
+    :waiting(call, valve, plumber) => "WAITING {call} {valve} {plumber}"
+  }
+}
+
+fn ending_for(notice: Notice) -> Text? {
+  match notice {
+    :close(call, order, _) => "ANSWERED {call} {order}"
+    :waiting(call, valve, _) => "CLEARED {call} {valve}"
+    :closing(_, _) | :isolated(_, _) | :blocked(_, _) | :plan(_, _) => none
+  }
+}
+
+fn listing(take line: Text, names: [Text]) -> Text {
+  for name in names { line.add(" {name}") }
+  line
+}

@@ -1,0 +1,42 @@
+// What a plumber's app should be showing. It's worked out afresh from the saved state, so an app
+// that reconnects has missed nothing.
+import ./pipework { Pipework }
+import ./works { Call, CallId, OrderId, Valve, Works }
+
+pub type Notice =
+  | closing(call: CallId, pipe: Text)
+  | isolated(call: CallId, pipe: Text)
+  | blocked(call: CallId, pipe: Text)
+  | plan(call: CallId, valves: List<Text>)
+  | close(call: CallId, order: OrderId, valve: Text)
+  | waiting(call: CallId, valve: Text, plumber: Text)
+
+pub fn for_plumber(pipework: Pipework, works: Works, plumber: Str) -> List<Notice> {
+  var notices = List<Notice>()
+  for id, call in works.calls {
+    if call.plumber != plumber { continue }
+    notices.push(status(pipework, works, id, call))
+    if call.stage is :planned(valves) { notices.push(:plan(id, valves.keys())) }
+
+    for name, valve in works.valves {
+      if about_valve(works, id, call, name, valve) is some(notice) { notices.push(notice) }
+    }
+  }
+
+  notices
+}
+
+fn status(pipework: Pipework, works: Works, id: CallId, call: Call) -> Notice {
+  pipe = pipework.pipes[call.pipe].name
+  match call.stage {
+    :planned(_) => if works.is_isolated(call) { :isolated(id, pipe) } else { :closing(id, pipe) }
+    :blocked => :blocked(id, pipe)
+  }
+}
+
+// A call hears of its own orders, and of other calls' orders that hold it up.
+fn about_valve(works: Works, id: CallId, call: Call, name: Str, valve: Valve) -> Notice? {
+  order = try valve.order()
+  if valve.call == id { return :close(id, order, name) }
+  if call.needs(name) { :waiting(id, name, works.calls[valve.call].plumber) } else { none }
+}
