@@ -33,17 +33,23 @@ fn line_for(notice: Notice) -> Text {
     :closing(call, pipe) => "CLOSING {call} {pipe}"
     :isolated(call, pipe) => "ISOLATED {call} {pipe}"
     :blocked(call, pipe) => "BLOCKED {call} {pipe}"
+    :ended(call, pipe) => "ENDED {call} {pipe}"
     :plan(call, valves) => listing("PLAN {call}", valves)
     :close(call, order, valve) => "CLOSE {call} {order} {valve}"
+    :reopen(call, order, valve) => "REOPEN {call} {order} {valve}"
+    :halt(call, order, valve) => "HALT {call} {order} {valve}"
     :waiting(call, valve, plumber) => "WAITING {call} {valve} {plumber}"
   }
 }
 
 fn ending_for(notice: Notice) -> Text? {
   match notice {
-    :close(call, order, _) => "ANSWERED {call} {order}"
+    :closing(call, _) | :isolated(call, _) | :blocked(call, _) | :ended(call, _) =>
+      "FINISHED {call}"
+    :close(call, order, _) | :reopen(call, order, _) | :halt(call, order, _) =>
+      "ANSWERED {call} {order}"
     :waiting(call, valve, _) => "CLEARED {call} {valve}"
-    :closing(_, _) | :isolated(_, _) | :blocked(_, _) | :plan(_, _) => none
+    :plan(_, _) => none
   }
 }
 

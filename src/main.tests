@@ -1,4 +1,5 @@
 // These tests run the real main on a simulated network, disk and clock.
+import tasks
 import server/scenarios { checkpoint, close, send_sigterm, stored_rows, wait, write_bytes }
 import ./samples { ring }
 
@@ -118,5 +119,45 @@ test "the pipework can't change under a repair" {
     _ = receive("bo")
     expect load("bo", ring + ["JOINT west b"]) == ["ERR busy"]
     expect load("bo", ring) == ["OK"]
+  })
+}
+
+test "a cancellation halts its orders, and reopens what was closed anyway" {
+  with_ring(() => {
+    _ = send("ann", "REPAIR b")
+    expect send("ann", "CANCEL 1") == ["ENDED 1 b", "HALT 1 1 ab", "HALT 1 2 bc", "OK"]
+    expect send("ann", "CANCEL 1") == ["OK"]
+    expect send("ann", "ANSWER 1 open") == ["ANSWERED 1 1", "OK"]
+    expect send("ann", "ANSWER 2 closed") == ["ANSWERED 1 2", "REOPEN 1 3 bc", "OK"]
+    expect send("ann", "ANSWER 3 open") == ["FINISHED 1", "ANSWERED 1 3", "OK"]
+  })
+}
+
+test "an offer to reopen is withdrawn when a new repair needs the valve" {
+  with_ring(() => {
+    for request in ["REPAIR spur", "ANSWER 1 closed"] { _ = send("ann", request) }
+    expect send("ann", "END 1") == ["ENDED 1 spur", "REOPEN 1 2 ds", "OK"]
+
+    _ = receive("bo")
+    expect send("bo", "REPAIR spur") == ["CLOSING 2 spur", "PLAN 2 ds", "WAITING 2 ds ann", "OK 2"]
+    expect receive("ann") == ["HALT 1 2 ds"]
+    _ = send("ann", "ANSWER 2 closed")
+    expect receive("bo") == ["CLEARED 2 ds", "ISOLATED 2 spur"]
+  })
+}
+
+test "when one repair ends just as another begins, the valve is either handed over or halted" {
+  with_ring(() => {
+    for request in ["REPAIR spur", "ANSWER 1 closed"] { _ = send("ann", request) }
+    (to_ann, to_bo) = simulate(only: [], () => {
+      tasks.all(() => send("ann", "END 1"), () => send("bo", "REPAIR spur"))
+    })
+
+    if to_bo.has("ISOLATED 2 spur") {
+      expect to_ann == ["FINISHED 1", "OK"]
+    } else {
+      expect to_bo.has("WAITING 2 ds ann")
+      expect (to_ann + receive("ann")).last_where(line => line.ends_with(" ds")) == "HALT 1 2 ds"
+    }
   })
 }

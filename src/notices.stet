@@ -7,8 +7,11 @@ pub type Notice =
   | closing(call: CallId, pipe: Text)
   | isolated(call: CallId, pipe: Text)
   | blocked(call: CallId, pipe: Text)
+  | ended(call: CallId, pipe: Text)
   | plan(call: CallId, valves: List<Text>)
   | close(call: CallId, order: OrderId, valve: Text)
+  | reopen(call: CallId, order: OrderId, valve: Text)
+  | halt(call: CallId, order: OrderId, valve: Text)
   | waiting(call: CallId, valve: Text, plumber: Text)
 
 pub fn for_plumber(pipework: Pipework, works: Works, plumber: Str) -> List<Notice> {
@@ -31,12 +34,22 @@ fn status(pipework: Pipework, works: Works, id: CallId, call: Call) -> Notice {
   match call.stage {
     :planned(_) => if works.is_isolated(call) { :isolated(id, pipe) } else { :closing(id, pipe) }
     :blocked => :blocked(id, pipe)
+    :ended => :ended(id, pipe)
   }
 }
 
 // A call hears of its own orders, and of other calls' orders that hold it up.
 fn about_valve(works: Works, id: CallId, call: Call, name: Str, valve: Valve) -> Notice? {
-  order = try valve.order()
-  if valve.call == id { return :close(id, order, name) }
-  if call.needs(name) { :waiting(id, name, works.calls[valve.call].plumber) } else { none }
+  if valve.call != id {
+    is_held_up = call.needs(name) and valve.step is not :closed
+    return if is_held_up { :waiting(id, name, works.calls[valve.call].plumber) } else { none }
+  }
+
+  // An order that has been overtaken is halted: the plumber only has to say how the valve stands.
+  is_needed = works.needed_by(name) is not none
+  match valve.step {
+    :closing(order) => if is_needed { :close(id, order, name) } else { :halt(id, order, name) }
+    :opening(order) => if is_needed { :halt(id, order, name) } else { :reopen(id, order, name) }
+    :closed => none
+  }
 }

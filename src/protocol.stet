@@ -1,8 +1,11 @@
 // The requests that an app sends. Each is one line of words.
 import ./drawing
-import ./works { OrderId, Position }
+import ./works { CallId, OrderId, Position }
 
-pub type Command = repair(pipe: Text) | answer(order: OrderId, position: Position)
+pub type Command =
+  | repair(pipe: Text)
+  | answer(order: OrderId, position: Position)
+  | end(call: CallId)
 
 pub type Request = ping | load(line_count: Int) | command(Command)
 
@@ -28,6 +31,7 @@ fn parse_command(words: [Str]) -> Command? {
     ["REPAIR", pipe] => :repair(pipe)
     ["ANSWER", order, position] =>
       :answer(try parse_number(order), try Position.from_name(position))
+    ["END" | "CANCEL", call] => :end(try parse_number(call))
     else => none
   }
 }

@@ -1,6 +1,7 @@
 // Why a request was refused. The app gets "ERR" and the case's name, and nothing changes.
 pub type Rejection =
   | no_pipe    // The drawing has no such pipe.
+  | no_call    // There's no such call, or it's finished.
   | no_order   // There's no such order, or it has been answered.
   | not_yours  // The call belongs to another plumber.
   | duplicate  // This plumber already has a repair under way on that pipe.

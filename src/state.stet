@@ -41,6 +41,7 @@ pub fn State.run(edit self, plumber: Str, command: Command) -> CallId? {
   match command {
     :repair(pipe) => return @works.open_call(pipework.value, plumber, pipe)
     :answer(order, position) => @works.answer(plumber, order, position)
+    :end(call) => @works.end_call(plumber, call)
   }
 
   none

@@ -15,12 +15,14 @@ pub type OrderId = Int
 pub type Stage =
   | planned(valves: Set<Text>)  // Closing these isolates the pipe.
   | blocked                     // No valves can isolate the pipe.
+  | ended                       // It's done or canceled, but has valves to reopen.
 
 pub data Call { plumber: Text, pipe: PipeId, stage: Stage }
 
 pub type Step =
   | closing(OrderId)  // It was open, and the plumber may be closing it.
   | closed            // It's confirmed closed, and nobody has leave to touch it.
+  | opening(OrderId)  // It was closed, and the plumber may be opening it.
 
 pub data Valve { call: CallId, step: Step }
 
@@ -44,9 +46,18 @@ pub fn Call.needs(self, name: Str) -> Bool { @stage is :planned(valves) and valv
 
 pub fn Valve.order(self) -> OrderId? {
   match @step {
-    :closing(order) => order
+    :closing(order) | :opening(order) => order
     :closed => none
   }
+}
+
+// Returns the oldest call whose plan has this valve.
+pub fn Works.needed_by(self, name: Str) -> CallId? {
+  for id, call in @calls {
+    if call.needs(name) { return id }
+  }
+
+  none
 }
 
 pub fn Works.is_confirmed_closed(self, name: Str) -> Bool {
@@ -61,13 +72,9 @@ pub fn Works.is_isolated(self, call: Call) -> Bool {
 
 pub fn Works.open_call(edit self, pipework: Pipework, plumber: Str, pipe_name: Str) -> CallId {
   pipe = pipework.find_pipe(pipe_name) else fail Rejection.no_pipe
-  if @calls.any((_, call) => call.plumber == plumber and call.pipe == pipe) {
-    fail Rejection.duplicate
-  }
-
-  if @calls.count((_, call) => call.plumber == plumber) >= max_calls_per_plumber {
-    fail Rejection.too_many
-  }
+  own = @calls.values().filter(call => call.plumber == plumber)
+  if own.any(call => call.pipe == pipe and call.stage is not :ended) { fail Rejection.duplicate }
+  if own.size >= max_calls_per_plumber { fail Rejection.too_many }
 
   @last_call += 1
   @calls[@last_call] = Call { plumber, pipe, stage: plan(pipework, pipe) }
@@ -78,7 +85,7 @@ pub fn Works.open_call(edit self, pipework: Pipework, plumber: Str, pipe_name: S
 pub fn Works.answer(edit self, plumber: Str, order: OrderId, position: Position) {
   name = @valve_with_order(order) else fail Rejection.no_order
   call = @valves[name].call
-  if @calls[call].plumber != plumber { fail Rejection.not_yours }
+  @check_owner(plumber, call)
 
   match position {
     :closed => @valves[name] = Valve { call, step: :closed }
@@ -86,6 +93,19 @@ pub fn Works.answer(edit self, plumber: Str, order: OrderId, position: Position)
   }
 
   @settle()
+}
+
+// Ends a repair, whether it's done or canceled. Its unanswered orders still need answers, since the
+// plumber may have turned those valves already.
+pub fn Works.end_call(edit self, plumber: Str, id: CallId) {
+  @check_owner(plumber, id)
+  @calls[id].stage = :ended
+  @settle()
+}
+
+fn Works.check_owner(self, plumber: Str, id: CallId) {
+  call = @calls.get(id) else fail Rejection.no_call
+  if call.plumber != plumber { fail Rejection.not_yours }
 }
 
 fn Works.valve_with_order(self, order: OrderId) -> Text? {
@@ -100,8 +120,16 @@ fn plan(pipework: Pipework, pipe: PipeId) -> Stage {
   :planned(pipework.plan(pipe, Set()) else return :blocked)
 }
 
+// ## Settling
+
 // Gives whatever orders the plans now call for. Every change ends with this.
 fn Works.settle(edit self) {
+  @order_closures()
+  @release_valves()
+  @forget_finished_calls()
+}
+
+fn Works.order_closures(edit self) {
   for id, call in @calls {
     :planned(planned) = call.stage else continue
     for name in planned {
@@ -110,4 +138,25 @@ fn Works.settle(edit self) {
       @valves[name] = Valve { call: id, step: :closing(@last_order) }
     }
   }
+}
+
+// An ended call's closed valves pass to a repair that needs them, or else are offered for
+// reopening.
+fn Works.release_valves(edit self) {
+  for name in @valves.keys() {
+    Valve { call, step } = copy @valves[name]
+    if step is not :closed or @calls[call].stage is not :ended { continue }
+
+    if @needed_by(name) is some(heir) {
+      @valves[name] = Valve { call: heir, step: :closed }
+    } else {
+      @last_order += 1
+      @valves[name] = Valve { call, step: :opening(@last_order) }
+    }
+  }
+}
+
+fn Works.forget_finished_calls(edit self) {
+  in_charge = Set.of(@valves.map((_, valve) => valve.call))
+  @calls.retain((id, call) => call.stage is not :ended or in_charge.has(id))
 }

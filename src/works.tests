@@ -69,3 +69,54 @@ test "one plumber's quota doesn't stop another" {
   expect works.open_call(pipework, "ann", "p32") fails :too_many
   _ = works.open_call(pipework, "bo", "p32")
 }
+
+fn Works.offered(self) -> Text {
+  @valves.keys().filter(name => @valves[name].step is :opening(_)).join(" ")
+}
+
+test "a shared valve is reopened by the last repair to end" {
+  var works = Works {}
+  first = works.repair("ann", "b")
+  second = works.repair("bo", "c")
+  works.leave("ab bc e cd", :closed)
+
+  works.end_call("ann", first)
+  expect works.offered() == "ab" and works.isolates(second)
+  works.leave("ab", :open)
+  expect not works.calls.has(first)
+
+  works.end_call("bo", second)
+  expect works.offered() == "bc e cd"
+  works.leave("bc e cd", :open)
+  expect works.calls.is_empty() and works.valves.is_empty()
+}
+
+test "a closure that's confirmed after a cancellation serves the repair that waits for it" {
+  var works = Works {}
+  first = works.repair("ann", "spur")
+  second = works.repair("bo", "spur")
+  works.end_call("ann", first)
+  works.leave("ds", :closed)
+  expect works.offered() == "" and works.isolates(second) and not works.calls.has(first)
+}
+
+test "a valve that has been offered doesn't count as closed until its plumber answers" {
+  position = each(Position.all)
+  var works = Works {}
+  first = works.repair("ann", "spur")
+  works.leave("ds", :closed)
+  works.end_call("ann", first)
+
+  second = works.repair("ann", "spur")
+  expect not works.isolates(second)
+  works.leave("ds", position)
+  expect works.isolates(second) == (position is :closed)
+  expect works.valves["ds"].call == second
+}
+
+test "only its plumber can end a call" {
+  var works = Works {}
+  call = works.repair("ann", "b")
+  expect works.end_call("bo", call) fails :not_yours
+  expect works.end_call("ann", call + 1) fails :no_call
+}
