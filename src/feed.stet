@@ -39,6 +39,7 @@ fn line_for(notice: Notice) -> Text {
     :reopen(call, order, valve) => "REOPEN {call} {order} {valve}"
     :halt(call, order, valve) => "HALT {call} {order} {valve}"
     :waiting(call, valve, plumber) => "WAITING {call} {valve} {plumber}"
+    :stuck(valves) => listing("STUCK", valves)
   }
 }
 
@@ -49,7 +50,7 @@ fn ending_for(notice: Notice) -> Text? {
     :close(call, order, _) | :reopen(call, order, _) | :halt(call, order, _) =>
       "ANSWERED {call} {order}"
     :waiting(call, valve, _) => "CLEARED {call} {valve}"
-    :plan(_, _) => none
+    :plan(_, _) | :stuck(_) => none
   }
 }
 

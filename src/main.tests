@@ -109,7 +109,7 @@ test "an app that reconnects is told its calls and orders again" {
     _ = send("ann", "REPAIR b")
     _ = send("ann", "ANSWER 1 closed")
     close("ann")
-    expect sign_in("ann") == ["CLOSING 1 b", "PLAN 1 ab bc", "CLOSE 1 2 bc", "OK"]
+    expect sign_in("ann") == ["CLOSING 1 b", "PLAN 1 ab bc", "CLOSE 1 2 bc", "STUCK", "OK"]
   })
 }
 
@@ -159,5 +159,29 @@ test "when one repair ends just as another begins, the valve is either handed ov
       expect to_bo.has("WAITING 2 ds ann")
       expect (to_ann + receive("ann")).last_where(line => line.ends_with(" ds")) == "HALT 1 2 ds"
     }
+  })
+}
+
+test "a stuck valve widens the plan, until there's no way to isolate the pipe" {
+  with_ring(() => {
+    _ = send("ann", "REPAIR b")
+    expect send("ann", "ANSWER 1 stuck")
+      == ["ANSWERED 1 1", "PLAN 1 w bc ad", "CLOSE 1 3 w", "CLOSE 1 4 ad", "STUCK ab", "OK"]
+    expect send("ann", "ANSWER 3 stuck")
+      == ["ANSWERED 1 3", "BLOCKED 1 b", "HALT 1 2 bc", "HALT 1 4 ad", "STUCK ab w", "OK"]
+    expect send("ann", "FREED ab")
+      == ["CLOSING 1 b", "PLAN 1 ab bc", "CLOSE 1 2 bc", "CLOSE 1 5 ab", "STUCK w", "OK"]
+  })
+}
+
+test "a new drawing keeps the stuck valves that it still has" {
+  with_ring(() => {
+    for request in [
+      "REPAIR b", "ANSWER 1 stuck", "ANSWER 3 stuck", "CANCEL 1", "ANSWER 2 open", "ANSWER 4 open",
+    ] {
+      _ = send("ann", request)
+    }
+
+    expect load("ann", ["TANK t", "PIPE p", "VALVE w t p"]) == ["STUCK w", "OK"]
   })
 }

@@ -13,6 +13,7 @@ pub type Notice =
   | reopen(call: CallId, order: OrderId, valve: Text)
   | halt(call: CallId, order: OrderId, valve: Text)
   | waiting(call: CallId, valve: Text, plumber: Text)
+  | stuck(valves: List<Text>)
 
 pub fn for_plumber(pipework: Pipework, works: Works, plumber: Str) -> List<Notice> {
   var notices = List<Notice>()
@@ -26,6 +27,7 @@ pub fn for_plumber(pipework: Pipework, works: Works, plumber: Str) -> List<Notic
     }
   }
 
+  notices.push(:stuck(works.stuck.keys()))
   notices
 }
 

@@ -64,7 +64,7 @@ pub fn Pipework.dry_apartments(self, shut: Set<Text>) -> List<Text> {
 // It doesn't matter which valves are closed at present, since they may be reopened.
 pub fn Pipework.plan(self, pipe: PipeId, unusable: Set<Text>) -> Set<Text>? {
   // The zone is what can't be separated from the pipe.
-  usable = @valves_where(_ => true).difference(unusable)
+  usable = @valves().difference(unusable)
   zone = @spread([pipe], usable)
   if @tanks().any(tank => zone.has(tank)) { return none }
 
@@ -73,6 +73,8 @@ pub fn Pipework.plan(self, pipe: PipeId, unusable: Set<Text>) -> Set<Text>? {
   wet = @wet_pipes(enclosing)
   @valves_where(link => wet.has(link.from) != wet.has(link.to))
 }
+
+pub fn Pipework.valves(self) -> Set<Text> { @valves_where(_ => true) }
 
 fn Pipework.valves_where(self, test: fn(Link) -> Bool) -> Set<Text> {
   var names = Set<Text>()

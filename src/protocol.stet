@@ -6,6 +6,7 @@ pub type Command =
   | repair(pipe: Text)
   | answer(order: OrderId, position: Position)
   | end(call: CallId)
+  | free(valve: Text)
 
 pub type Request = ping | load(line_count: Int) | command(Command)
 
@@ -32,6 +33,7 @@ fn parse_command(words: [Str]) -> Command? {
     ["ANSWER", order, position] =>
       :answer(try parse_number(order), try Position.from_name(position))
     ["END" | "CANCEL", call] => :end(try parse_number(call))
+    ["FREED", valve] => :free(valve)
     else => none
   }
 }

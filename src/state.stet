@@ -3,7 +3,6 @@ import server/saved_state
 import server/store
 import ./pipework { Pipework }
 import ./protocol { Command }
-import ./rejection { Rejection }
 import ./works { CallId, Works }
 
 // The pipework is large and seldom changes. In a row of its own, it's only written when it does.
@@ -29,7 +28,7 @@ pub fn State.pipework(self) -> Frozen<Pipework> { @drawings.get(drawn) else Froz
 // Every app may load the drawing as it starts, so the same one is accepted at any time.
 pub fn State.load(edit self, take pipework: Pipework) {
   if pipework == @pipework().value { return }
-  if not @works.calls.is_empty() { fail Rejection.busy }
+  @works.change_pipework(pipework)
   @drawings.put(drawn, Frozen.of(pipework))
   @revision += 1
 }
@@ -40,8 +39,9 @@ pub fn State.run(edit self, plumber: Str, command: Command) -> CallId? {
   @revision += 1
   match command {
     :repair(pipe) => return @works.open_call(pipework.value, plumber, pipe)
-    :answer(order, position) => @works.answer(plumber, order, position)
+    :answer(order, position) => @works.answer(pipework.value, plumber, order, position)
     :end(call) => @works.end_call(plumber, call)
+    :free(valve) => @works.free(pipework.value, valve)
   }
 
   none

@@ -26,12 +26,13 @@ pub type Step =
 
 pub data Valve { call: CallId, step: Step }
 
-// How a plumber left a valve.
-pub type Position = open | closed
+// How a plumber left a valve. One that's stuck won't close, and still lets water through.
+pub type Position = open | closed | stuck
 
 pub type Works {
   pub readonly calls: Map<CallId, Call> = Map(),
   pub readonly valves: Map<Text, Valve> = Map(),  // Any valve that isn't here is open.
+  pub readonly stuck: Set<Text> = Set(),
   last_call: CallId = 0,
   last_order: OrderId = 0,
 }
@@ -77,12 +78,18 @@ pub fn Works.open_call(edit self, pipework: Pipework, plumber: Str, pipe_name: S
   if own.size >= max_calls_per_plumber { fail Rejection.too_many }
 
   @last_call += 1
-  @calls[@last_call] = Call { plumber, pipe, stage: plan(pipework, pipe) }
+  @calls[@last_call] = Call { plumber, pipe, stage: plan(pipework, pipe, @stuck) }
   @settle()
   @last_call
 }
 
-pub fn Works.answer(edit self, plumber: Str, order: OrderId, position: Position) {
+pub fn Works.answer(
+  edit self,
+  pipework: Pipework,
+  plumber: Str,
+  order: OrderId,
+  position: Position,
+) {
   name = @valve_with_order(order) else fail Rejection.no_order
   call = @valves[name].call
   @check_owner(plumber, call)
@@ -90,6 +97,12 @@ pub fn Works.answer(edit self, plumber: Str, order: OrderId, position: Position)
   match position {
     :closed => @valves[name] = Valve { call, step: :closed }
     :open => @valves.retain((other, _) => other != name)
+    :stuck => {
+      if @valves[name].step is :opening(_) { fail Rejection.was_closed }
+      @valves.retain((other, _) => other != name)
+      @stuck.add(name)
+      @replan(pipework, other => other.needs(name))
+    }
   }
 
   @settle()
@@ -101,6 +114,20 @@ pub fn Works.end_call(edit self, plumber: Str, id: CallId) {
   @check_owner(plumber, id)
   @calls[id].stage = :ended
   @settle()
+}
+
+// Records that a stuck valve works again. Plans that already go round it are left alone.
+pub fn Works.free(edit self, pipework: Pipework, name: Str) {
+  if not @stuck.has(name) { fail Rejection.not_stuck }
+  @stuck.retain(other => other != name)
+  @replan(pipework, call => call.stage is :blocked)
+  @settle()
+}
+
+// Prepares for a new drawing. A valve that keeps its name stays stuck.
+pub fn Works.change_pipework(edit self, pipework: Pipework) {
+  if not @calls.is_empty() { fail Rejection.busy }
+  @stuck.retain_all(pipework.valves())
 }
 
 fn Works.check_owner(self, plumber: Str, id: CallId) {
@@ -116,8 +143,16 @@ fn Works.valve_with_order(self, order: OrderId) -> Text? {
   none
 }
 
-fn plan(pipework: Pipework, pipe: PipeId) -> Stage {
-  :planned(pipework.plan(pipe, Set()) else return :blocked)
+fn plan(pipework: Pipework, pipe: PipeId, stuck: Set<Text>) -> Stage {
+  :planned(pipework.plan(pipe, stuck) else return :blocked)
+}
+
+// A closed valve that drops out of a plan stays closed until its call ends.
+fn Works.replan(edit self, pipework: Pipework, is_affected: fn(Call) -> Bool) {
+  for id in @calls.keys() {
+    edit call = @calls[id]
+    if is_affected(call) { call.stage = plan(pipework, call.pipe, @stuck) }
+  }
 }
 
 // ## Settling

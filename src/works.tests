@@ -1,9 +1,9 @@
 import ./drawing
 import ./samples { ring }
 
-fn Works.repair(edit self, plumber: Str, pipe: Str) -> CallId {
-  @open_call(drawing.parse(ring), plumber, pipe)
-}
+const tower = drawing.parse(ring)
+
+fn Works.repair(edit self, plumber: Str, pipe: Str) -> CallId { @open_call(tower, plumber, pipe) }
 
 fn Works.order_for(self, name: Str) -> OrderId { @valves[name].order() else panic("no order") }
 
@@ -11,7 +11,7 @@ fn Works.order_for(self, name: Str) -> OrderId { @valves[name].order() else pani
 fn Works.leave(edit self, names: Str, position: Position) {
   for name in names.words() {
     plumber = copy @calls[@valves[name].call].plumber
-    @answer(plumber, @order_for(name), position)
+    @answer(tower, plumber, @order_for(name), position)
   }
 }
 
@@ -32,14 +32,14 @@ test "a valve that's left open is ordered again, and the old order is void" {
   first = works.order_for("ds")
   works.leave("ds", :open)
   expect works.order_for("ds") != first
-  expect works.answer("ann", first, :closed) fails :no_order
+  expect works.answer(tower, "ann", first, :closed) fails :no_order
 }
 
 test "a valve that two repairs need is closed by one plumber, for both" {
   var works = Works {}
   _ = works.repair("ann", "b")
   second = works.repair("bo", "c")
-  expect works.answer("bo", works.order_for("bc"), :closed) fails :not_yours
+  expect works.answer(tower, "bo", works.order_for("bc"), :closed) fails :not_yours
   works.leave("e cd", :closed)
   expect not works.isolates(second)
   works.leave("bc", :closed)
@@ -101,7 +101,7 @@ test "a closure that's confirmed after a cancellation serves the repair that wai
 }
 
 test "a valve that has been offered doesn't count as closed until its plumber answers" {
-  position = each(Position.all)
+  position = each(Position.open, Position.closed)
   var works = Works {}
   first = works.repair("ann", "spur")
   works.leave("ds", :closed)
@@ -119,4 +119,52 @@ test "only its plumber can end a call" {
   call = works.repair("ann", "b")
   expect works.end_call("bo", call) fails :not_yours
   expect works.end_call("ann", call + 1) fails :no_call
+}
+
+fn Works.plan_of(self, id: CallId) -> Text {
+  if @calls[id].stage is :planned(valves) { valves.keys().join(" ") } else { "none" }
+}
+
+test "a stuck valve widens every plan that has it, and later ones too" {
+  var works = Works {}
+  first = works.repair("ann", "b")
+  second = works.repair("bo", "c")
+  works.leave("bc", :stuck)
+  third = works.repair("cy", "b")
+  for call in [first, second, third] { expect works.plan_of(call) == "e ab cd" }
+}
+
+test "a valve that a wider plan no longer needs stays closed until the repair ends" {
+  var works = Works {}
+  call = works.repair("ann", "a")
+  works.leave("w ab", :closed)
+  works.leave("ad", :stuck)
+  works.leave("cd", :stuck)
+  expect works.plan_of(call) == "w e" and works.offered() == ""
+
+  works.leave("e", :closed)
+  expect works.isolates(call)
+  works.end_call("ann", call)
+  expect works.offered() == "w ab e"
+}
+
+test "freeing a valve unblocks a repair, and doesn't disturb one that went round it" {
+  var works = Works {}
+  widened = works.repair("ann", "spur")
+  works.leave("ds", :stuck)
+  blocked = works.repair("bo", "c")
+  works.leave("e", :stuck)
+  expect works.calls[blocked].stage is :blocked
+
+  for name in ["e", "ds"] { works.free(tower, name) }
+  expect works.plan_of(blocked) == "e bc cd" and works.plan_of(widened) == "cd ad"
+  expect works.free(tower, "ds") fails :not_stuck
+}
+
+test "a valve that won't reopen isn't recorded as letting water through" {
+  var works = Works {}
+  call = works.repair("ann", "spur")
+  works.leave("ds", :closed)
+  works.end_call("ann", call)
+  expect works.leave("ds", :stuck) fails :was_closed
 }
