@@ -35,11 +35,14 @@ fn line_for(notice: Notice) -> Text {
     :blocked(call, pipe) => "BLOCKED {call} {pipe}"
     :ended(call, pipe) => "ENDED {call} {pipe}"
     :plan(call, valves) => listing("PLAN {call}", valves)
+    :affects(call, apartments) => listing("AFFECTS {call}", apartments)
     :close(call, order, valve) => "CLOSE {call} {order} {valve}"
     :reopen(call, order, valve) => "REOPEN {call} {order} {valve}"
     :halt(call, order, valve) => "HALT {call} {order} {valve}"
     :waiting(call, valve, plumber) => "WAITING {call} {valve} {plumber}"
     :stuck(valves) => listing("STUCK", valves)
+    :dry(apartments) => listing("DRY", apartments)
+    :forecast(apartments) => listing("FORECAST", apartments)
   }
 }
 
@@ -50,7 +53,7 @@ fn ending_for(notice: Notice) -> Text? {
     :close(call, order, _) | :reopen(call, order, _) | :halt(call, order, _) =>
       "ANSWERED {call} {order}"
     :waiting(call, valve, _) => "CLEARED {call} {valve}"
-    :plan(_, _) | :stuck(_) => none
+    :plan(_, _) | :affects(_, _) | :stuck(_) | :dry(_) | :forecast(_) => none
   }
 }
 

@@ -16,8 +16,18 @@ fn lines_from(connection: Str, sent: Str) -> List<Text> {
   write_bytes(connection, sent, 2s).bytes().utf8_lossy().lines().map(line => "{line}")
 }
 
-// Sends a request on the named connection, which stays open, and returns the lines that arrive.
-fn send(connection: Str, request: Str) -> List<Text> { lines_from(connection, "{request}\n") }
+fn names_apartments(line: Str) -> Bool { line.cut(' ').0 is "AFFECTS" | "DRY" | "FORECAST" }
+
+// Sends a request on the named connection, which stays open. Returns the lines that arrive, apart
+// from the lists of apartments.
+fn send(connection: Str, request: Str) -> List<Text> {
+  lines_from(connection, "{request}\n").filter(line => not names_apartments(line))
+}
+
+// The same, but it returns only the lists of apartments.
+fn apartments_after(connection: Str, request: Str) -> List<Text> {
+  lines_from(connection, "{request}\n").filter(line => names_apartments(line))
+}
 
 // A connection is named after its plumber, with a suffix such as "/2" if it isn't their first.
 fn sign_in(connection: Str) -> List<Text> {
@@ -28,7 +38,9 @@ fn load(connection: Str, drawing: [Text]) -> List<Text> {
   send(connection, "LOAD {drawing.size}\n{drawing.join("\n")}")
 }
 
-fn receive(connection: Str) -> List<Text> { lines_from(connection, "") }
+fn receive(connection: Str) -> List<Text> {
+  lines_from(connection, "").filter(line => not names_apartments(line))
+}
 
 // Starts a server on the ring, with ann and bo signed in.
 fn with_ring(scenario: fn()) {
@@ -183,5 +195,25 @@ test "a new drawing keeps the stuck valves that it still has" {
     }
 
     expect load("ann", ["TANK t", "PIPE p", "VALVE w t p"]) == ["STUCK w", "OK"]
+  })
+}
+
+test "apartments are forecast to lose water at once, and are dry only while their valves are shut" {
+  with_ring(() => {
+    expect apartments_after("ann", "REPAIR d") == ["AFFECTS 1 1D 1S", "FORECAST 1D 1S"]
+    expect apartments_after("ann", "ANSWER 1 closed") == []
+    expect apartments_after("ann", "ANSWER 2 closed") == ["DRY 1D 1S"]
+    expect apartments_after("ann", "END 1") == ["FORECAST"]
+    expect apartments_after("ann", "ANSWER 3 open") == ["DRY"]
+    expect apartments_after("ann/2", "HELLO {token_of("ann")}") == ["DRY", "FORECAST"]
+  })
+}
+
+test "two repairs together dry out apartments that neither would alone, and everyone is told" {
+  with_ring(() => {
+    expect apartments_after("ann", "REPAIR a") == ["AFFECTS 1 1A", "FORECAST 1A"]
+    expect apartments_after("ann", "REPAIR c") == ["AFFECTS 2 1C", "FORECAST 1A 1B 1C 1D 1S"]
+    for order in [2, 5] { _ = send("ann", "ANSWER {order} closed") }
+    expect apartments_after("bo", "PING") == ["FORECAST 1A", "FORECAST 1A 1B 1C 1D 1S", "DRY 1B"]
   })
 }

@@ -9,18 +9,24 @@ pub type Notice =
   | blocked(call: CallId, pipe: Text)
   | ended(call: CallId, pipe: Text)
   | plan(call: CallId, valves: List<Text>)
+  | affects(call: CallId, apartments: List<Text>)
   | close(call: CallId, order: OrderId, valve: Text)
   | reopen(call: CallId, order: OrderId, valve: Text)
   | halt(call: CallId, order: OrderId, valve: Text)
   | waiting(call: CallId, valve: Text, plumber: Text)
   | stuck(valves: List<Text>)
+  | dry(apartments: List<Text>)
+  | forecast(apartments: List<Text>)
 
 pub fn for_plumber(pipework: Pipework, works: Works, plumber: Str) -> List<Notice> {
   var notices = List<Notice>()
   for id, call in works.calls {
     if call.plumber != plumber { continue }
     notices.push(status(pipework, works, id, call))
-    if call.stage is :planned(valves) { notices.push(:plan(id, valves.keys())) }
+    if call.stage is :planned(valves) {
+      notices.push(:plan(id, valves.keys()))
+      notices.push(:affects(id, pipework.dry_apartments(valves)))
+    }
 
     for name, valve in works.valves {
       if about_valve(works, id, call, name, valve) is some(notice) { notices.push(notice) }
@@ -28,6 +34,8 @@ pub fn for_plumber(pipework: Pipework, works: Works, plumber: Str) -> List<Notic
   }
 
   notices.push(:stuck(works.stuck.keys()))
+  notices.push(:dry(pipework.dry_apartments(works.shut_now())))
+  notices.push(:forecast(pipework.dry_apartments(works.shut_soon())))
   notices
 }
 

@@ -69,6 +69,26 @@ pub fn Works.is_isolated(self, call: Call) -> Bool {
   call.stage is :planned(valves) and valves.all(name => @is_confirmed_closed(name))
 }
 
+// The valves that were closed when a plumber last reported on them.
+pub fn Works.shut_now(self) -> Set<Text> {
+  var shut = Set<Text>()
+  for name, valve in @valves {
+    if valve.step is not :closing(_) { shut.add(name) }
+  }
+
+  shut
+}
+
+// The valves that will be closed once every order has been carried out.
+pub fn Works.shut_soon(self) -> Set<Text> {
+  var shut = Set<Text>()
+  for name, valve in @valves {
+    if valve.step is :closed or @needed_by(name) is not none { shut.add(name) }
+  }
+
+  shut
+}
+
 // ## Changes
 
 pub fn Works.open_call(edit self, pipework: Pipework, plumber: Str, pipe_name: Str) -> CallId {
