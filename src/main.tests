@@ -217,3 +217,15 @@ test "two repairs together dry out apartments that neither would alone, and ever
     expect apartments_after("bo", "PING") == ["FORECAST 1A", "FORECAST 1A 1B 1C 1D 1S", "DRY 1B"]
   })
 }
+
+test "a plumber can go round a valve whose order nobody answers" {
+  with_ring(() => {
+    _ = send("ann", "REPAIR spur")
+    close("ann")
+    _ = send("bo", "REPAIR spur")
+    expect send("bo", "AVOID 2 ds")
+      == ["CLEARED 2 ds", "PLAN 2 cd ad", "CLOSE 2 2 cd", "CLOSE 2 3 ad", "OK"]
+    _ = send("bo", "ANSWER 2 closed")
+    expect send("bo", "ANSWER 3 closed").has("ISOLATED 2 spur")
+  })
+}

@@ -6,6 +6,7 @@ pub type Command =
   | repair(pipe: Text)
   | answer(order: OrderId, position: Position)
   | end(call: CallId)
+  | avoid(call: CallId, valve: Text)
   | free(valve: Text)
 
 pub type Request = ping | load(line_count: Int) | command(Command)
@@ -33,6 +34,7 @@ fn parse_command(words: [Str]) -> Command? {
     ["ANSWER", order, position] =>
       :answer(try parse_number(order), try Position.from_name(position))
     ["END" | "CANCEL", call] => :end(try parse_number(call))
+    ["AVOID", call, valve] => :avoid(try parse_number(call), valve)
     ["FREED", valve] => :free(valve)
     else => none
   }

@@ -1,11 +1,13 @@
 // Why a request was refused. The app gets "ERR" and the case's name, and nothing changes.
 pub type Rejection =
-  | no_pipe     // The drawing has no such pipe.
-  | no_call     // There's no such call, or it's finished.
-  | no_order    // There's no such order, or it has been answered.
-  | not_yours   // The call belongs to another plumber.
-  | duplicate   // This plumber already has a repair under way on that pipe.
-  | too_many    // This plumber has too many open calls.
-  | not_stuck   // The valve isn't recorded as stuck.
-  | was_closed  // A valve that was to be reopened can't be stuck open.
-  | busy        // The pipework can't change while a call is open.
+  | no_pipe       // The drawing has no such pipe.
+  | no_call       // There's no such call, or it's finished.
+  | no_order      // There's no such order, or it has been answered.
+  | not_yours     // The call belongs to another plumber.
+  | duplicate     // This plumber already has a repair under way on that pipe.
+  | too_many      // This plumber has too many open calls.
+  | not_stuck     // The valve isn't recorded as stuck.
+  | was_closed    // A valve that was to be reopened can't be stuck open.
+  | not_pending   // The call isn't waiting for that valve to be closed.
+  | no_way_round  // The pipe can't be isolated without that valve.
+  | busy          // The pipework can't change while a call is open.

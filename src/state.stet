@@ -41,6 +41,7 @@ pub fn State.run(edit self, plumber: Str, command: Command) -> CallId? {
     :repair(pipe) => return @works.open_call(pipework.value, plumber, pipe)
     :answer(order, position) => @works.answer(pipework.value, plumber, order, position)
     :end(call) => @works.end_call(plumber, call)
+    :avoid(call, valve) => @works.avoid(pipework.value, plumber, call, valve)
     :free(valve) => @works.free(pipework.value, valve)
   }
 

@@ -17,7 +17,12 @@ pub type Stage =
   | blocked                     // No valves can isolate the pipe.
   | ended                       // It's done or canceled, but has valves to reopen.
 
-pub data Call { plumber: Text, pipe: PipeId, stage: Stage }
+pub data Call {
+  plumber: Text,
+  pipe: PipeId,
+  stage: Stage,
+  avoided: Set<Text> = Set(),  // Its plumber has asked for a plan without these valves.
+}
 
 pub type Step =
   | closing(OrderId)  // It was open, and the plumber may be closing it.
@@ -98,7 +103,7 @@ pub fn Works.open_call(edit self, pipework: Pipework, plumber: Str, pipe_name: S
   if own.size >= max_calls_per_plumber { fail Rejection.too_many }
 
   @last_call += 1
-  @calls[@last_call] = Call { plumber, pipe, stage: plan(pipework, pipe, @stuck) }
+  @calls[@last_call] = Call { plumber, pipe, stage: plan(pipework, pipe, @stuck, Set()) }
   @settle()
   @last_call
 }
@@ -136,6 +141,20 @@ pub fn Works.end_call(edit self, plumber: Str, id: CallId) {
   @settle()
 }
 
+// Widens one call's plan past a valve that isn't stuck, as when nobody can get to it, or the
+// plumber who has its order doesn't answer.
+pub fn Works.avoid(edit self, pipework: Pipework, plumber: Str, id: CallId, name: Str) {
+  @check_owner(plumber, id)
+  call = @calls[id]
+  if not call.needs(name) or @is_confirmed_closed(name) { fail Rejection.not_pending }
+
+  var avoided = copy call.avoided
+  avoided.add(name)
+  valves = pipework.plan(call.pipe, @stuck.union(avoided)) else fail Rejection.no_way_round
+  @calls[id] = Call { ..call, stage: :planned(valves), avoided }
+  @settle()
+}
+
 // Records that a stuck valve works again. Plans that already go round it are left alone.
 pub fn Works.free(edit self, pipework: Pipework, name: Str) {
   if not @stuck.has(name) { fail Rejection.not_stuck }
@@ -163,15 +182,17 @@ fn Works.valve_with_order(self, order: OrderId) -> Text? {
   none
 }
 
-fn plan(pipework: Pipework, pipe: PipeId, stuck: Set<Text>) -> Stage {
-  :planned(pipework.plan(pipe, stuck) else return :blocked)
+// Using a valve that the plumber would rather avoid is better than being blocked.
+fn plan(pipework: Pipework, pipe: PipeId, stuck: Set<Text>, avoided: Set<Text>) -> Stage {
+  valves = pipework.plan(pipe, stuck.union(avoided)) else pipework.plan(pipe, stuck)
+  :planned(valves else return :blocked)
 }
 
 // A closed valve that drops out of a plan stays closed until its call ends.
 fn Works.replan(edit self, pipework: Pipework, is_affected: fn(Call) -> Bool) {
   for id in @calls.keys() {
     edit call = @calls[id]
-    if is_affected(call) { call.stage = plan(pipework, call.pipe, @stuck) }
+    if is_affected(call) { call.stage = plan(pipework, call.pipe, @stuck, call.avoided) }
   }
 }
 

@@ -168,3 +168,24 @@ test "a valve that won't reopen isn't recorded as letting water through" {
   works.end_call("ann", call)
   expect works.leave("ds", :stuck) fails :was_closed
 }
+
+test "a valve can be avoided only by a call that waits for it, and has another way" {
+  var works = Works {}
+  call = works.repair("ann", "a")
+  works.leave("ab", :closed)
+  expect works.avoid(tower, "bo", call, "ad") fails :not_yours
+  expect works.avoid(tower, "ann", call, "ab") fails :not_pending
+  expect works.avoid(tower, "ann", call, "e") fails :not_pending
+  expect works.avoid(tower, "ann", call, "w") fails :no_way_round
+
+  works.avoid(tower, "ann", call, "ad")
+  expect works.plan_of(call) == "w ab cd" and works.stuck.is_empty()
+}
+
+test "an avoided valve is used after all, if the way round it sticks" {
+  var works = Works {}
+  call = works.repair("ann", "b")
+  works.avoid(tower, "ann", call, "ab")
+  works.leave("w", :stuck)
+  expect works.plan_of(call) == "ab bc"
+}
