@@ -1,4 +1,6 @@
+import random
 import ./drawing
+import ./model
 import ./samples { ring }
 
 fn valves(names: Str) -> Set<Text> { Set.of(names.words().map(name => "{name}")) }
@@ -40,4 +42,14 @@ test "a plan looks past joints, and closes both a valve and its bypass" {
   ]
   expect plan_in(lines, "q", "") == "main bypass"
   expect plan_in(lines + ["JOINT t p"], "q", "") == "blocked"
+}
+
+test "a plan is the best of all the sets of valves that would do" (seed: u32) {
+  var rng = random.new(seed)
+  tower = model.random_tower(edit rng)
+  pipe = tower.pipes[rng.below(tower.pipes.size)]
+  unusable = tower.valves().filter(_ => rng.below(4) == 0)
+
+  best = tower.nearest_valves(pipe, unusable)?.join(" ") else "blocked"
+  expect plan_in(tower.drawing(), pipe, unusable.join(" ")) == best
 }
