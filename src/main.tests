@@ -1,6 +1,9 @@
 // These tests run the real main on a simulated network, disk and clock.
 import tasks
-import server/scenarios { checkpoint, close, send_sigterm, stored_rows, wait, write_bytes }
+import server/scenarios {
+  checkpoint, close, power_loss, send_sigterm, set_disk_fault, start, stored_rows, wait,
+  write_bytes,
+}
 import ./samples { ring }
 
 with scenarios
@@ -227,5 +230,66 @@ test "a plumber can go round a valve whose order nobody answers" {
       == ["CLEARED 2 ds", "PLAN 2 cd ad", "CLOSE 2 2 cd", "CLOSE 2 3 ad", "OK"]
     _ = send("bo", "ANSWER 2 closed")
     expect send("bo", "ANSWER 3 closed").has("ISOLATED 2 spur")
+  })
+}
+
+test "when three plumbers need one valve at once, just one is sent to it" {
+  with_ring(() => {
+    _ = sign_in("cy")
+    heard =
+      simulate(only: [], () => tasks.map(["ann", "bo", "cy"], who => send(who, "REPAIR spur")))
+    verbs = heard.flat_map(lines => lines.map(line => "{line.cut(' ').0}"))
+    expect verbs.count(verb => verb == "CLOSE") == 1 and verbs.count(verb => verb == "WAITING") == 2
+  })
+}
+
+test "calls, orders and stuck valves survive a power cut" {
+  with_ring(() => {
+    for request in ["REPAIR spur", "ANSWER 1 stuck", "ANSWER 2 closed"] { _ = send("ann", request) }
+
+    power_loss()
+    start([])
+    expect sign_in("ann/2") == ["CLOSING 1 spur", "PLAN 1 cd ad", "CLOSE 1 3 ad", "STUCK ds", "OK"]
+    expect apartments_after("ann/2", "ANSWER 3 closed") == ["DRY 1D 1S"]
+    expect send("ann/2", "END 1") == ["ENDED 1 spur", "REOPEN 1 4 cd", "REOPEN 1 5 ad", "OK"]
+  })
+}
+
+test "an answer that can't be saved isolates nothing" {
+  with_ring(() => {
+    for who in ["ann", "bo"] { _ = send(who, "REPAIR spur") }
+
+    _ = receive("ann")
+    set_disk_fault(:full)
+    expect last_words("ann", "ANSWER 1 closed") == "ERR down\n"
+    expect send("bo", "PING") == ["OK"]
+
+    set_disk_fault(:ok)
+    expect sign_in("ann/2").has("CLOSE 1 1 ds")
+    expect send("ann/2", "ANSWER 1 closed").has("ISOLATED 1 spur")
+  })
+}
+
+// This runs many times, with a crash, a power cut or a bad disk at each step in turn.
+test "whatever fails, a valve that was offered for reopening never counts as closed again" {
+  with_ring(() => {
+    for request in ["REPAIR spur", "ANSWER 1 closed"] { _ = send("ann", request) }
+    was_offered = simulate(() => send("ann", "END 1")).has("REOPEN 1 2 ds")
+
+    shown = sign_in("ann/2")
+    is_ended = shown == ["ENDED 1 spur", "REOPEN 1 2 ds", "STUCK", "OK"]
+    expect is_ended
+      or (not was_offered and shown == ["ISOLATED 1 spur", "PLAN 1 ds", "STUCK", "OK"])
+
+    _ = sign_in("bo/2")
+    expect send("bo/2", "REPAIR spur").has("ISOLATED 2 spur") == not is_ended
+  })
+}
+
+test "a drawing that's cut off isn't loaded" {
+  with_ring(() => {
+    expect send("ann", "LOAD 4\nTANK t\nPIPE p\nVALVE v t p") == []
+    close("ann")
+    expect send("bo", "REPAIR p") == ["ERR no_pipe"]
   })
 }
