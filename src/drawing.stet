@@ -4,6 +4,10 @@ import ./pipework { Apartment, Link, Pipe, PipeId, Pipework }
 pub const max_lines = 20_000
 const max_name_size = 32
 
+// A plan has at most one valve more than the pipework has loops, so this limits the size of plans.
+// A route from one tank to another counts as a loop.
+const max_loops = 1_000
+
 pub type Fault =
   | syntax        // The line isn't one of the five kinds.
   | bad_name      // A name is too long, or has a character that isn't allowed.
@@ -11,6 +15,7 @@ pub type Fault =
   | unknown_pipe  // No earlier line declares this pipe or tank.
   | same_pipe     // Both ends of a link are on one pipe.
   | unfed         // No tank feeds this pipe, even with every valve open.
+  | loops         // This link makes too many loops.
 
 // Lines are numbered from 1.
 pub data BadDrawing { line: Int, fault: Fault }
@@ -21,6 +26,7 @@ type Reader {
   apartments: List<Apartment> = [],
   line: Int = 0,               // the one that's being read
   pipe_lines: List<Int> = [],  // the one that declared each pipe
+  tank_count: Int = 0,
   pipe_ids: Map<Text, PipeId> = Map(),
   valve_names: Set<Text> = Set(),
   apartment_names: Set<Text> = Set(),
@@ -66,6 +72,7 @@ fn Reader.read_line(edit self, line: Str) {
 fn Reader.add_pipe(edit self, take pipe: Pipe) {
   check_new_name(pipe.name, @pipe_ids.has(pipe.name))
   @pipe_ids[pipe.name] = @pipes.size
+  if pipe.is_tank { @tank_count += 1 }
   @pipes.push(pipe)
   @pipe_lines.push(@line)
 }
@@ -74,6 +81,9 @@ fn Reader.add_link(edit self, from: Str, to: Str, take valve: Text?) {
   link = Link { from: @pipe_id(from), to: @pipe_id(to), valve }
   if link.from == link.to { fail Fault.same_pipe }
   @links.push(link)
+
+  // Each pipe needs one link to feed it, and every other link closes a loop.
+  if @links.size - (@pipes.size - @tank_count) > max_loops { fail Fault.loops }
 }
 
 fn Reader.pipe_id(self, name: Str) -> PipeId { @pipe_ids.get(name) else fail Fault.unknown_pipe }

@@ -36,3 +36,10 @@ expect fault_of("VALVE w p q") == :unknown_pipe
 expect fault_of("APARTMENT b q") == :unknown_pipe
 expect fault_of("JOINT p p") == :same_pipe
 expect fault_of("PIPE q") == :unfed
+
+test "a drawing may have 1,000 loops, counting those between tanks" {
+  tanks = List.filled_by(1_001, i => "TANK t{i}")
+  lines = tanks + ["PIPE p"] + List.filled_by(1_001, i => "JOINT p t{i}")
+  _ = parse(lines)
+  expect parse(lines + ["VALVE v p t0"]) fails BadDrawing { line: 2_004, fault: :loops }
+}

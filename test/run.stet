@@ -1,0 +1,100 @@
+// Runs the built server at its limits: the longest drawing, with the most loops, and a plumber's
+// full quota of repairs, each of which needs the same 1,001 valves and dries out every apartment.
+// The server is killed partway through.
+//
+// The test runner puts the program's path in PROGRAM, and a free port in PORT.
+import exec
+import net
+import settings
+import unix
+import server/listener
+
+const token = "0123456789abcdef"
+const repairs = 32
+const valves = 1_001
+const apartments = 20_000 - 2 - 2 * repairs - valves
+
+fn largest_drawing() -> List<Text> {
+  var lines: List<Text> = ["TANK roof", "PIPE header"]
+  for i in 0..repairs { lines.append(["PIPE riser{i}", "JOINT header riser{i}"]) }
+
+  for i in 0..valves { lines.push("VALVE {i.zero_pad(32)} roof header") }
+
+  for i in 0..apartments { lines.push("APARTMENT {i.zero_pad(32)} riser{i % repairs}") }
+
+  lines
+}
+
+// Returns the notices that come before the reply, which has to be OK.
+fn ask(edit connection: listener.Connection, request: Str) -> List<Text> {
+  connection.send("{request}\n")
+  var notices = List<Text>()
+  loop {
+    line = connection.read_line(1 << 20).utf8_lossy()
+    if line.starts_with("OK") { return notices }
+    if line.starts_with("ERR") { panic("a request was refused") }
+    notices.push(line)
+  }
+}
+
+fn starting_with(verb: Str, notices: [Text]) -> List<Text> {
+  notices.filter(line => line.cut(' ').0 == verb)
+}
+
+// Returns the notices that the answers lead to.
+fn answer_all(edit connection: listener.Connection, orders: [Text], position: Str) -> List<Text> {
+  if orders.size != valves { panic("each valve should have one order") }
+  orders.flat_map(order => {
+    number = order.words().get(2) else panic("an order has a number")
+    ask(edit connection, "ANSWER {number} {position}")
+  })
+}
+
+// Starts the server, and runs `work` on a signed-in connection, with the notices that it was sent.
+// Then it stops the server by `signal`.
+fn with_server<E>(signal: unix.SignalKind, work: fn(edit listener.Connection, [Text]) fails E) {
+  program = Env.get("PROGRAM") else panic("PROGRAM isn't set")
+  port = settings.port("PORT") else panic("PORT isn't set")
+  command = exec.any_program(program, ["--listen", "127.0.0.1:{port}"])
+  start = exec.Start {
+    output: :pipe,
+    error: :inherit,
+    settings: [exec.EnvVar { name: "TOKENS", value: "ann:0123456789abcdef" }],
+  }
+
+  :started(server) = exec.start(command, start) else panic("the server didn't start")
+  if Exec.stream(server, :output)?.next() is none { panic("the server didn't start") }
+
+  socket = net.connect("127.0.0.1", port)
+  var connection = listener.wrap_outgoing(socket.id(), 30s)
+  notices = ask(edit connection, "HELLO {token}")
+  work(edit connection, notices)
+
+  stopped = exec.stop(server, signal, 10s)
+  if signal is :term and stopped is not :exited(0) { panic("the server didn't stop cleanly") }
+}
+
+fn main() {
+  with_server(:kill, (edit connection, _) => {
+    drawing = largest_drawing()
+    _ = ask(edit connection, "LOAD {drawing.size}\n{drawing.join("\n")}")
+    orders = starting_with("CLOSE", ask(edit connection, "REPAIR riser0"))
+    [dry] = starting_with("DRY", answer_all(edit connection, orders, "closed"))
+      else panic("the apartments should all go dry at the last valve")
+    if dry.words().count() != 1 + apartments { panic("every apartment should be dry") }
+
+    for i in 1..repairs { _ = ask(edit connection, "REPAIR riser{i}") }
+  })
+
+  with_server(:term, (edit connection, notices) => {
+    if starting_with("ISOLATED", notices).size != repairs { panic("a repair was lost") }
+    for call in 1..repairs {
+      offers = starting_with("REOPEN", ask(edit connection, "CANCEL {call}"))
+      if not offers.is_empty() { panic("a valve was offered while a repair relied on it") }
+    }
+
+    orders = starting_with("REOPEN", ask(edit connection, "END {repairs}"))
+    news = answer_all(edit connection, orders, "open")
+    if not news.has("DRY") or not news.has("FINISHED {repairs}") { panic("the water isn't back") }
+  })
+}
