@@ -41,10 +41,63 @@ pub type Works {
   last_call: CallId = 0,
   last_order: OrderId = 0,
 }
+  claim every id, _ in @calls { id <= @last_call }
+
+  // A call stays open while it has a valve that's closed, or may be.
+  claim every _, valve in @valves { @calls.has(valve.call) }
+
+  // Nothing but a plumber's answer closes a valve, opens it or takes it off the books.
+  claim every method except [answer] {
+    every name: Text { keeps_position(old self, self, name) }
+  }
+
+  // A repair that's isolated stays so until it's ended.
+  claim every pub method except [end_call] {
+    every id, _ in old @calls { keeps_isolation(old self, self, id) }
+  }
 
 pub Works is store.Row
 
 pub fn Works.new() -> Works { Works {} }
+
+// ## Terms for claims
+
+// Whether the valve was closed when a plumber last reported on it.
+pub spec fn Works.was_left_closed(self, name: Text) -> Bool {
+  @valves.get(name) is some(valve) and valve.step is :closed | :opening(_)
+}
+
+// Whether it's also true that nobody has since been given leave to open it.
+pub spec fn Works.is_secure(self, name: Text) -> Bool {
+  @valves.get(name) is some(valve) and valve.step is :closed
+}
+
+spec fn Works.secures(self, call: Call) -> Bool {
+  call.stage is :planned(valves) and every name in valves { @is_secure(name) }
+}
+
+spec fn keeps_position(before: Works, after: Works, name: Text) -> Bool {
+  after.was_left_closed(name) == before.was_left_closed(name)
+    and (before.is_secure(name) or not after.is_secure(name))
+    and (after.valves.has(name) or not before.valves.has(name))
+}
+
+spec fn keeps_isolation(before: Works, after: Works, id: CallId) -> Bool {
+  if before.calls.get(id) is some(call) and before.secures(call) {
+    after.calls.get(id) is some(same) and identical(same, call) and after.secures(call)
+  } else {
+    true
+  }
+}
+
+spec fn Stage.suits(self, pipework: Pipework, pipe: PipeId) -> Bool {
+  if self is :planned(valves) { pipework.is_cut_off_by(valves, pipe) } else { true }
+}
+
+// Whether every call's plan cuts its pipe off in this pipework.
+pub spec fn Works.suits(self, pipework: Pipework) -> Bool {
+  every _, call in @calls { call.stage.suits(pipework, call.pipe) }
+}
 
 // ## Questions
 
@@ -59,6 +112,8 @@ pub fn Valve.order(self) -> OrderId? {
 
 // Returns the oldest call whose plan has this valve.
 pub fn Works.needed_by(self, name: Str) -> CallId? {
+  claim (result is none) == every _, call in @calls { not call.needs(name) }
+
   for id, call in @calls {
     if call.needs(name) { return id }
   }
@@ -71,11 +126,15 @@ pub fn Works.is_confirmed_closed(self, name: Str) -> Bool {
 }
 
 pub fn Works.is_isolated(self, call: Call) -> Bool {
+  claim result == @secures(call)
+
   call.stage is :planned(valves) and valves.all(name => @is_confirmed_closed(name))
 }
 
 // The valves that were closed when a plumber last reported on them.
 pub fn Works.shut_now(self) -> Set<Text> {
+  claim every name: Text { result.has(name) == @was_left_closed(name) }
+
   var shut = Set<Text>()
   for name, valve in @valves {
     if valve.step is not :closing(_) { shut.add(name) }
@@ -97,6 +156,11 @@ pub fn Works.shut_soon(self) -> Set<Text> {
 // ## Changes
 
 pub fn Works.open_call(edit self, pipework: Pipework, plumber: Str, pipe_name: Str) -> CallId {
+  claim if (old self).suits(pipework) { @suits(pipework) }
+  claim if succeeds {
+    @calls.get(result) is some(call) and pipework.pipes[call.pipe].name == pipe_name
+  }
+
   pipe = pipework.find_pipe(pipe_name) else fail Rejection.no_pipe
   own = @calls.values().filter(call => call.plumber == plumber)
   if own.any(call => call.pipe == pipe and call.stage is not :ended) { fail Rejection.duplicate }
@@ -115,6 +179,15 @@ pub fn Works.answer(
   order: OrderId,
   position: Position,
 ) {
+  claim if (old self).suits(pipework) { @suits(pipework) }
+
+  // The answer is recorded for the valve that has this order, and for no other.
+  claim if succeeds {
+    (old self).valve_with_order(order) is some(answered)
+      and @was_left_closed(answered) == (position is :closed)
+      and every other: Text { other == answered or keeps_position(old self, self, other) }
+  }
+
   name = @valve_with_order(order) else fail Rejection.no_order
   call = @valves[name].call
   @check_owner(plumber, call)
@@ -130,12 +203,27 @@ pub fn Works.answer(
     }
   }
 
+  prove every other: Text {
+    other == name or @valves.get(other) == (old @valves).get(other)
+  }
+
+  prove not (old self).is_secure(name)
+  prove every id, _ in old @calls { keeps_isolation(old self, self, id) }
   @settle()
 }
 
 // Ends a repair, whether it's done or canceled. Its unanswered orders still need answers, since the
 // plumber may have turned those valves already.
 pub fn Works.end_call(edit self, plumber: Str, id: CallId) {
+  claim succeeds == ((old @calls).get(id)?.plumber == plumber)
+  claim every other, _ in old @calls {
+    (succeeds and other == id) or keeps_isolation(old self, self, other)
+  }
+
+  claim every pipework: Pipework {
+    if (old self).suits(pipework) { @suits(pipework) }
+  }
+
   @check_owner(plumber, id)
   @calls[id].stage = :ended
   @settle()
@@ -144,6 +232,8 @@ pub fn Works.end_call(edit self, plumber: Str, id: CallId) {
 // Widens one call's plan past a valve that isn't stuck, as when nobody can get to it, or the
 // plumber who has its order doesn't answer.
 pub fn Works.avoid(edit self, pipework: Pipework, plumber: Str, id: CallId, name: Str) {
+  claim if (old self).suits(pipework) { @suits(pipework) }
+
   @check_owner(plumber, id)
   call = @calls[id]
   if not call.needs(name) or @is_confirmed_closed(name) { fail Rejection.not_pending }
@@ -157,6 +247,8 @@ pub fn Works.avoid(edit self, pipework: Pipework, plumber: Str, id: CallId, name
 
 // Records that a stuck valve works again. Plans that already go round it are left alone.
 pub fn Works.free(edit self, pipework: Pipework, name: Str) {
+  claim if (old self).suits(pipework) { @suits(pipework) }
+
   if not @stuck.has(name) { fail Rejection.not_stuck }
   @stuck.retain(other => other != name)
   @replan(pipework, call => call.stage is :blocked)
@@ -175,6 +267,8 @@ fn Works.check_owner(self, plumber: Str, id: CallId) {
 }
 
 fn Works.valve_with_order(self, order: OrderId) -> Text? {
+  claim if result is some(name) { @valves.get(name) is some(valve) and valve.order() == order }
+
   for name, valve in @valves {
     if valve.order() == order { return name }
   }
@@ -184,12 +278,19 @@ fn Works.valve_with_order(self, order: OrderId) -> Text? {
 
 // Using a valve that the plumber would rather avoid is better than being blocked.
 fn plan(pipework: Pipework, pipe: PipeId, stuck: Set<Text>, avoided: Set<Text>) -> Stage {
+  claim result.suits(pipework, pipe) and result is not :ended
+
   valves = pipework.plan(pipe, stuck.union(avoided)) else pipework.plan(pipe, stuck)
   :planned(valves else return :blocked)
 }
 
 // A closed valve that drops out of a plan stays closed until its call ends.
-fn Works.replan(edit self, pipework: Pipework, is_affected: fn(Call) -> Bool) {
+fn Works.replan(edit self, pipework: Pipework, is_affected: pure fn(Call) -> Bool) {
+  claim if (old self).suits(pipework) { @suits(pipework) }
+  claim every id, call in old @calls {
+    is_affected(call) or (@calls.has(id) and identical(@calls[id], call))
+  }
+
   for id in @calls.keys() {
     edit call = @calls[id]
     if is_affected(call) { call.stage = plan(pipework, call.pipe, @stuck, call.avoided) }
@@ -200,12 +301,20 @@ fn Works.replan(edit self, pipework: Pipework, is_affected: fn(Call) -> Bool) {
 
 // Gives whatever orders the plans now call for. Every change ends with this.
 fn Works.settle(edit self) {
+  claim every id, call in @calls { (old @calls).has(id) and identical((old @calls)[id], call) }
+  claim every id, call in old @calls { call.stage is :ended or @calls.has(id) }
+  claim every _, call in old @calls {
+    if (old self).secures(call) { @secures(call) }
+  }
+
   @order_closures()
   @release_valves()
   @forget_finished_calls()
 }
 
 fn Works.order_closures(edit self) {
+  claim every name: Text { @is_secure(name) == (old self).is_secure(name) }
+
   for id, call in @calls {
     :planned(planned) = call.stage else continue
     for name in planned {
@@ -219,6 +328,12 @@ fn Works.order_closures(edit self) {
 // An ended call's closed valves pass to a repair that needs them, or else are offered for
 // reopening.
 fn Works.release_valves(edit self) {
+  claim every name: Text {
+    if (old self).is_secure(name) and not @is_secure(name) {
+      every _, call in @calls { not call.needs(name) }
+    }
+  }
+
   for name in @valves.keys() {
     Valve { call, step } = copy @valves[name]
     if step is not :closed or @calls[call].stage is not :ended { continue }
