@@ -18,19 +18,41 @@ pub type Notice =
   | dry(apartments: List<Text>)
   | forecast(apartments: List<Text>)
 
+// Whether a plumber can safely act on the notice.
+pub spec fn Notice.is_safe(self, pipework: Pipework, works: Works) -> Bool {
+  match self {
+    // The pipe has no water, however the valves stand that aren't confirmed closed.
+    :isolated(id, pipe) => works.calls.get(id) is some(call)
+      and pipework.pipes.get(call.pipe)?.name == pipe
+      and every shut: Set<Text> {
+        if every name: Text { shut.has(name) or not works.is_secure(name) } {
+          not pipework.has_water(shut, call.pipe)
+        }
+      }
+
+    // No repair counts on the valve, or is waiting for it.
+    :reopen(_, _, name) => not works.is_secure(name)
+      and every _, call in works.calls { not (call.stage is :planned(valves) and valves.has(name)) }
+    else => true
+  }
+}
+
 pub fn for_plumber(pipework: Pipework, works: Works, plumber: Str) -> List<Notice> {
+  claim if works.suits(pipework) {
+    every notice in result { notice.is_safe(pipework, works) }
+  }
+
+  // There's always a list of dry apartments, and it goes by the plumbers' last reports.
+  claim result.any(notice => notice is :dry(_))
+  claim every notice in result {
+    if notice is :dry(names) { names == pipework.dry_apartments(works.shut_now()) }
+  }
+
   var notices = List<Notice>()
   for id, call in works.calls {
-    if call.plumber != plumber { continue }
-    notices.push(status(pipework, works, id, call))
-    if call.stage is :planned(valves) {
-      notices.push(:plan(id, valves.keys()))
-      notices.push(:affects(id, pipework.dry_apartments(valves)))
-    }
+    invariant every notice in notices { notice.is_sound_for_call(pipework, works) }
 
-    for name, valve in works.valves {
-      if about_valve(works, id, call, name, valve) is some(notice) { notices.push(notice) }
-    }
+    if call.plumber == plumber { notices.append(about_call(pipework, works, id, call)) }
   }
 
   notices.push(:stuck(works.stuck.keys()))
@@ -39,7 +61,35 @@ pub fn for_plumber(pipework: Pipework, works: Works, plumber: Str) -> List<Notic
   notices
 }
 
+// What `for_plumber` needs to know of each notice about a call.
+spec fn Notice.is_sound_for_call(self, pipework: Pipework, works: Works) -> Bool {
+  self is not :dry(_) and (not works.suits(pipework) or @is_safe(pipework, works))
+}
+
+fn about_call(pipework: Pipework, works: Works, id: CallId, call: Call) -> List<Notice> {
+  proved require works.calls.has(id) and identical(works.calls[id], call)
+  claim every notice in result { notice.is_sound_for_call(pipework, works) }
+
+  var notices: List<Notice> = [status(pipework, works, id, call)]
+  if call.stage is :planned(valves) {
+    notices.push(:plan(id, valves.keys()))
+    notices.push(:affects(id, pipework.dry_apartments(valves)))
+  }
+
+  for name, valve in works.valves {
+    invariant every notice in notices { notice.is_sound_for_call(pipework, works) }
+
+    if about_valve(works, id, call, name, valve) is some(notice) { notices.push(notice) }
+  }
+
+  notices
+}
+
 fn status(pipework: Pipework, works: Works, id: CallId, call: Call) -> Notice {
+  proved require works.calls.has(id) and identical(works.calls[id], call)
+  claim result.is_sound_for_call(pipework, works)
+  claim (result is :isolated(_, _)) == works.is_isolated(call)
+
   pipe = pipework.pipes[call.pipe].name
   match call.stage {
     :planned(_) => if works.is_isolated(call) { :isolated(id, pipe) } else { :closing(id, pipe) }
@@ -50,6 +100,11 @@ fn status(pipework: Pipework, works: Works, id: CallId, call: Call) -> Notice {
 
 // A call hears of its own orders, and of other calls' orders that hold it up.
 fn about_valve(works: Works, id: CallId, call: Call, name: Str, valve: Valve) -> Notice? {
+  proved require works.valves.get(name) == valve
+  claim every pipework: Pipework {
+    if result is some(notice) { notice.is_sound_for_call(pipework, works) }
+  }
+
   if valve.call != id {
     is_held_up = call.needs(name) and valve.step is not :closed
     return if is_held_up { :waiting(id, name, works.calls[valve.call].plumber) } else { none }

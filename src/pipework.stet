@@ -50,6 +50,7 @@ pub spec fn Pipework.has_water(self, shut: Set<Text>, pipe: Int) -> Bool {
   any tank in 0..@pipes.size { @pipes[tank].is_tank and @connects(shut, tank, pipe) }
 }
 
+// Whether the pipe has no water once these valves are closed, however the others stand.
 pub spec fn Pipework.is_cut_off_by(self, valves: Set<Text>, pipe: Int) -> Bool {
   every shut: Set<Text> {
     if every name in valves { shut.has(name) } { not @has_water(shut, pipe) }

@@ -1,6 +1,7 @@
 // What's saved.
 import server/saved_state
 import server/store
+import ./notices { Notice }
 import ./pipework { Pipework }
 import ./protocol { Command }
 import ./works { CallId, Works }
@@ -10,23 +11,46 @@ const drawn = "pipework"
 
 pub type State {
   drawings: store.Table<Text, Frozen<Pipework>> = store.Table(max_rows: 1),
-  pub readonly works: Works = Works.new(),
+  works: Works = Works.new(),
   pub readonly revision: Int = 0,  // Connections watch this, to know when there may be news.
 }
 
 pub State is store.Tables
 
 pub State is saved_state.Stored {
-  fn rules(_before: State, _after: State, edit _tx: saved_state.Tx) {}
+  fn rules(before: State, after: State, edit _tx: saved_state.Tx) {
+    proved require if before.is_valid() { after.is_valid() }
+  }
 }
+
+// Whether every plan is right for the saved pipework.
+spec fn State.is_valid(self) -> Bool {
+  if @drawings.row(drawn) is some(pipework) {
+    @works.suits(pipework.value)
+  } else {
+    @works.calls.is_empty()
+  }
+}
+
+pub proof fn new_state_is_valid() { claim State {}.is_valid() }
 
 pub const database = saved_state.Database<State>.new()
 
 // It's empty until an app has loaded one.
 pub fn State.pipework(self) -> Frozen<Pipework> { @drawings.get(drawn) else Frozen.of(Pipework {}) }
 
+pub fn State.notices_for(self, plumber: Str) -> List<Notice> {
+  claim if @is_valid() {
+    every notice in result { notice.is_safe(@pipework().value, @works) }
+  }
+
+  notices.for_plumber(@pipework().value, @works, plumber)
+}
+
 // Every app may load the drawing as it starts, so the same one is accepted at any time.
 pub fn State.load(edit self, take pipework: Pipework) {
+  claim if (old self).is_valid() { @is_valid() }
+
   if pipework == @pipework().value { return }
   @works.change_pipework(pipework)
   @drawings.put(drawn, Frozen.of(pipework))
@@ -35,6 +59,8 @@ pub fn State.load(edit self, take pipework: Pipework) {
 
 // Returns the call that the command opened, if it's one that does.
 pub fn State.run(edit self, plumber: Str, command: Command) -> CallId? {
+  claim if (old self).is_valid() { @is_valid() }
+
   pipework = @pipework()
   @revision += 1
   match command {

@@ -4,7 +4,6 @@ import random
 import ./drawing
 import ./feed { Feed }
 import ./model { Tower }
-import ./notices
 import ./protocol
 
 data Order { valve: Text, verb: Text, first_verb: Text }
@@ -61,7 +60,7 @@ fn World.send(edit self, who: Int, line: Str) -> Bool {
   @state = draft
 
   for edit app in @apps {
-    news = app.feed.advance(notices.for_plumber(@state.pipework().value, @state.works, app.plumber))
+    news = app.feed.advance(@state.notices_for(app.plumber))
     for heard in news.lines() { app.hear(heard) }
   }
 

@@ -8,7 +8,6 @@ import server/listener
 import server/rules
 import ./drawing { BadDrawing }
 import ./feed { Feed }
-import ./notices
 import ./protocol { Request }
 import ./rejection { Rejection }
 import ./state { database }
@@ -62,7 +61,7 @@ fn Session.news(edit self) -> Text {
   state = database.state()
   if @revision == state.revision { return "" }
   @revision = state.revision
-  @feed.advance(notices.for_plumber(state.pipework().value, state.works, @plumber))
+  @feed.advance(state.notices_for(@plumber))
 }
 
 // Waits for the app's next line, and meanwhile sends it what other connections' changes mean for
