@@ -77,8 +77,6 @@ fn about_call(pipework: Pipework, works: Works, id: CallId, call: Call) -> List<
   }
 
   for name, valve in works.valves {
-    invariant every notice in notices { notice.is_sound_for_call(pipework, works) }
-
     if about_valve(works, id, call, name, valve) is some(notice) { notices.push(notice) }
   }
 

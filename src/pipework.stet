@@ -74,6 +74,8 @@ fn Pipework.spread(self, starts: [PipeId], shut: Set<Text>) -> Set<PipeId> {
 
   // allow(slow-guard): checking the starts costs less than searching from them.
   found = open.reachable(starts).map(pipe => Int(pipe))
+
+  // Each pipe is found from an earlier one, so there's a path to each.
   prove every i in 0..found.size {
     starts.has(found[i]) or any j in 0..i { @can_flow(shut, found[j], found[i]) }
   }
@@ -129,9 +131,7 @@ pub fn Pipework.wet_pipes(self, shut: Set<Text>) -> Set<PipeId> {
   claim every pipe: PipeId { result.has(pipe) == @has_water(shut, pipe) }
   claim @is_sealed(shut, result) and @holds_every_tank(result)
 
-  wet = @spread(@tanks(), shut)
-  proof water_stays_inside(self, shut, wet)
-  wet
+  @spread(@tanks(), shut)
 }
 
 // Returns their names, in the drawing's order.

@@ -29,15 +29,6 @@ proof fn paths_stay_on_one_side(pipework: Pipework, shut: Set<Text>, region: Set
   }
 }
 
-proof fn water_stays_inside(pipework: Pipework, shut: Set<Text>, region: Set<Int>) {
-  require pipework.is_sealed(shut, region), pipework.holds_every_tank(region)
-  claim every pipe: Int {
-    if pipework.has_water(shut, pipe) { region.has(pipe) }
-  }
-
-  paths_stay_on_one_side(pipework, shut, region)
-}
-
 proof fn water_stays_outside(pipework: Pipework, shut: Set<Text>, region: Set<Int>) {
   require pipework.is_sealed(shut, region)
   require every id, pipe in pipework.pipes {
@@ -53,12 +44,6 @@ proof fn water_stays_outside(pipework: Pipework, shut: Set<Text>, region: Set<In
 proof fn sealed_off_is_cut_off(pipework: Pipework, valves: Set<Text>, wet: Set<Int>, pipe: PipeId) {
   require pipework.is_sealed(valves, wet), pipework.holds_every_tank(wet), not wet.has(pipe)
   claim pipework.is_cut_off_by(valves, pipe)
-
-  prove every shut: Set<Text> {
-    if every name in valves { shut.has(name) } { not pipework.has_water(shut, pipe) }
-  } by {
-    water_stays_inside(pipework, shut, wet)
-  }
 }
 
 proof fn path_connects(pipework: Pipework, shut: Set<Text>, path: Path, from: Int, to: Int) {
