@@ -40,6 +40,7 @@ pub const database = saved_state.Database<State>.new()
 pub fn State.pipework(self) -> Frozen<Pipework> { @drawings.get(drawn) else Frozen.of(Pipework {}) }
 
 pub fn State.notices_for(self, plumber: Str) -> List<Notice> {
+  claim result.has(:dry(@pipework().value.dry_apartments(@works.shut_now())))
   claim if @is_valid() {
     every notice in result { notice.is_safe(@pipework().value, @works) }
   }

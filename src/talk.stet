@@ -20,7 +20,7 @@ pub const options: listener.Options = listener.Options {
   request_read_timeout: 5m,
   shutdown_timeout: 4s,
   files_per_connection: 0,
-  memory_per_connection: 4 << 20,
+  memory_per_connection: 4 << 20,  // Ample for a real tower. At every limit, it's about 70 MB.
 }
 
 // `revision` is that of the state which the app was last told about.
@@ -64,8 +64,7 @@ fn Session.news(edit self) -> Text {
   @feed.advance(state.notices_for(@plumber))
 }
 
-// Waits for the app's next line, and meanwhile sends it what other connections' changes mean for
-// it.
+// Waits for the app's next line, and meanwhile sends any news from other connections' changes.
 fn Session.next_line(edit self, edit connection: listener.Connection) -> List<u8> {
   loop {
     seen = @revision

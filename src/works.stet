@@ -181,6 +181,8 @@ pub fn Works.answer(
 ) {
   claim if (old self).suits(pipework) { @suits(pipework) }
 
+  claim if fails { identical(self, old self) }
+
   // The answer is recorded for the valve that has this order, and for no other.
   claim if succeeds {
     (old self).valve_with_order(order) is some(answered)
