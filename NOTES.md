@@ -15,3 +15,15 @@
 
 ## Other rules
 - Water can flow either way through any pipe, and every tank is full. Heights and check valves aren't modeled.
+- One server holds one tower. Any plumber may load its drawing, but a different one is refused while any call is open, and other apps aren't told that it changed. A stuck valve stays stuck if the new drawing has its name.
+- A drawing is refused if some pipe has no path from a tank, since that pipe would count as isolated with nothing closed.
+- A drawing has at most 20,000 lines and 1,000 loops. A name has up to 32 ASCII letters, digits and `-_./`, and a line up to 256 bytes. A plumber may have 32 open calls, and one repair under way on each pipe.
+- A lost connection ends nothing, and neither calls nor orders expire. To take over an absent plumber's calls, sign in with their token. A token stands for one person, so two people who share one could both act on the same order.
+- A valve has one order at a time. Other repairs that need it wait for the answer, even if its call was canceled, or go round it with `AVOID`.
+- A repair that needs a valve which was already offered for reopening halts that offer, and waits for its answer. A halted order comes back if it's needed again before it's answered.
+- An order that's answered with the valve unmoved is given again, under a new number, if it's still needed.
+- If a valve won't reopen, leave its order unanswered until it does. Its apartments stay on the dry list, and its call stays open.
+- A valve that a wider plan no longer needs stays closed until the repair ends. A shared valve is reopened by the last repair that has charge of it.
+- Any plumber may free a stuck valve. Blocked repairs are then planned again, and other plans stay as they are.
+- `AVOID` is refused if there's no way round. If the way round sticks later, and that would block the repair, the plan may use any of the avoided valves again.
+- Apartments and a plan's valves are listed in the drawing's order.

@@ -1,3 +1,113 @@
 # Which Valves to Close
 
-A TCP server that plans water shutoffs for concurrent repairs in a tower. SPEC.md has the brief, and NOTES.md has the rules.
+A TCP server that plans water shutoffs for concurrent repairs in a tower. A plumber's app loads the pipework and opens a call for each repair. The server calls back to have the nearest valves closed, widens the plan if one sticks, names the apartments that lose water, and says which valves can reopen.
+
+## Running it
+
+    stet build
+    TOKENS=ann:0123456789abcdef,bo:fedcba9876543210 tmp/main --listen 127.0.0.1:7000 --data data
+
+`TOKENS` lists the plumbers. Give each their own, made from 16 random bytes. There's no TLS, so use a network that you trust. Everything is saved in the `--data` folder before anyone is told of it.
+
+Connect with any client that sends lines, and type those that are marked `>`:
+
+```text
+> HELLO 0123456789abcdef
+  STUCK
+  DRY
+  FORECAST
+  OK
+> LOAD 7
+> TANK roof
+> PIPE riser
+> PIPE branch
+> VALVE main roof riser
+> VALVE floor3 riser branch
+> APARTMENT 4A riser
+> APARTMENT 3A branch
+  OK
+> REPAIR branch
+  CLOSING 1 branch
+  PLAN 1 floor3
+  AFFECTS 1 3A
+  CLOSE 1 1 floor3
+  FORECAST 3A
+  OK 1
+> ANSWER 1 stuck
+  ANSWERED 1 1
+  PLAN 1 main
+  AFFECTS 1 4A 3A
+  CLOSE 1 2 main
+  STUCK floor3
+  FORECAST 4A 3A
+  OK
+> ANSWER 2 closed
+  ANSWERED 1 2
+  ISOLATED 1 branch
+  DRY 4A 3A
+  OK
+> END 1
+  ENDED 1 branch
+  REOPEN 1 3 main
+  FORECAST
+  OK
+> ANSWER 3 open
+  FINISHED 1
+  ANSWERED 1 3
+  DRY
+  OK
+```
+
+## The protocol
+
+Each request gets one reply, `OK` or `ERR reason`. src/rejection.stet explains the reasons, and a refused request changes nothing. The server closes the connection after `ERR token`, `ERR syntax`, `ERR full` (too many connections) and `ERR down` (the request may or may not have been saved).
+
+| Request | Meaning |
+|-|-|
+| `HELLO token` | Signs in. It has to come first. |
+| `LOAD n` | The next n lines are the drawing. A bad one gets `ERR drawing line fault`, and src/drawing.stet explains the faults. |
+| `REPAIR pipe` | Opens a call. The reply is `OK call`. |
+| `ANSWER order closed`, `open` or `stuck` | Says how you left an order's valve. Don't touch it afterward. `stuck` means that it won't close. |
+| `AVOID call valve` | Widens your plan past a valve that nobody is closing. |
+| `END call`, `CANCEL call` | Ends the repair. The two do the same. |
+| `FREED valve` | Says that a stuck valve works again. |
+| `PING` | Does nothing. |
+
+A drawing's lines are `TANK name`, `PIPE name`, `VALVE name from to`, `JOINT from to` (a link with no valve) and `APARTMENT name pipe`. Declare a pipe or a tank before you use it.
+
+Notices can come at any time, and an app that has its reply has had all the notices up to then. Each replaces the last one on the same subject. After `HELLO`, an app gets all that still apply, so it should forget what it had before.
+
+| Notice | Meaning |
+|-|-|
+| `CLOSING call pipe` | Some of the plan's valves aren't confirmed closed yet. |
+| `ISOLATED call pipe` | Work can begin. |
+| `BLOCKED call pipe` | No working valves can isolate the pipe, so there's no plan. |
+| `ENDED call pipe` | The repair is over, but it has orders to answer. |
+| `FINISHED call` | Nothing is left of the call. |
+| `PLAN call valve…` | The valves that isolate the pipe. |
+| `AFFECTS call apartment…` | The apartments that this plan cuts off by itself. |
+| `CLOSE call order valve` | Close this valve, and answer. |
+| `REOPEN call order valve` | Open this valve, and answer. |
+| `HALT call order valve` | The order has been overtaken. Leave the valve as it is, and answer how it stands. |
+| `ANSWERED call order` | The order is over. |
+| `WAITING call valve plumber` | The plan needs a valve whose order belongs to another call. `CLEARED call valve` ends the wait. |
+| `DRY apartment…` | The apartments in the whole tower that have no water, going by the answers so far. |
+| `FORECAST apartment…` | Those that will have none once every order is carried out. Two plans together can cut off more than each does alone. |
+| `STUCK valve…` | The valves that plans go round. |
+
+## What's proved
+
+These are about the saved state and the notices that are worked out from it, for any pipework and any sequence of requests. They take the drawing and the plumbers' answers as true, and assume that the store works.
+
+- A pipe is declared isolated only if every path to it, from every tank, goes through a valve that's confirmed closed and hasn't since been offered for reopening.
+- A repair that's isolated stays so until it's ended, and only its own plumber can end it.
+- A valve is never offered for reopening while it's in any repair's plan, whoever has finished or canceled.
+- `DRY` lists exactly the apartments that no tank can reach, with each valve as a plumber last reported it.
+- Only an answer to a valve's own order changes whether it counts as closed or open. A valve that's closed, or may be, always belongs to an open call.
+
+The rest is only tested:
+
+- That plans use the nearest valves and none to spare, against a model that tries every set of valves.
+- That every needed valve gets an order, `BLOCKED` means that there's no way, `AFFECTS` and `FORECAST` are exact, and all valves reopen in the end. Random plumbers check those in a model tower, and act on stale orders too.
+- Reading requests and drawings, that each request runs the right change for the right plumber, turning notices into lines, sign-in, and surviving crashes and power cuts.
+- The largest drawing, with a full quota of repairs, on the built server.
