@@ -173,6 +173,11 @@ pub fn Pipework.plan(self, pipe: PipeId, unusable: Set<Text>) -> Set<Text>? {
   wet = @wet_pipes(enclosing)
   proof water_stays_outside(self, enclosing, zone)
   valves = @valves_where(link => wet.has(link.from) != wet.has(link.to))
+
+  // Water stops only at an enclosing valve, and the zone ends only at usable ones.
+  prove every name in valves { enclosing.has(name) }
+  prove every name in enclosing { usable.has(name) }
+  prove every name in usable { not unusable.has(name) }
   proof sealed_off_is_cut_off(self, valves, wet, pipe)
   valves
 }
