@@ -25,5 +25,5 @@
 - If a valve won't reopen, leave its order unanswered until it does. Its apartments stay on the dry list, and its call stays open.
 - A valve that a wider plan no longer needs stays closed until the repair ends. A shared valve is reopened by the last repair that has charge of it.
 - Any plumber may free a stuck valve. Blocked repairs are then planned again, and other plans stay as they are.
-- `AVOID` is refused if there's no way round. If the way round sticks later, and that would block the repair, the plan may use any of the avoided valves again.
+- `AVOID` never brings back a valve that the call avoided earlier, and is refused if there's no other way round. If the way round sticks later, and that would block the repair, the plan may use any of the avoided valves again. A later `AVOID` can keep the ones that it does use.
 - Apartments and a plan's valves are listed in the drawing's order.

@@ -9,5 +9,5 @@ pub type Rejection =
   | not_stuck     // The valve isn't recorded as stuck.
   | was_closed    // A valve that was to be reopened can't be stuck open.
   | not_pending   // The call isn't waiting for that valve to be closed.
-  | no_way_round  // The pipe can't be isolated without that valve.
+  | no_way_round  // The pipe can't be isolated without that valve, or one that was avoided earlier.
   | busy          // The pipework can't change while a call is open.

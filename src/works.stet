@@ -242,7 +242,13 @@ pub fn Works.avoid(edit self, pipework: Pipework, plumber: Str, id: CallId, name
 
   var avoided = copy call.avoided
   avoided.add(name)
-  valves = pipework.plan(call.pipe, @stuck.union(avoided)) else fail Rejection.no_way_round
+
+  // The plan may have fallen back on some avoided valves, and can keep those if it still has to.
+  var still_avoided = copy avoided
+  still_avoided.retain(other => other == name or not call.needs(other))
+  valves = pipework.plan(call.pipe, @stuck.union(avoided))
+    else pipework.plan(call.pipe, @stuck.union(still_avoided))
+    else fail Rejection.no_way_round
   @calls[id] = Call { ..call, stage: :planned(valves), avoided }
   @settle()
 }

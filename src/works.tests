@@ -189,3 +189,23 @@ test "an avoided valve is used after all, if the way round it sticks" {
   works.leave("w", :stuck)
   expect works.plan_of(call) == "ab bc"
 }
+
+test "a second valve to avoid doesn't bring back the first" {
+  var works = Works {}
+  call = works.repair("ann", "b")
+  for name in ["ab", "bc"] { works.avoid(tower, "ann", call, name) }
+  expect works.plan_of(call) == "w e"
+  expect works.avoid(tower, "ann", call, "w") fails :no_way_round
+}
+
+test "a plan that has fallen back on an avoided valve can still go round another" {
+  is_freed = each(false, true)
+  var works = Works {}
+  call = works.repair("ann", "b")
+  works.avoid(tower, "ann", call, "ab")
+  works.leave("w", :stuck)
+  if is_freed { works.free(tower, "w") }
+
+  works.avoid(tower, "ann", call, "bc")
+  expect works.plan_of(call) == if is_freed { "w e" } else { "e ab cd" }
+}
