@@ -119,6 +119,16 @@ test "a plumber who waits for another's valve hears when it's closed" {
   })
 }
 
+test "a call also waits for a valve whose order is on another of its plumber's calls" {
+  with_ring(() => {
+    _ = send("ann", "REPAIR b")
+    expect send("ann", "REPAIR c") == [
+      "CLOSING 2 c", "PLAN 2 e bc cd", "WAITING 2 bc ann", "CLOSE 2 3 e", "CLOSE 2 4 cd", "OK 2",
+    ]
+    expect send("ann", "ANSWER 2 closed") == ["ANSWERED 1 2", "CLEARED 2 bc", "OK"]
+  })
+}
+
 test "an app that reconnects is told its calls and orders again" {
   with_ring(() => {
     _ = send("ann", "REPAIR b")
