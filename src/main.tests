@@ -211,6 +211,26 @@ test "a new drawing keeps the stuck valves that it still has" {
   })
 }
 
+test "an answer from before a new drawing can't confirm one of its valves" {
+  is_restarted = each(false, true)
+  with_ring(() => {
+    for request in ["REPAIR spur", "ANSWER 1 closed", "END 1", "ANSWER 2 open"] {
+      _ = send("ann", request)
+    }
+
+    expect load("ann", ["TANK t", "PIPE p", "VALVE v t p"]) == ["OK"]
+    if is_restarted {
+      power_loss()
+      start([])
+    }
+
+    _ = sign_in("ann/2")
+    expect send("ann/2", "REPAIR p") == ["CLOSING 2 p", "PLAN 2 v", "CLOSE 2 3 v", "OK 2"]
+    expect send("ann/2", "ANSWER 1 closed") == ["ERR no_order"]
+    expect send("ann/2", "END 1") == ["ERR no_call"]
+  })
+}
+
 test "apartments are forecast to lose water at once, and are dry only while their valves are shut" {
   with_ring(() => {
     expect apartments_after("ann", "REPAIR d") == ["AFFECTS 1 1D 1S", "FORECAST 1D 1S"]

@@ -30,10 +30,14 @@ type World {
     Plumber { name: "bo" },
     Plumber { name: "cy" },
   ],
-  closed: List<Text> = [],          // the valves that really are
-  reported: List<Text> = [],        // those that were when a plumber last answered for them
-  isolated: Set<Text> = Set(),      // the calls that have been told so, and haven't been ended
-  given: Map<Text, Order> = Map(),  // every order so far, as its plumber first heard it
+  closed: List<Text> = [],                 // the valves that really are
+  reported: List<Text> = [],               // those that were when a plumber last answered for them
+  stuck: List<Text> = [],                  // those that were reported so, and haven't been freed
+  isolated: Set<Text> = Set(),             // the calls that were told so, and haven't been ended
+  opened: Map<Text, Text> = Map(),         // every call so far, and its plumber
+  avoided: Map<Text, List<Text>> = Map(),  // the valves that each call has gone round
+  given: Map<Text, Order> = Map(),         // every order so far, as its plumber first heard it
+  answered: Set<Text> = Set(),
 }
 
 fn World.tell_everyone(edit self) {
@@ -45,14 +49,30 @@ fn World.tell_everyone(edit self) {
   }
 }
 
-// Returns false if the request was refused.
-fn World.send(edit self, who: Int, line: Str) -> Bool {
+// Returns the reply.
+fn World.send(edit self, who: Int, line: Str) -> Text {
   some(:command(command)) = protocol.parse_request(line) else panic("not a command")
   var draft = copy @state
-  _ = draft.run(@plumbers[who].name, command) catch _ { return false }
+  opened = draft.run(@plumbers[who].name, command) catch reason { return "ERR {reason.name}" }
   @state = draft
   @tell_everyone()
-  true
+  if opened is some(call) { "OK {call}" } else { "OK" }
+}
+
+fn World.is_idle(self) -> Bool { @plumbers.all(plumber => plumber.screen().calls.is_empty()) }
+
+// The new tower's valves have the same names as the old one's, but stand in other places.
+fn World.load(edit self, take tower: Tower) {
+  pipework = drawing.parse(tower.drawing())
+  if not @is_idle() and pipework != drawing.parse(@tower.drawing()) {
+    expect @state.load(pipework) fails :busy
+    return
+  }
+
+  @state.load(pipework)
+  @stuck.retain(name => tower.valves().has(name))
+  @tower = tower
+  @tell_everyone()
 }
 
 // An app ends up showing the same, however much it has missed.
@@ -83,12 +103,71 @@ fn World.answer(edit self, who: Int, order: Str, is_stuck: Bool) {
   }
 
   set_member(edit @reported, valve, is_closed)
-  expect @send(who, "ANSWER {order} {position}")
+  if position == "stuck" { @stuck.push(valve) }
+  @answered.add(order)
+  expect @send(who, "ANSWER {order} {position}") == "OK"
+}
+
+fn World.repair(edit self, who: Int, pipe: Str) {
+  is_duplicate =
+    @plumbers[who].screen().calls.any((_, call) => call.0 != "ENDED" and call.1 == pipe)
+  reply = @send(who, "REPAIR {pipe}")
+  if is_duplicate {
+    expect reply == "ERR duplicate"
+    return
+  }
+
+  call = reply.strip_prefix("OK ") else panic("a repair was refused")
+  expect not @opened.has(call) and @plumbers[who].screen().calls[call].1 == pipe
+  @opened[call] = @plumbers[who].name
 }
 
 fn World.end(edit self, who: Int, call: Str) {
   @isolated.swap_remove(call)
-  expect @send(who, "CANCEL {call}")
+  expect @send(who, "CANCEL {call}") == "OK"
+}
+
+fn World.free(edit self, who: Int, valve: Str) {
+  expect @send(who, "FREED {valve}") == if @stuck.has(valve) { "OK" } else { "ERR not_stuck" }
+  set_member(edit @stuck, valve, false)
+}
+
+fn World.avoid(edit self, who: Int, call: Str, valve: Str) {
+  pipe = copy @plumbers[who].screen().calls[call].1
+  plan = copy @plumbers[who].screen().plans.get(call) else []
+  has_order = @given.any((number, order) => order.valve == valve and not @answered.has(number))
+  unwanted = (@avoided.get(call) else []).filter(name => not plan.has(name)) + ["{valve}"]
+  usable = @tower.valves().filter(name => not @stuck.has(name) and not unwanted.has(name))
+
+  reply = @send(who, "AVOID {call} {valve}")
+  if not plan.has(valve) or not has_order {
+    expect reply == "ERR not_pending"
+  } else if not @tower.dry_pipes(usable).has(pipe) {
+    expect reply == "ERR no_way_round"
+  } else {
+    expect reply == "OK" and @plumbers[who].screen().plans[call].all(name => usable.has(name))
+    @avoided.get_or_insert(call, []).push(valve)
+  }
+}
+
+// Sends a request about any call or order so far that's over, or is another plumber's.
+fn World.meddle(edit self, who: Int, edit rng: random.Rng) {
+  number = pick(edit rng, @given.keys()) else return
+  Order { call, valve, .. } = copy @given[number]
+  is_own = @opened[call] == @plumbers[who].name
+
+  answer = "ANSWER {number} {["closed", "open", "stuck"][rng.below(3)]}"
+  if @answered.has(number) {
+    expect @send(who, answer) == "ERR no_order"
+  } else if not is_own {
+    expect @send(who, answer) == "ERR not_yours"
+  }
+
+  is_open = @plumbers.any(plumber => plumber.screen().calls.has(call))
+  if is_open and is_own { return }
+  for line in ["END {call}", "AVOID {call} {valve}"] {
+    expect @send(who, line) == if is_open { "ERR not_yours" } else { "ERR no_call" }
+  }
 }
 
 fn pick(edit rng: random.Rng, names: [Text]) -> Text? { try rng.choice(names) }
@@ -99,18 +178,24 @@ fn World.take_step(edit self, edit rng: random.Rng) {
   call = pick(edit rng, @plumbers[who].screen().calls.keys())
   order = pick(edit rng, @plumbers[who].screen().orders.keys())
   valve = pick(edit rng, @tower.valves())
-  match rng.below(13) {
-    0 | 1 => _ = @send(who, "REPAIR {@tower.pipes[rng.below(@tower.pipes.size)]}")
+  match rng.below(16) {
+    0 | 1 => @repair(who, @tower.pipes[rng.below(@tower.pipes.size)])
     2 => @end(who, call else return)
-    3 => _ = @send(who, "FREED {valve else return}")
-    4 => _ = @send(who, "AVOID {call else return} {valve else return}")
-    5 => @answer(who, order else return, is_stuck: rng.below(2) == 0)
-    6 => @reconnect(who)
+    3 => @free(who, valve else return)
+    4 => @avoid(who, call else return, valve else return)
+    5 => {
+      plan = copy @plumbers[who].screen().plans.get(call else return) else return
+      @avoid(who, call else return, pick(edit rng, plan) else return)
+    }
+    6 => @answer(who, order else return, is_stuck: rng.below(2) == 0)
+    7 => @reconnect(who)
+    8 => @meddle(who, edit rng)
+    9 => @load(model.random_tower(edit rng))
     kind => {
       number = order else return
       given = copy @given[number]
       set_member(edit @closed, given.valve, given.verb == "CLOSE")
-      if kind > 8 { @answer(who, number, is_stuck: false) }
+      if kind > 11 { @answer(who, number, is_stuck: false) }
     }
   }
 }
@@ -135,6 +220,7 @@ fn World.check_rules(edit self) {
   ordered = @plumbers.flat_map(plumber => plumber.screen().orders.values())
   valves_with_orders = ordered.map(order => order.valve)
 
+  expect ordered.size == @given.size - @answered.size
   expect Set.of(valves_with_orders).size == ordered.size
   for order in ordered {
     if order.verb == "REOPEN" { expect not planned.has(order.valve) }
@@ -147,6 +233,13 @@ fn World.check_rules(edit self) {
 
   for plumber in @plumbers {
     screen = plumber.screen()
+    expect screen.lists["STUCK"] == @stuck
+    expect screen.calls.all((call, _) => @opened[call] == plumber.name)
+    for number, order in screen.orders {
+      expect not @answered.has(number)
+      expect Order { ..order, verb: @given[number].verb } == @given[number]
+    }
+
     expect screen.waits == @waits_of(screen)
     expect screen.lists["DRY"] == @tower.dry_pipes(@reported)
     expect screen.lists["FORECAST"] == @tower.dry_pipes(closed_soon)
@@ -185,14 +278,15 @@ fn World.go_home(edit self) {
 test "whatever the plumbers do, nobody is flooded and no valve is forgotten" (seed: u32) {
   var rng = random.new(seed)
   var world = World { tower: model.random_tower(edit rng) }
-  world.state.load(drawing.parse(world.tower.drawing()))
-  world.tell_everyone()
-  for _ in 0..130 {
-    world.take_step(edit rng)
-    world.check_rules()
-  }
+  world.load(world.tower)
+  for step_count in [160, 60] {
+    for _ in 0..step_count {
+      world.take_step(edit rng)
+      world.check_rules()
+    }
 
-  world.go_home()
-  expect world.closed.is_empty()
-    and world.plumbers.all(plumber => plumber.screen().calls.is_empty())
+    world.go_home()
+    expect world.closed.is_empty() and world.is_idle()
+    world.load(model.random_tower(edit rng))
+  }
 }
