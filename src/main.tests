@@ -69,6 +69,14 @@ test "nothing can be done without a plumber's token" {
   })
 }
 
+test "a plumber's name, or a token that's nearly theirs, gets the same refusal as any other" {
+  token = token_of("ann")
+  guess = each("ann", "{token[..token.size - 1]}", "{token}0", token.upper_ascii(), "ann:{token}")
+  with_server(() => {
+    expect last_words("stranger", "HELLO {guess}") == "ERR token\n"
+  })
+}
+
 test "a line that isn't a request closes the connection" {
   line = each("FLOOD", "", "LOAD -1", "LOAD 20001", "LOAD 18446744073709551615", "x".repeat(257))
   with_server(() => {
@@ -135,6 +143,18 @@ test "an app that reconnects is told its calls and orders again" {
     _ = send("ann", "ANSWER 1 closed")
     close("ann")
     expect sign_in("ann") == ["CLOSING 1 b", "PLAN 1 ab bc", "CLOSE 1 2 bc", "STUCK", "OK"]
+  })
+}
+
+test "a plumber can't answer another's order, or change their call" {
+  with_ring(() => {
+    _ = send("ann", "REPAIR spur")
+    _ = send("bo", "REPAIR spur")
+    for request in ["ANSWER 1 closed", "ANSWER 1 stuck", "AVOID 1 ds", "END 1", "CANCEL 1"] {
+      expect send("bo", request) == ["ERR not_yours"]
+    }
+
+    expect sign_in("ann/2") == ["CLOSING 1 spur", "PLAN 1 ds", "CLOSE 1 1 ds", "STUCK", "OK"]
   })
 }
 
@@ -313,6 +333,59 @@ test "whatever fails, a valve that was offered for reopening never counts as clo
 
     _ = sign_in("bo/2")
     expect send("bo/2", "REPAIR spur").has("ISOLATED 2 spur") == not is_ended
+  })
+}
+
+test "whatever fails, a closure that was confirmed is kept, and one that wasn't is still asked for" {
+  with_ring(() => {
+    _ = send("ann", "REPAIR spur")
+    heard = simulate(() => send("ann", "ANSWER 1 closed"))
+    was_told = heard.any(line => line != "ERR down")
+    shown = sign_in("ann/2")
+    expect shown == ["ISOLATED 1 spur", "PLAN 1 ds", "STUCK", "OK"]
+      or (not was_told and shown == ["CLOSING 1 spur", "PLAN 1 ds", "CLOSE 1 1 ds", "STUCK", "OK"])
+  })
+}
+
+test "whatever fails, the number of an order that was sent is never given to another valve" {
+  with_ring(() => {
+    was_sent = simulate(() => send("ann", "REPAIR spur")).has("CLOSE 1 1 ds")
+    is_saved = sign_in("ann/2").has("CLOSE 1 1 ds")
+    expect is_saved or not was_sent
+
+    _ = sign_in("bo/2")
+    expect send("bo/2", "REPAIR b").has(if is_saved { "CLOSE 2 2 ab" } else { "CLOSE 1 1 ab" })
+  })
+}
+
+test "an answer that's sent on two connections at once counts only once" {
+  with_ring(() => {
+    _ = send("ann", "REPAIR spur")
+    _ = sign_in("ann/2")
+    heard = simulate(only: [], () => tasks.map(["ann", "ann/2"], app => send(app, "ANSWER 1 open")))
+    replies = heard.flat_map(lines => lines.filter(line => line.cut(' ').0 is "OK" | "ERR"))
+    expect replies.sorted() == ["ERR no_order", "OK"]
+    expect sign_in("ann/3").has("CLOSE 1 2 ds")
+  })
+}
+
+// It could be the start of "END 12".
+test "a request that's cut off isn't run" {
+  with_ring(() => {
+    for request in ["REPAIR spur", "ANSWER 1 closed"] { _ = send("ann", request) }
+    expect lines_from("ann", "END 1") == []
+    close("ann")
+    expect sign_in("ann").has("ISOLATED 1 spur")
+  })
+}
+
+test "news that comes in the middle of a request doesn't lose either" {
+  with_ring(() => {
+    for request in ["REPAIR spur", "ANSWER 1 closed", "END 1"] { _ = send("ann", request) }
+    expect lines_from("ann", "ANSWER 2 cl") == []
+    _ = send("bo", "REPAIR spur")
+    expect receive("ann") == ["HALT 1 2 ds"]
+    expect send("ann", "osed") == ["FINISHED 1", "ANSWERED 1 2", "OK"]
   })
 }
 

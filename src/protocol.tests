@@ -1,0 +1,35 @@
+fn command_in(line: Str) -> Command? {
+  some(:command(command)) = parse_request(line) else return none
+  command
+}
+
+test command_in {
+  "REPAIR riser"     => :repair("riser")
+  "ANSWER 12 closed" => :answer(12, :closed)
+  "ANSWER 12 open"   => :answer(12, :open)
+  "ANSWER 12 stuck"  => :answer(12, :stuck)
+  "END 12"           => :end(12)
+  "CANCEL 12"        => :end(12)
+  "AVOID 12 main"    => :avoid(12, "main")
+  "FREED main"       => :free("main")
+}
+
+expect parse_request("LOAD 20000") == :load(20_000)
+
+// Nothing is guessed, and a number that's too large doesn't wrap round to a real order's.
+test "a line that's nearly a request isn't one" {
+  line = each(
+    "ANSWER 1",
+    "ANSWER 1 close",
+    "ANSWER 1 closed not",
+    "ANSWER 1x closed",
+    "ANSWER -1 closed",
+    "ANSWER 18446744073709551617 closed",
+    "END",
+    "END 1 2",
+    "END 9223372036854775808",
+    "AVOID 1",
+    "REPAIR riser 2",
+  )
+  expect parse_request(line) is none
+}
