@@ -20,16 +20,18 @@ pub State is store.Tables
 pub State is saved_state.Stored {
   fn rules(before: State, after: State, edit _tx: saved_state.Tx) {
     proved require if before.is_valid() { after.is_valid() }
+    proved require works.keeps_numbers(before.works, after.works)
   }
 }
 
-// Whether every plan is right for the saved pipework.
+// Whether every plan is right for the saved pipework, and no two orders share a number.
 spec fn State.is_valid(self) -> Bool {
-  if @drawings.row(drawn) is some(pipework) {
-    @works.suits(pipework.value)
-  } else {
-    @works.calls.is_empty()
-  }
+  @works.has_unique_orders()
+    and if @drawings.row(drawn) is some(pipework) {
+      @works.suits(pipework.value)
+    } else {
+      @works.calls.is_empty()
+    }
 }
 
 pub proof fn new_state_is_valid() { claim State {}.is_valid() }

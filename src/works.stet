@@ -56,6 +56,12 @@ pub type Works {
     every id, _ in old @calls { keeps_isolation(old self, self, id) }
   }
 
+  // A number stands for one call or one order, and is never given out again.
+  claim every method { keeps_numbers(old self, self) }
+  claim every method {
+    if (old self).has_unique_orders() { @has_unique_orders() }
+  }
+
 pub Works is store.Row
 
 pub fn Works.new() -> Works { Works {} }
@@ -87,6 +93,68 @@ spec fn keeps_isolation(before: Works, after: Works, id: CallId) -> Bool {
     after.calls.get(id) is some(same) and identical(same, call) and after.secures(call)
   } else {
     true
+  }
+}
+
+// Whether this is the number of the valve's unanswered order.
+pub spec fn Works.has_order(self, name: Text, order: Int) -> Bool {
+  @valves.get(name) is some(valve)
+    and valve.step is :closing(number) | :opening(number)
+    and number == order
+}
+
+pub spec fn Works.has_unique_orders(self) -> Bool {
+  every name: Text, order: Int {
+    if @has_order(name, order) {
+      order <= @last_order and every other: Text { other == name or not @has_order(other, order) }
+    }
+  }
+}
+
+// Whether each call and order either means what it did before, or has a number that's new.
+pub spec fn keeps_numbers(before: Works, after: Works) -> Bool {
+  after.last_call >= before.last_call
+    and after.last_order >= before.last_order
+    and every id, call in after.calls {
+      id > before.last_call
+        or (before.calls.get(id) is some(same)
+          and same.plumber == call.plumber
+          and same.pipe == call.pipe)
+    }
+    and every name: Text, order: Int {
+      if after.has_order(name, order) {
+        order > before.last_order or before.valves.get(name) == after.valves.get(name)
+      }
+    }
+}
+
+// These follow a number through any run of changes, each of which keeps the numbers.
+pub proof fn numbers_stay_kept(first: Works, middle: Works, last: Works) {
+  require keeps_numbers(first, middle), keeps_numbers(middle, last)
+  claim keeps_numbers(first, last)
+}
+
+// A late answer can't be taken for another valve, and a repeated one finds no order.
+pub proof fn an_order_has_one_valve(
+  first: Works,
+  middle: Works,
+  last: Works,
+  name: Text,
+  order: OrderId,
+) {
+  require first.has_unique_orders(), first.has_order(name, order)
+  require keeps_numbers(first, middle), keeps_numbers(middle, last)
+  claim every other: Text {
+    if last.has_order(other, order) { other == name and middle.has_order(name, order) }
+  }
+
+  prove order <= first.last_order
+  prove every other: Text {
+    if last.has_order(other, order) { middle.has_order(other, order) }
+  }
+
+  prove every other: Text {
+    if middle.has_order(other, order) { first.has_order(other, order) }
   }
 }
 
@@ -158,7 +226,10 @@ pub fn Works.shut_soon(self) -> Set<Text> {
 pub fn Works.open_call(edit self, pipework: Pipework, plumber: Str, pipe_name: Str) -> CallId {
   claim if (old self).suits(pipework) { @suits(pipework) }
   claim if succeeds {
-    @calls.get(result) is some(call) and pipework.pipes[call.pipe].name == pipe_name
+    result > old @last_call
+      and @calls.get(result) is some(call)
+      and call.plumber == plumber
+      and pipework.pipes[call.pipe].name == pipe_name
   }
 
   pipe = pipework.find_pipe(pipe_name) else fail Rejection.no_pipe
