@@ -57,6 +57,13 @@ pub spec fn Pipework.is_cut_off_by(self, valves: Set<Text>, pipe: Int) -> Bool {
   }
 }
 
+// Whether these are valves of the pipework, and cut the pipe off.
+pub spec fn Pipework.can_isolate_with(self, valves: Set<Text>, pipe: Int) -> Bool {
+  @is_cut_off_by(valves, pipe) and every name in valves {
+    any link in @links { link.valve == name }
+  }
+}
+
 // ## Where water goes
 
 fn Link.is_open(self, shut: Set<Text>) -> Bool { not (@valve is some(name) and shut.has(name)) }
@@ -152,13 +159,20 @@ pub fn Pipework.dry_apartments(self, shut: Set<Text>) -> List<Text> {
 // It doesn't matter which valves are closed at present, since they may be reopened.
 pub fn Pipework.plan(self, pipe: PipeId, unusable: Set<Text>) -> Set<Text>? {
   // With these valves closed the pipe has no water, whatever else is closed too.
-  claim if result is some(valves) { @is_cut_off_by(valves, pipe) }
+  claim if result is some(valves) { @can_isolate_with(valves, pipe) }
   claim if result is some(valves) {
     every name in valves { not unusable.has(name) }
   }
 
   // It only gives up if closing every usable valve wouldn't do.
   claim if result is none { @has_water(@valves().difference(unusable), pipe) }
+  claim if result is none {
+    every way: Set<Text> {
+      if @can_isolate_with(way, pipe) {
+        any name in way { unusable.has(name) }
+      }
+    }
+  }
 
   // The zone is what can't be separated from the pipe.
   usable = @valves().difference(unusable)

@@ -21,6 +21,7 @@ pub State is saved_state.Stored {
   fn rules(before: State, after: State, edit _tx: saved_state.Tx) {
     proved require if before.is_valid() { after.is_valid() }
     proved require works.keeps_numbers(before.works, after.works)
+    proved require keeps_avoiding(before, after)
   }
 }
 
@@ -32,6 +33,14 @@ spec fn State.is_valid(self) -> Bool {
     } else {
       @works.calls.is_empty()
     }
+}
+
+spec fn keeps_avoiding(before: State, after: State) -> Bool {
+  if before.drawings.row(drawn) is some(pipework) {
+    works.keeps_avoiding(pipework.value, before.works, after.works)
+  } else {
+    true
+  }
 }
 
 pub proof fn new_state_is_valid() { claim State {}.is_valid() }
@@ -63,6 +72,7 @@ pub fn State.load(edit self, take pipework: Pipework) {
 // Returns the call that the command opened, if it's one that does.
 pub fn State.run(edit self, plumber: Str, command: Command) -> CallId? {
   claim if (old self).is_valid() { @is_valid() }
+  claim keeps_avoiding(old self, self)
 
   pipework = @pipework()
   @revision += 1

@@ -167,6 +167,54 @@ pub spec fn Works.suits(self, pipework: Pipework) -> Bool {
   every _, call in @calls { call.stage.suits(pipework, call.pipe) }
 }
 
+pub spec fn Works.is_owner(self, plumber: Str, id: Int) -> Bool {
+  @calls.get(id) is some(call) and call.plumber == plumber
+}
+
+// Whether the call may have this plan once it goes round the valve. It brings back no valve that
+// was avoided earlier.
+spec fn Works.is_way_round(
+  self,
+  pipework: Pipework,
+  call: Call,
+  name: Text,
+  way: Set<Text>,
+) -> Bool {
+  pipework.can_isolate_with(way, call.pipe) and every other in way {
+    other != name and not @stuck.has(other) and (call.needs(other) or not call.avoided.has(other))
+  }
+}
+
+pub spec fn Works.may_avoid(self, pipework: Pipework, plumber: Str, id: Int, name: Text) -> Bool {
+  @is_owner(plumber, id)
+    and @calls[id].needs(name)
+    and not @is_secure(name)
+    and any way: Set<Text> { @is_way_round(pipework, @calls[id], name, way) }
+}
+
+// Whether every way to isolate the pipe has a valve that's stuck or avoided.
+spec fn has_no_way(pipework: Pipework, pipe: Int, stuck: Set<Text>, avoided: Set<Text>) -> Bool {
+  every way: Set<Text> {
+    if pipework.can_isolate_with(way, pipe) {
+      any name in way { stuck.has(name) or avoided.has(name) }
+    }
+  }
+}
+
+// Whether each call remembers its avoided valves, and is only sent back to one as a last resort.
+pub spec fn keeps_avoiding(pipework: Pipework, before: Works, after: Works) -> Bool {
+  every id, call in after.calls {
+    if before.calls.get(id) is some(earlier) {
+      every name in earlier.avoided {
+        call.avoided.has(name)
+          and (earlier.needs(name)
+            or not call.needs(name)
+            or has_no_way(pipework, call.pipe, after.stuck, call.avoided))
+      }
+    }
+  }
+}
+
 // ## Questions
 
 pub fn Call.needs(self, name: Str) -> Bool { @stage is :planned(valves) and valves.has(name) }
@@ -251,7 +299,7 @@ pub fn Works.answer(
   position: Position,
 ) {
   claim if (old self).suits(pipework) { @suits(pipework) }
-
+  claim keeps_avoiding(pipework, old self, self)
   claim if fails { identical(self, old self) }
 
   // The answer is recorded for the valve that has this order, and for no other.
@@ -306,6 +354,15 @@ pub fn Works.end_call(edit self, plumber: Str, id: CallId) {
 // plumber who has its order doesn't answer.
 pub fn Works.avoid(edit self, pipework: Pipework, plumber: Str, id: CallId, name: Str) {
   claim if (old self).suits(pipework) { @suits(pipework) }
+  claim keeps_avoiding(pipework, old self, self)
+  claim succeeds == (old self).may_avoid(pipework, plumber, id, name)
+  claim if fails { identical(self, old self) }
+  claim if succeeds {
+    @calls.get(id) is some(widened)
+      and widened.avoided.has(name)
+      and widened.stage is :planned(way)
+      and (old self).is_way_round(pipework, (old @calls)[id], name, way)
+  }
 
   @check_owner(plumber, id)
   call = @calls[id]
@@ -327,6 +384,7 @@ pub fn Works.avoid(edit self, pipework: Pipework, plumber: Str, id: CallId, name
 // Records that a stuck valve works again. Plans that already go round it are left alone.
 pub fn Works.free(edit self, pipework: Pipework, name: Str) {
   claim if (old self).suits(pipework) { @suits(pipework) }
+  claim keeps_avoiding(pipework, old self, self)
 
   if not @stuck.has(name) { fail Rejection.not_stuck }
   @stuck.retain(other => other != name)
@@ -358,6 +416,9 @@ fn Works.valve_with_order(self, order: OrderId) -> Text? {
 // Using a valve that the plumber would rather avoid is better than being blocked.
 fn plan(pipework: Pipework, pipe: PipeId, stuck: Set<Text>, avoided: Set<Text>) -> Stage {
   claim result.suits(pipework, pipe) and result is not :ended
+  claim if result is :planned(valves) and any name in valves { avoided.has(name) } {
+    has_no_way(pipework, pipe, stuck, avoided)
+  }
 
   valves = pipework.plan(pipe, stuck.union(avoided)) else pipework.plan(pipe, stuck)
   :planned(valves else return :blocked)
@@ -366,6 +427,7 @@ fn plan(pipework: Pipework, pipe: PipeId, stuck: Set<Text>, avoided: Set<Text>) 
 // A closed valve that drops out of a plan stays closed until its call ends.
 fn Works.replan(edit self, pipework: Pipework, is_affected: pure fn(Call) -> Bool) {
   claim if (old self).suits(pipework) { @suits(pipework) }
+  claim keeps_avoiding(pipework, old self, self)
   claim every id, call in old @calls {
     is_affected(call) or (@calls.has(id) and identical(@calls[id], call))
   }
