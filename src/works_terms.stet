@@ -1,0 +1,155 @@
+// The terms that claims about the works are written in. None of this is built into the server.
+part of works
+
+// ## Valves and isolation
+
+// Whether the valve was closed when a plumber last reported on it.
+pub spec fn Works.was_left_closed(self, name: Text) -> Bool {
+  @valves.get(name) is some(valve) and valve.step is :closed | :opening(_)
+}
+
+// Whether it's also true that nobody has since been given leave to open it.
+pub spec fn Works.is_secure(self, name: Text) -> Bool {
+  @valves.get(name) is some(valve) and valve.step is :closed
+}
+
+spec fn Works.secures(self, call: Call) -> Bool {
+  call.stage is :planned(valves) and every name in valves { @is_secure(name) }
+}
+
+spec fn keeps_position(before: Works, after: Works, name: Text) -> Bool {
+  after.was_left_closed(name) == before.was_left_closed(name)
+    and (before.is_secure(name) or not after.is_secure(name))
+    and (after.valves.has(name) or not before.valves.has(name))
+}
+
+spec fn keeps_isolation(before: Works, after: Works, id: CallId) -> Bool {
+  if before.calls.get(id) is some(call) and before.secures(call) {
+    after.calls.get(id) is some(same) and identical(same, call) and after.secures(call)
+  } else {
+    true
+  }
+}
+
+spec fn Stage.suits(self, pipework: Pipework, pipe: PipeId) -> Bool {
+  if self is :planned(valves) { pipework.is_cut_off_by(valves, pipe) } else { true }
+}
+
+// Whether every call's plan cuts its pipe off in this pipework.
+pub spec fn Works.suits(self, pipework: Pipework) -> Bool {
+  every _, call in @calls { call.stage.suits(pipework, call.pipe) }
+}
+
+// ## Numbers
+
+// Whether this is the number of the valve's unanswered order.
+pub spec fn Works.has_order(self, name: Text, order: Int) -> Bool {
+  @valves.get(name) is some(valve)
+    and valve.step is :closing(number) | :opening(number)
+    and number == order
+}
+
+pub spec fn Works.has_unique_orders(self) -> Bool {
+  every name: Text, order: Int {
+    if @has_order(name, order) {
+      order <= @last_order and every other: Text { other == name or not @has_order(other, order) }
+    }
+  }
+}
+
+// Whether each call and order either means what it did before, or has a number that's new.
+pub spec fn keeps_numbers(before: Works, after: Works) -> Bool {
+  after.last_call >= before.last_call
+    and after.last_order >= before.last_order
+    and every id, call in after.calls {
+      id > before.last_call
+        or (before.calls.get(id) is some(same)
+          and same.plumber == call.plumber
+          and same.pipe == call.pipe)
+    }
+    and every name: Text, order: Int {
+      if after.has_order(name, order) {
+        order > before.last_order or before.valves.get(name) == after.valves.get(name)
+      }
+    }
+}
+
+// These follow a number through any run of changes, each of which keeps the numbers.
+pub proof fn numbers_stay_kept(first: Works, middle: Works, last: Works) {
+  require keeps_numbers(first, middle), keeps_numbers(middle, last)
+  claim keeps_numbers(first, last)
+}
+
+// A late answer can't be taken for another valve, and a repeated one finds no order.
+pub proof fn an_order_has_one_valve(
+  first: Works,
+  middle: Works,
+  last: Works,
+  name: Text,
+  order: OrderId,
+) {
+  require first.has_unique_orders(), first.has_order(name, order)
+  require keeps_numbers(first, middle), keeps_numbers(middle, last)
+  claim every other: Text {
+    if last.has_order(other, order) { other == name and middle.has_order(name, order) }
+  }
+
+  prove order <= first.last_order
+  prove every other: Text {
+    if last.has_order(other, order) { middle.has_order(other, order) }
+  }
+
+  prove every other: Text {
+    if middle.has_order(other, order) { first.has_order(other, order) }
+  }
+}
+
+// ## What a plumber may ask for
+
+pub spec fn Works.is_owner(self, plumber: Str, id: Int) -> Bool {
+  @calls.get(id) is some(call) and call.plumber == plumber
+}
+
+// Whether the call may have this plan once it goes round the valve. It brings back no valve that
+// was avoided earlier.
+spec fn Works.is_way_round(
+  self,
+  pipework: Pipework,
+  call: Call,
+  name: Text,
+  way: Set<Text>,
+) -> Bool {
+  pipework.can_isolate_with(way, call.pipe) and every other in way {
+    other != name and not @stuck.has(other) and (call.needs(other) or not call.avoided.has(other))
+  }
+}
+
+pub spec fn Works.may_avoid(self, pipework: Pipework, plumber: Str, id: Int, name: Text) -> Bool {
+  @is_owner(plumber, id)
+    and @calls[id].needs(name)
+    and not @is_secure(name)
+    and any way: Set<Text> { @is_way_round(pipework, @calls[id], name, way) }
+}
+
+// Whether every way to isolate the pipe has a valve that's stuck or avoided.
+spec fn has_no_way(pipework: Pipework, pipe: Int, stuck: Set<Text>, avoided: Set<Text>) -> Bool {
+  every way: Set<Text> {
+    if pipework.can_isolate_with(way, pipe) {
+      any name in way { stuck.has(name) or avoided.has(name) }
+    }
+  }
+}
+
+// Whether each call remembers its avoided valves, and is only sent back to one as a last resort.
+pub spec fn keeps_avoiding(pipework: Pipework, before: Works, after: Works) -> Bool {
+  every id, call in after.calls {
+    if before.calls.get(id) is some(earlier) {
+      every name in earlier.avoided {
+        call.avoided.has(name)
+          and (earlier.needs(name)
+            or not call.needs(name)
+            or has_no_way(pipework, call.pipe, after.stuck, call.avoided))
+      }
+    }
+  }
+}
