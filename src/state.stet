@@ -62,6 +62,8 @@ pub fn State.notices_for(self, plumber: Str) -> List<Notice> {
 // Every app may load the drawing as it starts, so the same one is accepted at any time.
 pub fn State.load(edit self, take pipework: Pipework) {
   claim if (old self).is_valid() { @is_valid() }
+  claim succeeds == (old @works.calls.is_empty() or pipework == (old self).pipework().value)
+  claim if succeeds { @pipework().value == pipework } else { identical(@drawings, old @drawings) }
 
   if pipework == @pipework().value { return }
   @works.change_pipework(pipework)
@@ -69,10 +71,55 @@ pub fn State.load(edit self, take pipework: Pipework) {
   @revision += 1
 }
 
+// Whether the command has to be accepted. Any other has to be refused.
+spec fn State.allows(self, pipework: Pipework, plumber: Str, command: Command) -> Bool {
+  match command {
+    :repair(pipe) => @works.may_open(pipework, plumber, pipe)
+    :answer(order, position) => @works.may_answer(plumber, order, position)
+    :end(call) => @works.is_owner(plumber, call)
+    :avoid(call, valve) => @works.may_avoid(pipework, plumber, call, valve)
+    :free(valve) => @works.stuck.has(valve)
+  }
+}
+
 // Returns the call that the command opened, if it's one that does.
 pub fn State.run(edit self, plumber: Str, command: Command) -> CallId? {
   claim if (old self).is_valid() { @is_valid() }
   claim keeps_avoiding(old self, self)
+  claim if (old self).is_valid() {
+    succeeds == (old self).allows((old self).pipework().value, plumber, command)
+  }
+
+  claim if fails { identical(@works, old @works) }
+
+  // An accepted command does what it says.
+  claim if (old self).is_valid() and succeeds {
+    match command {
+      :repair(pipe) => result is some(id)
+        and not (old @works).calls.has(id)
+        and @works.is_owner(plumber, id)
+        and @works.is_under_way(id)
+        and @pipework().value.pipes.get(@works.calls[id].pipe)?.name == pipe
+      :answer(order, position) => works.records_answer(old @works, @works, order, position)
+      :end(id) => not @works.is_under_way(id)
+      :avoid(id, valve) =>
+        @works.calls.get(id) is some(call) and call.avoided.has(valve) and not call.needs(valve)
+      :free(valve) => not @works.stuck.has(valve)
+    }
+  }
+
+  // A repair stays under way, and stays isolated if it is, until its own plumber ends it.
+  claim every id, call in old @works.calls {
+    (command == :end(id) and call.plumber == plumber)
+      or (works.keeps_isolation(old @works, @works, id)
+        and @works.is_under_way(id) == (old @works).is_under_way(id))
+  }
+
+  // Only the plumber who has a valve's order can report on it.
+  claim every name: Text {
+    works.keeps_position(old @works, @works, name)
+      or (command is :answer(order, _) and (old @works).has_asked(plumber, name, order))
+  }
 
   pipework = @pipework()
   @revision += 1

@@ -58,6 +58,11 @@ pub type Works {
     every id, _ in old @calls { keeps_isolation(old self, self, id) }
   }
 
+  // Nothing else ends a repair, and one that has ended never starts again.
+  claim every method except [end_call] {
+    every id, _ in old @calls { @is_under_way(id) == (old self).is_under_way(id) }
+  }
+
   // A number stands for one call or one order, and is never given out again.
   claim every method { keeps_numbers(old self, self) }
   claim every method {
@@ -126,11 +131,15 @@ pub fn Works.shut_soon(self) -> Set<Text> {
 
 pub fn Works.open_call(edit self, pipework: Pipework, plumber: Str, pipe_name: Str) -> CallId {
   claim if (old self).suits(pipework) { @suits(pipework) }
+  claim keeps_avoiding(pipework, old self, self)
+  claim succeeds == (old self).may_open(pipework, plumber, pipe_name)
+  claim if fails { identical(self, old self) }
   claim if succeeds {
     result > old @last_call
       and @calls.get(result) is some(call)
       and call.plumber == plumber
-      and pipework.pipes[call.pipe].name == pipe_name
+      and call.stage is not :ended
+      and pipework.pipes.get(call.pipe)?.name == pipe_name
   }
 
   pipe = pipework.find_pipe(pipe_name) else fail Rejection.no_pipe
@@ -154,6 +163,14 @@ pub fn Works.answer(
   claim if (old self).suits(pipework) { @suits(pipework) }
   claim keeps_avoiding(pipework, old self, self)
   claim if fails { identical(self, old self) }
+
+  claim if (old self).has_unique_orders() {
+    succeeds == (old self).may_answer(plumber, order, position)
+  }
+
+  claim if (old self).has_unique_orders() and succeeds {
+    records_answer(old self, self, order, position)
+  }
 
   // The answer is recorded for the valve that has this order, and for no other.
   claim if succeeds {
@@ -190,13 +207,18 @@ pub fn Works.answer(
 // plumber may have turned those valves already.
 pub fn Works.end_call(edit self, plumber: Str, id: CallId) {
   claim succeeds == ((old @calls).get(id)?.plumber == plumber)
+  claim if succeeds { not @is_under_way(id) } else { identical(self, old self) }
   claim every other, _ in old @calls {
-    (succeeds and other == id) or keeps_isolation(old self, self, other)
+    (succeeds and other == id)
+      or (keeps_isolation(old self, self, other)
+        and @is_under_way(other) == (old self).is_under_way(other))
   }
 
   claim every pipework: Pipework {
     if (old self).suits(pipework) { @suits(pipework) }
   }
+
+  claim every pipework: Pipework { keeps_avoiding(pipework, old self, self) }
 
   @check_owner(plumber, id)
   @calls[id].stage = :ended
@@ -238,6 +260,8 @@ pub fn Works.avoid(edit self, pipework: Pipework, plumber: Str, id: CallId, name
 pub fn Works.free(edit self, pipework: Pipework, name: Str) {
   claim if (old self).suits(pipework) { @suits(pipework) }
   claim keeps_avoiding(pipework, old self, self)
+  claim succeeds == (old @stuck).has(name)
+  claim if succeeds { not @stuck.has(name) } else { identical(self, old self) }
 
   if not @stuck.has(name) { fail Rejection.not_stuck }
   @stuck.retain(other => other != name)
@@ -247,6 +271,8 @@ pub fn Works.free(edit self, pipework: Pipework, name: Str) {
 
 // Prepares for a new drawing. A valve that keeps its name stays stuck.
 pub fn Works.change_pipework(edit self, pipework: Pipework) {
+  claim succeeds == (old @calls).is_empty()
+
   if not @calls.is_empty() { fail Rejection.busy }
   @stuck.retain_all(pipework.valves())
 }
@@ -258,6 +284,9 @@ fn Works.check_owner(self, plumber: Str, id: CallId) {
 
 fn Works.valve_with_order(self, order: OrderId) -> Text? {
   claim if result is some(name) { @valves.get(name) is some(valve) and valve.order() == order }
+  claim if result is none {
+    every name: Text { not @has_order(name, order) }
+  }
 
   for name, valve in @valves {
     if valve.order() == order { return name }

@@ -17,13 +17,13 @@ spec fn Works.secures(self, call: Call) -> Bool {
   call.stage is :planned(valves) and every name in valves { @is_secure(name) }
 }
 
-spec fn keeps_position(before: Works, after: Works, name: Text) -> Bool {
+pub spec fn keeps_position(before: Works, after: Works, name: Text) -> Bool {
   after.was_left_closed(name) == before.was_left_closed(name)
     and (before.is_secure(name) or not after.is_secure(name))
     and (after.valves.has(name) or not before.valves.has(name))
 }
 
-spec fn keeps_isolation(before: Works, after: Works, id: CallId) -> Bool {
+pub spec fn keeps_isolation(before: Works, after: Works, id: CallId) -> Bool {
   if before.calls.get(id) is some(call) and before.secures(call) {
     after.calls.get(id) is some(same) and identical(same, call) and after.secures(call)
   } else {
@@ -108,6 +108,43 @@ pub proof fn an_order_has_one_valve(
 
 pub spec fn Works.is_owner(self, plumber: Str, id: Int) -> Bool {
   @calls.get(id) is some(call) and call.plumber == plumber
+}
+
+pub spec fn Works.may_open(self, pipework: Pipework, plumber: Str, pipe_name: Str) -> Bool {
+  pipework.pipes.find_where(pipe => pipe.name == pipe_name) is some(pipe)
+    and @calls.values().count(call => call.plumber == plumber) < 32
+    and every _, call in @calls {
+      call.plumber != plumber or call.pipe != pipe or call.stage is :ended
+    }
+}
+
+// Whether the valve has this order, on one of this plumber's calls.
+pub spec fn Works.has_asked(self, plumber: Str, name: Text, order: Int) -> Bool {
+  @has_order(name, order) and @is_owner(plumber, @valves[name].call)
+}
+
+// A valve that was left closed can't be stuck open.
+pub spec fn Works.may_answer(self, plumber: Str, order: Int, position: Position) -> Bool {
+  any name: Text {
+    @has_asked(plumber, name, order) and not (position is :stuck and @was_left_closed(name))
+  }
+}
+
+// Whether the answer is on record for the valve that had this order, and the order is over.
+pub spec fn records_answer(before: Works, after: Works, order: Int, position: Position) -> Bool {
+  every name: Text {
+    if before.has_order(name, order) {
+      after.was_left_closed(name) == (position is :closed)
+        and after.stuck.has(name) == (position is :stuck or before.stuck.has(name))
+        and not after.has_order(name, order)
+    } else {
+      keeps_position(before, after, name)
+    }
+  }
+}
+
+pub spec fn Works.is_under_way(self, id: Int) -> Bool {
+  @calls.get(id) is some(call) and call.stage is not :ended
 }
 
 // Whether the call may have this plan once it goes round the valve. It brings back no valve that
