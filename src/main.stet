@@ -9,8 +9,16 @@ import tasks
 import server/config
 import server/listener
 import server/saved_state
-import ./state { database }
+import ./state { State, database }
 import ./talk
+import ./works { Works }
+
+// Repairs end and valves move only by a signed-in plumber's request, so that the claims on these
+// callers cover the whole server.
+claim never uses Works.end_call except [State.run]
+claim never uses Works.answer except [State.run]
+claim never uses State.run except [talk.respond]
+claim never uses talk.respond except [talk.handle_connection]
 
 data Options is cli.Cli {
   listen: net.Address,  // where the plumbers' apps connect

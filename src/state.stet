@@ -22,6 +22,15 @@ pub State is saved_state.Stored {
     proved require if before.is_valid() { after.is_valid() }
     proved require works.keeps_numbers(before.works, after.works)
     proved require keeps_avoiding(before, after)
+
+    // The drawing is fixed while any call is open, and so is an isolated repair until it's ended.
+    proved require before.works.calls.is_empty() or identical(after.drawings, before.drawings)
+    proved require every id, _ in before.works.calls {
+      works.keeps_isolation(before.works, after.works, id) or not after.works.is_under_way(id)
+    }
+
+    // Otherwise the apps wouldn't hear of the change.
+    proved require after.revision > before.revision or identical(after, before)
   }
 }
 
@@ -64,6 +73,7 @@ pub fn State.load(edit self, take pipework: Pipework) {
   claim if (old self).is_valid() { @is_valid() }
   claim succeeds == (old @works.calls.is_empty() or pipework == (old self).pipework().value)
   claim if succeeds { @pipework().value == pipework } else { identical(@drawings, old @drawings) }
+  claim identical(@works.calls, old @works.calls) and identical(@works.valves, old @works.valves)
 
   if pipework == @pipework().value { return }
   @works.change_pipework(pipework)

@@ -6,11 +6,12 @@ import server/auth_throttle
 import server/config
 import server/listener
 import server/rules
+import server/saved_state
 import ./drawing { BadDrawing }
 import ./feed { Feed }
 import ./protocol { Request }
 import ./rejection { Rejection }
-import ./state { database }
+import ./state { State, database }
 
 const max_line_size = 256
 
@@ -27,6 +28,14 @@ pub const options: listener.Options = listener.Options {
 type Session { plumber: Text, feed: Feed = Feed.new(), revision: Int? = none }
 
 pub fn handle_connection(edit connection: listener.Connection, tokens: config.Tokens) {
+  // Each request is run as it was read, for the plumber who signed in on this connection.
+  claim before respond(_, sender, asked) {
+    last sign_in returned some(signed_in)
+      and last protocol.parse_request returned some(parsed)
+      and sender == signed_in
+      and asked == parsed
+  }
+
   plumber = sign_in(edit connection, tokens) else return connection.send("ERR token\n")
 
   // A repair can take hours. TCP keepalive drops a connection that's dead.
@@ -83,6 +92,10 @@ fn Session.next_line(edit self, edit connection: listener.Connection) -> List<u8
 
 // Returns the plumber's name.
 fn sign_in(edit connection: listener.Connection, tokens: config.Tokens) -> Text? {
+  claim if succeeds and result is some(plumber) {
+    last auth_throttle.verify_token_text returned :valid(owner) and owner == plumber
+  }
+
   connection.mark_idle()
   token = try protocol.parse_hello(connection.read_line(max_line_size))
   match auth_throttle.verify_token_text(connection.socket, token, tokens) {
@@ -92,6 +105,12 @@ fn sign_in(edit connection: listener.Connection, tokens: config.Tokens) -> Text?
 }
 
 fn respond(edit connection: listener.Connection, plumber: Str, request: Request) -> Text {
+  claim before State.run(_, sender, command) { sender == plumber and request == :command(command) }
+
+  // A command is only acknowledged once the store has run it and saved it.
+  claim if succeeds and request is :command(_) { State.run returned _ }
+  claim if succeeds and request is not :ping { saved_state.Database.change returned _ }
+
   match request {
     :ping => {}
     :load(line_count) => {
