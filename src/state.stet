@@ -34,14 +34,16 @@ pub State is saved_state.Stored {
   }
 }
 
-// Whether every plan is right for the saved pipework, and no two orders share a number.
+// Whether every plan is right for the saved pipework, and every order that's due has been given,
+// under a number of its own.
 spec fn State.is_valid(self) -> Bool {
-  @works.has_unique_orders()
-    and if @drawings.row(drawn) is some(pipework) {
-      @works.suits(pipework.value)
-    } else {
-      @works.calls.is_empty()
-    }
+  has_right_plans = if @drawings.row(drawn) is some(pipework) {
+    @works.suits(pipework.value) and @works.minds_stuck_valves(pipework.value)
+  } else {
+    @works.calls.is_empty()
+  }
+
+  has_right_plans and @works.is_settled() and @works.has_unique_orders()
 }
 
 spec fn keeps_avoiding(before: State, after: State) -> Bool {

@@ -63,6 +63,11 @@ pub type Works {
     every id, _ in old @calls { @is_under_way(id) == (old self).is_under_way(id) }
   }
 
+  // No change leaves out an order that's due.
+  claim every pub method {
+    if (old self).is_settled() { @is_settled() }
+  }
+
   // A number stands for one call or one order, and is never given out again.
   claim every method { keeps_numbers(old self, self) }
   claim every method {
@@ -87,6 +92,7 @@ pub fn Valve.order(self) -> OrderId? {
 // Returns the oldest call whose plan has this valve.
 pub fn Works.needed_by(self, name: Str) -> CallId? {
   claim (result is none) == every _, call in @calls { not call.needs(name) }
+  claim if result is some(id) { @calls.get(id) is some(call) and call.needs(name) }
 
   for id, call in @calls {
     if call.needs(name) { return id }
@@ -131,6 +137,7 @@ pub fn Works.shut_soon(self) -> Set<Text> {
 
 pub fn Works.open_call(edit self, pipework: Pipework, plumber: Str, pipe_name: Str) -> CallId {
   claim if (old self).suits(pipework) { @suits(pipework) }
+  claim if (old self).minds_stuck_valves(pipework) { @minds_stuck_valves(pipework) }
   claim keeps_avoiding(pipework, old self, self)
   claim succeeds == (old self).may_open(pipework, plumber, pipe_name)
   claim if fails { identical(self, old self) }
@@ -161,6 +168,7 @@ pub fn Works.answer(
   position: Position,
 ) {
   claim if (old self).suits(pipework) { @suits(pipework) }
+  claim if (old self).minds_stuck_valves(pipework) { @minds_stuck_valves(pipework) }
   claim keeps_avoiding(pipework, old self, self)
   claim if fails { identical(self, old self) }
 
@@ -190,6 +198,12 @@ pub fn Works.answer(
       if @valves[name].step is :opening(_) { fail Rejection.was_closed }
       @valves.retain((other, _) => other != name)
       @stuck.add(name)
+      prove every _, other in @calls {
+        if other.stage.minds(pipework, other.pipe, old @stuck) and not other.needs(name) {
+          other.stage.minds(pipework, other.pipe, @stuck)
+        }
+      }
+
       @replan(pipework, other => other.needs(name))
     }
   }
@@ -199,6 +213,7 @@ pub fn Works.answer(
   }
 
   prove not (old self).is_secure(name)
+  prove if (old self).minds_stuck_valves(pipework) { @minds_stuck_valves(pipework) }
   prove every id, _ in old @calls { keeps_isolation(old self, self, id) }
   @settle()
 }
@@ -218,6 +233,10 @@ pub fn Works.end_call(edit self, plumber: Str, id: CallId) {
     if (old self).suits(pipework) { @suits(pipework) }
   }
 
+  claim every pipework: Pipework {
+    if (old self).minds_stuck_valves(pipework) { @minds_stuck_valves(pipework) }
+  }
+
   claim every pipework: Pipework { keeps_avoiding(pipework, old self, self) }
 
   @check_owner(plumber, id)
@@ -229,6 +248,7 @@ pub fn Works.end_call(edit self, plumber: Str, id: CallId) {
 // plumber who has its order doesn't answer.
 pub fn Works.avoid(edit self, pipework: Pipework, plumber: Str, id: CallId, name: Str) {
   claim if (old self).suits(pipework) { @suits(pipework) }
+  claim if (old self).minds_stuck_valves(pipework) { @minds_stuck_valves(pipework) }
   claim keeps_avoiding(pipework, old self, self)
   claim succeeds == (old self).may_avoid(pipework, plumber, id, name)
   claim if fails { identical(self, old self) }
@@ -259,6 +279,7 @@ pub fn Works.avoid(edit self, pipework: Pipework, plumber: Str, id: CallId, name
 // Records that a stuck valve works again. Plans that already go round it are left alone.
 pub fn Works.free(edit self, pipework: Pipework, name: Str) {
   claim if (old self).suits(pipework) { @suits(pipework) }
+  claim if (old self).minds_stuck_valves(pipework) { @minds_stuck_valves(pipework) }
   claim keeps_avoiding(pipework, old self, self)
   claim succeeds == (old @stuck).has(name)
   claim if succeeds { not @stuck.has(name) } else { identical(self, old self) }
@@ -266,6 +287,9 @@ pub fn Works.free(edit self, pipework: Pipework, name: Str) {
   if not @stuck.has(name) { fail Rejection.not_stuck }
   @stuck.retain(other => other != name)
   @replan(pipework, call => call.stage is :blocked)
+
+  // This step keeps the proof quick.
+  prove if (old self).minds_stuck_valves(pipework) { @minds_stuck_valves(pipework) }
   @settle()
 }
 
@@ -298,6 +322,7 @@ fn Works.valve_with_order(self, order: OrderId) -> Text? {
 // Using a valve that the plumber would rather avoid is better than being blocked.
 fn plan(pipework: Pipework, pipe: PipeId, stuck: Set<Text>, avoided: Set<Text>) -> Stage {
   claim result.suits(pipework, pipe) and result is not :ended
+  claim result.minds(pipework, pipe, stuck)
   claim if result is :planned(valves) and any name in valves { avoided.has(name) } {
     has_no_way(pipework, pipe, stuck, avoided)
   }
@@ -314,7 +339,33 @@ fn Works.replan(edit self, pipework: Pipework, is_affected: pure fn(Call) -> Boo
     is_affected(call) or (@calls.has(id) and identical(@calls[id], call))
   }
 
-  for id in @calls.keys() {
+  claim every id, call in @calls {
+    (old @calls).get(id) is some(earlier)
+      and if is_affected(earlier) {
+        call.stage.minds(pipework, call.pipe, @stuck)
+      } else {
+        identical(call, earlier)
+      }
+  }
+
+  ids = @calls.keys()
+  for done, id in ids {
+    invariant every i in 0..done {
+      (old @calls).get(ids[i]) is some(earlier)
+        and @calls.get(ids[i]) is some(call)
+        and if is_affected(earlier) {
+          call.stage.minds(pipework, call.pipe, @stuck)
+        } else {
+          identical(call, earlier)
+        }
+    }
+
+    invariant every i in done..ids.size {
+      (old @calls).get(ids[i]) is some(earlier)
+        and @calls.get(ids[i]) is some(call)
+        and identical(call, earlier)
+    }
+
     edit call = @calls[id]
     if is_affected(call) { call.stage = plan(pipework, call.pipe, @stuck, call.avoided) }
   }
@@ -330,6 +381,8 @@ fn Works.settle(edit self) {
     if (old self).secures(call) { @secures(call) }
   }
 
+  claim @is_settled()
+
   @order_closures()
   @release_valves()
   @forget_finished_calls()
@@ -337,6 +390,7 @@ fn Works.settle(edit self) {
 
 fn Works.order_closures(edit self) {
   claim every name: Text { @is_secure(name) == (old self).is_secure(name) }
+  claim @has_ordered_closures()
 
   for id, call in @calls {
     :planned(planned) = call.stage else continue
@@ -357,7 +411,15 @@ fn Works.release_valves(edit self) {
     }
   }
 
-  for name in @valves.keys() {
+  claim @has_released_valves()
+
+  names = @valves.keys()
+  for done, name in names {
+    invariant every i in 0..done {
+      @valves.get(names[i]) is some(valve)
+        and (valve.step is not :closed or @is_under_way(valve.call))
+    }
+
     Valve { call, step } = copy @valves[name]
     if step is not :closed or @calls[call].stage is not :ended { continue }
 
@@ -371,6 +433,8 @@ fn Works.release_valves(edit self) {
 }
 
 fn Works.forget_finished_calls(edit self) {
+  claim @has_no_finished_call()
+
   in_charge = Set.of(@valves.map((_, valve) => valve.call))
   @calls.retain((id, call) => call.stage is not :ended or in_charge.has(id))
 }

@@ -40,6 +40,49 @@ pub spec fn Works.suits(self, pipework: Pipework) -> Bool {
   every _, call in @calls { call.stage.suits(pipework, call.pipe) }
 }
 
+// Whether no plan has a stuck valve, and a call is only blocked if nothing else would do.
+pub spec fn Works.minds_stuck_valves(self, pipework: Pipework) -> Bool {
+  every _, call in @calls { call.stage.minds(pipework, call.pipe, @stuck) }
+}
+
+spec fn Stage.minds(self, pipework: Pipework, pipe: PipeId, stuck: Set<Text>) -> Bool {
+  match self {
+    :planned(valves) => every name in valves { not stuck.has(name) }
+    :blocked => every way: Set<Text> {
+      if pipework.can_isolate_with(way, pipe) {
+        any name in way { stuck.has(name) }
+      }
+    }
+    :ended => true
+  }
+}
+
+// ## Nothing is left waiting
+
+// Whether each valve of each plan is closed, or has an order.
+spec fn Works.has_ordered_closures(self) -> Bool {
+  every _, call in @calls {
+    every name: Text {
+      if call.needs(name) { @valves.has(name) }
+    }
+  }
+}
+
+// Whether each valve that's closed and has no order belongs to a repair that's under way.
+spec fn Works.has_released_valves(self) -> Bool {
+  every _, valve in @valves { valve.step is not :closed or @is_under_way(valve.call) }
+}
+
+spec fn Works.has_no_finished_call(self) -> Bool {
+  every id, call in @calls {
+    call.stage is not :ended or any _, valve in @valves { valve.call == id }
+  }
+}
+
+pub spec fn Works.is_settled(self) -> Bool {
+  @has_ordered_closures() and @has_released_valves() and @has_no_finished_call()
+}
+
 // ## Numbers
 
 // Whether this is the number of the valve's unanswered order.
