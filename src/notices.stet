@@ -37,9 +37,74 @@ pub spec fn Notice.is_safe(self, pipework: Pipework, works: Works) -> Bool {
   }
 }
 
+// Whether the notice says how things stand, and is this plumber's to hear.
+pub spec fn Notice.is_accurate(self, works: Works, plumber: Str) -> Bool {
+  match self {
+    :closing(id, _) => works.is_owner(plumber, id)
+      and works.calls[id].stage is :planned(valves)
+      and any name in valves { not works.is_secure(name) }
+    :isolated(id, _) => works.is_owner(plumber, id) and works.calls[id].stage is :planned(_)
+    :blocked(id, _) => works.is_owner(plumber, id) and works.calls[id].stage is :blocked
+    :ended(id, _) => works.is_owner(plumber, id) and works.calls[id].stage is :ended
+    :plan(id, names) => works.is_owner(plumber, id)
+      and works.calls[id].stage is :planned(valves)
+      and names == valves.keys()
+    :close(id, order, name) => works.has_asked(plumber, name, order)
+      and works.valves[name].call == id
+      and not works.was_left_closed(name)
+      and works.is_in_a_plan(name)
+    :reopen(id, order, name) => works.has_asked(plumber, name, order)
+      and works.valves[name].call == id
+      and works.was_left_closed(name)
+      and not works.is_in_a_plan(name)
+    :halt(id, order, name) => works.has_asked(plumber, name, order)
+      and works.valves[name].call == id
+      and works.was_left_closed(name) == works.is_in_a_plan(name)
+    :waiting(id, name, holder) => works.is_owner(plumber, id)
+      and works.is_held_up(id, name)
+      and works.is_owner(holder, works.valves[name].call)
+    :stuck(names) => names == works.stuck.keys()
+    :affects(_, _) | :dry(_) | :forecast(_) => true
+  }
+}
+
+// Whether the notice tells this call of the valve's order, or of a wait for it.
+spec fn Notice.is_about(self, id: CallId, name: Text) -> Bool {
+  self is :close(call, _, valve)
+      | :reopen(call, _, valve)
+      | :halt(call, _, valve)
+      | :waiting(call, valve, _)
+    and call == id
+    and valve == name
+}
+
+spec fn Notice.is_status_of(self, id: CallId) -> Bool {
+  self is :closing(call, _) | :isolated(call, _) | :blocked(call, _) | :ended(call, _)
+    and call == id
+}
+
+// Whether the call has to hear of the valve: it has an order, which is the call's or holds it up.
+spec fn concerns(works: Works, id: CallId, name: Text) -> Bool {
+  works.is_held_up(id, name) or (works.valves.get(name)?.call == id and not works.is_secure(name))
+}
+
+// Whether the notices have the call's status, each of its orders and each of its waits.
+pub spec fn covers_call(notices: [Notice], works: Works, id: CallId) -> Bool {
+  any notice in notices { notice.is_status_of(id) } and every name, _ in works.valves {
+    if concerns(works, id, name) {
+      any notice in notices { notice.is_about(id, name) }
+    }
+  }
+}
+
 pub fn for_plumber(pipework: Pipework, works: Works, plumber: Str) -> List<Notice> {
   claim if works.suits(pipework) {
     every notice in result { notice.is_safe(pipework, works) }
+  }
+
+  claim every notice in result { notice.is_accurate(works, plumber) }
+  claim every id, call in works.calls {
+    if call.plumber == plumber { covers_call(result, works, id) }
   }
 
   // There's always a list of dry apartments, and it goes by the plumbers' last reports.
@@ -69,6 +134,8 @@ spec fn Notice.is_sound_for_call(self, pipework: Pipework, works: Works) -> Bool
 fn about_call(pipework: Pipework, works: Works, id: CallId, call: Call) -> List<Notice> {
   proved require works.calls.has(id) and identical(works.calls[id], call)
   claim every notice in result { notice.is_sound_for_call(pipework, works) }
+  claim every notice in result { notice.is_accurate(works, call.plumber) }
+  claim covers_call(result, works, id)
 
   var notices: List<Notice> = [status(pipework, works, id, call)]
   if call.stage is :planned(valves) {
@@ -86,6 +153,7 @@ fn about_call(pipework: Pipework, works: Works, id: CallId, call: Call) -> List<
 fn status(pipework: Pipework, works: Works, id: CallId, call: Call) -> Notice {
   proved require works.calls.has(id) and identical(works.calls[id], call)
   claim result.is_sound_for_call(pipework, works)
+  claim result.is_accurate(works, call.plumber) and result.is_status_of(id)
   claim (result is :isolated(_, _)) == works.is_isolated(call)
 
   pipe = pipework.pipes[call.pipe].name
@@ -99,6 +167,12 @@ fn status(pipework: Pipework, works: Works, id: CallId, call: Call) -> Notice {
 // A call hears of its own orders, and of other calls' orders that hold it up.
 fn about_valve(works: Works, id: CallId, call: Call, name: Str, valve: Valve) -> Notice? {
   proved require works.valves.get(name) == valve
+  proved require works.calls.has(id) and identical(works.calls[id], call)
+  claim (result is not none) == concerns(works, id, name)
+  claim if result is some(notice) {
+    notice.is_about(id, name) and notice.is_accurate(works, call.plumber)
+  }
+
   claim every pipework: Pipework {
     if result is some(notice) { notice.is_sound_for_call(pipework, works) }
   }

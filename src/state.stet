@@ -67,6 +67,11 @@ pub fn State.notices_for(self, plumber: Str) -> List<Notice> {
     every notice in result { notice.is_safe(@pipework().value, @works) }
   }
 
+  claim every notice in result { notice.is_accurate(@works, plumber) }
+  claim every id, call in @works.calls {
+    if call.plumber == plumber { notices.covers_call(result, @works, id) }
+  }
+
   notices.for_plumber(@pipework().value, @works, plumber)
 }
 

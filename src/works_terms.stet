@@ -13,6 +13,19 @@ pub spec fn Works.is_secure(self, name: Text) -> Bool {
   @valves.get(name) is some(valve) and valve.step is :closed
 }
 
+pub spec fn Works.is_in_a_plan(self, name: Text) -> Bool {
+  any _, call in @calls { call.stage is :planned(valves) and valves.has(name) }
+}
+
+// Whether the call's plan has this valve, and another call has its order.
+pub spec fn Works.is_held_up(self, id: Int, name: Text) -> Bool {
+  @calls.get(id)?.stage is some(:planned(valves))
+    and valves.has(name)
+    and @valves.get(name) is some(valve)
+    and valve.call != id
+    and valve.step is not :closed
+}
+
 spec fn Works.secures(self, call: Call) -> Bool {
   call.stage is :planned(valves) and every name in valves { @is_secure(name) }
 }
