@@ -430,6 +430,9 @@ fn Works.release_valves(edit self) {
       @valves[name] = Valve { call, step: :opening(@last_order) }
     }
   }
+
+  // This step keeps the proof quick.
+  prove every name, _ in @valves { names.has(name) }
 }
 
 fn Works.forget_finished_calls(edit self) {

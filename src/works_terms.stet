@@ -150,13 +150,8 @@ pub proof fn an_order_has_one_valve(
     if last.has_order(other, order) { other == name and middle.has_order(name, order) }
   }
 
-  prove order <= first.last_order
   prove every other: Text {
     if last.has_order(other, order) { middle.has_order(other, order) }
-  }
-
-  prove every other: Text {
-    if middle.has_order(other, order) { first.has_order(other, order) }
   }
 }
 
