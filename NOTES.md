@@ -12,6 +12,9 @@
 4. The list of dry apartments has every apartment without water, and no other.
 5. No valve is forgotten. If it was closed, or may have been, a call stays open until someone confirms that it's open.
 6. What the server has confirmed survives a lost connection, a crash and a power cut.
+7. A call's or an order's number is never reused, so a late or repeated request can't be taken for a newer one.
+8. Only I can answer my orders, or change or end my calls, and a valid request of mine is never refused.
+9. I'm told of each of my orders, and of each other order that holds my repair up, even if it's on another of my calls.
 
 ## Other rules
 - Water can flow either way through any pipe, and every tank is full. Heights and check valves aren't modeled.

@@ -97,17 +97,35 @@ Notices can come at any time, and an app that has its reply has had all the noti
 
 ## What's proved
 
-These are about the saved state and the notices that are worked out from it, for any pipework and any sequence of requests. They take the drawing and the plumbers' answers as true, and assume that the store works.
+These hold for any pipework and any sequence of requests, starting from an empty data folder. They take the drawing and the plumbers' answers as true, and assume that the store works.
+
+Of the notices that are worked out from the saved state:
 
 - A pipe is declared isolated only if every path to it, from every tank, goes through a valve that's confirmed closed and hasn't since been offered for reopening.
-- A repair that's isolated stays so until it's ended, and only its own plumber can end it.
 - A valve is never offered for reopening while it's in any repair's plan, whoever has finished or canceled.
 - `DRY` lists exactly the apartments that no tank can reach, with each valve as a plumber last reported it.
-- Only an answer to a valve's own order changes whether it counts as closed or open. A valve that's closed, or may be, always belongs to an open call.
+- A plumber's notices have the status of each of their calls, each of their orders and each `WAITING`, and no status, order or wait of anyone else's. An order's notice names the valve that an answer to it will be recorded for.
+- No plan has a stuck valve, and `BLOCKED` means that no set of working valves would do.
+
+Of the changes that are saved:
+
+- A repair that's isolated stays so until its own plumber ends it, and the drawing can't change while a call is open.
+- Only an answer to a valve's own order, from the plumber who has that order, changes whether it counts as closed or open.
+- A call's or an order's number is never reused, even with a new drawing. An order stands for one valve, and can be answered only once.
+- A valve that's closed, or may be, always belongs to an open call. Each valve in a plan is closed or has an order. Once a repair ends, each of its valves has an order or passes to another repair.
+- A call remembers every valve that it has avoided. `AVOID` never brings one back, and a stuck valve does only if there's no other way.
+
+Of requests, once they've been parsed:
+
+- Each is run for the plumber whose token signed in on its connection, and it succeeds only if the store has saved it.
+- A valid request is never refused, and an invalid one never accepted. `State.allows` in src/state.stet says which are valid. A refused one changes no call, valve or drawing.
+
+The proofs stop there. They don't rule out a panic, which would close the connection, or a store that can't save. They don't cover numbers that were given out after a backup that's later restored. As the server runs, it checks only that a drawing's links and apartments name its pipes, and that the saved calls and valves that it reads fit together.
 
 The rest is only tested:
 
 - That plans use the nearest valves and none to spare, against a model that tries every set of valves.
-- That every needed valve gets an order, `BLOCKED` means that there's no way, `AFFECTS` and `FORECAST` are exact, and all valves reopen in the end. Random plumbers check those in a model tower, and act on stale orders too.
-- Reading requests and drawings, that each request runs the right change for the right plumber, turning notices into lines, sign-in, and surviving crashes and power cuts.
+- That `AFFECTS` and `FORECAST` are exact, `STUCK` lists the valves that were reported so, each refusal has the right reason, and all valves reopen in the end. Random plumbers check those in model towers. They also act on stale orders, send late answers, meddle with each other's calls, reconnect and load new drawings.
+- Turning notices into lines, including `ANSWERED`, `CLEARED` and `FINISHED`, and sending them and the replies to the right app.
+- Reading requests and drawings, including cut-off ones, checking tokens, simultaneous requests, and surviving crashes and power cuts.
 - The largest drawing, with a full quota of repairs, on the built server.
