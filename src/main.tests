@@ -320,11 +320,32 @@ test "an answer that can't be saved isolates nothing" {
   })
 }
 
-// This runs many times, with a crash, a power cut or a bad disk at each step in turn.
+test "an answer that's still being saved when its app reconnects arrives as news" {
+  with_ring(() => {
+    _ = send("ann", "REPAIR spur")
+    set_disk_fault(:slow(5s))
+    expect send("ann", "ANSWER 1 closed") == []
+    close("ann")
+    expect sign_in("ann") == ["CLOSING 1 spur", "PLAN 1 ds", "CLOSE 1 1 ds", "STUCK", "OK"]
+
+    set_disk_fault(:ok)
+    wait(5s)
+    expect receive("ann") == ["ANSWERED 1 1", "ISOLATED 1 spur"]
+  })
+}
+
+// Sends ann's request many times over, with a crash, a power cut or a bad disk at each step in
+// turn. If she hears nothing it may still be being saved, so this waits for that to end.
+fn send_despite_faults(request: Str) -> List<Text> {
+  heard = simulate(() => send("ann", request))
+  if heard.is_empty() { wait(30s) }
+  heard
+}
+
 test "whatever fails, a valve that was offered for reopening never counts as closed again" {
   with_ring(() => {
     for request in ["REPAIR spur", "ANSWER 1 closed"] { _ = send("ann", request) }
-    was_offered = simulate(() => send("ann", "END 1")).has("REOPEN 1 2 ds")
+    was_offered = send_despite_faults("END 1").has("REOPEN 1 2 ds")
 
     shown = sign_in("ann/2")
     is_ended = shown == ["ENDED 1 spur", "REOPEN 1 2 ds", "STUCK", "OK"]
@@ -339,7 +360,7 @@ test "whatever fails, a valve that was offered for reopening never counts as clo
 test "whatever fails, a closure that was confirmed is kept, and one that wasn't is still asked for" {
   with_ring(() => {
     _ = send("ann", "REPAIR spur")
-    heard = simulate(() => send("ann", "ANSWER 1 closed"))
+    heard = send_despite_faults("ANSWER 1 closed")
     was_told = heard.any(line => line != "ERR down")
     shown = sign_in("ann/2")
     expect shown == ["ISOLATED 1 spur", "PLAN 1 ds", "STUCK", "OK"]
@@ -349,7 +370,7 @@ test "whatever fails, a closure that was confirmed is kept, and one that wasn't 
 
 test "whatever fails, the number of an order that was sent is never given to another valve" {
   with_ring(() => {
-    was_sent = simulate(() => send("ann", "REPAIR spur")).has("CLOSE 1 1 ds")
+    was_sent = send_despite_faults("REPAIR spur").has("CLOSE 1 1 ds")
     is_saved = sign_in("ann/2").has("CLOSE 1 1 ds")
     expect is_saved or not was_sent
 
