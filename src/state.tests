@@ -7,7 +7,13 @@ import ./feed { Feed }
 import ./model { Tower }
 import ./protocol
 
-type Connection { feed: Feed = Feed.new(), screen: Screen = Screen {} }
+data Answer { who: Int, order: Text, position: Text }
+
+type Connection {
+  feed: Feed = Feed.new(),
+  screen: Screen = Screen {},
+  unreplied: List<Answer> = [],  // the answers that the app has sent, and has had no reply to
+}
 
 fn Connection.catch_up(edit self, state: State, plumber: Str) {
   news = @feed.advance(state.notices_for(plumber))
@@ -21,6 +27,11 @@ type Plumber {
 }
 
 fn Plumber.screen(self) -> read Screen { @app.screen }
+
+// A plumber doesn't touch a valve after answering its order.
+fn Plumber.orders_to_do(self) -> List<Text> {
+  @screen().orders.keys().filter(order => not @app.unreplied.any(answer => answer.order == order))
+}
 
 type World {
   tower: Tower,
@@ -38,6 +49,7 @@ type World {
   avoided: Map<Text, List<Text>> = Map(),  // the valves that each call has gone round
   given: Map<Text, Order> = Map(),         // every order so far, as its plumber first heard it
   answered: Set<Text> = Set(),
+  in_transit: List<Answer> = [],  // These may arrive even after their app has reconnected.
 }
 
 fn World.tell_everyone(edit self) {
@@ -91,10 +103,10 @@ fn set_member(edit names: List<Text>, name: Str, is_member: Bool) {
   if is_member { names.push(name) }
 }
 
-fn World.answer(edit self, who: Int, order: Str, is_stuck: Bool) {
+// Says how the order's valve stands now.
+fn World.write_answer(self, who: Int, order: Str, is_stuck: Bool) -> Answer {
   Order { valve, verb: first_verb, .. } = copy @given[order]
-  is_closed = @closed.has(valve)
-  position = if is_closed {
+  position = if @closed.has(valve) {
     "closed"
   } else if is_stuck and first_verb == "CLOSE" {
     "stuck"
@@ -102,10 +114,37 @@ fn World.answer(edit self, who: Int, order: Str, is_stuck: Bool) {
     "open"
   }
 
-  set_member(edit @reported, valve, is_closed)
-  if position == "stuck" { @stuck.push(valve) }
-  @answered.add(order)
-  expect @send(who, "ANSWER {order} {position}") == "OK"
+  Answer { who, order, position }
+}
+
+// Only the first answer to arrive counts.
+fn World.deliver(edit self, answer: Answer) {
+  reply = @send(answer.who, "ANSWER {answer.order} {answer.position}")
+  @plumbers[answer.who].app.unreplied.retain(other => other != answer)
+  is_first = @answered.add(answer.order)
+  expect reply == if is_first { "OK" } else { "ERR no_order" }
+  if not is_first { return }
+
+  valve = copy @given[answer.order].valve
+  set_member(edit @reported, valve, answer.position == "closed")
+  if answer.position == "stuck" { @stuck.push(valve) }
+}
+
+fn World.answer(edit self, who: Int, order: Str, is_stuck: Bool) {
+  @deliver(@write_answer(who, order, is_stuck))
+}
+
+// The answer is held up, by a bad signal or a slow disk.
+fn World.answer_slowly(edit self, who: Int, order: Str, is_stuck: Bool) {
+  answer = @write_answer(who, order, is_stuck)
+  @plumbers[who].app.unreplied.push(answer)
+  @in_transit.push(answer)
+}
+
+// Turns the valve as the order first said, even if it has since been halted.
+fn World.carry_out(edit self, order: Str) {
+  given = copy @given[order]
+  set_member(edit @closed, given.valve, given.verb == "CLOSE")
 }
 
 fn World.repair(edit self, who: Int, pipe: Str) {
@@ -193,8 +232,7 @@ fn World.take_step(edit self, edit rng: random.Rng) {
     9 => @load(model.random_tower(edit rng))
     kind => {
       number = order else return
-      given = copy @given[number]
-      set_member(edit @closed, given.valve, given.verb == "CLOSE")
+      @carry_out(number)
       if kind > 11 { @answer(who, number, is_stuck: false) }
     }
   }
@@ -289,4 +327,27 @@ test "whatever the plumbers do, nobody is flooded and no valve is forgotten" (se
     expect world.closed.is_empty() and world.is_idle()
     world.load(model.random_tower(edit rng))
   }
+}
+
+test "an answer from before a reconnection doesn't isolate a pipe whose valve is open" {
+  (ann, bo, cy) = (0, 1, 2)
+  main = model.Connection { ends: ("t", "p"), valve: "main" }
+  var world = World { tower: Tower { tanks: ["t"], pipes: ["p"], connections: [main] } }
+  world.load(world.tower)
+  world.repair(ann, "p")
+  world.carry_out("1")
+  world.answer(ann, "1", is_stuck: false)
+  world.end(ann, "1")
+
+  // Her order to reopen the valve is halted, and then comes back while her answer is on its way.
+  world.repair(bo, "p")
+  world.answer_slowly(ann, "2", is_stuck: false)
+  world.end(bo, "2")
+  world.reconnect(ann)
+  for order in world.plumbers[ann].orders_to_do() { world.carry_out(order) }
+
+  world.repair(cy, "p")
+  world.deliver(world.in_transit.remove(0))
+  expect world.plumbers[cy].screen().calls["3"].0 == "CLOSING"
+  world.check_rules()
 }
