@@ -1,5 +1,6 @@
 // Plumbers work at random in a model tower. They know only the lines that their apps were sent, and
-// may act on an order that has since been halted. The rules are checked against the real valves.
+// may act on an order that has since been halted. Their answers may be slow to arrive. The rules
+// are checked against the real valves.
 import random
 import ./screen { Order, Screen }
 import ./drawing
@@ -215,9 +216,9 @@ fn pick(edit rng: random.Rng, names: [Text]) -> Text? { try rng.choice(names) }
 fn World.take_step(edit self, edit rng: random.Rng) {
   who = rng.below(@plumbers.size)
   call = pick(edit rng, @plumbers[who].screen().calls.keys())
-  order = pick(edit rng, @plumbers[who].screen().orders.keys())
+  order = pick(edit rng, @plumbers[who].orders_to_do())
   valve = pick(edit rng, @tower.valves())
-  match rng.below(16) {
+  match rng.below(19) {
     0 | 1 => @repair(who, @tower.pipes[rng.below(@tower.pipes.size)])
     2 => @end(who, call else return)
     3 => @free(who, valve else return)
@@ -230,10 +231,14 @@ fn World.take_step(edit self, edit rng: random.Rng) {
     7 => @reconnect(who)
     8 => @meddle(who, edit rng)
     9 => @load(model.random_tower(edit rng))
+    10 | 11 => @answer_slowly(who, order else return, is_stuck: rng.below(2) == 0)
+    12 => if not @in_transit.is_empty() {
+      @deliver(@in_transit.remove(rng.below(@in_transit.size)))
+    }
     kind => {
       number = order else return
       @carry_out(number)
-      if kind > 11 { @answer(who, number, is_stuck: false) }
+      if kind > 14 { @answer(who, number, is_stuck: false) }
     }
   }
 }
@@ -267,6 +272,9 @@ fn World.check_rules(edit self) {
 
   // Work never stalls: a planned valve is closed, or somebody has been asked about it.
   expect planned.all(name => @closed.has(name) or valves_with_orders.has(name))
+
+  // No valve is closed without the server knowing, or having asked.
+  expect @closed.all(name => @reported.has(name) or valves_with_orders.has(name))
   closed_soon = planned + @closed.filter(name => not valves_with_orders.has(name))
 
   for plumber in @plumbers {
@@ -299,6 +307,8 @@ fn World.check_rules(edit self) {
 
 // Everyone ends their calls, and then does as they're told.
 fn World.go_home(edit self) {
+  while @in_transit.pop() is some(answer) { @deliver(answer) }
+
   for who in 0..@plumbers.size {
     for call in @plumbers[who].screen().calls.keys() { @end(who, call) }
   }
@@ -317,7 +327,7 @@ test "whatever the plumbers do, nobody is flooded and no valve is forgotten" (se
   var rng = random.new(seed)
   var world = World { tower: model.random_tower(edit rng) }
   world.load(world.tower)
-  for step_count in [160, 60] {
+  for step_count in [190, 70] {
     for _ in 0..step_count {
       world.take_step(edit rng)
       world.check_rules()
