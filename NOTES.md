@@ -1,6 +1,7 @@
 # Notes
 
 ## Open questions
+- **Should signing in end a plumber's other connections?** I assumed not, so that they can use two devices. An answer that's held up on an old connection therefore still counts, and it's up to the app to keep the plumber away from that valve (README.md, "When a reply doesn't come"). An app that doesn't, or a second device that knows nothing of the answer, can get a pipe declared isolated behind an open valve. With one connection for each plumber, the server could refuse such answers.
 - **Should a valve be closed if no tank can feed the repair through it?** I assumed not. A plan leaves out the valves that only lead to dead ends, such as an apartment's own stopcock. The water that's standing in those dead ends can still drain back to the repair.
 - **Is an apartment with two supplies dry when it loses one?** I assumed that each apartment draws from one pipe. One with two supplies can be drawn as two, such as `12A.kitchen` and `12A.bath`.
 - **May one plumber end another's repair?** I assumed not, since that could flood someone who is still working.

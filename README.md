@@ -75,7 +75,7 @@ Each request gets one reply, `OK` or `ERR reason`. src/rejection.stet explains t
 
 A drawing's lines are `TANK name`, `PIPE name`, `VALVE name from to`, `JOINT from to` (a link with no valve) and `APARTMENT name pipe`. Declare a pipe or a tank before you use it.
 
-Notices can come at any time, and an app that has its reply has had all the notices up to then. Each replaces the last one on the same subject. After `HELLO`, an app gets all that still apply, so it should forget what it had before.
+Notices can come at any time, and an app that has its reply has had all the notices up to then. Each replaces the last one on the same subject. After `HELLO`, an app gets all that still apply, so it should forget the notices that it had before.
 
 | Notice | Meaning |
 |-|-|
@@ -95,9 +95,16 @@ Notices can come at any time, and an app that has its reply has had all the noti
 | `FORECAST apartment…` | Those that will have none once every order is carried out. Two plans together can cut off more than each does alone. |
 | `STUCK valve…` | The valves that plans go round. |
 
+### When a reply doesn't come
+
+A request with no reply may still take effect, even after the app has reconnected and been shown that it hasn't. The server can't tell that it's late, so safety depends on the app:
+
+- Keep each `ANSWER`, `END` and `CANCEL` until it has had a reply other than `ERR down`. After `HELLO`, send it again, unchanged. `ERR no_order` or `ERR no_call` then means that the first one arrived.
+- Meanwhile, don't ask the plumber to touch that order's valve, or to work on that call's pipe, whatever the notices say.
+
 ## What's proved
 
-These hold for any pipework and any sequence of requests, starting from an empty data folder. They take the drawing and the plumbers' answers as true, and assume that the store works.
+These hold for any pipework and any sequence of requests, starting from an empty data folder. They take the drawing as true, and each answer as still true when it arrives, and assume that the store works.
 
 Of the notices that are worked out from the saved state:
 
@@ -125,7 +132,7 @@ The proofs stop there. They don't rule out a panic, which would close the connec
 The rest is only tested:
 
 - That plans use the nearest valves and none to spare, against a model that tries every set of valves.
-- That `AFFECTS` and `FORECAST` are exact, `STUCK` lists the valves that were reported so, each refusal has the right reason, and all valves reopen in the end. Random plumbers check those in model towers. They also act on stale orders, send late answers, meddle with each other's calls, reconnect and load new drawings.
+- That `AFFECTS` and `FORECAST` are exact, `STUCK` lists the valves that were reported so, each refusal has the right reason, and all valves reopen in the end. Random plumbers check those in model towers. They also act on stale orders, send slow and repeated answers, meddle with each other's calls, reconnect and load new drawings.
 - Turning notices into lines, including `ANSWERED`, `CLEARED` and `FINISHED`, and sending them and the replies to the right app.
 - Reading requests and drawings, including cut-off ones, checking tokens, simultaneous requests, and surviving crashes and power cuts.
 - The largest drawing, with a full quota of repairs, on the built server.

@@ -334,6 +334,19 @@ test "an answer that's still being saved when its app reconnects arrives as news
   })
 }
 
+test "once an answer has been sent again, the one from the old connection changes nothing" {
+  with_ring(() => {
+    for request in ["REPAIR spur", "ANSWER 1 closed", "END 1"] { _ = send("ann", request) }
+    expect lines_from("ann", "ANSWER 2 closed") == []  // The end of the line is held up.
+
+    expect sign_in("ann/2").has("REOPEN 1 2 ds")
+    expect send("ann/2", "ANSWER 2 closed") == ["ANSWERED 1 2", "REOPEN 1 3 ds", "OK"]
+    _ = send("bo", "REPAIR spur")
+    expect send("ann", "").last() == "ERR no_order"
+    expect send("bo", "PING") == ["OK"]
+  })
+}
+
 // Sends ann's request many times over, with a crash, a power cut or a bad disk at each step in
 // turn. If she hears nothing it may still be being saved, so this waits for that to end.
 fn send_despite_faults(request: Str) -> List<Text> {
