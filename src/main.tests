@@ -127,6 +127,19 @@ test "a plumber who waits for another's valve hears when it's closed" {
   })
 }
 
+test "a plumber's name is one word in a notice, even if it has spaces" {
+  with_server(() => {
+    send_sigterm()
+    start(["TOKENS=Ann Lee:{token_of("ann")},bo:{token_of("bo")}"])
+    _ = sign_in("ann")
+    _ = load("ann", ring)
+    _ = send("ann", "REPAIR spur")
+    _ = sign_in("bo")
+    expect send("bo", "REPAIR spur")
+      == ["CLOSING 2 spur", "PLAN 2 ds", "WAITING 2 ds Ann_Lee", "OK 2"]
+  })
+}
+
 test "a call also waits for a valve whose order is on another of its plumber's calls" {
   with_ring(() => {
     _ = send("ann", "REPAIR b")
