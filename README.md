@@ -7,7 +7,7 @@ A TCP server that plans water shutoffs for concurrent repairs in a tower. A plum
     stet build
     TOKENS=ann:0123456789abcdef,bo:fedcba9876543210 tmp/main --listen 127.0.0.1:7000 --data data
 
-`TOKENS` lists the plumbers. Give each their own, made from 16 random bytes. There's no TLS, so use a network that you trust. Everything is saved in the `--data` folder before anyone is told of it.
+`TOKENS` lists the plumbers. Give each their own, made from 16 random bytes and written in hex, since `HELLO` takes one word. There's no TLS, so use a network that you trust. Everything is saved in the `--data` folder before anyone is told of it.
 
 Connect with any client that sends lines, and type those that are marked `>`:
 
@@ -90,7 +90,7 @@ Notices can come at any time, and an app that has its reply has had all the noti
 | `REOPEN call order valve` | Open this valve, and answer. |
 | `HALT call order valve` | The order has been overtaken. Leave the valve as it is, and answer how it stands. |
 | `ANSWERED call order` | The order is over. |
-| `WAITING call valve plumber` | The plan needs a valve whose order belongs to another call. `CLEARED call valve` ends the wait. |
+| `WAITING call valve plumber` | The plan needs a valve whose order belongs to another call. `CLEARED call valve` ends the wait. A space or a control character in the plumber's name is sent as `_`. |
 | `DRY apartment…` | The apartments in the whole tower that have no water, going by the answers so far. |
 | `FORECAST apartment…` | Those that will have none once every order is carried out. Two plans together can cut off more than each does alone. |
 | `STUCK valve…` | The valves that plans go round. |

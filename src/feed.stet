@@ -39,7 +39,7 @@ fn line_for(notice: Notice) -> Text {
     :close(call, order, valve) => "CLOSE {call} {order} {valve}"
     :reopen(call, order, valve) => "REOPEN {call} {order} {valve}"
     :halt(call, order, valve) => "HALT {call} {order} {valve}"
-    :waiting(call, valve, plumber) => "WAITING {call} {valve} {plumber}"
+    :waiting(call, valve, plumber) => "WAITING {call} {valve} {as_word(plumber)}"
     :stuck(valves) => listing("STUCK", valves)
     :dry(apartments) => listing("DRY", apartments)
     :forecast(apartments) => listing("FORECAST", apartments)
@@ -55,6 +55,16 @@ fn ending_for(notice: Notice) -> Text? {
     :waiting(call, valve, _) => "CLEARED {call} {valve}"
     :plan(_, _) | :affects(_, _) | :stuck(_) | :dry(_) | :forecast(_) => none
   }
+}
+
+// Unlike a drawing's names, a plumber's can be almost any text.
+fn as_word(name: Str) -> Text {
+  var word = ""
+  for c in name.chars {
+    word.push_char(if c.is_space() or c.is_unsafe_to_print() { '_' } else { c })
+  }
+
+  word
 }
 
 fn listing(take line: Text, names: [Text]) -> Text {
