@@ -333,6 +333,16 @@ test "an answer that can't be saved isolates nothing" {
   })
 }
 
+test "a reply and its news don't wait for the requests behind them to be saved" {
+  with_ring(() => {
+    _ = send("ann", "REPAIR spur")
+    set_disk_fault(:slow(1500ms))
+    expect send("ann", "ANSWER 1 closed\nREPAIR a\nREPAIR b")
+      == ["ANSWERED 1 1", "ISOLATED 1 spur", "OK"]
+    expect send("bo", "PING\nREPAIR c") == ["OK"]
+  })
+}
+
 test "an answer that's still being saved when its app reconnects arrives as news" {
   with_ring(() => {
     _ = send("ann", "REPAIR spur")
