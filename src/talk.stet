@@ -49,6 +49,9 @@ pub fn handle_connection(edit connection: listener.Connection, tokens: config.To
 
     // After a line that isn't a request, there's no telling what the next one is.
     request = protocol.parse_request(line) else return connection.send("ERR syntax\n")
+
+    // Earlier lines are held back while there's more input, and mustn't wait for this save too.
+    connection.flush()
     reply = respond(edit connection, plumber, request) catch e {
       match e {
         Rejection(reason) => "ERR {reason.name}"
