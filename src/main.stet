@@ -13,11 +13,15 @@ import ./state { State, database }
 import ./talk
 import ./works { Works }
 
-// Repairs end and valves move only by a signed-in plumber's request, so that the claims on these
-// callers cover the whole server.
+// Calls, valves and the drawing change only by a signed-in plumber's request, so that the claims on
+// these callers cover the whole server.
+claim never uses Works.open_call except [State.run]
 claim never uses Works.end_call except [State.run]
 claim never uses Works.answer except [State.run]
+claim never uses Works.avoid except [State.run]
+claim never uses Works.free except [State.run]
 claim never uses State.run except [talk.respond]
+claim never uses State.load except [talk.respond]
 claim never uses talk.respond except [talk.handle_connection]
 
 data Options is cli.Cli {

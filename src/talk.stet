@@ -109,10 +109,15 @@ fn sign_in(edit connection: listener.Connection, tokens: config.Tokens) -> Text?
 
 fn respond(edit connection: listener.Connection, plumber: Str, request: Request) -> Text {
   claim before State.run(_, sender, command) { sender == plumber and request == :command(command) }
+  claim before State.load(_, loaded) { drawing.parse returned loaded }
 
-  // A command is only acknowledged once the store has run it and saved it.
+  // A request is only acknowledged once the store has run it and saved it.
   claim if succeeds and request is :command(_) { State.run returned _ }
+  claim if succeeds and request is :load(_) { State.load returned _ }
   claim if succeeds and request is not :ping { saved_state.Database.change returned _ }
+
+  // No command is turned away before it reaches the store.
+  claim if fails and request is :command(_) { saved_state.Database.change failed _ }
 
   match request {
     :ping => {}
@@ -124,7 +129,12 @@ fn respond(edit connection: listener.Connection, plumber: Str, request: Request)
       database.change(rules.no_caller(), (state, _) => state.load(pipework))
     }
     :command(command) => {
-      opened = database.change(rules.no_caller(), (state, _) => state.run(plumber, command))
+      opened = database.change(rules.no_caller(), (state, _) => {
+        claim if fails { State.run failed _ }
+
+        state.run(plumber, command)
+      })
+
       if opened is some(call) { return "OK {call}" }
     }
   }
