@@ -118,6 +118,7 @@ Of the changes that are saved:
 
 - A repair that's isolated stays so until its own plumber ends it, and the drawing can't change while a call is open.
 - Only an answer to a valve's own order, from the plumber who has that order, changes whether it counts as closed or open.
+- A valve counts as stuck from when the plumber who has its order says so, until it's freed or a new drawing leaves it out, and at no other time.
 - A call's or an order's number is never reused, even with a new drawing. An order stands for one valve, and can be answered only once.
 - A valve that's closed, or may be, always belongs to an open call. Each valve in a plan is closed or has an order. Once a repair ends, each of its valves has an order or passes to another repair.
 - A call remembers every valve that it has avoided. `AVOID` never brings one back, and a stuck valve does only if there's no other way.
@@ -132,7 +133,7 @@ The proofs stop there. They don't rule out a panic, which would close the connec
 The rest is only tested:
 
 - That plans use the nearest valves and none to spare, against a model that tries every set of valves.
-- That `AFFECTS` and `FORECAST` are exact, `STUCK` lists the valves that were reported so, each refusal has the right reason, and all valves reopen in the end. Random plumbers check those in model towers. They also act on stale orders, send slow and repeated answers, meddle with each other's calls, reconnect and load new drawings.
+- That `AFFECTS` and `FORECAST` are exact, `STUCK` is kept up to date, each refusal has the right reason, and all valves reopen in the end. Random plumbers check those in model towers. They also act on stale orders, send slow and repeated answers, meddle with each other's calls, reconnect and load new drawings.
 - Turning notices into lines, including `ANSWERED`, `CLEARED` and `FINISHED`, and sending them and the replies to the right app.
 - Reading requests and drawings, including cut-off ones, checking tokens, simultaneous requests, and surviving crashes and power cuts.
 - The largest drawing, with a full quota of repairs, on the built server.

@@ -81,6 +81,8 @@ pub fn State.load(edit self, take pipework: Pipework) {
   claim succeeds == (old @works.calls.is_empty() or pipework == (old self).pipework().value)
   claim if succeeds { @pipework().value == pipework } else { identical(@drawings, old @drawings) }
   claim identical(@works.calls, old @works.calls) and identical(@works.valves, old @works.valves)
+  claim every name in @works.stuck { (old @works).stuck.has(name) }
+  claim every name in old @works.stuck { @works.stuck.has(name) or not pipework.valves().has(name) }
 
   if pipework == @pipework().value { return }
   @works.change_pipework(pipework)
@@ -136,6 +138,13 @@ pub fn State.run(edit self, plumber: Str, command: Command) -> CallId? {
   claim every name: Text {
     works.keeps_position(old @works, @works, name)
       or (command is :answer(order, _) and (old @works).has_asked(plumber, name, order))
+  }
+
+  // A valve counts as stuck from when it's reported so until it's freed.
+  claim every name: Text {
+    @works.stuck.has(name) == (old @works).stuck.has(name)
+      or command == :free(name)
+      or (command is :answer(order, :stuck) and (old @works).has_asked(plumber, name, order))
   }
 
   pipework = @pipework()

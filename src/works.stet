@@ -187,6 +187,11 @@ pub fn Works.answer(
       and every other: Text { other == answered or keeps_position(old self, self, other) }
   }
 
+  claim every other: Text {
+    @stuck.has(other) == (old @stuck).has(other)
+      or (position is :stuck and (old self).has_asked(plumber, other, order))
+  }
+
   name = @valve_with_order(order) else fail Rejection.no_order
   call = @valves[name].call
   @check_owner(plumber, call)
@@ -283,6 +288,9 @@ pub fn Works.free(edit self, pipework: Pipework, name: Str) {
   claim keeps_avoiding(pipework, old self, self)
   claim succeeds == (old @stuck).has(name)
   claim if succeeds { not @stuck.has(name) } else { identical(self, old self) }
+  claim every other: Text {
+    other == name or @stuck.has(other) == (old @stuck).has(other)
+  }
 
   if not @stuck.has(name) { fail Rejection.not_stuck }
   @stuck.retain(other => other != name)
@@ -296,6 +304,8 @@ pub fn Works.free(edit self, pipework: Pipework, name: Str) {
 // Prepares for a new drawing. A valve that keeps its name stays stuck.
 pub fn Works.change_pipework(edit self, pipework: Pipework) {
   claim succeeds == (old @calls).is_empty()
+  claim every name in @stuck { (old @stuck).has(name) }
+  claim every name in old @stuck { @stuck.has(name) or not pipework.valves().has(name) }
 
   if not @calls.is_empty() { fail Rejection.busy }
   @stuck.retain_all(pipework.valves())
