@@ -110,8 +110,8 @@ Of the notices that are worked out from the saved state:
 
 - A pipe is declared isolated only if every path to it, from every tank, goes through a valve that's confirmed closed and hasn't since been offered for reopening.
 - A valve is never offered for reopening while it's in any repair's plan, whoever has finished or canceled.
-- `DRY` lists exactly the apartments that no tank can reach, with each valve as a plumber last reported it.
-- A plumber's notices have the status of each of their calls, each of their orders and each `WAITING`, and no status, order or wait of anyone else's. An order's notice names the valve that an answer to it will be recorded for.
+- `DRY` lists exactly the apartments that no tank can reach, with each valve as a plumber last reported it. `AFFECTS` is just as exact for its plan's valves, and `FORECAST` for those that are in any plan or are staying closed.
+- A plumber's notices have the status and any plan of each of their calls, each of their orders and each `WAITING`, and no status, order or wait of anyone else's. An order's notice names the valve that an answer to it will be recorded for.
 - No plan has a stuck valve, and `BLOCKED` means that no set of working valves would do.
 
 Of the changes that are saved:
@@ -133,7 +133,7 @@ The proofs stop there. They don't rule out a panic, which would close the connec
 The rest is only tested:
 
 - That plans use the nearest valves and none to spare, against a model that tries every set of valves.
-- That `AFFECTS` and `FORECAST` are exact, `STUCK` is kept up to date, each refusal has the right reason, and all valves reopen in the end. Random plumbers check those in model towers. They also act on stale orders, send slow and repeated answers, meddle with each other's calls, reconnect and load new drawings.
+- That each refusal has the right reason, and all valves reopen in the end. Random plumbers check those in model towers. They also act on stale orders, send slow and repeated answers, meddle with each other's calls, reconnect and load new drawings.
 - Turning notices into lines, including `ANSWERED`, `CLEARED` and `FINISHED`, and sending them and the replies to the right app.
 - Reading requests and drawings, including cut-off ones, checking tokens, simultaneous requests, and surviving crashes and power cuts.
 - The largest drawing, with a full quota of repairs, on the built server.

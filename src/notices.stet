@@ -64,7 +64,19 @@ pub spec fn Notice.is_accurate(self, works: Works, plumber: Str) -> Bool {
       and works.is_held_up(id, name)
       and works.is_owner(holder, works.valves[name].call)
     :stuck(names) => names == works.stuck.keys()
-    :affects(_, _) | :dry(_) | :forecast(_) => true
+    :affects(id, _) => works.is_owner(plumber, id)
+    :dry(_) | :forecast(_) => true
+  }
+}
+
+// Whether a list of apartments has exactly those that its valves cut off.
+pub spec fn Notice.is_exact(self, pipework: Pipework, works: Works) -> Bool {
+  match self {
+    :affects(id, names) => works.calls.get(id)?.stage is some(:planned(valves))
+      and names == pipework.dry_apartments(valves)
+    :dry(names) => names == pipework.dry_apartments(works.shut_now())
+    :forecast(names) => names == pipework.dry_apartments(works.shut_soon())
+    else => true
   }
 }
 
@@ -88,6 +100,16 @@ spec fn concerns(works: Works, id: CallId, name: Text) -> Bool {
   works.is_held_up(id, name) or (works.valves.get(name)?.call == id and not works.is_secure(name))
 }
 
+// Whether the notices have the call's plan, if it has one, and the apartments that it affects.
+pub spec fn covers_plan(notices: [Notice], works: Works, id: CallId) -> Bool {
+  if works.calls.get(id)?.stage is some(:planned(_)) {
+    any notice in notices { notice is :plan(call, _) and call == id }
+      and any notice in notices { notice is :affects(call, _) and call == id }
+  } else {
+    true
+  }
+}
+
 // Whether the notices have the call's status, each of its orders and each of its waits.
 pub spec fn covers_call(notices: [Notice], works: Works, id: CallId) -> Bool {
   any notice in notices { notice.is_status_of(id) } and every name, _ in works.valves {
@@ -107,11 +129,13 @@ pub fn for_plumber(pipework: Pipework, works: Works, plumber: Str) -> List<Notic
     if call.plumber == plumber { covers_call(result, works, id) }
   }
 
-  // There's always a list of dry apartments, and it goes by the plumbers' last reports.
-  claim result.any(notice => notice is :dry(_))
-  claim every notice in result {
-    if notice is :dry(names) { names == pipework.dry_apartments(works.shut_now()) }
+  claim every id, call in works.calls {
+    if call.plumber == plumber { covers_plan(result, works, id) }
   }
+
+  claim result.any(notice => notice is :dry(_)) and result.any(notice => notice is :forecast(_))
+  claim result.any(notice => notice is :stuck(_))
+  claim every notice in result { notice.is_exact(pipework, works) }
 
   var notices = List<Notice>()
   for id, call in works.calls {
@@ -128,14 +152,14 @@ pub fn for_plumber(pipework: Pipework, works: Works, plumber: Str) -> List<Notic
 
 // What `for_plumber` needs to know of each notice about a call.
 spec fn Notice.is_sound_for_call(self, pipework: Pipework, works: Works) -> Bool {
-  self is not :dry(_) and (not works.suits(pipework) or @is_safe(pipework, works))
+  @is_exact(pipework, works) and (not works.suits(pipework) or @is_safe(pipework, works))
 }
 
 fn about_call(pipework: Pipework, works: Works, id: CallId, call: Call) -> List<Notice> {
   proved require works.calls.has(id) and identical(works.calls[id], call)
   claim every notice in result { notice.is_sound_for_call(pipework, works) }
   claim every notice in result { notice.is_accurate(works, call.plumber) }
-  claim covers_call(result, works, id)
+  claim covers_call(result, works, id) and covers_plan(result, works, id)
 
   var notices: List<Notice> = [status(pipework, works, id, call)]
   if call.stage is :planned(valves) {

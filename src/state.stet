@@ -63,13 +63,17 @@ pub fn State.pipework(self) -> Frozen<Pipework> { @drawings.get(drawn) else Froz
 
 pub fn State.notices_for(self, plumber: Str) -> List<Notice> {
   claim result.has(:dry(@pipework().value.dry_apartments(@works.shut_now())))
+  claim result.any(notice => notice is :forecast(_)) and result.any(notice => notice is :stuck(_))
+  claim every notice in result { notice.is_exact(@pipework().value, @works) }
   claim if @is_valid() {
     every notice in result { notice.is_safe(@pipework().value, @works) }
   }
 
   claim every notice in result { notice.is_accurate(@works, plumber) }
   claim every id, call in @works.calls {
-    if call.plumber == plumber { notices.covers_call(result, @works, id) }
+    if call.plumber == plumber {
+      notices.covers_call(result, @works, id) and notices.covers_plan(result, @works, id)
+    }
   }
 
   notices.for_plumber(@pipework().value, @works, plumber)

@@ -125,6 +125,10 @@ pub fn Works.shut_now(self) -> Set<Text> {
 
 // The valves that will be closed once every order has been carried out.
 pub fn Works.shut_soon(self) -> Set<Text> {
+  claim every name: Text {
+    result.has(name) == (@is_secure(name) or (@valves.has(name) and @is_in_a_plan(name)))
+  }
+
   var shut = Set<Text>()
   for name, valve in @valves {
     if valve.step is :closed or @needed_by(name) is not none { shut.add(name) }
