@@ -2,6 +2,9 @@
 
 ## Open questions
 - **Should signing in end a plumber's other connections?** I assumed not, so that they can use two devices. An answer that's held up on an old connection therefore still counts, and it's up to the app to keep the plumber away from that valve (README.md, "When a reply doesn't come"). An app that doesn't, or a second device that knows nothing of the answer, can get a pipe declared isolated behind an open valve. With one connection for each plumber, the server could refuse such answers.
+- **Should any app be able to replace the drawing?** I assumed so, whenever no call is open. An app that loads an outdated copy as it starts replaces a newer one, and nobody is told. If the old copy lacks a bypass, a pipe is declared isolated while water still reaches it. The alternative is a version that each `REPAIR` names, or one person who may change the drawing.
+- **What should happen after a backup is restored?** I assumed that someone checks every valve first. The server believes the backup, so it declares pipes isolated behind valves that have since been opened, even for new repairs. It also gives numbers out again. The alternative is a flag at startup that has every closure confirmed again.
+- **When a plan has to fall back on avoided valves, should it use as few as it can?** I assumed not: it takes the nearest valves, and the plumber sends `AVOID` again for any that they still can't use. Using fewer would save that, but could cut off more apartments.
 - **Should a valve be closed if no tank can feed the repair through it?** I assumed not. A plan leaves out the valves that only lead to dead ends, such as an apartment's own stopcock. The water that's standing in those dead ends can still drain back to the repair.
 - **Is an apartment with two supplies dry when it loses one?** I assumed that each apartment draws from one pipe. One with two supplies can be drawn as two, such as `12A.kitchen` and `12A.bath`.
 - **May one plumber end another's repair?** I assumed not, since that could flood someone who is still working.
@@ -22,7 +25,8 @@
 - One server holds one tower. Any plumber may load its drawing, but a different one is refused while any call is open, and other apps aren't told that it changed. A stuck valve stays stuck if the new drawing has its name.
 - A drawing is refused if some pipe has no path from a tank, since that pipe would count as isolated with nothing closed.
 - A drawing has at most 20,000 lines and 1,000 loops. A name has up to 32 ASCII letters, digits and `-_./`, and a line up to 256 bytes. A plumber may have 32 open calls, and one repair under way on each pipe.
-- A lost connection ends nothing, and neither calls nor orders expire. To take over an absent plumber's calls, sign in with their token. A token stands for one person, so two people who share one could both act on the same order.
+- A lost connection ends nothing, and neither calls nor orders expire. To take over an absent plumber's calls, sign in with their token. Calls are kept under the plumber's name, so one who is renamed or removed in `TOKENS` leaves calls that nobody can end until the name is back. A token stands for one person, so two people who share one could both act on the same order.
+- A connection is closed without a reply if it's silent for a minute in the middle of a request, or takes five minutes over one. While a drawing is arriving, that app's notices wait.
 - A valve has one order at a time. Other repairs that need it wait for the answer, even if its call was canceled, or go round it with `AVOID`.
 - A repair that needs a valve which was already offered for reopening halts that offer, and waits for its answer. A halted order comes back if it's needed again before it's answered.
 - An order that's answered with the valve unmoved is given again, under a new number, if it's still needed.

@@ -7,7 +7,7 @@ A TCP server that plans water shutoffs for concurrent repairs in a tower. A plum
     stet build
     TOKENS=ann:0123456789abcdef,bo:fedcba9876543210 tmp/main --listen 127.0.0.1:7000 --data data
 
-`TOKENS` lists the plumbers. Give each their own, made from 16 random bytes and written in hex, since `HELLO` takes one word. There's no TLS, so use a network that you trust. Everything is saved in the `--data` folder before anyone is told of it.
+`TOKENS` lists the plumbers. Give each their own, made from 16 random bytes and written in hex, since `HELLO` takes one word. There's no TLS, so use a network that you trust. Everything is saved in the `--data` folder before anyone is told of it. After the first start, also set `DATA_THERE=1`, or a missing folder is taken for a tower with every valve open.
 
 Connect with any client that sends lines, and type those that are marked `>`:
 
@@ -64,7 +64,7 @@ Each request gets one reply, `OK` or `ERR reason`. src/rejection.stet explains t
 
 | Request | Meaning |
 |-|-|
-| `HELLO token` | Signs in. It has to come first. |
+| `HELLO token` | Signs in. It has to come first, within 10 seconds. |
 | `LOAD n` | The next n lines are the drawing. A bad one gets `ERR drawing line fault`, and src/drawing.stet explains the faults. |
 | `REPAIR pipe` | Opens a call. The reply is `OK call`. |
 | `ANSWER order closed`, `open` or `stuck` | Says how you left an order's valve. Don't touch it afterward. `stuck` means that it won't close. |
@@ -121,19 +121,19 @@ Of the changes that are saved:
 - A valve counts as stuck from when the plumber who has its order says so, until it's freed or a new drawing leaves it out, and at no other time.
 - A call's or an order's number is never reused, even with a new drawing. An order stands for one valve, and can be answered only once.
 - A valve that's closed, or may be, always belongs to an open call. Each valve in a plan is closed or has an order. Once a repair ends, each of its valves has an order or passes to another repair.
-- A call remembers every valve that it has avoided. `AVOID` never brings one back, and a stuck valve does only if there's no other way.
+- A call remembers every valve that it has avoided. `AVOID` never brings one back. Nothing else does while there's a way round them all, but if there isn't, more of them may come back than are needed.
 
 Of requests, once they've been parsed:
 
-- Each is run for the plumber whose token signed in on its connection, and it succeeds only if the store has saved it.
-- A valid request is never refused, and an invalid one never accepted. `State.allows` in src/state.stet says which are valid. A refused one changes no call, valve or drawing.
+- A request is only run for the plumber whose token signed in on its connection, and a change succeeds only if the store has saved it.
+- Of those that are run, a valid one is never refused, and an invalid one never accepted. `State.allows` and `State.load` in src/state.stet say which are valid. A refused one changes no call, valve or drawing.
 
-The proofs stop there. They don't rule out a panic, which would close the connection, or a store that can't save. They don't cover numbers that were given out after a backup that's later restored. As the server runs, it checks only that a drawing's links and apartments name its pipes, and that the saved calls and valves that it reads fit together.
+The proofs stop there. They don't rule out a panic, which would close the connection, or a store that can't save. They don't cover restoring a backup, which gives numbers out again, and can declare a pipe isolated behind valves that have since been opened. As the server runs, it checks only that a drawing's links and apartments name its pipes, and that the saved calls and valves that it reads fit together.
 
 The rest is only tested:
 
 - That plans use the nearest valves and none to spare, against a model that tries every set of valves.
 - That each refusal has the right reason, and all valves reopen in the end. Random plumbers check those in model towers. They also act on stale orders, send slow and repeated answers, meddle with each other's calls, reconnect and load new drawings.
 - Turning notices into lines, including `ANSWERED`, `CLEARED` and `FINISHED`, and sending them and the replies to the right app.
-- Reading requests and drawings, including cut-off ones, checking tokens, simultaneous requests, and surviving crashes and power cuts.
+- Reading requests and drawings, including cut-off ones, that each request is run and gets the right reply, checking tokens, simultaneous requests, and surviving crashes and power cuts.
 - The largest drawing, with a full quota of repairs, on the built server.
