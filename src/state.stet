@@ -87,6 +87,9 @@ pub fn State.load(edit self, take pipework: Pipework) {
   claim identical(@works.calls, old @works.calls) and identical(@works.valves, old @works.valves)
   claim every name in @works.stuck { (old @works).stuck.has(name) }
   claim every name in old @works.stuck { @works.stuck.has(name) or not pipework.valves().has(name) }
+  claim if succeeds and pipework != (old self).pipework().value {
+    every name in @works.stuck { pipework.valves().has(name) }
+  }
 
   if pipework == @pipework().value { return }
   @works.change_pipework(pipework)

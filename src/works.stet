@@ -308,7 +308,10 @@ pub fn Works.free(edit self, pipework: Pipework, name: Str) {
 // Prepares for a new drawing. A valve that keeps its name stays stuck.
 pub fn Works.change_pipework(edit self, pipework: Pipework) {
   claim succeeds == (old @calls).is_empty()
-  claim every name in @stuck { (old @stuck).has(name) }
+  claim every name in @stuck {
+    (old @stuck).has(name) and (fails or pipework.valves().has(name))
+  }
+
   claim every name in old @stuck { @stuck.has(name) or not pipework.valves().has(name) }
 
   if not @calls.is_empty() { fail Rejection.busy }
