@@ -4,7 +4,7 @@ import server/scenarios {
   checkpoint, close, power_loss, send_sigterm, set_disk_fault, start, stored_rows, wait,
   write_bytes,
 }
-import ./samples { ring }
+import ./samples { ring, tower_a }
 
 with scenarios
 
@@ -451,5 +451,36 @@ test "a drawing that's cut off isn't loaded" {
     expect send("ann", "LOAD 4\nTANK t\nPIPE p\nVALVE v t p") == []
     close("ann")
     expect send("bo", "REPAIR p") == ["ERR no_pipe"]
+  })
+}
+
+// ## One connection for each plumber
+
+// Starts a server on tower A, where ann's call 1 has isolated the branch.
+fn with_branch_isolated(scenario: fn()) {
+  with_server(() => {
+    _ = sign_in("ann")
+    _ = load("ann", tower_a)
+    _ = send("ann", "REPAIR branch")
+    expect send("ann", "ANSWER 1 closed").has("ISOLATED 1 branch")
+    scenario()
+  })
+}
+
+test "an answer from an old connection doesn't isolate a pipe whose valve has been opened" {
+  with_branch_isolated(() => {
+    _ = send("ann", "END 1")
+    expect sign_in("ann/2") == ["ENDED 1 branch", "REOPEN 1 2 floor3", "STUCK", "OK"]
+    _ = sign_in("cy")
+    expect send("cy", "REPAIR branch")
+      == ["CLOSING 2 branch", "PLAN 2 floor3", "WAITING 2 floor3 ann", "OK 2"]
+
+    to_old = write_bytes("ann", "ANSWER 2 closed\n", 2s)
+    expect receive("cy") == []
+    expect to_old.bytes().utf8_lossy() == "ERR replaced\n" and to_old.is_closed()
+
+    expect send("ann/2", "ANSWER 2 open").last() == "OK"
+    expect receive("cy") == ["CLEARED 2 floor3", "CLOSE 2 3 floor3"]
+    expect send("cy", "ANSWER 3 closed") == ["ANSWERED 2 3", "ISOLATED 2 branch", "OK"]
   })
 }

@@ -1,4 +1,6 @@
-// A tower that several files' tests use. Its two tanks feed a ring, which has a dead end.
+// Towers that the tests use.
+
+// Its two tanks feed a ring, which has a dead end.
 //
 //     west -w- a -ab- b -bc- c -e- east
 //              |             |
@@ -10,4 +12,15 @@ pub const ring: List<Text> = [
   "VALVE w west a", "VALVE e east c",
   "VALVE ab a b", "VALVE bc b c", "VALVE cd c d", "VALVE ad a d", "VALVE ds d spur",
   "APARTMENT 1A a", "APARTMENT 1B b", "APARTMENT 1C c", "APARTMENT 1D d", "APARTMENT 1S spur",
+]
+
+// The tower in README.md.
+pub const tower_a: List<Text> = [
+  "TANK roof",
+  "PIPE riser",
+  "PIPE branch",
+  "VALVE main roof riser",
+  "VALVE floor3 riser branch",
+  "APARTMENT 4A riser",
+  "APARTMENT 3A branch",
 ]
