@@ -2,7 +2,7 @@
 import tasks
 import server/scenarios {
   checkpoint, close, power_loss, send_sigterm, set_disk_fault, start, stored_rows, wait,
-  write_bytes,
+  write_bytes, write_bytes_until,
 }
 import ./samples { ring, tower_a }
 
@@ -482,5 +482,70 @@ test "an answer from an old connection doesn't isolate a pipe whose valve has be
     expect send("ann/2", "ANSWER 2 open").last() == "OK"
     expect receive("cy") == ["CLEARED 2 floor3", "CLOSE 2 3 floor3"]
     expect send("cy", "ANSWER 3 closed") == ["ANSWERED 2 3", "ISOLATED 2 branch", "OK"]
+  })
+}
+
+// Returns the notices and the OK, however long the disk takes. Nothing may follow the OK.
+fn notices_at_sign_in(connection: Str) -> List<Text> {
+  hello = "HELLO {token_of(connection.cut('/').0)}\n"
+  reply = write_bytes_until(connection, hello, 30s, reply => reply.bytes().contains("OK\n"))
+  lines = reply.bytes().utf8_lossy().lines().map(line => "{line}")
+  expect lines.last() == "OK"
+  lines
+}
+
+// Each kind of request that changes something, and what has to be sent before it.
+const changes: List<(List<Text>, Text)> = [
+  ([], "REPAIR b"),
+  (["REPAIR b"], "ANSWER 1 closed"),
+  (["REPAIR b"], "ANSWER 1 open"),
+  (["REPAIR b"], "ANSWER 1 stuck"),
+  (["REPAIR b"], "AVOID 1 ab"),
+  (["REPAIR b"], "CANCEL 1"),
+  (["REPAIR b", "ANSWER 1 stuck"], "FREED ab"),
+  (["REPAIR spur", "ANSWER 1 closed"], "END 1\nANSWER 2 closed\nREPAIR a"),
+  (
+    ["REPAIR spur", "ANSWER 1 stuck", "END 1", "ANSWER 2 open", "ANSWER 3 open"],
+    "LOAD 3\nTANK t\nPIPE p\nVALVE v t p",
+  ),
+]
+
+// Looks again after any save has ended, and after a power cut.
+fn expect_no_change_from(shown: [Text], connection: Str) {
+  wait(30s)
+  expect lines_from(connection, "PING\n") == ["OK"]
+  power_loss()
+  start([])
+  expect notices_at_sign_in("ann/last") == shown
+}
+
+test "once a plumber has been shown their notices, their old connection changes nothing" {
+  set_time_limit(120s)
+  (earlier, request) = each(changes)
+  bytes = "{request}\n"
+  sent = each(0, bytes.size / 2, bytes.size - 1, bytes.size)
+  with_ring(() => {
+    for line in earlier { _ = send("ann", line) }
+
+    if each(false, true) { set_disk_fault(:slow(3s), optional: true) }
+    _ = lines_from("ann", bytes[..sent])
+    shown = notices_at_sign_in("ann/2")
+    _ = lines_from("ann", bytes[sent..])
+    set_disk_fault(:ok)
+    expect_no_change_from(shown, "ann/2")
+  })
+}
+
+test "a request that races a new sign-in is shown before its OK, or never takes effect" {
+  set_time_limit(120s)
+  (earlier, request) = each(changes)
+  with_ring(() => {
+    for line in earlier { _ = send("ann", line) }
+
+    (_, shown) = simulate(only: [], () => {
+      tasks.all(() => send("ann", request), () => notices_at_sign_in("ann/2"))
+    })
+
+    expect_no_change_from(shown, "ann/2")
   })
 }

@@ -88,17 +88,15 @@ fn World.load(edit self, take tower: Tower) {
   @tell_everyone()
 }
 
-// An app ends up showing the same, however much it has missed. It repeats its unreplied answers.
+// An app ends up showing the same, however much it has missed. It forgets its unreplied answers.
 fn World.reconnect(edit self, who: Int) {
   edit plumber = @plumbers[who]
   plumber.slow_app.catch_up(@state, plumber.name)
   expect plumber.slow_app.screen == plumber.screen()
 
-  lost = replace(edit plumber.app, Connection {})
+  plumber.app = Connection {}
   plumber.app.catch_up(@state, plumber.name)
   expect plumber.screen() == plumber.slow_app.screen
-
-  for answer in lost.unreplied { @deliver(answer) }
 }
 
 fn set_member(edit names: List<Text>, name: Str, is_member: Bool) {
