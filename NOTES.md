@@ -1,7 +1,6 @@
 # Notes
 
 ## Open questions
-- **Should signing in end a plumber's other connections?** I assumed not, so that they can use two devices. An answer that's held up on an old connection therefore still counts, and it's up to the app to keep the plumber away from that valve (README.md, "When a reply doesn't come"). An app that doesn't, or a second device that knows nothing of the answer, can get a pipe declared isolated behind an open valve. With one connection for each plumber, the server could refuse such answers.
 - **Should any app be able to replace the drawing?** I assumed so, whenever no call is open. An app that loads an outdated copy as it starts replaces a newer one, and nobody is told. If the old copy lacks a bypass, a pipe is declared isolated while water still reaches it. The alternative is a version that each `REPAIR` names, or one person who may change the drawing.
 - **What should happen after a backup is restored?** I assumed that someone checks every valve first. The server believes the backup, so it declares pipes isolated behind valves that have since been opened, even for new repairs. It also gives numbers out again. The alternative is a flag at startup that has every closure confirmed again.
 - **When a plan has to fall back on avoided valves, should it use as few as it can?** I assumed not: it takes the nearest valves, and the plumber sends `AVOID` again for any that they still can't use. Using fewer would save that, but could cut off more apartments.
@@ -17,15 +16,18 @@
 5. No valve is forgotten. If it was closed, or may have been, a call stays open until someone confirms that it's open.
 6. What the server has confirmed survives a lost connection, a crash and a power cut.
 7. A call's or an order's number is never reused, so a late or repeated request can't be taken for a newer one.
-8. Only I can answer my orders, or change or end my calls, and a valid request of mine is never refused.
+8. Only I can answer my orders, or change or end my calls, and a valid request of mine is never refused. One on a connection that's been replaced isn't valid.
 9. I'm told of each of my orders, and of each other order that holds my repair up, even if it's on another of my calls.
+10. Once I've signed in and been shown my notices, nothing from my earlier connections changes anything.
 
 ## Other rules
 - Water can flow either way through any pipe, and every tank is full. Heights and check valves aren't modeled.
 - One server holds one tower. Any plumber may load its drawing, but a different one is refused while any call is open, and other apps aren't told that it changed. A stuck valve stays stuck if the new drawing has its name.
 - A drawing is refused if some pipe has no path from a tank, since that pipe would count as isolated with nothing closed.
 - A drawing has at most 20,000 lines and 1,000 loops. A name has up to 32 ASCII letters, digits and `-_./`, and a line up to 256 bytes. A plumber may have 32 open calls, and one repair under way on each pipe.
-- A lost connection ends nothing, and neither calls nor orders expire. To take over an absent plumber's calls, sign in with their token. Calls are kept under the plumber's name, so one who is renamed or removed in `TOKENS` leaves calls that nobody can end until the name is back. A token stands for one person, so two people who share one could both act on the same order.
+- A lost connection ends nothing, and neither calls nor orders expire. To take over an absent plumber's calls, sign in with their token. Calls are kept under the plumber's name, so one who is renamed or removed in `TOKENS` leaves calls that nobody can end until the name is back. A token stands for one person, so two people who share one replace each other's connections, and could both act on the same order.
+- Signing in ends no call or order, and never waits for the earlier app. It does wait for changes that are being saved. It works on a full disk, but gets `ERR down` while a failing disk leaves it unknown whether a change was saved.
+- A request that took effect just before its connection was replaced gets its own reply, and then `ERR replaced`.
 - A connection is closed without a reply if it's silent for a minute in the middle of a request, or takes five minutes over one. While a drawing is arriving, that app's notices wait.
 - A valve has one order at a time. Other repairs that need it wait for the answer, even if its call was canceled, or go round it with `AVOID`.
 - A repair that needs a valve which was already offered for reopening halts that offer, and waits for its answer. A halted order comes back if it's needed again before it's answered.

@@ -60,11 +60,11 @@ Connect with any client that sends lines, and type those that are marked `>`:
 
 ## The protocol
 
-Each request gets one reply, `OK` or `ERR reason`. src/rejection.stet explains the reasons, and a refused request changes nothing. The server closes the connection after `ERR token`, `ERR syntax`, `ERR full` (too many connections) and `ERR down` (the request may or may not have been saved).
+Each request gets one reply, `OK` or `ERR reason`. src/rejection.stet explains the reasons, and a refused request changes nothing. The server closes the connection after `ERR token`, `ERR syntax`, `ERR replaced` (see "Reconnecting"), `ERR full` (too many connections) and `ERR down` (the request may or may not have been saved).
 
 | Request | Meaning |
 |-|-|
-| `HELLO token` | Signs in. It has to come first, within 10 seconds. |
+| `HELLO token` | Signs in, and replaces the plumber's earlier connection. It has to come first, within 10 seconds. |
 | `LOAD n` | The next n lines are the drawing. A bad one gets `ERR drawing line fault`, and src/drawing.stet explains the faults. |
 | `REPAIR pipe` | Opens a call. The reply is `OK call`. |
 | `ANSWER order closed`, `open` or `stuck` | Says how you left an order's valve. Don't touch it afterward. `stuck` means that it won't close. |
@@ -95,12 +95,16 @@ Notices can come at any time, and an app that has its reply has had all the noti
 | `FORECAST apartment…` | Those that will have none once every order is carried out. Two plans together can cut off more than each does alone. |
 | `STUCK valve…` | The valves that plans go round. |
 
+### Reconnecting
+
+A plumber has one connection at a time. When a `HELLO` succeeds, their earlier connection is sent `ERR replaced`, whether or not it has asked for anything, and is closed. Each request on it either shows in the notices before the new `OK`, or never takes effect.
+
+- Wait for `HELLO`'s `OK` before sending anything else.
+- After `ERR replaced`, don't reconnect until the plumber asks to, or two devices would keep replacing each other.
+
 ### When a reply doesn't come
 
-A request with no reply may still take effect, even after the app has reconnected and been shown that it hasn't. The server can't tell that it's late, so safety depends on the app:
-
-- Keep each `ANSWER`, `END` and `CANCEL` until it has had a reply other than `ERR down`. After `HELLO`, send it again, unchanged. `ERR no_order` or `ERR no_call` then means that the first one arrived.
-- Meanwhile, don't ask the plumber to touch that order's valve, or to work on that call's pipe, whatever the notices say.
+An `ANSWER`, `END` or `CANCEL` that gets no reply, or `ERR down`, may have taken effect. So keep the plumber away from that valve or pipe until the next `HELLO` gets its `OK`, and then go by the notices. Don't send the old answer again, since the valve may have been turned meanwhile. If the order is still there, ask the plumber afresh.
 
 ## What's proved
 

@@ -22,7 +22,9 @@ claim never uses Works.avoid except [State.run]
 claim never uses Works.free except [State.run]
 claim never uses State.run except [talk.respond]
 claim never uses State.load except [talk.respond]
-claim never uses talk.respond except [talk.handle_connection]
+claim never uses State.log_in except [talk.serve]
+claim never uses talk.respond except [talk.serve]
+claim never uses talk.serve except [talk.handle_connection]
 
 data Options is cli.Cli {
   listen: net.Address,  // where the plumbers' apps connect

@@ -1,7 +1,7 @@
 // These tests run the real main on a simulated network, disk and clock.
 import tasks
 import server/scenarios {
-  checkpoint, close, power_loss, send_sigterm, set_disk_fault, start, stored_rows, wait,
+  checkpoint, close, kill, power_loss, send_sigterm, set_disk_fault, start, stored_rows, wait,
   write_bytes, write_bytes_until,
 }
 import ./samples { ring, tower_a }
@@ -343,17 +343,17 @@ test "a reply and its news don't wait for the requests behind them to be saved" 
   })
 }
 
-test "an answer that's still being saved when its app reconnects arrives as news" {
+test "an answer that's still being saved when its app reconnects is shown before the OK" {
   with_ring(() => {
     _ = send("ann", "REPAIR spur")
     set_disk_fault(:slow(5s))
     expect send("ann", "ANSWER 1 closed") == []
     close("ann")
-    expect sign_in("ann") == ["CLOSING 1 spur", "PLAN 1 ds", "CLOSE 1 1 ds", "STUCK", "OK"]
+    expect sign_in("ann") == []
 
     set_disk_fault(:ok)
     wait(5s)
-    expect receive("ann") == ["ANSWERED 1 1", "ISOLATED 1 spur"]
+    expect receive("ann") == ["ISOLATED 1 spur", "PLAN 1 ds", "STUCK", "OK"]
   })
 }
 
@@ -365,7 +365,7 @@ test "once an answer has been sent again, the one from the old connection change
     expect sign_in("ann/2").has("REOPEN 1 2 ds")
     expect send("ann/2", "ANSWER 2 closed") == ["ANSWERED 1 2", "REOPEN 1 3 ds", "OK"]
     _ = send("bo", "REPAIR spur")
-    expect send("ann", "").last() == "ERR no_order"
+    expect send("ann", "") == ["ERR replaced"]
     expect send("bo", "PING") == ["OK"]
   })
 }
@@ -421,7 +421,7 @@ test "an answer that's sent on two connections at once counts only once" {
     _ = sign_in("ann/2")
     heard = simulate(only: [], () => tasks.map(["ann", "ann/2"], app => send(app, "ANSWER 1 open")))
     replies = heard.flat_map(lines => lines.filter(line => line.cut(' ').0 is "OK" | "ERR"))
-    expect replies.sorted() == ["ERR no_order", "OK"]
+    expect replies.sorted() == ["ERR replaced", "OK"]
     expect sign_in("ann/3").has("CLOSE 1 2 ds")
   })
 }
@@ -547,5 +547,124 @@ test "a request that races a new sign-in is shown before its OK, or never takes 
     })
 
     expect_no_change_from(shown, "ann/2")
+  })
+}
+
+test "an END that races a new sign-in either shows at once, or leaves the pipe isolated" {
+  with_branch_isolated(() => {
+    (to_old, shown) = simulate(only: [], () => {
+      tasks.all(() => send("ann", "END 1"), () => notices_at_sign_in("ann/2"))
+    })
+
+    is_ended = shown.has("ENDED 1 branch")
+    expect is_ended != shown.has("ISOLATED 1 branch")
+
+    // A request that took effect still gets its own reply.
+    expect to_old.has("OK") == is_ended and to_old.last() == "ERR replaced"
+    wait(1m)
+    expect send("ann/2", "END 1")
+      == if is_ended { ["OK"] } else { ["ENDED 1 branch", "REOPEN 1 2 floor3", "OK"] }
+  })
+}
+
+test "only a plumber's own successful sign-in replaces their connection, and the last one stays" {
+  with_server(() => {
+    _ = sign_in("ann")
+    expect last_words("stranger", "HELLO {token_of("ann")}0") == "ERR token\n"
+    _ = sign_in("bo")
+    expect send("ann", "PING") == ["OK"]
+
+    _ = simulate(only: [], () => tasks.map(["ann/2", "ann/3"], app => sign_in(app)))
+    expect last_words("ann", "PING") == "ERR replaced\n"
+    expect ["ann/2", "ann/3"].count(app => send(app, "PING").has("OK")) == 1
+    expect send("bo", "PING") == ["OK"]
+  })
+}
+
+test "a connection is closed as soon as it's replaced, whatever it's in the middle of" {
+  unfinished = each("", "PIN", "LOAD 7\n", "LOAD 7\nTANK roof\n", "LOAD 7\nTANK roof\nPIPE ri")
+  with_server(() => {
+    _ = sign_in("ann")
+    expect lines_from("ann", unfinished) == []
+    expect sign_in("ann/2") == ["STUCK", "OK"]
+    to_old = write_bytes("ann", "", 1s)
+    expect to_old.bytes().utf8_lossy() == "ERR replaced\n" and to_old.is_closed()
+  })
+}
+
+test "signing in doesn't wait for an app that has stopped reading" {
+  apartments = List.filled_by(1_000, i => "APARTMENT {i.zero_pad(32)} branch")
+  with_server(() => {
+    _ = sign_in("ann")
+    _ = load("ann", tower_a + apartments)
+
+    // Ann is sent far more than her connection can hold.
+    _ = sign_in("bo")
+    for call in 1..=8 {
+      for request in ["REPAIR branch", "END {call}", "ANSWER {call} open"] {
+        _ = send("bo", request)
+      }
+    }
+
+    expect sign_in("ann/2") == ["STUCK", "OK"]
+    expect last_words("ann", "REPAIR branch").ends_with("\nERR replaced\n")
+    expect send("ann/2", "PING") == ["OK"]
+  })
+}
+
+test "a plumber can sign in while the disk is full, and that still replaces their connection" {
+  with_branch_isolated(() => {
+    _ = sign_in("bo")
+    set_disk_fault(:full)
+    expect last_words("bo", "REPAIR riser") == "ERR down\n"
+    expect sign_in("ann/2").has("ISOLATED 1 branch")
+
+    set_disk_fault(:ok)
+    expect last_words("ann", "END 1") == "ERR replaced\n"
+  })
+}
+
+test "a request whose save failed doesn't come back after its plumber has been shown that it didn't" {
+  with_branch_isolated(() => {
+    set_disk_fault(:error)
+    expect last_words("ann", "END 1") == "ERR down\n"
+
+    // Until the disk works again, there's no telling whether the END was saved.
+    if each(false, true) {
+      expect last_words("ann/early", "HELLO {token_of("ann")}") == "ERR down\n"
+    }
+
+    set_disk_fault(:ok)
+    shown = notices_at_sign_in("ann/2")
+
+    if each(false, true) { power_loss() } else { kill() }
+    start([])
+    expect notices_at_sign_in("ann/3") == shown
+  })
+}
+
+test "whatever fails, what a plumber is shown at sign-in stays true" {
+  with_branch_isolated(() => {
+    (_, shown) = simulate(() => {
+      tasks.all(() => send("ann", "END 1"), () => sign_in("ann/2"))
+    })
+
+    wait(30s)
+    if each(false, true) { power_loss() } else { kill() }
+    start([])
+    if shown.has("OK") { expect sign_in("ann/3") == shown }
+  })
+}
+
+test "a drawing that stalls for a minute, or takes five, loses its connection" {
+  (pause, lines_sent) = each((61s, 1), (45s, 7))
+  with_server(() => {
+    _ = sign_in("ann")
+    expect send("ann", "LOAD 20") == []
+    for i in 1..=lines_sent {
+      wait(pause)
+      reply = write_bytes("ann", "TANK t{i}\n", 1s)
+      expect reply.bytes().is_empty() and reply.is_closed() == (i == lines_sent)
+    }
   })
 }

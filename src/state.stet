@@ -9,10 +9,20 @@ import ./works { CallId, Works }
 // The pipework is large and seldom changes. In a row of its own, it's only written when it does.
 const drawn = "pipework"
 
+// A connection that has signed in. Each plumber's are numbered in turn, and only the latest counts.
+pub type Login { pub readonly plumber: Text, number: Int }
+
+// The plumber has since signed in on another connection.
+pub data Replaced {}
+
 pub type State {
   drawings: store.Table<Text, Frozen<Pipework>> = store.Table(max_rows: 1),
   works: Works = Works.new(),
   pub readonly revision: Int = 0,  // Connections watch this, to know when there may be news.
+
+  // The number of each plumber's latest login. No connection outlives the process, so it isn't
+  // saved. It's in the store so that a login takes its turn among the changes.
+  logins: store.Table<Text, Int, store.Unsaved> = store.Table(),
 }
 
 pub State is store.Tables
@@ -30,7 +40,7 @@ pub State is saved_state.Stored {
     }
 
     // Otherwise the apps wouldn't hear of the change.
-    proved require after.revision > before.revision or identical(after, before)
+    proved require after.revision > before.revision or has_same_tower(before, after)
   }
 }
 
@@ -54,9 +64,27 @@ spec fn keeps_avoiding(before: State, after: State) -> Bool {
   }
 }
 
+// Whether nothing but the logins has changed.
+spec fn has_same_tower(before: State, after: State) -> Bool {
+  identical(after, State { ..before, logins: after.logins })
+}
+
 pub proof fn new_state_is_valid() { claim State {}.is_valid() }
 
 pub const database = saved_state.Database<State>.new()
+
+pub fn State.is_current(self, login: Login) -> Bool { @logins.get(login.plumber) == login.number }
+
+// Replaces the plumber's earlier login.
+pub fn State.log_in(edit self, plumber: Str) -> Login {
+  number = (@logins.get(plumber) else 0) + 1
+  @logins.put(plumber, number)
+  Login { plumber, number }
+}
+
+pub fn State.check_current(self, login: Login) {
+  if not @is_current(login) { fail Replaced {} }
+}
 
 // It's empty until an app has loaded one.
 pub fn State.pipework(self) -> Frozen<Pipework> { @drawings.get(drawn) else Frozen.of(Pipework {}) }
@@ -80,9 +108,11 @@ pub fn State.notices_for(self, plumber: Str) -> List<Notice> {
 }
 
 // Every app may load the drawing as it starts, so the same one is accepted at any time.
-pub fn State.load(edit self, take pipework: Pipework) {
+pub fn State.load(edit self, login: Login, take pipework: Pipework) {
   claim if (old self).is_valid() { @is_valid() }
-  claim succeeds == (old @works.calls.is_empty() or pipework == (old self).pipework().value)
+  claim succeeds
+    == ((old self).is_current(login)
+      and (old @works.calls.is_empty() or pipework == (old self).pipework().value))
   claim if succeeds { @pipework().value == pipework } else { identical(@drawings, old @drawings) }
   claim identical(@works.calls, old @works.calls) and identical(@works.valves, old @works.valves)
   claim every name in @works.stuck { (old @works).stuck.has(name) }
@@ -91,6 +121,7 @@ pub fn State.load(edit self, take pipework: Pipework) {
     every name in @works.stuck { pipework.valves().has(name) }
   }
 
+  @check_current(login)
   if pipework == @pipework().value { return }
   @works.change_pipework(pipework)
   @drawings.put(drawn, Frozen.of(pipework))
@@ -109,11 +140,13 @@ spec fn State.allows(self, pipework: Pipework, plumber: Str, command: Command) -
 }
 
 // Returns the call that the command opened, if it's one that does.
-pub fn State.run(edit self, plumber: Str, command: Command) -> CallId? {
+pub fn State.run(edit self, login: Login, command: Command) -> CallId? {
   claim if (old self).is_valid() { @is_valid() }
   claim keeps_avoiding(old self, self)
   claim if (old self).is_valid() {
-    succeeds == (old self).allows((old self).pipework().value, plumber, command)
+    succeeds
+      == ((old self).is_current(login)
+        and (old self).allows((old self).pipework().value, login.plumber, command))
   }
 
   claim if fails { identical(@works, old @works) }
@@ -123,7 +156,7 @@ pub fn State.run(edit self, plumber: Str, command: Command) -> CallId? {
     match command {
       :repair(pipe) => result is some(id)
         and not (old @works).calls.has(id)
-        and @works.is_owner(plumber, id)
+        and @works.is_owner(login.plumber, id)
         and @works.is_under_way(id)
         and @pipework().value.pipes.get(@works.calls[id].pipe)?.name == pipe
       :answer(order, position) => works.records_answer(old @works, @works, order, position)
@@ -136,7 +169,7 @@ pub fn State.run(edit self, plumber: Str, command: Command) -> CallId? {
 
   // A repair stays under way, and stays isolated if it is, until its own plumber ends it.
   claim every id, call in old @works.calls {
-    (command == :end(id) and call.plumber == plumber)
+    (command == :end(id) and call.plumber == login.plumber)
       or (works.keeps_isolation(old @works, @works, id)
         and @works.is_under_way(id) == (old @works).is_under_way(id))
   }
@@ -144,16 +177,18 @@ pub fn State.run(edit self, plumber: Str, command: Command) -> CallId? {
   // Only the plumber who has a valve's order can report on it.
   claim every name: Text {
     works.keeps_position(old @works, @works, name)
-      or (command is :answer(order, _) and (old @works).has_asked(plumber, name, order))
+      or (command is :answer(order, _) and (old @works).has_asked(login.plumber, name, order))
   }
 
   // A valve counts as stuck from when it's reported so until it's freed.
   claim every name: Text {
     @works.stuck.has(name) == (old @works).stuck.has(name)
       or command == :free(name)
-      or (command is :answer(order, :stuck) and (old @works).has_asked(plumber, name, order))
+      or (command is :answer(order, :stuck) and (old @works).has_asked(login.plumber, name, order))
   }
 
+  @check_current(login)
+  plumber = login.plumber
   pipework = @pipework()
   @revision += 1
   match command {

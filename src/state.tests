@@ -7,8 +7,9 @@ import ./drawing
 import ./feed { Feed }
 import ./model { Tower }
 import ./protocol
+import ./rejection { Rejection }
 
-data Answer { who: Int, order: Text, position: Text }
+data Answer { who: Int, login: Login, order: Text, position: Text }
 
 type Connection {
   feed: Feed = Feed.new(),
@@ -23,6 +24,7 @@ fn Connection.catch_up(edit self, state: State, plumber: Str) {
 
 type Plumber {
   name: Text,
+  login: Login,
   app: Connection = Connection {},
   slow_app: Connection = Connection {},  // It misses most states, as a busy connection does.
 }
@@ -37,11 +39,7 @@ fn Plumber.orders_to_do(self) -> List<Text> {
 type World {
   tower: Tower,
   state: State = State {},
-  plumbers: List<Plumber> = [
-    Plumber { name: "ann" },
-    Plumber { name: "bo" },
-    Plumber { name: "cy" },
-  ],
+  plumbers: List<Plumber> = [],
   closed: List<Text> = [],                 // the valves that really are
   reported: List<Text> = [],               // those that were when a plumber last answered for them
   stuck: List<Text> = [],                  // those that were reported so, and haven't been freed
@@ -51,6 +49,16 @@ type World {
   given: Map<Text, Order> = Map(),         // every order so far, as its plumber first heard it
   answered: Set<Text> = Set(),
   in_transit: List<Answer> = [],  // These may arrive even after their app has reconnected.
+}
+
+fn World.new(take tower: Tower) -> World {
+  var world = World { tower }
+  for name in ["ann", "bo", "cy"] {
+    world.plumbers.push(Plumber { name, login: world.state.log_in(name) })
+  }
+
+  world.load(world.tower)
+  world
 }
 
 fn World.tell_everyone(edit self) {
@@ -63,10 +71,18 @@ fn World.tell_everyone(edit self) {
 }
 
 // Returns the reply.
-fn World.send(edit self, who: Int, line: Str) -> Text {
+fn World.send(edit self, who: Int, line: Str) -> Text { @send_on(@plumbers[who].login, line) }
+
+fn World.send_on(edit self, login: Login, line: Str) -> Text {
   some(:command(command)) = protocol.parse_request(line) else panic("not a command")
   var draft = copy @state
-  opened = draft.run(@plumbers[who].name, command) catch reason { return "ERR {reason.name}" }
+  opened = draft.run(login, command) catch e {
+    match e {
+      Rejection(reason) => return "ERR {reason.name}"
+      Replaced(_) => return "ERR replaced"
+    }
+  }
+
   @state = draft
   @tell_everyone()
   if opened is some(call) { "OK {call}" } else { "OK" }
@@ -78,11 +94,11 @@ fn World.is_idle(self) -> Bool { @plumbers.all(plumber => plumber.screen().calls
 fn World.load(edit self, take tower: Tower) {
   pipework = drawing.parse(tower.drawing())
   if not @is_idle() and pipework != drawing.parse(@tower.drawing()) {
-    expect @state.load(pipework) fails :busy
+    expect @state.load(@plumbers[0].login, pipework) fails :busy
     return
   }
 
-  @state.load(pipework)
+  @state.load(@plumbers[0].login, pipework)
   @stuck.retain(name => tower.valves().has(name))
   @tower = tower
   @tell_everyone()
@@ -94,6 +110,7 @@ fn World.reconnect(edit self, who: Int) {
   plumber.slow_app.catch_up(@state, plumber.name)
   expect plumber.slow_app.screen == plumber.screen()
 
+  plumber.login = @state.log_in(plumber.name)
   plumber.app = Connection {}
   plumber.app.catch_up(@state, plumber.name)
   expect plumber.screen() == plumber.slow_app.screen
@@ -115,16 +132,19 @@ fn World.write_answer(self, who: Int, order: Str, is_stuck: Bool) -> Answer {
     "open"
   }
 
-  Answer { who, order, position }
+  Answer { who, login: @plumbers[who].login, order, position }
 }
 
-// Only the first answer to arrive counts.
+// An answer counts only if its app hasn't reconnected since.
 fn World.deliver(edit self, answer: Answer) {
-  reply = @send(answer.who, "ANSWER {answer.order} {answer.position}")
+  reply = @send_on(answer.login, "ANSWER {answer.order} {answer.position}")
+  if answer.login != @plumbers[answer.who].login {
+    expect reply == "ERR replaced"
+    return
+  }
+
   @plumbers[answer.who].app.unreplied.retain(other => other != answer)
-  is_first = @answered.add(answer.order)
-  expect reply == if is_first { "OK" } else { "ERR no_order" }
-  if not is_first { return }
+  expect reply == "OK" and @answered.add(answer.order)
 
   valve = copy @given[answer.order].valve
   set_member(edit @reported, valve, answer.position == "closed")
@@ -325,8 +345,7 @@ fn World.go_home(edit self) {
 
 test "whatever the plumbers do, nobody is flooded and no valve is forgotten" (seed: u32) {
   var rng = random.new(seed)
-  var world = World { tower: model.random_tower(edit rng) }
-  world.load(world.tower)
+  var world = World.new(model.random_tower(edit rng))
   for step_count in [190, 70] {
     for _ in 0..step_count {
       world.take_step(edit rng)
@@ -342,8 +361,7 @@ test "whatever the plumbers do, nobody is flooded and no valve is forgotten" (se
 test "an answer from before a reconnection doesn't isolate a pipe whose valve is open" {
   (ann, bo, cy) = (0, 1, 2)
   main = model.Connection { ends: ("t", "p"), valve: "main" }
-  var world = World { tower: Tower { tanks: ["t"], pipes: ["p"], connections: [main] } }
-  world.load(world.tower)
+  var world = World.new(Tower { tanks: ["t"], pipes: ["p"], connections: [main] })
   world.repair(ann, "p")
   world.carry_out("1")
   world.answer(ann, "1", is_stuck: false)

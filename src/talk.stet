@@ -9,9 +9,10 @@ import server/rules
 import server/saved_state
 import ./drawing { BadDrawing }
 import ./feed { Feed }
+import ./pipework { Pipework }
 import ./protocol { Request }
 import ./rejection { Rejection }
-import ./state { State, database }
+import ./state { Login, Replaced, State, database }
 
 const max_line_size = 256
 
@@ -25,22 +26,45 @@ pub const options: listener.Options = listener.Options {
 }
 
 // `revision` is that of the state which the app was last told about.
-type Session { plumber: Text, feed: Feed = Feed.new(), revision: Int? = none }
+type Session { login: Login, feed: Feed = Feed.new(), revision: Int? = none }
 
 pub fn handle_connection(edit connection: listener.Connection, tokens: config.Tokens) {
-  // Each request is run as it was read, for the plumber who signed in on this connection.
-  claim before respond(_, sender, asked) {
-    last sign_in returned some(signed_in)
-      and last protocol.parse_request returned some(parsed)
-      and sender == signed_in
-      and asked == parsed
+  claim before serve(_, plumber) {
+    last sign_in returned some(signed_in) and plumber == signed_in
   }
 
   plumber = sign_in(edit connection, tokens) else return connection.send("ERR token\n")
 
   // A repair can take hours. TCP keepalive drops a connection that's dead.
   connection.idle_timeout = forever
-  var session = Session { plumber }
+  serve(edit connection, plumber) catch e {
+    match e {
+      Replaced(_) => connection.send("ERR replaced\n")
+      listener.EndReason(reason) => fail reason
+      error.Error(failure) => {
+        Log.line("can't save a change: {failure}")
+        connection.send("ERR down\n")
+      }
+    }
+  }
+}
+
+fn serve(edit connection: listener.Connection, plumber: Str) {
+  // Each request is run as it was read, for the plumber who signed in on this connection.
+  claim before respond(_, sender, asked) {
+    last protocol.parse_request returned some(parsed)
+      and sender.plumber == plumber
+      and asked == parsed
+  }
+
+  // This returns once the changes ahead of it are saved, so the first news has them all. The store
+  // refuses any that come after it from the plumber's earlier connections.
+  login = database.change(rules.no_caller(), (state, tx) => {
+    tx.allow_when_full()
+    state.log_in(plumber)
+  })
+
+  var session = Session { login }
 
   // News goes before each reply, so an app that has its reply is up to date.
   connection.send("{session.news()}OK\n")
@@ -52,15 +76,11 @@ pub fn handle_connection(edit connection: listener.Connection, tokens: config.To
 
     // Earlier lines are held back while there's more input, and mustn't wait for this save too.
     connection.flush()
-    reply = respond(edit connection, plumber, request) catch e {
+    reply = respond(edit connection, login, request) catch e {
       match e {
         Rejection(reason) => "ERR {reason.name}"
         BadDrawing(bad) => "ERR drawing {bad.line} {bad.fault.name}"
-        listener.EndReason(reason) => fail reason
-        error.Error(failure) => {
-          Log.line("can't save a change: {failure}")
-          return connection.send("ERR down\n")
-        }
+        else => fail e
       }
     }
 
@@ -73,23 +93,49 @@ fn Session.news(edit self) -> Text {
   state = database.state()
   if @revision == state.revision { return "" }
   @revision = state.revision
-  @feed.advance(state.notices_for(@plumber))
+  @feed.advance(state.notices_for(@login.plumber))
 }
 
 // Waits for the app's next line, and meanwhile sends any news from other connections' changes.
 fn Session.next_line(edit self, edit connection: listener.Connection) -> List<u8> {
   loop {
     seen = @revision
-    change = database.watch(state => seen != state.revision) catch _ {
+    login = @login
+    change = database.watch(
+      state => seen != state.revision or not state.is_current(login)
+    ) catch _ {
       fail listener.EndReason.aborted
     }
 
     connection.mark_idle()
-    if connection.read_line_or(max_line_size, change.key, () => change.is_due()) is some(line) {
-      return line
-    }
+    read = connection.read_line_or(max_line_size, change.key, () => change.is_due())
+    database.state().check_current(login)
+    if read is some(line) { return line }
 
     connection.send(@news())
+  }
+}
+
+// `read_line_or` won't do here, since it would start the request's time limits again at each line.
+fn read_drawing(edit connection: listener.Connection, login: Login, line_count: Int) -> Pipework {
+  var lines = List<Text>()
+  tasks.cancel_when(
+    () => {
+      for _ in 0..line_count { lines.push(connection.read_line(max_line_size).utf8_lossy()) }
+    },
+    () => wait_until_replaced(login),
+  ) catch reason {
+    database.state().check_current(login)
+    fail reason
+  }
+
+  drawing.parse(lines)
+}
+
+fn wait_until_replaced(login: Login) {
+  while database.state().is_current(login) {
+    change = database.watch(state => not state.is_current(login)) catch _ { return }
+    if not change.key.wait_until(forever, () => change.is_due()) { return }
   }
 }
 
@@ -107,9 +153,9 @@ fn sign_in(edit connection: listener.Connection, tokens: config.Tokens) -> Text?
   }
 }
 
-fn respond(edit connection: listener.Connection, plumber: Str, request: Request) -> Text {
-  claim before State.run(_, sender, command) { sender == plumber and request == :command(command) }
-  claim before State.load(_, loaded) { drawing.parse returned loaded }
+fn respond(edit connection: listener.Connection, login: Login, request: Request) -> Text {
+  claim before State.run(_, sender, command) { sender == login and request == :command(command) }
+  claim before State.load(_, sender, loaded) { sender == login and drawing.parse returned loaded }
 
   // A request is only acknowledged once the store has run it and saved it.
   claim if succeeds and request is :command(_) { State.run returned _ }
@@ -122,17 +168,14 @@ fn respond(edit connection: listener.Connection, plumber: Str, request: Request)
   match request {
     :ping => {}
     :load(line_count) => {
-      var lines = List<Text>()
-      for _ in 0..line_count { lines.push(connection.read_line(max_line_size).utf8_lossy()) }
-
-      pipework = drawing.parse(lines)
-      database.change(rules.no_caller(), (state, _) => state.load(pipework))
+      pipework = read_drawing(edit connection, login, line_count)
+      database.change(rules.no_caller(), (state, _) => state.load(login, pipework))
     }
     :command(command) => {
       opened = database.change(rules.no_caller(), (state, _) => {
         claim if fails { State.run failed _ }
 
-        state.run(plumber, command)
+        state.run(login, command)
       })
 
       if opened is some(call) { return "OK {call}" }
