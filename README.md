@@ -130,14 +130,16 @@ Of the changes that are saved:
 Of requests, once they've been parsed:
 
 - A request is only run for the plumber whose token signed in on its connection, and a change succeeds only if the store has saved it.
-- Of those that are run, a valid one is never refused, and an invalid one never accepted. `State.allows` and `State.load` in src/state.stet say which are valid. A refused one changes no call, valve or drawing.
+- Signing in replaces that plumber's earlier connection and nobody else's, and changes no call, valve or drawing. From then on, no request from the earlier connection changes anything. The new one gets no notice before then.
+- Of those that are run, a valid one is never refused, and an invalid one never accepted. `State.run` and `State.load` in src/state.stet say which are valid. A refused one changes no call, valve or drawing.
 
 The proofs stop there. They don't rule out a panic, which would close the connection, or a store that can't save. They don't cover restoring a backup, which gives numbers out again, and can declare a pipe isolated behind valves that have since been opened. As the server runs, it checks only that a drawing's links and apartments name its pipes, and that the saved calls and valves that it reads fit together.
 
 The rest is only tested:
 
 - That plans use the nearest valves and none to spare, against a model that tries every set of valves.
-- That each refusal has the right reason, and all valves reopen in the end. Random plumbers check those in model towers. They also act on stale orders, send slow and repeated answers, meddle with each other's calls, reconnect and load new drawings.
+- That each refusal has the right reason, and all valves reopen in the end. Random plumbers check those in model towers. They also act on stale orders, send slow and repeated answers, meddle with each other's calls, reconnect with answers still on their way, and load new drawings.
 - Turning notices into lines, including `ANSWERED`, `CLEARED` and `FINISHED`, and sending them and the replies to the right app.
 - Reading requests and drawings, including cut-off ones, that each request is run and gets the right reply, checking tokens, simultaneous requests, and surviving crashes and power cuts.
+- That the notices before `HELLO`'s `OK` have everything that the earlier connection did, and that it's told and closed.
 - The largest drawing, with a full quota of repairs, on the built server.

@@ -39,6 +39,11 @@ pub State is saved_state.Stored {
       works.keeps_isolation(before.works, after.works, id) or not after.works.is_under_way(id)
     }
 
+    // A login that has been replaced never counts again.
+    proved require every login: Login {
+      after.has_replaced(login) or not before.has_replaced(login)
+    }
+
     // Otherwise the apps wouldn't hear of the change.
     proved require after.revision > before.revision or has_same_tower(before, after)
   }
@@ -64,6 +69,10 @@ spec fn keeps_avoiding(before: State, after: State) -> Bool {
   }
 }
 
+spec fn State.has_replaced(self, login: Login) -> Bool {
+  @logins.row(login.plumber) is some(latest) and login.number < latest
+}
+
 // Whether nothing but the logins has changed.
 spec fn has_same_tower(before: State, after: State) -> Bool {
   identical(after, State { ..before, logins: after.logins })
@@ -73,10 +82,23 @@ pub proof fn new_state_is_valid() { claim State {}.is_valid() }
 
 pub const database = saved_state.Database<State>.new()
 
-pub fn State.is_current(self, login: Login) -> Bool { @logins.get(login.plumber) == login.number }
+pub fn State.is_current(self, login: Login) -> Bool {
+  claim not (result and @has_replaced(login))
 
-// Replaces the plumber's earlier login.
+  @logins.get(login.plumber) == login.number
+}
+
 pub fn State.log_in(edit self, plumber: Str) -> Login {
+  claim result.plumber == plumber and @is_current(result)
+  claim has_same_tower(old self, self)
+
+  // It replaces the plumber's earlier login, and nobody else's.
+  claim every login: Login {
+    if (old self).is_current(login) {
+      if login.plumber == plumber { @has_replaced(login) } else { @is_current(login) }
+    }
+  }
+
   number = (@logins.get(plumber) else 0) + 1
   @logins.put(plumber, number)
   Login { plumber, number }
@@ -113,6 +135,8 @@ pub fn State.load(edit self, login: Login, take pipework: Pipework) {
   claim succeeds
     == ((old self).is_current(login)
       and (old @works.calls.is_empty() or pipework == (old self).pipework().value))
+  claim (old self).is_current(login) or identical(self, old self)
+  claim identical(@logins, old @logins)
   claim if succeeds { @pipework().value == pipework } else { identical(@drawings, old @drawings) }
   claim identical(@works.calls, old @works.calls) and identical(@works.valves, old @works.valves)
   claim every name in @works.stuck { (old @works).stuck.has(name) }
@@ -150,6 +174,8 @@ pub fn State.run(edit self, login: Login, command: Command) -> CallId? {
   }
 
   claim if fails { identical(@works, old @works) }
+  claim (old self).is_current(login) or identical(self, old self)
+  claim identical(@logins, old @logins)
 
   // An accepted command does what it says.
   claim if (old self).is_valid() and succeeds {

@@ -57,6 +57,11 @@ fn serve(edit connection: listener.Connection, plumber: Str) {
       and asked == parsed
   }
 
+  // A connection logs in once, so it can't take over again from the one that replaced it. It's
+  // shown nothing until the store has taken that login.
+  claim saved_state.Database<State>.change<Login>.calls.size <= 1
+  claim before Session.news(_) { saved_state.Database<State>.change<Login> returned _ }
+
   // This returns once the changes ahead of it are saved, so the first news has them all. The store
   // refuses any that come after it from the plumber's earlier connections.
   login = database.change(rules.no_caller(), (state, tx) => {
