@@ -22,7 +22,7 @@
 
 ## Other rules
 - Water can flow either way through any pipe, and every tank is full. Heights and check valves aren't modeled.
-- One server holds one tower. Any plumber may load its drawing, but a different one is refused while any call is open, and other apps aren't told that it changed. A stuck valve stays stuck if the new drawing has its name.
+- One server holds one tower. Any plumber may load its drawing, but a different one is refused while any call is open. A stuck valve stays stuck if the new drawing has its name.
 - A drawing is refused if some pipe has no path from a tank, since that pipe would count as isolated with nothing closed.
 - A drawing has at most 20,000 lines and 1,000 loops. A name has up to 32 ASCII letters, digits and `-_./`, and a line up to 256 bytes. A plumber may have 32 open calls, and one repair under way on each pipe.
 - A lost connection ends nothing, and neither calls nor orders expire. To take over an absent plumber's calls, sign in with their token. Calls are kept under the plumber's name, so one who is renamed or removed in `TOKENS` leaves calls that nobody can end until the name is back. A token stands for one person, so two people who share one replace each other's connections, and could both act on the same order.

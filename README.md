@@ -25,6 +25,7 @@ Connect with any client that sends lines, and type those that are marked `>`:
 > VALVE floor3 riser branch
 > APARTMENT 4A riser
 > APARTMENT 3A branch
+  DRAWING 1
   OK
 > REPAIR branch
   CLOSING 1 branch
@@ -79,6 +80,7 @@ Notices can come at any time, and an app that has its reply has had all the noti
 
 | Notice | Meaning |
 |-|-|
+| `DRAWING number` | The number of the drawing, once there is one. They're numbered 1, 2, 3 and so on. |
 | `CLOSING call pipe` | Some of the plan's valves aren't confirmed closed yet. |
 | `ISOLATED call pipe` | Work can begin. |
 | `BLOCKED call pipe` | No working valves can isolate the pipe, so there's no plan. |

@@ -30,6 +30,7 @@ pub fn Feed.advance(edit self, notices: [Notice]) -> Text {
 
 fn line_for(notice: Notice) -> Text {
   match notice {
+    :drawing(number) => "DRAWING {number}"
     :closing(call, pipe) => "CLOSING {call} {pipe}"
     :isolated(call, pipe) => "ISOLATED {call} {pipe}"
     :blocked(call, pipe) => "BLOCKED {call} {pipe}"
@@ -53,7 +54,7 @@ fn ending_for(notice: Notice) -> Text? {
     :close(call, order, _) | :reopen(call, order, _) | :halt(call, order, _) =>
       "ANSWERED {call} {order}"
     :waiting(call, valve, _) => "CLEARED {call} {valve}"
-    :plan(_, _) | :affects(_, _) | :stuck(_) | :dry(_) | :forecast(_) => none
+    :drawing(_) | :plan(_, _) | :affects(_, _) | :stuck(_) | :dry(_) | :forecast(_) => none
   }
 }
 

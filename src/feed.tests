@@ -16,7 +16,7 @@ test "an app can read every line, whatever the plumbers are called" (middle: Tex
   var works = Works.new(), feed = Feed.new(), screen = Screen {}
   for pipe in ["b", "c"] { _ = works.open_call(tower, name, pipe) }
 
-  for line in feed.advance(notices.for_plumber(tower, works, name)).lines() {
+  for line in feed.advance(notices.for_plumber(1, tower, works, name)).lines() {
     expect line.split(' ').all(word => is_word(word))
     screen.hear(line)
   }

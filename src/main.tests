@@ -10,9 +10,12 @@ with scenarios
 
 fn token_of(plumber: Str) -> Text { "{plumber}-0123456789abcdef" }
 
-fn with_server(scenario: fn()) {
+fn with_server(scenario: fn()) { with_server_on([], scenario) }
+
+fn with_server_on(files: [(Str, [u8])], scenario: fn()) {
   tokens = ["ann", "bo", "cy"].map(plumber => "{plumber}:{token_of(plumber)}").join(",")
-  scenarios.run(main, settings: ["--listen", "127.0.0.1:8090", "TOKENS={tokens}"], scenario)
+  settings: List<Str> = ["--listen", "127.0.0.1:8090", "TOKENS={tokens}"]
+  scenarios.run(main, settings: settings, files: files, scenario)
 }
 
 fn lines_from(connection: Str, sent: Str) -> List<Text> {
@@ -38,7 +41,7 @@ fn sign_in(connection: Str) -> List<Text> {
 }
 
 fn load(connection: Str, drawing: [Text]) -> List<Text> {
-  send(connection, "LOAD {drawing.size}\n{drawing.join("\n")}")
+  send(connection, (["LOAD {drawing.size}"] + drawing).join("\n"))
 }
 
 fn receive(connection: Str) -> List<Text> {
@@ -49,7 +52,7 @@ fn receive(connection: Str) -> List<Text> {
 fn with_ring(scenario: fn()) {
   with_server(() => {
     _ = sign_in("ann")
-    expect load("ann", ring) == ["OK"]
+    expect load("ann", ring) == ["DRAWING 1", "OK"]
     _ = sign_in("bo")
     scenario()
   })
@@ -90,7 +93,7 @@ test "a good drawing is saved, and a bad one is refused with its line" {
     _ = sign_in("ann")
     expect load("ann", ["TANK t", "VALVE v t p", "PIPE p"]) == ["ERR drawing 2 unknown_pipe"]
     expect stored_rows("drawings").size == 0
-    expect load("ann", ring) == ["OK"]
+    expect load("ann", ring) == ["DRAWING 1", "OK"]
     expect stored_rows("drawings").size == 1
   })
 }
@@ -155,7 +158,8 @@ test "an app that reconnects is told its calls and orders again" {
     _ = send("ann", "REPAIR b")
     _ = send("ann", "ANSWER 1 closed")
     close("ann")
-    expect sign_in("ann") == ["CLOSING 1 b", "PLAN 1 ab bc", "CLOSE 1 2 bc", "STUCK", "OK"]
+    expect sign_in("ann")
+      == ["DRAWING 1", "CLOSING 1 b", "PLAN 1 ab bc", "CLOSE 1 2 bc", "STUCK", "OK"]
   })
 }
 
@@ -167,7 +171,8 @@ test "a plumber can't answer another's order, or change their call" {
       expect send("bo", request) == ["ERR not_yours"]
     }
 
-    expect sign_in("ann/2") == ["CLOSING 1 spur", "PLAN 1 ds", "CLOSE 1 1 ds", "STUCK", "OK"]
+    expect sign_in("ann/2")
+      == ["DRAWING 1", "CLOSING 1 spur", "PLAN 1 ds", "CLOSE 1 1 ds", "STUCK", "OK"]
   })
 }
 
@@ -240,7 +245,7 @@ test "a new drawing keeps the stuck valves that it still has" {
       _ = send("ann", request)
     }
 
-    expect load("ann", ["TANK t", "PIPE p", "VALVE w t p"]) == ["STUCK w", "OK"]
+    expect load("ann", ["TANK t", "PIPE p", "VALVE w t p"]) == ["DRAWING 2", "STUCK w", "OK"]
   })
 }
 
@@ -251,7 +256,7 @@ test "an answer from before a new drawing can't confirm one of its valves" {
       _ = send("ann", request)
     }
 
-    expect load("ann", ["TANK t", "PIPE p", "VALVE v t p"]) == ["OK"]
+    expect load("ann", ["TANK t", "PIPE p", "VALVE v t p"]) == ["DRAWING 2", "OK"]
     if is_restarted {
       power_loss()
       start([])
@@ -312,7 +317,8 @@ test "calls, orders and stuck valves survive a power cut" {
 
     power_loss()
     start([])
-    expect sign_in("ann/2") == ["CLOSING 1 spur", "PLAN 1 cd ad", "CLOSE 1 3 ad", "STUCK ds", "OK"]
+    expect sign_in("ann/2")
+      == ["DRAWING 1", "CLOSING 1 spur", "PLAN 1 cd ad", "CLOSE 1 3 ad", "STUCK ds", "OK"]
     expect apartments_after("ann/2", "ANSWER 3 closed") == ["DRY 1D 1S"]
     expect send("ann/2", "END 1") == ["ENDED 1 spur", "REOPEN 1 4 cd", "REOPEN 1 5 ad", "OK"]
   })
@@ -353,7 +359,7 @@ test "an answer that's still being saved when its app reconnects is shown before
 
     set_disk_fault(:ok)
     wait(5s)
-    expect receive("ann") == ["ISOLATED 1 spur", "PLAN 1 ds", "STUCK", "OK"]
+    expect receive("ann") == ["DRAWING 1", "ISOLATED 1 spur", "PLAN 1 ds", "STUCK", "OK"]
   })
 }
 
@@ -384,9 +390,9 @@ test "whatever fails, a valve that was offered for reopening never counts as clo
     was_offered = send_despite_faults("END 1").has("REOPEN 1 2 ds")
 
     shown = sign_in("ann/2")
-    is_ended = shown == ["ENDED 1 spur", "REOPEN 1 2 ds", "STUCK", "OK"]
+    is_ended = shown == ["DRAWING 1", "ENDED 1 spur", "REOPEN 1 2 ds", "STUCK", "OK"]
     expect is_ended
-      or (not was_offered and shown == ["ISOLATED 1 spur", "PLAN 1 ds", "STUCK", "OK"])
+      or (not was_offered and shown == ["DRAWING 1", "ISOLATED 1 spur", "PLAN 1 ds", "STUCK", "OK"])
 
     _ = sign_in("bo/2")
     expect send("bo/2", "REPAIR spur").has("ISOLATED 2 spur") == not is_ended
@@ -399,8 +405,9 @@ test "whatever fails, a closure that was confirmed is kept, and one that wasn't 
     heard = send_despite_faults("ANSWER 1 closed")
     was_told = heard.any(line => line != "ERR down")
     shown = sign_in("ann/2")
-    expect shown == ["ISOLATED 1 spur", "PLAN 1 ds", "STUCK", "OK"]
-      or (not was_told and shown == ["CLOSING 1 spur", "PLAN 1 ds", "CLOSE 1 1 ds", "STUCK", "OK"])
+    expect shown == ["DRAWING 1", "ISOLATED 1 spur", "PLAN 1 ds", "STUCK", "OK"]
+      or (not was_told
+        and shown == ["DRAWING 1", "CLOSING 1 spur", "PLAN 1 ds", "CLOSE 1 1 ds", "STUCK", "OK"])
   })
 }
 
@@ -470,7 +477,7 @@ fn with_branch_isolated(scenario: fn()) {
 test "an answer from an old connection doesn't isolate a pipe whose valve has been opened" {
   with_branch_isolated(() => {
     _ = send("ann", "END 1")
-    expect sign_in("ann/2") == ["ENDED 1 branch", "REOPEN 1 2 floor3", "STUCK", "OK"]
+    expect sign_in("ann/2") == ["DRAWING 1", "ENDED 1 branch", "REOPEN 1 2 floor3", "STUCK", "OK"]
     _ = sign_in("cy")
     expect send("cy", "REPAIR branch")
       == ["CLOSING 2 branch", "PLAN 2 floor3", "WAITING 2 floor3 ann", "OK 2"]
@@ -606,7 +613,7 @@ test "signing in doesn't wait for an app that has stopped reading" {
       }
     }
 
-    expect sign_in("ann/2") == ["STUCK", "OK"]
+    expect sign_in("ann/2") == ["DRAWING 1", "STUCK", "OK"]
     expect last_words("ann", "REPAIR branch").ends_with("\nERR replaced\n")
     expect send("ann/2", "PING") == ["OK"]
   })
@@ -666,5 +673,36 @@ test "a drawing that stalls for a minute, or takes five, loses its connection" {
       reply = write_bytes("ann", "TANK t{i}\n", 1s)
       expect reply.bytes().is_empty() and reply.is_closed() == (i == lines_sent)
     }
+  })
+}
+
+// ## Drawings
+
+test "every app is told the drawing's number, once there is a drawing" {
+  drawing = each(tower_a, [])
+  with_server(() => {
+    for who in ["ann", "bo"] { expect sign_in(who) == ["STUCK", "OK"] }
+
+    expect load("ann", drawing) == ["DRAWING 1", "OK"]
+    expect receive("bo") == ["DRAWING 1"]
+    expect load("bo", drawing) == ["OK"]
+    expect receive("ann") == []
+    expect sign_in("cy") == ["DRAWING 1", "STUCK", "OK"]
+  })
+}
+
+// The server saved this before it numbered its drawings. It has tower A, and ann's branch isolated.
+const old_data = embed "../test/unnumbered_drawing/"
+
+test "a drawing that was saved without a number is number 1" {
+  with_server_on(old_data, () => {
+    expect notices_at_sign_in("ann") == [
+      "DRAWING 1", "ISOLATED 1 branch", "PLAN 1 floor3", "AFFECTS 1 3A", "STUCK", "DRY 3A",
+      "FORECAST 3A", "OK",
+    ]
+    expect load("ann", tower_a) == ["OK"]
+
+    for request in ["END 1", "ANSWER 2 open"] { _ = send("ann", request) }
+    expect load("ann", ring) == ["DRAWING 2", "OK"]
   })
 }

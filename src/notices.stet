@@ -4,6 +4,7 @@ import ./pipework { Pipework }
 import ./works { Call, CallId, OrderId, Valve, Works }
 
 pub type Notice =
+  | drawing(number: Int)
   | closing(call: CallId, pipe: Text)
   | isolated(call: CallId, pipe: Text)
   | blocked(call: CallId, pipe: Text)
@@ -65,7 +66,7 @@ pub spec fn Notice.is_accurate(self, works: Works, plumber: Str) -> Bool {
       and works.is_owner(holder, works.valves[name].call)
     :stuck(names) => names == works.stuck.keys()
     :affects(id, _) => works.is_owner(plumber, id)
-    :dry(_) | :forecast(_) => true
+    :drawing(_) | :dry(_) | :forecast(_) => true
   }
 }
 
@@ -119,7 +120,8 @@ pub spec fn covers_call(notices: [Notice], works: Works, id: CallId) -> Bool {
   }
 }
 
-pub fn for_plumber(pipework: Pipework, works: Works, plumber: Str) -> List<Notice> {
+pub fn for_plumber(drawing: Int?, pipework: Pipework, works: Works, plumber: Str) -> List<Notice> {
+  claim every number: Int { result.has(:drawing(number)) == (drawing == number) }
   claim if works.suits(pipework) {
     every notice in result { notice.is_safe(pipework, works) }
   }
@@ -138,7 +140,10 @@ pub fn for_plumber(pipework: Pipework, works: Works, plumber: Str) -> List<Notic
   claim every notice in result { notice.is_exact(pipework, works) }
 
   var notices = List<Notice>()
+  if drawing is some(number) { notices.push(:drawing(number)) }
+
   for id, call in works.calls {
+    invariant every number: Int { notices.has(:drawing(number)) == (drawing == number) }
     invariant every notice in notices { notice.is_sound_for_call(pipework, works) }
 
     if call.plumber == plumber { notices.append(about_call(pipework, works, id, call)) }
@@ -159,6 +164,7 @@ fn about_call(pipework: Pipework, works: Works, id: CallId, call: Call) -> List<
   proved require works.calls.has(id) and identical(works.calls[id], call)
   claim every notice in result { notice.is_sound_for_call(pipework, works) }
   claim every notice in result { notice.is_accurate(works, call.plumber) }
+  claim every notice in result { notice is not :drawing(_) }
   claim covers_call(result, works, id) and covers_plan(result, works, id)
 
   var notices: List<Notice> = [status(pipework, works, id, call)]

@@ -4,6 +4,7 @@
 pub data Order { call: Text, valve: Text, verb: Text }
 
 pub data Screen {
+  drawing: Text? = none,
   calls: Map<Text, (Text, Text)> = Map(),  // each one's status and pipe
   plans: Map<Text, List<Text>> = Map(),
   affected: Map<Text, List<Text>> = Map(),
@@ -15,6 +16,7 @@ pub data Screen {
 pub fn Screen.hear(edit self, line: Str) {
   words = line.words().map(word => "{word}")
   match line.words().list() {
+    ["DRAWING", number] => @drawing = "{number}"
     ["CLOSING" | "ISOLATED", call, pipe] => @calls[call] = (words[0], "{pipe}")
     ["BLOCKED" | "ENDED", call, pipe] => {
       @calls[call] = (words[0], "{pipe}")

@@ -17,6 +17,7 @@ pub data Replaced {}
 
 pub type State {
   drawings: store.Table<Text, Frozen<Pipework>> = store.Table(max_rows: 1),
+  last_drawing: Int = 1,  // Its number, if there is one. One that was saved without a number is 1.
   works: Works = Works.new(),
   pub readonly revision: Int = 0,  // Connections watch this, to know when there may be news.
 
@@ -38,6 +39,9 @@ pub State is saved_state.Stored {
     proved require every id, _ in before.works.calls {
       works.keeps_isolation(before.works, after.works, id) or not after.works.is_under_way(id)
     }
+
+    // A number stands for one drawing, and is never given to another.
+    proved require keeps_drawing(before, after) or has_next_drawing(before, after)
 
     // A login that has been replaced never counts again.
     proved require every login: Login {
@@ -67,6 +71,16 @@ spec fn keeps_avoiding(before: State, after: State) -> Bool {
   } else {
     true
   }
+}
+
+spec fn keeps_drawing(before: State, after: State) -> Bool {
+  identical(after.drawings, before.drawings) and after.last_drawing == before.last_drawing
+}
+
+spec fn has_next_drawing(before: State, after: State) -> Bool {
+  after.drawings.row(drawn) is not none
+    and after.last_drawing
+      == if before.drawings.row(drawn) is none { 1 } else { before.last_drawing + 1 }
 }
 
 spec fn State.has_replaced(self, login: Login) -> Bool {
@@ -111,7 +125,21 @@ pub fn State.check_current(self, login: Login) {
 // It's empty until an app has loaded one.
 pub fn State.pipework(self) -> Frozen<Pipework> { @drawings.get(drawn) else Frozen.of(Pipework {}) }
 
+pub fn State.drawing_number(self) -> Int? {
+  claim if @drawings.row(drawn) is none { result is none } else { result == @last_drawing }
+
+  if @drawings.has(drawn) { @last_drawing } else { none }
+}
+
+fn State.has_drawing(self, pipework: Pipework) -> Bool {
+  @drawings.has(drawn) and @pipework().value == pipework
+}
+
 pub fn State.notices_for(self, plumber: Str) -> List<Notice> {
+  claim every number: Int {
+    result.has(:drawing(number)) == (@drawing_number() == number)
+  }
+
   claim result.has(:dry(@pipework().value.dry_apartments(@works.shut_now())))
   claim result.any(notice => notice is :forecast(_)) and result.any(notice => notice is :stuck(_))
   claim every notice in result { notice.is_exact(@pipework().value, @works) }
@@ -126,7 +154,7 @@ pub fn State.notices_for(self, plumber: Str) -> List<Notice> {
     }
   }
 
-  notices.for_plumber(@pipework().value, @works, plumber)
+  notices.for_plumber(@drawing_number(), @pipework().value, @works, plumber)
 }
 
 // Every app may load the drawing as it starts, so the same one is accepted at any time.
@@ -134,20 +162,21 @@ pub fn State.load(edit self, login: Login, take pipework: Pipework) {
   claim if (old self).is_valid() { @is_valid() }
   claim succeeds
     == ((old self).is_current(login)
-      and (old @works.calls.is_empty() or pipework == (old self).pipework().value))
+      and (old @works.calls.is_empty() or (old self).has_drawing(pipework)))
   claim (old self).is_current(login) or identical(self, old self)
   claim identical(@logins, old @logins)
-  claim if succeeds { @pipework().value == pipework } else { identical(@drawings, old @drawings) }
+  claim if succeeds { @has_drawing(pipework) } else { identical(@drawings, old @drawings) }
   claim identical(@works.calls, old @works.calls) and identical(@works.valves, old @works.valves)
   claim every name in @works.stuck { (old @works).stuck.has(name) }
   claim every name in old @works.stuck { @works.stuck.has(name) or not pipework.valves().has(name) }
-  claim if succeeds and pipework != (old self).pipework().value {
+  claim if succeeds and not (old self).has_drawing(pipework) {
     every name in @works.stuck { pipework.valves().has(name) }
   }
 
   @check_current(login)
-  if pipework == @pipework().value { return }
+  if @has_drawing(pipework) { return }
   @works.change_pipework(pipework)
+  @last_drawing = (@drawing_number() else 0) + 1
   @drawings.put(drawn, Frozen.of(pipework))
   @revision += 1
 }

@@ -38,6 +38,7 @@ fn Plumber.orders_to_do(self) -> List<Text> {
 
 type World {
   tower: Tower,
+  drawing_number: Int = 1,
   state: State = State {},
   plumbers: List<Plumber> = [],
   closed: List<Text> = [],                 // the valves that really are
@@ -93,12 +94,14 @@ fn World.is_idle(self) -> Bool { @plumbers.all(plumber => plumber.screen().calls
 // The new tower's valves have the same names as the old one's, but stand in other places.
 fn World.load(edit self, take tower: Tower) {
   pipework = drawing.parse(tower.drawing())
-  if not @is_idle() and pipework != drawing.parse(@tower.drawing()) {
+  is_new = pipework != drawing.parse(@tower.drawing())
+  if is_new and not @is_idle() {
     expect @state.load(@plumbers[0].login, pipework) fails :busy
     return
   }
 
   @state.load(@plumbers[0].login, pipework)
+  if is_new { @drawing_number += 1 }
   @stuck.retain(name => tower.valves().has(name))
   @tower = tower
   @tell_everyone()
@@ -299,6 +302,7 @@ fn World.check_rules(edit self) {
 
   for plumber in @plumbers {
     screen = plumber.screen()
+    expect screen.drawing == "{@drawing_number}"
     expect screen.lists["STUCK"] == @stuck
     expect screen.calls.all((call, _) => @opened[call] == plumber.name)
     for number, order in screen.orders {

@@ -1,0 +1,2 @@
+
+2814509660 2188 7 2 1811
