@@ -67,6 +67,7 @@ Each request gets one reply, `OK` or `ERR reason`. src/rejection.stet explains t
 |-|-|
 | `HELLO token` | Signs in, and replaces the plumber's earlier connection. It has to come first, within 10 seconds. |
 | `LOAD n` | The next n lines are the drawing. A bad one gets `ERR drawing line fault`, and src/drawing.stet explains the faults. |
+| `REPLACE number n` | The next n lines replace the drawing that has this number, and are read as for `LOAD`. It gets `ERR outdated` if that isn't the current number, and otherwise `ERR busy` if a call is open. |
 | `REPAIR pipe` | Opens a call. The reply is `OK call`. |
 | `ANSWER order closed`, `open` or `stuck` | Says how you left an order's valve. Don't touch it afterward. `stuck` means that it won't close. |
 | `AVOID call valve` | Widens your plan past a valve that nobody is closing. |

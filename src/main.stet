@@ -20,9 +20,10 @@ claim never uses Works.end_call except [State.run]
 claim never uses Works.answer except [State.run]
 claim never uses Works.avoid except [State.run]
 claim never uses Works.free except [State.run]
-claim never uses Works.change_pipework except [State.load]
+claim never uses Works.change_pipework except [State.load, State.replace_drawing]
 claim never uses State.run except [talk.respond]
 claim never uses State.load except [talk.respond]
+claim never uses State.replace_drawing except [talk.respond]
 claim never uses State.log_in except [talk.serve]
 claim never uses talk.respond except [talk.serve]
 claim never uses talk.serve except [talk.handle_connection]

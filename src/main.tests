@@ -4,7 +4,7 @@ import server/scenarios {
   checkpoint, close, kill, power_loss, send_sigterm, set_disk_fault, start, stored_rows, wait,
   write_bytes, write_bytes_until,
 }
-import ./samples { ring, tower_a }
+import ./samples { ring, tower_a, tower_b }
 
 with scenarios
 
@@ -42,6 +42,10 @@ fn sign_in(connection: Str) -> List<Text> {
 
 fn load(connection: Str, drawing: [Text]) -> List<Text> {
   send(connection, (["LOAD {drawing.size}"] + drawing).join("\n"))
+}
+
+fn replace_drawing(connection: Str, number: Int, drawing: [Text]) -> List<Text> {
+  send(connection, (["REPLACE {number} {drawing.size}"] + drawing).join("\n"))
 }
 
 fn receive(connection: Str) -> List<Text> {
@@ -515,6 +519,7 @@ const changes: List<(List<Text>, Text)> = [
     ["REPAIR spur", "ANSWER 1 stuck", "END 1", "ANSWER 2 open", "ANSWER 3 open"],
     "LOAD 3\nTANK t\nPIPE p\nVALVE v t p",
   ),
+  ([], "REPLACE 1 3\nTANK t\nPIPE p\nVALVE v t p"),
 ]
 
 // Looks again after any save has ended, and after a power cut.
@@ -704,5 +709,78 @@ test "a drawing that was saved without a number is number 1" {
 
     for request in ["END 1", "ANSWER 2 open"] { _ = send("ann", request) }
     expect load("ann", ring) == ["DRAWING 2", "OK"]
+  })
+}
+
+test "a drawing is replaced by naming its number, which is never used again" {
+  with_server(() => {
+    _ = sign_in("ann")
+    _ = load("ann", tower_a)
+    _ = sign_in("bo")
+    expect replace_drawing("ann", 1, tower_b) == ["DRAWING 2", "OK"]
+    expect receive("bo") == ["DRAWING 2"]
+    expect replace_drawing("ann", 1, tower_b) == ["OK"]
+    expect replace_drawing("bo", 1, tower_a) == ["ERR outdated"]
+    expect replace_drawing("bo", 2, tower_a) == ["DRAWING 3", "OK"]
+
+    if each(false, true) { power_loss() } else { kill() }
+    start([])
+    expect sign_in("ann/2") == ["DRAWING 3", "STUCK", "OK"]
+
+    // Tower A is back, but not its number.
+    expect replace_drawing("ann/2", 1, tower_b) == ["ERR outdated"]
+  })
+}
+
+test "a bad drawing is refused first, then an outdated number, and then a change under a repair" {
+  with_server(() => {
+    expect sign_in("ann") == ["STUCK", "OK"]
+    for number in [0, 1] {
+      expect replace_drawing("ann", number, tower_a) == ["ERR outdated"]
+      expect replace_drawing("ann", number, []) == ["ERR outdated"]
+    }
+
+    _ = load("ann", tower_a)
+    _ = send("ann", "REPAIR branch")
+    expect replace_drawing("ann", 5, tower_b) == ["ERR outdated"]
+    expect replace_drawing("ann", 1, tower_b) == ["ERR busy"]
+    expect replace_drawing("ann", 5, ["VALVE v x y"]) == ["ERR drawing 1 unknown_pipe"]
+    expect load("ann", ["VALVE v x y"]) == ["ERR drawing 1 unknown_pipe"]
+    expect replace_drawing("ann", 5, tower_a) == ["OK"]
+  })
+}
+
+test "when two plumbers replace the same drawing at once, just one of them does" {
+  with_ring(() => {
+    heard = simulate(only: [], () => {
+      tasks.map(
+        [("ann", tower_a), ("bo", tower_b)],
+        ((who, drawing)) => replace_drawing(who, 1, drawing),
+      )
+    })
+
+    expect heard.sorted() == [["DRAWING 2", "ERR outdated"], ["DRAWING 2", "OK"]]
+    expect send("ann", "REPAIR branch").has("PLAN 1 floor3") == heard[0].has("OK")
+  })
+}
+
+test "whatever fails, a drawing and its number are saved together" {
+  with_ring(() => {
+    was_told = send_despite_faults("REPLACE 1 7\n{tower_a.join("\n")}").has("DRAWING 2")
+    is_replaced = sign_in("ann/2").has("DRAWING 2")
+    expect is_replaced or not was_told
+    expect send("ann/2", "REPAIR branch").last() == if is_replaced { "OK 1" } else { "ERR no_pipe" }
+  })
+}
+
+test "a replacement that's half sent when its plumber signs in again is dropped" {
+  with_server(() => {
+    _ = sign_in("ann")
+    _ = load("ann", tower_a)
+    expect send("ann", "REPLACE 1 8\n{tower_b[..4].join("\n")}") == []
+    expect sign_in("ann/2") == ["DRAWING 1", "STUCK", "OK"]
+    expect last_words("ann", tower_b[4..].join("\n")) == "ERR replaced\n"
+    expect send("ann/2", "REPAIR branch")
+      == ["CLOSING 1 branch", "PLAN 1 floor3", "CLOSE 1 1 floor3", "OK 1"]
   })
 }

@@ -9,7 +9,11 @@ pub type Command =
   | avoid(call: CallId, valve: Text)
   | free(valve: Text)
 
-pub type Request = ping | load(line_count: Int) | command(Command)
+pub type Request =
+  | ping
+  | load(line_count: Int)
+  | replace(number: Int, line_count: Int)
+  | command(Command)
 
 // Returns the token from a connection's first line.
 pub fn parse_hello(line: [u8]) -> Text? {
@@ -20,10 +24,8 @@ pub fn parse_hello(line: [u8]) -> Text? {
 pub fn parse_request(line: [u8]) -> Request? {
   match (try line.utf8()).words().list() {
     ["PING"] => :ping
-    ["LOAD", count] => {
-      line_count = try parse_number(count)
-      if line_count <= drawing.max_lines { :load(line_count) } else { none }
-    }
+    ["LOAD", count] => :load(try parse_line_count(count))
+    ["REPLACE", number, count] => :replace(try parse_number(number), try parse_line_count(count))
     words => :command(try parse_command(words))
   }
 }
@@ -38,6 +40,11 @@ fn parse_command(words: [Str]) -> Command? {
     ["FREED", valve] => :free(valve)
     else => none
   }
+}
+
+fn parse_line_count(word: Str) -> Int? {
+  count = try parse_number(word)
+  if count <= drawing.max_lines { count } else { none }
 }
 
 fn parse_number(word: Str) -> Int? { Int.of(try word.parse_digits(10)) }

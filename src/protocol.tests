@@ -15,6 +15,7 @@ test command_in {
 }
 
 expect parse_request("LOAD 20000") == :load(20_000)
+expect parse_request("REPLACE 12 20000") == :replace(12, 20_000)
 
 // Nothing is guessed, and a number that's too large doesn't wrap round to a real order's.
 test "a line that's nearly a request isn't one" {
@@ -30,6 +31,10 @@ test "a line that's nearly a request isn't one" {
     "END 9223372036854775808",
     "AVOID 1",
     "REPAIR riser 2",
+    "REPLACE 7",
+    "REPLACE -1 7",
+    "REPLACE 18446744073709551617 7",
+    "REPLACE 1 20001",
   )
   expect parse_request(line) is none
 }

@@ -24,3 +24,5 @@ pub const tower_a: List<Text> = [
   "APARTMENT 4A riser",
   "APARTMENT 3A branch",
 ]
+
+pub const tower_b: List<Text> = tower_a + ["VALVE bypass riser branch"]

@@ -4,6 +4,7 @@ import server/store
 import ./notices { Notice }
 import ./pipework { Pipework }
 import ./protocol { Command }
+import ./rejection { Rejection }
 import ./works { CallId, Works }
 
 // The pipework is large and seldom changes. In a row of its own, it's only written when it does.
@@ -159,22 +160,46 @@ pub fn State.notices_for(self, plumber: Str) -> List<Notice> {
 
 // Every app may load the drawing as it starts, so the same one is accepted at any time.
 pub fn State.load(edit self, login: Login, take pipework: Pipework) {
-  claim if (old self).is_valid() { @is_valid() }
   claim succeeds
     == ((old self).is_current(login)
       and (old @works.calls.is_empty() or (old self).has_drawing(pipework)))
-  claim (old self).is_current(login) or identical(self, old self)
-  claim identical(@logins, old @logins)
-  claim if succeeds { @has_drawing(pipework) } else { identical(@drawings, old @drawings) }
-  claim identical(@works.calls, old @works.calls) and identical(@works.valves, old @works.valves)
-  claim every name in @works.stuck { (old @works).stuck.has(name) }
-  claim every name in old @works.stuck { @works.stuck.has(name) or not pipework.valves().has(name) }
-  claim if succeeds and not (old self).has_drawing(pipework) {
-    every name in @works.stuck { pipework.valves().has(name) }
-  }
+  claim if succeeds { has_loaded(old self, self, pipework) } else { identical(self, old self) }
 
   @check_current(login)
   if @has_drawing(pipework) { return }
+  @change_drawing(pipework)
+}
+
+// A request that's sent twice finds its own drawing, under a later number than it names.
+pub fn State.replace_drawing(edit self, login: Login, number: Int, take pipework: Pipework) {
+  claim succeeds
+    == ((old self).is_current(login)
+      and ((old self).has_drawing(pipework)
+        or ((old self).drawing_number() == number and old @works.calls.is_empty())))
+  claim if succeeds { has_loaded(old self, self, pipework) } else { identical(self, old self) }
+
+  @check_current(login)
+  if @has_drawing(pipework) { return }
+  if @drawing_number() != number { fail Rejection.outdated }
+  @change_drawing(pipework)
+}
+
+// Whether the drawing is now this one. If it was already, nothing has changed. Otherwise it has the
+// next number, and the stuck valves that it still has.
+spec fn has_loaded(before: State, after: State, pipework: Pipework) -> Bool {
+  if before.has_drawing(pipework) { return identical(after, before) }
+  after.has_drawing(pipework)
+    and has_next_drawing(before, after)
+    and (after.is_valid() or not before.is_valid())
+    and identical(after.logins, before.logins)
+    and identical(after.works.calls, before.works.calls)
+    and identical(after.works.valves, before.works.valves)
+    and every name: Text {
+      after.works.stuck.has(name) == (before.works.stuck.has(name) and pipework.valves().has(name))
+    }
+}
+
+fn State.change_drawing(edit self, take pipework: Pipework) {
   @works.change_pipework(pipework)
   @last_drawing = (@drawing_number() else 0) + 1
   @drawings.put(drawn, Frozen.of(pipework))

@@ -7,7 +7,6 @@ import ./drawing
 import ./feed { Feed }
 import ./model { Tower }
 import ./protocol
-import ./rejection { Rejection }
 
 data Answer { who: Int, login: Login, order: Text, position: Text }
 

@@ -161,10 +161,17 @@ fn sign_in(edit connection: listener.Connection, tokens: config.Tokens) -> Text?
 fn respond(edit connection: listener.Connection, login: Login, request: Request) -> Text {
   claim before State.run(_, sender, command) { sender == login and request == :command(command) }
   claim before State.load(_, sender, loaded) { sender == login and drawing.parse returned loaded }
+  claim before State.replace_drawing(_, sender, number, loaded) {
+    sender == login
+      and request is :replace(named, _)
+      and named == number
+      and drawing.parse returned loaded
+  }
 
   // A request is only acknowledged once the store has run it and saved it.
   claim if succeeds and request is :command(_) { State.run returned _ }
   claim if succeeds and request is :load(_) { State.load returned _ }
+  claim if succeeds and request is :replace(_, _) { State.replace_drawing returned _ }
   claim if succeeds and request is not :ping { saved_state.Database.change returned _ }
 
   // No command is turned away before it reaches the store.
@@ -175,6 +182,13 @@ fn respond(edit connection: listener.Connection, login: Login, request: Request)
     :load(line_count) => {
       pipework = read_drawing(edit connection, login, line_count)
       database.change(rules.no_caller(), (state, _) => state.load(login, pipework))
+    }
+    :replace(number, line_count) => {
+      pipework = read_drawing(edit connection, login, line_count)
+      database.change(
+        rules.no_caller(),
+        (state, _) => state.replace_drawing(login, number, pipework),
+      )
     }
     :command(command) => {
       opened = database.change(rules.no_caller(), (state, _) => {
