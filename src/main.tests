@@ -784,3 +784,16 @@ test "a replacement that's half sent when its plumber signs in again is dropped"
       == ["CLOSING 1 branch", "PLAN 1 floor3", "CLOSE 1 1 floor3", "OK 1"]
   })
 }
+
+test "an app that loads its old drawing doesn't hide a bypass from a repair" {
+  with_server(() => {
+    for who in ["ann", "bo"] { _ = sign_in(who) }
+
+    expect load("ann", tower_b) == ["DRAWING 1", "OK"]
+    expect receive("bo") == ["DRAWING 1"]
+    to_old_copy = load("bo", tower_a)
+    expect send("ann", "REPAIR branch").has("PLAN 1 floor3 bypass")
+    expect to_old_copy == ["ERR different"]
+    expect load("bo", tower_b) == ["OK"]
+  })
+}
