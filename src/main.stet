@@ -20,7 +20,8 @@ claim never uses Works.end_call except [State.run]
 claim never uses Works.answer except [State.run]
 claim never uses Works.avoid except [State.run]
 claim never uses Works.free except [State.run]
-claim never uses Works.change_pipework except [State.load, State.replace_drawing]
+claim never uses Works.change_pipework except [State.change_drawing]
+claim never uses State.change_drawing except [talk.respond]
 claim never uses State.run except [talk.respond]
 claim never uses State.load except [talk.respond]
 claim never uses State.replace_drawing except [talk.respond]

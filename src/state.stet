@@ -229,7 +229,7 @@ pub fn State.run(edit self, login: Login, command: Command) -> CallId? {
 
   claim if fails { identical(@works, old @works) }
   claim (old self).is_current(login) or identical(self, old self)
-  claim identical(@logins, old @logins)
+  claim identical(@logins, old @logins) and keeps_drawing(old self, self)
 
   // An accepted command does what it says.
   claim if (old self).is_valid() and succeeds {

@@ -57,7 +57,8 @@ fn World.new(take tower: Tower) -> World {
     world.plumbers.push(Plumber { name, login: world.state.log_in(name) })
   }
 
-  world.load(world.tower)
+  world.state.load(world.plumbers[0].login, drawing.parse(world.tower.drawing()))
+  world.tell_everyone()
   world
 }
 
@@ -90,20 +91,46 @@ fn World.send_on(edit self, login: Login, line: Str) -> Text {
 
 fn World.is_idle(self) -> Bool { @plumbers.all(plumber => plumber.screen().calls.is_empty()) }
 
-// The new tower's valves have the same names as the old one's, but stand in other places.
-fn World.load(edit self, take tower: Tower) {
+// An app offers another tower's drawing, as it starts or by a number that may be out of date. The
+// real tower is only rebuilt if the number is right. Its valves then have the same names as before,
+// but stand in other places.
+fn World.offer(edit self, who: Int, take tower: Tower, number: Int?) {
   pipework = drawing.parse(tower.drawing())
-  is_new = pipework != drawing.parse(@tower.drawing())
-  if is_new and not @is_idle() {
-    expect @state.load(@plumbers[0].login, pipework) fails :busy
-    return
+  login = @plumbers[who].login
+  reply = {
+    if number is some(named) {
+      @state.replace_drawing(login, named, pipework)
+    } else {
+      @state.load(login, pipework)
+    }
+
+    "OK"
+  } catch Rejection(reason) {
+    "ERR {reason.name}"
   }
 
-  @state.load(@plumbers[0].login, pipework)
-  if is_new { @drawing_number += 1 }
-  @stuck.retain(name => tower.valves().has(name))
-  @tower = tower
+  if pipework == drawing.parse(@tower.drawing()) {
+    expect reply == "OK"
+  } else if number is none {
+    expect reply == "ERR different"
+  } else if number != @drawing_number {
+    expect reply == "ERR outdated"
+  } else if not @is_idle() {
+    expect reply == "ERR busy"
+  } else {
+    expect reply == "OK"
+    @drawing_number += 1
+    @stuck.retain(name => tower.valves().has(name))
+    @tower = tower
+  }
+
   @tell_everyone()
+}
+
+fn World.offer_at_random(edit self, who: Int, edit rng: random.Rng) {
+  tower = if rng.below(5) == 0 { copy @tower } else { model.random_tower(edit rng) }
+  numbers: List<Int?> = [none, @drawing_number - 1, @drawing_number, @drawing_number + 1]
+  @offer(who, tower, numbers[rng.below(numbers.size)])
 }
 
 // An app ends up showing the same, however much it has missed. It forgets its unreplied answers.
@@ -252,7 +279,7 @@ fn World.take_step(edit self, edit rng: random.Rng) {
     6 => @answer(who, order else return, is_stuck: rng.below(2) == 0)
     7 => @reconnect(who)
     8 => @meddle(who, edit rng)
-    9 => @load(model.random_tower(edit rng))
+    9 => @offer_at_random(who, edit rng)
     10 | 11 => @answer_slowly(who, order else return, is_stuck: rng.below(2) == 0)
     12 => if not @in_transit.is_empty() {
       @deliver(@in_transit.remove(rng.below(@in_transit.size)))
@@ -357,7 +384,9 @@ test "whatever the plumbers do, nobody is flooded and no valve is forgotten" (se
 
     world.go_home()
     expect world.closed.is_empty() and world.is_idle()
-    world.load(model.random_tower(edit rng))
+    for who in 0..world.plumbers.size { world.offer_at_random(who, edit rng) }
+
+    world.offer(0, model.random_tower(edit rng), world.drawing_number)
   }
 }
 

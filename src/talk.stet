@@ -168,6 +168,12 @@ fn respond(edit connection: listener.Connection, login: Login, request: Request)
       and drawing.parse returned loaded
   }
 
+  // A drawing is only replaced by a request that names its number.
+  claim before State.change_drawing(state, _) {
+    state.drawing_number() is none
+      or (request is :replace(named, _) and state.drawing_number() == named)
+  }
+
   // A request is only acknowledged once the store has run it and saved it.
   claim if succeeds and request is :command(_) { State.run returned _ }
   claim if succeeds and request is :load(_) { State.load returned _ }
