@@ -1,7 +1,6 @@
 # Notes
 
 ## Open questions
-- **Should any app be able to replace the drawing?** I assumed so, whenever no call is open. An app that loads an outdated copy as it starts replaces a newer one, and nobody is told. If the old copy lacks a bypass, a pipe is declared isolated while water still reaches it. The alternative is a version that each `REPAIR` names, or one person who may change the drawing.
 - **What should happen after a backup is restored?** I assumed that someone checks every valve first. The server believes the backup, so it declares pipes isolated behind valves that have since been opened, even for new repairs. It also gives numbers out again. The alternative is a flag at startup that has every closure confirmed again.
 - **When a plan has to fall back on avoided valves, should it use as few as it can?** I assumed not: it takes the nearest valves, and the plumber sends `AVOID` again for any that they still can't use. Using fewer would save that, but could cut off more apartments.
 - **Should a valve be closed if no tank can feed the repair through it?** I assumed not. A plan leaves out the valves that only lead to dead ends, such as an apartment's own stopcock. The water that's standing in those dead ends can still drain back to the repair.
@@ -19,10 +18,13 @@
 8. Only I can answer my orders, or change or end my calls, and a valid request of mine is never refused. One on a connection that's been replaced isn't valid.
 9. I'm told of each of my orders, and of each other order that holds my repair up, even if it's on another of my calls.
 10. Once I've signed in and been shown my notices, nothing from my earlier connections changes anything.
+11. A drawing is replaced only by a request that names its number, and that number is never given to another.
 
 ## Other rules
 - Water can flow either way through any pipe, and every tank is full. Heights and check valves aren't modeled.
-- One server holds one tower. Any plumber may load its drawing, but a different one is refused while any call is open. A stuck valve stays stuck if the new drawing has its name.
+- One server holds one tower. A stuck valve stays stuck if a new drawing has its name.
+- Two drawings are the same if they have the same pipes, links and apartments, each in the same order, and each link's ends the same way round. An empty drawing counts as a drawing, so after `LOAD 0` it takes a `REPLACE` to load another.
+- A drawing that was saved before drawings had numbers is number 1.
 - A drawing is refused if some pipe has no path from a tank, since that pipe would count as isolated with nothing closed.
 - A drawing has at most 20,000 lines and 1,000 loops. A name has up to 32 ASCII letters, digits and `-_./`, and a line up to 256 bytes. A plumber may have 32 open calls, and one repair under way on each pipe.
 - A lost connection ends nothing, and neither calls nor orders expire. To take over an absent plumber's calls, sign in with their token. Calls are kept under the plumber's name, so one who is renamed or removed in `TOKENS` leaves calls that nobody can end until the name is back. A token stands for one person, so two people who share one replace each other's connections, and could both act on the same order.

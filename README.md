@@ -66,8 +66,8 @@ Each request gets one reply, `OK` or `ERR reason`. src/rejection.stet explains t
 | Request | Meaning |
 |-|-|
 | `HELLO token` | Signs in, and replaces the plumber's earlier connection. It has to come first, within 10 seconds. |
-| `LOAD n` | The next n lines are the drawing. A bad one gets `ERR drawing line fault`, and src/drawing.stet explains the faults. |
-| `REPLACE number n` | The next n lines replace the drawing that has this number, and are read as for `LOAD`. It gets `ERR outdated` if that isn't the current number, and otherwise `ERR busy` if a call is open. |
+| `LOAD n` | The next n lines are the first drawing. Once there is one, any other gets `ERR different`. |
+| `REPLACE number n` | The next n lines replace the drawing that has this number. It gets `ERR outdated` if there's no drawing or that isn't its number, and otherwise `ERR busy` if a call is open. |
 | `REPAIR pipe` | Opens a call. The reply is `OK call`. |
 | `ANSWER order closed`, `open` or `stuck` | Says how you left an order's valve. Don't touch it afterward. `stuck` means that it won't close. |
 | `AVOID call valve` | Widens your plan past a valve that nobody is closing. |
@@ -75,7 +75,9 @@ Each request gets one reply, `OK` or `ERR reason`. src/rejection.stet explains t
 | `FREED valve` | Says that a stuck valve works again. |
 | `PING` | Does nothing. |
 
-A drawing's lines are `TANK name`, `PIPE name`, `VALVE name from to`, `JOINT from to` (a link with no valve) and `APARTMENT name pipe`. Declare a pipe or a tank before you use it.
+A drawing's lines are `TANK name`, `PIPE name`, `VALVE name from to`, `JOINT from to` (a link with no valve) and `APARTMENT name pipe`. Declare a pipe or a tank before you use it. A bad drawing gets `ERR drawing line fault` before any other refusal, and src/drawing.stet explains the faults. One that's the same as the current one always gets `OK` and changes nothing, so `LOAD` and `REPLACE` are safe to send twice.
+
+Any plumber may send `REPLACE`, but it's a person's decision, and never something that an app sends as it starts. An app that gets `ERR different` or `ERR outdated` should tell its plumber, since its copy may be the one that's out of date.
 
 Notices can come at any time, and an app that has its reply has had all the notices up to then. Each replaces the last one on the same subject. After `HELLO`, an app gets all that still apply, so it should forget the notices that it had before.
 
@@ -119,11 +121,13 @@ Of the notices that are worked out from the saved state:
 - A valve is never offered for reopening while it's in any repair's plan, whoever has finished or canceled.
 - `DRY` lists exactly the apartments that no tank can reach, with each valve as a plumber last reported it. `AFFECTS` is just as exact for its plan's valves, and `FORECAST` for those that are in any plan or are staying closed.
 - A plumber's notices have the status and any plan of each of their calls, each of their orders and each `WAITING`, and no status, order or wait of anyone else's. An order's notice names the valve that an answer to it will be recorded for.
+- Every plumber's notices have the current drawing's number, if there's a drawing, and no other.
 - No plan has a stuck valve, and `BLOCKED` means that no set of working valves would do.
 
 Of the changes that are saved:
 
 - A repair that's isolated stays so until its own plumber ends it, and the drawing can't change while a call is open.
+- A drawing is replaced only by a `REPLACE` that names its number. Each new drawing gets the next number, and sending the current one again changes nothing.
 - Only an answer to a valve's own order, from the plumber who has that order, changes whether it counts as closed or open.
 - A valve counts as stuck from when the plumber who has its order says so, until it's freed or a new drawing leaves it out, and at no other time.
 - A call's or an order's number is never reused, even with a new drawing. An order stands for one valve, and can be answered only once.
@@ -134,15 +138,15 @@ Of requests, once they've been parsed:
 
 - A request is only run for the plumber whose token signed in on its connection, and a change succeeds only if the store has saved it.
 - Signing in replaces that plumber's earlier connection and nobody else's, and changes no call, valve or drawing. From then on, no request from the earlier connection changes anything. The new one gets no notice before then.
-- Of those that are run, a valid one is never refused, and an invalid one never accepted. `State.run` and `State.load` in src/state.stet say which are valid. A refused one changes no call, valve or drawing.
+- Of those that are run, a valid one is never refused, and an invalid one never accepted. `State.run`, `State.load` and `State.replace_drawing` in src/state.stet say which are valid. A refused one changes no call, valve or drawing.
 
 The proofs stop there. They don't rule out a panic, which would close the connection, or a store that can't save. They don't cover restoring a backup, which gives numbers out again, and can declare a pipe isolated behind valves that have since been opened. As the server runs, it checks only that a drawing's links and apartments name its pipes, and that the saved calls and valves that it reads fit together.
 
 The rest is only tested:
 
 - That plans use the nearest valves and none to spare, against a model that tries every set of valves.
-- That each refusal has the right reason, and all valves reopen in the end. Random plumbers check those in model towers. They also act on stale orders, send slow and repeated answers, meddle with each other's calls, reconnect with answers still on their way, and load new drawings.
+- That each refusal has the right reason, and all valves reopen in the end. Random plumbers check those in model towers. They also act on stale orders, send slow and repeated answers, meddle with each other's calls, reconnect with answers still on their way, and offer new and outdated drawings.
 - Turning notices into lines, including `ANSWERED`, `CLEARED` and `FINISHED`, and sending them and the replies to the right app.
-- Reading requests and drawings, including cut-off ones, that each request is run and gets the right reply, checking tokens, simultaneous requests, and surviving crashes and power cuts.
+- Reading requests and drawings, including cut-off ones, that each request is run and gets the right reply, checking tokens, simultaneous requests, surviving crashes and power cuts, and opening data from before drawings had numbers.
 - That the notices before `HELLO`'s `OK` have everything that the earlier connection did, and that it's told and closed.
 - The largest drawing, with a full quota of repairs, on the built server.

@@ -184,7 +184,7 @@ test "the pipework can't change under a repair" {
   with_ring(() => {
     _ = send("ann", "REPAIR b")
     _ = receive("bo")
-    expect load("bo", ring + ["JOINT west b"]) == ["ERR busy"]
+    expect replace_drawing("bo", 1, ring + ["JOINT west b"]) == ["ERR busy"]
     expect load("bo", ring) == ["OK"]
   })
 }
@@ -249,7 +249,8 @@ test "a new drawing keeps the stuck valves that it still has" {
       _ = send("ann", request)
     }
 
-    expect load("ann", ["TANK t", "PIPE p", "VALVE w t p"]) == ["DRAWING 2", "STUCK w", "OK"]
+    expect replace_drawing("ann", 1, ["TANK t", "PIPE p", "VALVE w t p"])
+      == ["DRAWING 2", "STUCK w", "OK"]
   })
 }
 
@@ -260,7 +261,7 @@ test "an answer from before a new drawing can't confirm one of its valves" {
       _ = send("ann", request)
     }
 
-    expect load("ann", ["TANK t", "PIPE p", "VALVE v t p"]) == ["DRAWING 2", "OK"]
+    expect replace_drawing("ann", 1, ["TANK t", "PIPE p", "VALVE v t p"]) == ["DRAWING 2", "OK"]
     if is_restarted {
       power_loss()
       start([])
@@ -458,8 +459,14 @@ test "news that comes in the middle of a request doesn't lose either" {
 }
 
 test "a drawing that's cut off isn't loaded" {
-  with_ring(() => {
-    expect send("ann", "LOAD 4\nTANK t\nPIPE p\nVALVE v t p") == []
+  is_first = each(true, false)
+  with_server(() => {
+    for who in ["ann", "bo"] { _ = sign_in(who) }
+    if not is_first { _ = load("bo", ring) }
+    _ = receive("ann")
+
+    request = if is_first { "LOAD 4" } else { "REPLACE 1 4" }
+    expect send("ann", "{request}\nTANK t\nPIPE p\nVALVE v t p") == []
     close("ann")
     expect send("bo", "REPAIR p") == ["ERR no_pipe"]
   })
@@ -517,9 +524,8 @@ const changes: List<(List<Text>, Text)> = [
   (["REPAIR spur", "ANSWER 1 closed"], "END 1\nANSWER 2 closed\nREPAIR a"),
   (
     ["REPAIR spur", "ANSWER 1 stuck", "END 1", "ANSWER 2 open", "ANSWER 3 open"],
-    "LOAD 3\nTANK t\nPIPE p\nVALVE v t p",
+    "REPLACE 1 3\nTANK t\nPIPE p\nVALVE v t p",
   ),
-  ([], "REPLACE 1 3\nTANK t\nPIPE p\nVALVE v t p"),
 ]
 
 // Looks again after any save has ended, and after a power cut.
@@ -556,6 +562,17 @@ test "a request that races a new sign-in is shown before its OK, or never takes 
 
     (_, shown) = simulate(only: [], () => {
       tasks.all(() => send("ann", request), () => notices_at_sign_in("ann/2"))
+    })
+
+    expect_no_change_from(shown, "ann/2")
+  })
+}
+
+test "a first drawing that races a new sign-in is shown before its OK, or is never loaded" {
+  with_server(() => {
+    _ = sign_in("ann")
+    (_, shown) = simulate(only: [], () => {
+      tasks.all(() => load("ann", ring), () => notices_at_sign_in("ann/2"))
     })
 
     expect_no_change_from(shown, "ann/2")
@@ -708,7 +725,7 @@ test "a drawing that was saved without a number is number 1" {
     expect load("ann", tower_a) == ["OK"]
 
     for request in ["END 1", "ANSWER 2 open"] { _ = send("ann", request) }
-    expect load("ann", ring) == ["DRAWING 2", "OK"]
+    expect replace_drawing("ann", 1, ring) == ["DRAWING 2", "OK"]
   })
 }
 
@@ -742,6 +759,7 @@ test "a bad drawing is refused first, then an outdated number, and then a change
 
     _ = load("ann", tower_a)
     _ = send("ann", "REPAIR branch")
+    expect load("ann", tower_b) == ["ERR different"]
     expect replace_drawing("ann", 5, tower_b) == ["ERR outdated"]
     expect replace_drawing("ann", 1, tower_b) == ["ERR busy"]
     expect replace_drawing("ann", 5, ["VALVE v x y"]) == ["ERR drawing 1 unknown_pipe"]

@@ -10,5 +10,6 @@ pub type Rejection =
   | was_closed    // A valve that was to be reopened can't be stuck open.
   | not_pending   // The call isn't waiting for that valve to be closed.
   | no_way_round  // The pipe can't be isolated without that valve, or one that was avoided earlier.
+  | different     // There's a drawing already, and it isn't this one.
   | outdated      // There's no drawing, or it doesn't have that number.
   | busy          // The pipework can't change while a call is open.

@@ -158,15 +158,20 @@ pub fn State.notices_for(self, plumber: Str) -> List<Notice> {
   notices.for_plumber(@drawing_number(), @pipework().value, @works, plumber)
 }
 
-// Every app may load the drawing as it starts, so the same one is accepted at any time.
+// Every app may load the drawing as it starts, so the same one is accepted at any time. Another
+// may be an outdated copy.
 pub fn State.load(edit self, login: Login, take pipework: Pipework) {
-  claim succeeds
-    == ((old self).is_current(login)
-      and (old @works.calls.is_empty() or (old self).has_drawing(pipework)))
+  claim if (old self).is_valid() {
+    succeeds
+      == ((old self).is_current(login)
+        and ((old self).drawing_number() is none or (old self).has_drawing(pipework)))
+  }
+
   claim if succeeds { has_loaded(old self, self, pipework) } else { identical(self, old self) }
 
   @check_current(login)
   if @has_drawing(pipework) { return }
+  if @drawing_number() is not none { fail Rejection.different }
   @change_drawing(pipework)
 }
 
