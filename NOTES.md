@@ -1,11 +1,7 @@
 # Notes
 
 ## Open questions
-- **What should happen after a backup is restored?** I assumed that someone checks every valve first. The server believes the backup, so it declares pipes isolated behind valves that have since been opened, even for new repairs. It also gives numbers out again. The alternative is a flag at startup that has every closure confirmed again.
-- **When a plan has to fall back on avoided valves, should it use as few as it can?** I assumed not: it takes the nearest valves, and the plumber sends `AVOID` again for any that they still can't use. Using fewer would save that, but could cut off more apartments.
-- **Should a valve be closed if no tank can feed the repair through it?** I assumed not. A plan leaves out the valves that only lead to dead ends, such as an apartment's own stopcock. The water that's standing in those dead ends can still drain back to the repair.
-- **Is an apartment with two supplies dry when it loses one?** I assumed that each apartment draws from one pipe. One with two supplies can be drawn as two, such as `12A.kitchen` and `12A.bath`.
-- **May one plumber end another's repair?** I assumed not, since that could flood someone who is still working.
+- **Should the server refuse requests that were sent before `HELLO`'s `OK`?** I assumed not: README.md tells an app to wait, and the last `HELLO` to arrive wins. So if an app sends `HELLO` and an `ANSWER` together, and both are held up, they replace a newer connection and the stale answer counts. Refusing them would close that gap, but break any app that doesn't wait.
 
 ## Rules that must always hold
 1. I'm told that my pipe is isolated only when every path to it, from every tank, goes through a valve that's confirmed closed.
@@ -15,13 +11,17 @@
 5. No valve is forgotten. If it was closed, or may have been, a call stays open until someone confirms that it's open.
 6. What the server has confirmed survives a lost connection, a crash and a power cut.
 7. A call's or an order's number is never reused, so a late or repeated request can't be taken for a newer one.
-8. Only I can answer my orders, or change or end my calls, and a valid request of mine is never refused. One on a connection that's been replaced isn't valid.
+8. Only I can answer my orders, or change or end my calls, since that could flood me while I work. A valid request of mine is never refused. One on a connection that's been replaced isn't valid.
 9. I'm told of each of my orders, and of each other order that holds my repair up, even if it's on another of my calls.
 10. Once I've signed in and been shown my notices, nothing from my earlier connections changes anything.
 11. A drawing is replaced only by a request that names its number, and that number is never given to another.
 
+The server believes a restored backup, so these hold again only after README.md's steps for one.
+
 ## Other rules
 - Water can flow either way through any pipe, and every tank is full. Heights and check valves aren't modeled.
+- An apartment draws from one pipe. One with two supplies can be drawn as two, such as `12A.kitchen` and `12A.bath`.
+- A plan leaves out the valves that lead only to dead ends, such as an apartment's own stopcock. The water that's standing in those can still drain back to the repair.
 - One server holds one tower. A stuck valve stays stuck if a new drawing has its name.
 - Two drawings are the same if they have the same pipes, links and apartments, each in the same order, and each link's ends the same way round. An empty drawing counts as a drawing, so after `LOAD 0` it takes a `REPLACE` to load another.
 - A drawing that was saved before drawings had numbers is number 1.
@@ -37,5 +37,5 @@
 - If a valve won't reopen, leave its order unanswered until it does. Its apartments stay on the dry list, and its call stays open.
 - A valve that a wider plan no longer needs stays closed until the repair ends. A shared valve is reopened by the last repair that has charge of it.
 - Any plumber may free a stuck valve. Blocked repairs are then planned again, and other plans stay as they are.
-- `AVOID` never brings back a valve that the call avoided earlier, and is refused if there's no other way round. If the way round sticks later, and that would block the repair, the plan may use any of the avoided valves again. A later `AVOID` can keep the ones that it does use.
+- `AVOID` never brings back a valve that the call avoided earlier, and is refused if there's no other way round. If the way round sticks later, and that would block the repair, the plan takes the nearest valves, however many of them were avoided. A later `AVOID` can keep the ones that it does use.
 - Apartments and a plan's valves are listed in the drawing's order.

@@ -111,6 +111,19 @@ A plumber has one connection at a time. When a `HELLO` succeeds, their earlier c
 
 An `ANSWER`, `END` or `CANCEL` that gets no reply, or `ERR down`, may have taken effect. So keep the plumber away from that valve or pipe until the next `HELLO` gets its `OK`, and then go by the notices. Don't send the old answer again, since the valve may have been turned meanwhile. If the order is still there, ask the plumber afresh.
 
+## Restoring a backup
+
+The server believes a restored backup. It would declare pipes isolated behind valves that have since been opened, even for new repairs, and it gives out the numbers of calls, orders and drawings again. So before work resumes:
+
+1. Tell every plumber, in person or by phone, to stop work and to seal any pipe that they've opened. No `ISOLATED` can be trusted, and the water is about to come back.
+2. Close every app, and have it forget its notices and any request that it hasn't had a reply to.
+3. Start the server on the backup, with a `--listen` address that the apps can't reach.
+4. Sign in with each plumber's token, and `END` all their calls. If the backup has calls under a name that has left `TOKENS`, put the name back first.
+5. Go to every valve in the tower, and open it, since the server doesn't know of those that were closed after the backup. If one won't open, or has to stay closed, hold off until it can be opened.
+6. Sign in as each plumber again, and answer all their orders with `open`. Nobody should have a call left.
+7. `LOAD` the drawing of the tower as it is today. If that gets `ERR different`, `REPLACE` the server's. Send `FREED` for any valve in `STUCK` that has been mended.
+8. Restart the server on its usual address. Each plumber opens a new call, and waits for its `ISOLATED`.
+
 ## What's proved
 
 These hold for any pipework and any sequence of requests, starting from an empty data folder. They take the drawing as true, and each answer as still true when it arrives, and assume that the store works.
@@ -140,7 +153,7 @@ Of requests, once they've been parsed:
 - Signing in replaces that plumber's earlier connection and nobody else's, and changes no call, valve or drawing. From then on, no request from the earlier connection changes anything. The new one gets no notice before then.
 - Of those that are run, a valid one is never refused, and an invalid one never accepted. `State.run`, `State.load` and `State.replace_drawing` in src/state.stet say which are valid. A refused one changes no call, valve or drawing.
 
-The proofs stop there. They don't rule out a panic, which would close the connection, or a store that can't save. They don't cover restoring a backup, which gives numbers out again, and can declare a pipe isolated behind valves that have since been opened. As the server runs, it checks only that a drawing's links and apartments name its pipes, and that the saved calls and valves that it reads fit together.
+The proofs stop there. They don't rule out a panic, which would close the connection, or a store that can't save. They don't cover restoring a backup. As the server runs, it checks only that a drawing's links and apartments name its pipes, and that the saved calls and valves that it reads fit together.
 
 The rest is only tested:
 
@@ -149,4 +162,5 @@ The rest is only tested:
 - Turning notices into lines, including `ANSWERED`, `CLEARED` and `FINISHED`, and sending them and the replies to the right app.
 - Reading requests and drawings, including cut-off ones, that each request is run and gets the right reply, checking tokens, simultaneous requests, surviving crashes and power cuts, and opening data from before drawings had numbers.
 - That the notices before `HELLO`'s `OK` have everything that the earlier connection did, and that it's told and closed.
+- The steps after restoring a backup, on one example.
 - The largest drawing, with a full quota of repairs, on the built server.

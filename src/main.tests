@@ -815,3 +815,33 @@ test "an app that loads its old drawing doesn't hide a bypass from a repair" {
     expect load("bo", tower_b) == ["OK"]
   })
 }
+
+// ## Backups
+
+test "a restored backup is believed, until README.md's steps have cleared it" {
+  with_server_on(old_data, () => {
+    _ = sign_in("bo")
+    expect send("bo", "REPAIR branch").has("ISOLATED 2 branch")
+
+    for (who, call) in [("ann", 1), ("bo", 2)] {
+      _ = sign_in("{who}/2")
+      expect send("{who}/2", "END {call}").last() == "OK"
+    }
+
+    expect sign_in("bo/3").has("REOPEN 2 2 floor3")
+    expect send("bo/3", "ANSWER 2 open") == ["FINISHED 2", "ANSWERED 2 2", "OK"]
+    expect load("bo/3", tower_b) == ["ERR different"]
+    expect replace_drawing("bo/3", 1, tower_b) == ["DRAWING 2", "OK"]
+
+    send_sigterm()
+    start([])
+    expect notices_at_sign_in("ann/3") == ["DRAWING 2", "STUCK", "DRY", "FORECAST", "OK"]
+    expect send("ann/3", "REPAIR branch") == [
+      "CLOSING 3 branch",
+      "PLAN 3 floor3 bypass",
+      "CLOSE 3 3 floor3",
+      "CLOSE 3 4 bypass",
+      "OK 3",
+    ]
+  })
+}

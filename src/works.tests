@@ -190,6 +190,15 @@ test "an avoided valve is used after all, if the way round it sticks" {
   expect works.plan_of(call) == "ab bc"
 }
 
+// "e ab cd" would bring back only one, but cuts off more.
+test "a plan that falls back on avoided valves takes the nearest" {
+  var works = Works {}
+  call = works.repair("ann", "b")
+  for name in ["ab", "bc"] { works.avoid(tower, "ann", call, name) }
+  works.leave("w", :stuck)
+  expect works.plan_of(call) == "ab bc"
+}
+
 test "a second valve to avoid doesn't bring back the first" {
   var works = Works {}
   call = works.repair("ann", "b")
