@@ -1,6 +1,6 @@
 // Runs the built server at its limits: the longest drawing, with the most loops, and a plumber's
 // full quota of repairs, each of which needs the same 1,001 valves and dries out every apartment.
-// The server is killed partway through.
+// The server is killed partway through. At the end, the drawing and the connection are replaced.
 //
 // The test runner puts the program's path in PROGRAM, and a free port in PORT.
 import exec
@@ -13,6 +13,8 @@ const token = "0123456789abcdef"
 const repairs = 32
 const valves = 1_001
 const apartments = 20_000 - 2 - 2 * repairs - valves
+
+fn port() -> net.Port { settings.port("PORT") else panic("PORT isn't set") }
 
 fn largest_drawing() -> List<Text> {
   var lines: List<Text> = ["TANK roof", "PIPE header"]
@@ -54,8 +56,7 @@ fn answer_all(edit connection: listener.Connection, orders: [Text], position: St
 // Then it stops the server by `signal`.
 fn with_server<E>(signal: unix.SignalKind, work: fn(edit listener.Connection, [Text]) fails E) {
   program = Env.get("PROGRAM") else panic("PROGRAM isn't set")
-  port = settings.port("PORT") else panic("PORT isn't set")
-  command = exec.any_program(program, ["--listen", "127.0.0.1:{port}"])
+  command = exec.any_program(program, ["--listen", "127.0.0.1:{port()}"])
   start = exec.Start {
     output: :pipe,
     error: :inherit,
@@ -65,7 +66,7 @@ fn with_server<E>(signal: unix.SignalKind, work: fn(edit listener.Connection, [T
   :started(server) = exec.start(command, start) else panic("the server didn't start")
   if Exec.stream(server, :output)?.next() is none { panic("the server didn't start") }
 
-  socket = net.connect("127.0.0.1", port)
+  socket = net.connect("127.0.0.1", port())
   var connection = listener.wrap_outgoing(socket.id(), 30s)
   notices = ask(edit connection, "HELLO {token}")
   work(edit connection, notices)
@@ -96,5 +97,17 @@ fn main() {
     orders = starting_with("REOPEN", ask(edit connection, "END {repairs}"))
     news = answer_all(edit connection, orders, "open")
     if not news.has("DRY") or not news.has("FINISHED {repairs}") { panic("the water isn't back") }
+
+    var drawing = largest_drawing()
+    drawing[drawing.size - 1] = "APARTMENT penthouse header"
+    replaced = ask(edit connection, "REPLACE 1 {drawing.size}\n{drawing.join("\n")}")
+    if replaced != ["DRAWING 2"] { panic("the drawing wasn't replaced") }
+
+    // Signing in again cuts off a drawing that lacks only its last line.
+    connection.send("REPLACE 2 {drawing.size}\n{drawing[..drawing.size - 1].join("\n")}\n")
+    socket = net.connect("127.0.0.1", port())
+    var second = listener.wrap_outgoing(socket.id(), 30s)
+    if not ask(edit second, "HELLO {token}").has("DRAWING 2") { panic("the number is wrong") }
+    if connection.read_line(256) != "ERR replaced".bytes { panic("the connection is still in use") }
   })
 }
