@@ -672,6 +672,20 @@ test "a request whose save failed doesn't come back after its plumber has been s
   })
 }
 
+test "a sign-in that a failing disk turns away replaces nothing, and revives no old connection" {
+  with_branch_isolated(() => {
+    for app in ["ann/2", "bo"] { _ = sign_in(app) }
+
+    set_disk_fault(:error)
+    expect last_words("bo", "REPAIR riser") == "ERR down\n"
+    expect last_words("ann/3", "HELLO {token_of("ann")}") == "ERR down\n"
+
+    set_disk_fault(:ok)
+    expect last_words("ann", "END 1") == "ERR replaced\n"
+    expect send("ann/2", "END 1") == ["ENDED 1 branch", "REOPEN 1 2 floor3", "OK"]
+  })
+}
+
 test "whatever fails, what a plumber is shown at sign-in stays true" {
   with_branch_isolated(() => {
     (_, shown) = simulate(() => {
