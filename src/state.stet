@@ -133,6 +133,8 @@ pub fn State.drawing_number(self) -> Int? {
 }
 
 fn State.has_drawing(self, pipework: Pipework) -> Bool {
+  claim result == (@drawings.row(drawn) is some(saved) and saved.value == pipework)
+
   @drawings.has(drawn) and @pipework().value == pipework
 }
 
