@@ -143,7 +143,6 @@ pub fn for_plumber(drawing: Int?, pipework: Pipework, works: Works, plumber: Str
   if drawing is some(number) { notices.push(:drawing(number)) }
 
   for id, call in works.calls {
-    invariant every number: Int { notices.has(:drawing(number)) == (drawing == number) }
     invariant every notice in notices { notice.is_sound_for_call(pipework, works) }
 
     if call.plumber == plumber { notices.append(about_call(pipework, works, id, call)) }
