@@ -1,20 +1,22 @@
 # Notes
 
 ## Open questions
-- **Should the server refuse requests that were sent before `HELLO`'s `OK`?** I assumed not: README.md tells an app to wait, and the last `HELLO` to arrive wins. So if an app sends `HELLO` and an `ANSWER` together, and both are held up, they replace a newer connection and the stale answer counts. Refusing them would close that gap, but break any app that doesn't wait.
+- **Does a repair also rely on a plan that it loses while its `ALARM` applies?** I assumed so, since its pipe may still be cut open: once a repair has been isolated, it relies on every plan that a passing valve takes from it, even one that wasn't fully closed yet. One of those valves may already have been offered for reopening. That offer stays halted, and if it's answered `jammed`, `RETRY` gets `ERR busy` until the repair ends, though no call has charge of the valve. Otherwise the water would come back sooner for some apartments, but a valve could be opened onto a cut pipe.
 
 ## Rules that must always hold
 1. I'm told that my pipe is isolated only when every path to it, from every tank, goes through a valve that's confirmed closed.
-2. Once my pipe is isolated, it stays isolated until I end or cancel my repair.
+2. Once my pipe is isolated, it stays isolated until I end or cancel my repair, or anyone reports one of my plan's valves as `PASSING`.
 3. Nobody is told to reopen a valve that my repair relies on, whoever finishes or cancels.
 4. The list of dry apartments has every apartment without water, and no other.
-5. No valve is forgotten. If it was closed, or may have been, a call stays open until someone confirms that it's open.
+5. No valve is forgotten. If it was closed, or may have been, a call stays open until someone confirms that it's open, or it's in `JAMMED`.
 6. What the server has confirmed survives a lost connection, a crash and a power cut.
 7. A call's or an order's number is never reused, so a late or repeated request can't be taken for a newer one.
-8. Only I can answer my orders, or change or end my calls, since that could flood me while I work. A valid request of mine is never refused. One on a connection that's been replaced isn't valid.
+8. Only I can answer my orders, or change or end my calls, since that could flood me while I work. But anyone's `PASSING` can take away my isolation. A valid request of mine is never refused. One on a connection that's been replaced isn't valid.
 9. I'm told of each of my orders, and of each other order that holds my repair up, even if it's on another of my calls.
 10. Once I've signed in and been shown my notices, nothing from my earlier connections changes anything.
 11. A drawing is replaced only by a request that names its number, and that number is never given to another.
+12. If a valve fails after my pipe was isolated, I'm not shown `ISOLATED` behind it until it's freed and confirmed closed again. I have an `ALARM` for as long as I'm not isolated.
+13. Nobody is told to reopen any valve of the plan that I lost that way until I end my repair.
 
 The server believes a restored backup, so these hold again only after README.md's steps for one.
 
@@ -22,20 +24,25 @@ The server believes a restored backup, so these hold again only after README.md'
 - Water can flow either way through any pipe, and every tank is full. Heights and check valves aren't modeled.
 - An apartment draws from one pipe. One with two supplies can be drawn as two, such as `12A.kitchen` and `12A.bath`.
 - A plan leaves out the valves that lead only to dead ends, such as an apartment's own stopcock. The water that's standing in those can still drain back to the repair.
-- One server holds one tower. A stuck valve stays stuck if a new drawing has its name.
+- One server holds one tower. A valve stays stuck or jammed if a new drawing has its name.
 - Two drawings are the same if they have the same pipes, links and apartments, each in the same order, and each link's ends the same way round. An empty drawing counts as a drawing, so after `LOAD 0` it takes a `REPLACE` to load another.
 - A drawing that was saved before drawings had numbers is number 1.
 - A drawing is refused if some pipe has no path from a tank, since that pipe would count as isolated with nothing closed.
 - A drawing has at most 20,000 lines and 1,000 loops. A name has up to 32 ASCII letters, digits and `-_./`, and a line up to 256 bytes. A plumber may have 32 open calls, and one repair under way on each pipe.
 - A lost connection ends nothing, and neither calls nor orders expire. To take over an absent plumber's calls, sign in with their token. Calls are kept under the plumber's name, so one who is renamed or removed in `TOKENS` leaves calls that nobody can end until the name is back. A token stands for one person, so two people who share one replace each other's connections, and could both act on the same order.
 - Signing in ends no call or order, and never waits for the earlier app. It does wait for changes that are being saved. It works on a full disk, but gets `ERR down` while a failing disk leaves it unknown whether a change was saved.
+- The server doesn't refuse requests that were sent before `HELLO`'s `OK`, and the last `HELLO` to arrive wins. It's up to an app to wait.
 - A request that took effect just before its connection was replaced gets its own reply, and then `ERR replaced`.
 - A connection is closed without a reply if it's silent for a minute in the middle of a request, or takes five minutes over one. While a drawing is arriving, that app's notices wait.
 - A valve has one order at a time. Other repairs that need it wait for the answer, even if its call was canceled, or go round it with `AVOID`.
 - A repair that needs a valve which was already offered for reopening halts that offer, and waits for its answer. A halted order comes back if it's needed again before it's answered.
 - An order that's answered with the valve unmoved is given again, under a new number, if it's still needed.
-- If a valve won't reopen, leave its order unanswered until it does. Its apartments stay on the dry list, and its call stays open.
-- A valve that a wider plan no longer needs stays closed until the repair ends. A shared valve is reopened by the last repair that has charge of it.
+- A passing valve isn't confirmed closed, and nor is a jammed one, so `PASSING` gets `ERR not_closed` for both.
+- A valve that's both passing and jammed has no call. Once it's freed it counts as closed, like any jammed valve.
+- The order that follows `FREED` is an order to close, even if it's halted, and so is a plan's order for a jammed valve. Either may be answered `stuck`, which says that the valve stands open, and neither may be answered `jammed`.
+- A repair relies on a lost plan's valves staying as they are. Nobody is told to close one that's open, unless a plan has it.
+- `RETRY`'s call counts toward the 32. Its pipe may be a tank, or one that the plumber is already repairing.
+- A valve that a wider plan no longer needs stays closed until the repair ends. A shared valve passes to the oldest repair that relies on it, and is reopened by the last that has charge of it.
 - Any plumber may free a stuck valve. Blocked repairs are then planned again, and other plans stay as they are.
 - `AVOID` never brings back a valve that the call avoided earlier, and is refused if there's no other way round. If the way round sticks later, and that would block the repair, the plan takes the nearest valves, however many of them were avoided. A later `AVOID` can keep the ones that it does use.
 - Apartments and a plan's valves are listed in the drawing's order.
