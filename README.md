@@ -104,7 +104,7 @@ Notices can come at any time, and an app that has its reply has had all the noti
 
 A plumber has one connection at a time. When a `HELLO` succeeds, their earlier connection is sent `ERR replaced`, whether or not it has asked for anything, and is closed. Each request on it either shows in the notices before the new `OK`, or never takes effect.
 
-- Wait for `HELLO`'s `OK` before sending anything else.
+- Wait for `HELLO`'s `OK` before sending anything else. The server doesn't enforce this. If an app sends `HELLO` and an `ANSWER` together, and both are held up, they replace the plumber's newer connection and the stale answer counts. A pipe could then be declared isolated behind a valve that has since been opened.
 - After `ERR replaced`, don't reconnect until the plumber asks to, or two devices would keep replacing each other.
 
 ### When a reply doesn't come
