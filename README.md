@@ -69,10 +69,11 @@ Each request gets one reply, `OK` or `ERR reason`. src/rejection.stet explains t
 | `LOAD n` | The next n lines are the first drawing. Once there is one, any other gets `ERR different`. |
 | `REPLACE number n` | The next n lines replace the drawing that has this number. It gets `ERR outdated` if there's no drawing or that isn't its number, and otherwise `ERR busy` if a call is open. |
 | `REPAIR pipe` | Opens a call. The reply is `OK call`. |
-| `ANSWER order closed`, `open` or `stuck` | Says how you left an order's valve. Don't touch it afterward. `stuck` means that it won't close. |
+| `ANSWER order closed`, `open`, `stuck` or `passing` | Says how you left an order's valve. Don't touch it afterward. `stuck` means that it won't close, and `passing` that it's wound shut but lets water by. |
+| `PASSING valve` | Says that a closed valve lets water by. It gets `ERR not_closed` unless the valve is confirmed closed, with no order. |
 | `AVOID call valve` | Widens your plan past a valve that nobody is closing. |
 | `END call`, `CANCEL call` | Ends the repair. The two do the same. |
-| `FREED valve` | Says that a stuck valve works again. |
+| `FREED valve` | Says that a valve in `STUCK` works again. It gets `ERR busy` while the valve has an order. |
 | `PING` | Does nothing. |
 
 A drawing's lines are `TANK name`, `PIPE name`, `VALVE name from to`, `JOINT from to` (a link with no valve) and `APARTMENT name pipe`. Declare a pipe or a tank before you use it. A bad drawing gets `ERR drawing line fault` before any other refusal, and src/drawing.stet explains the faults. One that's the same as the current one always gets `OK` and changes nothing, so `LOAD` and `REPLACE` are safe to send twice.
@@ -98,7 +99,13 @@ Notices can come at any time, and an app that has its reply has had all the noti
 | `WAITING call valve plumber` | The plan needs a valve whose order belongs to another call. `CLEARED call valve` ends the wait. A space or a control character in the plumber's name is sent as `_`. |
 | `DRY apartment…` | The apartments in the whole tower that have no water, going by the answers so far. |
 | `FORECAST apartment…` | Those that will have none once every order is carried out. Two plans together can cut off more than each does alone. |
-| `STUCK valve…` | The valves that plans go round. |
+| `STUCK valve…` | The valves that won't close, or let water by. Plans go round them, and `DRY` and `FORECAST` count them as open. |
+
+### A valve that lets water by
+
+Any plumber may report one, by `PASSING` or in answer to any order. It joins `STUCK`, and every repair whose plan has it is planned again.
+
+It's still wound shut, so it stays in a call's charge, and is offered for reopening in the end. While it's in `STUCK`, answering `closed` means `passing`, and answering `open` leaves it there. After `FREED`, the call that has charge of it gets a `CLOSE` if any plan has the valve, or else a `HALT`, and it counts as open until that's answered.
 
 ### Reconnecting
 

@@ -19,6 +19,7 @@ claim never uses Works.open_call except [State.run]
 claim never uses Works.end_call except [State.run]
 claim never uses Works.answer except [State.run]
 claim never uses Works.avoid except [State.run]
+claim never uses Works.report_passing except [State.run]
 claim never uses Works.free except [State.run]
 claim never uses Works.change_pipework except [State.change_drawing]
 claim never uses State.change_drawing except [talk.respond]

@@ -518,6 +518,7 @@ const changes: List<(List<Text>, Text)> = [
   (["REPAIR b"], "ANSWER 1 closed"),
   (["REPAIR b"], "ANSWER 1 open"),
   (["REPAIR b"], "ANSWER 1 stuck"),
+  (["REPAIR b", "ANSWER 1 closed"], "PASSING ab"),
   (["REPAIR b"], "AVOID 1 ab"),
   (["REPAIR b"], "CANCEL 1"),
   (["REPAIR b", "ANSWER 1 stuck"], "FREED ab"),
@@ -827,6 +828,77 @@ test "an app that loads its old drawing doesn't hide a bypass from a repair" {
     expect send("ann", "REPAIR branch").has("PLAN 1 floor3 bypass")
     expect to_old_copy == ["ERR different"]
     expect load("bo", tower_b) == ["OK"]
+  })
+}
+
+// ## Valves that fail after they've been closed
+
+// Starts a server on the drawing, with everyone signed in.
+fn with_tower(drawing: [Text], scenario: fn()) {
+  with_server(() => {
+    _ = sign_in("ann")
+    expect load("ann", drawing) == ["DRAWING 1", "OK"]
+    for who in ["bo", "cy"] { _ = sign_in(who) }
+    scenario()
+  })
+}
+
+// Returns every line that the request leads to, and none that had arrived before it.
+fn ask(connection: Str, request: Str) -> List<Text> {
+  _ = receive(connection)
+  lines_from(connection, "{request}\n")
+}
+
+fn isolate(connection: Str, pipe: Str) {
+  for line in ask(connection, "REPAIR {pipe}") {
+    if line.words().list() is ["CLOSE", _, order, _] {
+      _ = ask(connection, "ANSWER {order} closed")
+    }
+  }
+}
+
+test "a passing valve that's freed isolates nothing until it's confirmed closed again" {
+  with_tower(tower_a, () => {
+    isolate("ann", "riser")
+    expect ask("ann", "PASSING main") == ["BLOCKED 1 riser", "STUCK main", "DRY", "FORECAST", "OK"]
+    expect ask("bo", "FREED main") == ["STUCK", "FORECAST 4A 3A", "OK"]
+    expect lines_from("ann", "") == [
+      "CLOSING 1 riser", "PLAN 1 main", "AFFECTS 1 4A 3A", "CLOSE 1 2 main", "STUCK",
+      "FORECAST 4A 3A",
+    ]
+    expect ask("ann", "ANSWER 2 passing")
+      == ["ANSWERED 1 2", "BLOCKED 1 riser", "STUCK main", "FORECAST", "OK"]
+
+    _ = ask("bo", "FREED main")
+    expect ask("ann", "ANSWER 3 closed") == ["ANSWERED 1 3", "ISOLATED 1 riser", "DRY 4A 3A", "OK"]
+  })
+}
+
+test "a passing valve that's freed gets a halted order, if no plan has it" {
+  with_tower(tower_a, () => {
+    isolate("ann", "branch")
+    _ = ask("ann", "PASSING floor3")
+    expect ask("ann", "FREED floor3") == ["HALT 1 3 floor3", "STUCK", "OK"]
+    expect ask("ann", "ANSWER 3 closed") == ["ANSWERED 1 3", "DRY 3A", "OK"]
+  })
+}
+
+test "a valve that passes as it's closed widens the plan, and is still reopened in the end" {
+  with_tower(tower_a, () => {
+    _ = ask("ann", "REPAIR branch")
+    for valve in ["floor3", "main", "nope"] {
+      expect ask("ann", "PASSING {valve}") == ["ERR not_closed"]
+    }
+
+    expect ask("ann", "ANSWER 1 passing") == [
+      "ANSWERED 1 1", "PLAN 1 main", "AFFECTS 1 4A 3A", "CLOSE 1 2 main", "STUCK floor3",
+      "FORECAST 4A 3A", "OK",
+    ]
+    expect ask("ann", "PASSING floor3") == ["ERR not_closed"]
+    expect ask("ann", "CANCEL 1")
+      == ["ENDED 1 branch", "REOPEN 1 3 floor3", "HALT 1 2 main", "FORECAST", "OK"]
+    expect ask("ann", "FREED floor3") == ["ERR busy"]
+    expect ask("ann", "ANSWER 3 closed") == ["ANSWERED 1 3", "REOPEN 1 4 floor3", "OK"]
   })
 }
 

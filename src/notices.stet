@@ -98,7 +98,7 @@ spec fn Notice.is_status_of(self, id: CallId) -> Bool {
 
 // Whether the call has to hear of the valve: it has an order, which is the call's or holds it up.
 spec fn concerns(works: Works, id: CallId, name: Text) -> Bool {
-  works.is_held_up(id, name) or (works.valves.get(name)?.call == id and not works.is_secure(name))
+  works.is_held_up(id, name) or (works.valves.get(name)?.call == id and works.is_under_order(name))
 }
 
 // Whether the notices have the call's plan, if it has one, and the apartments that it affects.

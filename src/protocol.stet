@@ -7,6 +7,7 @@ pub type Command =
   | answer(order: OrderId, position: Position)
   | end(call: CallId)
   | avoid(call: CallId, valve: Text)
+  | passing(valve: Text)
   | free(valve: Text)
 
 pub type Request =
@@ -37,6 +38,7 @@ fn parse_command(words: [Str]) -> Command? {
       :answer(try parse_number(order), try Position.from_name(position))
     ["END" | "CANCEL", call] => :end(try parse_number(call))
     ["AVOID", call, valve] => :avoid(try parse_number(call), valve)
+    ["PASSING", valve] => :passing(valve)
     ["FREED", valve] => :free(valve)
     else => none
   }

@@ -4,14 +4,16 @@ fn command_in(line: Str) -> Command? {
 }
 
 test command_in {
-  "REPAIR riser"     => :repair("riser")
-  "ANSWER 12 closed" => :answer(12, :closed)
-  "ANSWER 12 open"   => :answer(12, :open)
-  "ANSWER 12 stuck"  => :answer(12, :stuck)
-  "END 12"           => :end(12)
-  "CANCEL 12"        => :end(12)
-  "AVOID 12 main"    => :avoid(12, "main")
-  "FREED main"       => :free("main")
+  "REPAIR riser"      => :repair("riser")
+  "ANSWER 12 closed"  => :answer(12, :closed)
+  "ANSWER 12 open"    => :answer(12, :open)
+  "ANSWER 12 stuck"   => :answer(12, :stuck)
+  "ANSWER 12 passing" => :answer(12, :passing)
+  "END 12"            => :end(12)
+  "CANCEL 12"         => :end(12)
+  "AVOID 12 main"     => :avoid(12, "main")
+  "PASSING main"      => :passing("main")
+  "FREED main"        => :free("main")
 }
 
 expect parse_request("LOAD 20000") == :load(20_000)
@@ -30,6 +32,8 @@ test "a line that's nearly a request isn't one" {
     "END 1 2",
     "END 9223372036854775808",
     "AVOID 1",
+    "PASSING",
+    "PASSING main 2",
     "REPAIR riser 2",
     "REPLACE 7",
     "REPLACE -1 7",

@@ -7,9 +7,10 @@ pub type Rejection =
   | duplicate     // This plumber already has a repair under way on that pipe.
   | too_many      // This plumber has too many open calls.
   | not_stuck     // The valve isn't recorded as stuck.
+  | not_closed    // The valve isn't confirmed closed, or it has an order.
   | was_closed    // A valve that was to be reopened can't be stuck open.
   | not_pending   // The call isn't waiting for that valve to be closed.
   | no_way_round  // The pipe can't be isolated without that valve, or one that was avoided earlier.
   | different     // There's a drawing already, and it isn't this one.
   | outdated      // There's no drawing, or it doesn't have that number.
-  | busy          // The pipework can't change while a call is open.
+  | busy          // A call is open, so the pipework can't change, or it isn't done with the valve.

@@ -35,10 +35,13 @@ pub State is saved_state.Stored {
     proved require works.keeps_numbers(before.works, after.works)
     proved require keeps_avoiding(before, after)
 
-    // The drawing is fixed while any call is open, and so is an isolated repair until it's ended.
+    // The drawing is fixed while any call is open, and so is an isolated repair until it's ended or
+    // one of its valves fails.
     proved require before.works.calls.is_empty() or identical(after.drawings, before.drawings)
     proved require every id, _ in before.works.calls {
-      works.keeps_isolation(before.works, after.works, id) or not after.works.is_under_way(id)
+      works.keeps_isolation(before.works, after.works, id)
+        or not after.works.is_under_way(id)
+        or works.has_failed_valve(before.works, after.works, id)
     }
 
     // A number stands for one drawing, and is never given to another.
@@ -220,7 +223,8 @@ spec fn State.allows(self, pipework: Pipework, plumber: Str, command: Command) -
     :answer(order, position) => @works.may_answer(plumber, order, position)
     :end(call) => @works.is_owner(plumber, call)
     :avoid(call, valve) => @works.may_avoid(pipework, plumber, call, valve)
-    :free(valve) => @works.stuck.has(valve)
+    :passing(valve) => @works.is_secure(valve)
+    :free(valve) => @works.may_free(valve)
   }
 }
 
@@ -250,20 +254,24 @@ pub fn State.run(edit self, login: Login, command: Command) -> CallId? {
       :end(id) => not @works.is_under_way(id)
       :avoid(id, valve) =>
         @works.calls.get(id) is some(call) and call.avoided.has(valve) and not call.needs(valve)
-      :free(valve) => not @works.stuck.has(valve)
+      :passing(valve) => @works.stuck.has(valve)
+      :free(valve) => works.records_freeing(old @works, @works, valve)
     }
   }
 
-  // A repair stays under way, and stays isolated if it is, until its own plumber ends it.
+  // A repair stays under way until its own plumber ends it. If it's isolated it stays so too,
+  // unless one of its valves is reported as passing.
   claim every id, call in old @works.calls {
     (command == :end(id) and call.plumber == login.plumber)
-      or (works.keeps_isolation(old @works, @works, id)
+      or ((works.keeps_isolation(old @works, @works, id)
+          or (command is :passing(valve) and call.needs(valve)))
         and @works.is_under_way(id) == (old @works).is_under_way(id))
   }
 
-  // Only the plumber who has a valve's order can report on it.
+  // Only the plumber who has a valve's order can say how it stands.
   claim every name: Text {
     works.keeps_position(old @works, @works, name)
+      or command == :free(name)
       or (command is :answer(order, _) and (old @works).has_asked(login.plumber, name, order))
   }
 
@@ -271,7 +279,9 @@ pub fn State.run(edit self, login: Login, command: Command) -> CallId? {
   claim every name: Text {
     @works.stuck.has(name) == (old @works).stuck.has(name)
       or command == :free(name)
-      or (command is :answer(order, :stuck) and (old @works).has_asked(login.plumber, name, order))
+      or command == :passing(name)
+      or (command is :answer(order, :stuck | :passing)
+        and (old @works).has_asked(login.plumber, name, order))
   }
 
   @check_current(login)
@@ -283,6 +293,7 @@ pub fn State.run(edit self, login: Login, command: Command) -> CallId? {
     :answer(order, position) => @works.answer(pipework.value, plumber, order, position)
     :end(call) => @works.end_call(plumber, call)
     :avoid(call, valve) => @works.avoid(pipework.value, plumber, call, valve)
+    :passing(valve) => @works.report_passing(pipework.value, valve)
     :free(valve) => @works.free(pipework.value, valve)
   }
 

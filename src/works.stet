@@ -27,19 +27,23 @@ pub data Call {
 }
 
 pub type Step =
-  | closing(OrderId)  // It was open, and the plumber may be closing it.
-  | closed            // It's confirmed closed, and nobody has leave to touch it.
-  | opening(OrderId)  // It was closed, and the plumber may be opening it.
+  | closing(OrderId)  // It counts as open, and the plumber may be closing it.
+  | closed            // It's wound shut, and nobody has leave to touch it.
+  | opening(OrderId)  // It was wound shut, and the plumber may be opening it.
 
 pub data Valve { call: CallId, step: Step }
 
-// How a plumber left a valve. One that's stuck won't close, and still lets water through.
-pub type Position = open | closed | stuck
+// How a plumber left a valve.
+pub type Position =
+  | open
+  | closed
+  | stuck    // It won't close, and still lets water through.
+  | passing  // It's wound shut, but lets water by.
 
 pub type Works {
   pub readonly calls: Map<CallId, Call> = Map(),
   pub readonly valves: Map<Text, Valve> = Map(),  // Any valve that isn't here is open.
-  pub readonly stuck: Set<Text> = Set(),
+  pub readonly stuck: Set<Text> = Set(),          // One that's also in `valves` is passing.
   last_call: CallId = 0,
   last_order: OrderId = 0,
 }
@@ -48,13 +52,14 @@ pub type Works {
   // A call stays open while it has a valve that's closed, or may be.
   claim every _, valve in @valves { @calls.has(valve.call) }
 
-  // Nothing but a plumber's answer closes a valve, opens it or takes it off the books.
-  claim every method except [answer] {
+  // Nothing but a plumber's answer closes a valve, opens it or takes it off the books. Freeing one
+  // only asks about it again.
+  claim every method except [answer, free, mark_passing] {
     every name: Text { keeps_position(old self, self, name) }
   }
 
-  // A repair that's isolated stays so until it's ended.
-  claim every pub method except [end_call] {
+  // A repair that's isolated stays so until it's ended, or one of its valves fails.
+  claim every pub method except [end_call, report_passing] {
     every id, _ in old @calls { keeps_isolation(old self, self, id) }
   }
 
@@ -102,7 +107,7 @@ pub fn Works.needed_by(self, name: Str) -> CallId? {
 }
 
 pub fn Works.is_confirmed_closed(self, name: Str) -> Bool {
-  @valves.get(name) is some(valve) and valve.step is :closed
+  @valves.get(name) is some(valve) and valve.step is :closed and not @stuck.has(name)
 }
 
 pub fn Works.is_isolated(self, call: Call) -> Bool {
@@ -111,22 +116,24 @@ pub fn Works.is_isolated(self, call: Call) -> Bool {
   call.stage is :planned(valves) and valves.all(name => @is_confirmed_closed(name))
 }
 
-// The valves that were closed when a plumber last reported on them.
+// The valves that held water back when a plumber last reported on them.
 pub fn Works.shut_now(self) -> Set<Text> {
-  claim every name: Text { result.has(name) == @was_left_closed(name) }
+  claim every name: Text {
+    result.has(name) == (@was_left_closed(name) and not @stuck.has(name))
+  }
 
   var shut = Set<Text>()
   for name, valve in @valves {
     if valve.step is not :closing(_) { shut.add(name) }
   }
 
-  shut
+  shut.difference(@stuck)
 }
 
-// The valves that will be closed once every order has been carried out.
+// The valves that will hold water back once every order has been carried out.
 pub fn Works.shut_soon(self) -> Set<Text> {
   claim every name: Text {
-    result.has(name) == (@is_secure(name) or (@valves.has(name) and @is_in_a_plan(name)))
+    result.has(name) == (@will_be_closed(name) and not @stuck.has(name))
   }
 
   var shut = Set<Text>()
@@ -134,7 +141,7 @@ pub fn Works.shut_soon(self) -> Set<Text> {
     if valve.step is :closed or @needed_by(name) is not none { shut.add(name) }
   }
 
-  shut
+  shut.difference(@stuck)
 }
 
 // ## Changes
@@ -187,13 +194,13 @@ pub fn Works.answer(
   // The answer is recorded for the valve that has this order, and for no other.
   claim if succeeds {
     (old self).valve_with_order(order) is some(answered)
-      and @was_left_closed(answered) == (position is :closed)
+      and @was_left_closed(answered) == (position is :closed | :passing)
       and every other: Text { other == answered or keeps_position(old self, self, other) }
   }
 
   claim every other: Text {
     @stuck.has(other) == (old @stuck).has(other)
-      or (position is :stuck and (old self).has_asked(plumber, other, order))
+      or (position is :stuck | :passing and (old self).has_asked(plumber, other, order))
   }
 
   name = @valve_with_order(order) else fail Rejection.no_order
@@ -206,15 +213,9 @@ pub fn Works.answer(
     :stuck => {
       if @valves[name].step is :opening(_) { fail Rejection.was_closed }
       @valves.retain((other, _) => other != name)
-      @stuck.add(name)
-      prove every _, other in @calls {
-        if other.stage.minds(pipework, other.pipe, old @stuck) and not other.needs(name) {
-          other.stage.minds(pipework, other.pipe, @stuck)
-        }
-      }
-
-      @replan(pipework, other => other.needs(name))
+      @mark_stuck(pipework, name)
     }
+    :passing => @mark_passing(pipework, name)
   }
 
   prove every other: Text {
@@ -224,6 +225,24 @@ pub fn Works.answer(
   prove not (old self).is_secure(name)
   prove if (old self).minds_stuck_valves(pipework) { @minds_stuck_valves(pipework) }
   prove every id, _ in old @calls { keeps_isolation(old self, self, id) }
+  @settle()
+}
+
+// Records that a valve which was confirmed closed lets water by. Any plumber may find that out.
+pub fn Works.report_passing(edit self, pipework: Pipework, name: Str) {
+  claim if (old self).suits(pipework) { @suits(pipework) }
+  claim if (old self).minds_stuck_valves(pipework) { @minds_stuck_valves(pipework) }
+  claim keeps_avoiding(pipework, old self, self)
+  claim succeeds == (old self).is_secure(name)
+  claim if succeeds { @stuck.has(name) } else { identical(self, old self) }
+  claim every other: Text {
+    other == name or @stuck.has(other) == (old @stuck).has(other)
+  }
+
+  claim every id, call in old @calls { call.needs(name) or keeps_isolation(old self, self, id) }
+
+  if not @is_confirmed_closed(name) { fail Rejection.not_closed }
+  @mark_passing(pipework, name)
   @settle()
 }
 
@@ -290,13 +309,22 @@ pub fn Works.free(edit self, pipework: Pipework, name: Str) {
   claim if (old self).suits(pipework) { @suits(pipework) }
   claim if (old self).minds_stuck_valves(pipework) { @minds_stuck_valves(pipework) }
   claim keeps_avoiding(pipework, old self, self)
-  claim succeeds == (old @stuck).has(name)
-  claim if succeeds { not @stuck.has(name) } else { identical(self, old self) }
+  claim succeeds == (old self).may_free(name)
+  claim if succeeds { records_freeing(old self, self, name) } else { identical(self, old self) }
   claim every other: Text {
-    other == name or @stuck.has(other) == (old @stuck).has(other)
+    other == name
+      or (@stuck.has(other) == (old @stuck).has(other) and keeps_position(old self, self, other))
   }
 
   if not @stuck.has(name) { fail Rejection.not_stuck }
+
+  // Whoever mended a passing valve may have left it either way, so it has to be looked at again.
+  if @valves.get(name) is some(valve) {
+    if valve.step is not :closed { fail Rejection.busy }
+    @last_order += 1
+    @valves[name].step = :closing(@last_order)
+  }
+
   @stuck.retain(other => other != name)
   @replan(pipework, call => call.stage is :blocked)
 
@@ -334,6 +362,27 @@ fn Works.valve_with_order(self, order: OrderId) -> Text? {
   }
 
   none
+}
+
+// It's still wound shut, so it stays in its call's charge.
+fn Works.mark_passing(edit self, pipework: Pipework, name: Str) {
+  @valves[name].step = :closed
+  @mark_stuck(pipework, name)
+}
+
+fn Works.mark_stuck(edit self, pipework: Pipework, name: Str) {
+  claim if (old self).suits(pipework) { @suits(pipework) }
+  claim if (old self).minds_stuck_valves(pipework) { @minds_stuck_valves(pipework) }
+  claim keeps_avoiding(pipework, old self, self)
+
+  @stuck.add(name)
+  prove every _, other in @calls {
+    if other.stage.minds(pipework, other.pipe, old @stuck) and not other.needs(name) {
+      other.stage.minds(pipework, other.pipe, @stuck)
+    }
+  }
+
+  @replan(pipework, other => other.needs(name))
 }
 
 // Using a valve that the plumber would rather avoid is better than being blocked.

@@ -218,3 +218,59 @@ test "a plan that has fallen back on an avoided valve can still go round another
   works.avoid(tower, "ann", call, "bc")
   expect works.plan_of(call) == if is_freed { "w e" } else { "e ab cd" }
 }
+
+// ## Valves that let water by
+
+test "only a valve that's confirmed closed, and has no order, can be reported as passing" {
+  var works = Works {}
+  call = works.repair("ann", "b")
+  for name in ["ab", "w", "nope"] { expect works.report_passing(tower, name) fails :not_closed }
+
+  works.leave("ab bc", :closed)
+  works.report_passing(tower, "ab")
+  expect works.report_passing(tower, "ab") fails :not_closed
+
+  works.end_call("ann", call)
+  expect works.report_passing(tower, "bc") fails :not_closed
+}
+
+test "a passing valve widens every plan that has it, and no longer dries anything out" {
+  var works = Works {}
+  calls = ["ann", "bo"].map(plumber => works.repair(plumber, "spur"))
+  works.leave("ds", :closed)
+  works.report_passing(tower, "ds")
+  for call in calls {
+    expect works.plan_of(call) == "cd ad" and not works.isolates(call)
+  }
+
+  expect works.shut_now().is_empty() and works.shut_soon().keys() == ["cd", "ad"]
+}
+
+test "a passing valve is offered for reopening until it's open, and stays stuck" {
+  var works = Works {}
+  call = works.repair("ann", "spur")
+  works.leave("ds", :closed)
+  works.end_call("ann", call)
+  works.leave("ds", :passing)
+
+  works.leave("ds", each(Position.closed, Position.passing))
+  expect works.offered() == "ds" and works.shut_now().is_empty()
+  expect works.leave("ds", :stuck) fails :was_closed
+  expect works.free(tower, "ds") fails :busy
+
+  works.leave("ds", :open)
+  expect works.calls.is_empty() and works.stuck.has("ds")
+}
+
+test "a passing valve that's freed counts as open until its call has looked at it" {
+  var works = Works {}
+  first = works.repair("ann", "spur")
+  works.leave("ds", :passing)
+  works.free(tower, "ds")
+  second = works.repair("bo", "spur")
+  expect works.valves["ds"].call == first and works.shut_now().is_empty()
+  expect not works.isolates(second)
+
+  works.leave("ds", :closed)
+  expect works.isolates(second)
+}

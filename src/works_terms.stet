@@ -3,14 +3,23 @@ part of works
 
 // ## Valves and isolation
 
-// Whether the valve was closed when a plumber last reported on it.
+// Whether a call has charge of the valve, and it was wound shut when a plumber last reported on it.
 pub spec fn Works.was_left_closed(self, name: Text) -> Bool {
   @valves.get(name) is some(valve) and valve.step is :closed | :opening(_)
 }
 
-// Whether it's also true that nobody has since been given leave to open it.
+// Whether it's also true that it holds, and nobody has since been given leave to open it.
 pub spec fn Works.is_secure(self, name: Text) -> Bool {
-  @valves.get(name) is some(valve) and valve.step is :closed
+  @valves.get(name) is some(valve) and valve.step is :closed and not @stuck.has(name)
+}
+
+pub spec fn Works.is_under_order(self, name: Text) -> Bool {
+  @valves.get(name) is some(valve) and valve.step is :closing(_) | :opening(_)
+}
+
+// Whether a call has charge of the valve, and it's wound shut once any order has been carried out.
+spec fn Works.will_be_closed(self, name: Text) -> Bool {
+  @valves.has(name) and (not @is_under_order(name) or @is_in_a_plan(name))
 }
 
 pub spec fn Works.is_in_a_plan(self, name: Text) -> Bool {
@@ -42,6 +51,12 @@ pub spec fn keeps_isolation(before: Works, after: Works, id: CallId) -> Bool {
   } else {
     true
   }
+}
+
+// Whether a valve of the call's plan has just been found to let water by.
+pub spec fn has_failed_valve(before: Works, after: Works, id: CallId) -> Bool {
+  before.calls.get(id) is some(call)
+    and any name in after.stuck { call.needs(name) and not before.stuck.has(name) }
 }
 
 spec fn Stage.suits(self, pipework: Pipework, pipe: PipeId) -> Bool {
@@ -185,13 +200,24 @@ pub spec fn Works.may_answer(self, plumber: Str, order: Int, position: Position)
 pub spec fn records_answer(before: Works, after: Works, order: Int, position: Position) -> Bool {
   every name: Text {
     if before.has_order(name, order) {
-      after.was_left_closed(name) == (position is :closed)
-        and after.stuck.has(name) == (position is :stuck or before.stuck.has(name))
+      after.was_left_closed(name) == (position is :closed | :passing)
+        and after.stuck.has(name) == (position is :stuck | :passing or before.stuck.has(name))
         and not after.has_order(name, order)
     } else {
       keeps_position(before, after, name)
     }
   }
+}
+
+pub spec fn Works.may_free(self, name: Text) -> Bool {
+  @stuck.has(name) and not @is_under_order(name)
+}
+
+// Whether the valve counts as open and not stuck, and any call that had charge of it has an order.
+pub spec fn records_freeing(before: Works, after: Works, name: Text) -> Bool {
+  not after.stuck.has(name)
+    and not after.was_left_closed(name)
+    and (not before.valves.has(name) or after.valves.get(name)?.call == before.valves[name].call)
 }
 
 pub spec fn Works.is_under_way(self, id: Int) -> Bool {
