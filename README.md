@@ -105,7 +105,9 @@ Notices can come at any time, and an app that has its reply has had all the noti
 
 Any plumber may report one, by `PASSING` or in answer to any order. It joins `STUCK`, and every repair whose plan has it is planned again.
 
-It's still wound shut, so it stays in a call's charge, and is offered for reopening in the end. While it's in `STUCK`, answering `closed` means `passing`, and answering `open` leaves it there. After `FREED`, the call that has charge of it gets a `CLOSE` if any plan has the valve, or else a `HALT`, and it counts as open until that's answered.
+A repair that has been isolated may have its pipe cut open. So until it ends, it still relies on every valve of each plan that it loses this way, including the passing one, and nobody is told to reopen those.
+
+The passing valve is still wound shut. Like any closed valve, it stays in a call's charge, passes to the oldest repair that relies on it, and is offered for reopening in the end. While it's in `STUCK`, answering `closed` means `passing`, and answering `open` leaves it there. After `FREED`, the call that has charge of it gets a `CLOSE` if any plan has the valve, or else a `HALT`, and it counts as open until that's answered.
 
 ### Reconnecting
 

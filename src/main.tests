@@ -4,7 +4,7 @@ import server/scenarios {
   checkpoint, close, kill, power_loss, send_sigterm, set_disk_fault, start, stored_rows, wait,
   write_bytes, write_bytes_until,
 }
-import ./samples { ring, tower_a, tower_b }
+import ./samples { ring, tower_a, tower_b, tower_c }
 
 with scenarios
 
@@ -899,6 +899,53 @@ test "a valve that passes as it's closed widens the plan, and is still reopened 
       == ["ENDED 1 branch", "REOPEN 1 3 floor3", "HALT 1 2 main", "FORECAST", "OK"]
     expect ask("ann", "FREED floor3") == ["ERR busy"]
     expect ask("ann", "ANSWER 3 closed") == ["ANSWERED 1 3", "REOPEN 1 4 floor3", "OK"]
+  })
+}
+
+test "a repair that's blocked by a passing valve still relies on the plan that it lost" {
+  with_tower(tower_c, () => {
+    isolate("ann", "b")
+    isolate("bo", "c")
+    _ = receive("ann")
+    expect ask("bo", "PASSING cw") == ["BLOCKED 2 c", "STUCK cw", "DRY 1B", "FORECAST 1B", "OK"]
+    expect receive("ann") == ["STUCK cw"]
+    expect ask("ann", "END 1") == ["ENDED 1 b", "REOPEN 1 4 ab", "FORECAST", "OK"]
+    expect ask("ann", "ANSWER 4 open") == ["FINISHED 1", "ANSWERED 1 4", "DRY", "OK"]
+    expect ask("bo", "END 2") == ["ENDED 2 c", "REOPEN 2 5 bc", "REOPEN 2 6 cw", "OK"]
+  })
+}
+
+test "repairs whose wider plan is closed already stay isolated, and still rely on the old one" {
+  with_tower(tower_c, () => {
+    isolate("ann", "b")
+    isolate("bo", "a")
+    expect lines_from("ann", "").last() == "DRY 1A 1B"
+    expect ask("bo", "PASSING ab") == ["PLAN 2 ea bc", "AFFECTS 2 1A 1B", "STUCK ab", "OK"]
+    expect lines_from("ann", "") == ["PLAN 1 ea bc", "AFFECTS 1 1A 1B", "STUCK ab"]
+    expect ask("ann", "END 1") == ["FINISHED 1", "OK"]
+    expect ask("bo", "END 2")
+      == ["ENDED 2 a", "REOPEN 2 4 ab", "REOPEN 2 5 bc", "REOPEN 2 6 ea", "FORECAST", "OK"]
+  })
+}
+
+// Ann was isolated, and has lost a second plan. That had `cw`, which bo had been told to reopen.
+fn with_offer_in_a_lost_plan(scenario: fn()) {
+  with_tower(tower_c, () => {
+    isolate("ann", "b")
+    isolate("bo", "c")
+    expect ask("bo", "END 2").has("REOPEN 2 4 cw")
+    expect ask("ann", "PASSING bc").has("PLAN 1 ab cw")
+    expect ask("ann", "PASSING ab").has("PLAN 1 ea cw")
+    expect ask("ann", "ANSWER 5 passing").has("BLOCKED 1 b")
+    scenario()
+  })
+}
+
+test "an offer to reopen stays halted while it's for a valve of a lost plan" {
+  with_offer_in_a_lost_plan(() => {
+    expect receive("bo").filter(line => line.ends_with(" 4 cw")) == ["HALT 2 4 cw"]
+    _ = ask("ann", "END 1")
+    expect receive("bo") == ["REOPEN 2 4 cw"]
   })
 }
 

@@ -32,8 +32,7 @@ pub spec fn Notice.is_safe(self, pipework: Pipework, works: Works) -> Bool {
       }
 
     // No repair counts on the valve, or is waiting for it.
-    :reopen(_, _, name) => not works.is_secure(name)
-      and every _, call in works.calls { not (call.stage is :planned(valves) and valves.has(name)) }
+    :reopen(_, _, name) => not works.is_secure(name) and not works.must_stay_shut(name)
     else => true
   }
 }
@@ -57,10 +56,14 @@ pub spec fn Notice.is_accurate(self, works: Works, plumber: Str) -> Bool {
     :reopen(id, order, name) => works.has_asked(plumber, name, order)
       and works.valves[name].call == id
       and works.was_left_closed(name)
-      and not works.is_in_a_plan(name)
+      and not works.must_stay_shut(name)
     :halt(id, order, name) => works.has_asked(plumber, name, order)
       and works.valves[name].call == id
-      and works.was_left_closed(name) == works.is_in_a_plan(name)
+      and if works.was_left_closed(name) {
+        works.must_stay_shut(name)
+      } else {
+        not works.is_in_a_plan(name)
+      }
     :waiting(id, name, holder) => works.is_owner(plumber, id)
       and works.is_held_up(id, name)
       and works.is_owner(holder, works.valves[name].call)
@@ -212,10 +215,17 @@ fn about_valve(works: Works, id: CallId, call: Call, name: Str, valve: Valve) ->
   }
 
   // An order that has been overtaken is halted: the plumber only has to say how the valve stands.
-  is_needed = works.needed_by(name) is not none
   match valve.step {
-    :closing(order) => if is_needed { :close(id, order, name) } else { :halt(id, order, name) }
-    :opening(order) => if is_needed { :halt(id, order, name) } else { :reopen(id, order, name) }
+    :closing(order) => if works.is_needed(name) {
+      :close(id, order, name)
+    } else {
+      :halt(id, order, name)
+    }
+    :opening(order) => if works.relied_on_by(name) is not none {
+      :halt(id, order, name)
+    } else {
+      :reopen(id, order, name)
+    }
     :closed => none
   }
 }

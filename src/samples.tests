@@ -26,3 +26,10 @@ pub const tower_a: List<Text> = [
 ]
 
 pub const tower_b: List<Text> = tower_a + ["VALVE bypass riser branch"]
+
+//     east -ea- a -ab- b -bc- c -cw- west
+pub const tower_c: List<Text> = [
+  "TANK east", "TANK west", "PIPE a", "PIPE b", "PIPE c",
+  "VALVE ea east a", "VALVE ab a b", "VALVE bc b c", "VALVE cw c west",
+  "APARTMENT 1A a", "APARTMENT 1B b", "APARTMENT 1C c",
+]

@@ -34,6 +34,7 @@ pub State is saved_state.Stored {
     proved require if before.is_valid() { after.is_valid() }
     proved require works.keeps_numbers(before.works, after.works)
     proved require keeps_avoiding(before, after)
+    proved require works.keeps_lost_plans(before.works, after.works)
 
     // The drawing is fixed while any call is open, and so is an isolated repair until it's ended or
     // one of its valves fails.

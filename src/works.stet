@@ -24,6 +24,10 @@ pub data Call {
   pipe: PipeId,
   stage: Stage,
   avoided: Set<Text> = Set(),  // Its plumber has asked for a plan without these valves.
+
+  // The valves of each plan that a passing valve has taken from it since it was first isolated. Its
+  // pipe may be cut open, so it still relies on them.
+  lost: Set<Text> = Set(),
 }
 
 pub type Step =
@@ -68,6 +72,9 @@ pub type Works {
     every id, _ in old @calls { @is_under_way(id) == (old self).is_under_way(id) }
   }
 
+  // A repair never forgets a plan that it has lost.
+  claim every method { keeps_lost_plans(old self, self) }
+
   // No change leaves out an order that's due.
   claim every pub method {
     if (old self).is_settled() { @is_settled() }
@@ -87,6 +94,10 @@ pub fn Works.new() -> Works { Works {} }
 
 pub fn Call.needs(self, name: Str) -> Bool { @stage is :planned(valves) and valves.has(name) }
 
+pub fn Call.relies_on(self, name: Str) -> Bool {
+  @needs(name) or (@stage is not :ended and @lost.has(name))
+}
+
 pub fn Valve.order(self) -> OrderId? {
   match @step {
     :closing(order) | :opening(order) => order
@@ -94,13 +105,19 @@ pub fn Valve.order(self) -> OrderId? {
   }
 }
 
-// Returns the oldest call whose plan has this valve.
-pub fn Works.needed_by(self, name: Str) -> CallId? {
-  claim (result is none) == every _, call in @calls { not call.needs(name) }
-  claim if result is some(id) { @calls.get(id) is some(call) and call.needs(name) }
+pub fn Works.is_needed(self, name: Str) -> Bool {
+  claim result == @is_in_a_plan(name)
+
+  @calls.any((_, call) => call.needs(name))
+}
+
+// Returns the oldest repair that relies on this valve.
+pub fn Works.relied_on_by(self, name: Str) -> CallId? {
+  claim (result is not none) == @must_stay_shut(name)
+  claim if result is some(id) { @calls.get(id) is some(call) and call.relies_on(name) }
 
   for id, call in @calls {
-    if call.needs(name) { return id }
+    if call.relies_on(name) { return id }
   }
 
   none
@@ -114,6 +131,10 @@ pub fn Works.is_isolated(self, call: Call) -> Bool {
   claim result == @secures(call)
 
   call.stage is :planned(valves) and valves.all(name => @is_confirmed_closed(name))
+}
+
+fn Works.has_been_isolated(self, call: Call) -> Bool {
+  not call.lost.is_empty() or @is_isolated(call)
 }
 
 // The valves that held water back when a plumber last reported on them.
@@ -138,7 +159,13 @@ pub fn Works.shut_soon(self) -> Set<Text> {
 
   var shut = Set<Text>()
   for name, valve in @valves {
-    if valve.step is :closed or @needed_by(name) is not none { shut.add(name) }
+    ends_shut = match valve.step {
+      :closing(_) => @is_needed(name)
+      :closed => true
+      :opening(_) => @relied_on_by(name) is not none
+    }
+
+    if ends_shut { shut.add(name) }
   }
 
   shut.difference(@stuck)
@@ -240,6 +267,7 @@ pub fn Works.report_passing(edit self, pipework: Pipework, name: Str) {
   }
 
   claim every id, call in old @calls { call.needs(name) or keeps_isolation(old self, self, id) }
+  claim if succeeds { records_lost_plans(old self, self, name) }
 
   if not @is_confirmed_closed(name) { fail Rejection.not_closed }
   @mark_passing(pipework, name)
@@ -300,7 +328,8 @@ pub fn Works.avoid(edit self, pipework: Pipework, plumber: Str, id: CallId, name
   valves = pipework.plan(call.pipe, @stuck.union(avoided))
     else pipework.plan(call.pipe, @stuck.union(still_avoided))
     else fail Rejection.no_way_round
-  @calls[id] = Call { ..call, stage: :planned(valves), avoided }
+  @calls[id].stage = :planned(valves)
+  @calls[id].avoided = avoided
   @settle()
 }
 
@@ -366,8 +395,18 @@ fn Works.valve_with_order(self, order: OrderId) -> Text? {
 
 // It's still wound shut, so it stays in its call's charge.
 fn Works.mark_passing(edit self, pipework: Pipework, name: Str) {
+  @note_lost_plans(name)
   @valves[name].step = :closed
   @mark_stuck(pipework, name)
+}
+
+fn Works.note_lost_plans(edit self, name: Str) {
+  for id in @calls.keys() {
+    call = @calls[id]
+    if call.stage is :planned(valves) and valves.has(name) and @has_been_isolated(call) {
+      @calls[id].lost.add_all(valves)
+    }
+  }
 }
 
 fn Works.mark_stuck(edit self, pipework: Pipework, name: Str) {
@@ -468,12 +507,12 @@ fn Works.order_closures(edit self) {
   }
 }
 
-// An ended call's closed valves pass to a repair that needs them, or else are offered for
+// An ended call's closed valves pass to a repair that relies on them, or else are offered for
 // reopening.
 fn Works.release_valves(edit self) {
   claim every name: Text {
     if (old self).is_secure(name) and not @is_secure(name) {
-      every _, call in @calls { not call.needs(name) }
+      every _, call in @calls { not call.relies_on(name) }
     }
   }
 
@@ -489,7 +528,7 @@ fn Works.release_valves(edit self) {
     Valve { call, step } = copy @valves[name]
     if step is not :closed or @calls[call].stage is not :ended { continue }
 
-    if @needed_by(name) is some(heir) {
+    if @relied_on_by(name) is some(heir) {
       @valves[name] = Valve { call: heir, step: :closed }
     } else {
       @last_order += 1

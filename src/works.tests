@@ -274,3 +274,47 @@ test "a passing valve that's freed counts as open until its call has looked at i
   works.leave("ds", :closed)
   expect works.isolates(second)
 }
+
+test "a repair relies on each plan that it has lost, until it ends" {
+  var works = Works {}
+  first = works.repair("ann", "b")
+  second = works.repair("bo", "b")
+  works.leave("ab bc", :closed)
+  works.report_passing(tower, "bc")
+  works.leave("e cd", :closed)
+  works.report_passing(tower, "e")
+
+  works.end_call("ann", first)
+  expect works.calls[second].stage is :blocked and works.offered() == ""
+  works.end_call("bo", second)
+  expect works.offered() == "ab bc e cd"
+}
+
+test "a repair that was never isolated doesn't rely on a plan that it has lost" {
+  var works = Works {}
+  first = works.repair("ann", "spur")
+  _ = works.repair("bo", "spur")
+  works.leave("ds", :passing)
+  works.end_call("ann", first)
+  expect works.offered() == "ds"
+}
+
+test "a repair that was isolated also relies on a plan that it loses before it's isolated again" {
+  var works = Works {}
+  first = works.repair("ann", "d")
+  _ = works.repair("bo", "spur")
+  works.leave("ds cd", :closed)
+  works.report_passing(tower, "ds")
+  works.leave("ad", :passing)
+  works.end_call("ann", first)
+  expect works.offered() == ""
+}
+
+test "a passing valve goes to the oldest repair that relies on it" {
+  var works = Works {}
+  calls = ["ann", "bo", "cy"].map(plumber => works.repair(plumber, "spur"))
+  works.leave("ds", :closed)
+  works.report_passing(tower, "ds")
+  works.end_call("ann", calls[0])
+  expect works.valves["ds"].call == calls[1]
+}

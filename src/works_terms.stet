@@ -19,11 +19,19 @@ pub spec fn Works.is_under_order(self, name: Text) -> Bool {
 
 // Whether a call has charge of the valve, and it's wound shut once any order has been carried out.
 spec fn Works.will_be_closed(self, name: Text) -> Bool {
-  @valves.has(name) and (not @is_under_order(name) or @is_in_a_plan(name))
+  @valves.has(name)
+    and (not @is_under_order(name)
+      or @is_in_a_plan(name)
+      or (@was_left_closed(name) and @must_stay_shut(name)))
 }
 
 pub spec fn Works.is_in_a_plan(self, name: Text) -> Bool {
   any _, call in @calls { call.stage is :planned(valves) and valves.has(name) }
+}
+
+// Whether it's in a repair's plan, or in one that the repair has lost.
+pub spec fn Works.must_stay_shut(self, name: Text) -> Bool {
+  @is_in_a_plan(name) or any _, call in @calls { call.stage is not :ended and call.lost.has(name) }
 }
 
 // Whether the call's plan has this valve, and another call has its order.
@@ -57,6 +65,31 @@ pub spec fn keeps_isolation(before: Works, after: Works, id: CallId) -> Bool {
 pub spec fn has_failed_valve(before: Works, after: Works, id: CallId) -> Bool {
   before.calls.get(id) is some(call)
     and any name in after.stuck { call.needs(name) and not before.stuck.has(name) }
+}
+
+// Whether each repair that had been isolated, and whose plan had this valve, now counts that whole
+// plan as lost, and no other valve has been added to any repair's lost ones.
+pub spec fn records_lost_plans(before: Works, after: Works, failed: Text) -> Bool {
+  every id, call in after.calls {
+    before.calls.get(id) is some(earlier) and every name: Text {
+      call.lost.has(name)
+        == (earlier.lost.has(name)
+          or (earlier.needs(failed) and earlier.needs(name) and before.was_isolated(earlier)))
+    }
+  }
+}
+
+// Whether the repair is isolated, or ever has been.
+pub spec fn Works.was_isolated(self, call: Call) -> Bool {
+  @secures(call) or not call.lost.is_empty()
+}
+
+pub spec fn keeps_lost_plans(before: Works, after: Works) -> Bool {
+  every id, call in after.calls {
+    if before.calls.get(id) is some(earlier) {
+      every name in earlier.lost { call.lost.has(name) }
+    }
+  }
 }
 
 spec fn Stage.suits(self, pipework: Pipework, pipe: PipeId) -> Bool {
