@@ -88,6 +88,7 @@ Notices can come at any time, and an app that has its reply has had all the noti
 | `CLOSING call pipe` | Some of the plan's valves aren't confirmed closed yet. |
 | `ISOLATED call pipe` | Work can begin. |
 | `BLOCKED call pipe` | No working valves can isolate the pipe, so there's no plan. |
+| `ALARM call pipe` | The pipe was isolated, and now isn't, so stop work. It comes beside `CLOSING` or `BLOCKED`, and applies until the call's next `ISOLATED`, `ENDED` or `FINISHED`. |
 | `ENDED call pipe` | The repair is over, but it has orders to answer. |
 | `FINISHED call` | Nothing is left of the call. |
 | `PLAN call valve…` | The valves that isolate the pipe. |
@@ -103,7 +104,7 @@ Notices can come at any time, and an app that has its reply has had all the noti
 
 ### A valve that lets water by
 
-Any plumber may report one, by `PASSING` or in answer to any order. It joins `STUCK`, and every repair whose plan has it is planned again.
+Any plumber may report one, by `PASSING` or in answer to any order. It joins `STUCK`, and every repair whose plan has it is planned again. One that was isolated, and now isn't, gets `ALARM`.
 
 A repair that has been isolated may have its pipe cut open. So until it ends, it still relies on every valve of each plan that it loses this way, including the passing one, and nobody is told to reopen those.
 

@@ -35,6 +35,7 @@ fn line_for(notice: Notice) -> Text {
     :isolated(call, pipe) => "ISOLATED {call} {pipe}"
     :blocked(call, pipe) => "BLOCKED {call} {pipe}"
     :ended(call, pipe) => "ENDED {call} {pipe}"
+    :alarm(call, pipe) => "ALARM {call} {pipe}"
     :plan(call, valves) => listing("PLAN {call}", valves)
     :affects(call, apartments) => listing("AFFECTS {call}", apartments)
     :close(call, order, valve) => "CLOSE {call} {order} {valve}"
@@ -54,6 +55,7 @@ fn ending_for(notice: Notice) -> Text? {
     :close(call, order, _) | :reopen(call, order, _) | :halt(call, order, _) =>
       "ANSWERED {call} {order}"
     :waiting(call, valve, _) => "CLEARED {call} {valve}"
+    :alarm(_, _) => none  // The call's next ISOLATED, ENDED or FINISHED ends it.
     :drawing(_) | :plan(_, _) | :affects(_, _) | :stuck(_) | :dry(_) | :forecast(_) => none
   }
 }

@@ -857,20 +857,84 @@ fn isolate(connection: Str, pipe: Str) {
   }
 }
 
+test "a repair that loses its isolation has an alarm until it's isolated again" {
+  with_tower(tower_a, () => {
+    isolate("ann", "branch")
+    lists: List<Text> = ["STUCK floor3", "DRY", "FORECAST 4A 3A"]
+    own: List<Text> = [
+      "CLOSING 1 branch", "ALARM 1 branch", "PLAN 1 main", "AFFECTS 1 4A 3A", "CLOSE 1 2 main",
+    ]
+    expect ask("bo", "PASSING floor3") == lists + ["OK"]
+    expect lines_from("ann", "") == own + lists
+
+    if each(false, true) { power_loss() } else { kill() }
+    start([])
+    expect notices_at_sign_in("ann/2") == ["DRAWING 1"] + own + lists + ["OK"]
+    expect ask("ann/2", "ANSWER 2 closed")
+      == ["ANSWERED 1 2", "ISOLATED 1 branch", "DRY 4A 3A", "OK"]
+    expect not sign_in("ann/3").has("ALARM 1 branch")
+
+    expect ask("ann/3", "END 1")
+      == ["ENDED 1 branch", "REOPEN 1 3 floor3", "REOPEN 1 4 main", "FORECAST", "OK"]
+    expect ask("ann/3", "ANSWER 4 open") == ["ANSWERED 1 4", "DRY", "OK"]
+    expect ask("ann/3", "ANSWER 3 open") == ["FINISHED 1", "ANSWERED 1 3", "OK"]
+    expect sign_in("ann/4").has("STUCK floor3")
+  })
+}
+
+test "an alarm ends with its repair" {
+  with_tower(tower_a, () => {
+    isolate("ann", "riser")
+    for request in ["PASSING main", "END 1"] { _ = ask("ann", request) }
+    expect sign_in("ann/2") == ["DRAWING 1", "ENDED 1 riser", "REOPEN 1 2 main", "STUCK main", "OK"]
+  })
+}
+
+test "whatever fails, a passing valve and its alarm are saved together" {
+  with_branch_isolated(() => {
+    was_told = send_despite_faults("PASSING floor3").any(line => line != "ERR down")
+    shown = sign_in("ann/2")
+    is_saved = shown.has("STUCK floor3")
+    expect is_saved or not was_told
+    expect shown.has("ALARM 1 branch") == is_saved and shown.has("ISOLATED 1 branch") != is_saved
+  })
+}
+
+test "when a valve is reported as passing just as another repair ends, it isn't reopened" {
+  with_tower(tower_a, () => {
+    for who in ["ann", "bo"] { isolate(who, "branch") }
+    (to_ann, to_bo, to_cy) = simulate(only: [], () => {
+      tasks.all(
+        () => send("ann", "END 1"),
+        () => send("bo", "PASSING floor3"),
+        () => send("cy", "PASSING floor3"),
+      )
+    })
+
+    replies = (to_bo + to_cy).filter(line => line.cut(' ').0 is "OK" | "ERR")
+    expect replies.sorted() == ["ERR not_closed", "OK"]
+    expect not (to_ann + to_bo).any(line => line.starts_with("REOPEN"))
+    expect sign_in("bo/2").has("ALARM 2 branch")
+  })
+}
+
 test "a passing valve that's freed isolates nothing until it's confirmed closed again" {
   with_tower(tower_a, () => {
     isolate("ann", "riser")
-    expect ask("ann", "PASSING main") == ["BLOCKED 1 riser", "STUCK main", "DRY", "FORECAST", "OK"]
+    expect ask("ann", "PASSING main")
+      == ["BLOCKED 1 riser", "ALARM 1 riser", "STUCK main", "DRY", "FORECAST", "OK"]
     expect ask("bo", "FREED main") == ["STUCK", "FORECAST 4A 3A", "OK"]
     expect lines_from("ann", "") == [
       "CLOSING 1 riser", "PLAN 1 main", "AFFECTS 1 4A 3A", "CLOSE 1 2 main", "STUCK",
       "FORECAST 4A 3A",
     ]
-    expect ask("ann", "ANSWER 2 passing")
+    expect sign_in("ann/2").has("ALARM 1 riser")
+    expect ask("ann/2", "ANSWER 2 passing")
       == ["ANSWERED 1 2", "BLOCKED 1 riser", "STUCK main", "FORECAST", "OK"]
 
     _ = ask("bo", "FREED main")
-    expect ask("ann", "ANSWER 3 closed") == ["ANSWERED 1 3", "ISOLATED 1 riser", "DRY 4A 3A", "OK"]
+    expect ask("ann/2", "ANSWER 3 closed")
+      == ["ANSWERED 1 3", "ISOLATED 1 riser", "DRY 4A 3A", "OK"]
   })
 }
 
@@ -907,7 +971,8 @@ test "a repair that's blocked by a passing valve still relies on the plan that i
     isolate("ann", "b")
     isolate("bo", "c")
     _ = receive("ann")
-    expect ask("bo", "PASSING cw") == ["BLOCKED 2 c", "STUCK cw", "DRY 1B", "FORECAST 1B", "OK"]
+    expect ask("bo", "PASSING cw")
+      == ["BLOCKED 2 c", "ALARM 2 c", "STUCK cw", "DRY 1B", "FORECAST 1B", "OK"]
     expect receive("ann") == ["STUCK cw"]
     expect ask("ann", "END 1") == ["ENDED 1 b", "REOPEN 1 4 ab", "FORECAST", "OK"]
     expect ask("ann", "ANSWER 4 open") == ["FINISHED 1", "ANSWERED 1 4", "DRY", "OK"]

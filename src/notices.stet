@@ -9,6 +9,7 @@ pub type Notice =
   | isolated(call: CallId, pipe: Text)
   | blocked(call: CallId, pipe: Text)
   | ended(call: CallId, pipe: Text)
+  | alarm(call: CallId, pipe: Text)
   | plan(call: CallId, valves: List<Text>)
   | affects(call: CallId, apartments: List<Text>)
   | close(call: CallId, order: OrderId, valve: Text)
@@ -31,6 +32,9 @@ pub spec fn Notice.is_safe(self, pipework: Pipework, works: Works) -> Bool {
         }
       }
 
+    :alarm(id, pipe) =>
+      works.calls.get(id) is some(call) and pipework.pipes.get(call.pipe)?.name == pipe
+
     // No repair counts on the valve, or is waiting for it.
     :reopen(_, _, name) => not works.is_secure(name) and not works.must_stay_shut(name)
     else => true
@@ -46,6 +50,7 @@ pub spec fn Notice.is_accurate(self, works: Works, plumber: Str) -> Bool {
     :isolated(id, _) => works.is_owner(plumber, id) and works.calls[id].stage is :planned(_)
     :blocked(id, _) => works.is_owner(plumber, id) and works.calls[id].stage is :blocked
     :ended(id, _) => works.is_owner(plumber, id) and works.calls[id].stage is :ended
+    :alarm(id, _) => works.is_owner(plumber, id) and works.is_exposed(works.calls[id])
     :plan(id, names) => works.is_owner(plumber, id)
       and works.calls[id].stage is :planned(valves)
       and names == valves.keys()
@@ -114,6 +119,15 @@ pub spec fn covers_plan(notices: [Notice], works: Works, id: CallId) -> Bool {
   }
 }
 
+// Whether the notices have the call's alarm, if it needs one.
+pub spec fn covers_alarm(notices: [Notice], works: Works, id: CallId) -> Bool {
+  if works.calls.get(id) is some(call) and works.is_exposed(call) {
+    any notice in notices { notice is :alarm(alarmed, _) and alarmed == id }
+  } else {
+    true
+  }
+}
+
 // Whether the notices have the call's status, each of its orders and each of its waits.
 pub spec fn covers_call(notices: [Notice], works: Works, id: CallId) -> Bool {
   any notice in notices { notice.is_status_of(id) } and every name, _ in works.valves {
@@ -136,6 +150,10 @@ pub fn for_plumber(drawing: Int?, pipework: Pipework, works: Works, plumber: Str
 
   claim every id, call in works.calls {
     if call.plumber == plumber { covers_plan(result, works, id) }
+  }
+
+  claim every id, call in works.calls {
+    if call.plumber == plumber { covers_alarm(result, works, id) }
   }
 
   claim result.any(notice => notice is :dry(_)) and result.any(notice => notice is :forecast(_))
@@ -168,8 +186,10 @@ fn about_call(pipework: Pipework, works: Works, id: CallId, call: Call) -> List<
   claim every notice in result { notice.is_accurate(works, call.plumber) }
   claim every notice in result { notice is not :drawing(_) }
   claim covers_call(result, works, id) and covers_plan(result, works, id)
+  claim covers_alarm(result, works, id)
 
   var notices: List<Notice> = [status(pipework, works, id, call)]
+  if works.has_alarm(call) { notices.push(:alarm(id, pipework.pipes[call.pipe].name)) }
   if call.stage is :planned(valves) {
     notices.push(:plan(id, valves.keys()))
     notices.push(:affects(id, pipework.dry_apartments(valves)))

@@ -6,6 +6,7 @@ pub data Order { call: Text, valve: Text, verb: Text }
 pub data Screen {
   drawing: Text? = none,
   calls: Map<Text, (Text, Text)> = Map(),  // each one's status and pipe
+  alarms: Map<Text, Text> = Map(),         // each one's pipe
   plans: Map<Text, List<Text>> = Map(),
   affected: Map<Text, List<Text>> = Map(),
   orders: Map<Text, Order> = Map(),
@@ -18,6 +19,7 @@ pub fn Screen.hear(edit self, line: Str) {
   match line.words().list() {
     ["DRAWING", number] => @drawing = "{number}"
     ["CLOSING" | "ISOLATED", call, pipe] => @calls[call] = (words[0], "{pipe}")
+    ["ALARM", call, pipe] => @alarms[call] = pipe
     ["BLOCKED" | "ENDED", call, pipe] => {
       @calls[call] = (words[0], "{pipe}")
       @forget_plan(call)
@@ -39,6 +41,8 @@ pub fn Screen.hear(edit self, line: Str) {
     ["STUCK" | "DRY" | "FORECAST", ..] => @lists[words[0]] = words[1..]
     else => panic("not a notice")
   }
+
+  if words[0] is "ISOLATED" | "ENDED" | "FINISHED" { @alarms.swap_remove(words[1]) }
 }
 
 fn Screen.forget_plan(edit self, call: Str) {

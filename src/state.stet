@@ -157,7 +157,9 @@ pub fn State.notices_for(self, plumber: Str) -> List<Notice> {
   claim every notice in result { notice.is_accurate(@works, plumber) }
   claim every id, call in @works.calls {
     if call.plumber == plumber {
-      notices.covers_call(result, @works, id) and notices.covers_plan(result, @works, id)
+      notices.covers_call(result, @works, id)
+        and notices.covers_plan(result, @works, id)
+        and notices.covers_alarm(result, @works, id)
     }
   }
 

@@ -137,6 +137,13 @@ fn Works.has_been_isolated(self, call: Call) -> Bool {
   not call.lost.is_empty() or @is_isolated(call)
 }
 
+// Only a passing valve can take an isolation away, and the repair has then lost a plan.
+pub fn Works.has_alarm(self, call: Call) -> Bool {
+  claim result == @is_exposed(call)
+
+  call.stage is not :ended and not call.lost.is_empty() and not @is_isolated(call)
+}
+
 // The valves that held water back when a plumber last reported on them.
 pub fn Works.shut_now(self) -> Set<Text> {
   claim every name: Text {

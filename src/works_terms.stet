@@ -84,6 +84,11 @@ pub spec fn Works.was_isolated(self, call: Call) -> Bool {
   @secures(call) or not call.lost.is_empty()
 }
 
+// Whether the repair's pipe may be cut open, and isn't isolated.
+pub spec fn Works.is_exposed(self, call: Call) -> Bool {
+  call.stage is not :ended and @was_isolated(call) and not @secures(call)
+}
+
 pub spec fn keeps_lost_plans(before: Works, after: Works) -> Bool {
   every id, call in after.calls {
     if before.calls.get(id) is some(earlier) {
