@@ -41,9 +41,12 @@ type World {
   state: State = State {},
   plumbers: List<Plumber> = [],
   closed: List<Text> = [],                 // the valves that really are
+  leaking: List<Text> = [],                // those that really let water by when they're closed
   reported: List<Text> = [],               // those that were when a plumber last answered for them
   stuck: List<Text> = [],                  // those that were reported so, and haven't been freed
   isolated: Set<Text> = Set(),             // the calls that were told so, and haven't been ended
+  lost: Map<Text, List<Text>> = Map(),     // for each of those, the plans that failed valves took
+  may_be_wet: Set<Text> = Set(),           // those that haven't been told so again since
   opened: Map<Text, Text> = Map(),         // every call so far, and its plumber
   avoided: Map<Text, List<Text>> = Map(),  // the valves that each call has gone round
   given: Map<Text, Order> = Map(),         // every order so far, as its plumber first heard it
@@ -154,8 +157,9 @@ fn set_member(edit names: List<Text>, name: Str, is_member: Bool) {
 fn World.write_answer(self, who: Int, order: Str, is_stuck: Bool) -> Answer {
   Order { valve, verb: first_verb, .. } = copy @given[order]
   position = if @closed.has(valve) {
-    "closed"
-  } else if is_stuck and first_verb == "CLOSE" {
+    // Nobody has to say so twice.
+    if @leaking.has(valve) and not @stuck.has(valve) { "passing" } else { "closed" }
+  } else if is_stuck and first_verb != "REOPEN" {
     "stuck"
   } else {
     "open"
@@ -166,6 +170,7 @@ fn World.write_answer(self, who: Int, order: Str, is_stuck: Bool) -> Answer {
 
 // An answer counts only if its app hasn't reconnected since.
 fn World.deliver(edit self, answer: Answer) {
+  plans = @plans()
   reply = @send_on(answer.login, "ANSWER {answer.order} {answer.position}")
   if answer.login != @plumbers[answer.who].login {
     expect reply == "ERR replaced"
@@ -176,8 +181,38 @@ fn World.deliver(edit self, answer: Answer) {
   expect reply == "OK" and @answered.add(answer.order)
 
   valve = copy @given[answer.order].valve
-  set_member(edit @reported, valve, answer.position == "closed")
-  if answer.position == "stuck" { @stuck.push(valve) }
+  set_member(edit @reported, valve, answer.position is "closed" | "passing")
+  if answer.position is "stuck" | "passing" { @stuck.push_unique(valve) }
+  if answer.position == "passing" { @lose(plans, valve) }
+}
+
+// Each call's plan, as its plumber sees it.
+fn World.plans(self) -> List<(Text, List<Text>)> {
+  @plumbers.flat_map(plumber => plumber.screen().plans.map((call, plan) => ("{call}", copy plan)))
+}
+
+fn World.lose(edit self, plans: [(Text, List<Text>)], failed: Str) {
+  for (call, plan) in plans {
+    if plan.has(failed) and @isolated.has(call) {
+      @lost.get_or_insert(call, []).extend(plan)
+      @may_be_wet.add(call)
+    }
+  }
+}
+
+fn World.has_order(self, valve: Str) -> Bool {
+  @given.any((number, order) => order.valve == valve and not @answered.has(number))
+}
+
+fn World.report_passing(edit self, who: Int, valve: Str) {
+  is_confirmed = @reported.has(valve) and not @stuck.has(valve) and not @has_order(valve)
+  plans = @plans()
+  expect @send(who, "PASSING {valve}") == if is_confirmed { "OK" } else { "ERR not_closed" }
+  if not is_confirmed { return }
+
+  @leaking.push_unique(valve)
+  @stuck.push(valve)
+  @lose(plans, valve)
 }
 
 fn World.answer(edit self, who: Int, order: Str, is_stuck: Bool) {
@@ -191,10 +226,11 @@ fn World.answer_slowly(edit self, who: Int, order: Str, is_stuck: Bool) {
   @in_transit.push(answer)
 }
 
-// Turns the valve as the order first said, even if it has since been halted.
+// Turns the valve as the order first said, even if it has since been halted. One that was halted
+// from the start is an order to close.
 fn World.carry_out(edit self, order: Str) {
   given = copy @given[order]
-  set_member(edit @closed, given.valve, given.verb == "CLOSE")
+  set_member(edit @closed, given.valve, given.verb != "REOPEN")
 }
 
 fn World.repair(edit self, who: Int, pipe: Str) {
@@ -213,18 +249,34 @@ fn World.repair(edit self, who: Int, pipe: Str) {
 
 fn World.end(edit self, who: Int, call: Str) {
   @isolated.swap_remove(call)
+  @lost.swap_remove(call)
   expect @send(who, "CANCEL {call}") == "OK"
 }
 
-fn World.free(edit self, who: Int, valve: Str) {
-  expect @send(who, "FREED {valve}") == if @stuck.has(valve) { "OK" } else { "ERR not_stuck" }
-  set_member(edit @stuck, valve, false)
+// Whoever mends a passing valve may leave it open.
+fn World.free(edit self, who: Int, valve: Str, is_left_open: Bool) {
+  is_busy = @has_order(valve)
+  reply = @send(who, "FREED {valve}")
+  if not @stuck.has(valve) {
+    expect reply == "ERR not_stuck"
+  } else if is_busy {
+    expect reply == "ERR busy"
+  } else {
+    expect reply == "OK"
+    set_member(edit @stuck, valve, false)
+    set_member(edit @leaking, valve, false)
+    if @reported.has(valve) {
+      expect @has_order(valve)
+      set_member(edit @reported, valve, false)
+      set_member(edit @closed, valve, not is_left_open)
+    }
+  }
 }
 
 fn World.avoid(edit self, who: Int, call: Str, valve: Str) {
   pipe = copy @plumbers[who].screen().calls[call].1
   plan = copy @plumbers[who].screen().plans.get(call) else []
-  has_order = @given.any((number, order) => order.valve == valve and not @answered.has(number))
+  has_order = @has_order(valve)
   unwanted = (@avoided.get(call) else []).filter(name => not plan.has(name)) + ["{valve}"]
   usable = @tower.valves().filter(name => not @stuck.has(name) and not unwanted.has(name))
 
@@ -245,7 +297,7 @@ fn World.meddle(edit self, who: Int, edit rng: random.Rng) {
   Order { call, valve, .. } = copy @given[number]
   is_own = @opened[call] == @plumbers[who].name
 
-  answer = "ANSWER {number} {["closed", "open", "stuck"][rng.below(3)]}"
+  answer = "ANSWER {number} {["closed", "open", "stuck", "passing"][rng.below(4)]}"
   if @answered.has(number) {
     expect @send(who, answer) == "ERR no_order"
   } else if not is_own {
@@ -267,10 +319,10 @@ fn World.take_step(edit self, edit rng: random.Rng) {
   call = pick(edit rng, @plumbers[who].screen().calls.keys())
   order = pick(edit rng, @plumbers[who].orders_to_do())
   valve = pick(edit rng, @tower.valves())
-  match rng.below(19) {
+  match rng.below(23) {
     0 | 1 => @repair(who, @tower.pipes[rng.below(@tower.pipes.size)])
     2 => @end(who, call else return)
-    3 => @free(who, valve else return)
+    3 => @free(who, valve else return, is_left_open: rng.below(2) == 0)
     4 => @avoid(who, call else return, valve else return)
     5 => {
       plan = copy @plumbers[who].screen().plans.get(call else return) else return
@@ -284,10 +336,14 @@ fn World.take_step(edit self, edit rng: random.Rng) {
     12 => if not @in_transit.is_empty() {
       @deliver(@in_transit.remove(rng.below(@in_transit.size)))
     }
+    13 => @report_passing(who, valve else return)
+    14 => @report_passing(who, pick(edit rng, @closed) else return)
+    15 => @leaking.push_unique(copy @given[order else return].valve)
+    16 => @free(who, pick(edit rng, @stuck) else return, is_left_open: rng.below(2) == 0)
     kind => {
       number = order else return
       @carry_out(number)
-      if kind > 14 { @answer(who, number, is_stuck: false) }
+      if kind > 18 { @answer(who, number, is_stuck: false) }
     }
   }
 }
@@ -306,17 +362,29 @@ fn World.waits_of(self, screen: Screen) -> Map<(Text, Text), Text> {
   waits
 }
 
+fn World.dry_behind(self, closed: [Text]) -> List<Text> {
+  @tower.dry_pipes(closed.filter(name => not @stuck.has(name)))
+}
+
 fn World.check_rules(edit self) {
-  really_dry = @tower.dry_pipes(@closed)
+  really_dry = @tower.dry_pipes(@closed.filter(name => not @leaking.has(name)))
   planned = @plumbers.flat_map(plumber => plumber.screen().plans.values().flat_map(plan => plan))
+  relied_on = planned + @lost.values().flat_map(valves => valves)
   ordered = @plumbers.flat_map(plumber => plumber.screen().orders.values())
   valves_with_orders = ordered.map(order => order.valve)
 
   expect ordered.size == @given.size - @answered.size
   expect Set.of(valves_with_orders).size == ordered.size
   for order in ordered {
-    if order.verb == "REOPEN" { expect not planned.has(order.valve) }
+    if order.verb == "REOPEN" { expect not relied_on.has(order.valve) }
     if order.verb == "CLOSE" { expect planned.has(order.valve) }
+    if order.verb == "HALT" {
+      expect if @reported.has(order.valve) {
+        relied_on.has(order.valve)
+      } else {
+        not planned.has(order.valve)
+      }
+    }
   }
 
   // Work never stalls: a planned valve is closed, or somebody has been asked about it.
@@ -324,7 +392,9 @@ fn World.check_rules(edit self) {
 
   // No valve is closed without the server knowing, or having asked.
   expect @closed.all(name => @reported.has(name) or valves_with_orders.has(name))
-  closed_soon = planned + @closed.filter(name => not valves_with_orders.has(name))
+  closed_soon = planned
+    + @closed.filter(name => not valves_with_orders.has(name))
+    + @reported.filter(name => relied_on.has(name))
 
   for plumber in @plumbers {
     screen = plumber.screen()
@@ -337,13 +407,26 @@ fn World.check_rules(edit self) {
     }
 
     expect screen.waits == @waits_of(screen)
-    expect screen.lists["DRY"] == @tower.dry_pipes(@reported)
-    expect screen.lists["FORECAST"] == @tower.dry_pipes(closed_soon)
+    expect screen.lists["DRY"] == @dry_behind(@reported)
+    expect screen.lists["FORECAST"] == @dry_behind(closed_soon)
+    expect screen.alarms.all((call, _) => screen.calls.has(call))
     for call, plan in screen.plans { expect screen.affected[call] == @tower.dry_pipes(plan) }
 
     for call, (status, pipe) in screen.calls {
-      if status == "ISOLATED" { @isolated.add(call) }
-      if @isolated.has(call) { expect status == "ISOLATED" and really_dry.has(pipe) }
+      if status == "ISOLATED" {
+        @isolated.add(call)
+        @may_be_wet.swap_remove(call)
+        expect screen.plans[call].all(name => @reported.has(name) and not @stuck.has(name))
+      }
+
+      has_alarm = @isolated.has(call) and @may_be_wet.has(call)
+      expect screen.alarms.has(call) == has_alarm
+      if has_alarm {
+        expect screen.alarms[call] == pipe and status is "CLOSING" | "BLOCKED"
+      } else if @isolated.has(call) {
+        expect status == "ISOLATED" and really_dry.has(pipe)
+      }
+
       if status == "CLOSING" {
         expect screen.plans[call].any(name => valves_with_orders.has(name))
       }
@@ -376,7 +459,7 @@ fn World.go_home(edit self) {
 test "whatever the plumbers do, nobody is flooded and no valve is forgotten" (seed: u32) {
   var rng = random.new(seed)
   var world = World.new(model.random_tower(edit rng))
-  for step_count in [190, 70] {
+  for step_count in [230, 85] {
     for _ in 0..step_count {
       world.take_step(edit rng)
       world.check_rules()
