@@ -14,6 +14,7 @@ Connect with any client that sends lines, and type those that are marked `>`:
 ```text
 > HELLO 0123456789abcdef
   STUCK
+  JAMMED
   DRY
   FORECAST
   OK
@@ -69,7 +70,7 @@ Each request gets one reply, `OK` or `ERR reason`. src/rejection.stet explains t
 | `LOAD n` | The next n lines are the first drawing. Once there is one, any other gets `ERR different`. |
 | `REPLACE number n` | The next n lines replace the drawing that has this number. It gets `ERR outdated` if there's no drawing or that isn't its number, and otherwise `ERR busy` if a call is open. |
 | `REPAIR pipe` | Opens a call. The reply is `OK call`. |
-| `ANSWER order closed`, `open`, `stuck` or `passing` | Says how you left an order's valve. Don't touch it afterward. `stuck` means that it won't close, and `passing` that it's wound shut but lets water by. |
+| `ANSWER order closed`, `open`, `stuck`, `passing` or `jammed` | Says how you left an order's valve. Don't touch it afterward. `stuck` means that it won't close, `passing` that it's wound shut but lets water by, and `jammed` that it's shut and won't open. |
 | `PASSING valve` | Says that a closed valve lets water by. It gets `ERR not_closed` unless the valve is confirmed closed, with no order. |
 | `AVOID call valve` | Widens your plan past a valve that nobody is closing. |
 | `END call`, `CANCEL call` | Ends the repair. The two do the same. |
@@ -101,6 +102,7 @@ Notices can come at any time, and an app that has its reply has had all the noti
 | `DRY apartment…` | The apartments in the whole tower that have no water, going by the answers so far. |
 | `FORECAST apartment…` | Those that will have none once every order is carried out. Two plans together can cut off more than each does alone. |
 | `STUCK valve…` | The valves that won't close, or let water by. Plans go round them, and `DRY` and `FORECAST` count them as open. |
+| `JAMMED valve…` | The valves that are shut and won't open. `DRY` and `FORECAST` count them as closed, unless they're also in `STUCK`. |
 
 ### A valve that lets water by
 
@@ -109,6 +111,12 @@ Any plumber may report one, by `PASSING` or in answer to any order. It joins `ST
 A repair that has been isolated may have its pipe cut open. So until it ends, it still relies on every valve of each plan that it loses this way, including the passing one, and nobody is told to reopen those.
 
 The passing valve is still wound shut. Like any closed valve, it stays in a call's charge, passes to the oldest repair that relies on it, and is offered for reopening in the end. While it's in `STUCK`, answering `closed` means `passing`, and answering `open` leaves it there. After `FREED`, the call that has charge of it gets a `CLOSE` if any plan has the valve, or else a `HALT`, and it counts as open until that's answered.
+
+### A valve that won't reopen
+
+Answer its order with `jammed`. That only answers an order to reopen, halted or not, and any other gets `ERR not_reopening`. The call gives up the valve, so it can finish, and the drawing can be replaced. The valve stays in `JAMMED` if the new drawing has its name.
+
+A jammed valve isolates nothing until somebody has looked at it again, so a plan that has it gets the usual `CLOSE`. Any other answer for the valve takes it out of `JAMMED`.
 
 ### Reconnecting
 

@@ -43,6 +43,7 @@ fn line_for(notice: Notice) -> Text {
     :halt(call, order, valve) => "HALT {call} {order} {valve}"
     :waiting(call, valve, plumber) => "WAITING {call} {valve} {as_word(plumber)}"
     :stuck(valves) => listing("STUCK", valves)
+    :jammed(valves) => listing("JAMMED", valves)
     :dry(apartments) => listing("DRY", apartments)
     :forecast(apartments) => listing("FORECAST", apartments)
   }
@@ -56,7 +57,8 @@ fn ending_for(notice: Notice) -> Text? {
       "ANSWERED {call} {order}"
     :waiting(call, valve, _) => "CLEARED {call} {valve}"
     :alarm(_, _) => none  // The call's next ISOLATED, ENDED or FINISHED ends it.
-    :drawing(_) | :plan(_, _) | :affects(_, _) | :stuck(_) | :dry(_) | :forecast(_) => none
+    :drawing(_) | :plan(_, _) | :affects(_, _) | :stuck(_) | :jammed(_) | :dry(_) | :forecast(_) =>
+      none
   }
 }
 

@@ -163,7 +163,7 @@ test "an app that reconnects is told its calls and orders again" {
     _ = send("ann", "ANSWER 1 closed")
     close("ann")
     expect sign_in("ann")
-      == ["DRAWING 1", "CLOSING 1 b", "PLAN 1 ab bc", "CLOSE 1 2 bc", "STUCK", "OK"]
+      == ["DRAWING 1", "CLOSING 1 b", "PLAN 1 ab bc", "CLOSE 1 2 bc", "STUCK", "JAMMED", "OK"]
   })
 }
 
@@ -176,7 +176,7 @@ test "a plumber can't answer another's order, or change their call" {
     }
 
     expect sign_in("ann/2")
-      == ["DRAWING 1", "CLOSING 1 spur", "PLAN 1 ds", "CLOSE 1 1 ds", "STUCK", "OK"]
+      == ["DRAWING 1", "CLOSING 1 spur", "PLAN 1 ds", "CLOSE 1 1 ds", "STUCK", "JAMMED", "OK"]
   })
 }
 
@@ -323,7 +323,7 @@ test "calls, orders and stuck valves survive a power cut" {
     power_loss()
     start([])
     expect sign_in("ann/2")
-      == ["DRAWING 1", "CLOSING 1 spur", "PLAN 1 cd ad", "CLOSE 1 3 ad", "STUCK ds", "OK"]
+      == ["DRAWING 1", "CLOSING 1 spur", "PLAN 1 cd ad", "CLOSE 1 3 ad", "STUCK ds", "JAMMED", "OK"]
     expect apartments_after("ann/2", "ANSWER 3 closed") == ["DRY 1D 1S"]
     expect send("ann/2", "END 1") == ["ENDED 1 spur", "REOPEN 1 4 cd", "REOPEN 1 5 ad", "OK"]
   })
@@ -364,7 +364,7 @@ test "an answer that's still being saved when its app reconnects is shown before
 
     set_disk_fault(:ok)
     wait(5s)
-    expect receive("ann") == ["DRAWING 1", "ISOLATED 1 spur", "PLAN 1 ds", "STUCK", "OK"]
+    expect receive("ann") == ["DRAWING 1", "ISOLATED 1 spur", "PLAN 1 ds", "STUCK", "JAMMED", "OK"]
   })
 }
 
@@ -395,9 +395,10 @@ test "whatever fails, a valve that was offered for reopening never counts as clo
     was_offered = send_despite_faults("END 1").has("REOPEN 1 2 ds")
 
     shown = sign_in("ann/2")
-    is_ended = shown == ["DRAWING 1", "ENDED 1 spur", "REOPEN 1 2 ds", "STUCK", "OK"]
+    is_ended = shown == ["DRAWING 1", "ENDED 1 spur", "REOPEN 1 2 ds", "STUCK", "JAMMED", "OK"]
     expect is_ended
-      or (not was_offered and shown == ["DRAWING 1", "ISOLATED 1 spur", "PLAN 1 ds", "STUCK", "OK"])
+      or (not was_offered
+        and shown == ["DRAWING 1", "ISOLATED 1 spur", "PLAN 1 ds", "STUCK", "JAMMED", "OK"])
 
     _ = sign_in("bo/2")
     expect send("bo/2", "REPAIR spur").has("ISOLATED 2 spur") == not is_ended
@@ -410,9 +411,10 @@ test "whatever fails, a closure that was confirmed is kept, and one that wasn't 
     heard = send_despite_faults("ANSWER 1 closed")
     was_told = heard.any(line => line != "ERR down")
     shown = sign_in("ann/2")
-    expect shown == ["DRAWING 1", "ISOLATED 1 spur", "PLAN 1 ds", "STUCK", "OK"]
+    expect shown == ["DRAWING 1", "ISOLATED 1 spur", "PLAN 1 ds", "STUCK", "JAMMED", "OK"]
       or (not was_told
-        and shown == ["DRAWING 1", "CLOSING 1 spur", "PLAN 1 ds", "CLOSE 1 1 ds", "STUCK", "OK"])
+        and shown
+          == ["DRAWING 1", "CLOSING 1 spur", "PLAN 1 ds", "CLOSE 1 1 ds", "STUCK", "JAMMED", "OK"])
   })
 }
 
@@ -488,7 +490,8 @@ fn with_branch_isolated(scenario: fn()) {
 test "an answer from an old connection doesn't isolate a pipe whose valve has been opened" {
   with_branch_isolated(() => {
     _ = send("ann", "END 1")
-    expect sign_in("ann/2") == ["DRAWING 1", "ENDED 1 branch", "REOPEN 1 2 floor3", "STUCK", "OK"]
+    expect sign_in("ann/2")
+      == ["DRAWING 1", "ENDED 1 branch", "REOPEN 1 2 floor3", "STUCK", "JAMMED", "OK"]
     _ = sign_in("cy")
     expect send("cy", "REPAIR branch")
       == ["CLOSING 2 branch", "PLAN 2 floor3", "WAITING 2 floor3 ann", "OK 2"]
@@ -519,6 +522,7 @@ const changes: List<(List<Text>, Text)> = [
   (["REPAIR b"], "ANSWER 1 open"),
   (["REPAIR b"], "ANSWER 1 stuck"),
   (["REPAIR b", "ANSWER 1 closed"], "PASSING ab"),
+  (["REPAIR spur", "ANSWER 1 closed", "END 1"], "ANSWER 2 jammed"),
   (["REPAIR b"], "AVOID 1 ab"),
   (["REPAIR b"], "CANCEL 1"),
   (["REPAIR b", "ANSWER 1 stuck"], "FREED ab"),
@@ -616,7 +620,7 @@ test "a connection is closed as soon as it's replaced, whatever it's in the midd
   with_server(() => {
     _ = sign_in("ann")
     expect lines_from("ann", unfinished) == []
-    expect sign_in("ann/2") == ["STUCK", "OK"]
+    expect sign_in("ann/2") == ["STUCK", "JAMMED", "OK"]
     to_old = write_bytes("ann", "", 1s)
     expect to_old.bytes().utf8_lossy() == "ERR replaced\n" and to_old.is_closed()
   })
@@ -636,7 +640,7 @@ test "signing in doesn't wait for an app that has stopped reading" {
       }
     }
 
-    expect sign_in("ann/2") == ["DRAWING 1", "STUCK", "OK"]
+    expect sign_in("ann/2") == ["DRAWING 1", "STUCK", "JAMMED", "OK"]
     expect last_words("ann", "REPAIR branch").ends_with("\nERR replaced\n")
     expect send("ann/2", "PING") == ["OK"]
   })
@@ -718,13 +722,13 @@ test "a drawing that stalls for a minute, or takes five, loses its connection" {
 test "every app is told the drawing's number, once there is a drawing" {
   drawing = each(tower_a, [])
   with_server(() => {
-    for who in ["ann", "bo"] { expect sign_in(who) == ["STUCK", "OK"] }
+    for who in ["ann", "bo"] { expect sign_in(who) == ["STUCK", "JAMMED", "OK"] }
 
     expect load("ann", drawing) == ["DRAWING 1", "OK"]
     expect receive("bo") == ["DRAWING 1"]
     expect load("bo", drawing) == ["OK"]
     expect receive("ann") == []
-    expect sign_in("cy") == ["DRAWING 1", "STUCK", "OK"]
+    expect sign_in("cy") == ["DRAWING 1", "STUCK", "JAMMED", "OK"]
   })
 }
 
@@ -734,8 +738,8 @@ const old_data = embed "../test/unnumbered_drawing/"
 test "a drawing that was saved without a number is number 1" {
   with_server_on(old_data, () => {
     expect notices_at_sign_in("ann") == [
-      "DRAWING 1", "ISOLATED 1 branch", "PLAN 1 floor3", "AFFECTS 1 3A", "STUCK", "DRY 3A",
-      "FORECAST 3A", "OK",
+      "DRAWING 1", "ISOLATED 1 branch", "PLAN 1 floor3", "AFFECTS 1 3A", "STUCK", "JAMMED",
+      "DRY 3A", "FORECAST 3A", "OK",
     ]
     expect load("ann", tower_a) == ["OK"]
 
@@ -757,7 +761,7 @@ test "a drawing is replaced by naming its number, which is never used again" {
 
     if each(false, true) { power_loss() } else { kill() }
     start([])
-    expect sign_in("ann/2") == ["DRAWING 3", "STUCK", "OK"]
+    expect sign_in("ann/2") == ["DRAWING 3", "STUCK", "JAMMED", "OK"]
 
     // Tower A is back, but not its number.
     expect replace_drawing("ann/2", 1, tower_b) == ["ERR outdated"]
@@ -766,7 +770,7 @@ test "a drawing is replaced by naming its number, which is never used again" {
 
 test "a bad drawing is refused first, then an outdated number, and then a change under a repair" {
   with_server(() => {
-    expect sign_in("ann") == ["STUCK", "OK"]
+    expect sign_in("ann") == ["STUCK", "JAMMED", "OK"]
     for number in [0, 1] {
       expect replace_drawing("ann", number, tower_a) == ["ERR outdated"]
       expect replace_drawing("ann", number, []) == ["ERR outdated"]
@@ -811,7 +815,7 @@ test "a replacement that's half sent when its plumber signs in again is dropped"
     _ = sign_in("ann")
     _ = load("ann", tower_a)
     expect send("ann", "REPLACE 1 8\n{tower_b[..4].join("\n")}") == []
-    expect sign_in("ann/2") == ["DRAWING 1", "STUCK", "OK"]
+    expect sign_in("ann/2") == ["DRAWING 1", "STUCK", "JAMMED", "OK"]
     expect last_words("ann", tower_b[4..].join("\n")) == "ERR replaced\n"
     expect send("ann/2", "REPAIR branch")
       == ["CLOSING 1 branch", "PLAN 1 floor3", "CLOSE 1 1 floor3", "OK 1"]
@@ -869,7 +873,8 @@ test "a repair that loses its isolation has an alarm until it's isolated again" 
 
     if each(false, true) { power_loss() } else { kill() }
     start([])
-    expect notices_at_sign_in("ann/2") == ["DRAWING 1"] + own + lists + ["OK"]
+    expect notices_at_sign_in("ann/2")
+      == ["DRAWING 1"] + own + ["STUCK floor3", "JAMMED", "DRY", "FORECAST 4A 3A", "OK"]
     expect ask("ann/2", "ANSWER 2 closed")
       == ["ANSWERED 1 2", "ISOLATED 1 branch", "DRY 4A 3A", "OK"]
     expect not sign_in("ann/3").has("ALARM 1 branch")
@@ -886,7 +891,8 @@ test "an alarm ends with its repair" {
   with_tower(tower_a, () => {
     isolate("ann", "riser")
     for request in ["PASSING main", "END 1"] { _ = ask("ann", request) }
-    expect sign_in("ann/2") == ["DRAWING 1", "ENDED 1 riser", "REOPEN 1 2 main", "STUCK main", "OK"]
+    expect sign_in("ann/2")
+      == ["DRAWING 1", "ENDED 1 riser", "REOPEN 1 2 main", "STUCK main", "JAMMED", "OK"]
   })
 }
 
@@ -963,6 +969,9 @@ test "a valve that passes as it's closed widens the plan, and is still reopened 
       == ["ENDED 1 branch", "REOPEN 1 3 floor3", "HALT 1 2 main", "FORECAST", "OK"]
     expect ask("ann", "FREED floor3") == ["ERR busy"]
     expect ask("ann", "ANSWER 3 closed") == ["ANSWERED 1 3", "REOPEN 1 4 floor3", "OK"]
+
+    // It's jammed as well as stuck, and dries nothing out.
+    expect ask("ann", "ANSWER 4 jammed") == ["ANSWERED 1 4", "JAMMED floor3", "OK"]
   })
 }
 
@@ -1014,6 +1023,61 @@ test "an offer to reopen stays halted while it's for a valve of a lost plan" {
   })
 }
 
+// Starts a server on tower A, where floor3 is jammed and no call is open.
+fn with_floor3_jammed(scenario: fn()) {
+  with_tower(tower_a, () => {
+    isolate("ann", "branch")
+    _ = ask("ann", "END 1")
+    expect ask("ann", "ANSWER 2 jammed")
+      == ["FINISHED 1", "ANSWERED 1 2", "JAMMED floor3", "FORECAST 3A", "OK"]
+    scenario()
+  })
+}
+
+test "a jammed valve lets its call finish, and stays shut in a new drawing" {
+  with_floor3_jammed(() => {
+    drawing = tower_a + ["APARTMENT 3B branch"]
+    expect ask("ann", "REPLACE 1 8\n{drawing.join("\n")}")
+      == ["DRAWING 2", "DRY 3A 3B", "FORECAST 3A 3B", "OK"]
+
+    if each(false, true) { power_loss() } else { kill() }
+    start([])
+    expect sign_in("bo/2") == ["DRAWING 2", "STUCK", "JAMMED floor3", "OK"]
+  })
+}
+
+test "a new drawing forgets the jammed valves that it doesn't have" {
+  with_floor3_jammed(() => {
+    expect replace_drawing("ann", 1, ring) == ["DRAWING 2", "JAMMED", "OK"]
+    expect replace_drawing("ann", 2, tower_a) == ["DRAWING 3", "OK"]
+  })
+}
+
+test "a jammed valve isolates nothing until somebody has looked at it again" {
+  with_floor3_jammed(() => {
+    expect ask("cy", "REPAIR branch")
+      == ["CLOSING 2 branch", "PLAN 2 floor3", "AFFECTS 2 3A", "CLOSE 2 3 floor3", "OK 2"]
+    expect ask("cy", "ANSWER 3 jammed") == ["ERR not_reopening"]
+    expect ask("cy", "ANSWER 3 closed") == ["ANSWERED 2 3", "ISOLATED 2 branch", "JAMMED", "OK"]
+    expect ask("cy", "END 2") == ["ENDED 2 branch", "REOPEN 2 4 floor3", "FORECAST", "OK"]
+  })
+}
+
+// The server saved this before valves could pass or jam. It has tower A, and ann's branch isolated.
+const data_without_failures = embed "../test/no_failed_valves/"
+
+test "a repair that was isolated by the earlier program can lose its isolation" {
+  with_server_on(data_without_failures, () => {
+    expect notices_at_sign_in("ann") == [
+      "DRAWING 1", "ISOLATED 1 branch", "PLAN 1 floor3", "AFFECTS 1 3A", "STUCK", "JAMMED",
+      "DRY 3A", "FORECAST 3A", "OK",
+    ]
+    expect send("ann", "PASSING floor3") == [
+      "CLOSING 1 branch", "ALARM 1 branch", "PLAN 1 main", "CLOSE 1 2 main", "STUCK floor3", "OK",
+    ]
+  })
+}
+
 // ## Backups
 
 test "a restored backup is believed, until README.md's steps have cleared it" {
@@ -1033,7 +1097,7 @@ test "a restored backup is believed, until README.md's steps have cleared it" {
 
     send_sigterm()
     start([])
-    expect notices_at_sign_in("ann/3") == ["DRAWING 2", "STUCK", "DRY", "FORECAST", "OK"]
+    expect notices_at_sign_in("ann/3") == ["DRAWING 2", "STUCK", "JAMMED", "DRY", "FORECAST", "OK"]
     expect send("ann/3", "REPAIR branch") == [
       "CLOSING 3 branch",
       "PLAN 3 floor3 bypass",

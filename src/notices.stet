@@ -17,6 +17,7 @@ pub type Notice =
   | halt(call: CallId, order: OrderId, valve: Text)
   | waiting(call: CallId, valve: Text, plumber: Text)
   | stuck(valves: List<Text>)
+  | jammed(valves: List<Text>)
   | dry(apartments: List<Text>)
   | forecast(apartments: List<Text>)
 
@@ -73,6 +74,7 @@ pub spec fn Notice.is_accurate(self, works: Works, plumber: Str) -> Bool {
       and works.is_held_up(id, name)
       and works.is_owner(holder, works.valves[name].call)
     :stuck(names) => names == works.stuck.keys()
+    :jammed(names) => names == works.jammed.keys()
     :affects(id, _) => works.is_owner(plumber, id)
     :drawing(_) | :dry(_) | :forecast(_) => true
   }
@@ -157,7 +159,7 @@ pub fn for_plumber(drawing: Int?, pipework: Pipework, works: Works, plumber: Str
   }
 
   claim result.any(notice => notice is :dry(_)) and result.any(notice => notice is :forecast(_))
-  claim result.any(notice => notice is :stuck(_))
+  claim result.any(notice => notice is :stuck(_)) and result.any(notice => notice is :jammed(_))
   claim every notice in result { notice.is_exact(pipework, works) }
 
   var notices = List<Notice>()
@@ -170,6 +172,7 @@ pub fn for_plumber(drawing: Int?, pipework: Pipework, works: Works, plumber: Str
   }
 
   notices.push(:stuck(works.stuck.keys()))
+  notices.push(:jammed(works.jammed.keys()))
   notices.push(:dry(pipework.dry_apartments(works.shut_now())))
   notices.push(:forecast(pipework.dry_apartments(works.shut_soon())))
   notices

@@ -9,6 +9,7 @@ test command_in {
   "ANSWER 12 open"    => :answer(12, :open)
   "ANSWER 12 stuck"   => :answer(12, :stuck)
   "ANSWER 12 passing" => :answer(12, :passing)
+  "ANSWER 12 jammed"  => :answer(12, :jammed)
   "END 12"            => :end(12)
   "CANCEL 12"         => :end(12)
   "AVOID 12 main"     => :avoid(12, "main")

@@ -38,7 +38,7 @@ pub fn Screen.hear(edit self, line: Str) {
     ["ANSWERED", call, order] => expect @orders.swap_remove(order)?.call == call
     ["WAITING", call, valve, plumber] => @waits[("{call}", "{valve}")] = plumber
     ["CLEARED", call, valve] => expect @waits.swap_remove(("{call}", "{valve}")) is not none
-    ["STUCK" | "DRY" | "FORECAST", ..] => @lists[words[0]] = words[1..]
+    ["STUCK" | "JAMMED" | "DRY" | "FORECAST", ..] => @lists[words[0]] = words[1..]
     else => panic("not a notice")
   }
 

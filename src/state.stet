@@ -149,6 +149,7 @@ pub fn State.notices_for(self, plumber: Str) -> List<Notice> {
 
   claim result.has(:dry(@pipework().value.dry_apartments(@works.shut_now())))
   claim result.any(notice => notice is :forecast(_)) and result.any(notice => notice is :stuck(_))
+  claim result.any(notice => notice is :jammed(_))
   claim every notice in result { notice.is_exact(@pipework().value, @works) }
   claim if @is_valid() {
     every notice in result { notice.is_safe(@pipework().value, @works) }
@@ -198,7 +199,7 @@ pub fn State.replace_drawing(edit self, login: Login, number: Int, take pipework
 }
 
 // Whether the drawing is now this one. If it was already, nothing has changed. Otherwise it has the
-// next number, and the stuck valves that it still has.
+// next number, and the stuck and jammed valves that it still has.
 spec fn has_loaded(before: State, after: State, pipework: Pipework) -> Bool {
   if before.has_drawing(pipework) { return identical(after, before) }
   after.has_drawing(pipework)
@@ -209,6 +210,10 @@ spec fn has_loaded(before: State, after: State, pipework: Pipework) -> Bool {
     and identical(after.works.valves, before.works.valves)
     and every name: Text {
       after.works.stuck.has(name) == (before.works.stuck.has(name) and pipework.valves().has(name))
+    }
+    and every name: Text {
+      after.works.jammed.has(name)
+        == (before.works.jammed.has(name) and pipework.valves().has(name))
     }
 }
 
@@ -285,6 +290,12 @@ pub fn State.run(edit self, login: Login, command: Command) -> CallId? {
       or command == :passing(name)
       or (command is :answer(order, :stuck | :passing)
         and (old @works).has_asked(login.plumber, name, order))
+  }
+
+  // A valve counts as jammed from when it's reported so until its next answer.
+  claim every name: Text {
+    @works.jammed.has(name) == (old @works).jammed.has(name)
+      or (command is :answer(order, _) and (old @works).has_asked(login.plumber, name, order))
   }
 
   @check_current(login)

@@ -1,7 +1,7 @@
 // The repairs in progress, and what's known about each valve. Nothing here waits.
 //
-// Each valve that isn't simply open is in the charge of one call, and has at most one unanswered
-// order. So two plumbers are never sent to the same valve, and answers can't cross.
+// Each valve that isn't simply open or jammed is in the charge of one call, and has at most one
+// unanswered order. So two plumbers are never sent to the same valve, and answers can't cross.
 import server/store
 import ./pipework { PipeId, Pipework }
 import ./rejection { Rejection }
@@ -43,11 +43,13 @@ pub type Position =
   | closed
   | stuck    // It won't close, and still lets water through.
   | passing  // It's wound shut, but lets water by.
+  | jammed   // It's shut, and won't open.
 
 pub type Works {
   pub readonly calls: Map<CallId, Call> = Map(),
-  pub readonly valves: Map<Text, Valve> = Map(),  // Any valve that isn't here is open.
+  pub readonly valves: Map<Text, Valve> = Map(),  // Any other is open, or jammed.
   pub readonly stuck: Set<Text> = Set(),          // One that's also in `valves` is passing.
+  pub readonly jammed: Set<Text> = Set(),
   last_call: CallId = 0,
   last_order: OrderId = 0,
 }
@@ -147,10 +149,10 @@ pub fn Works.has_alarm(self, call: Call) -> Bool {
 // The valves that held water back when a plumber last reported on them.
 pub fn Works.shut_now(self) -> Set<Text> {
   claim every name: Text {
-    result.has(name) == (@was_left_closed(name) and not @stuck.has(name))
+    result.has(name) == ((@was_left_closed(name) or @jammed.has(name)) and not @stuck.has(name))
   }
 
-  var shut = Set<Text>()
+  var shut = copy @jammed
   for name, valve in @valves {
     if valve.step is not :closing(_) { shut.add(name) }
   }
@@ -161,10 +163,10 @@ pub fn Works.shut_now(self) -> Set<Text> {
 // The valves that will hold water back once every order has been carried out.
 pub fn Works.shut_soon(self) -> Set<Text> {
   claim every name: Text {
-    result.has(name) == (@will_be_closed(name) and not @stuck.has(name))
+    result.has(name) == ((@will_be_closed(name) or @jammed.has(name)) and not @stuck.has(name))
   }
 
-  var shut = Set<Text>()
+  var shut = copy @jammed
   for name, valve in @valves {
     ends_shut = match valve.step {
       :closing(_) => @is_needed(name)
@@ -237,6 +239,10 @@ pub fn Works.answer(
       or (position is :stuck | :passing and (old self).has_asked(plumber, other, order))
   }
 
+  claim every other: Text {
+    @jammed.has(other) == (old @jammed).has(other) or (old self).has_asked(plumber, other, order)
+  }
+
   name = @valve_with_order(order) else fail Rejection.no_order
   call = @valves[name].call
   @check_owner(plumber, call)
@@ -250,7 +256,13 @@ pub fn Works.answer(
       @mark_stuck(pipework, name)
     }
     :passing => @mark_passing(pipework, name)
+    :jammed => {
+      if @valves[name].step is not :opening(_) { fail Rejection.not_reopening }
+      @valves.retain((other, _) => other != name)
+    }
   }
+
+  if position is :jammed { @jammed.add(name) } else { @jammed.retain(other => other != name) }
 
   prove every other: Text {
     other == name or @valves.get(other) == (old @valves).get(other)
@@ -369,7 +381,7 @@ pub fn Works.free(edit self, pipework: Pipework, name: Str) {
   @settle()
 }
 
-// Prepares for a new drawing. A valve that keeps its name stays stuck.
+// Prepares for a new drawing. A valve that keeps its name stays stuck or jammed.
 pub fn Works.change_pipework(edit self, pipework: Pipework) {
   claim succeeds == (old @calls).is_empty()
   claim every name in @stuck {
@@ -377,9 +389,14 @@ pub fn Works.change_pipework(edit self, pipework: Pipework) {
   }
 
   claim every name in old @stuck { @stuck.has(name) or not pipework.valves().has(name) }
+  claim every name: Text {
+    @jammed.has(name) == ((old @jammed).has(name) and (fails or pipework.valves().has(name)))
+  }
 
   if not @calls.is_empty() { fail Rejection.busy }
-  @stuck.retain_all(pipework.valves())
+  drawn = pipework.valves()
+  @stuck.retain_all(drawn)
+  @jammed.retain_all(drawn)
 }
 
 fn Works.check_owner(self, plumber: Str, id: CallId) {

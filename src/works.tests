@@ -318,3 +318,35 @@ test "a passing valve goes to the oldest repair that relies on it" {
   works.end_call("ann", calls[0])
   expect works.valves["ds"].call == calls[1]
 }
+
+// ## Valves that won't reopen
+
+test "a halted offer can be answered jammed, and the repair that waits is then sent to the valve" {
+  var works = Works {}
+  first = works.repair("ann", "spur")
+  works.leave("ds", :closed)
+  works.end_call("ann", first)
+  second = works.repair("bo", "spur")
+  works.leave("ds", :jammed)
+  expect not works.calls.has(first) and not works.isolates(second)
+  expect works.valves["ds"].call == second and works.shut_now().has("ds")
+  expect works.report_passing(tower, "ds") fails :not_closed
+
+  position = each(Position.open, Position.closed, Position.stuck, Position.passing)
+  works.leave("ds", position)
+  expect works.jammed.is_empty() and works.shut_now().has("ds") == (position is :closed)
+}
+
+test "a valve that's passing and jammed counts as closed once it's freed, but isolates nothing" {
+  var works = Works {}
+  first = works.repair("ann", "spur")
+  works.leave("ds", :closed)
+  works.end_call("ann", first)
+  for position in [Position.passing, Position.jammed] { works.leave("ds", position) }
+  expect works.shut_now().is_empty() and works.shut_soon().is_empty()
+
+  works.free(tower, "ds")
+  expect works.shut_now().has("ds") and works.shut_soon().has("ds")
+  second = works.repair("bo", "spur")
+  expect not works.isolates(second)
+}

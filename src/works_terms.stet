@@ -227,10 +227,11 @@ pub spec fn Works.has_asked(self, plumber: Str, name: Text, order: Int) -> Bool 
   @has_order(name, order) and @is_owner(plumber, @valves[name].call)
 }
 
-// A valve that was left closed can't be stuck open.
+// A valve that was left closed can't be stuck open, and no other can be jammed.
 pub spec fn Works.may_answer(self, plumber: Str, order: Int, position: Position) -> Bool {
   any name: Text {
-    @has_asked(plumber, name, order) and not (position is :stuck and @was_left_closed(name))
+    @has_asked(plumber, name, order)
+      and if @was_left_closed(name) { position is not :stuck } else { position is not :jammed }
   }
 }
 
@@ -240,6 +241,7 @@ pub spec fn records_answer(before: Works, after: Works, order: Int, position: Po
     if before.has_order(name, order) {
       after.was_left_closed(name) == (position is :closed | :passing)
         and after.stuck.has(name) == (position is :stuck | :passing or before.stuck.has(name))
+        and after.jammed.has(name) == (position is :jammed)
         and not after.has_order(name, order)
     } else {
       keeps_position(before, after, name)

@@ -1,0 +1,2 @@
+
+3639217380 2340 8 2 1943
