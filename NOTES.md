@@ -1,7 +1,7 @@
 # Notes
 
 ## Open questions
-- **Does a repair also rely on a plan that it loses while its `ALARM` applies?** I assumed so, since its pipe may still be cut open: once a repair has been isolated, it relies on every plan that a passing valve takes from it, even one that wasn't fully closed yet. One of those valves may already have been offered for reopening. That offer stays halted, and if it's answered `jammed`, `RETRY` gets `ERR busy` until the repair ends, though no call has charge of the valve. Otherwise the water would come back sooner for some apartments, but a valve could be opened onto a cut pipe.
+- **Does a repair also rely on a plan that it loses while its `ALARM` applies?** I assumed so, since its pipe may still be cut open: once a repair has been isolated, it relies on every plan that a passing valve takes from it, even one that wasn't fully closed yet. One of those valves may already have been offered for reopening. That offer stays halted until the repair ends. If it's answered `jammed`, a `RETRY` is accepted, but its order starts as a `HALT` too. If only a plan that was fully closed counted, some apartments would get their water back sooner, but a valve could be opened onto a cut pipe.
 
 ## Rules that must always hold
 1. I'm told that my pipe is isolated only when every path to it, from every tank, goes through a valve that's confirmed closed.

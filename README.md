@@ -75,6 +75,7 @@ Each request gets one reply, `OK` or `ERR reason`. src/rejection.stet explains t
 | `AVOID call valve` | Widens your plan past a valve that nobody is closing. |
 | `END call`, `CANCEL call` | Ends the repair. The two do the same. |
 | `FREED valve` | Says that a valve in `STUCK` works again. It gets `ERR busy` while the valve has an order. |
+| `RETRY valve` | Asks for an order to reopen a jammed valve. The reply is `OK call`. The refusals, in order, are `ERR not_jammed`, `ERR busy` if a call has charge of the valve, and `ERR too_many`. |
 | `PING` | Does nothing. |
 
 A drawing's lines are `TANK name`, `PIPE name`, `VALVE name from to`, `JOINT from to` (a link with no valve) and `APARTMENT name pipe`. Declare a pipe or a tank before you use it. A bad drawing gets `ERR drawing line fault` before any other refusal, and src/drawing.stet explains the faults. One that's the same as the current one always gets `OK` and changes nothing, so `LOAD` and `REPLACE` are safe to send twice.
@@ -117,6 +118,8 @@ The passing valve is still wound shut. Like any closed valve, it stays in a call
 Answer its order with `jammed`. That only answers an order to reopen, halted or not, and any other gets `ERR not_reopening`. The call gives up the valve, so it can finish, and the drawing can be replaced. The valve stays in `JAMMED` if the new drawing has its name.
 
 A jammed valve isolates nothing until somebody has looked at it again, so a plan that has it gets the usual `CLOSE`. Any other answer for the valve takes it out of `JAMMED`.
+
+**Never force a jammed valve without a `REOPEN` for it,** since somebody may be working behind it, or be about to. Any plumber may send `RETRY` to get one. That takes the valve out of `JAMMED`, and opens a call of theirs that's already `ENDED`, on the valve's `from` pipe. Like any order, this one can be halted, so go by the notices and not by the `OK`. If the valve still won't open, answer `jammed` again.
 
 ### Reconnecting
 

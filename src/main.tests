@@ -523,6 +523,7 @@ const changes: List<(List<Text>, Text)> = [
   (["REPAIR b"], "ANSWER 1 stuck"),
   (["REPAIR b", "ANSWER 1 closed"], "PASSING ab"),
   (["REPAIR spur", "ANSWER 1 closed", "END 1"], "ANSWER 2 jammed"),
+  (["REPAIR spur", "ANSWER 1 closed", "END 1", "ANSWER 2 jammed"], "RETRY ds"),
   (["REPAIR b"], "AVOID 1 ab"),
   (["REPAIR b"], "CANCEL 1"),
   (["REPAIR b", "ANSWER 1 stuck"], "FREED ab"),
@@ -1034,7 +1035,7 @@ fn with_floor3_jammed(scenario: fn()) {
   })
 }
 
-test "a jammed valve lets its call finish, and stays shut in a new drawing" {
+test "a jammed valve lets its call finish, and stays shut in a new drawing until it's retried" {
   with_floor3_jammed(() => {
     drawing = tower_a + ["APARTMENT 3B branch"]
     expect ask("ann", "REPLACE 1 8\n{drawing.join("\n")}")
@@ -1043,6 +1044,10 @@ test "a jammed valve lets its call finish, and stays shut in a new drawing" {
     if each(false, true) { power_loss() } else { kill() }
     start([])
     expect sign_in("bo/2") == ["DRAWING 2", "STUCK", "JAMMED floor3", "OK"]
+    expect ask("bo/2", "RETRY floor3")
+      == ["ENDED 2 riser", "REOPEN 2 3 floor3", "JAMMED", "FORECAST", "OK 2"]
+    expect ask("bo/2", "ANSWER 3 open") == ["FINISHED 2", "ANSWERED 2 3", "DRY", "OK"]
+    expect ask("bo/2", "RETRY floor3") == ["ERR not_jammed"]
   })
 }
 
@@ -1057,9 +1062,32 @@ test "a jammed valve isolates nothing until somebody has looked at it again" {
   with_floor3_jammed(() => {
     expect ask("cy", "REPAIR branch")
       == ["CLOSING 2 branch", "PLAN 2 floor3", "AFFECTS 2 3A", "CLOSE 2 3 floor3", "OK 2"]
+    expect ask("bo", "RETRY floor3") == ["ERR busy"]
     expect ask("cy", "ANSWER 3 jammed") == ["ERR not_reopening"]
     expect ask("cy", "ANSWER 3 closed") == ["ANSWERED 2 3", "ISOLATED 2 branch", "JAMMED", "OK"]
     expect ask("cy", "END 2") == ["ENDED 2 branch", "REOPEN 2 4 floor3", "FORECAST", "OK"]
+  })
+}
+
+test "when a retry races a repair and another retry, just one plumber is sent to the valve" {
+  with_floor3_jammed(() => {
+    requests = [("ann", "RETRY floor3"), ("bo", "RETRY floor3"), ("cy", "REPAIR branch")]
+    _ = simulate(only: [], () => tasks.map(requests, ((who, request)) => send(who, request)))
+
+    shown = ["ann/2", "bo/2", "cy/2"].flat_map(app => sign_in(app))
+    verbs = shown.map(line => "{line.cut(' ').0}")
+    orders = verbs.filter(verb => verb is "CLOSE" | "REOPEN" | "HALT" | "WAITING")
+    expect orders == ["CLOSE"] or orders == ["HALT", "WAITING"]
+    expect not verbs.has("ISOLATED")
+  })
+}
+
+test "a retry's order is halted while a repair that lost its plan relies on the valve" {
+  with_offer_in_a_lost_plan(() => {
+    expect ask("bo", "ANSWER 4 jammed").has("JAMMED cw")
+    expect ask("cy", "RETRY cw") == ["ENDED 3 c", "HALT 3 6 cw", "JAMMED", "OK 3"]
+    _ = ask("ann", "END 1")
+    expect receive("cy") == ["REOPEN 3 6 cw"]
   })
 }
 

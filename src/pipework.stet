@@ -215,6 +215,10 @@ fn Pipework.valves_where(self, test: pure fn(Link) -> Bool) -> Set<Text> {
   names
 }
 
+pub fn Pipework.find_valve(self, name: Str) -> read Link? {
+  @links.first_where(link => link.valve == name)
+}
+
 pub fn Pipework.find_pipe(self, name: Str) -> PipeId? {
   @pipes.find_where(pipe => pipe.name == name)
 }

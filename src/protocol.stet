@@ -9,6 +9,7 @@ pub type Command =
   | avoid(call: CallId, valve: Text)
   | passing(valve: Text)
   | free(valve: Text)
+  | retry(valve: Text)
 
 pub type Request =
   | ping
@@ -40,6 +41,7 @@ fn parse_command(words: [Str]) -> Command? {
     ["AVOID", call, valve] => :avoid(try parse_number(call), valve)
     ["PASSING", valve] => :passing(valve)
     ["FREED", valve] => :free(valve)
+    ["RETRY", valve] => :retry(valve)
     else => none
   }
 }

@@ -15,6 +15,7 @@ test command_in {
   "AVOID 12 main"     => :avoid(12, "main")
   "PASSING main"      => :passing("main")
   "FREED main"        => :free("main")
+  "RETRY main"        => :retry("main")
 }
 
 expect parse_request("LOAD 20000") == :load(20_000)
@@ -35,6 +36,7 @@ test "a line that's nearly a request isn't one" {
     "AVOID 1",
     "PASSING",
     "PASSING main 2",
+    "RETRY",
     "REPAIR riser 2",
     "REPLACE 7",
     "REPLACE -1 7",

@@ -7,6 +7,7 @@ pub type Rejection =
   | duplicate  // This plumber already has a repair under way on that pipe.
   | too_many  // This plumber has too many open calls.
   | not_stuck  // The valve isn't recorded as stuck.
+  | not_jammed  // The valve isn't recorded as jammed.
   | not_closed  // The valve isn't confirmed closed, or it has an order.
   | was_closed  // A valve that was to be reopened can't be stuck open.
   | not_reopening  // Only a valve that was to be reopened can be jammed.

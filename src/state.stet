@@ -233,6 +233,7 @@ spec fn State.allows(self, pipework: Pipework, plumber: Str, command: Command) -
     :avoid(call, valve) => @works.may_avoid(pipework, plumber, call, valve)
     :passing(valve) => @works.is_secure(valve)
     :free(valve) => @works.may_free(valve)
+    :retry(valve) => @works.may_retry(plumber, valve)
   }
 }
 
@@ -264,6 +265,9 @@ pub fn State.run(edit self, login: Login, command: Command) -> CallId? {
         @works.calls.get(id) is some(call) and call.avoided.has(valve) and not call.needs(valve)
       :passing(valve) => @works.stuck.has(valve)
       :free(valve) => works.records_freeing(old @works, @works, valve)
+      :retry(valve) => result is some(id)
+        and @works.is_owner(login.plumber, id)
+        and works.records_retry(@pipework().value, old @works, @works, valve, id)
     }
   }
 
@@ -280,6 +284,7 @@ pub fn State.run(edit self, login: Login, command: Command) -> CallId? {
   claim every name: Text {
     works.keeps_position(old @works, @works, name)
       or command == :free(name)
+      or command == :retry(name)
       or (command is :answer(order, _) and (old @works).has_asked(login.plumber, name, order))
   }
 
@@ -292,9 +297,10 @@ pub fn State.run(edit self, login: Login, command: Command) -> CallId? {
         and (old @works).has_asked(login.plumber, name, order))
   }
 
-  // A valve counts as jammed from when it's reported so until its next answer.
+  // A valve counts as jammed from when it's reported so until its next answer, or a retry.
   claim every name: Text {
     @works.jammed.has(name) == (old @works).jammed.has(name)
+      or command == :retry(name)
       or (command is :answer(order, _) and (old @works).has_asked(login.plumber, name, order))
   }
 
@@ -309,6 +315,7 @@ pub fn State.run(edit self, login: Login, command: Command) -> CallId? {
     :avoid(call, valve) => @works.avoid(pipework.value, plumber, call, valve)
     :passing(valve) => @works.report_passing(pipework.value, valve)
     :free(valve) => @works.free(pipework.value, valve)
+    :retry(valve) => return @works.retry(pipework.value, plumber, valve)
   }
 
   none

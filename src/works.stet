@@ -58,9 +58,9 @@ pub type Works {
   // A call stays open while it has a valve that's closed, or may be.
   claim every _, valve in @valves { @calls.has(valve.call) }
 
-  // Nothing but a plumber's answer closes a valve, opens it or takes it off the books. Freeing one
-  // only asks about it again.
-  claim every method except [answer, free, mark_passing] {
+  // Nothing but a plumber's answer closes a valve, opens it or takes it off the books. Freeing or
+  // retrying one only asks about it again.
+  claim every method except [answer, free, retry, mark_passing] {
     every name: Text { keeps_position(old self, self, name) }
   }
 
@@ -197,7 +197,7 @@ pub fn Works.open_call(edit self, pipework: Pipework, plumber: Str, pipe_name: S
   }
 
   pipe = pipework.find_pipe(pipe_name) else fail Rejection.no_pipe
-  own = @calls.values().filter(call => call.plumber == plumber)
+  own = @calls_of(plumber)
   if own.any(call => call.pipe == pipe and call.stage is not :ended) { fail Rejection.duplicate }
   if own.size >= max_calls_per_plumber { fail Rejection.too_many }
 
@@ -381,6 +381,37 @@ pub fn Works.free(edit self, pipework: Pipework, name: Str) {
   @settle()
 }
 
+// Opens a call whose only job is to reopen a jammed valve. As with any order to reopen, a repair
+// that needs the valve meanwhile has to wait for the answer.
+pub fn Works.retry(edit self, pipework: Pipework, plumber: Str, name: Str) -> CallId {
+  claim if (old self).suits(pipework) { @suits(pipework) }
+  claim if (old self).minds_stuck_valves(pipework) { @minds_stuck_valves(pipework) }
+  claim keeps_avoiding(pipework, old self, self)
+  claim succeeds == (old self).may_retry(plumber, name)
+  claim if fails { identical(self, old self) }
+  claim if succeeds {
+    records_retry(pipework, old self, self, name, result) and @is_owner(plumber, result)
+  }
+
+  claim every other: Text {
+    other == name
+      or (@jammed.has(other) == (old @jammed).has(other) and keeps_position(old self, self, other))
+  }
+
+  if not @jammed.has(name) { fail Rejection.not_jammed }
+  if @valves.has(name) { fail Rejection.busy }
+  if @calls_of(plumber).size >= max_calls_per_plumber { fail Rejection.too_many }
+  link = pipework.find_valve(name) else panic("a jammed valve is in the drawing")
+
+  @jammed.retain(other => other != name)
+  @last_call += 1
+  @calls[@last_call] = Call { plumber, pipe: link.from, stage: :ended }
+  @last_order += 1
+  @valves[name] = Valve { call: @last_call, step: :opening(@last_order) }
+  @settle()
+  @last_call
+}
+
 // Prepares for a new drawing. A valve that keeps its name stays stuck or jammed.
 pub fn Works.change_pipework(edit self, pipework: Pipework) {
   claim succeeds == (old @calls).is_empty()
@@ -397,6 +428,10 @@ pub fn Works.change_pipework(edit self, pipework: Pipework) {
   drawn = pipework.valves()
   @stuck.retain_all(drawn)
   @jammed.retain_all(drawn)
+}
+
+fn Works.calls_of(self, plumber: Str) -> List<Call> {
+  @calls.values().filter(call => call.plumber == plumber)
 }
 
 fn Works.check_owner(self, plumber: Str, id: CallId) {

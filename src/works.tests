@@ -350,3 +350,24 @@ test "a valve that's passing and jammed counts as closed once it's freed, but is
   second = works.repair("bo", "spur")
   expect not works.isolates(second)
 }
+
+test "a retry is refused for a valve that isn't jammed, then one that's in hand, then by the quota" {
+  var lines: List<Text> = ["TANK t"], works = Works {}
+  for i in 0..=32 { lines.append(["PIPE p{i}", "VALVE v{i} t p{i}"]) }
+  pipework = drawing.parse(lines)
+
+  for i in [0, 32] {
+    call = works.open_call(pipework, "bo", "p{i}")
+    works.answer(pipework, "bo", works.order_for("v{i}"), :closed)
+    works.end_call("bo", call)
+    works.answer(pipework, "bo", works.order_for("v{i}"), :jammed)
+  }
+
+  for i in 0..32 { _ = works.open_call(pipework, "ann", "p{i}") }
+  for name in ["v1", "nope"] { expect works.retry(pipework, "ann", name) fails :not_jammed }
+  expect works.retry(pipework, "ann", "v0") fails :busy
+  expect works.retry(pipework, "ann", "v32") fails :too_many
+
+  call = works.retry(pipework, "bo", "v32")
+  expect pipework.pipes[works.calls[call].pipe].name == "t" and works.offered() == "v32"
+}

@@ -260,6 +260,30 @@ pub spec fn records_freeing(before: Works, after: Works, name: Text) -> Bool {
     and (not before.valves.has(name) or after.valves.get(name)?.call == before.valves[name].call)
 }
 
+pub spec fn Works.may_retry(self, plumber: Str, name: Text) -> Bool {
+  @jammed.has(name)
+    and not @valves.has(name)
+    and @calls.values().count(call => call.plumber == plumber) < 32
+}
+
+// Whether the valve has left the jammed ones, and a call that's new and has ended is to reopen it.
+pub spec fn records_retry(
+  pipework: Pipework,
+  before: Works,
+  after: Works,
+  name: Text,
+  id: Int,
+) -> Bool {
+  not after.jammed.has(name)
+    and not before.calls.has(id)
+    and after.valves.get(name) is some(valve)
+    and valve.call == id
+    and valve.step is :opening(_)
+    and after.calls.get(id) is some(call)
+    and call.stage is :ended
+    and any link in pipework.links { link.valve == name and link.from == call.pipe }
+}
+
 pub spec fn Works.is_under_way(self, id: Int) -> Bool {
   @calls.get(id) is some(call) and call.stage is not :ended
 }
