@@ -40,16 +40,17 @@ type World {
   drawing_number: Int = 1,
   state: State = State {},
   plumbers: List<Plumber> = [],
-  closed: List<Text> = [],                 // the valves that really are
-  leaking: List<Text> = [],                // those that really let water by when they're closed
-  reported: List<Text> = [],               // those that were when a plumber last answered for them
-  stuck: List<Text> = [],                  // those that were reported so, and haven't been freed
-  isolated: Set<Text> = Set(),             // the calls that were told so, and haven't been ended
-  lost: Map<Text, List<Text>> = Map(),     // for each of those, the plans that failed valves took
-  may_be_wet: Set<Text> = Set(),           // those that haven't been told so again since
-  opened: Map<Text, Text> = Map(),         // every call so far, and its plumber
+  closed: List<Text> = [],  // the valves that really are
+  leaking: List<Text> = [],  // those that really let water by when they're closed
+  reported: List<Text> = [],  // those that were when a plumber last answered for them
+  stuck: List<Text> = [],  // those that were reported so, and haven't been freed
+  jammed: List<Text> = [],  // those that were reported so, and haven't had an answer or a retry
+  isolated: Set<Text> = Set(),  // the calls that were told so, and haven't been ended
+  lost: Map<Text, List<Text>> = Map(),  // for each of those, the plans that failed valves took
+  may_be_wet: Set<Text> = Set(),  // those that haven't been told so again since
+  opened: Map<Text, Text> = Map(),  // every call so far, and its plumber
   avoided: Map<Text, List<Text>> = Map(),  // the valves that each call has gone round
-  given: Map<Text, Order> = Map(),         // every order so far, as its plumber first heard it
+  given: Map<Text, Order> = Map(),  // every order so far, as its plumber first heard it
   answered: Set<Text> = Set(),
   in_transit: List<Answer> = [],  // These may arrive even after their app has reconnected.
 }
@@ -124,6 +125,8 @@ fn World.offer(edit self, who: Int, take tower: Tower, number: Int?) {
     expect reply == "OK"
     @drawing_number += 1
     @stuck.retain(name => tower.valves().has(name))
+    @jammed.retain(name => tower.valves().has(name))
+    @closed.retain(name => tower.valves().has(name))
     @tower = tower
   }
 
@@ -156,7 +159,9 @@ fn set_member(edit names: List<Text>, name: Str, is_member: Bool) {
 // Says how the order's valve stands now.
 fn World.write_answer(self, who: Int, order: Str, is_stuck: Bool) -> Answer {
   Order { valve, verb: first_verb, .. } = copy @given[order]
-  position = if @closed.has(valve) {
+  position = if @closed.has(valve) and is_stuck and first_verb == "REOPEN" {
+    "jammed"
+  } else if @closed.has(valve) {
     // Nobody has to say so twice.
     if @leaking.has(valve) and not @stuck.has(valve) { "passing" } else { "closed" }
   } else if is_stuck and first_verb != "REOPEN" {
@@ -182,6 +187,7 @@ fn World.deliver(edit self, answer: Answer) {
 
   valve = copy @given[answer.order].valve
   set_member(edit @reported, valve, answer.position is "closed" | "passing")
+  set_member(edit @jammed, valve, answer.position == "jammed")
   if answer.position is "stuck" | "passing" { @stuck.push_unique(valve) }
   if answer.position == "passing" { @lose(plans, valve) }
 }
@@ -273,6 +279,29 @@ fn World.free(edit self, who: Int, valve: Str, is_left_open: Bool) {
   }
 }
 
+fn World.retry(edit self, who: Int, valve: Str) {
+  is_busy = @has_order(valve)
+  reply = @send(who, "RETRY {valve}")
+  if not @jammed.has(valve) {
+    expect reply == "ERR not_jammed"
+  } else if is_busy {
+    expect reply == "ERR busy"
+  } else {
+    call = reply.strip_prefix("OK ") else panic("a retry was refused")
+    (status, pipe) = @plumbers[who].screen().calls[call]
+    expect status == "ENDED" and not @opened.has(call)
+    expect @tower.connections.any(link => link.valve == valve and link.ends.0 == pipe)
+    @opened[call] = @plumbers[who].name
+    set_member(edit @jammed, valve, false)
+    @reported.push(valve)
+
+    // It's an order to reopen, even if it's halted from the start.
+    number = @given.keys().last() else panic("a retry has an order")
+    expect @given[number].call == call and @given[number].valve == valve
+    @given[number].verb = "REOPEN"
+  }
+}
+
 fn World.avoid(edit self, who: Int, call: Str, valve: Str) {
   pipe = copy @plumbers[who].screen().calls[call].1
   plan = copy @plumbers[who].screen().plans.get(call) else []
@@ -291,17 +320,22 @@ fn World.avoid(edit self, who: Int, call: Str, valve: Str) {
   }
 }
 
-// Sends a request about any call or order so far that's over, or is another plumber's.
+// Sends a request about any call or order so far that's over, or is another plumber's, or an
+// answer that doesn't suit its order.
 fn World.meddle(edit self, who: Int, edit rng: random.Rng) {
   number = pick(edit rng, @given.keys()) else return
   Order { call, valve, .. } = copy @given[number]
   is_own = @opened[call] == @plumbers[who].name
 
-  answer = "ANSWER {number} {["closed", "open", "stuck", "passing"][rng.below(4)]}"
+  answer = "ANSWER {number} {["closed", "open", "stuck", "passing", "jammed"][rng.below(5)]}"
   if @answered.has(number) {
     expect @send(who, answer) == "ERR no_order"
   } else if not is_own {
     expect @send(who, answer) == "ERR not_yours"
+  } else if @given[number].verb == "REOPEN" {
+    expect @send(who, "ANSWER {number} stuck") == "ERR was_closed"
+  } else {
+    expect @send(who, "ANSWER {number} jammed") == "ERR not_reopening"
   }
 
   is_open = @plumbers.any(plumber => plumber.screen().calls.has(call))
@@ -319,7 +353,7 @@ fn World.take_step(edit self, edit rng: random.Rng) {
   call = pick(edit rng, @plumbers[who].screen().calls.keys())
   order = pick(edit rng, @plumbers[who].orders_to_do())
   valve = pick(edit rng, @tower.valves())
-  match rng.below(23) {
+  match rng.below(25) {
     0 | 1 => @repair(who, @tower.pipes[rng.below(@tower.pipes.size)])
     2 => @end(who, call else return)
     3 => @free(who, valve else return, is_left_open: rng.below(2) == 0)
@@ -340,10 +374,12 @@ fn World.take_step(edit self, edit rng: random.Rng) {
     14 => @report_passing(who, pick(edit rng, @closed) else return)
     15 => @leaking.push_unique(copy @given[order else return].valve)
     16 => @free(who, pick(edit rng, @stuck) else return, is_left_open: rng.below(2) == 0)
+    17 => @retry(who, valve else return)
+    18 => @retry(who, pick(edit rng, @jammed) else return)
     kind => {
       number = order else return
       @carry_out(number)
-      if kind > 18 { @answer(who, number, is_stuck: false) }
+      if kind > 20 { @answer(who, number, is_stuck: false) }
     }
   }
 }
@@ -363,7 +399,7 @@ fn World.waits_of(self, screen: Screen) -> Map<(Text, Text), Text> {
 }
 
 fn World.dry_behind(self, closed: [Text]) -> List<Text> {
-  @tower.dry_pipes(closed.filter(name => not @stuck.has(name)))
+  @tower.dry_pipes((closed + @jammed).filter(name => not @stuck.has(name)))
 }
 
 fn World.check_rules(edit self) {
@@ -391,7 +427,9 @@ fn World.check_rules(edit self) {
   expect planned.all(name => @closed.has(name) or valves_with_orders.has(name))
 
   // No valve is closed without the server knowing, or having asked.
-  expect @closed.all(name => @reported.has(name) or valves_with_orders.has(name))
+  expect @closed.all(
+    name => @reported.has(name) or @jammed.has(name) or valves_with_orders.has(name)
+  )
   closed_soon = planned
     + @closed.filter(name => not valves_with_orders.has(name))
     + @reported.filter(name => relied_on.has(name))
@@ -399,7 +437,7 @@ fn World.check_rules(edit self) {
   for plumber in @plumbers {
     screen = plumber.screen()
     expect screen.drawing == "{@drawing_number}"
-    expect screen.lists["STUCK"] == @stuck
+    expect screen.lists["STUCK"] == @stuck and screen.lists["JAMMED"] == @jammed
     expect screen.calls.all((call, _) => @opened[call] == plumber.name)
     for number, order in screen.orders {
       expect not @answered.has(number)
@@ -459,18 +497,25 @@ fn World.go_home(edit self) {
 test "whatever the plumbers do, nobody is flooded and no valve is forgotten" (seed: u32) {
   var rng = random.new(seed)
   var world = World.new(model.random_tower(edit rng))
-  for step_count in [230, 85] {
+  for step_count in [250, 95] {
     for _ in 0..step_count {
       world.take_step(edit rng)
       world.check_rules()
     }
 
     world.go_home()
-    expect world.closed.is_empty() and world.is_idle()
+    expect world.closed.sorted() == world.jammed.sorted() and world.is_idle()
     for who in 0..world.plumbers.size { world.offer_at_random(who, edit rng) }
 
     world.offer(0, model.random_tower(edit rng), world.drawing_number)
   }
+
+  for valve in copy world.jammed {
+    world.retry(0, valve)
+    world.go_home()
+  }
+
+  expect world.closed.is_empty() and world.is_idle()
 }
 
 test "an answer from before a reconnection doesn't isolate a pipe whose valve is open" {
