@@ -70,7 +70,7 @@ Each request gets one reply, `OK` or `ERR reason`. src/rejection.stet explains t
 | `LOAD n` | The next n lines are the first drawing. Once there is one, any other gets `ERR different`. |
 | `REPLACE number n` | The next n lines replace the drawing that has this number. It gets `ERR outdated` if there's no drawing or that isn't its number, and otherwise `ERR busy` if a call is open. |
 | `REPAIR pipe` | Opens a call. The reply is `OK call`. |
-| `ANSWER order closed`, `open`, `stuck`, `passing` or `jammed` | Says how you left an order's valve. Don't touch it afterward. `stuck` means that it won't close, `passing` that it's wound shut but lets water by, and `jammed` that it's shut and won't open. |
+| `ANSWER order closed`, `open`, `stuck`, `passing` or `jammed` | Says how you left an order's valve. Don't touch it afterward. `stuck` means that it stands open and won't close, `passing` that it's wound shut but lets water by, and `jammed` that it's shut and won't open. |
 | `PASSING valve` | Says that a closed valve lets water by. It gets `ERR not_closed` unless the valve is confirmed closed, with no order. |
 | `AVOID call valve` | Widens your plan past a valve that nobody is closing. |
 | `END call`, `CANCEL call` | Ends the repair. The two do the same. |
@@ -151,21 +151,24 @@ These hold for any pipework and any sequence of requests, starting from an empty
 
 Of the notices that are worked out from the saved state:
 
-- A pipe is declared isolated only if every path to it, from every tank, goes through a valve that's confirmed closed and hasn't since been offered for reopening.
-- A valve is never offered for reopening while it's in any repair's plan, whoever has finished or canceled.
-- `DRY` lists exactly the apartments that no tank can reach, with each valve as a plumber last reported it. `AFFECTS` is just as exact for its plan's valves, and `FORECAST` for those that are in any plan or are staying closed.
+- A pipe is declared isolated only if every path to it, from every tank, goes through a valve that's confirmed closed, and hasn't since been offered for reopening or reported as passing. A passing or jammed valve only counts again once it's out of `STUCK`, and has been answered `closed`.
+- A valve is never offered for reopening while it's in any repair's plan, or in one that a repair under way has lost, whoever has finished or canceled.
+- A plumber has an `ALARM` for each repair of theirs that has been isolated, isn't now and hasn't ended, and no other.
+- `DRY` lists exactly the apartments that no tank can reach, with each valve as a plumber last reported it. A jammed valve counts as closed, unless it's in `STUCK`. A passing one counts as open, and after `FREED` still does until its new order is answered. `AFFECTS` is just as exact for its plan's valves, and `FORECAST` for those that are in any plan or are staying closed.
 - A plumber's notices have the status and any plan of each of their calls, each of their orders and each `WAITING`, and no status, order or wait of anyone else's. An order's notice names the valve that an answer to it will be recorded for.
 - Every plumber's notices have the current drawing's number, if there's a drawing, and no other.
 - No plan has a stuck valve, and `BLOCKED` means that no set of working valves would do.
 
 Of the changes that are saved:
 
-- A repair that's isolated stays so until its own plumber ends it, and the drawing can't change while a call is open.
+- A repair that's isolated stays so until its own plumber ends it, or anyone sends `PASSING` for a valve of its plan. The drawing can't change while a call is open.
+- A repair that has been isolated loses its whole plan when one of the plan's valves is reported as passing, and at no other time. It never forgets a plan that it has lost.
 - A drawing is replaced only by a `REPLACE` that names its number. Each new drawing gets the next number, and sending the current one again changes nothing.
-- Only an answer to a valve's own order, from the plumber who has that order, changes whether it counts as closed or open.
-- A valve counts as stuck from when the plumber who has its order says so, until it's freed or a new drawing leaves it out, and at no other time.
+- Only an answer to a valve's own order, from the plumber who has that order, confirms it closed or takes it out of the calls' charge. Freeing a passing valve gives any call that has charge of it a new order, and `RETRY` gives one to a new call that has ended, on the valve's `from` pipe.
+- A valve counts as jammed from when the plumber who has its order to reopen says so, until its next answer, a `RETRY` or a new drawing that leaves it out, and at no other time.
+- A valve counts as stuck from when the plumber who has its order says that it's stuck or passing, or anyone sends `PASSING`, until it's freed or a new drawing leaves it out, and at no other time.
 - A call's or an order's number is never reused, even with a new drawing. An order stands for one valve, and can be answered only once.
-- A valve that's closed, or may be, always belongs to an open call. Each valve in a plan is closed or has an order. Once a repair ends, each of its valves has an order or passes to another repair.
+- A valve that's closed, or may be, always belongs to an open call or is in `JAMMED`. Each valve in a plan is closed or has an order. Once a repair ends, each of its valves has an order or passes to another repair.
 - A call remembers every valve that it has avoided. `AVOID` never brings one back. Nothing else does while there's a way round them all, but if there isn't, more of them may come back than are needed.
 
 Of requests, once they've been parsed:
@@ -179,9 +182,10 @@ The proofs stop there. They don't rule out a panic, which would close the connec
 The rest is only tested:
 
 - That plans use the nearest valves and none to spare, against a model that tries every set of valves.
-- That each refusal has the right reason, and all valves reopen in the end. Random plumbers check those in model towers. They also act on stale orders, send slow and repeated answers, meddle with each other's calls, reconnect with answers still on their way, and offer new and outdated drawings.
+- That a closed valve passes to the oldest of the repairs that rely on it, and that `RETRY` finds its valve in the drawing, without which it would panic.
+- That each refusal has the right reason, and all valves reopen in the end. Random plumbers check those in model towers, whose valves stick, pass and jam. They also act on stale orders, send slow and repeated answers, meddle with each other's calls, reconnect with answers still on their way, and offer new and outdated drawings.
 - Turning notices into lines, including `ANSWERED`, `CLEARED` and `FINISHED`, and sending them and the replies to the right app.
-- Reading requests and drawings, including cut-off ones, that each request is run and gets the right reply, checking tokens, simultaneous requests, surviving crashes and power cuts, and opening data from before drawings had numbers.
+- Reading requests and drawings, including cut-off ones, that each request is run and gets the right reply, checking tokens, simultaneous requests, surviving crashes and power cuts, and opening data from before drawings had numbers or valves could fail.
 - That the notices before `HELLO`'s `OK` have everything that the earlier connection did, and that it's told and closed.
 - The steps after restoring a backup, on one example.
 - The largest drawing, with a full quota of repairs, on the built server.

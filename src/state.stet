@@ -42,7 +42,7 @@ pub State is saved_state.Stored {
     proved require every id, _ in before.works.calls {
       works.keeps_isolation(before.works, after.works, id)
         or not after.works.is_under_way(id)
-        or works.has_failed_valve(before.works, after.works, id)
+        or works.loses_plan(before.works, after.works, id)
     }
 
     // A number stands for one drawing, and is never given to another.
@@ -295,6 +295,16 @@ pub fn State.run(edit self, login: Login, command: Command) -> CallId? {
       or command == :passing(name)
       or (command is :answer(order, :stuck | :passing)
         and (old @works).has_asked(login.plumber, name, order))
+  }
+
+  // A repair that has been isolated loses a plan when one of its valves is reported as passing, and
+  // at no other time.
+  claim match command {
+    :passing(valve) if succeeds => works.records_lost_plans(old @works, @works, valve)
+    :answer(order, :passing) if succeeds => any valve: Text {
+      (old @works).has_order(valve, order) and works.records_lost_plans(old @works, @works, valve)
+    }
+    else => works.loses_no_plan(old @works, @works)
   }
 
   // A valve counts as jammed from when it's reported so until its next answer, or a retry.

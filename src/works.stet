@@ -74,8 +74,11 @@ pub type Works {
     every id, _ in old @calls { @is_under_way(id) == (old self).is_under_way(id) }
   }
 
-  // A repair never forgets a plan that it has lost.
+  // A repair never forgets a plan that it has lost, and only loses one to a passing valve.
   claim every method { keeps_lost_plans(old self, self) }
+  claim every method except [answer, report_passing, mark_passing, note_lost_plans] {
+    loses_no_plan(old self, self)
+  }
 
   // No change leaves out an order that's due.
   claim every pub method {
@@ -154,6 +157,10 @@ pub fn Works.shut_now(self) -> Set<Text> {
 
   var shut = copy @jammed
   for name, valve in @valves {
+    invariant every other: Text {
+      shut.has(other) == (@jammed.has(other) or (@was_left_closed(other) and not _rest.has(other)))
+    }
+
     if valve.step is not :closing(_) { shut.add(name) }
   }
 
@@ -243,6 +250,13 @@ pub fn Works.answer(
     @jammed.has(other) == (old @jammed).has(other) or (old self).has_asked(plumber, other, order)
   }
 
+  claim if succeeds and position is :passing {
+    (old self).valve_with_order(order) is some(answered)
+      and records_lost_plans(old self, self, answered)
+  } else {
+    loses_no_plan(old self, self)
+  }
+
   name = @valve_with_order(order) else fail Rejection.no_order
   call = @valves[name].call
   @check_owner(plumber, call)
@@ -285,7 +299,10 @@ pub fn Works.report_passing(edit self, pipework: Pipework, name: Str) {
     other == name or @stuck.has(other) == (old @stuck).has(other)
   }
 
-  claim every id, call in old @calls { call.needs(name) or keeps_isolation(old self, self, id) }
+  claim every id, call in old @calls {
+    keeps_isolation(old self, self, id) or (call.needs(name) and loses_plan(old self, self, id))
+  }
+
   claim if succeeds { records_lost_plans(old self, self, name) }
 
   if not @is_confirmed_closed(name) { fail Rejection.not_closed }
@@ -454,13 +471,49 @@ fn Works.valve_with_order(self, order: OrderId) -> Text? {
 
 // It's still wound shut, so it stays in its call's charge.
 fn Works.mark_passing(edit self, pipework: Pipework, name: Str) {
+  proved require @valves.has(name)
+  claim if (old self).suits(pipework) { @suits(pipework) }
+  claim if (old self).minds_stuck_valves(pipework) { @minds_stuck_valves(pipework) }
+  claim keeps_avoiding(pipework, old self, self)
+  claim keeps_calls_without(old self, self, name)
+  claim records_lost_plans(old self, self, name)
+  claim every other: Text {
+    @stuck.has(other) == (other == name or (old @stuck).has(other))
+  }
+
+  claim @valves.get(name) == Valve { call: (old @valves)[name].call, step: :closed }
+  claim every other: Text {
+    other == name or @valves.get(other) == (old @valves).get(other)
+  }
+
   @note_lost_plans(name)
   @valves[name].step = :closed
   @mark_stuck(pipework, name)
 }
 
 fn Works.note_lost_plans(edit self, name: Str) {
-  for id in @calls.keys() {
+  claim keeps_calls_without(old self, self, name)
+  claim records_lost_plans(old self, self, name)
+  claim every id, call in @calls {
+    (old @calls).get(id) is some(earlier) and identical(call, Call { ..earlier, lost: call.lost })
+  }
+
+  ids = @calls.keys()
+  for done, id in ids {
+    invariant every i in 0..done {
+      (old @calls).get(ids[i]) is some(earlier)
+        and @calls.get(ids[i]) is some(call)
+        and identical(call, Call { ..earlier, lost: call.lost })
+        and (earlier.needs(name) or identical(call, earlier))
+        and (old self).records_loss(earlier, call, name)
+    }
+
+    invariant every i in done..ids.size {
+      (old @calls).get(ids[i]) is some(earlier)
+        and @calls.get(ids[i]) is some(call)
+        and identical(call, earlier)
+    }
+
     call = @calls[id]
     if call.stage is :planned(valves) and valves.has(name) and @has_been_isolated(call) {
       @calls[id].lost.add_all(valves)
@@ -472,6 +525,10 @@ fn Works.mark_stuck(edit self, pipework: Pipework, name: Str) {
   claim if (old self).suits(pipework) { @suits(pipework) }
   claim if (old self).minds_stuck_valves(pipework) { @minds_stuck_valves(pipework) }
   claim keeps_avoiding(pipework, old self, self)
+  claim keeps_calls_without(old self, self, name)
+  claim every other: Text {
+    @stuck.has(other) == (other == name or (old @stuck).has(other))
+  }
 
   @stuck.add(name)
   prove every _, other in @calls {
@@ -545,6 +602,10 @@ fn Works.settle(edit self) {
     if (old self).secures(call) { @secures(call) }
   }
 
+  claim every name: Text {
+    if (old self).is_under_order(name) { @valves.get(name) == (old @valves).get(name) }
+  }
+
   claim @is_settled()
 
   @order_closures()
@@ -554,6 +615,7 @@ fn Works.settle(edit self) {
 
 fn Works.order_closures(edit self) {
   claim every name: Text { @is_secure(name) == (old self).is_secure(name) }
+  claim every name, valve in old @valves { @valves.get(name) == valve }
   claim @has_ordered_closures()
 
   for id, call in @calls {
@@ -573,6 +635,10 @@ fn Works.release_valves(edit self) {
     if (old self).is_secure(name) and not @is_secure(name) {
       every _, call in @calls { not call.relies_on(name) }
     }
+  }
+
+  claim every name: Text {
+    if (old self).is_under_order(name) { @valves.get(name) == (old @valves).get(name) }
   }
 
   claim @has_released_valves()

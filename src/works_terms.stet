@@ -61,21 +61,46 @@ pub spec fn keeps_isolation(before: Works, after: Works, id: CallId) -> Bool {
   }
 }
 
-// Whether a valve of the call's plan has just been found to let water by.
-pub spec fn has_failed_valve(before: Works, after: Works, id: CallId) -> Bool {
-  before.calls.get(id) is some(call)
-    and any name in after.stuck { call.needs(name) and not before.stuck.has(name) }
+// ## Plans that are lost to a passing valve
+
+// Whether a valve of the call's plan has just failed, and the call now counts that plan as lost.
+pub spec fn loses_plan(before: Works, after: Works, id: CallId) -> Bool {
+  before.calls.get(id)?.stage is some(:planned(valves))
+    and after.calls.get(id) is some(call)
+    and every name in valves { call.lost.has(name) }
+    and any name in valves { after.stuck.has(name) and not before.stuck.has(name) }
 }
 
-// Whether each repair that had been isolated, and whose plan had this valve, now counts that whole
-// plan as lost, and no other valve has been added to any repair's lost ones.
+// Whether the call has lost its whole plan, if it had been isolated and that plan had the failed
+// valve, and has lost nothing else.
+spec fn Works.records_loss(self, earlier: Call, call: Call, failed: Text) -> Bool {
+  every name: Text {
+    call.lost.has(name)
+      == (earlier.lost.has(name)
+        or (earlier.needs(failed) and earlier.needs(name) and @was_isolated(earlier)))
+  }
+}
+
 pub spec fn records_lost_plans(before: Works, after: Works, failed: Text) -> Bool {
   every id, call in after.calls {
-    before.calls.get(id) is some(earlier) and every name: Text {
-      call.lost.has(name)
-        == (earlier.lost.has(name)
-          or (earlier.needs(failed) and earlier.needs(name) and before.was_isolated(earlier)))
+    before.calls.get(id) is some(earlier) and before.records_loss(earlier, call, failed)
+  }
+}
+
+pub spec fn loses_no_plan(before: Works, after: Works) -> Bool {
+  every id, call in after.calls {
+    if before.calls.get(id) is some(earlier) {
+      identical(call.lost, earlier.lost)
+    } else {
+      call.lost.is_empty()
     }
+  }
+}
+
+// Whether each call is as it was, unless its plan had this valve.
+spec fn keeps_calls_without(before: Works, after: Works, name: Text) -> Bool {
+  every id, call in before.calls {
+    call.needs(name) or (after.calls.has(id) and identical(after.calls[id], call))
   }
 }
 
@@ -96,6 +121,8 @@ pub spec fn keeps_lost_plans(before: Works, after: Works) -> Bool {
     }
   }
 }
+
+// ## Plans
 
 spec fn Stage.suits(self, pipework: Pipework, pipe: PipeId) -> Bool {
   if self is :planned(valves) { pipework.is_cut_off_by(valves, pipe) } else { true }
