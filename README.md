@@ -188,4 +188,4 @@ The rest is only tested:
 - Reading requests and drawings, including cut-off ones, that each request is run and gets the right reply, checking tokens, simultaneous requests, surviving crashes and power cuts, and opening data from before drawings had numbers or valves could fail.
 - That the notices before `HELLO`'s `OK` have everything that the earlier connection did, and that it's told and closed.
 - The steps after restoring a backup, on one example.
-- The largest drawing, with a full quota of repairs, on the built server.
+- The largest drawing, with a full quota of repairs, a passing valve and 1,001 jammed ones, on the built server.

@@ -1,6 +1,7 @@
 // Runs the built server at its limits: the longest drawing, with the most loops, and a plumber's
 // full quota of repairs, each of which needs the same 1,001 valves and dries out every apartment.
 // The server is killed partway through. At the end, the drawing and the connection are replaced.
+// Then it's all done again, but one valve lets water by, and every valve jams.
 //
 // The test runner puts the program's path in PROGRAM, and a free port in PORT.
 import exec
@@ -109,5 +110,38 @@ fn main() {
     var second = listener.wrap_outgoing(socket.id(), 30s)
     if not ask(edit second, "HELLO {token}").has("DRAWING 2") { panic("the number is wrong") }
     if connection.read_line(256) != "ERR replaced".bytes { panic("the connection is still in use") }
+  })
+
+  fail_valves()
+}
+
+fn fail_valves() {
+  with_server(:kill, (edit connection, _) => {
+    orders = starting_with("CLOSE", ask(edit connection, "REPAIR riser0"))
+    _ = answer_all(edit connection, orders, "closed")
+    for i in 1..repairs { _ = ask(edit connection, "REPAIR riser{i}") }
+    if not ask(edit connection, "PASSING {0.zero_pad(32)}").has("DRY") {
+      panic("no apartment should be dry")
+    }
+  })
+
+  with_server(:term, (edit connection, notices) => {
+    if starting_with("ALARM", notices).size != repairs { panic("an alarm was lost") }
+    for call in repairs + 1..2 * repairs {
+      offers = starting_with("REOPEN", ask(edit connection, "CANCEL {call}"))
+      if not offers.is_empty() { panic("a valve of a lost plan was offered") }
+    }
+
+    orders = starting_with("REOPEN", ask(edit connection, "END {2 * repairs}"))
+    _ = answer_all(edit connection, orders, "jammed")
+    drawing = largest_drawing()
+    _ = ask(edit connection, "REPLACE 2 {drawing.size}\n{drawing.join("\n")}")
+
+    for i in 1..=repairs {
+      news = ask(edit connection, "RETRY {i.zero_pad(32)}")
+      [jammed] = starting_with("JAMMED", news) else panic("a retry should change JAMMED")
+      if jammed.words().count() != 1 + valves - i { panic("the other valves should stay jammed") }
+      if starting_with("REOPEN", news).size != 1 { panic("a retry should have one order") }
+    }
   })
 }
