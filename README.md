@@ -140,9 +140,9 @@ The server believes a restored backup. It would declare pipes isolated behind va
 2. Close every app, and have it forget its notices and any request that it hasn't had a reply to.
 3. Start the server on the backup, with a `--listen` address that the apps can't reach.
 4. Sign in with each plumber's token, and `END` all their calls. If the backup has calls under a name that has left `TOKENS`, put the name back first.
-5. Go to every valve in the tower, and open it, since the server doesn't know of those that were closed after the backup. If one won't open, or has to stay closed, hold off until it can be opened.
-6. Sign in as each plumber again, and answer all their orders with `open`. Nobody should have a call left.
-7. `LOAD` the drawing of the tower as it is today. If that gets `ERR different`, `REPLACE` the server's. Send `FREED` for any valve in `STUCK` that has been mended.
+5. Go to every valve in the tower, and open it, since the server doesn't know of those that were closed after the backup. If one won't open, or has to stay closed, hold off until it can be opened. For one that's in `JAMMED`, get a `REOPEN` first, by `RETRY`, or if it has a `HALT`, by answering that with `closed`.
+6. Sign in as each plumber again, and answer all their orders with `open`. Nobody should have a call left, and `JAMMED` should be empty.
+7. `LOAD` the drawing of the tower as it is today. If that gets `ERR different`, `REPLACE` the server's. Send `FREED` for any valve in `STUCK` that has been mended. The server has forgotten any valve that was found passing after the backup, so tell every plumber to answer `passing` when they're asked to close one of those.
 8. Restart the server on its usual address. Each plumber opens a new call, and waits for its `ISOLATED`.
 
 ## What's proved

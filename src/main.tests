@@ -1135,3 +1135,18 @@ test "a restored backup is believed, until README.md's steps have cleared it" {
     ]
   })
 }
+
+test "README.md's steps also clear a jammed valve, whether or not a call has charge of it" {
+  is_in_charge = each(false, true)
+  with_floor3_jammed(() => {
+    if is_in_charge {
+      _ = ask("bo", "REPAIR branch")
+      expect ask("bo", "END 2").has("HALT 2 3 floor3")
+    }
+
+    (request, order) = if is_in_charge { ("ANSWER 3 closed", 4) } else { ("RETRY floor3", 3) }
+    expect ask("bo", request).has("REOPEN 2 {order} floor3")
+    _ = ask("bo", "ANSWER {order} open")
+    expect notices_at_sign_in("bo/2") == ["DRAWING 1", "STUCK", "JAMMED", "DRY", "FORECAST", "OK"]
+  })
+}
