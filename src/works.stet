@@ -364,6 +364,9 @@ pub fn Works.avoid(edit self, pipework: Pipework, plumber: Str, id: CallId, name
   valves = pipework.plan(call.pipe, @stuck.union(avoided))
     else pipework.plan(call.pipe, @stuck.union(still_avoided))
     else fail Rejection.no_way_round
+
+  // This step keeps the proof quick.
+  prove (old self).is_way_round(pipework, call, name, valves)
   @calls[id].stage = :planned(valves)
   @calls[id].avoided = avoided
   @settle()
