@@ -107,7 +107,7 @@ Notices can come at any time, and an app that has its reply has had all the noti
 
 ### A valve that lets water by
 
-Any plumber may report one, by `PASSING` or in answer to any order. It joins `STUCK`, and every repair whose plan has it is planned again. One that was isolated, and now isn't, gets `ALARM`.
+Any plumber may report one, by `PASSING` or in answer to any order. It joins `STUCK`, and every repair whose plan has it is planned again. One that was isolated, and now isn't, gets `ALARM`. An app that's offline, or is sending a drawing, hears of it late, so whoever reports a valve should also warn anyone who's working behind it.
 
 A repair that has been isolated may have its pipe cut open. So until it ends, it still relies on every valve of each plan that it loses this way, including the passing one, and nobody is told to reopen those.
 
@@ -131,6 +131,8 @@ A plumber has one connection at a time. When a `HELLO` succeeds, their earlier c
 ### When a reply doesn't come
 
 An `ANSWER`, `END` or `CANCEL` that gets no reply, or `ERR down`, may have taken effect. So keep the plumber away from that valve or pipe until the next `HELLO` gets its `OK`, and then go by the notices. Don't send the old answer again, since the valve may have been turned meanwhile. If the order is still there, ask the plumber afresh.
+
+The same goes for `PASSING` and `RETRY`. Send `PASSING` again if the valve isn't in `STUCK`, since others may still be shown `ISOLATED` behind it.
 
 ## Restoring a backup
 
