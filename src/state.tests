@@ -476,8 +476,8 @@ fn World.check_rules(edit self) {
   }
 }
 
-// Everyone ends their calls, and then does as they're told.
-fn World.go_home(edit self) {
+// Everyone ends their calls, and then does as they're told. The `seized` valves won't reopen.
+fn World.go_home(edit self, seized: [Text]) {
   while @in_transit.pop() is some(answer) { @deliver(answer) }
 
   for who in 0..@plumbers.size {
@@ -487,8 +487,9 @@ fn World.go_home(edit self) {
   for _ in 0..2 {
     for who in 0..@plumbers.size {
       for number, order in copy @plumbers[who].screen().orders {
-        if order.verb == "REOPEN" { set_member(edit @closed, order.valve, false) }
-        @answer(who, number, is_stuck: false)
+        is_seized = seized.has(order.valve)
+        if order.verb == "REOPEN" and not is_seized { set_member(edit @closed, order.valve, false) }
+        @answer(who, number, is_stuck: is_seized)
       }
     }
   }
@@ -503,16 +504,17 @@ test "whatever the plumbers do, nobody is flooded and no valve is forgotten" (se
       world.check_rules()
     }
 
-    world.go_home()
+    world.go_home(seized: world.tower.valves().filter(_ => rng.below(3) == 0))
     expect world.closed.sorted() == world.jammed.sorted() and world.is_idle()
     for who in 0..world.plumbers.size { world.offer_at_random(who, edit rng) }
 
     world.offer(0, model.random_tower(edit rng), world.drawing_number)
+    world.check_rules()
   }
 
   for valve in copy world.jammed {
     world.retry(0, valve)
-    world.go_home()
+    world.go_home(seized: [])
   }
 
   expect world.closed.is_empty() and world.is_idle()
