@@ -153,7 +153,7 @@ These hold for any pipework and any sequence of requests, starting from an empty
 
 Of the notices that are worked out from the saved state:
 
-- A pipe is declared isolated only if every path to it, from every tank, goes through a valve that's confirmed closed, and hasn't since been offered for reopening or reported as passing. A passing or jammed valve only counts again once it's out of `STUCK`, and has been answered `closed`.
+- A pipe is declared isolated only if every path to it, from every tank, goes through a valve that's confirmed closed, and hasn't since been offered for reopening or reported as passing. A passing or jammed valve only counts again once it's answered `closed` while it isn't in `STUCK`.
 - A valve is never offered for reopening while it's in any repair's plan, or in one that a repair under way has lost, whoever has finished or canceled.
 - A plumber has an `ALARM` for each repair of theirs that has been isolated, isn't now and hasn't ended, and no other.
 - `DRY` lists exactly the apartments that no tank can reach, with each valve as a plumber last reported it. A jammed valve counts as closed, unless it's in `STUCK`. A passing one counts as open, and after `FREED` still does until its new order is answered. `AFFECTS` is just as exact for its plan's valves, and `FORECAST` for those that are in any plan or are staying closed.
