@@ -527,6 +527,7 @@ const changes: List<(List<Text>, Text)> = [
   (["REPAIR b"], "AVOID 1 ab"),
   (["REPAIR b"], "CANCEL 1"),
   (["REPAIR b", "ANSWER 1 stuck"], "FREED ab"),
+  (["REPAIR b", "ANSWER 1 stuck", "FREED ab"], "NARROW 1"),
   (["REPAIR spur", "ANSWER 1 closed"], "END 1\nANSWER 2 closed\nREPAIR a"),
   (
     ["REPAIR spur", "ANSWER 1 stuck", "END 1", "ANSWER 2 open", "ANSWER 3 open"],
@@ -1103,6 +1104,52 @@ test "a repair that was isolated by the earlier program can lose its isolation" 
     expect send("ann", "PASSING floor3") == [
       "CLOSING 1 branch", "ALARM 1 branch", "PLAN 1 main", "CLOSE 1 2 main", "STUCK floor3", "OK",
     ]
+  })
+}
+
+// ## Narrowing a plan
+
+// Starts a server on tower A, where ann's plan has gone from floor3 to main, and back.
+fn with_branch_narrowed(scenario: fn()) {
+  with_tower(tower_a, () => {
+    for request in ["REPAIR branch", "ANSWER 1 stuck"] { _ = ask("ann", request) }
+    expect ask("bo", "FREED floor3") == ["STUCK", "OK"]
+    expect lines_from("ann", "") == ["STUCK"]
+    expect ask("ann", "NARROW 1")
+      == ["PLAN 1 floor3", "AFFECTS 1 3A", "HALT 1 2 main", "CLOSE 1 3 floor3", "FORECAST 3A", "OK"]
+    scenario()
+  })
+}
+
+test "a plan moves back to a mended valve when its plumber narrows it" {
+  with_branch_narrowed(() => {
+    expect ask("ann", "ANSWER 2 open") == ["ANSWERED 1 2", "OK"]
+    expect ask("ann", "ANSWER 3 closed") == ["ANSWERED 1 3", "ISOLATED 1 branch", "DRY 3A", "OK"]
+    expect ask("ann", "END 1") == ["ENDED 1 branch", "REOPEN 1 4 floor3", "FORECAST", "OK"]
+  })
+}
+
+test "a narrowed plan still goes round an avoided valve" {
+  with_tower(tower_c, () => {
+    for request in ["REPAIR b", "AVOID 1 ab"] { _ = ask("ann", request) }
+    expect ask("ann", "ANSWER 2 stuck").has("PLAN 1 ea cw")
+    _ = ask("ann", "FREED bc")
+    expect ask("ann", "NARROW 1")
+      == ["PLAN 1 ea bc", "AFFECTS 1 1A 1B", "HALT 1 4 cw", "CLOSE 1 5 bc", "FORECAST 1A 1B", "OK"]
+    expect sign_in("ann/2").has("HALT 1 1 ab")
+  })
+}
+
+test "only a call's own plumber can narrow it, and only while it has a plan" {
+  with_tower(tower_a, () => {
+    expect ask("ann", "NARROW 1") == ["ERR no_call"]
+    _ = ask("ann", "REPAIR riser")
+    expect ask("ann", "ANSWER 1 stuck").has("BLOCKED 1 riser")
+    expect ask("bo", "NARROW 1") == ["ERR not_yours"]
+    expect ask("ann", "NARROW 1") == ["ERR no_plan"]
+
+    for request in ["REPAIR branch", "CANCEL 2"] { _ = ask("ann", request) }
+    expect ask("ann", "NARROW 2") == ["ERR no_plan"]
   })
 }
 

@@ -7,6 +7,7 @@ pub type Command =
   | answer(order: OrderId, position: Position)
   | end(call: CallId)
   | avoid(call: CallId, valve: Text)
+  | narrow(call: CallId)
   | passing(valve: Text)
   | free(valve: Text)
   | retry(valve: Text)
@@ -39,6 +40,7 @@ fn parse_command(words: [Str]) -> Command? {
       :answer(try parse_number(order), try Position.from_name(position))
     ["END" | "CANCEL", call] => :end(try parse_number(call))
     ["AVOID", call, valve] => :avoid(try parse_number(call), valve)
+    ["NARROW", call] => :narrow(try parse_number(call))
     ["PASSING", valve] => :passing(valve)
     ["FREED", valve] => :free(valve)
     ["RETRY", valve] => :retry(valve)

@@ -13,6 +13,7 @@ test command_in {
   "END 12"            => :end(12)
   "CANCEL 12"         => :end(12)
   "AVOID 12 main"     => :avoid(12, "main")
+  "NARROW 12"         => :narrow(12)
   "PASSING main"      => :passing("main")
   "FREED main"        => :free("main")
   "RETRY main"        => :retry("main")
@@ -34,6 +35,8 @@ test "a line that's nearly a request isn't one" {
     "END 1 2",
     "END 9223372036854775808",
     "AVOID 1",
+    "NARROW",
+    "NARROW 1 main",
     "PASSING",
     "PASSING main 2",
     "RETRY",

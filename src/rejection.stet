@@ -3,6 +3,7 @@ pub type Rejection =
   | no_pipe  // The drawing has no such pipe.
   | no_call  // There's no such call, or it's finished.
   | no_order  // There's no such order, or it has been answered.
+  | no_plan  // The call is blocked, or has ended.
   | not_yours  // The call belongs to another plumber.
   | duplicate  // This plumber already has a repair under way on that pipe.
   | too_many  // This plumber has too many open calls.

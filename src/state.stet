@@ -231,6 +231,7 @@ spec fn State.allows(self, pipework: Pipework, plumber: Str, command: Command) -
     :answer(order, position) => @works.may_answer(plumber, order, position)
     :end(call) => @works.is_owner(plumber, call)
     :avoid(call, valve) => @works.may_avoid(pipework, plumber, call, valve)
+    :narrow(call) => @works.may_narrow(plumber, call)
     :passing(valve) => @works.is_secure(valve)
     :free(valve) => @works.may_free(valve)
     :retry(valve) => @works.may_retry(plumber, valve)
@@ -263,6 +264,7 @@ pub fn State.run(edit self, login: Login, command: Command) -> CallId? {
       :end(id) => not @works.is_under_way(id)
       :avoid(id, valve) =>
         @works.calls.get(id) is some(call) and call.avoided.has(valve) and not call.needs(valve)
+      :narrow(id) => @works.calls.get(id)?.stage is some(:planned(_))
       :passing(valve) => @works.stuck.has(valve)
       :free(valve) => works.records_freeing(old @works, @works, valve)
       :retry(valve) => result is some(id)
@@ -323,6 +325,7 @@ pub fn State.run(edit self, login: Login, command: Command) -> CallId? {
     :answer(order, position) => @works.answer(pipework.value, plumber, order, position)
     :end(call) => @works.end_call(plumber, call)
     :avoid(call, valve) => @works.avoid(pipework.value, plumber, call, valve)
+    :narrow(call) => @works.narrow(pipework.value, plumber, call)
     :passing(valve) => @works.report_passing(pipework.value, valve)
     :free(valve) => @works.free(pipework.value, valve)
     :retry(valve) => return @works.retry(pipework.value, plumber, valve)

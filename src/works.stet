@@ -372,6 +372,24 @@ pub fn Works.avoid(edit self, pipework: Pipework, plumber: Str, id: CallId, name
   @settle()
 }
 
+// Moves one call to the nearest valves that work now.
+pub fn Works.narrow(edit self, pipework: Pipework, plumber: Str, id: CallId) {
+  claim if (old self).suits(pipework) { @suits(pipework) }
+  claim if (old self).minds_stuck_valves(pipework) { @minds_stuck_valves(pipework) }
+  claim keeps_avoiding(pipework, old self, self)
+  claim succeeds == (old self).may_narrow(plumber, id)
+  claim if fails { identical(self, old self) }
+
+  @check_owner(plumber, id)
+  call = @calls[id]
+  if call.stage is not :planned(_) { fail Rejection.no_plan }
+  stage = plan(pipework, call.pipe, @stuck, call.avoided)
+  if stage == call.stage or @is_isolated(call) { return }
+
+  @calls[id].stage = stage
+  @settle()
+}
+
 // Records that a stuck valve works again. Plans that already go round it are left alone.
 pub fn Works.free(edit self, pipework: Pipework, name: Str) {
   claim if (old self).suits(pipework) { @suits(pipework) }

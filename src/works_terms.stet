@@ -336,6 +336,10 @@ pub spec fn Works.may_avoid(self, pipework: Pipework, plumber: Str, id: Int, nam
     and any way: Set<Text> { @is_way_round(pipework, @calls[id], name, way) }
 }
 
+pub spec fn Works.may_narrow(self, plumber: Str, id: Int) -> Bool {
+  @is_owner(plumber, id) and @calls[id].stage is :planned(_)
+}
+
 // Whether every way to isolate the pipe has a valve that's stuck or avoided.
 spec fn has_no_way(pipework: Pipework, pipe: Int, stuck: Set<Text>, avoided: Set<Text>) -> Bool {
   every way: Set<Text> {
