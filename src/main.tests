@@ -1129,6 +1129,57 @@ test "a plan moves back to a mended valve when its plumber narrows it" {
   })
 }
 
+test "a valve that was closed before its order was halted is reopened, and the repair goes on" {
+  with_branch_narrowed(() => {
+    expect ask("ann", "ANSWER 2 closed") == ["ANSWERED 1 2", "REOPEN 1 4 main", "DRY 4A 3A", "OK"]
+
+    if each(false, true) { power_loss() } else { kill() }
+    start([])
+    expect notices_at_sign_in("ann/2") == [
+      "DRAWING 1", "CLOSING 1 branch", "PLAN 1 floor3", "AFFECTS 1 3A", "REOPEN 1 4 main",
+      "CLOSE 1 3 floor3", "STUCK", "JAMMED", "DRY 4A 3A", "FORECAST 3A", "OK",
+    ]
+    expect ask("ann/2", "ANSWER 4 closed") == ["ANSWERED 1 4", "REOPEN 1 5 main", "OK"]
+    expect ask("ann/2", "ANSWER 5 open") == ["ANSWERED 1 5", "DRY", "OK"]
+  })
+}
+
+// Starts a server on tower C, where ann's plan has gone back from ea, which is closed, to ab.
+fn with_ea_offered(scenario: fn()) {
+  with_tower(tower_c, () => {
+    for request in ["REPAIR b", "ANSWER 1 stuck", "ANSWER 3 closed", "FREED ab"] {
+      _ = ask("ann", request)
+    }
+
+    expect ask("ann", "NARROW 1")
+      == ["PLAN 1 ab bc", "AFFECTS 1 1B", "REOPEN 1 5 ea", "CLOSE 1 4 ab", "FORECAST 1B", "OK"]
+    scenario()
+  })
+}
+
+test "narrowing offers a closed valve for reopening at once, and is safe to send twice" {
+  with_ea_offered(() => {
+    expect ask("ann", "NARROW 1") == ["OK"]
+    expect sign_in("ann/2").has("CLOSE 1 2 bc")
+  })
+}
+
+test "a valve that jams after a plan is narrowed leaves the call, which goes on" {
+  with_ea_offered(() => {
+    expect ask("ann", "ANSWER 5 jammed") == ["ANSWERED 1 5", "JAMMED ea", "FORECAST 1A 1B", "OK"]
+    expect ask("ann", "ANSWER 4 closed") == ["ANSWERED 1 4", "DRY 1A", "OK"]
+    expect ask("ann", "ANSWER 2 closed") == ["ANSWERED 1 2", "ISOLATED 1 b", "DRY 1A 1B", "OK"]
+    expect ask("ann", "END 1") == ["ENDED 1 b", "REOPEN 1 6 bc", "REOPEN 1 7 ab", "FORECAST", "OK"]
+  })
+}
+
+test "an offer to reopen is halted if the narrowed plan has to widen again" {
+  with_ea_offered(() => {
+    expect send("ann", "ANSWER 4 stuck")
+      == ["ANSWERED 1 4", "PLAN 1 ea bc", "HALT 1 5 ea", "STUCK ab", "OK"]
+  })
+}
+
 test "a narrowed plan still goes round an avoided valve" {
   with_tower(tower_c, () => {
     for request in ["REPAIR b", "AVOID 1 ab"] { _ = ask("ann", request) }

@@ -28,6 +28,9 @@ pub data Call {
   // The valves of each plan that a passing valve has taken from it since it was first isolated. Its
   // pipe may be cut open, so it still relies on them.
   lost: Set<Text> = Set(),
+
+  // Its plumber has narrowed its plan, so from then on it only keeps the valves that it relies on.
+  is_narrowed: Bool = false,
 }
 
 pub type Step =
@@ -101,6 +104,11 @@ pub fn Call.needs(self, name: Str) -> Bool { @stage is :planned(valves) and valv
 
 pub fn Call.relies_on(self, name: Str) -> Bool {
   @needs(name) or (@stage is not :ended and @lost.has(name))
+}
+
+// Whether the call should keep this closed valve, if it has charge of it.
+fn Call.keeps(self, name: Str) -> Bool {
+  if @is_narrowed { @relies_on(name) } else { @stage is not :ended }
 }
 
 pub fn Valve.order(self) -> OrderId? {
@@ -387,6 +395,7 @@ pub fn Works.narrow(edit self, pipework: Pipework, plumber: Str, id: CallId) {
   if stage == call.stage or @is_isolated(call) { return }
 
   @calls[id].stage = stage
+  @calls[id].is_narrowed = true
   @settle()
 }
 
@@ -573,7 +582,7 @@ fn plan(pipework: Pipework, pipe: PipeId, stuck: Set<Text>, avoided: Set<Text>) 
   :planned(valves else return :blocked)
 }
 
-// A closed valve that drops out of a plan stays closed until its call ends.
+// A closed valve that drops out of a plan stays closed until its call ends, or is narrowed.
 fn Works.replan(edit self, pipework: Pipework, is_affected: pure fn(Call) -> Bool) {
   claim if (old self).suits(pipework) { @suits(pipework) }
   claim keeps_avoiding(pipework, old self, self)
@@ -649,8 +658,8 @@ fn Works.order_closures(edit self) {
   }
 }
 
-// An ended call's closed valves pass to a repair that relies on them, or else are offered for
-// reopening.
+// The closed valves that a call is done with pass to a repair that relies on them, or else are
+// offered for reopening.
 fn Works.release_valves(edit self) {
   claim every name: Text {
     if (old self).is_secure(name) and not @is_secure(name) {
@@ -672,7 +681,7 @@ fn Works.release_valves(edit self) {
     }
 
     Valve { call, step } = copy @valves[name]
-    if step is not :closed or @calls[call].stage is not :ended { continue }
+    if step is not :closed or @calls[call].keeps(name) { continue }
 
     if @relied_on_by(name) is some(heir) {
       @valves[name] = Valve { call: heir, step: :closed }

@@ -371,3 +371,72 @@ test "a retry is refused for a valve that isn't jammed, then one that's in hand,
   call = works.retry(pipework, "bo", "v32")
   expect pipework.pipes[works.calls[call].pipe].name == "t" and works.offered() == "v32"
 }
+
+// ## Narrowing a plan
+
+// Opens a repair of b, whose plan goes round ab. That has since been mended.
+fn Works.repair_round_ab(edit self, plumber: Str) -> CallId {
+  call = @repair(plumber, "b")
+  @leave("ab", :stuck)
+  @free(tower, "ab")
+  expect @plan_of(call) == "w bc ad"
+  call
+}
+
+test "a valve that a narrowed call is done with passes to a repair that relies on it" {
+  var works = Works {}
+  first = works.repair_round_ab("ann")
+  second = works.repair("bo", "a")
+  works.leave("w ad ab", :closed)
+  works.narrow(tower, "ann", first)
+  expect works.offered() == "" and works.isolates(second) and works.valves["w"].call == second
+
+  works.end_call("bo", second)
+  expect works.offered() == "w ad" and works.valves["ab"].call == first
+}
+
+test "a narrowed call gives up the valves that a later plan doesn't need" {
+  var works = Works {}
+  call = works.repair_round_ab("ann")
+  works.narrow(tower, "ann", call)
+  works.leave("ab", :closed)
+  works.leave("bc", :stuck)
+  works.leave("cd", :stuck)
+  expect works.plan_of(call) == "e ab ad" and works.offered() == ""
+
+  works.leave("ad", :stuck)
+  expect works.plan_of(call) == "w e" and works.offered() == "ab"
+}
+
+test "a plan that comes out the same isn't narrowed, so nothing is reopened" {
+  var works = Works {}
+  call = works.repair("ann", "a")
+  works.leave("ab", :closed)
+  for name in ["ad", "cd"] { works.leave(name, :stuck) }
+
+  before = copy works
+  works.narrow(tower, "ann", call)
+  expect works == before and not works.calls[call].needs("ab")
+}
+
+test "narrowing moves a plan off an avoided valve, once there's a way round again" {
+  var works = Works {}
+  call = works.repair("ann", "b")
+  works.avoid(tower, "ann", call, "ab")
+  works.leave("w", :stuck)
+  works.free(tower, "w")
+  works.narrow(tower, "ann", call)
+  expect works.plan_of(call) == "w bc ad"
+}
+
+test "a repair with an alarm keeps the plan that it lost when it's narrowed, and no other valve" {
+  var works = Works {}
+  call = works.repair("ann", "spur")
+  works.leave("ds", :closed)
+  works.report_passing(tower, "ds")
+  works.leave("cd", :stuck)
+  works.leave("e", :closed)
+  works.free(tower, "cd")
+  works.narrow(tower, "ann", call)
+  expect works.plan_of(call) == "cd ad" and works.offered() == "e"
+}
