@@ -1180,6 +1180,78 @@ test "an offer to reopen is halted if the narrowed plan has to widen again" {
   })
 }
 
+// Starts a server on tower A, where ann was isolated behind main, and has narrowed her plan.
+fn with_isolation_narrowed(scenario: fn()) {
+  with_tower(tower_a, () => {
+    for request in ["REPAIR branch", "ANSWER 1 stuck", "ANSWER 2 closed", "FREED floor3"] {
+      _ = ask("ann", request)
+    }
+
+    expect ask("ann", "NARROW 1")
+      == ["PLAN 1 floor3", "AFFECTS 1 3A", "CLOSE 1 3 floor3", "FORECAST 3A", "OK"]
+    scenario()
+  })
+}
+
+test "an isolated repair stays behind its old valves until its new ones are closed" {
+  with_isolation_narrowed(() => {
+    expect ask("ann", "NARROW 1") == ["OK"]
+    expect ask("ann", "ANSWER 3 open") == ["ANSWERED 1 3", "CLOSE 1 4 floor3", "OK"]
+
+    if each(false, true) { power_loss() } else { kill() }
+    start([])
+    expect notices_at_sign_in("ann/2") == [
+      "DRAWING 1", "ISOLATED 1 branch", "PLAN 1 floor3", "AFFECTS 1 3A", "CLOSE 1 4 floor3",
+      "STUCK", "JAMMED", "DRY 4A 3A", "FORECAST 3A", "OK",
+    ]
+    expect ask("ann/2", "ANSWER 4 closed") == ["ANSWERED 1 4", "REOPEN 1 5 main", "OK"]
+    expect ask("ann/2", "ANSWER 5 open") == ["ANSWERED 1 5", "DRY 3A", "OK"]
+  })
+}
+
+test "an isolated repair goes back to its old plan if the new one can't be closed" {
+  request = each("ANSWER 3 stuck", "ANSWER 3 passing", "AVOID 1 floor3")
+  with_isolation_narrowed(() => {
+    news = ask("ann", request)
+    expect news.has("PLAN 1 main") and news.has("FORECAST 4A 3A")
+    expect not news.any(line => line.cut(' ').0 is "CLOSING" | "ALARM" | "CLOSE" | "REOPEN")
+  })
+}
+
+test "if an old valve fails before the new ones are closed, there's an alarm and it stays shut" {
+  with_isolation_narrowed(() => {
+    expect ask("ann", "PASSING main")
+      == ["CLOSING 1 branch", "ALARM 1 branch", "STUCK main", "DRY", "OK"]
+    expect ask("ann", "ANSWER 3 closed") == ["ANSWERED 1 3", "ISOLATED 1 branch", "DRY 3A", "OK"]
+    expect ask("ann", "END 1")
+      == ["ENDED 1 branch", "REOPEN 1 4 main", "REOPEN 1 5 floor3", "FORECAST", "OK"]
+  })
+}
+
+test "a repair that ends before its new valves are closed gives up its old ones" {
+  with_isolation_narrowed(() => {
+    expect ask("ann", "END 1")
+      == ["ENDED 1 branch", "REOPEN 1 4 main", "HALT 1 3 floor3", "FORECAST", "OK"]
+  })
+}
+
+test "when repairs behind one valve are narrowed and ended at once, it isn't reopened" {
+  with_tower(tower_a, () => {
+    for request in ["REPAIR branch", "ANSWER 1 stuck", "ANSWER 2 closed"] {
+      _ = ask("ann", request)
+    }
+
+    for who in ["bo", "cy"] { isolate(who, "branch") }
+    _ = ask("cy", "FREED floor3")
+
+    requests = [("ann", "END 1"), ("bo", "NARROW 2"), ("cy", "NARROW 3")]
+    news = simulate(only: [], () => tasks.map(requests, ((who, request)) => send(who, request)))
+    verbs = news.flat_map(lines => lines.map(line => "{line.cut(' ').0}"))
+    expect not verbs.any(verb => verb is "CLOSING" | "REOPEN" | "ERR")
+    expect verbs.count(verb => verb == "CLOSE") == 1
+  })
+}
+
 test "a narrowed plan still goes round an avoided valve" {
   with_tower(tower_c, () => {
     for request in ["REPAIR b", "AVOID 1 ab"] { _ = ask("ann", request) }

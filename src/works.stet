@@ -31,6 +31,10 @@ pub data Call {
 
   // Its plumber has narrowed its plan, so from then on it only keeps the valves that it relies on.
   is_narrowed: Bool = false,
+
+  // The plan that it was isolated behind when it was narrowed. That goes on isolating it, until
+  // every valve of its new plan is confirmed closed.
+  outgoing: Set<Text>? = none,
 }
 
 pub type Step =
@@ -102,8 +106,15 @@ pub fn Works.new() -> Works { Works {} }
 
 pub fn Call.needs(self, name: Str) -> Bool { @stage is :planned(valves) and valves.has(name) }
 
-pub fn Call.relies_on(self, name: Str) -> Bool {
+pub fn Call.is_leaving(self, name: Str) -> Bool { @outgoing is some(valves) and valves.has(name) }
+
+// Whether it will still rely on the valve once its plan is closed.
+fn Call.will_rely_on(self, name: Str) -> Bool {
   @needs(name) or (@stage is not :ended and @lost.has(name))
+}
+
+pub fn Call.relies_on(self, name: Str) -> Bool {
+  @will_rely_on(name) or (@stage is not :ended and @is_leaving(name))
 }
 
 // Whether the call should keep this closed valve, if it has charge of it.
@@ -140,10 +151,15 @@ pub fn Works.is_confirmed_closed(self, name: Str) -> Bool {
   @valves.get(name) is some(valve) and valve.step is :closed and not @stuck.has(name)
 }
 
+fn Works.has_closed_plan(self, call: Call) -> Bool {
+  call.stage is :planned(valves) and valves.all(name => @is_confirmed_closed(name))
+}
+
 pub fn Works.is_isolated(self, call: Call) -> Bool {
   claim result == @secures(call)
 
-  call.stage is :planned(valves) and valves.all(name => @is_confirmed_closed(name))
+  valves = call.outgoing else return @has_closed_plan(call)
+  call.stage is not :ended and valves.all(name => @is_confirmed_closed(name))
 }
 
 fn Works.has_been_isolated(self, call: Call) -> Bool {
@@ -185,7 +201,8 @@ pub fn Works.shut_soon(self) -> Set<Text> {
   for name, valve in @valves {
     ends_shut = match valve.step {
       :closing(_) => @is_needed(name)
-      :closed => true
+      :closed =>
+        not @calls[valve.call].is_narrowed or @calls.any((_, call) => call.will_rely_on(name))
       :opening(_) => @relied_on_by(name) is not none
     }
 
@@ -390,10 +407,12 @@ pub fn Works.narrow(edit self, pipework: Pipework, plumber: Str, id: CallId) {
 
   @check_owner(plumber, id)
   call = @calls[id]
-  if call.stage is not :planned(_) { fail Rejection.no_plan }
+  :planned(valves) = call.stage else fail Rejection.no_plan
   stage = plan(pipework, call.pipe, @stuck, call.avoided)
-  if stage == call.stage or @is_isolated(call) { return }
+  if stage == call.stage { return }
 
+  // If it has an outgoing plan already, that's the one which isolates it.
+  if call.outgoing is none and @is_isolated(call) { @calls[id].outgoing = valves }
   @calls[id].stage = stage
   @calls[id].is_narrowed = true
   @settle()
@@ -545,9 +564,9 @@ fn Works.note_lost_plans(edit self, name: Str) {
     }
 
     call = @calls[id]
-    if call.stage is :planned(valves) and valves.has(name) and @has_been_isolated(call) {
-      @calls[id].lost.add_all(valves)
-    }
+    if not @has_been_isolated(call) { continue }
+    if call.stage is :planned(valves) and valves.has(name) { @calls[id].lost.add_all(valves) }
+    if call.outgoing is some(valves) and valves.has(name) { @calls[id].lost.add_all(valves) }
   }
 }
 
@@ -638,9 +657,20 @@ fn Works.settle(edit self) {
 
   claim @is_settled()
 
+  @drop_outgoing_plans()
   @order_closures()
   @release_valves()
   @forget_finished_calls()
+}
+
+// An outgoing plan is over once the new one can take its place, or it no longer isolates a repair.
+fn Works.drop_outgoing_plans(edit self) {
+  for id in @calls.keys() {
+    call = @calls[id]
+    if call.outgoing is not none and (@has_closed_plan(call) or not @is_isolated(call)) {
+      @calls[id].outgoing = none
+    }
+  }
 }
 
 fn Works.order_closures(edit self) {

@@ -440,3 +440,41 @@ test "a repair with an alarm keeps the plan that it lost when it's narrowed, and
   works.narrow(tower, "ann", call)
   expect works.plan_of(call) == "cd ad" and works.offered() == "e"
 }
+
+test "a repair that's narrowed again before its new plan is closed stays behind the first" {
+  var works = Works {}
+  call = works.repair("ann", "b")
+  works.leave("ab bc", :stuck)
+  works.leave("w e", :closed)
+  for name in ["ab", "bc"] {
+    works.free(tower, name)
+    works.narrow(tower, "ann", call)
+    expect works.isolates(call) and works.offered() == ""
+  }
+
+  works.leave("ab", :closed)
+  expect works.plan_of(call) == "ab bc" and works.offered() == ""
+  works.leave("bc", :closed)
+  expect works.isolates(call) and works.offered() == "w e"
+}
+
+test "an isolated repair whose new plan is closed already gives up its old valves at once" {
+  var works = Works {}
+  call = works.repair_round_ab("ann")
+  _ = works.repair("bo", "b")
+  works.leave("w ad ab bc", :closed)
+  works.narrow(tower, "ann", call)
+  expect works.isolates(call) and works.offered() == "w ad"
+}
+
+test "a repair that's leaving a plan loses all of it to a passing valve" {
+  var works = Works {}
+  call = works.repair_round_ab("ann")
+  works.leave("w bc ad", :closed)
+  works.narrow(tower, "ann", call)
+  works.report_passing(tower, "w")
+  expect works.has_alarm(works.calls[call])
+
+  works.leave("ab", :closed)
+  expect works.isolates(call) and works.offered() == ""
+}
