@@ -1276,6 +1276,21 @@ test "only a call's own plumber can narrow it, and only while it has a plan" {
   })
 }
 
+// The server saved this before plans could be narrowed. It has tower A, and ann's branch isolated
+// behind main. floor3 was stuck, and has been freed.
+const data_without_narrowing = embed "../test/no_narrowing/"
+
+test "a plan that was widened by the earlier program can be narrowed" {
+  with_server_on(data_without_narrowing, () => {
+    expect notices_at_sign_in("ann") == [
+      "DRAWING 1", "ISOLATED 1 branch", "PLAN 1 main", "AFFECTS 1 4A 3A", "STUCK", "JAMMED",
+      "DRY 4A 3A", "FORECAST 4A 3A", "OK",
+    ]
+    expect send("ann", "NARROW 1") == ["PLAN 1 floor3", "CLOSE 1 3 floor3", "OK"]
+    expect send("ann", "ANSWER 3 closed") == ["ANSWERED 1 3", "REOPEN 1 4 main", "OK"]
+  })
+}
+
 // ## Backups
 
 test "a restored backup is believed, until README.md's steps have cleared it" {

@@ -1,0 +1,2 @@
+
+3400285636 2643 10 2 2021
