@@ -50,6 +50,9 @@ type World {
   may_be_wet: Set<Text> = Set(),  // those that haven't been told so again since
   opened: Map<Text, Text> = Map(),  // every call so far, and its plumber
   avoided: Map<Text, List<Text>> = Map(),  // the valves that each call has gone round
+  narrowed: Set<Text> = Set(),  // the calls whose plans a NARROW has changed
+  outgoing: Map<Text, List<Text>> = Map(),  // the plans that isolate them until the new ones do
+  in_charge: Map<Text, Text> = Map(),  // the call that last had each valve
   given: Map<Text, Order> = Map(),  // every order so far, as its plumber first heard it
   answered: Set<Text> = Set(),
   in_transit: List<Answer> = [],  // These may arrive even after their app has reconnected.
@@ -188,6 +191,7 @@ fn World.deliver(edit self, answer: Answer) {
   valve = copy @given[answer.order].valve
   set_member(edit @reported, valve, answer.position is "closed" | "passing")
   set_member(edit @jammed, valve, answer.position == "jammed")
+  @in_charge[valve] = @given[answer.order].call
   if answer.position is "stuck" | "passing" { @stuck.push_unique(valve) }
   if answer.position == "passing" { @lose(plans, valve) }
 }
@@ -201,7 +205,15 @@ fn World.lose(edit self, plans: [(Text, List<Text>)], failed: Str) {
   for (call, plan) in plans {
     if plan.has(failed) and @isolated.has(call) {
       @lost.get_or_insert(call, []).extend(plan)
+      if not @outgoing.has(call) { @may_be_wet.add(call) }
+    }
+  }
+
+  for call, plan in copy @outgoing {
+    if plan.has(failed) {
+      @lost.get_or_insert(call, []).extend(plan)
       @may_be_wet.add(call)
+      @outgoing.swap_remove(call)
     }
   }
 }
@@ -210,8 +222,12 @@ fn World.has_order(self, valve: Str) -> Bool {
   @given.any((number, order) => order.valve == valve and not @answered.has(number))
 }
 
+fn World.is_confirmed(self, valve: Str) -> Bool {
+  @reported.has(valve) and not @stuck.has(valve) and not @has_order(valve)
+}
+
 fn World.report_passing(edit self, who: Int, valve: Str) {
-  is_confirmed = @reported.has(valve) and not @stuck.has(valve) and not @has_order(valve)
+  is_confirmed = @is_confirmed(valve)
   plans = @plans()
   expect @send(who, "PASSING {valve}") == if is_confirmed { "OK" } else { "ERR not_closed" }
   if not is_confirmed { return }
@@ -256,6 +272,7 @@ fn World.repair(edit self, who: Int, pipe: Str) {
 fn World.end(edit self, who: Int, call: Str) {
   @isolated.swap_remove(call)
   @lost.swap_remove(call)
+  @outgoing.swap_remove(call)
   expect @send(who, "CANCEL {call}") == "OK"
 }
 
@@ -320,6 +337,27 @@ fn World.avoid(edit self, who: Int, call: Str, valve: Str) {
   }
 }
 
+fn World.narrow(edit self, who: Int, call: Str) {
+  before = copy @plumbers[who].screen()
+  reply = @send(who, "NARROW {call}")
+  plan = before.plans.get(call) else {
+    expect reply == "ERR no_plan"
+    return
+  }
+
+  (status, pipe) = before.calls[call]
+  nearest = @tower.nearest_valves(pipe, @stuck + (@avoided.get(call) else []))
+    else @tower.nearest_valves(pipe, @stuck)
+  expect reply == "OK" and @plumbers[who].screen().plans[call] == nearest
+  if plan == nearest {
+    expect @plumbers[who].screen() == before
+    return
+  }
+
+  @narrowed.add(call)
+  if status == "ISOLATED" and not @outgoing.has(call) { @outgoing[call] = plan }
+}
+
 // Sends a request about any call or order so far that's over, or is another plumber's, or an
 // answer that doesn't suit its order.
 fn World.meddle(edit self, who: Int, edit rng: random.Rng) {
@@ -340,7 +378,7 @@ fn World.meddle(edit self, who: Int, edit rng: random.Rng) {
 
   is_open = @plumbers.any(plumber => plumber.screen().calls.has(call))
   if is_open and is_own { return }
-  for line in ["END {call}", "AVOID {call} {valve}"] {
+  for line in ["END {call}", "AVOID {call} {valve}", "NARROW {call}"] {
     expect @send(who, line) == if is_open { "ERR not_yours" } else { "ERR no_call" }
   }
 }
@@ -353,7 +391,7 @@ fn World.take_step(edit self, edit rng: random.Rng) {
   call = pick(edit rng, @plumbers[who].screen().calls.keys())
   order = pick(edit rng, @plumbers[who].orders_to_do())
   valve = pick(edit rng, @tower.valves())
-  match rng.below(25) {
+  match rng.below(27) {
     0 | 1 => @repair(who, @tower.pipes[rng.below(@tower.pipes.size)])
     2 => @end(who, call else return)
     3 => @free(who, valve else return, is_left_open: rng.below(2) == 0)
@@ -376,10 +414,11 @@ fn World.take_step(edit self, edit rng: random.Rng) {
     16 => @free(who, pick(edit rng, @stuck) else return, is_left_open: rng.below(2) == 0)
     17 => @retry(who, valve else return)
     18 => @retry(who, pick(edit rng, @jammed) else return)
+    19 | 20 => @narrow(who, call else return)
     kind => {
       number = order else return
       @carry_out(number)
-      if kind > 20 { @answer(who, number, is_stuck: false) }
+      if kind > 22 { @answer(who, number, is_stuck: false) }
     }
   }
 }
@@ -402,17 +441,49 @@ fn World.dry_behind(self, closed: [Text]) -> List<Text> {
   @tower.dry_pipes((closed + @jammed).filter(name => not @stuck.has(name)))
 }
 
+fn World.relies_on(self, call: Str, valve: Text) -> Bool {
+  @plumbers.any(plumber => plumber.screen().plans.get(call) is some(plan) and plan.has(valve))
+    or (@lost.get(call) is some(valves) and valves.has(valve))
+    or (@outgoing.get(call) is some(valves) and valves.has(valve))
+}
+
+fn World.is_under_way(self, call: Str) -> Bool {
+  @plumbers.any(plumber => plumber.screen().calls.get(call) is some(shown) and shown.0 != "ENDED")
+}
+
+fn World.is_done_with(self, call: Str, valve: Text) -> Bool {
+  not @is_under_way(call) or (@narrowed.has(call) and not @relies_on(call, valve))
+}
+
+// A closed valve that its call is done with has an order, unless another repair relies on it.
+fn World.hand_over(edit self) {
+  for (call, plan) in @plans() {
+    if @outgoing.has(call) and plan.all(name => @is_confirmed(name)) { @outgoing.swap_remove(call) }
+  }
+
+  for valve in copy @reported {
+    if @has_order(valve) or not @is_done_with(@in_charge[valve], valve) { continue }
+    heir = @opened.keys().first_where(call => @relies_on(call, valve))
+    @in_charge[valve] = heir else panic("a valve is kept shut that isn't needed")
+  }
+}
+
 fn World.check_rules(edit self) {
+  @hand_over()
   really_dry = @tower.dry_pipes(@closed.filter(name => not @leaking.has(name)))
   planned = @plumbers.flat_map(plumber => plumber.screen().plans.values().flat_map(plan => plan))
-  relied_on = planned + @lost.values().flat_map(valves => valves)
+  needed = planned + @lost.values().flat_map(valves => valves)
+  relied_on = needed + @outgoing.values().flat_map(valves => valves)
   ordered = @plumbers.flat_map(plumber => plumber.screen().orders.values())
   valves_with_orders = ordered.map(order => order.valve)
 
   expect ordered.size == @given.size - @answered.size
   expect Set.of(valves_with_orders).size == ordered.size
   for order in ordered {
-    if order.verb == "REOPEN" { expect not relied_on.has(order.valve) }
+    if order.verb == "REOPEN" {
+      expect not relied_on.has(order.valve) and @is_done_with(order.call, order.valve)
+    }
+
     if order.verb == "CLOSE" { expect planned.has(order.valve) }
     if order.verb == "HALT" {
       expect if @reported.has(order.valve) {
@@ -431,8 +502,10 @@ fn World.check_rules(edit self) {
     name => @reported.has(name) or @jammed.has(name) or valves_with_orders.has(name)
   )
   closed_soon = planned
-    + @closed.filter(name => not valves_with_orders.has(name))
-    + @reported.filter(name => relied_on.has(name))
+    + @reported.filter(name => needed.has(name))
+    + @closed.filter(
+      name => not valves_with_orders.has(name) and not @narrowed.has(@in_charge[name])
+    )
 
   for plumber in @plumbers {
     screen = plumber.screen()
@@ -454,7 +527,7 @@ fn World.check_rules(edit self) {
       if status == "ISOLATED" {
         @isolated.add(call)
         @may_be_wet.swap_remove(call)
-        expect screen.plans[call].all(name => @reported.has(name) and not @stuck.has(name))
+        expect (@outgoing.get(call) else screen.plans[call]).all(name => @is_confirmed(name))
       }
 
       has_alarm = @isolated.has(call) and @may_be_wet.has(call)
@@ -518,6 +591,52 @@ test "whatever the plumbers do, nobody is flooded and no valve is forgotten" (se
   }
 
   expect world.closed.is_empty() and world.is_idle()
+}
+
+// Everyone does as they're told, until there are no orders left.
+fn World.obey(edit self) {
+  while @in_transit.pop() is some(answer) {
+    @deliver(answer)
+    @check_rules()
+  }
+
+  while @plumbers.find_where(plumber => not plumber.screen().orders.is_empty()) is some(who) {
+    number = @plumbers[who].screen().orders.keys()[0]
+    if @plumbers[who].screen().orders[number].verb != "HALT" { @carry_out(number) }
+    @answer(who, number, is_stuck: false)
+    @check_rules()
+  }
+}
+
+// Random steps seldom mend a valve that a plan has gone round, so here that's all but certain.
+test "however plans are narrowed, nobody is flooded and no valve is kept shut for nothing" (
+  seed: u32,
+) {
+  var rng = random.new(seed)
+  var world = World.new(model.random_tower(edit rng))
+  for valve in world.tower.valves().filter(_ => rng.below(2) == 0) { world.leaking.push(valve) }
+
+  for who in 0..world.plumbers.size {
+    world.repair(who, world.tower.pipes[rng.below(world.tower.pipes.size)])
+  }
+
+  world.obey()
+  for valve in copy world.stuck {
+    world.free(0, valve, is_left_open: rng.below(2) == 0)
+    world.check_rules()
+    for who in 0..world.plumbers.size {
+      world.narrow(who, pick(edit rng, world.plumbers[who].screen().calls.keys()) else continue)
+      world.check_rules()
+    }
+
+    for _ in 0..rng.below(20) {
+      world.take_step(edit rng)
+      world.check_rules()
+    }
+  }
+
+  world.obey()
+  expect world.outgoing.is_empty()
 }
 
 test "an answer from before a reconnection doesn't isolate a pipe whose valve is open" {
