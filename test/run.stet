@@ -1,7 +1,8 @@
 // Runs the built server at its limits: the longest drawing, with the most loops, and a plumber's
 // full quota of repairs, each of which needs the same 1,001 valves and dries out every apartment.
 // The server is killed partway through. At the end, the drawing and the connection are replaced.
-// Then it's all done again, but one valve lets water by, and every valve jams.
+// Then it's all done again, but one valve lets water by, and every valve jams. Last, the
+// repairs are isolated behind one more valve, and are all narrowed to those 1,001.
 //
 // The test runner puts the program's path in PROGRAM, and a free port in PORT.
 import exec
@@ -44,13 +45,15 @@ fn starting_with(verb: Str, notices: [Text]) -> List<Text> {
   notices.filter(line => line.cut(' ').0 == verb)
 }
 
+fn answer(edit connection: listener.Connection, order: Str, position: Str) -> List<Text> {
+  number = order.words().get(2) else panic("an order has a number")
+  ask(edit connection, "ANSWER {number} {position}")
+}
+
 // Returns the notices that the answers lead to.
 fn answer_all(edit connection: listener.Connection, orders: [Text], position: Str) -> List<Text> {
   if orders.size != valves { panic("each valve should have one order") }
-  orders.flat_map(order => {
-    number = order.words().get(2) else panic("an order has a number")
-    ask(edit connection, "ANSWER {number} {position}")
-  })
+  orders.flat_map(order => answer(edit connection, order, position))
 }
 
 // Starts the server, and runs `work` on a signed-in connection, with the notices that it was sent.
@@ -113,6 +116,7 @@ fn main() {
   })
 
   fail_valves()
+  narrow_plans()
 }
 
 fn fail_valves() {
@@ -137,11 +141,58 @@ fn fail_valves() {
     drawing = largest_drawing()
     _ = ask(edit connection, "REPLACE 2 {drawing.size}\n{drawing.join("\n")}")
 
+    var retried = List<Text>()
     for i in 1..=repairs {
       news = ask(edit connection, "RETRY {i.zero_pad(32)}")
       [jammed] = starting_with("JAMMED", news) else panic("a retry should change JAMMED")
       if jammed.words().count() != 1 + valves - i { panic("the other valves should stay jammed") }
-      if starting_with("REOPEN", news).size != 1 { panic("a retry should have one order") }
+      [offer] = starting_with("REOPEN", news) else panic("a retry should have one order")
+      retried.push(offer)
+    }
+
+    for offer in retried { _ = answer(edit connection, offer, "open") }
+  })
+}
+
+// The same tower, with one valve between the tank and all the others. It has two fewer apartments.
+fn drawing_with_main() -> List<Text> {
+  var lines = largest_drawing()
+  lines.truncate(lines.size - 2)
+  lines[0] = "PIPE roof"
+  lines + ["TANK top", "VALVE main top roof"]
+}
+
+fn narrow_plans() {
+  first = 3 * repairs + 1
+  with_server(:kill, (edit connection, _) => {
+    drawing = drawing_with_main()
+    _ = ask(edit connection, "REPLACE 3 {drawing.size}\n{drawing.join("\n")}")
+
+    // The valve that let water by is still stuck, so the plans go round it.
+    [order] = starting_with("CLOSE", ask(edit connection, "REPAIR riser0"))
+      else panic("the plan should be main")
+    _ = answer(edit connection, order, "closed")
+    for i in 1..repairs { _ = ask(edit connection, "REPAIR riser{i}") }
+
+    _ = ask(edit connection, "FREED {0.zero_pad(32)}")
+    for call in first..first + repairs {
+      narrowed = ask(edit connection, "NARROW {call}")
+      if starting_with("PLAN", narrowed).size != 1 { panic("a plan wasn't narrowed") }
+      if not starting_with("REOPEN", narrowed).is_empty() { panic("main was offered too soon") }
+    }
+  })
+
+  with_server(:term, (edit connection, notices) => {
+    if starting_with("ISOLATED", notices).size != repairs { panic("an isolation was lost") }
+
+    // All but the first are ended, since each makes every answer slower.
+    for call in first + 1..first + repairs { _ = ask(edit connection, "END {call}") }
+    news = answer_all(edit connection, starting_with("CLOSE", notices), "closed")
+    [offer] = starting_with("REOPEN", news) else panic("just one valve should be offered")
+
+    // Most of the valves were jammed, so only JAMMED comes after it.
+    if not offer.ends_with(" main") or news.last_items(2) != [offer, "JAMMED"] {
+      panic("main should be offered at the last answer")
     }
   })
 }
