@@ -46,8 +46,8 @@ pub spec fn Notice.is_safe(self, pipework: Pipework, works: Works) -> Bool {
 pub spec fn Notice.is_accurate(self, works: Works, plumber: Str) -> Bool {
   match self {
     :closing(id, _) => works.is_owner(plumber, id)
-      and works.calls[id].stage is :planned(valves)
-      and any name in valves { not works.is_secure(name) }
+      and works.calls[id].stage is :planned(_)
+      and not works.secures(works.calls[id])
     :isolated(id, _) => works.is_owner(plumber, id) and works.calls[id].stage is :planned(_)
     :blocked(id, _) => works.is_owner(plumber, id) and works.calls[id].stage is :blocked
     :ended(id, _) => works.is_owner(plumber, id) and works.calls[id].stage is :ended
@@ -209,7 +209,7 @@ fn status(pipework: Pipework, works: Works, id: CallId, call: Call) -> Notice {
   proved require works.calls.has(id) and identical(works.calls[id], call)
   claim result.is_sound_for_call(pipework, works)
   claim result.is_accurate(works, call.plumber) and result.is_status_of(id)
-  claim (result is :isolated(_, _)) == works.is_isolated(call)
+  claim (result is :isolated(_, _)) == (works.is_isolated(call) and call.stage is :planned(_))
 
   pipe = pipework.pipes[call.pipe].name
   match call.stage {

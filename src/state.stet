@@ -41,6 +41,7 @@ pub State is saved_state.Stored {
     proved require before.works.calls.is_empty() or identical(after.drawings, before.drawings)
     proved require every id, _ in before.works.calls {
       works.keeps_isolation(before.works, after.works, id)
+        or after.works.is_narrowed_and_isolated(id)
         or not after.works.is_under_way(id)
         or works.loses_plan(before.works, after.works, id)
     }
@@ -67,7 +68,10 @@ spec fn State.is_valid(self) -> Bool {
     @works.calls.is_empty()
   }
 
-  has_right_plans and @works.is_settled() and @works.has_unique_orders()
+  has_right_plans
+    and @works.is_settled()
+    and @works.has_unique_orders()
+    and @works.has_no_early_offer()
 }
 
 spec fn keeps_avoiding(before: State, after: State) -> Bool {
@@ -264,7 +268,7 @@ pub fn State.run(edit self, login: Login, command: Command) -> CallId? {
       :end(id) => not @works.is_under_way(id)
       :avoid(id, valve) =>
         @works.calls.get(id) is some(call) and call.avoided.has(valve) and not call.needs(valve)
-      :narrow(id) => @works.calls.get(id)?.stage is some(:planned(_))
+      :narrow(id) => works.records_narrowing(old @works, @works, id)
       :passing(valve) => @works.stuck.has(valve)
       :free(valve) => works.records_freeing(old @works, @works, valve)
       :retry(valve) => result is some(id)
@@ -278,8 +282,15 @@ pub fn State.run(edit self, login: Login, command: Command) -> CallId? {
   claim every id, call in old @works.calls {
     (command == :end(id) and call.plumber == login.plumber)
       or ((works.keeps_isolation(old @works, @works, id)
-          or (command is :passing(valve) and call.needs(valve)))
+          or (command == :narrow(id) and @works.is_narrowed_and_isolated(id))
+          or (command is :passing(valve) and call.is_behind(valve)))
         and @works.is_under_way(id) == (old @works).is_under_way(id))
+  }
+
+  // Only its own plumber's NARROW narrows a call.
+  claim every id: Int {
+    works.keeps_narrowed(old @works, @works, id)
+      or (command == :narrow(id) and (old @works).is_owner(login.plumber, id))
   }
 
   // Only the plumber who has a valve's order can say how it stands.

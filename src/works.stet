@@ -71,9 +71,19 @@ pub type Works {
     every name: Text { keeps_position(old self, self, name) }
   }
 
-  // A repair that's isolated stays so until it's ended, or one of its valves fails.
-  claim every pub method except [end_call, report_passing] {
+  // A repair that's isolated stays so until it's ended, or one of its valves fails. `narrow`
+  // changes its plan, and claims that it's still isolated.
+  claim every pub method except [end_call, report_passing, narrow] {
     every id, _ in old @calls { keeps_isolation(old self, self, id) }
+  }
+
+  // Nothing else narrows a call, and one that isn't narrowed reopens no valve until it has ended.
+  claim every method except [narrow] {
+    every id: Int { keeps_narrowed(old self, self, id) }
+  }
+
+  claim every method {
+    if (old self).has_no_early_offer() { @has_no_early_offer() }
   }
 
   // Nothing else ends a repair, and one that has ended never starts again.
@@ -152,6 +162,8 @@ pub fn Works.is_confirmed_closed(self, name: Str) -> Bool {
 }
 
 fn Works.has_closed_plan(self, call: Call) -> Bool {
+  claim result == @secures_plan(call)
+
   call.stage is :planned(valves) and valves.all(name => @is_confirmed_closed(name))
 }
 
@@ -325,7 +337,7 @@ pub fn Works.report_passing(edit self, pipework: Pipework, name: Str) {
   }
 
   claim every id, call in old @calls {
-    keeps_isolation(old self, self, id) or (call.needs(name) and loses_plan(old self, self, id))
+    keeps_isolation(old self, self, id) or (call.is_behind(name) and loses_plan(old self, self, id))
   }
 
   claim if succeeds { records_lost_plans(old self, self, name) }
@@ -404,6 +416,19 @@ pub fn Works.narrow(edit self, pipework: Pipework, plumber: Str, id: CallId) {
   claim keeps_avoiding(pipework, old self, self)
   claim succeeds == (old self).may_narrow(plumber, id)
   claim if fails { identical(self, old self) }
+  claim if succeeds and (old self).suits(pipework) and (old self).minds_stuck_valves(pipework) {
+    records_narrowing(old self, self, id)
+  }
+
+  claim if succeeds {
+    @calls.get(id) is some(moved)
+      and moved.stage == plan(pipework, moved.pipe, @stuck, moved.avoided)
+  }
+
+  claim every other: Int { other == id or keeps_narrowed(old self, self, other) }
+  claim every other, _ in old @calls {
+    keeps_isolation(old self, self, other) or (other == id and @is_narrowed_and_isolated(id))
+  }
 
   @check_owner(plumber, id)
   call = @calls[id]
@@ -553,7 +578,7 @@ fn Works.note_lost_plans(edit self, name: Str) {
       (old @calls).get(ids[i]) is some(earlier)
         and @calls.get(ids[i]) is some(call)
         and identical(call, Call { ..earlier, lost: call.lost })
-        and (earlier.needs(name) or identical(call, earlier))
+        and (earlier.needs(name) or earlier.is_leaving(name) or identical(call, earlier))
         and (old self).records_loss(earlier, call, name)
     }
 
@@ -611,6 +636,7 @@ fn Works.replan(edit self, pipework: Pipework, is_affected: pure fn(Call) -> Boo
 
   claim every id, call in @calls {
     (old @calls).get(id) is some(earlier)
+      and identical(call, Call { ..earlier, stage: call.stage })
       and if is_affected(earlier) {
         call.stage.minds(pipework, call.pipe, @stuck)
       } else {
@@ -623,6 +649,7 @@ fn Works.replan(edit self, pipework: Pipework, is_affected: pure fn(Call) -> Boo
     invariant every i in 0..done {
       (old @calls).get(ids[i]) is some(earlier)
         and @calls.get(ids[i]) is some(call)
+        and identical(call, Call { ..earlier, stage: call.stage })
         and if is_affected(earlier) {
           call.stage.minds(pipework, call.pipe, @stuck)
         } else {
@@ -645,11 +672,12 @@ fn Works.replan(edit self, pipework: Pipework, is_affected: pure fn(Call) -> Boo
 
 // Gives whatever orders the plans now call for. Every change ends with this.
 fn Works.settle(edit self) {
-  claim every id, call in @calls { (old @calls).has(id) and identical((old @calls)[id], call) }
-  claim every id, call in old @calls { call.stage is :ended or @calls.has(id) }
-  claim every _, call in old @calls {
-    if (old self).secures(call) { @secures(call) }
+  claim every id, call in @calls {
+    (old @calls).get(id) is some(earlier) and call.follows(earlier)
   }
+
+  claim every id, call in old @calls { call.stage is :ended or @calls.has(id) }
+  claim every id, _ in old @calls { keeps_isolation(old self, self, id) }
 
   claim every name: Text {
     if (old self).is_under_order(name) { @valves.get(name) == (old @valves).get(name) }
@@ -658,14 +686,54 @@ fn Works.settle(edit self) {
   claim @is_settled()
 
   @drop_outgoing_plans()
+  spec dropped = self
   @order_closures()
   @release_valves()
+
+  // The valves that isolate a repair are left as they are, and no others are confirmed closed.
+  prove every _, call in @calls {
+    every name: Text {
+      if call.relies_on(name) { @is_secure(name) == dropped.is_secure(name) }
+    }
+  }
+
+  prove every _, call in @calls {
+    @secures(call) == dropped.secures(call) and @secures_plan(call) == dropped.secures_plan(call)
+  }
+
+  prove every id, _ in old @calls { keeps_isolation(old self, self, id) }
+  prove @has_dropped_outgoing_plans() and @has_ordered_closures() and @has_released_valves()
   @forget_finished_calls()
 }
 
 // An outgoing plan is over once the new one can take its place, or it no longer isolates a repair.
 fn Works.drop_outgoing_plans(edit self) {
-  for id in @calls.keys() {
+  claim every id, call in @calls {
+    (old @calls).get(id) is some(earlier) and call.follows(earlier)
+  }
+
+  claim every id, call in old @calls { @calls.get(id) is some(same) and same.follows(call) }
+  claim every id, _ in old @calls { keeps_isolation(old self, self, id) }
+  claim @has_dropped_outgoing_plans()
+
+  ids = @calls.keys()
+  for done, id in ids {
+    invariant every i in 0..done {
+      (old @calls).get(ids[i]) is some(earlier)
+        and @calls.get(ids[i]) is some(call)
+        and if (old self).needs_any_outgoing_plan(earlier) {
+          identical(call, earlier)
+        } else {
+          identical(call, Call { ..earlier, outgoing: none })
+        }
+    }
+
+    invariant every i in done..ids.size {
+      (old @calls).get(ids[i]) is some(earlier)
+        and @calls.get(ids[i]) is some(call)
+        and identical(call, earlier)
+    }
+
     call = @calls[id]
     if call.outgoing is not none and (@has_closed_plan(call) or not @is_isolated(call)) {
       @calls[id].outgoing = none
@@ -707,7 +775,7 @@ fn Works.release_valves(edit self) {
   for done, name in names {
     invariant every i in 0..done {
       @valves.get(names[i]) is some(valve)
-        and (valve.step is not :closed or @is_under_way(valve.call))
+        and (valve.step is not :closed or @may_keep(valve.call, names[i]))
     }
 
     Valve { call, step } = copy @valves[name]
@@ -727,6 +795,8 @@ fn Works.release_valves(edit self) {
 
 fn Works.forget_finished_calls(edit self) {
   claim @has_no_finished_call()
+  claim if (old self).has_dropped_outgoing_plans() { @has_dropped_outgoing_plans() }
+  claim if (old self).has_released_valves() { @has_released_valves() }
 
   in_charge = Set.of(@valves.map((_, valve) => valve.call))
   @calls.retain((id, call) => call.stage is not :ended or in_charge.has(id))

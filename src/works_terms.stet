@@ -19,19 +19,27 @@ pub spec fn Works.is_under_order(self, name: Text) -> Bool {
 
 // Whether a call has charge of the valve, and it's wound shut once any order has been carried out.
 spec fn Works.will_be_closed(self, name: Text) -> Bool {
-  @valves.has(name)
-    and (not @is_under_order(name)
-      or @is_in_a_plan(name)
-      or (@was_left_closed(name) and @must_stay_shut(name)))
+  @valves.get(name) is some(valve)
+    and if @is_under_order(name) {
+      @is_in_a_plan(name) or (@was_left_closed(name) and @must_stay_shut(name))
+    } else {
+      not @is_narrowed(valve.call) or @is_in_a_plan(name) or @is_in_a_lost_plan(name)
+    }
 }
 
 pub spec fn Works.is_in_a_plan(self, name: Text) -> Bool {
   any _, call in @calls { call.stage is :planned(valves) and valves.has(name) }
 }
 
-// Whether it's in a repair's plan, or in one that the repair has lost.
+spec fn Works.is_in_a_lost_plan(self, name: Text) -> Bool {
+  any _, call in @calls { call.stage is not :ended and call.lost.has(name) }
+}
+
+// Whether it's in a repair's plan, in one that the repair has lost, or in its outgoing one.
 pub spec fn Works.must_stay_shut(self, name: Text) -> Bool {
-  @is_in_a_plan(name) or any _, call in @calls { call.stage is not :ended and call.lost.has(name) }
+  @is_in_a_plan(name) or @is_in_a_lost_plan(name) or any _, call in @calls {
+    call.stage is not :ended and call.outgoing is some(valves) and valves.has(name)
+  }
 }
 
 // Whether the call's plan has this valve, and another call has its order.
@@ -43,8 +51,21 @@ pub spec fn Works.is_held_up(self, id: Int, name: Text) -> Bool {
     and valve.step is not :closed
 }
 
-spec fn Works.secures(self, call: Call) -> Bool {
+spec fn Works.secures_plan(self, call: Call) -> Bool {
   call.stage is :planned(valves) and every name in valves { @is_secure(name) }
+}
+
+pub spec fn Works.secures(self, call: Call) -> Bool {
+  if call.outgoing is some(valves) {
+    call.stage is not :ended and every name in valves { @is_secure(name) }
+  } else {
+    @secures_plan(call)
+  }
+}
+
+// Whether it's one of the valves that have to be secure for the repair to be isolated.
+pub spec fn Call.is_behind(self, name: Text) -> Bool {
+  if @outgoing is some(valves) { valves.has(name) } else { @needs(name) }
 }
 
 pub spec fn keeps_position(before: Works, after: Works, name: Text) -> Bool {
@@ -53,31 +74,94 @@ pub spec fn keeps_position(before: Works, after: Works, name: Text) -> Bool {
     and (after.valves.has(name) or not before.valves.has(name))
 }
 
+// Whether a repair that was isolated still is. Only one that has an outgoing plan may change.
 pub spec fn keeps_isolation(before: Works, after: Works, id: CallId) -> Bool {
   if before.calls.get(id) is some(call) and before.secures(call) {
-    after.calls.get(id) is some(same) and identical(same, call) and after.secures(call)
+    after.calls.get(id) is some(same)
+      and after.secures(same)
+      and (identical(same, call) or call.outgoing is not none)
   } else {
     true
   }
 }
 
+// ## Narrowing
+
+pub spec fn Works.is_narrowed(self, id: Int) -> Bool {
+  @calls.get(id) is some(call) and call.is_narrowed
+}
+
+pub spec fn Works.is_narrowed_and_isolated(self, id: Int) -> Bool {
+  @calls.get(id) is some(call) and call.is_narrowed and @secures(call)
+}
+
+// Whether the call is narrowed only if it was before, and stays so for as long as it's open.
+pub spec fn keeps_narrowed(before: Works, after: Works, id: Int) -> Bool {
+  not after.calls.has(id) or after.is_narrowed(id) == before.is_narrowed(id)
+}
+
+// Whether the call still has a plan, and is narrowed if that has changed. Otherwise nothing has.
+pub spec fn records_narrowing(before: Works, after: Works, id: Int) -> Bool {
+  before.calls.get(id) is some(earlier)
+    and after.calls.get(id) is some(call)
+    and call.stage is :planned(_)
+    and if call.stage == earlier.stage { identical(after, before) } else { call.is_narrowed }
+}
+
+// Whether the call is as it was, but may have dropped its outgoing plan.
+spec fn Call.follows(self, earlier: Call) -> Bool {
+  identical(self, earlier) or identical(self, Call { ..earlier, outgoing: none })
+}
+
+// Whether only a call that has ended or been narrowed has an order to reopen a valve.
+pub spec fn Works.has_no_early_offer(self) -> Bool {
+  every _, valve in @valves {
+    valve.step is not :opening(_) or not @is_under_way(valve.call) or @is_narrowed(valve.call)
+  }
+}
+
+// Once every order has been carried out, a narrowed call has only the valves of its plan, and of
+// the plans that it has lost.
+pub proof fn a_narrowed_call_keeps_no_spare_valve(pipework: Pipework, works: Works) {
+  require works.suits(pipework), works.minds_stuck_valves(pipework), works.is_settled()
+  require every name: Text { not works.is_under_order(name) }
+  claim every name, valve in works.valves {
+    works.calls.get(valve.call) is some(call)
+      and (not call.is_narrowed or call.needs(name) or call.lost.has(name))
+  }
+
+  an_isolated_repair_has_a_plan(pipework, works)
+}
+
+// Its outgoing plan would still do, so it's never blocked.
+pub proof fn an_isolated_repair_has_a_plan(pipework: Pipework, works: Works) {
+  require works.suits(pipework), works.minds_stuck_valves(pipework)
+  claim every _, call in works.calls {
+    if works.secures(call) { call.stage is :planned(_) }
+  }
+}
+
 // ## Plans that are lost to a passing valve
 
-// Whether a valve of the call's plan has just failed, and the call now counts that plan as lost.
+// Whether a valve of the plan that the call was behind has just failed, and the call now counts
+// that plan as lost.
 pub spec fn loses_plan(before: Works, after: Works, id: CallId) -> Bool {
-  before.calls.get(id)?.stage is some(:planned(valves))
+  before.calls.get(id) is some(earlier)
     and after.calls.get(id) is some(call)
-    and every name in valves { call.lost.has(name) }
-    and any name in valves { after.stuck.has(name) and not before.stuck.has(name) }
+    and every name: Text { call.lost.has(name) or not earlier.is_behind(name) }
+    and any name: Text {
+      earlier.is_behind(name) and after.stuck.has(name) and not before.stuck.has(name)
+    }
 }
 
 // Whether the call has lost its whole plan, if it had been isolated and that plan had the failed
-// valve, and has lost nothing else.
+// valve, and likewise its outgoing one, and has lost nothing else.
 spec fn Works.records_loss(self, earlier: Call, call: Call, failed: Text) -> Bool {
   every name: Text {
     call.lost.has(name)
       == (earlier.lost.has(name)
-        or (earlier.needs(failed) and earlier.needs(name) and @was_isolated(earlier)))
+        or (earlier.needs(failed) and earlier.needs(name) and @was_isolated(earlier))
+        or (earlier.is_leaving(failed) and earlier.is_leaving(name) and @was_isolated(earlier)))
   }
 }
 
@@ -97,10 +181,13 @@ pub spec fn loses_no_plan(before: Works, after: Works) -> Bool {
   }
 }
 
-// Whether each call is as it was, unless its plan had this valve.
+// Whether each call is as it was, unless its plan or its outgoing one had this valve. Even then it
+// has the same outgoing plan.
 spec fn keeps_calls_without(before: Works, after: Works, name: Text) -> Bool {
   every id, call in before.calls {
-    call.needs(name) or (after.calls.has(id) and identical(after.calls[id], call))
+    after.calls.get(id) is some(same)
+      and identical(same.outgoing, call.outgoing)
+      and (call.needs(name) or call.is_leaving(name) or identical(same, call))
   }
 }
 
@@ -125,12 +212,19 @@ pub spec fn keeps_lost_plans(before: Works, after: Works) -> Bool {
 // ## Plans
 
 spec fn Stage.suits(self, pipework: Pipework, pipe: PipeId) -> Bool {
-  if self is :planned(valves) { pipework.is_cut_off_by(valves, pipe) } else { true }
+  if self is :planned(valves) { pipework.can_isolate_with(valves, pipe) } else { true }
 }
 
-// Whether every call's plan cuts its pipe off in this pipework.
+// Whether every call's plan cuts its pipe off in this pipework, and so does its outgoing one.
 pub spec fn Works.suits(self, pipework: Pipework) -> Bool {
-  every _, call in @calls { call.stage.suits(pipework, call.pipe) }
+  every _, call in @calls {
+    call.stage.suits(pipework, call.pipe)
+      and if call.outgoing is some(valves) {
+        pipework.can_isolate_with(valves, call.pipe)
+      } else {
+        true
+      }
+  }
 }
 
 // Whether no plan has a stuck valve, and a call is only blocked if nothing else would do.
@@ -161,9 +255,24 @@ spec fn Works.has_ordered_closures(self) -> Bool {
   }
 }
 
-// Whether each valve that's closed and has no order belongs to a repair that's under way.
+// Whether the repair is under way, and either relies on the valve or hasn't been narrowed.
+spec fn Works.may_keep(self, id: Int, name: Text) -> Bool {
+  @calls.get(id) is some(call)
+    and call.stage is not :ended
+    and (not call.is_narrowed or call.needs(name) or call.lost.has(name) or call.is_leaving(name))
+}
+
 spec fn Works.has_released_valves(self) -> Bool {
-  every _, valve in @valves { valve.step is not :closed or @is_under_way(valve.call) }
+  every name, valve in @valves { valve.step is not :closed or @may_keep(valve.call, name) }
+}
+
+// Whether the call has an outgoing plan only if that isolates it, and its new one doesn't yet.
+spec fn Works.needs_any_outgoing_plan(self, call: Call) -> Bool {
+  call.outgoing is none or (@secures(call) and not @secures_plan(call))
+}
+
+spec fn Works.has_dropped_outgoing_plans(self) -> Bool {
+  every _, call in @calls { @needs_any_outgoing_plan(call) }
 }
 
 spec fn Works.has_no_finished_call(self) -> Bool {
@@ -173,7 +282,10 @@ spec fn Works.has_no_finished_call(self) -> Bool {
 }
 
 pub spec fn Works.is_settled(self) -> Bool {
-  @has_ordered_closures() and @has_released_valves() and @has_no_finished_call()
+  @has_dropped_outgoing_plans()
+    and @has_ordered_closures()
+    and @has_released_valves()
+    and @has_no_finished_call()
 }
 
 // ## Numbers
