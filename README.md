@@ -73,6 +73,7 @@ Each request gets one reply, `OK` or `ERR reason`. src/rejection.stet explains t
 | `ANSWER order closed`, `open`, `stuck`, `passing` or `jammed` | Says how you left an order's valve. Don't touch it afterward. `stuck` means that it stands open and won't close, `passing` that it's wound shut but lets water by, and `jammed` that it's shut and won't open. |
 | `PASSING valve` | Says that a closed valve lets water by. It gets `ERR not_closed` unless the valve is confirmed closed, with no order. |
 | `AVOID call valve` | Widens your plan past a valve that nobody is closing. |
+| `NARROW call` | Moves your plan to the nearest valves that work now. The refusals, in order, are `ERR no_call`, `ERR not_yours`, and `ERR no_plan` if the call is blocked or has ended. |
 | `END call`, `CANCEL call` | Ends the repair. The two do the same. |
 | `FREED valve` | Says that a valve in `STUCK` works again. It gets `ERR busy` while the valve has an order. |
 | `RETRY valve` | Asks for an order to reopen a jammed valve. The reply is `OK call`. The refusals, in order, are `ERR not_jammed`, `ERR busy` if a call has charge of the valve, and `ERR too_many`. |
@@ -87,13 +88,13 @@ Notices can come at any time, and an app that has its reply has had all the noti
 | Notice | Meaning |
 |-|-|
 | `DRAWING number` | The number of the drawing, once there is one. They're numbered 1, 2, 3 and so on. |
-| `CLOSING call pipe` | Some of the plan's valves aren't confirmed closed yet. |
-| `ISOLATED call pipe` | Work can begin. |
+| `CLOSING call pipe` | The pipe isn't isolated, since some of the plan's valves aren't confirmed closed yet. |
+| `ISOLATED call pipe` | Work can begin. After `NARROW`, it can come with orders to close. |
 | `BLOCKED call pipe` | No working valves can isolate the pipe, so there's no plan. |
 | `ALARM call pipe` | The pipe was isolated, and now isn't, so stop work. It comes beside `CLOSING` or `BLOCKED`, and applies until the call's next `ISOLATED`, `ENDED` or `FINISHED`. |
 | `ENDED call pipe` | The repair is over, but it has orders to answer. |
 | `FINISHED call` | Nothing is left of the call. |
-| `PLAN call valve…` | The valves that isolate the pipe. |
+| `PLAN call valve…` | The valves that isolate the pipe once they're closed. |
 | `AFFECTS call apartment…` | The apartments that this plan cuts off by itself. |
 | `CLOSE call order valve` | Close this valve, and answer. |
 | `REOPEN call order valve` | Open this valve, and answer. |
@@ -101,9 +102,19 @@ Notices can come at any time, and an app that has its reply has had all the noti
 | `ANSWERED call order` | The order is over. |
 | `WAITING call valve plumber` | The plan needs a valve whose order belongs to another call. `CLEARED call valve` ends the wait. A space or a control character in the plumber's name is sent as `_`. |
 | `DRY apartment…` | The apartments in the whole tower that have no water, going by the answers so far. |
-| `FORECAST apartment…` | Those that will have none once every order is carried out. Two plans together can cut off more than each does alone. |
+| `FORECAST apartment…` | Those that will have none once every order is carried out, including a `REOPEN` that waits for a narrowed plan to be closed. Two plans together can cut off more than each does alone. |
 | `STUCK valve…` | The valves that won't close, or let water by. Plans go round them, and `DRY` and `FORECAST` count them as open. |
 | `JAMMED valve…` | The valves that are shut and won't open. `DRY` and `FORECAST` count them as closed, unless they're also in `STUCK`. |
+
+### Narrowing a plan
+
+`FREED` leaves a plan that went round the valve as it is. To give the neighbors their water back, its plumber sends `NARROW`. The repair is planned again, round the call's avoided valves as usual. The new valves get `CLOSE`, and an order to close that's no longer needed gets `HALT`. If the plan comes out the same, nothing changes, so `NARROW` is safe to send twice.
+
+Each of the call's closed valves that no repair relies on then gets a `REOPEN`, without waiting for `END`, and so does one whose halted order is answered `closed`. The repair stays under way. One that another repair relies on passes to that repair.
+
+**A repair that's isolated stays `ISOLATED`.** It relies on its old plan until every valve of the new one is confirmed closed, and only then do the old valves get their `REOPEN`s. If a new valve sticks, it's planned again as usual. If an old one is reported as passing meanwhile, it gets `ALARM`, and has lost that plan.
+
+A lost plan's valves are never reopened by `NARROW`. But a repair that has an `ALARM` isn't isolated, so its other valves get their `REOPEN`s at once. If its pipe is open, close the new valves first.
 
 ### A valve that lets water by
 
@@ -132,7 +143,7 @@ A plumber has one connection at a time. When a `HELLO` succeeds, their earlier c
 
 An `ANSWER`, `END` or `CANCEL` that gets no reply, or `ERR down`, may have taken effect. So keep the plumber away from that valve or pipe until the next `HELLO` gets its `OK`, and then go by the notices. Don't send the old answer again, since the valve may have been turned meanwhile. If the order is still there, ask the plumber afresh.
 
-The same goes for `PASSING` and `RETRY`. Send `PASSING` again if the valve isn't in `STUCK`, since others may still be shown `ISOLATED` behind it.
+The same goes for `PASSING`, `RETRY` and `NARROW`. Send `PASSING` again if the valve isn't in `STUCK`, since others may still be shown `ISOLATED` behind it.
 
 ## Restoring a backup
 
@@ -154,17 +165,19 @@ These hold for any pipework and any sequence of requests, starting from an empty
 Of the notices that are worked out from the saved state:
 
 - A pipe is declared isolated only if every path to it, from every tank, goes through a valve that's confirmed closed, and hasn't since been offered for reopening or reported as passing. A passing or jammed valve only counts again once it's answered `closed` while it isn't in `STUCK`.
-- A valve is never offered for reopening while it's in any repair's plan, or in one that a repair under way has lost, whoever has finished or canceled.
+- A valve is never offered for reopening while it's in any repair's plan, in one that a repair under way has lost, or in the old one that still isolates a narrowed repair, whoever has finished or canceled.
 - A plumber has an `ALARM` for each repair of theirs that has been isolated, isn't now and hasn't ended, and no other.
-- `DRY` lists exactly the apartments that no tank can reach, with each valve as a plumber last reported it. A jammed valve counts as closed, unless it's in `STUCK`. A passing one counts as open, and after `FREED` still does until its new order is answered. `AFFECTS` is just as exact for its plan's valves, and `FORECAST` for those that are in any plan or are staying closed.
+- `DRY` lists exactly the apartments that no tank can reach, with each valve as a plumber last reported it. A jammed valve counts as closed, unless it's in `STUCK`. A passing one counts as open, and after `FREED` still does until its new order is answered. `AFFECTS` is just as exact for its plan's valves, and `FORECAST` for those that are in any plan or are staying closed. One that a narrowed call is only keeping until a new plan is closed counts as open there.
 - A plumber's notices have the status and any plan of each of their calls, each of their orders and each `WAITING`, and no status, order or wait of anyone else's. An order's notice names the valve that an answer to it will be recorded for.
 - Every plumber's notices have the current drawing's number, if there's a drawing, and no other.
 - No plan has a stuck valve, and `BLOCKED` means that no set of working valves would do.
 
 Of the changes that are saved:
 
-- A repair that's isolated stays so until its own plumber ends it, or anyone sends `PASSING` for a valve of its plan. The drawing can't change while a call is open.
-- A repair that has been isolated loses its whole plan when one of the plan's valves is reported as passing, and at no other time. It never forgets a plan that it has lost.
+- A repair that's isolated stays so until its own plumber ends it, or anyone sends `PASSING` for a valve of the plan that isolates it. That's its old plan after a `NARROW`, until the new one is closed. The drawing can't change while a call is open.
+- A repair that has been isolated loses its whole plan when one of the plan's valves is reported as passing, and at no other time. The same goes for an old plan that still isolates it. It never forgets a plan that it has lost.
+- `NARROW` plans the repair again with today's stuck and avoided valves, and never blocks it. If the plan comes out the same, no call or valve changes. Otherwise the call counts as narrowed, which nothing but its own plumber's `NARROW` can bring about.
+- Once no valve has an order, a narrowed call has charge only of valves in its plan, or in one that it has lost. A call that isn't narrowed has no order to reopen until it has ended.
 - A drawing is replaced only by a `REPLACE` that names its number. Each new drawing gets the next number, and sending the current one again changes nothing.
 - Only an answer to a valve's own order, from the plumber who has that order, confirms it closed or takes it out of the calls' charge. Freeing a passing valve gives any call that has charge of it a new order, and `RETRY` gives one to a new call that has ended, on the valve's `from` pipe.
 - A valve counts as jammed from when the plumber who has its order to reopen says so, until its next answer, a `RETRY` or a new drawing that leaves it out, and at no other time.
@@ -183,11 +196,12 @@ The proofs stop there. They don't rule out a panic, which would close the connec
 
 The rest is only tested:
 
-- That plans use the nearest valves and none to spare, against a model that tries every set of valves.
+- That plans, including narrowed ones, use the nearest valves and none to spare, against a model that tries every set of valves.
+- That without `NARROW`, plans and orders are otherwise as they were before it was added.
 - That a closed valve passes to the oldest of the repairs that rely on it, and that `RETRY` finds its valve in the drawing, without which it would panic.
-- That each refusal has the right reason, and all valves reopen in the end. Random plumbers check those in model towers, whose valves stick, pass and jam. They also act on stale orders, send slow and repeated answers, meddle with each other's calls, reconnect with answers still on their way, and offer new and outdated drawings.
+- That each refusal has the right reason, and all valves reopen in the end. Random plumbers check those in model towers, whose valves stick, pass and jam. They also narrow their plans, act on stale orders, send slow and repeated answers, meddle with each other's calls, reconnect with answers still on their way, and offer new and outdated drawings.
 - Turning notices into lines, including `ANSWERED`, `CLEARED` and `FINISHED`, and sending them and the replies to the right app.
-- Reading requests and drawings, including cut-off ones, that each request is run and gets the right reply, checking tokens, simultaneous requests, surviving crashes and power cuts, and opening data from before drawings had numbers or valves could fail.
+- Reading requests and drawings, including cut-off ones, that each request is run and gets the right reply, checking tokens, simultaneous requests, surviving crashes and power cuts, and opening data from before drawings had numbers, valves could fail or plans could be narrowed.
 - That the notices before `HELLO`'s `OK` have everything that the earlier connection did, and that it's told and closed.
 - The steps after restoring a backup, on one example.
-- The largest drawing, with a full quota of repairs, a passing valve and 1,001 jammed ones, on the built server.
+- The largest drawing, with a full quota of repairs, a passing valve, 1,001 jammed ones and every plan narrowed, on the built server.
