@@ -440,6 +440,10 @@ pub fn Works.narrow(edit self, pipework: Pipework, plumber: Str, id: CallId) {
   if call.outgoing is none and @is_isolated(call) { @calls[id].outgoing = valves }
   @calls[id].stage = stage
   @calls[id].is_narrowed = true
+
+  // These steps keep the proof quick.
+  prove every other, _ in old @calls { other == id or keeps_isolation(old self, self, other) }
+  prove if (old self).secures((old @calls)[id]) { @is_narrowed_and_isolated(id) }
   @settle()
 }
 
