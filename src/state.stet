@@ -287,7 +287,8 @@ pub fn State.run(edit self, login: Login, command: Command) -> CallId? {
         and @works.is_under_way(id) == (old @works).is_under_way(id))
   }
 
-  // Only its own plumber's NARROW narrows a call.
+  // Only its own plumber's NARROW narrows a call, and one that's accepted always plans it again.
+  claim if succeeds and command is :narrow(_) { Works.narrow returned _ }
   claim every id: Int {
     works.keeps_narrowed(old @works, @works, id)
       or (command == :narrow(id) and (old @works).is_owner(login.plumber, id))

@@ -95,16 +95,23 @@ pub spec fn Works.is_narrowed_and_isolated(self, id: Int) -> Bool {
   @calls.get(id) is some(call) and call.is_narrowed and @secures(call)
 }
 
-// Whether the call is narrowed only if it was before, and stays so for as long as it's open.
+// Whether the call is narrowed just if it was before, and has no outgoing plan that it didn't have.
 pub spec fn keeps_narrowed(before: Works, after: Works, id: Int) -> Bool {
-  not after.calls.has(id) or after.is_narrowed(id) == before.is_narrowed(id)
+  if after.calls.get(id) is some(call) {
+    call.is_narrowed == before.is_narrowed(id)
+      and (call.outgoing is none
+        or (before.calls.get(id) is some(earlier) and identical(call.outgoing, earlier.outgoing)))
+  }
 }
 
 // Whether the call still has a plan, and is narrowed if that has changed. Otherwise nothing has.
+// Any outgoing plan is the one that it was behind.
 pub spec fn records_narrowing(before: Works, after: Works, id: Int) -> Bool {
   before.calls.get(id) is some(earlier)
     and after.calls.get(id) is some(call)
     and call.stage is :planned(_)
+    and (call.outgoing is none
+      or every name: Text { call.is_behind(name) == earlier.is_behind(name) })
     and if call.stage == earlier.stage { identical(after, before) } else { call.is_narrowed }
 }
 
