@@ -799,6 +799,7 @@ fn Works.release_valves(edit self) {
 
 fn Works.forget_finished_calls(edit self) {
   claim @has_no_finished_call()
+  claim every id, call in @calls { (old @calls).get(id) is some(same) and identical(call, same) }
   claim if (old self).has_dropped_outgoing_plans() { @has_dropped_outgoing_plans() }
   claim if (old self).has_released_valves() { @has_released_valves() }
 
