@@ -160,39 +160,45 @@ The server believes a restored backup. It would declare pipes isolated behind va
 
 ## What's proved
 
-These hold for any pipework and any sequence of requests, starting from an empty data folder. They take the drawing as true, and each answer as still true when it arrives, and assume that the store works.
+These hold for any pipework and any sequence of requests, starting from an empty data folder. They take the drawing as true, and each answer as still true when it arrives, and assume that the store works. A new drawing that leaves out a valve's name makes the server forget that it's stuck or jammed, so the rules below stop covering it, even if it's still shut.
+
+A call *has charge of* a valve from its first order until it's reported open, stuck or jammed, or passes to another call. A call is *narrowed* once a `NARROW` has changed its plan. A plan is *lost* when one of its valves is reported as passing, if its repair is isolated or has been.
 
 Of the notices that are worked out from the saved state:
 
 - A pipe is declared isolated only if every path to it, from every tank, goes through a valve that's confirmed closed, and hasn't since been offered for reopening or reported as passing. A passing or jammed valve only counts again once it's answered `closed` while it isn't in `STUCK`.
-- A valve is never offered for reopening while it's in any repair's plan, in one that a repair under way has lost, or in the old one that still isolates a narrowed repair, whoever has finished or canceled.
+- A valve is never offered for reopening while a repair under way relies on it, whoever else has finished or canceled. A repair relies on its plan, on any plan that it has lost, and after `NARROW`, on an old plan that still isolates it.
 - A plumber has an `ALARM` for each repair of theirs that has been isolated, isn't now and hasn't ended, and no other.
-- `DRY` lists exactly the apartments that no tank can reach, with each valve as a plumber last reported it. A jammed valve counts as closed, unless it's in `STUCK`. A passing one counts as open, and after `FREED` still does until its new order is answered. `AFFECTS` is just as exact for its plan's valves, and `FORECAST` for those that are in any plan or are staying closed. One that a narrowed call is only keeping until a new plan is closed counts as open there.
+- `DRY` lists exactly the apartments that no tank can reach, with each valve as a plumber last reported it. A valve in `STUCK` counts as open, and any other in `JAMMED` as closed. A passing valve that's freed counts as open until its new order is answered, unless it's also jammed.
+- `AFFECTS` lists exactly the apartments that its plan's valves cut off.
+- `FORECAST` lists exactly those that are cut off by all the plans together, with the valves that are jammed or staying closed. A valve counts as open there if it's in `STUCK`, or if a narrowed call is only keeping it until a new plan is closed.
 - A plumber's notices have the status and any plan of each of their calls, each of their orders and each `WAITING`, and no status, order or wait of anyone else's. An order's notice names the valve that an answer to it will be recorded for.
 - Every plumber's notices have the current drawing's number, if there's a drawing, and no other.
 - No plan has a stuck valve, and `BLOCKED` means that no set of working valves would do.
 
 Of the changes that are saved:
 
-- A repair that's isolated stays so until its own plumber ends it, or anyone sends `PASSING` for a valve of the plan that isolates it. That's its old plan after a `NARROW`, until the new one is closed. The drawing can't change while a call is open.
-- A repair that has been isolated loses its whole plan when one of the plan's valves is reported as passing, and at no other time. The same goes for an old plan that still isolates it. It never forgets a plan that it has lost.
-- `NARROW` plans the repair again with today's stuck and avoided valves, and never blocks it. If the plan comes out the same, no call or valve changes. Otherwise the call counts as narrowed, which nothing but its own plumber's `NARROW` can bring about.
-- Once no valve has an order, a narrowed call has charge only of valves in its plan, or in one that it has lost. A call that isn't narrowed has no order to reopen until it has ended.
-- A drawing is replaced only by a `REPLACE` that names its number. Each new drawing gets the next number, and sending the current one again changes nothing.
-- Only an answer to a valve's own order, from the plumber who has that order, confirms it closed or takes it out of the calls' charge. Freeing a passing valve gives any call that has charge of it a new order, and `RETRY` gives one to a new call that has ended, on the valve's `from` pipe.
-- A valve counts as jammed from when the plumber who has its order to reopen says so, until its next answer, a `RETRY` or a new drawing that leaves it out, and at no other time.
-- A valve counts as stuck from when the plumber who has its order says that it's stuck or passing, or anyone sends `PASSING`, until it's freed or a new drawing leaves it out, and at no other time.
+- A repair that's isolated stays so until its own plumber ends it, or anyone sends `PASSING` for a valve of the plan that isolates it. After a `NARROW`, that's its old plan until the new one is closed.
+- A repair remembers every valve of each plan that it has lost, and nothing but a passing valve makes it lose one. That includes an old plan that was still isolating it.
+- `NARROW` plans the repair again with today's stuck and avoided valves, and never blocks it. Only a call's own plumber can narrow it.
+- If `NARROW` comes out with the same plan, no call or valve changes, even if the call is keeping a valve shut that it doesn't need.
+- Once every order in the tower has been answered, a narrowed call has charge only of valves in its plan, or in one that it has lost. A call that isn't narrowed has no order to reopen until it has ended.
+- A drawing is replaced only by a `REPLACE` that names its number, and never while a call is open. Each new drawing gets the next number, and sending the current one again changes nothing.
+- A valve is confirmed closed, or stops being in any call's charge, only when the plumber who has its order answers it.
+- Freeing a passing valve gives a new order to the call that has charge of it, if there is one. `RETRY` gives its order to a new call that has already ended, on the valve's `from` pipe.
+- A valve counts as jammed only from when the plumber who has its order to reopen says so, and stays so until its next answer or a `RETRY`.
+- A valve counts as stuck only from when the plumber who has its order says that it's stuck or passing, or anyone sends `PASSING`, and stays so until it's freed.
 - A call's or an order's number is never reused, even with a new drawing. An order stands for one valve, and can be answered only once.
-- A valve that's closed, or may be, always belongs to an open call or is in `JAMMED`. Each valve in a plan is closed or has an order. Once a repair ends, each of its valves has an order or passes to another repair.
-- A call remembers every valve that it has avoided. `AVOID` never brings one back. Nothing else does while there's a way round them all, but if there isn't, more of them may come back than are needed.
+- A valve that's closed, or may be, is always in an open call's charge or in `JAMMED`. Each valve in a plan is closed or has an order. Once a repair ends, each of its valves has an order or passes to another repair.
+- A call remembers every valve that it has avoided, and `AVOID` never brings one back into its plan. Nor does anything else while there's a way round them all. If there isn't, a stuck valve or a `NARROW` may bring back more of them than are needed.
 
 Of requests, once they've been parsed:
 
 - A request is only run for the plumber whose token signed in on its connection, and a change succeeds only if the store has saved it.
 - Signing in replaces that plumber's earlier connection and nobody else's, and changes no call, valve or drawing. From then on, no request from the earlier connection changes anything. The new one gets no notice before then.
-- Of those that are run, a valid one is never refused, and an invalid one never accepted. `State.run`, `State.load` and `State.replace_drawing` in src/state.stet say which are valid. A refused one changes no call, valve or drawing.
+- Of the requests that are run, a valid one is never refused, and an invalid one never accepted. `State.run`, `State.load` and `State.replace_drawing` in src/state.stet say which are valid. A refused one changes no call, valve or drawing.
 
-The proofs stop there. They don't rule out a panic, which would close the connection, or a store that can't save. They don't cover restoring a backup. As the server runs, it checks only that a drawing's links and apartments name its pipes, and that the saved calls and valves that it reads fit together.
+The proofs stop there. They don't rule out a panic, which would close the connection, or a store that can't save. They don't cover restoring a backup, or a data file that's cut short after a crash, which the server may take for an earlier state without warning. As the server runs, it checks only that a drawing's links and apartments name its pipes, and that the saved calls and valves that it reads fit together.
 
 The rest is only tested:
 
