@@ -39,3 +39,34 @@ I saw each of these. Towers A and C are TICKET.md's, and the requests are Ann's 
 
 ### For the next programmer
 src/main.stet has a `never uses` claim for each of the changes to `Works` that a request makes, except `Works.narrow`. Only `State.run` calls it today, but no claim would stop a second caller.
+
+## 2027-01-09, at 9cdd946 (where the review above didn't look)
+
+**I found no bug.** The code hasn't changed, so gaps 1 to 14 stand, and the new ones are numbered on from there.
+
+### What I tried, on the built server
+- **Upgrades.** 600 random histories, saved by four earlier builds. Each opened with the same notices, took more requests, and ended with every valve open. Without `NARROW`, the build before it gave the same replies and notices, line for line. An earlier build refuses data that it would lose.
+- **Six apps at once,** in about 1,450 random towers, with pipelined requests, dropped connections and a stop or a kill while busy. What each app had gathered from its notices matched a fresh `HELLO`. In the half with no passing valves I also followed the water, and none reached an isolated pipe.
+- **The time limits, on the real clock.** Silence, requests that come a piece at a time, a slow drawing, an `ALARM` in the middle of a line or after five idle minutes, a half-closed connection and an app that stops reading.
+- **A long run.** 91,000 repairs in a tower of 720 apartments, 900,000 `PING`s and 15,000 sign-ins. Memory stayed under 8 MB, and the data folder under 6 MB. With 100 plumbers and 800 calls, a request took about 0.1 seconds.
+- **Damage.** About 1,500 flipped bits, and each data file removed or emptied. The server refused to start, or showed the right state. 300 stops and kills while large drawings were being replaced lost nothing that was confirmed.
+- **Settings.** Odd `TOKENS`, 200 strangers holding connections open, and a memory limit. With `STET_MEMORY=64M`, the largest drawing's twelfth repair loses its connection, but is saved. 256M is enough for one plumber's 32.
+
+I didn't try a real power cut, or `stet deploy backup`.
+
+### More gaps for the owner to decide, worst first
+I saw each of these, and they're set out as above.
+
+**Someone could be flooded**
+
+15. **Another plumber's `END` can send water to a pipe that has an `ALARM`.** Take `roof`, `top`, `riser` and `branch` in a row, joined by `main`, `zone` and `floor3`. Ann sends `REPAIR branch` and `ANSWER 1 closed`, Bo `REPAIR top`, Ann `PASSING floor3`, and Bo `ANSWER 2 closed`. Now only `main` keeps her cut-open pipe dry, since she hasn't closed `zone` yet. His `END 2` gets `REOPEN 2 4 main`, and he's told nothing of her. `main` is in none of her plans, so no rule is broken. Unlike gap 1, it takes no `NARROW`.
+16. **A leak can't be reported while its valve has an order, and the next repair is then isolated behind it.** In A: `REPAIR branch`, `ANSWER 1 closed`, `END 1`. Bo sees `floor3` letting water by, but his `PASSING floor3` gets `ERR not_closed`. Cy sends `REPAIR branch`, Ann answers her `HALT` with `closed`, and Cy gets `ISOLATED 2 branch`. A jammed valve's leak is refused too, and `DRY` goes on listing 3A. The ticket asked for these refusals, but README.md doesn't say what Bo should do next.
+17. **One `NARROW`, long before an `ALARM`, is enough for gap 1.** In C: `REPAIR b`, `ANSWER 1 stuck`, `FREED ab`, `NARROW 1`, `ANSWER 3 open`, `ANSWER 2 closed` and `ANSWER 4 closed` isolate her. Then `PASSING ab`, `PASSING bc`, `ANSWER 6 closed`, `ANSWER 5 stuck`. She gets `BLOCKED` and `REOPEN 1 7 cw`, which would let a second tank into her open pipe. README.md's "close the new valves first" can't help, as there are none. So an answer to NOTES.md's second question should cover every `REOPEN` during an `ALARM`.
+18. **Whoever reports a leak isn't told whom to warn.** README.md has them warn anyone who's working behind the valve, since that app may be offline. In A, with Ann isolated on `branch`, Bo's `PASSING floor3` gets only `STUCK`, `DRY`, `FORECAST` and `OK`. No request shows him her repair.
+19. **A drawing whose count is too low is saved without its last lines.** Send `LOAD 7`, then A, then `VALVE bypass riser branch`. That gets `DRAWING 1` and `OK`, and only then `ERR syntax`, which looks like a refusal. After a new `HELLO`, `REPAIR branch` and `ANSWER 1 closed` give `ISOLATED` with `bypass` open. No request reads the drawing back.
+20. **Two plumbers with the same name in `TOKENS` are one plumber.** With `ann:` before two different tokens, the server starts with no warning. The second Ann's `HELLO` replaces the first's connection, and her `END 1` ends the first's isolated repair and gets `REOPEN 1 2 floor3`. That suits changing a token, but README.md doesn't say that names must differ.
+21. **Gap 10's mistaken drawing also erases passing valves.** In A: `REPAIR branch`, `ANSWER 1 passing`, `END 1`, both orders answered `open`, `REPLACE 1 0`, and a `REPLACE` with A again. Bo's `REPAIR branch` is planned behind `floor3`, and is `ISOLATED` once he winds it shut.
+
+**Neighbors stay dry**
+
+22. **`AVOID` can't be taken back.** In A: `REPAIR branch`, `AVOID 1 floor3`, `ANSWER 1 closed`, `ANSWER 2 closed`, `NARROW 1`. She has closed `floor3` after all, but `main` keeps 4A dry until `END`.
