@@ -4,7 +4,7 @@ import server/scenarios {
   checkpoint, close, kill, power_loss, send_sigterm, set_disk_fault, start, stored_rows, wait,
   write_bytes, write_bytes_until,
 }
-import ./samples { ring, tower_a, tower_b, tower_c }
+import ./samples { ring, tower_a, tower_b, tower_c, tower_d }
 
 with scenarios
 
@@ -1288,6 +1288,121 @@ test "a plan that was widened by the earlier program can be narrowed" {
     ]
     expect send("ann", "NARROW 1") == ["PLAN 1 floor3", "CLOSE 1 3 floor3", "OK"]
     expect send("ann", "ANSWER 3 closed") == ["ANSWERED 1 3", "REOPEN 1 4 main", "OK"]
+  })
+}
+
+// ## What a repair with an alarm relies on
+
+// Starts a server on tower D, where ann has an alarm, and only bo's main keeps her branch dry.
+fn with_alarm_behind_main(scenario: fn()) {
+  with_tower(tower_d, () => {
+    isolate("ann", "branch")
+    isolate("bo", "top")
+    news = ask("ann", "PASSING floor3")
+    expect news.has("ALARM 1 branch") and news.has("CLOSE 1 3 zone")
+    scenario()
+  })
+}
+
+test "a valve that keeps an alarm's pipe dry passes to that repair when its own ends" {
+  with_alarm_behind_main(() => {
+    expect ask("bo", "END 2") == ["FINISHED 2", "OK"]
+    expect lines_from("ann", "") == []
+    expect apartments_after("cy/2", "HELLO {token_of("cy")}")
+      == ["DRY 5A 4A 3A", "FORECAST 5A 4A 3A"]
+    expect ask("ann", "ANSWER 3 closed") == ["ANSWERED 1 3", "ISOLATED 1 branch", "OK"]
+  })
+}
+
+// The server saved this when an alarm relied only on its plans. It has tower D, where ann has an
+// alarm, and bo has been told to reopen main.
+const data_with_unsafe_offer = embed "../test/reopening_during_alarm/"
+
+test "an offer that the earlier program made is halted if it would flood an alarm's pipe" {
+  with_server_on(data_with_unsafe_offer, () => {
+    expect notices_at_sign_in("bo") == [
+      "DRAWING 1", "ENDED 2 top", "HALT 2 4 main", "STUCK floor3", "JAMMED", "DRY 5A 4A 3A",
+      "FORECAST 5A 4A 3A", "OK",
+    ]
+    expect ask("bo", "ANSWER 4 closed") == ["FINISHED 2", "ANSWERED 2 4", "OK"]
+  })
+}
+
+test "an offer to reopen is halted for as long as its valve keeps an alarm's pipe dry" {
+  with_tower(tower_d, () => {
+    isolate("ann", "branch")
+    isolate("bo", "top")
+    expect ask("bo", "END 2").has("REOPEN 2 3 main")
+
+    own: List<Text> = [
+      "CLOSING 1 branch", "ALARM 1 branch", "PLAN 1 zone", "AFFECTS 1 4A 3A", "CLOSE 1 4 zone",
+    ]
+    expect ask("ann", "PASSING floor3") == own + ["STUCK floor3", "FORECAST 5A 4A 3A", "OK"]
+    expect lines_from("bo", "") == ["HALT 2 3 main", "STUCK floor3", "FORECAST 5A 4A 3A"]
+
+    if each(false, true) { power_loss() } else { kill() }
+    start([])
+    lists: List<Text> = ["STUCK floor3", "JAMMED", "DRY 5A 4A 3A", "FORECAST 5A 4A 3A", "OK"]
+    expect notices_at_sign_in("ann/2") == ["DRAWING 1"] + own + lists
+    expect notices_at_sign_in("bo/2") == ["DRAWING 1", "ENDED 2 top", "HALT 2 3 main"] + lists
+
+    _ = ask("ann/2", "ANSWER 4 closed")
+    expect lines_from("bo/2", "") == ["REOPEN 2 3 main", "FORECAST 4A 3A"]
+  })
+}
+
+test "when a valve fails just as the repair above it ends, the valve above isn't left on offer" {
+  with_tower(tower_d, () => {
+    isolate("ann", "branch")
+    isolate("bo", "top")
+    _ = simulate(only: [], () => {
+      tasks.all(() => send("bo", "END 2"), () => send("cy", "PASSING floor3"))
+    })
+
+    shown = notices_at_sign_in("ann/2") + notices_at_sign_in("bo/2")
+    expect shown.has("ALARM 1 branch") and shown.has("FORECAST 5A 4A 3A")
+    expect not shown.any(line => line.starts_with("REOPEN"))
+  })
+}
+
+// Starts a server on tower C, where ann has an alarm, and has narrowed her plan from cw to bc.
+fn with_alarm_narrowed(scenario: fn()) {
+  with_tower(tower_c, () => {
+    isolate("ann", "b")
+    for request in ["PASSING ab", "PASSING bc", "ANSWER 4 closed", "FREED bc"] {
+      _ = ask("ann", request)
+    }
+
+    expect ask("ann", "NARROW 1") == ["PLAN 1 ea bc", "AFFECTS 1 1A 1B", "CLOSE 1 5 bc", "OK"]
+    expect apartments_after("cy/2", "HELLO {token_of("cy")}") == ["DRY", "FORECAST 1A 1B 1C"]
+    scenario()
+  })
+}
+
+test "a narrowed call keeps all its valves until its alarm is over" {
+  with_alarm_narrowed(() => {
+    expect ask("ann", "ANSWER 5 closed") == ["ANSWERED 1 5", "DRY 1C", "OK"]
+    expect ask("ann", "ANSWER 3 closed")
+      == ["ANSWERED 1 3", "ISOLATED 1 b", "REOPEN 1 6 cw", "DRY 1A 1B 1C", "FORECAST 1A 1B", "OK"]
+  })
+}
+
+test "a narrowed call that's blocked during its alarm keeps all its valves until it ends" {
+  with_alarm_narrowed(() => {
+    expect send("ann", "ANSWER 3 stuck")
+      == ["ANSWERED 1 3", "BLOCKED 1 b", "HALT 1 5 bc", "STUCK ab ea", "OK"]
+    expect send("ann", "END 1") == ["ENDED 1 b", "REOPEN 1 6 ab", "REOPEN 1 7 cw", "OK"]
+  })
+}
+
+test "other calls' valves reopen as usual if water already reaches an alarm's pipe" {
+  with_tower(tower_d, () => {
+    for (who, pipe) in [("ann", "riser"), ("bo", "branch"), ("cy", "top")] { isolate(who, pipe) }
+    expect ask("ann", "PASSING zone") == ["PLAN 1 main", "AFFECTS 1 5A 4A 3A", "STUCK zone", "OK"]
+    expect ask("cy", "END 3") == ["FINISHED 3", "OK"]
+    expect send("ann", "PASSING main")
+      == ["BLOCKED 1 riser", "ALARM 1 riser", "STUCK zone main", "OK"]
+    expect ask("bo", "END 2") == ["ENDED 2 branch", "REOPEN 2 4 floor3", "FORECAST", "OK"]
   })
 }
 

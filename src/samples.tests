@@ -33,3 +33,19 @@ pub const tower_c: List<Text> = [
   "VALVE ea east a", "VALVE ab a b", "VALVE bc b c", "VALVE cw c west",
   "APARTMENT 1A a", "APARTMENT 1B b", "APARTMENT 1C c",
 ]
+
+// Tower A, with one more pipe above the riser.
+//
+//     roof -main- top -zone- riser -floor3- branch
+pub const tower_d: List<Text> = [
+  "TANK roof",
+  "PIPE top",
+  "PIPE riser",
+  "PIPE branch",
+  "VALVE main roof top",
+  "VALVE zone top riser",
+  "VALVE floor3 riser branch",
+  "APARTMENT 5A top",
+  "APARTMENT 4A riser",
+  "APARTMENT 3A branch",
+]
