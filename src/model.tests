@@ -6,15 +6,16 @@ pub data Connection { ends: (Text, Text), valve: Text? }
 // Every pipe has one apartment, which is named after it.
 pub data Tower { tanks: List<Text>, pipes: List<Text>, connections: List<Connection> }
 
-// Makes a small tower with loops, dead ends, joints and parallel valves.
-pub fn random_tower(edit rng: random.Rng) -> Tower {
+// Makes a small tower with loops, dead ends, joints and parallel valves. In a tall one, each pipe
+// hangs from the last, so that many valves stand behind others.
+pub fn random_tower(edit rng: random.Rng, is_tall: Bool = false) -> Tower {
   tanks = List.filled_by(1 + rng.below(2), i => "t{i}")
-  pipes = List.filled_by(2 + rng.below(6), i => "p{i}")
+  pipes = List.filled_by(if is_tall { 7 } else { 2 + rng.below(6) }, i => "p{i}")
   places = tanks + pipes
 
   // Each pipe hangs from an earlier place, so all are fed.
   var pairs = List<(Int, Int)>()
-  for i in tanks.size..places.size { pairs.push((rng.below(i), i)) }
+  for i in tanks.size..places.size { pairs.push((if is_tall { i - 1 } else { rng.below(i) }, i)) }
 
   for _ in 0..rng.below(5) { pairs.push((rng.below(places.size), rng.below(places.size))) }
 

@@ -42,6 +42,27 @@ pub spec fn Notice.is_safe(self, pipework: Pipework, works: Works) -> Bool {
   }
 }
 
+// `shown` is the notices of any number of plumbers, and `shut` has each valve that would still be
+// closed if every offer in them were taken up. A repair that has an alarm gets no such offer, and
+// they'd bring no water to its pipe.
+pub proof fn no_offer_floods_an_alarm(
+  pipework: Pipework,
+  works: Works,
+  shown: [Notice],
+  shut: Set<Text>,
+  id: CallId,
+) {
+  require works.calls.get(id) is some(call) and works.is_exposed(call)
+  require every notice in shown { notice.is_safe(pipework, works) }
+  require every name in works.shut_now() {
+    shut.has(name) or any notice in shown { notice is :reopen(_, _, valve) and valve == name }
+  }
+
+  claim not any notice in shown { notice is :reopen(call, _, _) and call == id }
+  claim pipework.has_water(works.shut_now(), works.calls[id].pipe)
+    or not pipework.has_water(shut, works.calls[id].pipe)
+}
+
 // Whether the notice says how things stand, and is this plumber's to hear.
 pub spec fn Notice.is_accurate(self, works: Works, plumber: Str) -> Bool {
   match self {

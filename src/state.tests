@@ -468,7 +468,22 @@ fn World.hand_over(edit self) {
   }
 }
 
+// A plumber who has an alarm may have their pipe cut open.
+fn World.check_no_offer_floods_an_alarm(self) {
+  offers = @plumbers
+    .flat_map(plumber => plumber.screen().orders.values())
+    .filter(order => order.verb == "REOPEN")
+  left_closed = @reported.filter(name => not offers.any(offer => offer.valve == name))
+  for plumber in @plumbers {
+    for call, pipe in plumber.screen().alarms {
+      expect not offers.any(offer => offer.call == call)
+      if @dry_behind(@reported).has(pipe) { expect @dry_behind(left_closed).has(pipe) }
+    }
+  }
+}
+
 fn World.check_rules(edit self) {
+  @check_no_offer_floods_an_alarm()
   @hand_over()
   really_dry = @tower.dry_pipes(@closed.filter(name => not @leaking.has(name)))
   planned = @plumbers.flat_map(plumber => plumber.screen().plans.values().flat_map(plan => plan))
@@ -637,6 +652,34 @@ test "however plans are narrowed, nobody is flooded and no valve is kept shut fo
 
   world.obey()
   expect world.outgoing.is_empty()
+}
+
+// Random steps seldom leave a repair that has an alarm behind another's valves. Here ann loses her
+// isolation, and then bo's repairs give way.
+test "however isolations are lost, no offer to reopen floods a pipe that has an alarm" (seed: u32) {
+  (ann, bo) = (0, 1)
+  var rng = random.new(seed)
+  var world = World.new(model.random_tower(edit rng, is_tall: true))
+  for pipe in copy world.tower.pipes {
+    if rng.below(2) == 0 { world.repair(rng.below(2), pipe) }
+  }
+
+  world.obey()
+  for call in world.plumbers[ann].screen().calls.keys() {
+    plan = copy world.plumbers[ann].screen().plans.get(call) else continue
+    world.report_passing(bo, pick(edit rng, plan) else continue)
+    world.check_rules()
+  }
+
+  for call in world.plumbers[bo].screen().calls.keys() {
+    if rng.below(4) > 0 { world.end(bo, call) } else { world.narrow(bo, call) }
+    world.check_rules()
+  }
+
+  for _ in 0..40 {
+    world.take_step(edit rng)
+    world.check_rules()
+  }
 }
 
 test "an answer from before a reconnection doesn't isolate a pipe whose valve is open" {
