@@ -1,12 +1,11 @@
 # Notes
 
 ## Open questions
-- **Should `NARROW` keep an isolated repair isolated?** The ticket has the old valves reopened at once, which could flood an open pipe before the new ones are closed. Rule 2 outranks it. So the repair gets its new plan and its `CLOSE`s and stays `ISOLATED`, and the `REOPEN`s for its old plan wait until the whole new one is confirmed closed. Rule 13 outranks it too, so a lost plan's valves count as needed.
-- **Should a repair that has an `ALARM` wait in the same way?** I assumed not, since it isn't isolated and no rule asks for it. Once it has been narrowed, a closed valve that's in neither its plan nor a lost one gets its `REOPEN` at once, as the ticket says. Its pipe may still be cut open, though. Waiting would be safer for it, and would keep the neighbors dry for longer.
+There are none about the spec. REVIEWS.md has the gaps that are for the owner to decide.
 
 ## Rules that must always hold
 1. I'm told that my pipe is isolated only when every path to it, from every tank, goes through a valve that's confirmed closed.
-2. Once my pipe is isolated, it stays isolated until I end or cancel my repair, or anyone reports one of the valves that isolate it as `PASSING`. That holds even if I narrow my plan.
+2. Once my pipe is isolated, it stays isolated until I end or cancel my repair, or anyone reports one of the valves that isolate it as `PASSING`. That holds even if I narrow my plan: I get the new plan's `CLOSE`s and stay `ISOLATED`, and the `REOPEN`s for my old plan wait until the whole new one is confirmed closed.
 3. Nobody is told to reopen a valve that my repair relies on, whoever finishes or cancels.
 4. The list of dry apartments has every apartment without water, and no other.
 5. No valve is forgotten. If it was closed, or may have been, a call stays open until someone confirms that it's open, or it's in `JAMMED`.
@@ -17,9 +16,10 @@
 10. Once I've signed in and been shown my notices, nothing from my earlier connections changes anything.
 11. A drawing is replaced only by a request that names its number, and that number is never given to another.
 12. If a valve fails after my pipe was isolated, I'm not shown `ISOLATED` behind it until it's freed and confirmed closed again. I have an `ALARM` for as long as I'm not isolated.
-13. Nobody is told to reopen any valve of the plan that I lost that way until I end my repair. Once I've been isolated, the same goes for every plan that a passing valve takes from me, even one that wasn't fully closed yet.
-14. Once I've narrowed my plan and every order has been carried out, my call keeps no valve shut that isn't needed.
+13. Nobody is told to reopen any valve of the plan that I lost that way until I end my repair. Once I've been isolated, the same goes for every plan that a passing valve takes from me, even one that wasn't fully closed yet, and whether or not I narrow my plan.
+14. Once I've narrowed my plan and every order has been carried out, my call keeps no valve shut that isn't needed. A lost plan's valves count as needed, and so does whatever an `ALARM` relies on.
 15. If nobody sends `NARROW`, no plan is narrowed, and no valve is offered for reopening until its call ends.
+16. While I have an `ALARM`, my call has no `REOPEN`. If my pipe is still dry, carrying out every `REOPEN` in the tower would leave it dry.
 
 The server believes a restored backup, so these hold again only after README.md's steps for one.
 
@@ -44,8 +44,9 @@ The server believes a restored backup, so these hold again only after README.md'
 - A valve that's both passing and jammed has no call. Once it's freed it counts as closed, like any jammed valve.
 - The order that follows `FREED` is an order to close, even if it's halted, and so is a plan's order for a jammed valve. Either may be answered `stuck`, which says that the valve stands open, and neither may be answered `jammed`.
 - A repair relies on a lost plan's valves staying as they are. Nobody is told to close one that's open, unless a plan has it. One that had already been offered for reopening stays halted until the repair ends. If it's answered `jammed`, a `RETRY` is accepted, but its order starts as a `HALT` too.
+- The nearest closed valves that an `ALARM` relies on are chosen again after every change, and may include a jammed one, whose `RETRY` then starts as a `HALT`. The repair gets no `WAITING` for one that isn't in its plan.
 - `RETRY`'s call counts toward the 32. Its pipe may be a tank, or one that the plumber is already repairing.
-- A valve that a wider plan no longer needs stays closed until the repair ends, unless its call has been narrowed. A narrowed call gives up each closed valve as soon as it doesn't rely on it, even if its plan widens again or it's blocked. A shared valve passes to the oldest repair that relies on it, and is reopened by the last that has charge of it.
+- A valve that a wider plan no longer needs stays closed until the repair ends, unless its call has been narrowed. A narrowed call gives up each closed valve as soon as it doesn't rely on it, even if its plan widens again or it's blocked, but none during an `ALARM`. A shared valve passes to the oldest repair that relies on it, and is reopened by the last that has charge of it.
 - Any plumber may free a stuck valve. Blocked repairs are then planned again, and other plans stay as they are.
 - A `NARROW` whose plan comes out the same doesn't count as narrowing, so it reopens nothing.
 - `NARROW` can widen a plan that had fallen back on an avoided valve, if there's now a way round.

@@ -102,7 +102,7 @@ Notices can come at any time, and an app that has its reply has had all the noti
 | `ANSWERED call order` | The order is over. |
 | `WAITING call valve plumber` | The plan needs a valve whose order belongs to another call. `CLEARED call valve` ends the wait. A space or a control character in the plumber's name is sent as `_`. |
 | `DRY apartment…` | The apartments in the whole tower that have no water, going by the answers so far. |
-| `FORECAST apartment…` | Those that will have none once every order is carried out, including a `REOPEN` that waits for a narrowed plan to be closed. Two plans together can cut off more than each does alone. |
+| `FORECAST apartment…` | Those that will have none once every order is carried out, including a `REOPEN` that waits for a narrowed plan to be closed. A closed valve that an `ALARM` relies on counts as staying closed. Two plans together can cut off more than each does alone. |
 | `STUCK valve…` | The valves that won't close, or let water by. Plans go round them, and `DRY` and `FORECAST` count them as open. |
 | `JAMMED valve…` | The valves that are shut and won't open. `DRY` and `FORECAST` count them as closed, unless they're also in `STUCK`. |
 
@@ -114,13 +114,20 @@ Each of the call's closed valves that no repair relies on then gets a `REOPEN`, 
 
 **A repair that's isolated stays `ISOLATED`.** It relies on its old plan until every valve of the new one is confirmed closed, and only then do the old valves get their `REOPEN`s. If a new valve sticks, it's planned again as usual. If an old one is reported as passing meanwhile, it gets `ALARM`, and has lost that plan.
 
-A lost plan's valves are never reopened by `NARROW`. But a repair that has an `ALARM` isn't isolated, so its other valves get their `REOPEN`s at once. If its pipe is open, close the new valves first.
+A lost plan's valves are never reopened by `NARROW`. A repair that has an `ALARM` keeps its other valves too, until the `ALARM` is over.
 
 ### A valve that lets water by
 
 Any plumber may report one, by `PASSING` or in answer to any order. It joins `STUCK`, and every repair whose plan has it is planned again. One that was isolated, and now isn't, gets `ALARM`. An app that's offline, or is sending a drawing, hears of it late, so whoever reports a valve should also warn anyone who's working behind it.
 
 A repair that has been isolated may have its pipe cut open. So until it ends, it still relies on every valve of each plan that it loses this way, including the passing one, and nobody is told to reopen those.
+
+For as long as it has an `ALARM`, it also relies on:
+
+- every valve in its call's charge, even if it's narrowed or blocked
+- the nearest valves that keep its pipe dry, chosen as for a plan, but from all that `DRY` now counts as closed, avoided or not.
+
+A `REOPEN` for one of those is halted, and one that another call is done with passes to the oldest repair that relies on it. None gets a `CLOSE` for this reason. **If water already reaches the pipe, no valves keep it dry, so other calls' valves reopen as usual,** even if that lets more water in.
 
 The passing valve is still wound shut. Like any closed valve, it stays in a call's charge, passes to the oldest repair that relies on it, and is offered for reopening in the end. While it's in `STUCK`, answering `closed` means `passing`, and answering `open` leaves it there. After `FREED`, the call that has charge of it gets a `CLOSE` if any plan has the valve, or else a `HALT`, and it counts as open until that's answered.
 

@@ -15,7 +15,9 @@ pub fn random_tower(edit rng: random.Rng, is_tall: Bool = false) -> Tower {
 
   // Each pipe hangs from an earlier place, so all are fed.
   var pairs = List<(Int, Int)>()
-  for i in tanks.size..places.size { pairs.push((if is_tall { i - 1 } else { rng.below(i) }, i)) }
+  for i in tanks.size..places.size {
+    pairs.push((if is_tall { i - 1 } else { rng.below(i) }, i))
+  }
 
   for _ in 0..rng.below(5) { pairs.push((rng.below(places.size), rng.below(places.size))) }
 

@@ -1,7 +1,7 @@
 // What a plumber's app should be showing. It's worked out afresh from the saved state, so an app
 // that reconnects has missed nothing.
 import ./pipework { Pipework }
-import ./works { Call, CallId, OrderId, Valve, Works }
+import ./works { Barriers, Call, CallId, OrderId, Valve, Works }
 
 pub type Notice =
   | drawing(number: Int)
@@ -37,7 +37,9 @@ pub spec fn Notice.is_safe(self, pipework: Pipework, works: Works) -> Bool {
       works.calls.get(id) is some(call) and pipework.pipes.get(call.pipe)?.name == pipe
 
     // No repair counts on the valve, or is waiting for it.
-    :reopen(_, _, name) => not works.is_secure(name) and not works.must_stay_shut(name)
+    :reopen(id, _, name) => works.valves.get(name)?.call == id
+      and not works.is_secure(name)
+      and not works.must_stay_shut(works.barriers(pipework), name)
     else => true
   }
 }
@@ -53,6 +55,7 @@ pub proof fn no_offer_floods_an_alarm(
   id: CallId,
 ) {
   require works.calls.get(id) is some(call) and works.is_exposed(call)
+  require works.barriers(pipework) returns _
   require every notice in shown { notice.is_safe(pipework, works) }
   require every name in works.shut_now() {
     shut.has(name) or any notice in shown { notice is :reopen(_, _, valve) and valve == name }
@@ -61,10 +64,15 @@ pub proof fn no_offer_floods_an_alarm(
   claim not any notice in shown { notice is :reopen(call, _, _) and call == id }
   claim pipework.has_water(works.shut_now(), works.calls[id].pipe)
     or not pipework.has_water(shut, works.calls[id].pipe)
+
+  barrier = works.barriers(pipework)[id]
+  prove every name in barrier { works.must_stay_shut(works.barriers(pipework), name) }
+  prove every name in barrier { works.shut_now().has(name) }
+  prove every name in barrier { shut.has(name) }
 }
 
 // Whether the notice says how things stand, and is this plumber's to hear.
-pub spec fn Notice.is_accurate(self, works: Works, plumber: Str) -> Bool {
+pub spec fn Notice.is_accurate(self, pipework: Pipework, works: Works, plumber: Str) -> Bool {
   match self {
     :closing(id, _) => works.is_owner(plumber, id)
       and works.calls[id].stage is :planned(_)
@@ -83,11 +91,11 @@ pub spec fn Notice.is_accurate(self, works: Works, plumber: Str) -> Bool {
     :reopen(id, order, name) => works.has_asked(plumber, name, order)
       and works.valves[name].call == id
       and works.was_left_closed(name)
-      and not works.must_stay_shut(name)
+      and not works.must_stay_shut(works.barriers(pipework), name)
     :halt(id, order, name) => works.has_asked(plumber, name, order)
       and works.valves[name].call == id
       and if works.was_left_closed(name) {
-        works.must_stay_shut(name)
+        works.must_stay_shut(works.barriers(pipework), name)
       } else {
         not works.is_in_a_plan(name)
       }
@@ -107,7 +115,7 @@ pub spec fn Notice.is_exact(self, pipework: Pipework, works: Works) -> Bool {
     :affects(id, names) => works.calls.get(id)?.stage is some(:planned(valves))
       and names == pipework.dry_apartments(valves)
     :dry(names) => names == pipework.dry_apartments(works.shut_now())
-    :forecast(names) => names == pipework.dry_apartments(works.shut_soon())
+    :forecast(names) => names == pipework.dry_apartments(works.shut_soon(works.barriers(pipework)))
     else => true
   }
 }
@@ -166,7 +174,7 @@ pub fn for_plumber(drawing: Int?, pipework: Pipework, works: Works, plumber: Str
     every notice in result { notice.is_safe(pipework, works) }
   }
 
-  claim every notice in result { notice.is_accurate(works, plumber) }
+  claim every notice in result { notice.is_accurate(pipework, works, plumber) }
   claim every id, call in works.calls {
     if call.plumber == plumber { covers_call(result, works, id) }
   }
@@ -183,19 +191,34 @@ pub fn for_plumber(drawing: Int?, pipework: Pipework, works: Works, plumber: Str
   claim result.any(notice => notice is :stuck(_)) and result.any(notice => notice is :jammed(_))
   claim every notice in result { notice.is_exact(pipework, works) }
 
+  barriers = works.barriers(pipework)
   var notices = List<Notice>()
   if drawing is some(number) { notices.push(:drawing(number)) }
 
   for id, call in works.calls {
     invariant every notice in notices { notice.is_sound_for_call(pipework, works) }
+    invariant every notice in notices { notice.is_accurate(pipework, works, plumber) }
+    invariant every other, done in works.calls {
+      if done.plumber == plumber and not _rest.has(other) { covers_call(notices, works, other) }
+    }
 
-    if call.plumber == plumber { notices.append(about_call(pipework, works, id, call)) }
+    invariant every other, done in works.calls {
+      if done.plumber == plumber and not _rest.has(other) { covers_plan(notices, works, other) }
+    }
+
+    invariant every other, done in works.calls {
+      if done.plumber == plumber and not _rest.has(other) { covers_alarm(notices, works, other) }
+    }
+
+    if call.plumber == plumber {
+      notices.append(about_call(pipework, works, barriers, id, call))
+    }
   }
 
   notices.push(:stuck(works.stuck.keys()))
   notices.push(:jammed(works.jammed.keys()))
   notices.push(:dry(pipework.dry_apartments(works.shut_now())))
-  notices.push(:forecast(pipework.dry_apartments(works.shut_soon())))
+  notices.push(:forecast(pipework.dry_apartments(works.shut_soon(barriers))))
   notices
 }
 
@@ -204,10 +227,17 @@ spec fn Notice.is_sound_for_call(self, pipework: Pipework, works: Works) -> Bool
   @is_exact(pipework, works) and (not works.suits(pipework) or @is_safe(pipework, works))
 }
 
-fn about_call(pipework: Pipework, works: Works, id: CallId, call: Call) -> List<Notice> {
+fn about_call(
+  pipework: Pipework,
+  works: Works,
+  barriers: Barriers,
+  id: CallId,
+  call: Call,
+) -> List<Notice> {
+  proved require identical(barriers, works.barriers(pipework))
   proved require works.calls.has(id) and identical(works.calls[id], call)
   claim every notice in result { notice.is_sound_for_call(pipework, works) }
-  claim every notice in result { notice.is_accurate(works, call.plumber) }
+  claim every notice in result { notice.is_accurate(pipework, works, call.plumber) }
   claim every notice in result { notice is not :drawing(_) }
   claim covers_call(result, works, id) and covers_plan(result, works, id)
   claim covers_alarm(result, works, id)
@@ -220,7 +250,9 @@ fn about_call(pipework: Pipework, works: Works, id: CallId, call: Call) -> List<
   }
 
   for name, valve in works.valves {
-    if about_valve(works, id, call, name, valve) is some(notice) { notices.push(notice) }
+    if about_valve(pipework, works, barriers, id, call, name, valve) is some(notice) {
+      notices.push(notice)
+    }
   }
 
   notices
@@ -229,7 +261,7 @@ fn about_call(pipework: Pipework, works: Works, id: CallId, call: Call) -> List<
 fn status(pipework: Pipework, works: Works, id: CallId, call: Call) -> Notice {
   proved require works.calls.has(id) and identical(works.calls[id], call)
   claim result.is_sound_for_call(pipework, works)
-  claim result.is_accurate(works, call.plumber) and result.is_status_of(id)
+  claim result.is_accurate(pipework, works, call.plumber) and result.is_status_of(id)
   claim (result is :isolated(_, _)) == (works.is_isolated(call) and call.stage is :planned(_))
 
   pipe = pipework.pipes[call.pipe].name
@@ -241,17 +273,24 @@ fn status(pipework: Pipework, works: Works, id: CallId, call: Call) -> Notice {
 }
 
 // A call hears of its own orders, and of other calls' orders that hold it up.
-fn about_valve(works: Works, id: CallId, call: Call, name: Str, valve: Valve) -> Notice? {
+fn about_valve(
+  pipework: Pipework,
+  works: Works,
+  barriers: Barriers,
+  id: CallId,
+  call: Call,
+  name: Str,
+  valve: Valve,
+) -> Notice? {
+  proved require identical(barriers, works.barriers(pipework))
   proved require works.valves.get(name) == valve
   proved require works.calls.has(id) and identical(works.calls[id], call)
   claim (result is not none) == concerns(works, id, name)
   claim if result is some(notice) {
-    notice.is_about(id, name) and notice.is_accurate(works, call.plumber)
+    notice.is_about(id, name) and notice.is_accurate(pipework, works, call.plumber)
   }
 
-  claim every pipework: Pipework {
-    if result is some(notice) { notice.is_sound_for_call(pipework, works) }
-  }
+  claim if result is some(notice) { notice.is_sound_for_call(pipework, works) }
 
   if valve.call != id {
     is_held_up = call.needs(name) and valve.step is not :closed
@@ -265,7 +304,7 @@ fn about_valve(works: Works, id: CallId, call: Call, name: Str, valve: Valve) ->
     } else {
       :halt(id, order, name)
     }
-    :opening(order) => if works.relied_on_by(name) is not none {
+    :opening(order) => if works.relied_on_by(barriers, name) is not none {
       :halt(id, order, name)
     } else {
       :reopen(id, order, name)

@@ -174,8 +174,19 @@ pub fn Pipework.plan(self, pipe: PipeId, unusable: Set<Text>) -> Set<Text>? {
     }
   }
 
+  @nearest_valves(pipe, @valves().difference(unusable))
+}
+
+// The same, but it chooses from the `usable` valves.
+pub fn Pipework.nearest_valves(self, pipe: PipeId, usable: Set<Text>) -> Set<Text>? {
+  claim if result is some(valves) { @can_isolate_with(valves, pipe) }
+  claim if result is some(valves) {
+    every name in valves { usable.has(name) }
+  }
+
+  claim if result is none { @has_water(usable, pipe) }
+
   // The zone is what can't be separated from the pipe.
-  usable = @valves().difference(unusable)
   zone = @spread([pipe], usable)
   if @tanks().first_where(id => zone.has(id)) is some(tank) {
     proof water_flows_both_ways(self, usable, pipe, tank)
@@ -191,7 +202,6 @@ pub fn Pipework.plan(self, pipe: PipeId, unusable: Set<Text>) -> Set<Text>? {
   // Water stops only at an enclosing valve, and the zone ends only at usable ones.
   prove every name in valves { enclosing.has(name) }
   prove every name in enclosing { usable.has(name) }
-  prove every name in usable { not unusable.has(name) }
   proof sealed_off_is_cut_off(self, valves, wet, pipe)
   valves
 }

@@ -159,7 +159,7 @@ pub fn State.notices_for(self, plumber: Str) -> List<Notice> {
     every notice in result { notice.is_safe(@pipework().value, @works) }
   }
 
-  claim every notice in result { notice.is_accurate(@works, plumber) }
+  claim every notice in result { notice.is_accurate(@pipework().value, @works, plumber) }
   claim every id, call in @works.calls {
     if call.plumber == plumber {
       notices.covers_call(result, @works, id)
@@ -335,7 +335,7 @@ pub fn State.run(edit self, login: Login, command: Command) -> CallId? {
   match command {
     :repair(pipe) => return @works.open_call(pipework.value, plumber, pipe)
     :answer(order, position) => @works.answer(pipework.value, plumber, order, position)
-    :end(call) => @works.end_call(plumber, call)
+    :end(call) => @works.end_call(pipework.value, plumber, call)
     :avoid(call, valve) => @works.avoid(pipework.value, plumber, call, valve)
     :narrow(call) => @works.narrow(pipework.value, plumber, call)
     :passing(valve) => @works.report_passing(pipework.value, valve)

@@ -52,6 +52,7 @@ type World {
   avoided: Map<Text, List<Text>> = Map(),  // the valves that each call has gone round
   narrowed: Set<Text> = Set(),  // the calls whose plans a NARROW has changed
   outgoing: Map<Text, List<Text>> = Map(),  // the plans that isolate them until the new ones do
+  barriers: Map<Text, List<Text>> = Map(),  // for each call that has an alarm
   in_charge: Map<Text, Text> = Map(),  // the call that last had each valve
   given: Map<Text, Order> = Map(),  // every order so far, as its plumber first heard it
   answered: Set<Text> = Set(),
@@ -222,6 +223,10 @@ fn World.has_order(self, valve: Str) -> Bool {
   @given.any((number, order) => order.valve == valve and not @answered.has(number))
 }
 
+fn World.counts_as_closed(self, valve: Str) -> Bool {
+  (@reported.has(valve) or @jammed.has(valve)) and not @stuck.has(valve)
+}
+
 fn World.is_confirmed(self, valve: Str) -> Bool {
   @reported.has(valve) and not @stuck.has(valve) and not @has_order(valve)
 }
@@ -311,6 +316,7 @@ fn World.retry(edit self, who: Int, valve: Str) {
     @opened[call] = @plumbers[who].name
     set_member(edit @jammed, valve, false)
     @reported.push(valve)
+    @in_charge[valve] = call
 
     // It's an order to reopen, even if it's halted from the start.
     number = @given.keys().last() else panic("a retry has an order")
@@ -441,10 +447,29 @@ fn World.dry_behind(self, closed: [Text]) -> List<Text> {
   @tower.dry_pipes((closed + @jammed).filter(name => not @stuck.has(name)))
 }
 
+// The nearest valves that keep each alarm's pipe dry, of those that DRY counts as closed.
+fn World.find_barriers(self) -> Map<Text, List<Text>> {
+  open = @tower.valves().filter(name => not @counts_as_closed(name))
+  var barriers = Map<Text, List<Text>>()
+  for plumber in @plumbers {
+    for call, pipe in plumber.screen().alarms {
+      barriers[call] = @tower.nearest_valves(pipe, open) else []
+    }
+  }
+
+  barriers
+}
+
+fn World.alarm_relies_on(self, call: Str, valve: Text) -> Bool {
+  @barriers.get(call) is some(valves)
+    and (valves.has(valve) or (@reported.has(valve) and @in_charge[valve] == call))
+}
+
 fn World.relies_on(self, call: Str, valve: Text) -> Bool {
   @plumbers.any(plumber => plumber.screen().plans.get(call) is some(plan) and plan.has(valve))
     or (@lost.get(call) is some(valves) and valves.has(valve))
     or (@outgoing.get(call) is some(valves) and valves.has(valve))
+    or @alarm_relies_on(call, valve)
 }
 
 fn World.is_under_way(self, call: Str) -> Bool {
@@ -484,10 +509,12 @@ fn World.check_no_offer_floods_an_alarm(self) {
 
 fn World.check_rules(edit self) {
   @check_no_offer_floods_an_alarm()
+  @barriers = @find_barriers()
   @hand_over()
   really_dry = @tower.dry_pipes(@closed.filter(name => not @leaking.has(name)))
   planned = @plumbers.flat_map(plumber => plumber.screen().plans.values().flat_map(plan => plan))
-  needed = planned + @lost.values().flat_map(valves => valves)
+  held = @reported.filter(name => @barriers.any((call, _) => @alarm_relies_on(call, name)))
+  needed = planned + @lost.values().flat_map(valves => valves) + held
   relied_on = needed + @outgoing.values().flat_map(valves => valves)
   ordered = @plumbers.flat_map(plumber => plumber.screen().orders.values())
   valves_with_orders = ordered.map(order => order.valve)

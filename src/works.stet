@@ -52,6 +52,10 @@ pub type Position =
   | passing  // It's wound shut, but lets water by.
   | jammed   // It's shut, and won't open.
 
+// For each repair that has an alarm, the nearest closed valves that keep its pipe dry. It has none
+// if water reaches the pipe. They change with any valve in the tower, so they aren't saved.
+pub type Barriers = Map<CallId, Set<Text>>
+
 pub type Works {
   pub readonly calls: Map<CallId, Call> = Map(),
   pub readonly valves: Map<Text, Valve> = Map(),  // Any other is open, or jammed.
@@ -127,11 +131,6 @@ pub fn Call.relies_on(self, name: Str) -> Bool {
   @will_rely_on(name) or (@stage is not :ended and @is_leaving(name))
 }
 
-// Whether the call should keep this closed valve, if it has charge of it.
-fn Call.keeps(self, name: Str) -> Bool {
-  if @is_narrowed { @relies_on(name) } else { @stage is not :ended }
-}
-
 pub fn Valve.order(self) -> OrderId? {
   match @step {
     :closing(order) | :opening(order) => order
@@ -145,16 +144,47 @@ pub fn Works.is_needed(self, name: Str) -> Bool {
   @calls.any((_, call) => call.needs(name))
 }
 
+pub fn Works.barriers(self, pipework: Pipework) -> Barriers {
+  claim every id: CallId {
+    result.has(id) == (@calls.get(id) is some(call) and @is_exposed(call))
+  }
+
+  claim every id, valves in result { @is_barrier(pipework, @calls[id].pipe, valves) }
+
+  var barriers = Map<CallId, Set<Text>>()
+  for id, call in @calls {
+    if @has_alarm(call) {
+      barriers[id] = pipework.nearest_valves(call.pipe, @shut_now()) else Set()
+    }
+  }
+
+  barriers
+}
+
+// A repair that has an alarm also relies on its barrier, and on every valve in its call's charge.
+fn Works.alarm_relies_on(self, barriers: Barriers, id: CallId, name: Str) -> Bool {
+  barriers.get(id) is some(valves) and (valves.has(name) or @valves.get(name)?.call == id)
+}
+
 // Returns the oldest repair that relies on this valve.
-pub fn Works.relied_on_by(self, name: Str) -> CallId? {
-  claim (result is not none) == @must_stay_shut(name)
-  claim if result is some(id) { @calls.get(id) is some(call) and call.relies_on(name) }
+pub fn Works.relied_on_by(self, barriers: Barriers, name: Str) -> CallId? {
+  claim (result is not none) == @must_stay_shut(barriers, name)
+  claim if result is some(id) {
+    @calls.get(id) is some(call) and (call.relies_on(name) or barriers.has(id))
+  }
 
   for id, call in @calls {
-    if call.relies_on(name) { return id }
+    if call.relies_on(name) or @alarm_relies_on(barriers, id, name) { return id }
   }
 
   none
+}
+
+// Whether the call should keep this closed valve, which it has charge of.
+fn Works.keeps(self, barriers: Barriers, id: CallId, name: Str) -> Bool {
+  call = @calls[id]
+  if not call.is_narrowed { return call.stage is not :ended }
+  call.relies_on(name) or @alarm_relies_on(barriers, id, name)
 }
 
 pub fn Works.is_confirmed_closed(self, name: Str) -> Bool {
@@ -203,19 +233,26 @@ pub fn Works.shut_now(self) -> Set<Text> {
   shut.difference(@stuck)
 }
 
-// The valves that will hold water back once every order has been carried out.
-pub fn Works.shut_soon(self) -> Set<Text> {
+// The valves that will hold water back once every order has been carried out. A closed one that an
+// alarm relies on counts as staying closed.
+pub fn Works.shut_soon(self, barriers: Barriers) -> Set<Text> {
   claim every name: Text {
-    result.has(name) == ((@will_be_closed(name) or @jammed.has(name)) and not @stuck.has(name))
+    result.has(name)
+      == ((@will_be_closed(barriers, name) or @jammed.has(name)) and not @stuck.has(name))
   }
 
   var shut = copy @jammed
   for name, valve in @valves {
+    invariant every other: Text {
+      shut.has(other)
+        == (@jammed.has(other) or (@will_be_closed(barriers, other) and not _rest.has(other)))
+    }
+
     ends_shut = match valve.step {
       :closing(_) => @is_needed(name)
-      :closed =>
-        not @calls[valve.call].is_narrowed or @calls.any((_, call) => call.will_rely_on(name))
-      :opening(_) => @relied_on_by(name) is not none
+      :closed => not @calls[valve.call].is_narrowed
+        or @calls.any((id, call) => call.will_rely_on(name) or @alarm_relies_on(barriers, id, name))
+      :opening(_) => @relied_on_by(barriers, name) is not none
     }
 
     if ends_shut { shut.add(name) }
@@ -247,7 +284,7 @@ pub fn Works.open_call(edit self, pipework: Pipework, plumber: Str, pipe_name: S
 
   @last_call += 1
   @calls[@last_call] = Call { plumber, pipe, stage: plan(pipework, pipe, @stuck, Set()) }
-  @settle()
+  @settle(pipework)
   @last_call
 }
 
@@ -322,7 +359,7 @@ pub fn Works.answer(
   prove not (old self).is_secure(name)
   prove if (old self).minds_stuck_valves(pipework) { @minds_stuck_valves(pipework) }
   prove every id, _ in old @calls { keeps_isolation(old self, self, id) }
-  @settle()
+  @settle(pipework)
 }
 
 // Records that a valve which was confirmed closed lets water by. Any plumber may find that out.
@@ -344,12 +381,15 @@ pub fn Works.report_passing(edit self, pipework: Pipework, name: Str) {
 
   if not @is_confirmed_closed(name) { fail Rejection.not_closed }
   @mark_passing(pipework, name)
-  @settle()
+  @settle(pipework)
 }
 
 // Ends a repair, whether it's done or canceled. Its unanswered orders still need answers, since the
 // plumber may have turned those valves already.
-pub fn Works.end_call(edit self, plumber: Str, id: CallId) {
+pub fn Works.end_call(edit self, pipework: Pipework, plumber: Str, id: CallId) {
+  claim if (old self).suits(pipework) { @suits(pipework) }
+  claim if (old self).minds_stuck_valves(pipework) { @minds_stuck_valves(pipework) }
+  claim keeps_avoiding(pipework, old self, self)
   claim succeeds == ((old @calls).get(id)?.plumber == plumber)
   claim if succeeds { not @is_under_way(id) } else { identical(self, old self) }
   claim every other, _ in old @calls {
@@ -358,19 +398,9 @@ pub fn Works.end_call(edit self, plumber: Str, id: CallId) {
         and @is_under_way(other) == (old self).is_under_way(other))
   }
 
-  claim every pipework: Pipework {
-    if (old self).suits(pipework) { @suits(pipework) }
-  }
-
-  claim every pipework: Pipework {
-    if (old self).minds_stuck_valves(pipework) { @minds_stuck_valves(pipework) }
-  }
-
-  claim every pipework: Pipework { keeps_avoiding(pipework, old self, self) }
-
   @check_owner(plumber, id)
   @calls[id].stage = :ended
-  @settle()
+  @settle(pipework)
 }
 
 // Widens one call's plan past a valve that isn't stuck, as when nobody can get to it, or the
@@ -406,7 +436,7 @@ pub fn Works.avoid(edit self, pipework: Pipework, plumber: Str, id: CallId, name
   prove (old self).is_way_round(pipework, call, name, valves)
   @calls[id].stage = :planned(valves)
   @calls[id].avoided = avoided
-  @settle()
+  @settle(pipework)
 }
 
 // Moves one call to the nearest valves that work now.
@@ -444,7 +474,7 @@ pub fn Works.narrow(edit self, pipework: Pipework, plumber: Str, id: CallId) {
   // These steps keep the proof quick.
   prove every other, _ in old @calls { other == id or keeps_isolation(old self, self, other) }
   prove if (old self).secures((old @calls)[id]) { @is_narrowed_and_isolated(id) }
-  @settle()
+  @settle(pipework)
 }
 
 // Records that a stuck valve works again. Plans that already go round it are left alone.
@@ -473,7 +503,7 @@ pub fn Works.free(edit self, pipework: Pipework, name: Str) {
 
   // This step keeps the proof quick.
   prove if (old self).minds_stuck_valves(pipework) { @minds_stuck_valves(pipework) }
-  @settle()
+  @settle(pipework)
 }
 
 // Opens a call whose only job is to reopen a jammed valve. As with any order to reopen, a repair
@@ -503,7 +533,7 @@ pub fn Works.retry(edit self, pipework: Pipework, plumber: Str, name: Str) -> Ca
   @calls[@last_call] = Call { plumber, pipe: link.from, stage: :ended }
   @last_order += 1
   @valves[name] = Valve { call: @last_call, step: :opening(@last_order) }
-  @settle()
+  @settle(pipework)
   @last_call
 }
 
@@ -675,7 +705,7 @@ fn Works.replan(edit self, pipework: Pipework, is_affected: pure fn(Call) -> Boo
 // ## Settling
 
 // Gives whatever orders the plans now call for. Every change ends with this.
-fn Works.settle(edit self) {
+fn Works.settle(edit self, pipework: Pipework) {
   claim every id, call in @calls {
     (old @calls).get(id) is some(earlier) and call.follows(earlier)
   }
@@ -692,7 +722,7 @@ fn Works.settle(edit self) {
   @drop_outgoing_plans()
   spec dropped = self
   @order_closures()
-  @release_valves()
+  @release_valves(pipework)
 
   // The valves that isolate a repair are left as they are, and no others are confirmed closed.
   prove every _, call in @calls {
@@ -762,7 +792,7 @@ fn Works.order_closures(edit self) {
 
 // The closed valves that a call is done with pass to a repair that relies on them, or else are
 // offered for reopening.
-fn Works.release_valves(edit self) {
+fn Works.release_valves(edit self, pipework: Pipework) {
   claim every name: Text {
     if (old self).is_secure(name) and not @is_secure(name) {
       every _, call in @calls { not call.relies_on(name) }
@@ -775,23 +805,29 @@ fn Works.release_valves(edit self) {
 
   claim @has_released_valves()
 
+  // Passing a valve on or offering it leaves it shut, so these stay the same throughout.
+  barriers = @barriers(pipework)
   names = @valves.keys()
   for done, name in names {
     invariant every i in 0..done {
       @valves.get(names[i]) is some(valve)
-        and (valve.step is not :closed or @may_keep(valve.call, names[i]))
+        and (valve.step is not :closed or (old self).may_keep(valve.call, names[i]))
     }
 
     Valve { call, step } = copy @valves[name]
-    if step is not :closed or @calls[call].keeps(name) { continue }
+    if step is not :closed or @keeps(barriers, call, name) { continue }
 
-    if @relied_on_by(name) is some(heir) {
+    if @relied_on_by(barriers, name) is some(heir) {
       @valves[name] = Valve { call: heir, step: :closed }
     } else {
       @last_order += 1
       @valves[name] = Valve { call, step: :opening(@last_order) }
     }
   }
+
+  // No valve has been confirmed closed, so no alarm is over.
+  prove every name: Text { (old self).is_secure(name) or not @is_secure(name) }
+  prove every _, call in @calls { @is_exposed(call) or not (old self).is_exposed(call) }
 
   // This step keeps the proof quick.
   prove every name, _ in @valves { names.has(name) }

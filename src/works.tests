@@ -80,12 +80,12 @@ test "a shared valve is reopened by the last repair to end" {
   second = works.repair("bo", "c")
   works.leave("ab bc e cd", :closed)
 
-  works.end_call("ann", first)
+  works.end_call(tower, "ann", first)
   expect works.offered() == "ab" and works.isolates(second)
   works.leave("ab", :open)
   expect not works.calls.has(first)
 
-  works.end_call("bo", second)
+  works.end_call(tower, "bo", second)
   expect works.offered() == "bc e cd"
   works.leave("bc e cd", :open)
   expect works.calls.is_empty() and works.valves.is_empty()
@@ -95,7 +95,7 @@ test "a closure that's confirmed after a cancellation serves the repair that wai
   var works = Works {}
   first = works.repair("ann", "spur")
   second = works.repair("bo", "spur")
-  works.end_call("ann", first)
+  works.end_call(tower, "ann", first)
   works.leave("ds", :closed)
   expect works.offered() == "" and works.isolates(second) and not works.calls.has(first)
 }
@@ -105,7 +105,7 @@ test "a valve that has been offered doesn't count as closed until its plumber an
   var works = Works {}
   first = works.repair("ann", "spur")
   works.leave("ds", :closed)
-  works.end_call("ann", first)
+  works.end_call(tower, "ann", first)
 
   second = works.repair("ann", "spur")
   expect not works.isolates(second)
@@ -117,8 +117,8 @@ test "a valve that has been offered doesn't count as closed until its plumber an
 test "only its plumber can end a call" {
   var works = Works {}
   call = works.repair("ann", "b")
-  expect works.end_call("bo", call) fails :not_yours
-  expect works.end_call("ann", call + 1) fails :no_call
+  expect works.end_call(tower, "bo", call) fails :not_yours
+  expect works.end_call(tower, "ann", call + 1) fails :no_call
 }
 
 fn Works.plan_of(self, id: CallId) -> Text {
@@ -144,7 +144,7 @@ test "a valve that a wider plan no longer needs stays closed until the repair en
 
   works.leave("e", :closed)
   expect works.isolates(call)
-  works.end_call("ann", call)
+  works.end_call(tower, "ann", call)
   expect works.offered() == "w ab e"
 }
 
@@ -165,7 +165,7 @@ test "a valve that won't reopen isn't recorded as letting water through" {
   var works = Works {}
   call = works.repair("ann", "spur")
   works.leave("ds", :closed)
-  works.end_call("ann", call)
+  works.end_call(tower, "ann", call)
   expect works.leave("ds", :stuck) fails :was_closed
 }
 
@@ -230,7 +230,7 @@ test "only a valve that's confirmed closed, and has no order, can be reported as
   works.report_passing(tower, "ab")
   expect works.report_passing(tower, "ab") fails :not_closed
 
-  works.end_call("ann", call)
+  works.end_call(tower, "ann", call)
   expect works.report_passing(tower, "bc") fails :not_closed
 }
 
@@ -243,14 +243,15 @@ test "a passing valve widens every plan that has it, and no longer dries anythin
     expect works.plan_of(call) == "cd ad" and not works.isolates(call)
   }
 
-  expect works.shut_now().is_empty() and works.shut_soon().keys() == ["cd", "ad"]
+  expect works.shut_now().is_empty()
+    and works.shut_soon(works.barriers(tower)).keys() == ["cd", "ad"]
 }
 
 test "a passing valve is offered for reopening until it's open, and stays stuck" {
   var works = Works {}
   call = works.repair("ann", "spur")
   works.leave("ds", :closed)
-  works.end_call("ann", call)
+  works.end_call(tower, "ann", call)
   works.leave("ds", :passing)
 
   works.leave("ds", each(Position.closed, Position.passing))
@@ -284,9 +285,9 @@ test "a repair relies on each plan that it has lost, until it ends" {
   works.leave("e cd", :closed)
   works.report_passing(tower, "e")
 
-  works.end_call("ann", first)
+  works.end_call(tower, "ann", first)
   expect works.calls[second].stage is :blocked and works.offered() == ""
-  works.end_call("bo", second)
+  works.end_call(tower, "bo", second)
   expect works.offered() == "ab bc e cd"
 }
 
@@ -295,7 +296,7 @@ test "a repair that was never isolated doesn't rely on a plan that it has lost" 
   first = works.repair("ann", "spur")
   _ = works.repair("bo", "spur")
   works.leave("ds", :passing)
-  works.end_call("ann", first)
+  works.end_call(tower, "ann", first)
   expect works.offered() == "ds"
 }
 
@@ -306,7 +307,7 @@ test "a repair that was isolated also relies on a plan that it loses before it's
   works.leave("ds cd", :closed)
   works.report_passing(tower, "ds")
   works.leave("ad", :passing)
-  works.end_call("ann", first)
+  works.end_call(tower, "ann", first)
   expect works.offered() == ""
 }
 
@@ -315,7 +316,7 @@ test "a passing valve goes to the oldest repair that relies on it" {
   calls = ["ann", "bo", "cy"].map(plumber => works.repair(plumber, "spur"))
   works.leave("ds", :closed)
   works.report_passing(tower, "ds")
-  works.end_call("ann", calls[0])
+  works.end_call(tower, "ann", calls[0])
   expect works.valves["ds"].call == calls[1]
 }
 
@@ -325,7 +326,7 @@ test "a halted offer can be answered jammed, and the repair that waits is then s
   var works = Works {}
   first = works.repair("ann", "spur")
   works.leave("ds", :closed)
-  works.end_call("ann", first)
+  works.end_call(tower, "ann", first)
   second = works.repair("bo", "spur")
   works.leave("ds", :jammed)
   expect not works.calls.has(first) and not works.isolates(second)
@@ -341,12 +342,12 @@ test "a valve that's passing and jammed counts as closed once it's freed, but is
   var works = Works {}
   first = works.repair("ann", "spur")
   works.leave("ds", :closed)
-  works.end_call("ann", first)
+  works.end_call(tower, "ann", first)
   for position in [Position.passing, Position.jammed] { works.leave("ds", position) }
-  expect works.shut_now().is_empty() and works.shut_soon().is_empty()
+  expect works.shut_now().is_empty() and works.shut_soon(works.barriers(tower)).is_empty()
 
   works.free(tower, "ds")
-  expect works.shut_now().has("ds") and works.shut_soon().has("ds")
+  expect works.shut_now().has("ds") and works.shut_soon(works.barriers(tower)).has("ds")
   second = works.repair("bo", "spur")
   expect not works.isolates(second)
 }
@@ -359,7 +360,7 @@ test "a retry is refused for a valve that isn't jammed, then one that's in hand,
   for i in [0, 32] {
     call = works.open_call(pipework, "bo", "p{i}")
     works.answer(pipework, "bo", works.order_for("v{i}"), :closed)
-    works.end_call("bo", call)
+    works.end_call(pipework, "bo", call)
     works.answer(pipework, "bo", works.order_for("v{i}"), :jammed)
   }
 
@@ -391,7 +392,7 @@ test "a valve that a narrowed call is done with passes to a repair that relies o
   works.narrow(tower, "ann", first)
   expect works.offered() == "" and works.isolates(second) and works.valves["w"].call == second
 
-  works.end_call("bo", second)
+  works.end_call(tower, "bo", second)
   expect works.offered() == "w ad" and works.valves["ab"].call == first
 }
 
@@ -429,7 +430,7 @@ test "narrowing moves a plan off an avoided valve, once there's a way round agai
   expect works.plan_of(call) == "w bc ad"
 }
 
-test "a repair with an alarm keeps the plan that it lost when it's narrowed, and no other valve" {
+test "a narrowed repair keeps every valve during its alarm, and then just its plan and a lost one" {
   var works = Works {}
   call = works.repair("ann", "spur")
   works.leave("ds", :closed)
@@ -438,7 +439,10 @@ test "a repair with an alarm keeps the plan that it lost when it's narrowed, and
   works.leave("e", :closed)
   works.free(tower, "cd")
   works.narrow(tower, "ann", call)
-  expect works.plan_of(call) == "cd ad" and works.offered() == "e"
+  expect works.plan_of(call) == "cd ad" and works.offered() == ""
+
+  works.leave("cd ad", :closed)
+  expect works.isolates(call) and works.offered() == "e"
 }
 
 test "a repair that's narrowed again before its new plan is closed stays behind the first" {

@@ -18,12 +18,15 @@ pub spec fn Works.is_under_order(self, name: Text) -> Bool {
 }
 
 // Whether a call has charge of the valve, and it's wound shut once any order has been carried out.
-spec fn Works.will_be_closed(self, name: Text) -> Bool {
+spec fn Works.will_be_closed(self, barriers: Barriers, name: Text) -> Bool {
   @valves.get(name) is some(valve)
     and if @is_under_order(name) {
-      @is_in_a_plan(name) or (@was_left_closed(name) and @must_stay_shut(name))
+      @is_in_a_plan(name) or (@was_left_closed(name) and @must_stay_shut(barriers, name))
     } else {
-      not @is_narrowed(valve.call) or @is_in_a_plan(name) or @is_in_a_lost_plan(name)
+      not @is_narrowed(valve.call)
+        or @is_in_a_plan(name)
+        or @is_in_a_lost_plan(name)
+        or @is_held_by_an_alarm(barriers, name)
     }
 }
 
@@ -35,11 +38,28 @@ spec fn Works.is_in_a_lost_plan(self, name: Text) -> Bool {
   any _, call in @calls { call.stage is not :ended and call.lost.has(name) }
 }
 
-// Whether it's in a repair's plan, in one that the repair has lost, or in its outgoing one.
-pub spec fn Works.must_stay_shut(self, name: Text) -> Bool {
-  @is_in_a_plan(name) or @is_in_a_lost_plan(name) or any _, call in @calls {
-    call.stage is not :ended and call.outgoing is some(valves) and valves.has(name)
+// Whether these valves are all shut, and cut the pipe off unless water already reaches it.
+spec fn Works.is_barrier(self, pipework: Pipework, pipe: Int, valves: Set<Text>) -> Bool {
+  every name in valves { @shut_now().has(name) }
+    and (pipework.is_cut_off_by(valves, pipe) or pipework.has_water(@shut_now(), pipe))
+}
+
+// Whether a repair that has an alarm has it in its barrier, or in its call's charge.
+spec fn Works.is_held_by_an_alarm(self, barriers: Barriers, name: Text) -> Bool {
+  any id, _ in @calls {
+    barriers.get(id) is some(valves) and (valves.has(name) or @valves.get(name)?.call == id)
   }
+}
+
+// Whether it's in a repair's plan, in one that the repair has lost, or in its outgoing one, or an
+// alarm relies on it.
+pub spec fn Works.must_stay_shut(self, barriers: Barriers, name: Text) -> Bool {
+  @is_in_a_plan(name)
+    or @is_in_a_lost_plan(name)
+    or @is_held_by_an_alarm(barriers, name)
+    or any _, call in @calls {
+      call.stage is not :ended and call.outgoing is some(valves) and valves.has(name)
+    }
 }
 
 // Whether the call's plan has this valve, and another call has its order.
@@ -128,13 +148,16 @@ pub spec fn Works.has_no_early_offer(self) -> Bool {
 }
 
 // Once every order has been carried out, a narrowed call has only the valves of its plan, and of
-// the plans that it has lost.
+// the plans that it has lost, unless it has an alarm.
 pub proof fn a_narrowed_call_keeps_no_spare_valve(pipework: Pipework, works: Works) {
   require works.suits(pipework), works.minds_stuck_valves(pipework), works.is_settled()
   require every name: Text { not works.is_under_order(name) }
   claim every name, valve in works.valves {
     works.calls.get(valve.call) is some(call)
-      and (not call.is_narrowed or call.needs(name) or call.lost.has(name))
+      and (not call.is_narrowed
+        or call.needs(name)
+        or call.lost.has(name)
+        or works.is_exposed(call))
   }
 
   an_isolated_repair_has_a_plan(pipework, works)
@@ -266,7 +289,11 @@ spec fn Works.has_ordered_closures(self) -> Bool {
 spec fn Works.may_keep(self, id: Int, name: Text) -> Bool {
   @calls.get(id) is some(call)
     and call.stage is not :ended
-    and (not call.is_narrowed or call.needs(name) or call.lost.has(name) or call.is_leaving(name))
+    and (not call.is_narrowed
+      or call.needs(name)
+      or call.lost.has(name)
+      or call.is_leaving(name)
+      or @is_exposed(call))
 }
 
 spec fn Works.has_released_valves(self) -> Bool {
