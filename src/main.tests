@@ -1092,6 +1092,70 @@ test "a retry's order is halted while a repair that lost its plan relies on the 
   })
 }
 
+test "a leak can be reported while its valve is on offer, and no repair is isolated behind it" {
+  with_tower(tower_a, () => {
+    isolate("ann", "branch")
+    _ = ask("ann", "END 1")
+    expect ask("bo", "PASSING floor3") == ["STUCK floor3", "DRY", "OK"]
+    expect sign_in("ann/2").has("REOPEN 1 2 floor3")
+    expect ask("bo", "PASSING floor3") == ["ERR not_closed"]
+
+    _ = receive("cy")
+    expect send("cy", "REPAIR branch")
+      == ["CLOSING 2 branch", "PLAN 2 main", "CLOSE 2 3 main", "OK 2"]
+    expect ask("cy", "PASSING main") == ["ERR not_closed"]
+    expect ask("ann/2", "ANSWER 2 closed") == ["ANSWERED 1 2", "REOPEN 1 4 floor3", "OK"]
+    expect receive("cy") == []
+  })
+}
+
+test "a repair that waits at a halted offer goes round the valve once its leak is reported" {
+  with_tower(tower_a, () => {
+    isolate("ann", "branch")
+    _ = ask("ann", "END 1")
+    expect ask("cy", "REPAIR branch").has("WAITING 2 floor3 ann")
+    expect receive("ann") == ["HALT 1 2 floor3"]
+
+    expect ask("bo", "PASSING floor3").last() == "OK"
+    expect receive("cy") == ["CLEARED 2 floor3", "PLAN 2 main", "CLOSE 2 3 main", "STUCK floor3"]
+    expect receive("ann") == ["REOPEN 1 2 floor3", "STUCK floor3"]
+  })
+}
+
+test "when a leak is reported just as its halted offer is answered, nobody is left behind it" {
+  with_tower(tower_a, () => {
+    isolate("ann", "branch")
+    _ = ask("ann", "END 1")
+    _ = ask("cy", "REPAIR branch")
+    (_, to_bo) = simulate(only: [], () => {
+      tasks.all(() => send("ann", "ANSWER 2 closed"), () => send("bo", "PASSING floor3"))
+    })
+
+    shown = sign_in("cy/2")
+    expect to_bo.has("OK") and shown.has("CLOSING 2 branch") and shown.has("PLAN 2 main")
+  })
+}
+
+test "a jammed valve's leak can be reported, and it stays jammed" {
+  with_floor3_jammed(() => {
+    expect ask("bo", "PASSING floor3") == ["STUCK floor3", "DRY", "FORECAST", "OK"]
+
+    if each(false, true) { power_loss() } else { kill() }
+    start([])
+    expect sign_in("cy/2") == ["DRAWING 1", "STUCK floor3", "JAMMED floor3", "OK"]
+    expect ask("cy/2", "REPAIR branch").has("PLAN 2 main")
+  })
+}
+
+test "an order to close a jammed valve is halted once its leak is reported" {
+  with_floor3_jammed(() => {
+    expect ask("cy", "REPAIR branch").has("CLOSE 2 3 floor3")
+    expect send("cy", "PASSING floor3")
+      == ["PLAN 2 main", "HALT 2 3 floor3", "CLOSE 2 4 main", "STUCK floor3", "OK"]
+    expect send("cy", "ANSWER 3 closed") == ["ANSWERED 2 3", "JAMMED", "OK"]
+  })
+}
+
 // The server saved this before valves could pass or jam. It has tower A, and ann's branch isolated.
 const data_without_failures = embed "../test/no_failed_valves/"
 
