@@ -236,7 +236,7 @@ spec fn State.allows(self, pipework: Pipework, plumber: Str, command: Command) -
     :end(call) => @works.is_owner(plumber, call)
     :avoid(call, valve) => @works.may_avoid(pipework, plumber, call, valve)
     :narrow(call) => @works.may_narrow(plumber, call)
-    :passing(valve) => @works.is_secure(valve)
+    :passing(valve) => @works.counts_as_closed(valve)
     :free(valve) => @works.may_free(valve)
     :retry(valve) => @works.may_retry(plumber, valve)
   }

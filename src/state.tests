@@ -232,10 +232,10 @@ fn World.is_confirmed(self, valve: Str) -> Bool {
 }
 
 fn World.report_passing(edit self, who: Int, valve: Str) {
-  is_confirmed = @is_confirmed(valve)
+  is_closed = @counts_as_closed(valve)
   plans = @plans()
-  expect @send(who, "PASSING {valve}") == if is_confirmed { "OK" } else { "ERR not_closed" }
-  if not is_confirmed { return }
+  expect @send(who, "PASSING {valve}") == if is_closed { "OK" } else { "ERR not_closed" }
+  if not is_closed { return }
 
   @leaking.push_unique(valve)
   @stuck.push(valve)

@@ -217,9 +217,7 @@ pub fn Works.has_alarm(self, call: Call) -> Bool {
 
 // The valves that held water back when a plumber last reported on them.
 pub fn Works.shut_now(self) -> Set<Text> {
-  claim every name: Text {
-    result.has(name) == ((@was_left_closed(name) or @jammed.has(name)) and not @stuck.has(name))
-  }
+  claim every name: Text { result.has(name) == @counts_as_closed(name) }
 
   var shut = copy @jammed
   for name, valve in @valves {
@@ -367,7 +365,7 @@ pub fn Works.report_passing(edit self, pipework: Pipework, name: Str) {
   claim if (old self).suits(pipework) { @suits(pipework) }
   claim if (old self).minds_stuck_valves(pipework) { @minds_stuck_valves(pipework) }
   claim keeps_avoiding(pipework, old self, self)
-  claim succeeds == (old self).is_secure(name)
+  claim succeeds == (old self).counts_as_closed(name)
   claim if succeeds { @stuck.has(name) } else { identical(self, old self) }
   claim every other: Text {
     other == name or @stuck.has(other) == (old @stuck).has(other)
@@ -378,6 +376,9 @@ pub fn Works.report_passing(edit self, pipework: Pipework, name: Str) {
   }
 
   claim if succeeds { records_lost_plans(old self, self, name) }
+  claim every other: Text, order: Int {
+    @has_order(other, order) or not (old self).has_order(other, order)
+  }
 
   if not @is_confirmed_closed(name) { fail Rejection.not_closed }
   @mark_passing(pipework, name)

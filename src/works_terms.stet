@@ -13,6 +13,11 @@ pub spec fn Works.is_secure(self, name: Text) -> Bool {
   @valves.get(name) is some(valve) and valve.step is :closed and not @stuck.has(name)
 }
 
+// Whether DRY takes it to be holding water back.
+pub spec fn Works.counts_as_closed(self, name: Text) -> Bool {
+  (@was_left_closed(name) or @jammed.has(name)) and not @stuck.has(name)
+}
+
 pub spec fn Works.is_under_order(self, name: Text) -> Bool {
   @valves.get(name) is some(valve) and valve.step is :closing(_) | :opening(_)
 }
