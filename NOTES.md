@@ -40,8 +40,7 @@ The server believes a restored backup, so these hold again only after README.md'
 - A valve has one order at a time. Other repairs that need it wait for the answer, even if its call was canceled, or go round it with `AVOID`.
 - A repair that needs a valve which was already offered for reopening halts that offer, and waits for its answer. A halted order comes back if it's needed again before it's answered.
 - An order that's answered with the valve unmoved is given again, under a new number, if it's still needed.
-- A passing valve isn't confirmed closed, and nor is a jammed one, so `PASSING` gets `ERR not_closed` for both.
-- A valve that's both passing and jammed has no call. Once it's freed it counts as closed, like any jammed valve.
+- A valve that's both passing and jammed has no call, unless it still has an order from before its leak was reported. Once it's freed it counts as closed, like any jammed valve.
 - The order that follows `FREED` is an order to close, even if it's halted, and so is a plan's order for a jammed valve. Either may be answered `stuck`, which says that the valve stands open, and neither may be answered `jammed`.
 - A repair relies on a lost plan's valves staying as they are. Nobody is told to close one that's open, unless a plan has it. One that had already been offered for reopening stays halted until the repair ends. If it's answered `jammed`, a `RETRY` is accepted, but its order starts as a `HALT` too.
 - The nearest closed valves that an `ALARM` relies on are chosen again after every change, and may include a jammed one, whose `RETRY` then starts as a `HALT`. The repair gets no `WAITING` for one that isn't in its plan.

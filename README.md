@@ -71,7 +71,7 @@ Each request gets one reply, `OK` or `ERR reason`. src/rejection.stet explains t
 | `REPLACE number n` | The next n lines replace the drawing that has this number. It gets `ERR outdated` if there's no drawing or that isn't its number, and otherwise `ERR busy` if a call is open. |
 | `REPAIR pipe` | Opens a call. The reply is `OK call`. |
 | `ANSWER order closed`, `open`, `stuck`, `passing` or `jammed` | Says how you left an order's valve. Don't touch it afterward. `stuck` means that it stands open and won't close, `passing` that it's wound shut but lets water by, and `jammed` that it's shut and won't open. |
-| `PASSING valve` | Says that a closed valve lets water by. It gets `ERR not_closed` unless the valve is confirmed closed, with no order. |
+| `PASSING valve` | Says that a closed valve lets water by. It gets `ERR not_closed` unless `DRY` counts the valve as closed, as it does one that's jammed or has an order to reopen, but none that's in `STUCK`. |
 | `AVOID call valve` | Widens your plan past a valve that nobody is closing. |
 | `NARROW call` | Moves your plan to the nearest valves that work now. The refusals, in order, are `ERR no_call`, `ERR not_yours`, and `ERR no_plan` if the call is blocked or has ended. |
 | `END call`, `CANCEL call` | Ends the repair. The two do the same. |
@@ -118,7 +118,7 @@ A lost plan's valves are never reopened by `NARROW`. A repair that has an `ALARM
 
 ### A valve that lets water by
 
-Any plumber may report one, by `PASSING` or in answer to any order. It joins `STUCK`, and every repair whose plan has it is planned again. One that was isolated, and now isn't, gets `ALARM`. An app that's offline, or is sending a drawing, hears of it late, so whoever reports a valve should also warn anyone who's working behind it.
+Any plumber may report one, by `PASSING` or in answer to any order. It joins `STUCK`, and every repair whose plan has it is planned again. After `PASSING`, any order for the valve stays, with its number, and a jammed valve stays in `JAMMED`. A repair that was isolated, and now isn't, gets `ALARM`. An app that's offline, or is sending a drawing, hears of it late, so whoever reports a valve should also warn anyone who's working behind it.
 
 A repair that has been isolated may have its pipe cut open. So until it ends, it still relies on every valve of each plan that it loses this way, including the passing one, and nobody is told to reopen those.
 

@@ -9,7 +9,7 @@ pub type Rejection =
   | too_many  // This plumber has too many open calls.
   | not_stuck  // The valve isn't recorded as stuck.
   | not_jammed  // The valve isn't recorded as jammed.
-  | not_closed  // The valve isn't confirmed closed, or it has an order.
+  | not_closed  // DRY doesn't count the valve as closed.
   | was_closed  // A valve that was to be reopened can't be stuck open.
   | not_reopening  // Only a valve that was to be reopened can be jammed.
   | not_pending  // The call isn't waiting for that valve to be closed.

@@ -71,7 +71,7 @@ pub type Works {
 
   // Nothing but a plumber's answer closes a valve, opens it or takes it off the books. Freeing or
   // retrying one only asks about it again.
-  claim every method except [answer, free, retry, mark_passing] {
+  claim every method except [answer, free, retry] {
     every name: Text { keeps_position(old self, self, name) }
   }
 
@@ -341,7 +341,10 @@ pub fn Works.answer(
       @valves.retain((other, _) => other != name)
       @mark_stuck(pipework, name)
     }
-    :passing => @mark_passing(pipework, name)
+    :passing => {
+      @mark_passing(pipework, name)
+      @valves[name] = Valve { call, step: :closed }
+    }
     :jammed => {
       if @valves[name].step is not :opening(_) { fail Rejection.not_reopening }
       @valves.retain((other, _) => other != name)
@@ -360,7 +363,7 @@ pub fn Works.answer(
   @settle(pipework)
 }
 
-// Records that a valve which was confirmed closed lets water by. Any plumber may find that out.
+// Records that a valve which counts as closed lets water by. Any plumber may find that out.
 pub fn Works.report_passing(edit self, pipework: Pipework, name: Str) {
   claim if (old self).suits(pipework) { @suits(pipework) }
   claim if (old self).minds_stuck_valves(pipework) { @minds_stuck_valves(pipework) }
@@ -380,7 +383,7 @@ pub fn Works.report_passing(edit self, pipework: Pipework, name: Str) {
     @has_order(other, order) or not (old self).has_order(other, order)
   }
 
-  if not @is_confirmed_closed(name) { fail Rejection.not_closed }
+  if not @shut_now().has(name) { fail Rejection.not_closed }
   @mark_passing(pipework, name)
   @settle(pipework)
 }
@@ -578,9 +581,8 @@ fn Works.valve_with_order(self, order: OrderId) -> Text? {
   none
 }
 
-// It's still wound shut, so it stays in its call's charge.
+// It's still wound shut, so it stays jammed, or in its call's charge with any order that it has.
 fn Works.mark_passing(edit self, pipework: Pipework, name: Str) {
-  proved require @valves.has(name)
   claim if (old self).suits(pipework) { @suits(pipework) }
   claim if (old self).minds_stuck_valves(pipework) { @minds_stuck_valves(pipework) }
   claim keeps_avoiding(pipework, old self, self)
@@ -590,13 +592,7 @@ fn Works.mark_passing(edit self, pipework: Pipework, name: Str) {
     @stuck.has(other) == (other == name or (old @stuck).has(other))
   }
 
-  claim @valves.get(name) == Valve { call: (old @valves)[name].call, step: :closed }
-  claim every other: Text {
-    other == name or @valves.get(other) == (old @valves).get(other)
-  }
-
   @note_lost_plans(name)
-  @valves[name].step = :closed
   @mark_stuck(pipework, name)
 }
 

@@ -221,7 +221,7 @@ test "a plan that has fallen back on an avoided valve can still go round another
 
 // ## Valves that let water by
 
-test "only a valve that's confirmed closed, and has no order, can be reported as passing" {
+test "only a valve that counts as closed can be reported as passing, and it keeps its order" {
   var works = Works {}
   call = works.repair("ann", "b")
   for name in ["ab", "w", "nope"] { expect works.report_passing(tower, name) fails :not_closed }
@@ -231,7 +231,9 @@ test "only a valve that's confirmed closed, and has no order, can be reported as
   expect works.report_passing(tower, "ab") fails :not_closed
 
   works.end_call(tower, "ann", call)
-  expect works.report_passing(tower, "bc") fails :not_closed
+  order = works.order_for("bc")
+  works.report_passing(tower, "bc")
+  expect works.stuck.has("bc") and works.order_for("bc") == order
 }
 
 test "a passing valve widens every plan that has it, and no longer dries anything out" {
@@ -331,7 +333,6 @@ test "a halted offer can be answered jammed, and the repair that waits is then s
   works.leave("ds", :jammed)
   expect not works.calls.has(first) and not works.isolates(second)
   expect works.valves["ds"].call == second and works.shut_now().has("ds")
-  expect works.report_passing(tower, "ds") fails :not_closed
 
   position = each(Position.open, Position.closed, Position.stuck, Position.passing)
   works.leave("ds", position)
