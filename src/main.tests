@@ -1059,6 +1059,31 @@ test "a new drawing forgets the jammed valves that it doesn't have" {
   })
 }
 
+test "a drawing that lacks a bad valve is refused, until the valve has been reopened and freed" {
+  renamed = tower_a.map(line => line.replace("floor3", "f3"))
+  with_floor3_jammed(() => {
+    expect replace_drawing("ann", 1, []) == ["ERR missing_valve"]
+    expect replace_drawing("ann", 5, []) == ["ERR outdated"]
+    expect ask("ann", "PASSING floor3") == ["STUCK floor3", "DRY", "FORECAST", "OK"]
+    expect sign_in("ann/2") == ["DRAWING 1", "STUCK floor3", "JAMMED floor3", "OK"]
+
+    expect ask("ann/2", "RETRY floor3").last() == "OK 2"
+    expect replace_drawing("ann/2", 1, []) == ["ERR busy"]
+    expect ask("ann/2", "ANSWER 3 open").has("FINISHED 2")
+    expect replace_drawing("ann/2", 1, renamed) == ["ERR missing_valve"]
+
+    _ = ask("ann/2", "FREED floor3")
+    expect replace_drawing("ann/2", 1, renamed) == ["DRAWING 2", "OK"]
+  })
+}
+
+test "a pipe or an apartment with a bad valve's name doesn't stand in for it" {
+  with_floor3_jammed(() => {
+    drawing: List<Text> = ["TANK t", "PIPE floor3", "JOINT t floor3", "APARTMENT floor3 floor3"]
+    expect replace_drawing("ann", 1, drawing) == ["ERR missing_valve"]
+  })
+}
+
 test "a jammed valve isolates nothing until somebody has looked at it again" {
   with_floor3_jammed(() => {
     expect ask("cy", "REPAIR branch")
