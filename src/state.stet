@@ -49,6 +49,9 @@ pub State is saved_state.Stored {
     // A number stands for one drawing, and is never given to another.
     proved require keeps_drawing(before, after) or has_next_drawing(before, after)
 
+    // No new drawing makes the server forget a bad valve.
+    proved require keeps_drawing(before, after) or keeps_bad_valves(before, after)
+
     // A login that has been replaced never counts again.
     proved require every login: Login {
       after.has_replaced(login) or not before.has_replaced(login)
@@ -90,6 +93,14 @@ spec fn has_next_drawing(before: State, after: State) -> Bool {
   after.drawings.row(drawn) is not none
     and after.last_drawing
       == if before.drawings.row(drawn) is none { 1 } else { before.last_drawing + 1 }
+}
+
+// Whether the same valves are stuck and jammed, and they're all in the drawing.
+spec fn keeps_bad_valves(before: State, after: State) -> Bool {
+  identical(after.works.stuck, before.works.stuck)
+    and identical(after.works.jammed, before.works.jammed)
+    and after.drawings.row(drawn) is some(pipework)
+    and after.works.has_bad_valves_in(pipework.value)
 }
 
 spec fn State.has_replaced(self, login: Login) -> Bool {
@@ -203,7 +214,7 @@ pub fn State.replace_drawing(edit self, login: Login, number: Int, take pipework
 }
 
 // Whether the drawing is now this one. If it was already, nothing has changed. Otherwise it has the
-// next number, and the stuck and jammed valves that it still has.
+// next number, and every stuck or jammed valve.
 spec fn has_loaded(before: State, after: State, pipework: Pipework) -> Bool {
   if before.has_drawing(pipework) { return identical(after, before) }
   after.has_drawing(pipework)
@@ -212,13 +223,7 @@ spec fn has_loaded(before: State, after: State, pipework: Pipework) -> Bool {
     and identical(after.logins, before.logins)
     and identical(after.works.calls, before.works.calls)
     and identical(after.works.valves, before.works.valves)
-    and every name: Text {
-      after.works.stuck.has(name) == (before.works.stuck.has(name) and pipework.valves().has(name))
-    }
-    and every name: Text {
-      after.works.jammed.has(name)
-        == (before.works.jammed.has(name) and pipework.valves().has(name))
-    }
+    and keeps_bad_valves(before, after)
 }
 
 fn State.change_drawing(edit self, take pipework: Pipework) {

@@ -125,12 +125,11 @@ fn World.offer(edit self, who: Int, take tower: Tower, number: Int?) {
     expect reply == "ERR outdated"
   } else if not @is_idle() {
     expect reply == "ERR busy"
+  } else if (@stuck + @jammed).any(name => not tower.valves().has(name)) {
+    expect reply == "ERR missing_valve"
   } else {
     expect reply == "OK"
     @drawing_number += 1
-    @stuck.retain(name => tower.valves().has(name))
-    @jammed.retain(name => tower.valves().has(name))
-    @closed.retain(name => tower.valves().has(name))
     @tower = tower
   }
 
@@ -623,7 +622,11 @@ test "whatever the plumbers do, nobody is flooded and no valve is forgotten" (se
     expect world.closed.sorted() == world.jammed.sorted() and world.is_idle()
     for who in 0..world.plumbers.size { world.offer_at_random(who, edit rng) }
 
-    world.offer(0, model.random_tower(edit rng), world.drawing_number)
+    // Many of these lack a bad valve, so it can take a few to rebuild the tower.
+    for _ in 0..4 {
+      world.offer(0, model.random_tower(edit rng), world.drawing_number)
+    }
+
     world.check_rules()
   }
 

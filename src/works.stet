@@ -75,6 +75,15 @@ pub type Works {
     every name: Text { keeps_position(old self, self, name) }
   }
 
+  // Nothing else forgets that a valve is stuck, or that it's jammed.
+  claim every method except [free] {
+    every name in old @stuck { @stuck.has(name) }
+  }
+
+  claim every method except [answer, retry] {
+    every name in old @jammed { @jammed.has(name) }
+  }
+
   // A repair that's isolated stays so until it's ended, or one of its valves fails. `narrow`
   // changes its plan, and claims that it's still isolated.
   claim every pub method except [end_call, report_passing, narrow] {

@@ -67,6 +67,15 @@ pub spec fn Works.must_stay_shut(self, barriers: Barriers, name: Text) -> Bool {
     }
 }
 
+// Whether each stuck or jammed valve is a valve of the pipework.
+pub spec fn Works.has_bad_valves_in(self, pipework: Pipework) -> Bool {
+  every name: Text {
+    if @stuck.has(name) or @jammed.has(name) {
+      any link in pipework.links { link.valve == name }
+    }
+  }
+}
+
 // Whether the call's plan has this valve, and another call has its order.
 pub spec fn Works.is_held_up(self, id: Int, name: Text) -> Bool {
   @calls.get(id)?.stage is some(:planned(valves))
