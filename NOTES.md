@@ -20,6 +20,7 @@ There are none about the spec. REVIEWS.md has the gaps that are for the owner to
 14. Once I've narrowed my plan and every order has been carried out, my call keeps no valve shut that isn't needed. A lost plan's valves count as needed, and so does whatever an `ALARM` relies on.
 15. If nobody sends `NARROW`, no plan is narrowed, and no valve is offered for reopening until its call ends.
 16. While I have an `ALARM`, my call has no `REOPEN`. If my pipe is still dry, carrying out every `REOPEN` in the tower would leave it dry.
+17. No new drawing makes the server forget a stuck, passing or jammed valve.
 
 The server believes a restored backup, so these hold again only after README.md's steps for one.
 
@@ -27,7 +28,7 @@ The server believes a restored backup, so these hold again only after README.md'
 - Water can flow either way through any pipe, and every tank is full. Heights and check valves aren't modeled.
 - An apartment draws from one pipe. One with two supplies can be drawn as two, such as `12A.kitchen` and `12A.bath`.
 - A plan leaves out the valves that lead only to dead ends, such as an apartment's own stopcock. The water that's standing in those can still drain back to the repair.
-- One server holds one tower. A valve stays stuck or jammed if a new drawing has its name.
+- One server holds one tower. A valve is known by its name, so it stays stuck or jammed wherever a new drawing puts it.
 - Two drawings are the same if they have the same pipes, links and apartments, each in the same order, and each link's ends the same way round. An empty drawing counts as a drawing, so after `LOAD 0` it takes a `REPLACE` to load another.
 - A drawing that was saved before drawings had numbers is number 1.
 - A drawing is refused if some pipe has no path from a tank, since that pipe would count as isolated with nothing closed.

@@ -68,7 +68,7 @@ Each request gets one reply, `OK` or `ERR reason`. src/rejection.stet explains t
 |-|-|
 | `HELLO token` | Signs in, and replaces the plumber's earlier connection. It has to come first, within 10 seconds. |
 | `LOAD n` | The next n lines are the first drawing. Once there is one, any other gets `ERR different`. |
-| `REPLACE number n` | The next n lines replace the drawing that has this number. It gets `ERR outdated` if there's no drawing or that isn't its number, and otherwise `ERR busy` if a call is open. |
+| `REPLACE number n` | The next n lines replace the drawing that has this number. The refusals, in order, are `ERR outdated` if there's no drawing or that isn't its number, `ERR busy` if a call is open, and `ERR missing_valve` if the new one lacks a valve that's in `STUCK` or `JAMMED`. |
 | `REPAIR pipe` | Opens a call. The reply is `OK call`. |
 | `ANSWER order closed`, `open`, `stuck`, `passing` or `jammed` | Says how you left an order's valve. Don't touch it afterward. `stuck` means that it stands open and won't close, `passing` that it's wound shut but lets water by, and `jammed` that it's shut and won't open. |
 | `PASSING valve` | Says that a closed valve lets water by. It gets `ERR not_closed` unless `DRY` counts the valve as closed, as it does one that's jammed or has an order to reopen, but none that's in `STUCK`. |
@@ -82,6 +82,8 @@ Each request gets one reply, `OK` or `ERR reason`. src/rejection.stet explains t
 A drawing's lines are `TANK name`, `PIPE name`, `VALVE name from to`, `JOINT from to` (a link with no valve) and `APARTMENT name pipe`. Declare a pipe or a tank before you use it. A bad drawing gets `ERR drawing line fault` before any other refusal, and src/drawing.stet explains the faults. One that's the same as the current one always gets `OK` and changes nothing, so `LOAD` and `REPLACE` are safe to send twice.
 
 Any plumber may send `REPLACE`, but it's a person's decision, and never something that an app sends as it starts. An app that gets `ERR different` or `ERR outdated` should tell its plumber, since its copy may be the one that's out of date.
+
+To remove or rename a valve that's in `STUCK`, first send `FREED`. For one that's in `JAMMED`, first send `RETRY`, and answer `open`. A valve that's in both needs both. The server then takes it for a good one, under any name.
 
 Notices can come at any time, and an app that has its reply has had all the notices up to then. Each replaces the last one on the same subject. After `HELLO`, an app gets all that still apply, so it should forget the notices that it had before.
 
@@ -133,7 +135,7 @@ The passing valve is still wound shut. Like any closed valve, it stays in a call
 
 ### A valve that won't reopen
 
-Answer its order with `jammed`. That only answers an order to reopen, halted or not, and any other gets `ERR not_reopening`. The call gives up the valve, so it can finish, and the drawing can be replaced. The valve stays in `JAMMED` if the new drawing has its name.
+Answer its order with `jammed`. That only answers an order to reopen, halted or not, and any other gets `ERR not_reopening`. The call gives up the valve, so it can finish, and the drawing can be replaced. The new drawing has to have the valve, which stays in `JAMMED`.
 
 A jammed valve isolates nothing until somebody has looked at it again, so a plan that has it gets the usual `CLOSE`. Any other answer for the valve takes it out of `JAMMED`.
 
@@ -162,12 +164,12 @@ The server believes a restored backup. It would declare pipes isolated behind va
 4. Sign in with each plumber's token, and `END` all their calls. If the backup has calls under a name that has left `TOKENS`, put the name back first.
 5. Go to every valve in the tower, and open it, since the server doesn't know of those that were closed after the backup. If one won't open, or has to stay closed, hold off until it can be opened. For one that's in `JAMMED`, get a `REOPEN` first, by `RETRY`, or if it has a `HALT`, by answering that with `closed`.
 6. Sign in as each plumber again, and answer all their orders with `open`. Nobody should have a call left, and `JAMMED` should be empty.
-7. `LOAD` the drawing of the tower as it is today. If that gets `ERR different`, `REPLACE` the server's. Send `FREED` for any valve in `STUCK` that has been mended. The server has forgotten any valve that was found passing after the backup, so tell every plumber to answer `passing` when they're asked to close one of those.
+7. Send `FREED` for any valve in `STUCK` that has been mended, removed or renamed. `LOAD` the drawing of the tower as it is today. If that gets `ERR different`, `REPLACE` the server's. The server has forgotten any valve that was found passing after the backup, so tell every plumber to answer `passing` when they're asked to close one of those.
 8. Restart the server on its usual address. Each plumber opens a new call, and waits for its `ISOLATED`.
 
 ## What's proved
 
-These hold for any pipework and any sequence of requests, starting from an empty data folder. They take the drawing as true, and each answer as still true when it arrives, and assume that the store works. A new drawing that leaves out a valve's name makes the server forget that it's stuck or jammed, so the rules below stop covering it, even if it's still shut.
+These hold for any pipework and any sequence of requests, starting from an empty data folder. They take the drawing as true, and each answer as still true when it arrives, and assume that the store works.
 
 A call *has charge of* a valve from its first order until it's reported open, stuck or jammed, or passes to another call. A call is *narrowed* once a `NARROW` has changed its plan. A plan is *lost* when one of its valves is reported as passing, if its repair is isolated or has been.
 

@@ -22,7 +22,6 @@ claim never uses Works.avoid except [State.run]
 claim never uses Works.report_passing except [State.run]
 claim never uses Works.free except [State.run]
 claim never uses Works.retry except [State.run]
-claim never uses Works.change_pipework except [State.change_drawing]
 claim never uses State.change_drawing except [talk.respond]
 claim never uses State.run except [talk.respond]
 claim never uses State.load except [talk.respond]

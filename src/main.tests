@@ -241,7 +241,7 @@ test "a stuck valve widens the plan, until there's no way to isolate the pipe" {
   })
 }
 
-test "a new drawing keeps the stuck valves that it still has" {
+test "a new drawing has to have every stuck valve, and they stay stuck" {
   with_ring(() => {
     for request in [
       "REPAIR b", "ANSWER 1 stuck", "ANSWER 3 stuck", "CANCEL 1", "ANSWER 2 open", "ANSWER 4 open",
@@ -249,8 +249,10 @@ test "a new drawing keeps the stuck valves that it still has" {
       _ = send("ann", request)
     }
 
-    expect replace_drawing("ann", 1, ["TANK t", "PIPE p", "VALVE w t p"])
-      == ["DRAWING 2", "STUCK w", "OK"]
+    drawing: List<Text> = ["TANK t", "PIPE p", "VALVE w t p"]
+    expect replace_drawing("ann", 1, drawing) == ["ERR missing_valve"]
+    expect replace_drawing("ann", 1, drawing + ["VALVE ab t p"]) == ["DRAWING 2", "OK"]
+    expect sign_in("ann/2").has("STUCK ab w")
   })
 }
 
@@ -531,7 +533,7 @@ const changes: List<(List<Text>, Text)> = [
   (["REPAIR spur", "ANSWER 1 closed"], "END 1\nANSWER 2 closed\nREPAIR a"),
   (
     ["REPAIR spur", "ANSWER 1 stuck", "END 1", "ANSWER 2 open", "ANSWER 3 open"],
-    "REPLACE 1 3\nTANK t\nPIPE p\nVALVE v t p",
+    "REPLACE 1 3\nTANK t\nPIPE p\nVALVE ds t p",
   ),
 ]
 
@@ -1049,13 +1051,6 @@ test "a jammed valve lets its call finish, and stays shut in a new drawing until
       == ["ENDED 2 riser", "REOPEN 2 3 floor3", "JAMMED", "FORECAST", "OK 2"]
     expect ask("bo/2", "ANSWER 3 open") == ["FINISHED 2", "ANSWERED 2 3", "DRY", "OK"]
     expect ask("bo/2", "RETRY floor3") == ["ERR not_jammed"]
-  })
-}
-
-test "a new drawing forgets the jammed valves that it doesn't have" {
-  with_floor3_jammed(() => {
-    expect replace_drawing("ann", 1, ring) == ["DRAWING 2", "JAMMED", "OK"]
-    expect replace_drawing("ann", 2, tower_a) == ["DRAWING 3", "OK"]
   })
 }
 

@@ -17,3 +17,4 @@ pub type Rejection =
   | different  // There's a drawing already, and it isn't this one.
   | outdated  // There's no drawing, or it doesn't have that number.
   | busy  // A call is open, so the pipework can't change, or it isn't done with the valve.
+  | missing_valve  // The new drawing lacks a valve that's stuck or jammed.

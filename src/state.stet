@@ -68,7 +68,7 @@ spec fn State.is_valid(self) -> Bool {
   has_right_plans = if @drawings.row(drawn) is some(pipework) {
     @works.suits(pipework.value) and @works.minds_stuck_valves(pipework.value)
   } else {
-    @works.calls.is_empty()
+    @works.calls.is_empty() and @works.stuck.is_empty() and @works.jammed.is_empty()
   }
 
   has_right_plans
@@ -204,7 +204,9 @@ pub fn State.replace_drawing(edit self, login: Login, number: Int, take pipework
   claim succeeds
     == ((old self).is_current(login)
       and ((old self).has_drawing(pipework)
-        or ((old self).drawing_number() == number and old @works.calls.is_empty())))
+        or ((old self).drawing_number() == number
+          and old @works.calls.is_empty()
+          and (old @works).has_bad_valves_in(pipework))))
   claim if succeeds { has_loaded(old self, self, pipework) } else { identical(self, old self) }
 
   @check_current(login)
@@ -227,7 +229,7 @@ spec fn has_loaded(before: State, after: State, pipework: Pipework) -> Bool {
 }
 
 fn State.change_drawing(edit self, take pipework: Pipework) {
-  @works.change_pipework(pipework)
+  @works.check_new_pipework(pipework)
   @last_drawing = (@drawing_number() else 0) + 1
   @drawings.put(drawn, Frozen.of(pipework))
   @revision += 1

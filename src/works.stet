@@ -268,6 +268,15 @@ pub fn Works.shut_soon(self, barriers: Barriers) -> Set<Text> {
   shut.difference(@stuck)
 }
 
+// Fails unless this may be the new drawing.
+pub fn Works.check_new_pipework(self, pipework: Pipework) {
+  claim succeeds == (@calls.is_empty() and @has_bad_valves_in(pipework))
+
+  if not @calls.is_empty() { fail Rejection.busy }
+  drawn = pipework.valves()
+  if not drawn.has_all(@stuck) or not drawn.has_all(@jammed) { fail Rejection.missing_valve }
+}
+
 // ## Changes
 
 pub fn Works.open_call(edit self, pipework: Pipework, plumber: Str, pipe_name: Str) -> CallId {
@@ -548,24 +557,6 @@ pub fn Works.retry(edit self, pipework: Pipework, plumber: Str, name: Str) -> Ca
   @valves[name] = Valve { call: @last_call, step: :opening(@last_order) }
   @settle(pipework)
   @last_call
-}
-
-// Prepares for a new drawing. A valve that keeps its name stays stuck or jammed.
-pub fn Works.change_pipework(edit self, pipework: Pipework) {
-  claim succeeds == (old @calls).is_empty()
-  claim every name in @stuck {
-    (old @stuck).has(name) and (fails or pipework.valves().has(name))
-  }
-
-  claim every name in old @stuck { @stuck.has(name) or not pipework.valves().has(name) }
-  claim every name: Text {
-    @jammed.has(name) == ((old @jammed).has(name) and (fails or pipework.valves().has(name)))
-  }
-
-  if not @calls.is_empty() { fail Rejection.busy }
-  drawn = pipework.valves()
-  @stuck.retain_all(drawn)
-  @jammed.retain_all(drawn)
 }
 
 fn Works.calls_of(self, plumber: Str) -> List<Call> {
