@@ -1,8 +1,8 @@
 // These tests run the real main on a simulated network, disk and clock.
 import tasks
 import server/scenarios {
-  checkpoint, close, kill, power_loss, send_sigterm, set_disk_fault, start, stored_rows, wait,
-  write_bytes, write_bytes_until,
+  checkpoint, close, kill, power_loss, send_sigterm, set_disk_fault, start, start_command,
+  stored_rows, wait, write_bytes, write_bytes_until,
 }
 import ./samples { ring, tower_a, tower_b, tower_c, tower_d }
 
@@ -82,6 +82,38 @@ test "a plumber's name, or a token that's nearly theirs, gets the same refusal a
   with_server(() => {
     expect last_words("stranger", "HELLO {guess}") == "ERR token\n"
   })
+}
+
+// Starts the server with this TOKENS. Returns what it said if it refuses, or none if it listens.
+fn refusal_of(listed: Str) -> Text? {
+  var refusal: Text? = none
+  scenarios.run(main, autostart: false, settings: ["TOKENS={listed}"], () => {
+    server = start_command("--listen 127.0.0.1:8090")
+    exit_code = server.wait_for_exit(5s)
+    expect server.stdout().contains("listening") == (exit_code is none)
+    if exit_code is not none {
+      expect exit_code == 2
+      refusal = server.stdout() + server.stderr()
+    }
+  })
+
+  refusal
+}
+
+test "the server doesn't start if two plumbers have one name" {
+  third = each("ann", "ann2")
+  listed = each(
+    "ann:0123456789abcdef,bo:fedcba9876543210,{third}:00112233445566778899",
+    `{"0123456789abcdef":"ann","fedcba9876543210":"bo","00112233445566778899":"` + "{third}\"}",
+  )
+  refusal = refusal_of(listed)
+  expect (refusal is none) == (third == "ann2")
+  if refusal is some(message) {
+    expect message.contains("ann")
+    for token in ["0123456789abcdef", "fedcba9876543210", "00112233445566778899"] {
+      expect not message.contains(token)
+    }
+  }
 }
 
 test "a line that isn't a request closes the connection" {
