@@ -1,4 +1,5 @@
 // These tests run the real main on a simulated network, disk and clock.
+import random
 import tasks
 import server/scenarios {
   checkpoint, close, kill, power_loss, send_sigterm, set_disk_fault, start, start_command,
@@ -113,6 +114,30 @@ test "the server doesn't start if two plumbers have one name" {
     for token in ["0123456789abcdef", "fedcba9876543210", "00112233445566778899"] {
       expect not message.contains(token)
     }
+  }
+}
+
+test "however TOKENS is written, the server starts only if each token is a different plumber's" (
+  seed: u32,
+) {
+  var rng = random.new(seed)
+  choices: List<Text> = ["Zed", "zed", "Zed Lee", "Zoë"]
+  names = List.filled_by(1 + rng.below(4), _ => copy choices[rng.below(choices.size)])
+  tokens =
+    List.filled_by(names.size, i => "{i}{["", ":", "\{", ":Zed:"][rng.below(4)]}-secret-0123456789")
+
+  // In JSON, a name can be spelled in more than one way.
+  is_json = rng.below(2) == 0
+  entries = List.filled_by(names.size, i => {
+    name = if rng.below(2) == 0 { names[i].replace("Z", `\u005a`) } else { copy names[i] }
+    if is_json { "\"{tokens[i]}\": \"{name}\"" } else { "{names[i]}:{tokens[i]}" }
+  })
+
+  refusal = refusal_of(if is_json { " \{{entries.join(", ")}}" } else { entries.join(",") })
+  repeated = names.filter(name => names.count(other => other == name) > 1)
+  expect (refusal is none) == repeated.is_empty()
+  if refusal is some(message) {
+    expect repeated.any(name => message.contains(name)) and not message.contains("secret")
   }
 }
 
