@@ -34,6 +34,7 @@ The server believes a restored backup, so these hold again only after README.md'
 - A drawing is refused if some pipe has no path from a tank, since that pipe would count as isolated with nothing closed.
 - A drawing has at most 20,000 lines and 1,000 loops. A name has up to 32 ASCII letters, digits and `-_./`, and a line up to 256 bytes. A plumber may have 32 open calls, and one repair under way on each pipe.
 - A lost connection ends nothing, and neither calls nor orders expire. To take over an absent plumber's calls, sign in with their token. Calls are kept under the plumber's name, so one who is renamed or removed in `TOKENS` leaves calls that nobody can end until the name is back. A token stands for one person, so two people who share one replace each other's connections, and could both act on the same order.
+- Names in `TOKENS` are compared exactly, so `Ann` and `ann` are two plumbers. To change a plumber's token, replace it, since the old and the new can't both be listed.
 - Signing in ends no call or order, and never waits for the earlier app. It does wait for changes that are being saved. It works on a full disk, but gets `ERR down` while a failing disk leaves it unknown whether a change was saved.
 - The server doesn't refuse requests that were sent before `HELLO`'s `OK`, and the last `HELLO` to arrive wins. It's up to an app to wait.
 - A request that took effect just before its connection was replaced gets its own reply, and then `ERR replaced`.

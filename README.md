@@ -7,7 +7,7 @@ A TCP server that plans water shutoffs for concurrent repairs in a tower. A plum
     stet build
     TOKENS=ann:0123456789abcdef,bo:fedcba9876543210 tmp/main --listen 127.0.0.1:7000 --data data
 
-`TOKENS` lists the plumbers. Give each their own, made from 16 random bytes and written in hex, since `HELLO` takes one word. There's no TLS, so use a network that you trust. Everything is saved in the `--data` folder before anyone is told of it. After the first start, also set `DATA_THERE=1`, or a missing folder is taken for a tower with every valve open.
+`TOKENS` lists the plumbers. Give each their own, made from 16 random bytes and written in hex, since `HELLO` takes one word. Each needs their own name too. If a name has more than one token, the server says which name, and exits with status 2. There's no TLS, so use a network that you trust. Everything is saved in the `--data` folder before anyone is told of it. After the first start, also set `DATA_THERE=1`, or a missing folder is taken for a tower with every valve open.
 
 Connect with any client that sends lines, and type those that are marked `>`:
 

@@ -9,6 +9,7 @@ import tasks
 import server/config
 import server/listener
 import server/saved_state
+import ./plumbers
 import ./state { State, database }
 import ./talk
 import ./works { Works }
@@ -50,7 +51,7 @@ fn serve(address: net.Address, tokens: config.Tokens) {
 fn main() {
   system.private_file_modes()  // so that this machine's other users can't read what it saves
   options = cli.read<Options>("valves")
-  tokens = config.tokens_from_env("TOKENS")
+  tokens = plumbers.read_tokens()
   data: Path = options.data?.path() else "data"
   with saved_state.Store = database.open_in(data, saved_state.Options {}) {
     database.upkeep().run(() => serve(options.listen, tokens))
