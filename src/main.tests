@@ -1404,6 +1404,22 @@ test "a narrowed plan still goes round an avoided valve" {
   })
 }
 
+test "narrowing gives up a spare valve even if the plan comes out the same" {
+  with_tower(tower_c, () => {
+    for request in [
+      "REPAIR b", "ANSWER 1 stuck", "ANSWER 3 closed", "ANSWER 2 stuck", "ANSWER 4 stuck",
+      "FREED ab", "FREED bc", "ANSWER 5 closed",
+    ] {
+      _ = ask("ann", request)
+    }
+
+    expect ask("ann", "ANSWER 6 closed").has("ISOLATED 1 b")
+    expect ask("ann", "NARROW 1") == ["REOPEN 1 7 ea", "FORECAST 1B", "OK"]
+    expect ask("ann", "NARROW 1") == ["OK"]
+    expect ask("ann", "ANSWER 7 open") == ["ANSWERED 1 7", "DRY 1B", "OK"]
+  })
+}
+
 test "only a call's own plumber can narrow it, and only while it has a plan" {
   with_tower(tower_a, () => {
     expect ask("ann", "NARROW 1") == ["ERR no_call"]
@@ -1452,6 +1468,7 @@ test "a valve that keeps an alarm's pipe dry passes to that repair when its own 
     expect apartments_after("cy/2", "HELLO {token_of("cy")}")
       == ["DRY 5A 4A 3A", "FORECAST 5A 4A 3A"]
     expect ask("ann", "ANSWER 3 closed") == ["ANSWERED 1 3", "ISOLATED 1 branch", "OK"]
+    expect ask("ann", "NARROW 1") == ["REOPEN 1 4 main", "FORECAST 4A 3A", "OK"]
   })
 }
 
