@@ -50,7 +50,7 @@ type World {
   may_be_wet: Set<Text> = Set(),  // those that haven't been told so again since
   opened: Map<Text, Text> = Map(),  // every call so far, and its plumber
   avoided: Map<Text, List<Text>> = Map(),  // the valves that each call has gone round
-  narrowed: Set<Text> = Set(),  // the calls whose plans a NARROW has changed
+  narrowed: Set<Text> = Set(),  // the calls that have had a NARROW accepted
   outgoing: Map<Text, List<Text>> = Map(),  // the plans that isolate them until the new ones do
   barriers: Map<Text, List<Text>> = Map(),  // for each call that has an alarm
   in_charge: Map<Text, Text> = Map(),  // the call that last had each valve
@@ -354,13 +354,12 @@ fn World.narrow(edit self, who: Int, call: Str) {
   nearest = @tower.nearest_valves(pipe, @stuck + (@avoided.get(call) else []))
     else @tower.nearest_valves(pipe, @stuck)
   expect reply == "OK" and @plumbers[who].screen().plans[call] == nearest
-  if plan == nearest {
-    expect @plumbers[who].screen() == before
-    return
-  }
-
   @narrowed.add(call)
   if status == "ISOLATED" and not @outgoing.has(call) { @outgoing[call] = plan }
+
+  // A second one straight after changes nothing.
+  once = copy @state.works
+  expect @send(who, "NARROW {call}") == "OK" and @state.works == once
 }
 
 // Sends a request about any call or order so far that's over, or is another plumber's, or an

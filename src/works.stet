@@ -477,6 +477,7 @@ pub fn Works.narrow(edit self, pipework: Pipework, plumber: Str, id: CallId) {
       and moved.stage == plan(pipework, moved.pipe, @stuck, moved.avoided)
   }
 
+  claim if succeeds and (old self).is_settled() { @has_no_spare_valve(id) }
   claim every other: Int { other == id or keeps_narrowed(old self, self, other) }
   claim every other, _ in old @calls {
     keeps_isolation(old self, self, other) or (other == id and @is_narrowed_and_isolated(id))

@@ -149,6 +149,13 @@ pub spec fn records_narrowing(before: Works, after: Works, id: Int) -> Bool {
     and if call.stage == earlier.stage { identical(after, before) } else { call.is_narrowed }
 }
 
+// Whether the call relies on each closed valve of its own that has no order.
+spec fn Works.has_no_spare_valve(self, id: Int) -> Bool {
+  @calls.get(id) is some(call) and every name, valve in @valves {
+    valve.call != id or valve.step is not :closed or call.relies_on(name) or @is_exposed(call)
+  }
+}
+
 // Whether the call is as it was, but may have dropped its outgoing plan.
 spec fn Call.follows(self, earlier: Call) -> Bool {
   identical(self, earlier) or identical(self, Call { ..earlier, outgoing: none })
