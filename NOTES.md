@@ -49,7 +49,6 @@ The server believes a restored backup, so these hold again only after README.md'
 - `RETRY`'s call counts toward the 32. Its pipe may be a tank, or one that the plumber is already repairing.
 - A valve that a wider plan no longer needs stays closed until the repair ends, unless its call has been narrowed. A narrowed call gives up each closed valve as soon as it doesn't rely on it, even if its plan widens again or it's blocked, but none during an `ALARM`. A shared valve passes to the oldest repair that relies on it, and is reopened by the last that has charge of it.
 - Any plumber may free a stuck valve. Blocked repairs are then planned again, and other plans stay as they are.
-- A `NARROW` whose plan comes out the same doesn't count as narrowing, so it reopens nothing.
 - `NARROW` can widen a plan that had fallen back on an avoided valve, if there's now a way round.
 - `AVOID` never brings back a valve that the call avoided earlier, and is refused if there's no other way round. If the way round sticks later, and that would block the repair, the plan takes the nearest valves, however many of them were avoided. A later `AVOID` can keep the ones that it does use.
 - Apartments and a plan's valves are listed in the drawing's order.

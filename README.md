@@ -110,7 +110,7 @@ Notices can come at any time, and an app that has its reply has had all the noti
 
 ### Narrowing a plan
 
-`FREED` leaves a plan that went round the valve as it is. To give the neighbors their water back, its plumber sends `NARROW`. The repair is planned again, round the call's avoided valves as usual. The new valves get `CLOSE`, and an order to close that's no longer needed gets `HALT`. If the plan comes out the same, nothing changes, so `NARROW` is safe to send twice.
+`FREED` leaves a plan that went round the valve as it is. To give the neighbors their water back, its plumber sends `NARROW`. The repair is planned again, round the call's avoided valves as usual. The new valves get `CLOSE`, and an order to close that's no longer needed gets `HALT`. It counts as narrowing the call even if the plan comes out the same. A second one straight after changes nothing, so `NARROW` is safe to send twice.
 
 Each of the call's closed valves that no repair relies on then gets a `REOPEN`, without waiting for `END`, and so does one whose halted order is answered `closed`. The repair stays under way. One that another repair relies on passes to that repair.
 
@@ -171,7 +171,7 @@ The server believes a restored backup. It would declare pipes isolated behind va
 
 These hold for any pipework and any sequence of requests, starting from an empty data folder. They take the drawing as true, and each answer as still true when it arrives, and assume that the store works.
 
-A call *has charge of* a valve from its first order until it's reported open, stuck or jammed, or passes to another call. A call is *narrowed* once a `NARROW` has changed its plan. A plan is *lost* when one of its valves is reported as passing, if its repair is isolated or has been.
+A call *has charge of* a valve from its first order until it's reported open, stuck or jammed, or passes to another call. A call is *narrowed* once a `NARROW` for it has been accepted. A plan is *lost* when one of its valves is reported as passing, if its repair is isolated or has been.
 
 Of the notices that are worked out from the saved state:
 
@@ -190,7 +190,7 @@ Of the changes that are saved:
 - A repair that's isolated stays so until its own plumber ends it, or anyone sends `PASSING` for a valve of the plan that isolates it. After a `NARROW`, that's its old plan until the new one is closed.
 - A repair remembers every valve of each plan that it has lost, and nothing but a passing valve makes it lose one. That includes an old plan that was still isolating it.
 - `NARROW` plans the repair again with today's stuck and avoided valves, and never blocks it. Only a call's own plumber can narrow it.
-- If `NARROW` comes out with the same plan, no call or valve changes, even if the call is keeping a valve shut that it doesn't need.
+- After `NARROW`, each closed valve in the call's charge has an order, or is one that the repair relies on, even if the plan is the same. If the call was narrowed already, and the plan is the same, no call or valve changes.
 - Once every order in the tower has been answered, a narrowed call has charge only of valves in its plan, or in one that it has lost. A call that isn't narrowed has no order to reopen until it has ended.
 - A drawing is replaced only by a `REPLACE` that names its number, and never while a call is open. Each new drawing gets the next number, and sending the current one again changes nothing.
 - A valve is confirmed closed, or stops being in any call's charge, only when the plumber who has its order answers it.

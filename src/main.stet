@@ -20,6 +20,7 @@ claim never uses Works.open_call except [State.run]
 claim never uses Works.end_call except [State.run]
 claim never uses Works.answer except [State.run]
 claim never uses Works.avoid except [State.run]
+claim never uses Works.narrow except [State.run]
 claim never uses Works.report_passing except [State.run]
 claim never uses Works.free except [State.run]
 claim never uses Works.retry except [State.run]

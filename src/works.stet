@@ -29,7 +29,7 @@ pub data Call {
   // pipe may be cut open, so it still relies on them.
   lost: Set<Text> = Set(),
 
-  // Its plumber has narrowed its plan, so from then on it only keeps the valves that it relies on.
+  // Its plumber has sent NARROW, so from then on it only keeps the valves that it relies on.
   is_narrowed: Bool = false,
 
   // The plan that it was isolated behind when it was narrowed. That goes on isolating it, until
@@ -461,7 +461,7 @@ pub fn Works.avoid(edit self, pipework: Pipework, plumber: Str, id: CallId, name
   @settle(pipework)
 }
 
-// Moves one call to the nearest valves that work now.
+// Moves one call to the nearest valves that work now, and gives up any others.
 pub fn Works.narrow(edit self, pipework: Pipework, plumber: Str, id: CallId) {
   claim if (old self).suits(pipework) { @suits(pipework) }
   claim if (old self).minds_stuck_valves(pipework) { @minds_stuck_valves(pipework) }
@@ -487,7 +487,7 @@ pub fn Works.narrow(edit self, pipework: Pipework, plumber: Str, id: CallId) {
   call = @calls[id]
   :planned(valves) = call.stage else fail Rejection.no_plan
   stage = plan(pipework, call.pipe, @stuck, call.avoided)
-  if stage == call.stage { return }
+  if call.is_narrowed and stage == call.stage { return }
 
   // If it has an outgoing plan already, that's the one which isolates it.
   if call.outgoing is none and @is_isolated(call) { @calls[id].outgoing = valves }

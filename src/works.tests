@@ -410,15 +410,18 @@ test "a narrowed call gives up the valves that a later plan doesn't need" {
   expect works.plan_of(call) == "w e" and works.offered() == "ab"
 }
 
-test "a plan that comes out the same isn't narrowed, so nothing is reopened" {
+test "a plan that comes out the same still gives up its spare valve, and then nothing changes" {
   var works = Works {}
   call = works.repair("ann", "a")
   works.leave("ab", :closed)
   for name in ["ad", "cd"] { works.leave(name, :stuck) }
 
+  works.narrow(tower, "ann", call)
+  expect works.plan_of(call) == "w e" and works.offered() == "ab"
+
   before = copy works
   works.narrow(tower, "ann", call)
-  expect works == before and not works.calls[call].needs("ab")
+  expect works == before
 }
 
 test "narrowing moves a plan off an avoided valve, once there's a way round again" {

@@ -138,15 +138,16 @@ pub spec fn keeps_narrowed(before: Works, after: Works, id: Int) -> Bool {
   }
 }
 
-// Whether the call still has a plan, and is narrowed if that has changed. Otherwise nothing has.
-// Any outgoing plan is the one that it was behind.
+// Whether the call still has a plan, and is narrowed. If it was already, and the plan is the same,
+// nothing has changed. Any outgoing plan is the one that it was behind.
 pub spec fn records_narrowing(before: Works, after: Works, id: Int) -> Bool {
   before.calls.get(id) is some(earlier)
     and after.calls.get(id) is some(call)
     and call.stage is :planned(_)
     and (call.outgoing is none
       or every name: Text { call.is_behind(name) == earlier.is_behind(name) })
-    and if call.stage == earlier.stage { identical(after, before) } else { call.is_narrowed }
+    and call.is_narrowed
+    and (not earlier.is_narrowed or call.stage != earlier.stage or identical(after, before))
 }
 
 // Whether the call relies on each closed valve of its own that has no order.
