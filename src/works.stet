@@ -451,8 +451,10 @@ pub fn Works.avoid(edit self, pipework: Pipework, plumber: Str, id: CallId, name
   var still_avoided = copy avoided
   still_avoided.retain(other => other == name or not call.needs(other))
   valves = pipework.plan(call.pipe, @stuck.union(avoided))
-    else pipework.plan(call.pipe, @stuck.union(still_avoided))
-    else fail Rejection.no_way_round
+    else pipework.plan(call.pipe, @stuck.union(still_avoided)) else {
+      prove every way: Set<Text> { not @is_way_round(pipework, call, name, way) }
+      fail Rejection.no_way_round
+    }
 
   // This step keeps the proof quick.
   prove (old self).is_way_round(pipework, call, name, valves)
@@ -497,7 +499,10 @@ pub fn Works.narrow(edit self, pipework: Pipework, plumber: Str, id: CallId) {
   // These steps keep the proof quick.
   prove every other, _ in old @calls { other == id or keeps_isolation(old self, self, other) }
   prove if (old self).secures((old @calls)[id]) { @is_narrowed_and_isolated(id) }
+  spec planned = @calls[id]
   @settle(pipework)
+  prove @calls.get(id) is some(moved) and moved.follows(planned)
+  prove identical(@calls[id].stage, planned.stage)
 }
 
 // Records that a stuck valve works again. Plans that already go round it are left alone.
