@@ -1,8 +1,9 @@
 // Runs the built server at its limits: the longest drawing, with the most loops, and a plumber's
 // full quota of repairs, each of which needs the same 1,001 valves and dries out every apartment.
 // The server is killed partway through. At the end, the drawing and the connection are replaced.
-// Then it's all done again, but one valve lets water by, and every valve jams. Last, the
-// repairs are isolated behind one more valve, and are all narrowed to those 1,001.
+// Then it's all done again, but one valve lets water by, and every valve jams. Next, the
+// repairs are isolated behind one more valve, and are all narrowed to those 1,001. Last, those are
+// all that keeps water from 31 pipes that have alarms.
 //
 // The test runner puts the program's path in PROGRAM, and a free port in PORT.
 import exec
@@ -117,6 +118,7 @@ fn main() {
 
   fail_valves()
   narrow_plans()
+  keep_alarms_dry()
 }
 
 fn fail_valves() {
@@ -154,12 +156,23 @@ fn fail_valves() {
   })
 }
 
-// The same tower, with one valve between the tank and all the others. It has two fewer apartments.
+// The same tower, with one valve between the tank and all the others, and some spurs that are two
+// valves below the header. Those take the place of a few apartments.
 fn drawing_with_main() -> List<Text> {
+  var added: List<Text> = [
+    "TANK top",
+    "VALVE main top roof",
+    "PIPE wing",
+    "VALVE zone header wing",
+    "PIPE floor",
+    "VALVE stop wing floor",
+  ]
+  for i in 1..repairs { added.append(["PIPE spur{i}", "JOINT floor spur{i}"]) }
+
   var lines = largest_drawing()
-  lines.truncate(lines.size - 2)
+  lines.truncate(lines.size - added.size)
   lines[0] = "PIPE roof"
-  lines + ["TANK top", "VALVE main top roof"]
+  lines + added
 }
 
 fn narrow_plans() {
@@ -193,6 +206,28 @@ fn narrow_plans() {
     // Most of the valves were jammed, so only JAMMED comes after it.
     if not offer.ends_with(" main") or news.last_items(2) != [offer, "JAMMED"] {
       panic("main should be offered at the last answer")
+    }
+  })
+}
+
+// One repair is left, which has the 1,001 valves closed.
+fn keep_alarms_dry() {
+  with_server(:term, (edit connection, _) => {
+    [stop] = starting_with("CLOSE", ask(edit connection, "REPAIR spur1"))
+      else panic("the plan should be stop")
+    _ = answer(edit connection, stop, "closed")
+    for i in 2..repairs { _ = ask(edit connection, "REPAIR spur{i}") }
+
+    offers = starting_with("REOPEN", ask(edit connection, "END {3 * repairs + 1}"))
+    if offers.size != valves { panic("every valve should be offered") }
+
+    news = ask(edit connection, "PASSING stop")
+    if starting_with("ALARM", news).size != repairs - 1 { panic("each spur should have an alarm") }
+    if starting_with("HALT", news).size != valves { panic("every offer should be halted") }
+
+    [zone] = starting_with("CLOSE", news) else panic("the plan should be zone")
+    if starting_with("REOPEN", answer(edit connection, zone, "closed")) != offers {
+      panic("the offers should come back once the alarms are over")
     }
   })
 }
