@@ -176,11 +176,12 @@ A call *has charge of* a valve from its first order until it's reported open, st
 Of the notices that are worked out from the saved state:
 
 - A pipe is declared isolated only if every path to it, from every tank, goes through a valve that's confirmed closed, and hasn't since been offered for reopening or reported as passing. A passing or jammed valve only counts again once it's answered `closed` while it isn't in `STUCK`.
-- A valve is never offered for reopening while a repair under way relies on it, whoever else has finished or canceled. A repair relies on its plan, on any plan that it has lost, and after `NARROW`, on an old plan that still isolates it.
+- A valve is never offered for reopening while a repair under way relies on it, whoever else has finished or canceled. A repair relies on its plan, on any plan that it has lost, and after `NARROW`, on an old plan that still isolates it. During an `ALARM`, it also relies on its call's valves, and on closed ones that keep its pipe dry. That those are the nearest is only tested.
+- A call that has an `ALARM` has no `REOPEN`. If its pipe is dry, going by the valves that `DRY` counts as closed, carrying out every `REOPEN` in the tower would leave it dry.
 - A plumber has an `ALARM` for each repair of theirs that has been isolated, isn't now and hasn't ended, and no other.
 - `DRY` lists exactly the apartments that no tank can reach, with each valve as a plumber last reported it. A valve in `STUCK` counts as open, and any other in `JAMMED` as closed. A passing valve that's freed counts as open until its new order is answered, unless it's also jammed.
 - `AFFECTS` lists exactly the apartments that its plan's valves cut off.
-- `FORECAST` lists exactly those that are cut off by all the plans together, with the valves that are jammed or staying closed. A valve counts as open there if it's in `STUCK`, or if a narrowed call is only keeping it until a new plan is closed.
+- `FORECAST` lists exactly those that are cut off by all the plans together, with the valves that are jammed or staying closed. A valve counts as open there if it's in `STUCK`, or if a narrowed call is only keeping it until a new plan is closed, and no `ALARM` relies on it.
 - A plumber's notices have the status and any plan of each of their calls, each of their orders and each `WAITING`, and no status, order or wait of anyone else's. An order's notice names the valve that an answer to it will be recorded for.
 - Every plumber's notices have the current drawing's number, if there's a drawing, and no other.
 - No plan has a stuck valve, and `BLOCKED` means that no set of working valves would do.
@@ -191,8 +192,9 @@ Of the changes that are saved:
 - A repair remembers every valve of each plan that it has lost, and nothing but a passing valve makes it lose one. That includes an old plan that was still isolating it.
 - `NARROW` plans the repair again with today's stuck and avoided valves, and never blocks it. Only a call's own plumber can narrow it.
 - After `NARROW`, each closed valve in the call's charge has an order, or is one that the repair relies on, even if the plan is the same. If the call was narrowed already, and the plan is the same, no call or valve changes.
-- Once every order in the tower has been answered, a narrowed call has charge only of valves in its plan, or in one that it has lost. A call that isn't narrowed has no order to reopen until it has ended.
-- A drawing is replaced only by a `REPLACE` that names its number, and never while a call is open. Each new drawing gets the next number, and sending the current one again changes nothing.
+- Once every order in the tower has been answered, a narrowed call has charge only of valves in its plan, or in one that it has lost, unless it has an `ALARM`. A call that isn't narrowed has no order to reopen until it has ended.
+- A drawing is replaced only by a `REPLACE` that names its number, and never while a call is open. Each new drawing gets the next number, and sending the current one again changes nothing. A new one has every valve that's in `STUCK` or `JAMMED`, and leaves both lists as they are.
+- `PASSING` is accepted for exactly the valves that `DRY` counts as closed. The valve joins `STUCK`, every order stays with its number, and `JAMMED` keeps its valves.
 - A valve is confirmed closed, or stops being in any call's charge, only when the plumber who has its order answers it.
 - Freeing a passing valve gives a new order to the call that has charge of it, if there is one. `RETRY` gives its order to a new call that has already ended, on the valve's `from` pipe.
 - A valve counts as jammed only from when the plumber who has its order to reopen says so, and stays so until its next answer or a `RETRY`.
@@ -211,12 +213,12 @@ The proofs stop there. They don't rule out a panic, which would close the connec
 
 The rest is only tested:
 
-- That plans, including narrowed ones, use the nearest valves and none to spare, against a model that tries every set of valves.
-- That without `NARROW`, plans and orders are otherwise as they were before it was added.
+- That plans, including narrowed ones, and the valves that keep an `ALARM`'s pipe dry, are the nearest and have none to spare, against a model that tries every set of valves.
+- That without `NARROW` or an `ALARM`, plans and orders are otherwise as they were before those were added.
 - That a closed valve passes to the oldest of the repairs that rely on it, and that `RETRY` finds its valve in the drawing, without which it would panic.
 - That each refusal has the right reason, and all valves reopen in the end. Random plumbers check those in model towers, whose valves stick, pass and jam. They also narrow their plans, act on stale orders, send slow and repeated answers, meddle with each other's calls, reconnect with answers still on their way, and offer new and outdated drawings.
 - Turning notices into lines, including `ANSWERED`, `CLEARED` and `FINISHED`, and sending them and the replies to the right app.
-- Reading requests and drawings, including cut-off ones, that each request is run and gets the right reply, checking tokens, simultaneous requests, surviving crashes and power cuts, and opening data from before drawings had numbers, valves could fail or plans could be narrowed.
+- Reading requests and drawings, including cut-off ones, that each request is run and gets the right reply, checking tokens, refusing a name that has two, simultaneous requests, surviving crashes and power cuts, and opening data from before drawings had numbers, valves could fail, plans could be narrowed or an `ALARM` relied on more than its plans.
 - That the notices before `HELLO`'s `OK` have everything that the earlier connection did, and that it's told and closed.
 - The steps after restoring a backup, on one example.
-- The largest drawing, with a full quota of repairs, a passing valve, 1,001 jammed ones and every plan narrowed, on the built server.
+- The largest drawing, with a full quota of repairs, a passing valve, 1,001 jammed ones, every plan narrowed and 31 alarms behind 1,001 valves, on the built server.

@@ -1,5 +1,7 @@
 # Reviews
 
+Gaps 1, 8, 10, 15, 16, 17, 20 and 21 below have since been fixed, and `Works.narrow` has its claim. Gap 9 is now part of rule 14 in NOTES.md, whose two questions are settled. The other gaps stand.
+
 ## 2027-01-09, at 3edbf71 (after NARROW)
 
 **I found no bug.** The gaps below could hurt someone, and are for the owner to decide.
