@@ -149,6 +149,18 @@ test "a line that isn't a request closes the connection" {
   })
 }
 
+test "a request may end with CR LF and have extra white space, but has to be in capitals" {
+  with_server(() => {
+    expect write_bytes("ann", "HELLO {token_of("ann")}\r\n", 2s).bytes().utf8_lossy()
+      == "STUCK\nJAMMED\nDRY\nFORECAST\nOK\n"
+    expect write_bytes("ann", "LOAD 7\r\n{tower_a.join("\r\n")}\r\n", 2s).bytes().utf8_lossy()
+      == "DRAWING 1\nOK\n"
+    expect write_bytes("ann", "  REPAIR\tbranch \r\n", 2s).bytes().utf8_lossy()
+      == "CLOSING 1 branch\nPLAN 1 floor3\nAFFECTS 1 3A\nCLOSE 1 1 floor3\nFORECAST 3A\nOK 1\n"
+    expect last_words("ann", "ping\r") == "ERR syntax\n"
+  })
+}
+
 test "a good drawing is saved, and a bad one is refused with its line" {
   with_server(() => {
     _ = sign_in("ann")
@@ -362,6 +374,25 @@ test "a plumber can go round a valve whose order nobody answers" {
       == ["CLEARED 2 ds", "PLAN 2 cd ad", "CLOSE 2 2 cd", "CLOSE 2 3 ad", "OK"]
     _ = send("bo", "ANSWER 2 closed")
     expect send("bo", "ANSWER 3 closed").has("ISOLATED 2 spur")
+  })
+}
+
+test "a plumber who has left TOKENS keeps their order, which holds others up until they're back" {
+  with_tower(tower_a, () => {
+    _ = send("ann", "REPAIR riser")
+    send_sigterm()
+    start(["TOKENS=bo:{token_of("bo")}"])
+    _ = sign_in("bo/2")
+    expect send("bo/2", "REPAIR riser").has("WAITING 2 main ann")
+    expect send("bo/2", "AVOID 2 main") == ["ERR no_way_round"]
+    expect send("bo/2", "END 1") == ["ERR not_yours"]
+
+    send_sigterm()
+    start(["TOKENS=ann:{token_of("ann")},bo:{token_of("bo")}"])
+    _ = sign_in("bo/3")
+    expect sign_in("ann/2").has("CLOSE 1 1 main")
+    _ = send("ann/2", "ANSWER 1 closed")
+    expect receive("bo/3") == ["CLEARED 2 main", "ISOLATED 2 riser"]
   })
 }
 
@@ -806,6 +837,30 @@ test "a drawing that was saved without a number is number 1" {
 
     for request in ["END 1", "ANSWER 2 open"] { _ = send("ann", request) }
     expect replace_drawing("ann", 1, ring) == ["DRAWING 2", "OK"]
+  })
+}
+
+test "a drawing is the same if its pipes, its links and its apartments are each in the same order" {
+  with_tower(tower_a, () => {
+    interleaved = [1, 2, 6, 4, 3, 7, 5].map(line => copy tower_a[line - 1])
+    expect ask("bo", "LOAD 7\n{interleaved.join("\n")}") == ["OK"]
+
+    var turned_round = copy tower_a
+    turned_round[3] = "VALVE main riser roof"
+    expect load("bo", turned_round) == ["ERR different"]
+
+    var swapped = copy tower_a
+    swapped.swap(5, 6)
+    expect load("bo", swapped) == ["ERR different"]
+  })
+}
+
+test "a drawing whose count is too low is saved without its last line" {
+  with_server(() => {
+    _ = sign_in("ann")
+    expect last_words("ann", "LOAD 7\n{tower_b.join("\n")}") == "DRAWING 1\nOK\nERR syntax\n"
+    expect sign_in("ann/2").has("DRAWING 1")
+    expect send("ann/2", "REPAIR branch").has("PLAN 1 floor3")
   })
 }
 
@@ -1520,6 +1575,52 @@ test "when a valve fails just as the repair above it ends, the valve above isn't
     shown = notices_at_sign_in("ann/2") + notices_at_sign_in("bo/2")
     expect shown.has("ALARM 1 branch") and shown.has("FORECAST 5A 4A 3A")
     expect not shown.any(line => line.starts_with("REOPEN"))
+  })
+}
+
+test "a retry's order is halted for as long as its jammed valve keeps an alarm's pipe dry" {
+  with_tower(tower_d, () => {
+    isolate("bo", "top")
+    for request in ["END 1", "ANSWER 2 jammed"] { _ = ask("bo", request) }
+    isolate("ann", "branch")
+    news = ask("ann", "PASSING floor3")
+    expect news.has("ALARM 2 branch") and news.has("CLOSE 2 4 zone")
+
+    expect ask("cy", "RETRY main") == ["ENDED 3 roof", "HALT 3 5 main", "JAMMED", "OK 3"]
+    expect lines_from("ann", "") == ["JAMMED"]  // She gets no WAITING.
+    _ = ask("ann", "ANSWER 4 closed")
+    expect lines_from("cy", "") == ["REOPEN 3 5 main", "FORECAST 4A 3A"]
+  })
+}
+
+test "when the valve that keeps an alarm's pipe dry is opened, the next one's offer is halted" {
+  with_tower(tower_d, () => {
+    for (who, pipe) in [("ann", "branch"), ("bo", "riser"), ("cy", "top")] { isolate(who, pipe) }
+    _ = ask("bo", "END 2")
+    expect ask("cy", "END 3").has("REOPEN 3 5 main")
+    _ = receive("bo")
+
+    news = ask("ann", "PASSING floor3")
+    expect news.has("ALARM 1 branch") and news.has("WAITING 1 zone bo")
+    expect lines_from("bo", "") == ["HALT 2 4 zone", "STUCK floor3", "FORECAST 4A 3A"]
+    expect lines_from("cy", "") == ["STUCK floor3", "FORECAST 4A 3A"]  // Cy's REOPEN stands.
+
+    _ = ask("bo", "ANSWER 4 open")
+    expect lines_from("cy", "") == ["HALT 3 5 main", "FORECAST 5A 4A 3A"]
+    expect lines_from("ann", "") == ["CLEARED 1 zone", "CLOSE 1 6 zone", "FORECAST 5A 4A 3A"]
+  })
+}
+
+test "an alarm waits while its app is sending a drawing, and comes before the reply" {
+  with_tower(tower_a, () => {
+    isolate("ann", "branch")
+    expect ask("ann", "LOAD 7\n{tower_a[..2].join("\n")}") == []
+    expect ask("bo", "PASSING floor3").last() == "OK"
+    expect lines_from("ann", "") == []
+    expect ask("ann", tower_a[2..].join("\n")) == [
+      "CLOSING 1 branch", "ALARM 1 branch", "PLAN 1 main", "AFFECTS 1 4A 3A", "CLOSE 1 2 main",
+      "STUCK floor3", "DRY", "FORECAST 4A 3A", "OK",
+    ]
   })
 }
 
