@@ -5,7 +5,7 @@ There are none about the spec. REVIEWS.md has the gaps that are for the owner to
 
 ## Rules that must always hold
 1. I'm told that my pipe is isolated only when every path to it, from every tank, goes through a valve that's confirmed closed.
-2. Once my pipe is isolated, it stays isolated until I end or cancel my repair, or anyone reports one of the valves that isolate it as `PASSING`. That holds even if I narrow my plan: I get the new plan's `CLOSE`s and stay `ISOLATED`, and the `REOPEN`s for my old plan wait until the whole new one is confirmed closed.
+2. Once my pipe is isolated, it stays isolated until I end or cancel my repair, or anyone reports one of the valves that isolate it as `PASSING`. That holds even if I narrow my plan: I get the new plan's `CLOSE`s and stay `ISOLATED`, and the `REOPEN`s for my outgoing plan wait until the whole new one is confirmed closed.
 3. Nobody is told to reopen a valve that my repair relies on, whoever finishes or cancels.
 4. The list of dry apartments has every apartment without water, and no other.
 5. No valve is forgotten. If it was closed, or may have been, a call stays open until someone confirms that it's open, or it's in `JAMMED`.

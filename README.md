@@ -114,7 +114,7 @@ Notices can come at any time, and an app that has its reply has had all the noti
 
 Each of the call's closed valves that no repair relies on then gets a `REOPEN`, without waiting for `END`, and so does one whose halted order is answered `closed`. The repair stays under way. One that another repair relies on passes to that repair.
 
-**A repair that's isolated stays `ISOLATED`.** It relies on its old plan until every valve of the new one is confirmed closed, and only then do the old valves get their `REOPEN`s. If a new valve sticks, it's planned again as usual. If an old one is reported as passing meanwhile, it gets `ALARM`, and has lost that plan.
+**A repair that's isolated stays `ISOLATED`.** The plan that it was behind becomes its *outgoing plan*. It relies on that until every valve of the new one is confirmed closed, and only then do the old valves get their `REOPEN`s. If a new valve sticks, it's planned again as usual. If an old one is reported as passing meanwhile, it gets `ALARM`, and has lost that plan.
 
 A lost plan's valves are never reopened by `NARROW`. A repair that has an `ALARM` keeps its other valves too, until the `ALARM` is over.
 
@@ -176,7 +176,7 @@ A call *has charge of* a valve from its first order until it's reported open, st
 Of the notices that are worked out from the saved state:
 
 - A pipe is declared isolated only if every path to it, from every tank, goes through a valve that's confirmed closed, and hasn't since been offered for reopening or reported as passing. A passing or jammed valve only counts again once it's answered `closed` while it isn't in `STUCK`.
-- A valve is never offered for reopening while a repair under way relies on it, whoever else has finished or canceled. A repair relies on its plan, on any plan that it has lost, and after `NARROW`, on an old plan that still isolates it. During an `ALARM`, it also relies on its call's valves, and on closed ones that keep its pipe dry. That those are the nearest is only tested.
+- A valve is never offered for reopening while a repair under way relies on it, whoever else has finished or canceled. A repair relies on its plan, on any plan that it has lost, and after `NARROW`, on an outgoing plan that still isolates it. During an `ALARM`, it also relies on its call's valves, and on closed ones that keep its pipe dry. That those are the nearest is only tested.
 - A call that has an `ALARM` has no `REOPEN`. If its pipe is dry, going by the valves that `DRY` counts as closed, carrying out every `REOPEN` in the tower would leave it dry.
 - A plumber has an `ALARM` for each repair of theirs that has been isolated, isn't now and hasn't ended, and no other.
 - `DRY` lists exactly the apartments that no tank can reach, with each valve as a plumber last reported it. A valve in `STUCK` counts as open, and any other in `JAMMED` as closed. A passing valve that's freed counts as open until its new order is answered, unless it's also jammed.
@@ -188,8 +188,8 @@ Of the notices that are worked out from the saved state:
 
 Of the changes that are saved:
 
-- A repair that's isolated stays so until its own plumber ends it, or anyone sends `PASSING` for a valve of the plan that isolates it. After a `NARROW`, that's its old plan until the new one is closed.
-- A repair remembers every valve of each plan that it has lost, and nothing but a passing valve makes it lose one. That includes an old plan that was still isolating it.
+- A repair that's isolated stays so until its own plumber ends it, or anyone sends `PASSING` for a valve of the plan that isolates it. After a `NARROW`, that's its outgoing plan until the new one is closed.
+- A repair remembers every valve of each plan that it has lost, and nothing but a passing valve makes it lose one. That includes an outgoing plan that was still isolating it.
 - `NARROW` plans the repair again with today's stuck and avoided valves, and never blocks it. Only a call's own plumber can narrow it.
 - After `NARROW`, each closed valve in the call's charge has an order, or is one that the repair relies on, even if the plan is the same. If the call was narrowed already, and the plan is the same, no call or valve changes.
 - Once every order in the tower has been answered, a narrowed call has charge only of valves in its plan, or in one that it has lost, unless it has an `ALARM`. A call that isn't narrowed has no order to reopen until it has ended.

@@ -1405,7 +1405,7 @@ test "an isolated repair stays behind its old valves until its new ones are clos
   })
 }
 
-test "an isolated repair goes back to its old plan if the new one can't be closed" {
+test "an isolated repair goes back to its outgoing plan if the new one can't be closed" {
   request = each("ANSWER 3 stuck", "ANSWER 3 passing", "AVOID 1 floor3")
   with_isolation_narrowed(() => {
     news = ask("ann", request)

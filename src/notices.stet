@@ -28,7 +28,7 @@ pub spec fn Notice.is_safe(self, pipework: Pipework, works: Works) -> Bool {
     :isolated(id, pipe) => works.calls.get(id) is some(call)
       and pipework.pipes.get(call.pipe)?.name == pipe
       and every shut: Set<Text> {
-        if every name: Text { shut.has(name) or not works.is_secure(name) } {
+        if every name: Text { shut.has(name) or not works.is_confirmed_closed_spec(name) } {
           not pipework.has_water(shut, call.pipe)
         }
       }
@@ -38,7 +38,7 @@ pub spec fn Notice.is_safe(self, pipework: Pipework, works: Works) -> Bool {
 
     // No repair counts on the valve, or is waiting for it.
     :reopen(id, _, name) => works.valves.get(name)?.call == id
-      and not works.is_secure(name)
+      and not works.is_confirmed_closed_spec(name)
       and not works.must_stay_shut(works.barriers(pipework), name)
     else => true
   }
@@ -54,7 +54,7 @@ pub proof fn no_offer_floods_an_alarm(
   shut: Set<Text>,
   id: CallId,
 ) {
-  require works.calls.get(id) is some(call) and works.is_exposed(call)
+  require works.calls.get(id) is some(call) and works.has_alarm_spec(call)
   require works.barriers(pipework) returns _
   require every notice in shown { notice.is_safe(pipework, works) }
   require every name in works.shut_now() {
@@ -76,18 +76,18 @@ pub spec fn Notice.is_accurate(self, pipework: Pipework, works: Works, plumber: 
   match self {
     :closing(id, _) => works.is_owner(plumber, id)
       and works.calls[id].stage is :planned(_)
-      and not works.secures(works.calls[id])
+      and not works.is_isolated_spec(works.calls[id])
     :isolated(id, _) => works.is_owner(plumber, id) and works.calls[id].stage is :planned(_)
     :blocked(id, _) => works.is_owner(plumber, id) and works.calls[id].stage is :blocked
     :ended(id, _) => works.is_owner(plumber, id) and works.calls[id].stage is :ended
-    :alarm(id, _) => works.is_owner(plumber, id) and works.is_exposed(works.calls[id])
+    :alarm(id, _) => works.is_owner(plumber, id) and works.has_alarm_spec(works.calls[id])
     :plan(id, names) => works.is_owner(plumber, id)
       and works.calls[id].stage is :planned(valves)
       and names == valves.keys()
     :close(id, order, name) => works.has_asked(plumber, name, order)
       and works.valves[name].call == id
       and not works.was_left_closed(name)
-      and works.is_in_a_plan(name)
+      and works.is_in_a_plan_spec(name)
     :reopen(id, order, name) => works.has_asked(plumber, name, order)
       and works.valves[name].call == id
       and works.was_left_closed(name)
@@ -97,7 +97,7 @@ pub spec fn Notice.is_accurate(self, pipework: Pipework, works: Works, plumber: 
       and if works.was_left_closed(name) {
         works.must_stay_shut(works.barriers(pipework), name)
       } else {
-        not works.is_in_a_plan(name)
+        not works.is_in_a_plan_spec(name)
       }
     :waiting(id, name, holder) => works.is_owner(plumber, id)
       and works.is_held_up(id, name)
@@ -152,7 +152,7 @@ pub spec fn covers_plan(notices: [Notice], works: Works, id: CallId) -> Bool {
 
 // Whether the notices have the call's alarm, if it needs one.
 pub spec fn covers_alarm(notices: [Notice], works: Works, id: CallId) -> Bool {
-  if works.calls.get(id) is some(call) and works.is_exposed(call) {
+  if works.calls.get(id) is some(call) and works.has_alarm_spec(call) {
     any notice in notices { notice is :alarm(alarmed, _) and alarmed == id }
   } else {
     true
@@ -293,13 +293,13 @@ fn about_valve(
   claim if result is some(notice) { notice.is_sound_for_call(pipework, works) }
 
   if valve.call != id {
-    is_held_up = call.needs(name) and valve.step is not :closed
+    is_held_up = call.plan_has(name) and valve.step is not :closed
     return if is_held_up { :waiting(id, name, works.calls[valve.call].plumber) } else { none }
   }
 
   // An order that has been overtaken is halted: the plumber only has to say how the valve stands.
   match valve.step {
-    :closing(order) => if works.is_needed(name) {
+    :closing(order) => if works.is_in_a_plan(name) {
       :close(id, order, name)
     } else {
       :halt(id, order, name)

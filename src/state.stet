@@ -274,7 +274,7 @@ pub fn State.run(edit self, login: Login, command: Command) -> CallId? {
       :answer(order, position) => works.records_answer(old @works, @works, order, position)
       :end(id) => not @works.is_under_way(id)
       :avoid(id, valve) =>
-        @works.calls.get(id) is some(call) and call.avoided.has(valve) and not call.needs(valve)
+        @works.calls.get(id) is some(call) and call.avoided.has(valve) and not call.plan_has(valve)
       :narrow(id) => works.records_narrowing(old @works, @works, id)
       :passing(valve) => @works.stuck.has(valve)
       :free(valve) => works.records_freeing(old @works, @works, valve)

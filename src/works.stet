@@ -38,7 +38,7 @@ pub data Call {
 }
 
 pub type Step =
-  | closing(OrderId)  // It counts as open, and the plumber may be closing it.
+  | closing(OrderId)  // The plumber may be closing it. It counts as open, unless it's jammed.
   | closed            // It's wound shut, and nobody has leave to touch it.
   | opening(OrderId)  // It was wound shut, and the plumber may be opening it.
 
@@ -127,17 +127,19 @@ pub fn Works.new() -> Works { Works {} }
 
 // ## Questions
 
-pub fn Call.needs(self, name: Str) -> Bool { @stage is :planned(valves) and valves.has(name) }
+pub fn Call.plan_has(self, name: Str) -> Bool { @stage is :planned(valves) and valves.has(name) }
 
-pub fn Call.is_leaving(self, name: Str) -> Bool { @outgoing is some(valves) and valves.has(name) }
+pub fn Call.outgoing_plan_has(self, name: Str) -> Bool {
+  @outgoing is some(valves) and valves.has(name)
+}
 
 // Whether it will still rely on the valve once its plan is closed.
 fn Call.will_rely_on(self, name: Str) -> Bool {
-  @needs(name) or (@stage is not :ended and @lost.has(name))
+  @plan_has(name) or (@stage is not :ended and @lost.has(name))
 }
 
 pub fn Call.relies_on(self, name: Str) -> Bool {
-  @will_rely_on(name) or (@stage is not :ended and @is_leaving(name))
+  @will_rely_on(name) or (@stage is not :ended and @outgoing_plan_has(name))
 }
 
 pub fn Valve.order(self) -> OrderId? {
@@ -147,15 +149,15 @@ pub fn Valve.order(self) -> OrderId? {
   }
 }
 
-pub fn Works.is_needed(self, name: Str) -> Bool {
-  claim result == @is_in_a_plan(name)
+pub fn Works.is_in_a_plan(self, name: Str) -> Bool {
+  claim result == @is_in_a_plan_spec(name)
 
-  @calls.any((_, call) => call.needs(name))
+  @calls.any((_, call) => call.plan_has(name))
 }
 
 pub fn Works.barriers(self, pipework: Pipework) -> Barriers {
   claim every id: CallId {
-    result.has(id) == (@calls.get(id) is some(call) and @is_exposed(call))
+    result.has(id) == (@calls.get(id) is some(call) and @has_alarm_spec(call))
   }
 
   claim every id, valves in result { @is_barrier(pipework, @calls[id].pipe, valves) }
@@ -197,29 +199,33 @@ fn Works.keeps(self, barriers: Barriers, id: CallId, name: Str) -> Bool {
 }
 
 pub fn Works.is_confirmed_closed(self, name: Str) -> Bool {
+  claim result == @is_confirmed_closed_spec(name)
+
   @valves.get(name) is some(valve) and valve.step is :closed and not @stuck.has(name)
 }
 
 fn Works.has_closed_plan(self, call: Call) -> Bool {
-  claim result == @secures_plan(call)
+  claim result == @has_closed_plan_spec(call)
 
   call.stage is :planned(valves) and valves.all(name => @is_confirmed_closed(name))
 }
 
 pub fn Works.is_isolated(self, call: Call) -> Bool {
-  claim result == @secures(call)
+  claim result == @is_isolated_spec(call)
 
   valves = call.outgoing else return @has_closed_plan(call)
   call.stage is not :ended and valves.all(name => @is_confirmed_closed(name))
 }
 
 fn Works.has_been_isolated(self, call: Call) -> Bool {
+  claim result == @has_been_isolated_spec(call)
+
   not call.lost.is_empty() or @is_isolated(call)
 }
 
 // Only a passing valve can take an isolation away, and the repair has then lost a plan.
 pub fn Works.has_alarm(self, call: Call) -> Bool {
-  claim result == @is_exposed(call)
+  claim result == @has_alarm_spec(call)
 
   call.stage is not :ended and not call.lost.is_empty() and not @is_isolated(call)
 }
@@ -256,7 +262,7 @@ pub fn Works.shut_soon(self, barriers: Barriers) -> Set<Text> {
     }
 
     ends_shut = match valve.step {
-      :closing(_) => @is_needed(name)
+      :closing(_) => @is_in_a_plan(name)
       :closed => not @calls[valve.call].is_narrowed
         or @calls.any((id, call) => call.will_rely_on(name) or @alarm_relies_on(barriers, id, name))
       :opening(_) => @relied_on_by(barriers, name) is not none
@@ -375,7 +381,7 @@ pub fn Works.answer(
     other == name or @valves.get(other) == (old @valves).get(other)
   }
 
-  prove not (old self).is_secure(name)
+  prove not (old self).is_confirmed_closed_spec(name)
   prove if (old self).minds_stuck_valves(pipework) { @minds_stuck_valves(pipework) }
   prove every id, _ in old @calls { keeps_isolation(old self, self, id) }
   @settle(pipework)
@@ -442,14 +448,14 @@ pub fn Works.avoid(edit self, pipework: Pipework, plumber: Str, id: CallId, name
 
   @check_owner(plumber, id)
   call = @calls[id]
-  if not call.needs(name) or @is_confirmed_closed(name) { fail Rejection.not_pending }
+  if not call.plan_has(name) or @is_confirmed_closed(name) { fail Rejection.not_pending }
 
   var avoided = copy call.avoided
   avoided.add(name)
 
   // The plan may have fallen back on some avoided valves, and can keep those if it still has to.
   var still_avoided = copy avoided
-  still_avoided.retain(other => other == name or not call.needs(other))
+  still_avoided.retain(other => other == name or not call.plan_has(other))
   valves = pipework.plan(call.pipe, @stuck.union(avoided))
     else pipework.plan(call.pipe, @stuck.union(still_avoided)) else {
       prove every way: Set<Text> { not @is_way_round(pipework, call, name, way) }
@@ -498,7 +504,7 @@ pub fn Works.narrow(edit self, pipework: Pipework, plumber: Str, id: CallId) {
 
   // These steps keep the proof quick.
   prove every other, _ in old @calls { other == id or keeps_isolation(old self, self, other) }
-  prove if (old self).secures((old @calls)[id]) { @is_narrowed_and_isolated(id) }
+  prove if (old self).is_isolated_spec((old @calls)[id]) { @is_narrowed_and_isolated(id) }
   spec planned = @calls[id]
   @settle(pipework)
   prove @calls.get(id) is some(moved) and moved.follows(planned)
@@ -615,7 +621,7 @@ fn Works.note_lost_plans(edit self, name: Str) {
       (old @calls).get(ids[i]) is some(earlier)
         and @calls.get(ids[i]) is some(call)
         and identical(call, Call { ..earlier, lost: call.lost })
-        and (earlier.needs(name) or earlier.is_leaving(name) or identical(call, earlier))
+        and (earlier.plan_has(name) or earlier.outgoing_plan_has(name) or identical(call, earlier))
         and (old self).records_loss(earlier, call, name)
     }
 
@@ -643,12 +649,12 @@ fn Works.mark_stuck(edit self, pipework: Pipework, name: Str) {
 
   @stuck.add(name)
   prove every _, other in @calls {
-    if other.stage.minds(pipework, other.pipe, old @stuck) and not other.needs(name) {
+    if other.stage.minds(pipework, other.pipe, old @stuck) and not other.plan_has(name) {
       other.stage.minds(pipework, other.pipe, @stuck)
     }
   }
 
-  @replan(pipework, other => other.needs(name))
+  @replan(pipework, other => other.plan_has(name))
 }
 
 // Using a valve that the plumber would rather avoid is better than being blocked.
@@ -730,12 +736,15 @@ fn Works.settle(edit self, pipework: Pipework) {
   // The valves that isolate a repair are left as they are, and no others are confirmed closed.
   prove every _, call in @calls {
     every name: Text {
-      if call.relies_on(name) { @is_secure(name) == dropped.is_secure(name) }
+      if call.relies_on(name) {
+        @is_confirmed_closed_spec(name) == dropped.is_confirmed_closed_spec(name)
+      }
     }
   }
 
   prove every _, call in @calls {
-    @secures(call) == dropped.secures(call) and @secures_plan(call) == dropped.secures_plan(call)
+    @is_isolated_spec(call) == dropped.is_isolated_spec(call)
+      and @has_closed_plan_spec(call) == dropped.has_closed_plan_spec(call)
   }
 
   prove every id, _ in old @calls { keeps_isolation(old self, self, id) }
@@ -758,7 +767,7 @@ fn Works.drop_outgoing_plans(edit self) {
     invariant every i in 0..done {
       (old @calls).get(ids[i]) is some(earlier)
         and @calls.get(ids[i]) is some(call)
-        and if (old self).needs_any_outgoing_plan(earlier) {
+        and if (old self).has_no_spare_outgoing_plan(earlier) {
           identical(call, earlier)
         } else {
           identical(call, Call { ..earlier, outgoing: none })
@@ -779,7 +788,10 @@ fn Works.drop_outgoing_plans(edit self) {
 }
 
 fn Works.order_closures(edit self) {
-  claim every name: Text { @is_secure(name) == (old self).is_secure(name) }
+  claim every name: Text {
+    @is_confirmed_closed_spec(name) == (old self).is_confirmed_closed_spec(name)
+  }
+
   claim every name, valve in old @valves { @valves.get(name) == valve }
   claim @has_ordered_closures()
 
@@ -797,7 +809,7 @@ fn Works.order_closures(edit self) {
 // offered for reopening.
 fn Works.release_valves(edit self, pipework: Pipework) {
   claim every name: Text {
-    if (old self).is_secure(name) and not @is_secure(name) {
+    if (old self).is_confirmed_closed_spec(name) and not @is_confirmed_closed_spec(name) {
       every _, call in @calls { not call.relies_on(name) }
     }
   }
@@ -829,8 +841,11 @@ fn Works.release_valves(edit self, pipework: Pipework) {
   }
 
   // No valve has been confirmed closed, so no alarm is over.
-  prove every name: Text { (old self).is_secure(name) or not @is_secure(name) }
-  prove every _, call in @calls { @is_exposed(call) or not (old self).is_exposed(call) }
+  prove every name: Text {
+    (old self).is_confirmed_closed_spec(name) or not @is_confirmed_closed_spec(name)
+  }
+
+  prove every _, call in @calls { @has_alarm_spec(call) or not (old self).has_alarm_spec(call) }
 
   // This step keeps the proof quick.
   prove every name, _ in @valves { names.has(name) }

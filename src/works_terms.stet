@@ -1,4 +1,7 @@
 // The terms that claims about the works are written in. None of this is built into the server.
+//
+// A term whose name ends in `_spec` says what the function of the same name should return, and that
+// function claims that it does. They're written separately, so that one slip can't change both.
 part of works
 
 // ## Valves and isolation
@@ -9,7 +12,7 @@ pub spec fn Works.was_left_closed(self, name: Text) -> Bool {
 }
 
 // Whether it's also true that it holds, and nobody has since been given leave to open it.
-pub spec fn Works.is_secure(self, name: Text) -> Bool {
+pub spec fn Works.is_confirmed_closed_spec(self, name: Text) -> Bool {
   @valves.get(name) is some(valve) and valve.step is :closed and not @stuck.has(name)
 }
 
@@ -26,16 +29,16 @@ pub spec fn Works.is_under_order(self, name: Text) -> Bool {
 spec fn Works.will_be_closed(self, barriers: Barriers, name: Text) -> Bool {
   @valves.get(name) is some(valve)
     and if @is_under_order(name) {
-      @is_in_a_plan(name) or (@was_left_closed(name) and @must_stay_shut(barriers, name))
+      @is_in_a_plan_spec(name) or (@was_left_closed(name) and @must_stay_shut(barriers, name))
     } else {
       not @is_narrowed(valve.call)
-        or @is_in_a_plan(name)
+        or @is_in_a_plan_spec(name)
         or @is_in_a_lost_plan(name)
         or @is_held_by_an_alarm(barriers, name)
     }
 }
 
-pub spec fn Works.is_in_a_plan(self, name: Text) -> Bool {
+pub spec fn Works.is_in_a_plan_spec(self, name: Text) -> Bool {
   any _, call in @calls { call.stage is :planned(valves) and valves.has(name) }
 }
 
@@ -59,7 +62,7 @@ spec fn Works.is_held_by_an_alarm(self, barriers: Barriers, name: Text) -> Bool 
 // Whether it's in a repair's plan, in one that the repair has lost, or in its outgoing one, or an
 // alarm relies on it.
 pub spec fn Works.must_stay_shut(self, barriers: Barriers, name: Text) -> Bool {
-  @is_in_a_plan(name)
+  @is_in_a_plan_spec(name)
     or @is_in_a_lost_plan(name)
     or @is_held_by_an_alarm(barriers, name)
     or any _, call in @calls {
@@ -85,34 +88,34 @@ pub spec fn Works.is_held_up(self, id: Int, name: Text) -> Bool {
     and valve.step is not :closed
 }
 
-spec fn Works.secures_plan(self, call: Call) -> Bool {
-  call.stage is :planned(valves) and every name in valves { @is_secure(name) }
+spec fn Works.has_closed_plan_spec(self, call: Call) -> Bool {
+  call.stage is :planned(valves) and every name in valves { @is_confirmed_closed_spec(name) }
 }
 
-pub spec fn Works.secures(self, call: Call) -> Bool {
+pub spec fn Works.is_isolated_spec(self, call: Call) -> Bool {
   if call.outgoing is some(valves) {
-    call.stage is not :ended and every name in valves { @is_secure(name) }
+    call.stage is not :ended and every name in valves { @is_confirmed_closed_spec(name) }
   } else {
-    @secures_plan(call)
+    @has_closed_plan_spec(call)
   }
 }
 
-// Whether it's one of the valves that have to be secure for the repair to be isolated.
+// Whether it's one of the valves that have to be confirmed closed for the repair to be isolated.
 pub spec fn Call.is_behind(self, name: Text) -> Bool {
-  if @outgoing is some(valves) { valves.has(name) } else { @needs(name) }
+  if @outgoing is some(valves) { valves.has(name) } else { @plan_has(name) }
 }
 
 pub spec fn keeps_position(before: Works, after: Works, name: Text) -> Bool {
   after.was_left_closed(name) == before.was_left_closed(name)
-    and (before.is_secure(name) or not after.is_secure(name))
+    and (before.is_confirmed_closed_spec(name) or not after.is_confirmed_closed_spec(name))
     and (after.valves.has(name) or not before.valves.has(name))
 }
 
 // Whether a repair that was isolated still is. Only one that has an outgoing plan may change.
 pub spec fn keeps_isolation(before: Works, after: Works, id: CallId) -> Bool {
-  if before.calls.get(id) is some(call) and before.secures(call) {
+  if before.calls.get(id) is some(call) and before.is_isolated_spec(call) {
     after.calls.get(id) is some(same)
-      and after.secures(same)
+      and after.is_isolated_spec(same)
       and (identical(same, call) or call.outgoing is not none)
   } else {
     true
@@ -126,7 +129,7 @@ pub spec fn Works.is_narrowed(self, id: Int) -> Bool {
 }
 
 pub spec fn Works.is_narrowed_and_isolated(self, id: Int) -> Bool {
-  @calls.get(id) is some(call) and call.is_narrowed and @secures(call)
+  @calls.get(id) is some(call) and call.is_narrowed and @is_isolated_spec(call)
 }
 
 // Whether the call is narrowed just if it was before, and has no outgoing plan that it didn't have.
@@ -153,7 +156,7 @@ pub spec fn records_narrowing(before: Works, after: Works, id: Int) -> Bool {
 // Whether the call relies on each closed valve of its own that has no order.
 spec fn Works.has_no_spare_valve(self, id: Int) -> Bool {
   @calls.get(id) is some(call) and every name, valve in @valves {
-    valve.call != id or valve.step is not :closed or call.relies_on(name) or @is_exposed(call)
+    valve.call != id or valve.step is not :closed or call.relies_on(name) or @has_alarm_spec(call)
   }
 }
 
@@ -177,9 +180,9 @@ pub proof fn a_narrowed_call_keeps_no_spare_valve(pipework: Pipework, works: Wor
   claim every name, valve in works.valves {
     works.calls.get(valve.call) is some(call)
       and (not call.is_narrowed
-        or call.needs(name)
+        or call.plan_has(name)
         or call.lost.has(name)
-        or works.is_exposed(call))
+        or works.has_alarm_spec(call))
   }
 
   an_isolated_repair_has_a_plan(pipework, works)
@@ -189,7 +192,7 @@ pub proof fn a_narrowed_call_keeps_no_spare_valve(pipework: Pipework, works: Wor
 pub proof fn an_isolated_repair_has_a_plan(pipework: Pipework, works: Works) {
   require works.suits(pipework), works.minds_stuck_valves(pipework)
   claim every _, call in works.calls {
-    if works.secures(call) { call.stage is :planned(_) }
+    if works.is_isolated_spec(call) { call.stage is :planned(_) }
   }
 }
 
@@ -212,8 +215,12 @@ spec fn Works.records_loss(self, earlier: Call, call: Call, failed: Text) -> Boo
   every name: Text {
     call.lost.has(name)
       == (earlier.lost.has(name)
-        or (earlier.needs(failed) and earlier.needs(name) and @was_isolated(earlier))
-        or (earlier.is_leaving(failed) and earlier.is_leaving(name) and @was_isolated(earlier)))
+        or (earlier.plan_has(failed)
+          and earlier.plan_has(name)
+          and @has_been_isolated_spec(earlier))
+        or (earlier.outgoing_plan_has(failed)
+          and earlier.outgoing_plan_has(name)
+          and @has_been_isolated_spec(earlier)))
   }
 }
 
@@ -239,18 +246,18 @@ spec fn keeps_calls_without(before: Works, after: Works, name: Text) -> Bool {
   every id, call in before.calls {
     after.calls.get(id) is some(same)
       and identical(same.outgoing, call.outgoing)
-      and (call.needs(name) or call.is_leaving(name) or identical(same, call))
+      and (call.plan_has(name) or call.outgoing_plan_has(name) or identical(same, call))
   }
 }
 
 // Whether the repair is isolated, or ever has been.
-pub spec fn Works.was_isolated(self, call: Call) -> Bool {
-  @secures(call) or not call.lost.is_empty()
+pub spec fn Works.has_been_isolated_spec(self, call: Call) -> Bool {
+  @is_isolated_spec(call) or not call.lost.is_empty()
 }
 
 // Whether the repair's pipe may be cut open, and isn't isolated.
-pub spec fn Works.is_exposed(self, call: Call) -> Bool {
-  call.stage is not :ended and @was_isolated(call) and not @secures(call)
+pub spec fn Works.has_alarm_spec(self, call: Call) -> Bool {
+  call.stage is not :ended and @has_been_isolated_spec(call) and not @is_isolated_spec(call)
 }
 
 pub spec fn keeps_lost_plans(before: Works, after: Works) -> Bool {
@@ -302,7 +309,7 @@ spec fn Stage.minds(self, pipework: Pipework, pipe: PipeId, stuck: Set<Text>) ->
 spec fn Works.has_ordered_closures(self) -> Bool {
   every _, call in @calls {
     every name: Text {
-      if call.needs(name) { @valves.has(name) }
+      if call.plan_has(name) { @valves.has(name) }
     }
   }
 }
@@ -312,10 +319,10 @@ spec fn Works.may_keep(self, id: Int, name: Text) -> Bool {
   @calls.get(id) is some(call)
     and call.stage is not :ended
     and (not call.is_narrowed
-      or call.needs(name)
+      or call.plan_has(name)
       or call.lost.has(name)
-      or call.is_leaving(name)
-      or @is_exposed(call))
+      or call.outgoing_plan_has(name)
+      or @has_alarm_spec(call))
 }
 
 spec fn Works.has_released_valves(self) -> Bool {
@@ -323,12 +330,12 @@ spec fn Works.has_released_valves(self) -> Bool {
 }
 
 // Whether the call has an outgoing plan only if that isolates it, and its new one doesn't yet.
-spec fn Works.needs_any_outgoing_plan(self, call: Call) -> Bool {
-  call.outgoing is none or (@secures(call) and not @secures_plan(call))
+spec fn Works.has_no_spare_outgoing_plan(self, call: Call) -> Bool {
+  call.outgoing is none or (@is_isolated_spec(call) and not @has_closed_plan_spec(call))
 }
 
 spec fn Works.has_dropped_outgoing_plans(self) -> Bool {
-  every _, call in @calls { @needs_any_outgoing_plan(call) }
+  every _, call in @calls { @has_no_spare_outgoing_plan(call) }
 }
 
 spec fn Works.has_no_finished_call(self) -> Bool {
@@ -493,14 +500,16 @@ spec fn Works.is_way_round(
   way: Set<Text>,
 ) -> Bool {
   pipework.can_isolate_with(way, call.pipe) and every other in way {
-    other != name and not @stuck.has(other) and (call.needs(other) or not call.avoided.has(other))
+    other != name
+      and not @stuck.has(other)
+      and (call.plan_has(other) or not call.avoided.has(other))
   }
 }
 
 pub spec fn Works.may_avoid(self, pipework: Pipework, plumber: Str, id: Int, name: Text) -> Bool {
   @is_owner(plumber, id)
-    and @calls[id].needs(name)
-    and not @is_secure(name)
+    and @calls[id].plan_has(name)
+    and not @is_confirmed_closed_spec(name)
     and any way: Set<Text> { @is_way_round(pipework, @calls[id], name, way) }
 }
 
@@ -523,8 +532,8 @@ pub spec fn keeps_avoiding(pipework: Pipework, before: Works, after: Works) -> B
     if before.calls.get(id) is some(earlier) {
       every name in earlier.avoided {
         call.avoided.has(name)
-          and (earlier.needs(name)
-            or not call.needs(name)
+          and (earlier.plan_has(name)
+            or not call.plan_has(name)
             or has_no_way(pipework, call.pipe, after.stuck, call.avoided))
       }
     }
