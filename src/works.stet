@@ -6,7 +6,7 @@ import server/store
 import ./pipework { PipeId, Pipework }
 import ./rejection { Rejection }
 
-part works_terms
+part works/reliance, works_terms
 
 const max_calls_per_plumber = 32
 
@@ -51,10 +51,6 @@ pub type Position =
   | stuck    // It won't close, and still lets water through.
   | passing  // It's wound shut, but lets water by.
   | jammed   // It's shut, and won't open.
-
-// For each repair that has an alarm, the nearest closed valves that keep its pipe dry. It has none
-// if water reaches the pipe. They change with any valve in the tower, so they aren't saved.
-pub type Barriers = Map<CallId, Set<Text>>
 
 pub type Works {
   pub readonly calls: Map<CallId, Call> = Map(),
@@ -133,15 +129,6 @@ pub fn Call.outgoing_plan_has(self, name: Str) -> Bool {
   @outgoing is some(valves) and valves.has(name)
 }
 
-// Whether it will still rely on the valve once its plan is closed.
-fn Call.will_rely_on(self, name: Str) -> Bool {
-  @plan_has(name) or (@stage is not :ended and @lost.has(name))
-}
-
-pub fn Call.relies_on(self, name: Str) -> Bool {
-  @will_rely_on(name) or (@stage is not :ended and @outgoing_plan_has(name))
-}
-
 pub fn Valve.order(self) -> OrderId? {
   match @step {
     :closing(order) | :opening(order) => order
@@ -153,49 +140,6 @@ pub fn Works.is_in_a_plan(self, name: Str) -> Bool {
   claim result == @is_in_a_plan_spec(name)
 
   @calls.any((_, call) => call.plan_has(name))
-}
-
-pub fn Works.barriers(self, pipework: Pipework) -> Barriers {
-  claim every id: CallId {
-    result.has(id) == (@calls.get(id) is some(call) and @has_alarm_spec(call))
-  }
-
-  claim every id, valves in result { @is_barrier(pipework, @calls[id].pipe, valves) }
-
-  var barriers = Map<CallId, Set<Text>>()
-  for id, call in @calls {
-    if @has_alarm(call) {
-      barriers[id] = pipework.nearest_valves(call.pipe, @shut_now()) else Set()
-    }
-  }
-
-  barriers
-}
-
-// A repair that has an alarm also relies on its barrier, and on every valve in its call's charge.
-fn Works.alarm_relies_on(self, barriers: Barriers, id: CallId, name: Str) -> Bool {
-  barriers.get(id) is some(valves) and (valves.has(name) or @valves.get(name)?.call == id)
-}
-
-// Returns the oldest repair that relies on this valve.
-pub fn Works.relied_on_by(self, barriers: Barriers, name: Str) -> CallId? {
-  claim (result is not none) == @must_stay_shut(barriers, name)
-  claim if result is some(id) {
-    @calls.get(id) is some(call) and (call.relies_on(name) or barriers.has(id))
-  }
-
-  for id, call in @calls {
-    if call.relies_on(name) or @alarm_relies_on(barriers, id, name) { return id }
-  }
-
-  none
-}
-
-// Whether the call should keep this closed valve, which it has charge of.
-fn Works.keeps(self, barriers: Barriers, id: CallId, name: Str) -> Bool {
-  call = @calls[id]
-  if not call.is_narrowed { return call.stage is not :ended }
-  call.relies_on(name) or @alarm_relies_on(barriers, id, name)
 }
 
 pub fn Works.is_confirmed_closed(self, name: Str) -> Bool {
@@ -264,7 +208,7 @@ pub fn Works.shut_soon(self, barriers: Barriers) -> Set<Text> {
     ends_shut = match valve.step {
       :closing(_) => @is_in_a_plan(name)
       :closed => not @calls[valve.call].is_narrowed
-        or @calls.any((id, call) => call.will_rely_on(name) or @alarm_relies_on(barriers, id, name))
+        or @calls.any((id, call) => @will_rely_on(barriers, id, call, name))
       :opening(_) => @relied_on_by(barriers, name) is not none
     }
 
@@ -736,7 +680,7 @@ fn Works.settle(edit self, pipework: Pipework) {
   // The valves that isolate a repair are left as they are, and no others are confirmed closed.
   prove every _, call in @calls {
     every name: Text {
-      if call.relies_on(name) {
+      if call.any_plan_has(name) {
         @is_confirmed_closed_spec(name) == dropped.is_confirmed_closed_spec(name)
       }
     }
@@ -810,7 +754,7 @@ fn Works.order_closures(edit self) {
 fn Works.release_valves(edit self, pipework: Pipework) {
   claim every name: Text {
     if (old self).is_confirmed_closed_spec(name) and not @is_confirmed_closed_spec(name) {
-      every _, call in @calls { not call.relies_on(name) }
+      every _, call in @calls { not call.any_plan_has(name) }
     }
   }
 
@@ -830,7 +774,7 @@ fn Works.release_valves(edit self, pipework: Pipework) {
     }
 
     Valve { call, step } = copy @valves[name]
-    if step is not :closed or @keeps(barriers, call, name) { continue }
+    if step is not :closed or @should_keep(barriers, call, name) { continue }
 
     if @relied_on_by(barriers, name) is some(heir) {
       @valves[name] = Valve { call: heir, step: :closed }
@@ -849,6 +793,12 @@ fn Works.release_valves(edit self, pipework: Pipework) {
 
   // This step keeps the proof quick.
   prove every name, _ in @valves { names.has(name) }
+}
+
+// Whether the call should keep this closed valve, which it has charge of.
+fn Works.should_keep(self, barriers: Barriers, id: CallId, name: Str) -> Bool {
+  call = @calls[id]
+  if call.is_narrowed { @relies_on(barriers, id, call, name) } else { call.stage is not :ended }
 }
 
 fn Works.forget_finished_calls(edit self) {

@@ -38,38 +38,6 @@ spec fn Works.will_be_closed(self, barriers: Barriers, name: Text) -> Bool {
     }
 }
 
-pub spec fn Works.is_in_a_plan_spec(self, name: Text) -> Bool {
-  any _, call in @calls { call.stage is :planned(valves) and valves.has(name) }
-}
-
-spec fn Works.is_in_a_lost_plan(self, name: Text) -> Bool {
-  any _, call in @calls { call.stage is not :ended and call.lost.has(name) }
-}
-
-// Whether these valves are all shut, and cut the pipe off unless water already reaches it.
-spec fn Works.is_barrier(self, pipework: Pipework, pipe: Int, valves: Set<Text>) -> Bool {
-  every name in valves { @shut_now().has(name) }
-    and (pipework.is_cut_off_by(valves, pipe) or pipework.has_water(@shut_now(), pipe))
-}
-
-// Whether a repair that has an alarm has it in its barrier, or in its call's charge.
-spec fn Works.is_held_by_an_alarm(self, barriers: Barriers, name: Text) -> Bool {
-  any id, _ in @calls {
-    barriers.get(id) is some(valves) and (valves.has(name) or @valves.get(name)?.call == id)
-  }
-}
-
-// Whether it's in a repair's plan, in one that the repair has lost, or in its outgoing one, or an
-// alarm relies on it.
-pub spec fn Works.must_stay_shut(self, barriers: Barriers, name: Text) -> Bool {
-  @is_in_a_plan_spec(name)
-    or @is_in_a_lost_plan(name)
-    or @is_held_by_an_alarm(barriers, name)
-    or any _, call in @calls {
-      call.stage is not :ended and call.outgoing is some(valves) and valves.has(name)
-    }
-}
-
 // Whether each stuck or jammed valve is a valve of the pipework.
 pub spec fn Works.has_bad_valves_in(self, pipework: Pipework) -> Bool {
   every name: Text {
@@ -122,6 +90,50 @@ pub spec fn keeps_isolation(before: Works, after: Works, id: CallId) -> Bool {
   }
 }
 
+// ## What a repair relies on
+
+// Whether the repair is under way, and the valve is in its plan, a lost one or its outgoing one.
+spec fn Call.any_plan_has(self, name: Text) -> Bool {
+  @stage is not :ended and (@plan_has(name) or @lost.has(name) or @outgoing_plan_has(name))
+}
+
+spec fn Works.relies_on_spec(self, barriers: Barriers, id: Int, call: Call, name: Text) -> Bool {
+  call.any_plan_has(name)
+    or (barriers.get(id) is some(valves) and (valves.has(name) or @valves.get(name)?.call == id))
+}
+
+pub spec fn Works.is_in_a_plan_spec(self, name: Text) -> Bool {
+  any _, call in @calls { call.stage is :planned(valves) and valves.has(name) }
+}
+
+spec fn Works.is_in_a_lost_plan(self, name: Text) -> Bool {
+  any _, call in @calls { call.stage is not :ended and call.lost.has(name) }
+}
+
+// Whether these valves are all shut, and cut the pipe off unless water already reaches it.
+spec fn Works.is_barrier(self, pipework: Pipework, pipe: Int, valves: Set<Text>) -> Bool {
+  every name in valves { @shut_now().has(name) }
+    and (pipework.is_cut_off_by(valves, pipe) or pipework.has_water(@shut_now(), pipe))
+}
+
+// Whether a repair that has an alarm has it in its barrier, or in its call's charge.
+spec fn Works.is_held_by_an_alarm(self, barriers: Barriers, name: Text) -> Bool {
+  any id, _ in @calls {
+    barriers.get(id) is some(valves) and (valves.has(name) or @valves.get(name)?.call == id)
+  }
+}
+
+// Whether it's in a repair's plan, in one that the repair has lost, or in its outgoing one, or an
+// alarm relies on it.
+pub spec fn Works.must_stay_shut(self, barriers: Barriers, name: Text) -> Bool {
+  @is_in_a_plan_spec(name)
+    or @is_in_a_lost_plan(name)
+    or @is_held_by_an_alarm(barriers, name)
+    or any _, call in @calls {
+      call.stage is not :ended and call.outgoing is some(valves) and valves.has(name)
+    }
+}
+
 // ## Narrowing
 
 pub spec fn Works.is_narrowed(self, id: Int) -> Bool {
@@ -156,7 +168,10 @@ pub spec fn records_narrowing(before: Works, after: Works, id: Int) -> Bool {
 // Whether the call relies on each closed valve of its own that has no order.
 spec fn Works.has_no_spare_valve(self, id: Int) -> Bool {
   @calls.get(id) is some(call) and every name, valve in @valves {
-    valve.call != id or valve.step is not :closed or call.relies_on(name) or @has_alarm_spec(call)
+    valve.call != id
+      or valve.step is not :closed
+      or call.any_plan_has(name)
+      or @has_alarm_spec(call)
   }
 }
 
