@@ -230,9 +230,7 @@ pub fn Works.check_new_pipework(self, pipework: Pipework) {
 // ## Changes
 
 pub fn Works.open_call(edit self, pipework: Pipework, plumber: Str, pipe_name: Str) -> CallId {
-  claim if (old self).suits(pipework) { @suits(pipework) }
-  claim if (old self).minds_stuck_valves(pipework) { @minds_stuck_valves(pipework) }
-  claim keeps_avoiding(pipework, old self, self)
+  claim keeps_plans_right(pipework, old self, self)
   claim succeeds == (old self).may_open(pipework, plumber, pipe_name)
   claim if fails { identical(self, old self) }
   claim if succeeds {
@@ -261,9 +259,7 @@ pub fn Works.answer(
   order: OrderId,
   position: Position,
 ) {
-  claim if (old self).suits(pipework) { @suits(pipework) }
-  claim if (old self).minds_stuck_valves(pipework) { @minds_stuck_valves(pipework) }
-  claim keeps_avoiding(pipework, old self, self)
+  claim keeps_plans_right(pipework, old self, self)
   claim if fails { identical(self, old self) }
 
   claim if (old self).has_unique_orders() {
@@ -333,9 +329,7 @@ pub fn Works.answer(
 
 // Records that a valve which counts as closed lets water by. Any plumber may find that out.
 pub fn Works.report_passing(edit self, pipework: Pipework, name: Str) {
-  claim if (old self).suits(pipework) { @suits(pipework) }
-  claim if (old self).minds_stuck_valves(pipework) { @minds_stuck_valves(pipework) }
-  claim keeps_avoiding(pipework, old self, self)
+  claim keeps_plans_right(pipework, old self, self)
   claim succeeds == (old self).counts_as_closed(name)
   claim if succeeds { @stuck.has(name) } else { identical(self, old self) }
   claim every other: Text {
@@ -359,9 +353,7 @@ pub fn Works.report_passing(edit self, pipework: Pipework, name: Str) {
 // Ends a repair, whether it's done or canceled. Its unanswered orders still need answers, since the
 // plumber may have turned those valves already.
 pub fn Works.end_call(edit self, pipework: Pipework, plumber: Str, id: CallId) {
-  claim if (old self).suits(pipework) { @suits(pipework) }
-  claim if (old self).minds_stuck_valves(pipework) { @minds_stuck_valves(pipework) }
-  claim keeps_avoiding(pipework, old self, self)
+  claim keeps_plans_right(pipework, old self, self)
   claim succeeds == ((old @calls).get(id)?.plumber == plumber)
   claim if succeeds { not @is_under_way(id) } else { identical(self, old self) }
   claim every other, _ in old @calls {
@@ -378,9 +370,7 @@ pub fn Works.end_call(edit self, pipework: Pipework, plumber: Str, id: CallId) {
 // Widens one call's plan past a valve that isn't stuck, as when nobody can get to it, or the
 // plumber who has its order doesn't answer.
 pub fn Works.avoid(edit self, pipework: Pipework, plumber: Str, id: CallId, name: Str) {
-  claim if (old self).suits(pipework) { @suits(pipework) }
-  claim if (old self).minds_stuck_valves(pipework) { @minds_stuck_valves(pipework) }
-  claim keeps_avoiding(pipework, old self, self)
+  claim keeps_plans_right(pipework, old self, self)
   claim succeeds == (old self).may_avoid(pipework, plumber, id, name)
   claim if fails { identical(self, old self) }
   claim if succeeds {
@@ -415,9 +405,7 @@ pub fn Works.avoid(edit self, pipework: Pipework, plumber: Str, id: CallId, name
 
 // Moves one call to the nearest valves that work now, and gives up any others.
 pub fn Works.narrow(edit self, pipework: Pipework, plumber: Str, id: CallId) {
-  claim if (old self).suits(pipework) { @suits(pipework) }
-  claim if (old self).minds_stuck_valves(pipework) { @minds_stuck_valves(pipework) }
-  claim keeps_avoiding(pipework, old self, self)
+  claim keeps_plans_right(pipework, old self, self)
   claim succeeds == (old self).may_narrow(plumber, id)
   claim if fails { identical(self, old self) }
   claim if succeeds and (old self).suits(pipework) and (old self).minds_stuck_valves(pipework) {
@@ -457,9 +445,7 @@ pub fn Works.narrow(edit self, pipework: Pipework, plumber: Str, id: CallId) {
 
 // Records that a stuck valve works again. Plans that already go round it are left alone.
 pub fn Works.free(edit self, pipework: Pipework, name: Str) {
-  claim if (old self).suits(pipework) { @suits(pipework) }
-  claim if (old self).minds_stuck_valves(pipework) { @minds_stuck_valves(pipework) }
-  claim keeps_avoiding(pipework, old self, self)
+  claim keeps_plans_right(pipework, old self, self)
   claim succeeds == (old self).may_free(name)
   claim if succeeds { records_freeing(old self, self, name) } else { identical(self, old self) }
   claim every other: Text {
@@ -487,9 +473,7 @@ pub fn Works.free(edit self, pipework: Pipework, name: Str) {
 // Opens a call whose only job is to reopen a jammed valve. As with any order to reopen, a repair
 // that needs the valve meanwhile has to wait for the answer.
 pub fn Works.retry(edit self, pipework: Pipework, plumber: Str, name: Str) -> CallId {
-  claim if (old self).suits(pipework) { @suits(pipework) }
-  claim if (old self).minds_stuck_valves(pipework) { @minds_stuck_valves(pipework) }
-  claim keeps_avoiding(pipework, old self, self)
+  claim keeps_plans_right(pipework, old self, self)
   claim succeeds == (old self).may_retry(plumber, name)
   claim if fails { identical(self, old self) }
   claim if succeeds {
@@ -539,9 +523,7 @@ fn Works.valve_with_order(self, order: OrderId) -> Text? {
 
 // It's still wound shut, so it stays jammed, or in its call's charge with any order that it has.
 fn Works.mark_passing(edit self, pipework: Pipework, name: Str) {
-  claim if (old self).suits(pipework) { @suits(pipework) }
-  claim if (old self).minds_stuck_valves(pipework) { @minds_stuck_valves(pipework) }
-  claim keeps_avoiding(pipework, old self, self)
+  claim keeps_plans_right(pipework, old self, self)
   claim keeps_calls_without(old self, self, name)
   claim records_lost_plans(old self, self, name)
   claim every other: Text {
@@ -583,9 +565,7 @@ fn Works.note_lost_plans(edit self, name: Str) {
 }
 
 fn Works.mark_stuck(edit self, pipework: Pipework, name: Str) {
-  claim if (old self).suits(pipework) { @suits(pipework) }
-  claim if (old self).minds_stuck_valves(pipework) { @minds_stuck_valves(pipework) }
-  claim keeps_avoiding(pipework, old self, self)
+  claim keeps_plans_right(pipework, old self, self)
   claim keeps_calls_without(old self, self, name)
   claim every other: Text {
     @stuck.has(other) == (other == name or (old @stuck).has(other))

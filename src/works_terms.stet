@@ -285,6 +285,14 @@ pub spec fn keeps_lost_plans(before: Works, after: Works) -> Bool {
 
 // ## Plans
 
+// What every change owes the plans: they still cut their pipes off, and go round the valves that
+// are stuck or avoided. It needs the pipework, so it can't be among the claims on the type.
+spec fn keeps_plans_right(pipework: Pipework, before: Works, after: Works) -> Bool {
+  (after.suits(pipework) or not before.suits(pipework))
+    and (after.minds_stuck_valves(pipework) or not before.minds_stuck_valves(pipework))
+    and keeps_avoiding(pipework, before, after)
+}
+
 spec fn Stage.suits(self, pipework: Pipework, pipe: PipeId) -> Bool {
   if self is :planned(valves) { pipework.can_isolate_with(valves, pipe) } else { true }
 }
@@ -315,6 +323,29 @@ spec fn Stage.minds(self, pipework: Pipework, pipe: PipeId, stuck: Set<Text>) ->
       }
     }
     :ended => true
+  }
+}
+
+// Whether every way to isolate the pipe has a valve that's stuck or avoided.
+spec fn has_no_way(pipework: Pipework, pipe: Int, stuck: Set<Text>, avoided: Set<Text>) -> Bool {
+  every way: Set<Text> {
+    if pipework.can_isolate_with(way, pipe) {
+      any name in way { stuck.has(name) or avoided.has(name) }
+    }
+  }
+}
+
+// Whether each call remembers its avoided valves, and is only sent back to one as a last resort.
+pub spec fn keeps_avoiding(pipework: Pipework, before: Works, after: Works) -> Bool {
+  every id, call in after.calls {
+    if before.calls.get(id) is some(earlier) {
+      every name in earlier.avoided {
+        call.avoided.has(name)
+          and (earlier.plan_has(name)
+            or not call.plan_has(name)
+            or has_no_way(pipework, call.pipe, after.stuck, call.avoided))
+      }
+    }
   }
 }
 
@@ -530,27 +561,4 @@ pub spec fn Works.may_avoid(self, pipework: Pipework, plumber: Str, id: Int, nam
 
 pub spec fn Works.may_narrow(self, plumber: Str, id: Int) -> Bool {
   @is_owner(plumber, id) and @calls[id].stage is :planned(_)
-}
-
-// Whether every way to isolate the pipe has a valve that's stuck or avoided.
-spec fn has_no_way(pipework: Pipework, pipe: Int, stuck: Set<Text>, avoided: Set<Text>) -> Bool {
-  every way: Set<Text> {
-    if pipework.can_isolate_with(way, pipe) {
-      any name in way { stuck.has(name) or avoided.has(name) }
-    }
-  }
-}
-
-// Whether each call remembers its avoided valves, and is only sent back to one as a last resort.
-pub spec fn keeps_avoiding(pipework: Pipework, before: Works, after: Works) -> Bool {
-  every id, call in after.calls {
-    if before.calls.get(id) is some(earlier) {
-      every name in earlier.avoided {
-        call.avoided.has(name)
-          and (earlier.plan_has(name)
-            or not call.plan_has(name)
-            or has_no_way(pipework, call.pipe, after.stuck, call.avoided))
-      }
-    }
-  }
 }
