@@ -252,6 +252,7 @@ pub fn Works.open_call(edit self, pipework: Pipework, plumber: Str, pipe_name: S
   @last_call
 }
 
+// Records how a plumber left the valve that has this order.
 pub fn Works.answer(
   edit self,
   pipework: Pipework,
@@ -262,6 +263,7 @@ pub fn Works.answer(
   claim keeps_plans_right(pipework, old self, self)
   claim if fails { identical(self, old self) }
 
+  // These say what an answer means. They need the order's number to stand for just one valve.
   claim if (old self).has_unique_orders() {
     succeeds == (old self).may_answer(plumber, order, position)
   }
@@ -270,22 +272,11 @@ pub fn Works.answer(
     records_answer(old self, self, order, position)
   }
 
-  // The answer is recorded for the valve that has this order, and for no other.
-  claim if succeeds {
-    (old self).valve_with_order(order) is some(answered)
-      and @was_left_closed(answered) == (position is :closed | :passing)
-      and every other: Text { other == answered or keeps_position(old self, self, other) }
-  }
-
-  claim every other: Text {
-    @stuck.has(other) == (old @stuck).has(other)
-      or (position is :stuck | :passing and (old self).has_asked(plumber, other, order))
-  }
-
-  claim every other: Text {
-    @jammed.has(other) == (old @jammed).has(other) or (old self).has_asked(plumber, other, order)
-  }
-
+  // The rest say what it leaves alone. `records_answer` isn't enough for that, since it's silent on
+  // lost plans and on which other valves are stuck or jammed, and `State.run` can't assume that
+  // the numbers are unique when it claims who may move a valve.
+  claim if succeeds { moves_only_answered_valve(old self, self, order, position) }
+  claim marks_only_answered_valve(old self, self, plumber, order, position)
   claim if succeeds and position is :passing {
     (old self).valve_with_order(order) is some(answered)
       and records_lost_plans(old self, self, answered)

@@ -497,6 +497,36 @@ pub spec fn records_answer(before: Works, after: Works, order: Int, position: Po
   }
 }
 
+// Whether the valve that had this order stands as the answer says, and no other has moved.
+spec fn moves_only_answered_valve(
+  before: Works,
+  after: Works,
+  order: Int,
+  position: Position,
+) -> Bool {
+  before.valve_with_order(order) is some(answered)
+    and after.was_left_closed(answered) == (position is :closed | :passing)
+    and every other: Text { other == answered or keeps_position(before, after, other) }
+}
+
+// Whether the stuck and jammed valves are the same, apart from the one that the plumber was asked
+// about. Even that's only marked as stuck if the answer says so.
+spec fn marks_only_answered_valve(
+  before: Works,
+  after: Works,
+  plumber: Str,
+  order: Int,
+  position: Position,
+) -> Bool {
+  every name: Text {
+    after.stuck.has(name) == before.stuck.has(name)
+      or (position is :stuck | :passing and before.has_asked(plumber, name, order))
+  }
+    and every name: Text {
+      after.jammed.has(name) == before.jammed.has(name) or before.has_asked(plumber, name, order)
+    }
+}
+
 pub spec fn Works.may_free(self, name: Text) -> Bool {
   @stuck.has(name) and not @is_under_order(name)
 }
