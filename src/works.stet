@@ -9,7 +9,7 @@ import server/store
 import ./pipework { PipeId, Pipework }
 import ./rejection { Rejection }
 
-part works/questions, works/reliance, works/changes, works/planning, works/settling, works_terms
+part works/questions, works/reliance, works/changes, works/planning, works/settling, works/terms
 
 // Neither is ever reused, so a late or repeated request can't be taken for a newer one.
 pub type CallId = Int

@@ -4,7 +4,7 @@
 // function claims that it does. They're written separately, so that one slip can't change both.
 part of works
 
-// ## Valves and isolation
+// ## Valves
 
 // Whether a call has charge of the valve, and it was wound shut when a plumber last reported on it.
 pub spec fn Works.was_left_closed(self, name: Text) -> Bool {
@@ -47,6 +47,24 @@ pub spec fn Works.has_bad_valves_in(self, pipework: Pipework) -> Bool {
   }
 }
 
+// Whether the valve hasn't been closed, opened, confirmed closed or taken out of every call's
+// charge.
+pub spec fn keeps_position(before: Works, after: Works, name: Text) -> Bool {
+  after.was_left_closed(name) == before.was_left_closed(name)
+    and (before.is_confirmed_closed_spec(name) or not after.is_confirmed_closed_spec(name))
+    and (after.valves.has(name) or not before.valves.has(name))
+}
+
+// ## Calls and isolation
+
+pub spec fn Works.is_owner(self, plumber: Str, id: Int) -> Bool {
+  @calls.get(id) is some(call) and call.plumber == plumber
+}
+
+pub spec fn Works.is_under_way(self, id: Int) -> Bool {
+  @calls.get(id) is some(call) and call.stage is not :ended
+}
+
 // Whether the call's plan has this valve, and another call has its order.
 pub spec fn Works.is_held_up(self, id: Int, name: Text) -> Bool {
   @calls.get(id)?.stage is some(:planned(valves))
@@ -68,15 +86,19 @@ pub spec fn Works.is_isolated_spec(self, call: Call) -> Bool {
   }
 }
 
+// Whether the repair is isolated, or ever has been.
+pub spec fn Works.has_been_isolated_spec(self, call: Call) -> Bool {
+  @is_isolated_spec(call) or not call.lost.is_empty()
+}
+
+// Whether the repair's pipe may be cut open, and isn't isolated.
+pub spec fn Works.has_alarm_spec(self, call: Call) -> Bool {
+  call.stage is not :ended and @has_been_isolated_spec(call) and not @is_isolated_spec(call)
+}
+
 // Whether it's one of the valves that have to be confirmed closed for the repair to be isolated.
 pub spec fn Call.is_behind(self, name: Text) -> Bool {
   if @outgoing is some(valves) { valves.has(name) } else { @plan_has(name) }
-}
-
-pub spec fn keeps_position(before: Works, after: Works, name: Text) -> Bool {
-  after.was_left_closed(name) == before.was_left_closed(name)
-    and (before.is_confirmed_closed_spec(name) or not after.is_confirmed_closed_spec(name))
-    and (after.valves.has(name) or not before.valves.has(name))
 }
 
 // Whether a repair that was isolated still is. Only one that has an outgoing plan may change.
@@ -153,18 +175,6 @@ pub spec fn keeps_narrowed(before: Works, after: Works, id: Int) -> Bool {
   }
 }
 
-// Whether the call still has a plan, and is narrowed. If it was already, and the plan is the same,
-// nothing has changed. Any outgoing plan is the one that it was behind.
-pub spec fn records_narrowing(before: Works, after: Works, id: Int) -> Bool {
-  before.calls.get(id) is some(earlier)
-    and after.calls.get(id) is some(call)
-    and call.stage is :planned(_)
-    and (call.outgoing is none
-      or every name: Text { call.is_behind(name) == earlier.is_behind(name) })
-    and call.is_narrowed
-    and (not earlier.is_narrowed or call.stage != earlier.stage or identical(after, before))
-}
-
 // Whether the call relies on each closed valve of its own that has no order.
 spec fn Works.has_no_spare_valve(self, id: Int) -> Bool {
   @calls.get(id) is some(call) and every name, valve in @valves {
@@ -173,11 +183,6 @@ spec fn Works.has_no_spare_valve(self, id: Int) -> Bool {
       or call.any_plan_has(name)
       or @has_alarm_spec(call)
   }
-}
-
-// Whether the call is as it was, but may have dropped its outgoing plan.
-spec fn Call.follows(self, earlier: Call) -> Bool {
-  identical(self, earlier) or identical(self, Call { ..earlier, outgoing: none })
 }
 
 // Whether only a call that has ended or been narrowed has an order to reopen a valve.
@@ -265,16 +270,6 @@ spec fn keeps_calls_without(before: Works, after: Works, name: Text) -> Bool {
   }
 }
 
-// Whether the repair is isolated, or ever has been.
-pub spec fn Works.has_been_isolated_spec(self, call: Call) -> Bool {
-  @is_isolated_spec(call) or not call.lost.is_empty()
-}
-
-// Whether the repair's pipe may be cut open, and isn't isolated.
-pub spec fn Works.has_alarm_spec(self, call: Call) -> Bool {
-  call.stage is not :ended and @has_been_isolated_spec(call) and not @is_isolated_spec(call)
-}
-
 pub spec fn keeps_lost_plans(before: Works, after: Works) -> Bool {
   every id, call in after.calls {
     if before.calls.get(id) is some(earlier) {
@@ -326,6 +321,22 @@ spec fn Stage.minds(self, pipework: Pipework, pipe: PipeId, stuck: Set<Text>) ->
   }
 }
 
+// Whether the call may have this plan once it goes round the valve. It brings back no valve that
+// was avoided earlier.
+spec fn Works.is_way_round(
+  self,
+  pipework: Pipework,
+  call: Call,
+  name: Text,
+  way: Set<Text>,
+) -> Bool {
+  pipework.can_isolate_with(way, call.pipe) and every other in way {
+    other != name
+      and not @stuck.has(other)
+      and (call.plan_has(other) or not call.avoided.has(other))
+  }
+}
+
 // Whether every way to isolate the pipe has a valve that's stuck or avoided.
 spec fn has_no_way(pipework: Pipework, pipe: Int, stuck: Set<Text>, avoided: Set<Text>) -> Bool {
   every way: Set<Text> {
@@ -349,7 +360,7 @@ pub spec fn keeps_avoiding(pipework: Pipework, before: Works, after: Works) -> B
   }
 }
 
-// ## Nothing is left waiting
+// ## Settling
 
 // Whether each valve of each plan is closed, or has an order.
 spec fn Works.has_ordered_closures(self) -> Bool {
@@ -380,6 +391,11 @@ spec fn Works.has_no_spare_outgoing_plan(self, call: Call) -> Bool {
   call.outgoing is none or (@is_isolated_spec(call) and not @has_closed_plan_spec(call))
 }
 
+// Whether the call is as it was, but may have dropped its outgoing plan.
+spec fn Call.follows(self, earlier: Call) -> Bool {
+  identical(self, earlier) or identical(self, Call { ..earlier, outgoing: none })
+}
+
 spec fn Works.has_dropped_outgoing_plans(self) -> Bool {
   every _, call in @calls { @has_no_spare_outgoing_plan(call) }
 }
@@ -404,6 +420,11 @@ pub spec fn Works.has_order(self, name: Text, order: Int) -> Bool {
   @valves.get(name) is some(valve)
     and valve.step is :closing(number) | :opening(number)
     and number == order
+}
+
+// Whether the valve has this order, on one of this plumber's calls.
+pub spec fn Works.has_asked(self, plumber: Str, name: Text, order: Int) -> Bool {
+  @has_order(name, order) and @is_owner(plumber, @valves[name].call)
 }
 
 pub spec fn Works.has_unique_orders(self) -> Bool {
@@ -456,11 +477,7 @@ pub proof fn an_order_has_one_valve(
   }
 }
 
-// ## What a plumber may ask for
-
-pub spec fn Works.is_owner(self, plumber: Str, id: Int) -> Bool {
-  @calls.get(id) is some(call) and call.plumber == plumber
-}
+// ## When a request is accepted
 
 pub spec fn Works.may_open(self, pipework: Pipework, plumber: Str, pipe_name: Str) -> Bool {
   pipework.pipes.find_where(pipe => pipe.name == pipe_name) is some(pipe)
@@ -470,11 +487,6 @@ pub spec fn Works.may_open(self, pipework: Pipework, plumber: Str, pipe_name: St
     }
 }
 
-// Whether the valve has this order, on one of this plumber's calls.
-pub spec fn Works.has_asked(self, plumber: Str, name: Text, order: Int) -> Bool {
-  @has_order(name, order) and @is_owner(plumber, @valves[name].call)
-}
-
 // A valve that was left closed can't be stuck open, and no other can be jammed.
 pub spec fn Works.may_answer(self, plumber: Str, order: Int, position: Position) -> Bool {
   any name: Text {
@@ -482,6 +494,29 @@ pub spec fn Works.may_answer(self, plumber: Str, order: Int, position: Position)
       and if @was_left_closed(name) { position is not :stuck } else { position is not :jammed }
   }
 }
+
+pub spec fn Works.may_avoid(self, pipework: Pipework, plumber: Str, id: Int, name: Text) -> Bool {
+  @is_owner(plumber, id)
+    and @calls[id].plan_has(name)
+    and not @is_confirmed_closed_spec(name)
+    and any way: Set<Text> { @is_way_round(pipework, @calls[id], name, way) }
+}
+
+pub spec fn Works.may_narrow(self, plumber: Str, id: Int) -> Bool {
+  @is_owner(plumber, id) and @calls[id].stage is :planned(_)
+}
+
+pub spec fn Works.may_free(self, name: Text) -> Bool {
+  @stuck.has(name) and not @is_under_order(name)
+}
+
+pub spec fn Works.may_retry(self, plumber: Str, name: Text) -> Bool {
+  @jammed.has(name)
+    and not @valves.has(name)
+    and @calls.values().count(call => call.plumber == plumber) < 32
+}
+
+// ## What an accepted request records
 
 // Whether the answer is on record for the valve that had this order, and the order is over.
 pub spec fn records_answer(before: Works, after: Works, order: Int, position: Position) -> Bool {
@@ -527,8 +562,16 @@ spec fn marks_only_answered_valve(
     }
 }
 
-pub spec fn Works.may_free(self, name: Text) -> Bool {
-  @stuck.has(name) and not @is_under_order(name)
+// Whether the call still has a plan, and is narrowed. If it was already, and the plan is the same,
+// nothing has changed. Any outgoing plan is the one that it was behind.
+pub spec fn records_narrowing(before: Works, after: Works, id: Int) -> Bool {
+  before.calls.get(id) is some(earlier)
+    and after.calls.get(id) is some(call)
+    and call.stage is :planned(_)
+    and (call.outgoing is none
+      or every name: Text { call.is_behind(name) == earlier.is_behind(name) })
+    and call.is_narrowed
+    and (not earlier.is_narrowed or call.stage != earlier.stage or identical(after, before))
 }
 
 // Whether the valve counts as open and not stuck, and any call that had charge of it has an order.
@@ -536,12 +579,6 @@ pub spec fn records_freeing(before: Works, after: Works, name: Text) -> Bool {
   not after.stuck.has(name)
     and not after.was_left_closed(name)
     and (not before.valves.has(name) or after.valves.get(name)?.call == before.valves[name].call)
-}
-
-pub spec fn Works.may_retry(self, plumber: Str, name: Text) -> Bool {
-  @jammed.has(name)
-    and not @valves.has(name)
-    and @calls.values().count(call => call.plumber == plumber) < 32
 }
 
 // Whether the valve has left the jammed ones, and a call that's new and has ended is to reopen it.
@@ -560,35 +597,4 @@ pub spec fn records_retry(
     and after.calls.get(id) is some(call)
     and call.stage is :ended
     and any link in pipework.links { link.valve == name and link.from == call.pipe }
-}
-
-pub spec fn Works.is_under_way(self, id: Int) -> Bool {
-  @calls.get(id) is some(call) and call.stage is not :ended
-}
-
-// Whether the call may have this plan once it goes round the valve. It brings back no valve that
-// was avoided earlier.
-spec fn Works.is_way_round(
-  self,
-  pipework: Pipework,
-  call: Call,
-  name: Text,
-  way: Set<Text>,
-) -> Bool {
-  pipework.can_isolate_with(way, call.pipe) and every other in way {
-    other != name
-      and not @stuck.has(other)
-      and (call.plan_has(other) or not call.avoided.has(other))
-  }
-}
-
-pub spec fn Works.may_avoid(self, pipework: Pipework, plumber: Str, id: Int, name: Text) -> Bool {
-  @is_owner(plumber, id)
-    and @calls[id].plan_has(name)
-    and not @is_confirmed_closed_spec(name)
-    and any way: Set<Text> { @is_way_round(pipework, @calls[id], name, way) }
-}
-
-pub spec fn Works.may_narrow(self, plumber: Str, id: Int) -> Bool {
-  @is_owner(plumber, id) and @calls[id].stage is :planned(_)
 }
