@@ -23,18 +23,9 @@ fn lines_from(connection: Str, sent: Str) -> List<Text> {
   write_bytes(connection, sent, 2s).bytes().utf8_lossy().lines().map(line => "{line}")
 }
 
-fn names_apartments(line: Str) -> Bool { line.cut(' ').0 is "AFFECTS" | "DRY" | "FORECAST" }
-
-// Sends a request on the named connection, which stays open. Returns the lines that arrive, apart
-// from the lists of apartments.
-fn send(connection: Str, request: Str) -> List<Text> {
-  lines_from(connection, "{request}\n").filter(line => not names_apartments(line))
-}
-
-// The same, but it returns only the lists of apartments.
-fn apartments_after(connection: Str, request: Str) -> List<Text> {
-  lines_from(connection, "{request}\n").filter(line => names_apartments(line))
-}
+// Sends a request on the named connection, which stays open. Returns every line that has arrived
+// since it was last read, so any earlier news comes first.
+fn send(connection: Str, request: Str) -> List<Text> { lines_from(connection, "{request}\n") }
 
 // A connection is named after its plumber, with a suffix such as "/2" if it isn't their first.
 fn sign_in(connection: Str) -> List<Text> {
@@ -49,9 +40,7 @@ fn replace_drawing(connection: Str, number: Int, drawing: [Text]) -> List<Text> 
   send(connection, (["REPLACE {number} {drawing.size}"] + drawing).join("\n"))
 }
 
-fn receive(connection: Str) -> List<Text> {
-  lines_from(connection, "").filter(line => not names_apartments(line))
-}
+fn receive(connection: Str) -> List<Text> { lines_from(connection, "") }
 
 // Starts a server on the ring, with ann and bo signed in.
 fn with_ring(scenario: fn()) {
@@ -186,20 +175,23 @@ test "a plumber may be silent for hours, but doesn't hold up a shutdown" {
 
 test "the server calls back for each valve, and then declares the pipe isolated" {
   with_ring(() => {
-    expect send("ann", "REPAIR b")
-      == ["CLOSING 1 b", "PLAN 1 ab bc", "CLOSE 1 1 ab", "CLOSE 1 2 bc", "OK 1"]
+    expect send("ann", "REPAIR b") == [
+      "CLOSING 1 b", "PLAN 1 ab bc", "AFFECTS 1 1B", "CLOSE 1 1 ab", "CLOSE 1 2 bc", "FORECAST 1B",
+      "OK 1",
+    ]
     expect send("ann", "ANSWER 2 closed") == ["ANSWERED 1 2", "OK"]
     expect send("ann", "ANSWER 2 closed") == ["ERR no_order"]
-    expect send("ann", "ANSWER 1 closed") == ["ANSWERED 1 1", "ISOLATED 1 b", "OK"]
+    expect send("ann", "ANSWER 1 closed") == ["ANSWERED 1 1", "ISOLATED 1 b", "DRY 1B", "OK"]
   })
 }
 
 test "a plumber who waits for another's valve hears when it's closed" {
   with_ring(() => {
     _ = send("ann", "REPAIR spur")
-    expect send("bo", "REPAIR spur") == ["CLOSING 2 spur", "PLAN 2 ds", "WAITING 2 ds ann", "OK 2"]
+    expect send("bo", "REPAIR spur")
+      == ["FORECAST 1S", "CLOSING 2 spur", "PLAN 2 ds", "AFFECTS 2 1S", "WAITING 2 ds ann", "OK 2"]
     _ = send("ann", "ANSWER 1 closed")
-    expect receive("bo") == ["CLEARED 2 ds", "ISOLATED 2 spur"]
+    expect receive("bo") == ["CLEARED 2 ds", "ISOLATED 2 spur", "DRY 1S"]
   })
 }
 
@@ -212,7 +204,7 @@ test "a plumber's name is one word in a notice, even if it has spaces" {
     _ = send("ann", "REPAIR spur")
     _ = sign_in("bo")
     expect send("bo", "REPAIR spur")
-      == ["CLOSING 2 spur", "PLAN 2 ds", "WAITING 2 ds Ann_Lee", "OK 2"]
+      == ["CLOSING 2 spur", "PLAN 2 ds", "AFFECTS 2 1S", "WAITING 2 ds Ann_Lee", "OK 2"]
   })
 }
 
@@ -220,7 +212,8 @@ test "a call also waits for a valve whose order is on another of its plumber's c
   with_ring(() => {
     _ = send("ann", "REPAIR b")
     expect send("ann", "REPAIR c") == [
-      "CLOSING 2 c", "PLAN 2 e bc cd", "WAITING 2 bc ann", "CLOSE 2 3 e", "CLOSE 2 4 cd", "OK 2",
+      "CLOSING 2 c", "PLAN 2 e bc cd", "AFFECTS 2 1C", "WAITING 2 bc ann", "CLOSE 2 3 e",
+      "CLOSE 2 4 cd", "FORECAST 1B 1C", "OK 2",
     ]
     expect send("ann", "ANSWER 2 closed") == ["ANSWERED 1 2", "CLEARED 2 bc", "OK"]
   })
@@ -231,8 +224,10 @@ test "an app that reconnects is told its calls and orders again" {
     _ = send("ann", "REPAIR b")
     _ = send("ann", "ANSWER 1 closed")
     close("ann")
-    expect sign_in("ann")
-      == ["DRAWING 1", "CLOSING 1 b", "PLAN 1 ab bc", "CLOSE 1 2 bc", "STUCK", "JAMMED", "OK"]
+    expect sign_in("ann") == [
+      "DRAWING 1", "CLOSING 1 b", "PLAN 1 ab bc", "AFFECTS 1 1B", "CLOSE 1 2 bc", "STUCK", "JAMMED",
+      "DRY", "FORECAST 1B", "OK",
+    ]
   })
 }
 
@@ -244,8 +239,10 @@ test "a plumber can't answer another's order, or change their call" {
       expect send("bo", request) == ["ERR not_yours"]
     }
 
-    expect sign_in("ann/2")
-      == ["DRAWING 1", "CLOSING 1 spur", "PLAN 1 ds", "CLOSE 1 1 ds", "STUCK", "JAMMED", "OK"]
+    expect sign_in("ann/2") == [
+      "DRAWING 1", "CLOSING 1 spur", "PLAN 1 ds", "AFFECTS 1 1S", "CLOSE 1 1 ds", "STUCK", "JAMMED",
+      "DRY", "FORECAST 1S", "OK",
+    ]
   })
 }
 
@@ -261,7 +258,7 @@ test "the pipework can't change under a repair" {
 test "a cancellation halts its orders, and reopens what was closed anyway" {
   with_ring(() => {
     _ = send("ann", "REPAIR b")
-    expect send("ann", "CANCEL 1") == ["ENDED 1 b", "HALT 1 1 ab", "HALT 1 2 bc", "OK"]
+    expect send("ann", "CANCEL 1") == ["ENDED 1 b", "HALT 1 1 ab", "HALT 1 2 bc", "FORECAST", "OK"]
     expect send("ann", "CANCEL 1") == ["OK"]
     expect send("ann", "ANSWER 1 open") == ["ANSWERED 1 1", "OK"]
     expect send("ann", "ANSWER 2 closed") == ["ANSWERED 1 2", "REOPEN 1 3 bc", "OK"]
@@ -272,11 +269,12 @@ test "a cancellation halts its orders, and reopens what was closed anyway" {
 test "an offer to reopen is withdrawn when a new repair needs the valve" {
   with_ring(() => {
     for request in ["REPAIR spur", "ANSWER 1 closed"] { _ = send("ann", request) }
-    expect send("ann", "END 1") == ["ENDED 1 spur", "REOPEN 1 2 ds", "OK"]
+    expect send("ann", "END 1") == ["ENDED 1 spur", "REOPEN 1 2 ds", "FORECAST", "OK"]
 
     _ = receive("bo")
-    expect send("bo", "REPAIR spur") == ["CLOSING 2 spur", "PLAN 2 ds", "WAITING 2 ds ann", "OK 2"]
-    expect receive("ann") == ["HALT 1 2 ds"]
+    expect send("bo", "REPAIR spur")
+      == ["CLOSING 2 spur", "PLAN 2 ds", "AFFECTS 2 1S", "WAITING 2 ds ann", "FORECAST 1S", "OK 2"]
+    expect receive("ann") == ["HALT 1 2 ds", "FORECAST 1S"]
     _ = send("ann", "ANSWER 2 closed")
     expect receive("bo") == ["CLEARED 2 ds", "ISOLATED 2 spur"]
   })
@@ -301,12 +299,17 @@ test "when one repair ends just as another begins, the valve is either handed ov
 test "a stuck valve widens the plan, until there's no way to isolate the pipe" {
   with_ring(() => {
     _ = send("ann", "REPAIR b")
-    expect send("ann", "ANSWER 1 stuck")
-      == ["ANSWERED 1 1", "PLAN 1 w bc ad", "CLOSE 1 3 w", "CLOSE 1 4 ad", "STUCK ab", "OK"]
-    expect send("ann", "ANSWER 3 stuck")
-      == ["ANSWERED 1 3", "BLOCKED 1 b", "HALT 1 2 bc", "HALT 1 4 ad", "STUCK ab w", "OK"]
-    expect send("ann", "FREED ab")
-      == ["CLOSING 1 b", "PLAN 1 ab bc", "CLOSE 1 2 bc", "CLOSE 1 5 ab", "STUCK w", "OK"]
+    expect send("ann", "ANSWER 1 stuck") == [
+      "ANSWERED 1 1", "PLAN 1 w bc ad", "AFFECTS 1 1A 1B", "CLOSE 1 3 w", "CLOSE 1 4 ad",
+      "STUCK ab", "FORECAST 1A 1B", "OK",
+    ]
+    expect send("ann", "ANSWER 3 stuck") == [
+      "ANSWERED 1 3", "BLOCKED 1 b", "HALT 1 2 bc", "HALT 1 4 ad", "STUCK ab w", "FORECAST", "OK",
+    ]
+    expect send("ann", "FREED ab") == [
+      "CLOSING 1 b", "PLAN 1 ab bc", "AFFECTS 1 1B", "CLOSE 1 2 bc", "CLOSE 1 5 ab", "STUCK w",
+      "FORECAST 1B", "OK",
+    ]
   })
 }
 
@@ -339,7 +342,8 @@ test "an answer from before a new drawing can't confirm one of its valves" {
     }
 
     _ = sign_in("ann/2")
-    expect send("ann/2", "REPAIR p") == ["CLOSING 2 p", "PLAN 2 v", "CLOSE 2 3 v", "OK 2"]
+    expect send("ann/2", "REPAIR p")
+      == ["CLOSING 2 p", "PLAN 2 v", "AFFECTS 2", "CLOSE 2 3 v", "OK 2"]
     expect send("ann/2", "ANSWER 1 closed") == ["ERR no_order"]
     expect send("ann/2", "END 1") == ["ERR no_call"]
   })
@@ -347,21 +351,37 @@ test "an answer from before a new drawing can't confirm one of its valves" {
 
 test "apartments are forecast to lose water at once, and are dry only while their valves are shut" {
   with_ring(() => {
-    expect apartments_after("ann", "REPAIR d") == ["AFFECTS 1 1D 1S", "FORECAST 1D 1S"]
-    expect apartments_after("ann", "ANSWER 1 closed") == []
-    expect apartments_after("ann", "ANSWER 2 closed") == ["DRY 1D 1S"]
-    expect apartments_after("ann", "END 1") == ["FORECAST"]
-    expect apartments_after("ann", "ANSWER 3 open") == ["DRY"]
-    expect apartments_after("ann/2", "HELLO {token_of("ann")}") == ["DRY", "FORECAST"]
+    expect send("ann", "REPAIR d") == [
+      "CLOSING 1 d", "PLAN 1 cd ad", "AFFECTS 1 1D 1S", "CLOSE 1 1 cd", "CLOSE 1 2 ad",
+      "FORECAST 1D 1S", "OK 1",
+    ]
+    expect send("ann", "ANSWER 1 closed") == ["ANSWERED 1 1", "OK"]
+    expect send("ann", "ANSWER 2 closed") == ["ANSWERED 1 2", "ISOLATED 1 d", "DRY 1D 1S", "OK"]
+    expect send("ann", "END 1") == ["ENDED 1 d", "REOPEN 1 3 cd", "REOPEN 1 4 ad", "FORECAST", "OK"]
+    expect send("ann", "ANSWER 3 open") == ["ANSWERED 1 3", "DRY", "OK"]
+    expect send("ann/2", "HELLO {token_of("ann")}")
+      == ["DRAWING 1", "ENDED 1 d", "REOPEN 1 4 ad", "STUCK", "JAMMED", "DRY", "FORECAST", "OK"]
   })
 }
 
 test "two repairs together dry out apartments that neither would alone, and everyone is told" {
   with_ring(() => {
-    expect apartments_after("ann", "REPAIR a") == ["AFFECTS 1 1A", "FORECAST 1A"]
-    expect apartments_after("ann", "REPAIR c") == ["AFFECTS 2 1C", "FORECAST 1A 1B 1C 1D 1S"]
+    expect send("ann", "REPAIR a") == [
+      "CLOSING 1 a", "PLAN 1 w ab ad", "AFFECTS 1 1A", "CLOSE 1 1 w", "CLOSE 1 2 ab",
+      "CLOSE 1 3 ad", "FORECAST 1A", "OK 1",
+    ]
+    expect send("ann", "REPAIR c") == [
+      "CLOSING 2 c",
+      "PLAN 2 e bc cd",
+      "AFFECTS 2 1C",
+      "CLOSE 2 4 e",
+      "CLOSE 2 5 bc",
+      "CLOSE 2 6 cd",
+      "FORECAST 1A 1B 1C 1D 1S",
+      "OK 2",
+    ]
     for order in [2, 5] { _ = send("ann", "ANSWER {order} closed") }
-    expect apartments_after("bo", "PING") == ["FORECAST 1A", "FORECAST 1A 1B 1C 1D 1S", "DRY 1B"]
+    expect send("bo", "PING") == ["FORECAST 1A", "FORECAST 1A 1B 1C 1D 1S", "DRY 1B", "OK"]
   })
 }
 
@@ -370,8 +390,10 @@ test "a plumber can go round a valve whose order nobody answers" {
     _ = send("ann", "REPAIR spur")
     close("ann")
     _ = send("bo", "REPAIR spur")
-    expect send("bo", "AVOID 2 ds")
-      == ["CLEARED 2 ds", "PLAN 2 cd ad", "CLOSE 2 2 cd", "CLOSE 2 3 ad", "OK"]
+    expect send("bo", "AVOID 2 ds") == [
+      "CLEARED 2 ds", "PLAN 2 cd ad", "AFFECTS 2 1D 1S", "CLOSE 2 2 cd", "CLOSE 2 3 ad",
+      "FORECAST 1D 1S", "OK",
+    ]
     _ = send("bo", "ANSWER 2 closed")
     expect send("bo", "ANSWER 3 closed").has("ISOLATED 2 spur")
   })
@@ -392,7 +414,7 @@ test "a plumber who has left TOKENS keeps their order, which holds others up unt
     _ = sign_in("bo/3")
     expect sign_in("ann/2").has("CLOSE 1 1 main")
     _ = send("ann/2", "ANSWER 1 closed")
-    expect receive("bo/3") == ["CLEARED 2 main", "ISOLATED 2 riser"]
+    expect receive("bo/3") == ["CLEARED 2 main", "ISOLATED 2 riser", "DRY 4A 3A"]
   })
 }
 
@@ -412,10 +434,14 @@ test "calls, orders and stuck valves survive a power cut" {
 
     power_loss()
     start([])
-    expect sign_in("ann/2")
-      == ["DRAWING 1", "CLOSING 1 spur", "PLAN 1 cd ad", "CLOSE 1 3 ad", "STUCK ds", "JAMMED", "OK"]
-    expect apartments_after("ann/2", "ANSWER 3 closed") == ["DRY 1D 1S"]
-    expect send("ann/2", "END 1") == ["ENDED 1 spur", "REOPEN 1 4 cd", "REOPEN 1 5 ad", "OK"]
+    expect sign_in("ann/2") == [
+      "DRAWING 1", "CLOSING 1 spur", "PLAN 1 cd ad", "AFFECTS 1 1D 1S", "CLOSE 1 3 ad", "STUCK ds",
+      "JAMMED", "DRY", "FORECAST 1D 1S", "OK",
+    ]
+    expect send("ann/2", "ANSWER 3 closed")
+      == ["ANSWERED 1 3", "ISOLATED 1 spur", "DRY 1D 1S", "OK"]
+    expect send("ann/2", "END 1")
+      == ["ENDED 1 spur", "REOPEN 1 4 cd", "REOPEN 1 5 ad", "FORECAST", "OK"]
   })
 }
 
@@ -439,8 +465,8 @@ test "a reply and its news don't wait for the requests behind them to be saved" 
     _ = send("ann", "REPAIR spur")
     set_disk_fault(:slow(1500ms))
     expect send("ann", "ANSWER 1 closed\nREPAIR a\nREPAIR b")
-      == ["ANSWERED 1 1", "ISOLATED 1 spur", "OK"]
-    expect send("bo", "PING\nREPAIR c") == ["OK"]
+      == ["ANSWERED 1 1", "ISOLATED 1 spur", "DRY 1S", "OK"]
+    expect send("bo", "PING\nREPAIR c") == ["FORECAST 1S", "DRY 1S", "OK"]
   })
 }
 
@@ -454,7 +480,10 @@ test "an answer that's still being saved when its app reconnects is shown before
 
     set_disk_fault(:ok)
     wait(5s)
-    expect receive("ann") == ["DRAWING 1", "ISOLATED 1 spur", "PLAN 1 ds", "STUCK", "JAMMED", "OK"]
+    expect receive("ann") == [
+      "DRAWING 1", "ISOLATED 1 spur", "PLAN 1 ds", "AFFECTS 1 1S", "STUCK", "JAMMED", "DRY 1S",
+      "FORECAST 1S", "OK",
+    ]
   })
 }
 
@@ -479,16 +508,22 @@ fn send_despite_faults(request: Str) -> List<Text> {
   heard
 }
 
+// What ann is shown at sign-in, once she has isolated the ring's spur.
+const spur_isolated: List<Text> = [
+  "DRAWING 1", "ISOLATED 1 spur", "PLAN 1 ds", "AFFECTS 1 1S", "STUCK", "JAMMED", "DRY 1S",
+  "FORECAST 1S", "OK",
+]
+
 test "whatever fails, a valve that was offered for reopening never counts as closed again" {
   with_ring(() => {
     for request in ["REPAIR spur", "ANSWER 1 closed"] { _ = send("ann", request) }
     was_offered = send_despite_faults("END 1").has("REOPEN 1 2 ds")
 
     shown = sign_in("ann/2")
-    is_ended = shown == ["DRAWING 1", "ENDED 1 spur", "REOPEN 1 2 ds", "STUCK", "JAMMED", "OK"]
-    expect is_ended
-      or (not was_offered
-        and shown == ["DRAWING 1", "ISOLATED 1 spur", "PLAN 1 ds", "STUCK", "JAMMED", "OK"])
+    is_ended = shown == [
+      "DRAWING 1", "ENDED 1 spur", "REOPEN 1 2 ds", "STUCK", "JAMMED", "DRY 1S", "FORECAST", "OK",
+    ]
+    expect is_ended or (not was_offered and shown == spur_isolated)
 
     _ = sign_in("bo/2")
     expect send("bo/2", "REPAIR spur").has("ISOLATED 2 spur") == not is_ended
@@ -501,10 +536,12 @@ test "whatever fails, a closure that was confirmed is kept, and one that wasn't 
     heard = send_despite_faults("ANSWER 1 closed")
     was_told = heard.any(line => line != "ERR down")
     shown = sign_in("ann/2")
-    expect shown == ["DRAWING 1", "ISOLATED 1 spur", "PLAN 1 ds", "STUCK", "JAMMED", "OK"]
+    expect shown == spur_isolated
       or (not was_told
-        and shown
-          == ["DRAWING 1", "CLOSING 1 spur", "PLAN 1 ds", "CLOSE 1 1 ds", "STUCK", "JAMMED", "OK"])
+        and shown == [
+          "DRAWING 1", "CLOSING 1 spur", "PLAN 1 ds", "AFFECTS 1 1S", "CLOSE 1 1 ds", "STUCK",
+          "JAMMED", "DRY", "FORECAST 1S", "OK",
+        ])
   })
 }
 
@@ -545,7 +582,7 @@ test "news that comes in the middle of a request doesn't lose either" {
     for request in ["REPAIR spur", "ANSWER 1 closed", "END 1"] { _ = send("ann", request) }
     expect lines_from("ann", "ANSWER 2 cl") == []
     _ = send("bo", "REPAIR spur")
-    expect receive("ann") == ["HALT 1 2 ds"]
+    expect receive("ann") == ["HALT 1 2 ds", "FORECAST 1S"]
     expect send("ann", "osed") == ["FINISHED 1", "ANSWERED 1 2", "OK"]
   })
 }
@@ -580,19 +617,27 @@ fn with_branch_isolated(scenario: fn()) {
 test "an answer from an old connection doesn't isolate a pipe whose valve has been opened" {
   with_branch_isolated(() => {
     _ = send("ann", "END 1")
-    expect sign_in("ann/2")
-      == ["DRAWING 1", "ENDED 1 branch", "REOPEN 1 2 floor3", "STUCK", "JAMMED", "OK"]
+    expect sign_in("ann/2") == [
+      "DRAWING 1", "ENDED 1 branch", "REOPEN 1 2 floor3", "STUCK", "JAMMED", "DRY 3A", "FORECAST",
+      "OK",
+    ]
     _ = sign_in("cy")
-    expect send("cy", "REPAIR branch")
-      == ["CLOSING 2 branch", "PLAN 2 floor3", "WAITING 2 floor3 ann", "OK 2"]
+    expect send("cy", "REPAIR branch") == [
+      "CLOSING 2 branch",
+      "PLAN 2 floor3",
+      "AFFECTS 2 3A",
+      "WAITING 2 floor3 ann",
+      "FORECAST 3A",
+      "OK 2",
+    ]
 
     to_old = write_bytes("ann", "ANSWER 2 closed\n", 2s)
     expect receive("cy") == []
     expect to_old.bytes().utf8_lossy() == "ERR replaced\n" and to_old.is_closed()
 
     expect send("ann/2", "ANSWER 2 open").last() == "OK"
-    expect receive("cy") == ["CLEARED 2 floor3", "CLOSE 2 3 floor3"]
-    expect send("cy", "ANSWER 3 closed") == ["ANSWERED 2 3", "ISOLATED 2 branch", "OK"]
+    expect receive("cy") == ["CLEARED 2 floor3", "CLOSE 2 3 floor3", "DRY"]
+    expect send("cy", "ANSWER 3 closed") == ["ANSWERED 2 3", "ISOLATED 2 branch", "DRY 3A", "OK"]
   })
 }
 
@@ -628,7 +673,7 @@ const changes: List<(List<Text>, Text)> = [
 // Looks again after any save has ended, and after a power cut.
 fn expect_no_change_from(shown: [Text], connection: Str) {
   wait(30s)
-  expect lines_from(connection, "PING\n") == ["OK"]
+  expect send(connection, "PING") == ["OK"]
   power_loss()
   start([])
   expect notices_at_sign_in("ann/last") == shown
@@ -689,7 +734,7 @@ test "an END that races a new sign-in either shows at once, or leaves the pipe i
     expect to_old.has("OK") == is_ended and to_old.last() == "ERR replaced"
     wait(1m)
     expect send("ann/2", "END 1")
-      == if is_ended { ["OK"] } else { ["ENDED 1 branch", "REOPEN 1 2 floor3", "OK"] }
+      == if is_ended { ["OK"] } else { ["ENDED 1 branch", "REOPEN 1 2 floor3", "FORECAST", "OK"] }
   })
 }
 
@@ -712,7 +757,7 @@ test "a connection is closed as soon as it's replaced, whatever it's in the midd
   with_server(() => {
     _ = sign_in("ann")
     expect lines_from("ann", unfinished) == []
-    expect sign_in("ann/2") == ["STUCK", "JAMMED", "OK"]
+    expect sign_in("ann/2") == ["STUCK", "JAMMED", "DRY", "FORECAST", "OK"]
     to_old = write_bytes("ann", "", 1s)
     expect to_old.bytes().utf8_lossy() == "ERR replaced\n" and to_old.is_closed()
   })
@@ -732,7 +777,7 @@ test "signing in doesn't wait for an app that has stopped reading" {
       }
     }
 
-    expect sign_in("ann/2") == ["DRAWING 1", "STUCK", "JAMMED", "OK"]
+    expect sign_in("ann/2") == ["DRAWING 1", "STUCK", "JAMMED", "DRY", "FORECAST", "OK"]
     expect last_words("ann", "REPAIR branch").ends_with("\nERR replaced\n")
     expect send("ann/2", "PING") == ["OK"]
   })
@@ -779,7 +824,7 @@ test "a sign-in that a failing disk turns away replaces nothing, and revives no 
 
     set_disk_fault(:ok)
     expect last_words("ann", "END 1") == "ERR replaced\n"
-    expect send("ann/2", "END 1") == ["ENDED 1 branch", "REOPEN 1 2 floor3", "OK"]
+    expect send("ann/2", "END 1") == ["ENDED 1 branch", "REOPEN 1 2 floor3", "FORECAST", "OK"]
   })
 }
 
@@ -814,13 +859,15 @@ test "a drawing that stalls for a minute, or takes five, loses its connection" {
 test "every app is told the drawing's number, once there is a drawing" {
   drawing = each(tower_a, [])
   with_server(() => {
-    for who in ["ann", "bo"] { expect sign_in(who) == ["STUCK", "JAMMED", "OK"] }
+    for who in ["ann", "bo"] {
+      expect sign_in(who) == ["STUCK", "JAMMED", "DRY", "FORECAST", "OK"]
+    }
 
     expect load("ann", drawing) == ["DRAWING 1", "OK"]
     expect receive("bo") == ["DRAWING 1"]
     expect load("bo", drawing) == ["OK"]
     expect receive("ann") == []
-    expect sign_in("cy") == ["DRAWING 1", "STUCK", "JAMMED", "OK"]
+    expect sign_in("cy") == ["DRAWING 1", "STUCK", "JAMMED", "DRY", "FORECAST", "OK"]
   })
 }
 
@@ -877,7 +924,7 @@ test "a drawing is replaced by naming its number, which is never used again" {
 
     if each(false, true) { power_loss() } else { kill() }
     start([])
-    expect sign_in("ann/2") == ["DRAWING 3", "STUCK", "JAMMED", "OK"]
+    expect sign_in("ann/2") == ["DRAWING 3", "STUCK", "JAMMED", "DRY", "FORECAST", "OK"]
 
     // Tower A is back, but not its number.
     expect replace_drawing("ann/2", 1, tower_b) == ["ERR outdated"]
@@ -886,7 +933,7 @@ test "a drawing is replaced by naming its number, which is never used again" {
 
 test "a bad drawing is refused first, then an outdated number, and then a change under a repair" {
   with_server(() => {
-    expect sign_in("ann") == ["STUCK", "JAMMED", "OK"]
+    expect sign_in("ann") == ["STUCK", "JAMMED", "DRY", "FORECAST", "OK"]
     for number in [0, 1] {
       expect replace_drawing("ann", number, tower_a) == ["ERR outdated"]
       expect replace_drawing("ann", number, []) == ["ERR outdated"]
@@ -931,10 +978,12 @@ test "a replacement that's half sent when its plumber signs in again is dropped"
     _ = sign_in("ann")
     _ = load("ann", tower_a)
     expect send("ann", "REPLACE 1 8\n{tower_b[..4].join("\n")}") == []
-    expect sign_in("ann/2") == ["DRAWING 1", "STUCK", "JAMMED", "OK"]
+    expect sign_in("ann/2") == ["DRAWING 1", "STUCK", "JAMMED", "DRY", "FORECAST", "OK"]
     expect last_words("ann", tower_b[4..].join("\n")) == "ERR replaced\n"
-    expect send("ann/2", "REPAIR branch")
-      == ["CLOSING 1 branch", "PLAN 1 floor3", "CLOSE 1 1 floor3", "OK 1"]
+    expect send("ann/2", "REPAIR branch") == [
+      "CLOSING 1 branch", "PLAN 1 floor3", "AFFECTS 1 3A", "CLOSE 1 1 floor3", "FORECAST 3A",
+      "OK 1",
+    ]
   })
 }
 
@@ -947,7 +996,7 @@ test "an app that loads its old drawing doesn't hide a bypass from a repair" {
     to_old_copy = load("bo", tower_a)
     expect send("ann", "REPAIR branch").has("PLAN 1 floor3 bypass")
     expect to_old_copy == ["ERR different"]
-    expect load("bo", tower_b) == ["OK"]
+    expect load("bo", tower_b) == ["FORECAST 3A", "OK"]
   })
 }
 
@@ -985,7 +1034,7 @@ test "a repair that loses its isolation has an alarm until it's isolated again" 
       "CLOSING 1 branch", "ALARM 1 branch", "PLAN 1 main", "AFFECTS 1 4A 3A", "CLOSE 1 2 main",
     ]
     expect ask("bo", "PASSING floor3") == lists + ["OK"]
-    expect lines_from("ann", "") == own + lists
+    expect receive("ann") == own + lists
 
     if each(false, true) { power_loss() } else { kill() }
     start([])
@@ -1007,8 +1056,10 @@ test "an alarm ends with its repair" {
   with_tower(tower_a, () => {
     isolate("ann", "riser")
     for request in ["PASSING main", "END 1"] { _ = ask("ann", request) }
-    expect sign_in("ann/2")
-      == ["DRAWING 1", "ENDED 1 riser", "REOPEN 1 2 main", "STUCK main", "JAMMED", "OK"]
+    expect sign_in("ann/2") == [
+      "DRAWING 1", "ENDED 1 riser", "REOPEN 1 2 main", "STUCK main", "JAMMED", "DRY", "FORECAST",
+      "OK",
+    ]
   })
 }
 
@@ -1046,7 +1097,7 @@ test "a passing valve that's freed isolates nothing until it's confirmed closed 
     expect ask("ann", "PASSING main")
       == ["BLOCKED 1 riser", "ALARM 1 riser", "STUCK main", "DRY", "FORECAST", "OK"]
     expect ask("bo", "FREED main") == ["STUCK", "FORECAST 4A 3A", "OK"]
-    expect lines_from("ann", "") == [
+    expect receive("ann") == [
       "CLOSING 1 riser", "PLAN 1 main", "AFFECTS 1 4A 3A", "CLOSE 1 2 main", "STUCK",
       "FORECAST 4A 3A",
     ]
@@ -1098,7 +1149,7 @@ test "a repair that's blocked by a passing valve still relies on the plan that i
     _ = receive("ann")
     expect ask("bo", "PASSING cw")
       == ["BLOCKED 2 c", "ALARM 2 c", "STUCK cw", "DRY 1B", "FORECAST 1B", "OK"]
-    expect receive("ann") == ["STUCK cw"]
+    expect receive("ann") == ["STUCK cw", "DRY 1B", "FORECAST 1B"]
     expect ask("ann", "END 1") == ["ENDED 1 b", "REOPEN 1 4 ab", "FORECAST", "OK"]
     expect ask("ann", "ANSWER 4 open") == ["FINISHED 1", "ANSWERED 1 4", "DRY", "OK"]
     expect ask("bo", "END 2") == ["ENDED 2 c", "REOPEN 2 5 bc", "REOPEN 2 6 cw", "OK"]
@@ -1109,9 +1160,9 @@ test "repairs whose wider plan is closed already stay isolated, and still rely o
   with_tower(tower_c, () => {
     isolate("ann", "b")
     isolate("bo", "a")
-    expect lines_from("ann", "").last() == "DRY 1A 1B"
+    expect receive("ann").last() == "DRY 1A 1B"
     expect ask("bo", "PASSING ab") == ["PLAN 2 ea bc", "AFFECTS 2 1A 1B", "STUCK ab", "OK"]
-    expect lines_from("ann", "") == ["PLAN 1 ea bc", "AFFECTS 1 1A 1B", "STUCK ab"]
+    expect receive("ann") == ["PLAN 1 ea bc", "AFFECTS 1 1A 1B", "STUCK ab"]
     expect ask("ann", "END 1") == ["FINISHED 1", "OK"]
     expect ask("bo", "END 2")
       == ["ENDED 2 a", "REOPEN 2 4 ab", "REOPEN 2 5 bc", "REOPEN 2 6 ea", "FORECAST", "OK"]
@@ -1158,7 +1209,8 @@ test "a jammed valve lets its call finish, and stays shut in a new drawing until
 
     if each(false, true) { power_loss() } else { kill() }
     start([])
-    expect sign_in("bo/2") == ["DRAWING 2", "STUCK", "JAMMED floor3", "OK"]
+    expect sign_in("bo/2")
+      == ["DRAWING 2", "STUCK", "JAMMED floor3", "DRY 3A 3B", "FORECAST 3A 3B", "OK"]
     expect ask("bo/2", "RETRY floor3")
       == ["ENDED 2 riser", "REOPEN 2 3 floor3", "JAMMED", "FORECAST", "OK 2"]
     expect ask("bo/2", "ANSWER 3 open") == ["FINISHED 2", "ANSWERED 2 3", "DRY", "OK"]
@@ -1172,7 +1224,8 @@ test "a drawing that lacks a bad valve is refused, until the valve has been reop
     expect replace_drawing("ann", 1, []) == ["ERR missing_valve"]
     expect replace_drawing("ann", 5, []) == ["ERR outdated"]
     expect ask("ann", "PASSING floor3") == ["STUCK floor3", "DRY", "FORECAST", "OK"]
-    expect sign_in("ann/2") == ["DRAWING 1", "STUCK floor3", "JAMMED floor3", "OK"]
+    expect sign_in("ann/2")
+      == ["DRAWING 1", "STUCK floor3", "JAMMED floor3", "DRY", "FORECAST", "OK"]
 
     expect ask("ann/2", "RETRY floor3").last() == "OK 2"
     expect replace_drawing("ann/2", 1, []) == ["ERR busy"]
@@ -1233,8 +1286,10 @@ test "a leak can be reported while its valve is on offer, and no repair is isola
     expect ask("bo", "PASSING floor3") == ["ERR not_closed"]
 
     _ = receive("cy")
-    expect send("cy", "REPAIR branch")
-      == ["CLOSING 2 branch", "PLAN 2 main", "CLOSE 2 3 main", "OK 2"]
+    expect send("cy", "REPAIR branch") == [
+      "CLOSING 2 branch", "PLAN 2 main", "AFFECTS 2 4A 3A", "CLOSE 2 3 main", "FORECAST 4A 3A",
+      "OK 2",
+    ]
     expect ask("cy", "PASSING main") == ["ERR not_closed"]
     expect ask("ann/2", "ANSWER 2 closed") == ["ANSWERED 1 2", "REOPEN 1 4 floor3", "OK"]
     expect receive("cy") == []
@@ -1246,11 +1301,14 @@ test "a repair that waits at a halted offer goes round the valve once its leak i
     isolate("ann", "branch")
     _ = ask("ann", "END 1")
     expect ask("cy", "REPAIR branch").has("WAITING 2 floor3 ann")
-    expect receive("ann") == ["HALT 1 2 floor3"]
+    expect receive("ann") == ["HALT 1 2 floor3", "FORECAST 3A"]
 
     expect ask("bo", "PASSING floor3").last() == "OK"
-    expect receive("cy") == ["CLEARED 2 floor3", "PLAN 2 main", "CLOSE 2 3 main", "STUCK floor3"]
-    expect receive("ann") == ["REOPEN 1 2 floor3", "STUCK floor3"]
+    expect receive("cy") == [
+      "CLEARED 2 floor3", "PLAN 2 main", "AFFECTS 2 4A 3A", "CLOSE 2 3 main", "STUCK floor3", "DRY",
+      "FORECAST 4A 3A",
+    ]
+    expect receive("ann") == ["REOPEN 1 2 floor3", "STUCK floor3", "DRY", "FORECAST 4A 3A"]
   })
 }
 
@@ -1274,7 +1332,8 @@ test "a jammed valve's leak can be reported, and it stays jammed" {
 
     if each(false, true) { power_loss() } else { kill() }
     start([])
-    expect sign_in("cy/2") == ["DRAWING 1", "STUCK floor3", "JAMMED floor3", "OK"]
+    expect sign_in("cy/2")
+      == ["DRAWING 1", "STUCK floor3", "JAMMED floor3", "DRY", "FORECAST", "OK"]
     expect ask("cy/2", "REPAIR branch").has("PLAN 2 main")
   })
 }
@@ -1282,8 +1341,10 @@ test "a jammed valve's leak can be reported, and it stays jammed" {
 test "an order to close a jammed valve is halted once its leak is reported" {
   with_floor3_jammed(() => {
     expect ask("cy", "REPAIR branch").has("CLOSE 2 3 floor3")
-    expect send("cy", "PASSING floor3")
-      == ["PLAN 2 main", "HALT 2 3 floor3", "CLOSE 2 4 main", "STUCK floor3", "OK"]
+    expect send("cy", "PASSING floor3") == [
+      "PLAN 2 main", "AFFECTS 2 4A 3A", "HALT 2 3 floor3", "CLOSE 2 4 main", "STUCK floor3", "DRY",
+      "FORECAST 4A 3A", "OK",
+    ]
     expect send("cy", "ANSWER 3 closed") == ["ANSWERED 2 3", "JAMMED", "OK"]
   })
 }
@@ -1298,7 +1359,8 @@ test "a repair that was isolated by the earlier program can lose its isolation" 
       "DRY 3A", "FORECAST 3A", "OK",
     ]
     expect send("ann", "PASSING floor3") == [
-      "CLOSING 1 branch", "ALARM 1 branch", "PLAN 1 main", "CLOSE 1 2 main", "STUCK floor3", "OK",
+      "CLOSING 1 branch", "ALARM 1 branch", "PLAN 1 main", "AFFECTS 1 4A 3A", "CLOSE 1 2 main",
+      "STUCK floor3", "DRY", "FORECAST 4A 3A", "OK",
     ]
   })
 }
@@ -1310,7 +1372,7 @@ fn with_branch_narrowed(scenario: fn()) {
   with_tower(tower_a, () => {
     for request in ["REPAIR branch", "ANSWER 1 stuck"] { _ = ask("ann", request) }
     expect ask("bo", "FREED floor3") == ["STUCK", "OK"]
-    expect lines_from("ann", "") == ["STUCK"]
+    expect receive("ann") == ["STUCK"]
     expect ask("ann", "NARROW 1")
       == ["PLAN 1 floor3", "AFFECTS 1 3A", "HALT 1 2 main", "CLOSE 1 3 floor3", "FORECAST 3A", "OK"]
     scenario()
@@ -1371,8 +1433,10 @@ test "a valve that jams after a plan is narrowed leaves the call, which goes on"
 
 test "an offer to reopen is halted if the narrowed plan has to widen again" {
   with_ea_offered(() => {
-    expect send("ann", "ANSWER 4 stuck")
-      == ["ANSWERED 1 4", "PLAN 1 ea bc", "HALT 1 5 ea", "STUCK ab", "OK"]
+    expect send("ann", "ANSWER 4 stuck") == [
+      "ANSWERED 1 4", "PLAN 1 ea bc", "AFFECTS 1 1A 1B", "HALT 1 5 ea", "STUCK ab",
+      "FORECAST 1A 1B", "OK",
+    ]
   })
 }
 
@@ -1498,7 +1562,8 @@ test "a plan that was widened by the earlier program can be narrowed" {
       "DRAWING 1", "ISOLATED 1 branch", "PLAN 1 main", "AFFECTS 1 4A 3A", "STUCK", "JAMMED",
       "DRY 4A 3A", "FORECAST 4A 3A", "OK",
     ]
-    expect send("ann", "NARROW 1") == ["PLAN 1 floor3", "CLOSE 1 3 floor3", "OK"]
+    expect send("ann", "NARROW 1")
+      == ["PLAN 1 floor3", "AFFECTS 1 3A", "CLOSE 1 3 floor3", "FORECAST 3A", "OK"]
     expect send("ann", "ANSWER 3 closed") == ["ANSWERED 1 3", "REOPEN 1 4 main", "OK"]
   })
 }
@@ -1519,9 +1584,9 @@ fn with_alarm_behind_main(scenario: fn()) {
 test "a valve that keeps an alarm's pipe dry passes to that repair when its own ends" {
   with_alarm_behind_main(() => {
     expect ask("bo", "END 2") == ["FINISHED 2", "OK"]
-    expect lines_from("ann", "") == []
-    expect apartments_after("cy/2", "HELLO {token_of("cy")}")
-      == ["DRY 5A 4A 3A", "FORECAST 5A 4A 3A"]
+    expect receive("ann") == []
+    expect send("cy/2", "HELLO {token_of("cy")}")
+      == ["DRAWING 1", "STUCK floor3", "JAMMED", "DRY 5A 4A 3A", "FORECAST 5A 4A 3A", "OK"]
     expect ask("ann", "ANSWER 3 closed") == ["ANSWERED 1 3", "ISOLATED 1 branch", "OK"]
     expect ask("ann", "NARROW 1") == ["REOPEN 1 4 main", "FORECAST 4A 3A", "OK"]
   })
@@ -1551,7 +1616,7 @@ test "an offer to reopen is halted for as long as its valve keeps an alarm's pip
       "CLOSING 1 branch", "ALARM 1 branch", "PLAN 1 zone", "AFFECTS 1 4A 3A", "CLOSE 1 4 zone",
     ]
     expect ask("ann", "PASSING floor3") == own + ["STUCK floor3", "FORECAST 5A 4A 3A", "OK"]
-    expect lines_from("bo", "") == ["HALT 2 3 main", "STUCK floor3", "FORECAST 5A 4A 3A"]
+    expect receive("bo") == ["HALT 2 3 main", "STUCK floor3", "FORECAST 5A 4A 3A"]
 
     if each(false, true) { power_loss() } else { kill() }
     start([])
@@ -1560,7 +1625,7 @@ test "an offer to reopen is halted for as long as its valve keeps an alarm's pip
     expect notices_at_sign_in("bo/2") == ["DRAWING 1", "ENDED 2 top", "HALT 2 3 main"] + lists
 
     _ = ask("ann/2", "ANSWER 4 closed")
-    expect lines_from("bo/2", "") == ["REOPEN 2 3 main", "FORECAST 4A 3A"]
+    expect receive("bo/2") == ["REOPEN 2 3 main", "FORECAST 4A 3A"]
   })
 }
 
@@ -1587,9 +1652,9 @@ test "a retry's order is halted for as long as its jammed valve keeps an alarm's
     expect news.has("ALARM 2 branch") and news.has("CLOSE 2 4 zone")
 
     expect ask("cy", "RETRY main") == ["ENDED 3 roof", "HALT 3 5 main", "JAMMED", "OK 3"]
-    expect lines_from("ann", "") == ["JAMMED"]  // She gets no WAITING.
+    expect receive("ann") == ["JAMMED"]  // She gets no WAITING.
     _ = ask("ann", "ANSWER 4 closed")
-    expect lines_from("cy", "") == ["REOPEN 3 5 main", "FORECAST 4A 3A"]
+    expect receive("cy") == ["REOPEN 3 5 main", "FORECAST 4A 3A"]
   })
 }
 
@@ -1602,12 +1667,12 @@ test "when the valve that keeps an alarm's pipe dry is opened, the next one's of
 
     news = ask("ann", "PASSING floor3")
     expect news.has("ALARM 1 branch") and news.has("WAITING 1 zone bo")
-    expect lines_from("bo", "") == ["HALT 2 4 zone", "STUCK floor3", "FORECAST 4A 3A"]
-    expect lines_from("cy", "") == ["STUCK floor3", "FORECAST 4A 3A"]  // Cy's REOPEN stands.
+    expect receive("bo") == ["HALT 2 4 zone", "STUCK floor3", "FORECAST 4A 3A"]
+    expect receive("cy") == ["STUCK floor3", "FORECAST 4A 3A"]  // Cy's REOPEN stands.
 
     _ = ask("bo", "ANSWER 4 open")
-    expect lines_from("cy", "") == ["HALT 3 5 main", "FORECAST 5A 4A 3A"]
-    expect lines_from("ann", "") == ["CLEARED 1 zone", "CLOSE 1 6 zone", "FORECAST 5A 4A 3A"]
+    expect receive("cy") == ["HALT 3 5 main", "FORECAST 5A 4A 3A"]
+    expect receive("ann") == ["CLEARED 1 zone", "CLOSE 1 6 zone", "FORECAST 5A 4A 3A"]
   })
 }
 
@@ -1616,7 +1681,7 @@ test "an alarm waits while its app is sending a drawing, and comes before the re
     isolate("ann", "branch")
     expect ask("ann", "LOAD 7\n{tower_a[..2].join("\n")}") == []
     expect ask("bo", "PASSING floor3").last() == "OK"
-    expect lines_from("ann", "") == []
+    expect receive("ann") == []
     expect ask("ann", tower_a[2..].join("\n")) == [
       "CLOSING 1 branch", "ALARM 1 branch", "PLAN 1 main", "AFFECTS 1 4A 3A", "CLOSE 1 2 main",
       "STUCK floor3", "DRY", "FORECAST 4A 3A", "OK",
@@ -1633,7 +1698,8 @@ fn with_alarm_narrowed(scenario: fn()) {
     }
 
     expect ask("ann", "NARROW 1") == ["PLAN 1 ea bc", "AFFECTS 1 1A 1B", "CLOSE 1 5 bc", "OK"]
-    expect apartments_after("cy/2", "HELLO {token_of("cy")}") == ["DRY", "FORECAST 1A 1B 1C"]
+    expect send("cy/2", "HELLO {token_of("cy")}")
+      == ["DRAWING 1", "STUCK ab", "JAMMED", "DRY", "FORECAST 1A 1B 1C", "OK"]
     scenario()
   })
 }
@@ -1649,7 +1715,7 @@ test "a narrowed call keeps all its valves until its alarm is over" {
 test "a narrowed call that's blocked during its alarm keeps all its valves until it ends" {
   with_alarm_narrowed(() => {
     expect send("ann", "ANSWER 3 stuck")
-      == ["ANSWERED 1 3", "BLOCKED 1 b", "HALT 1 5 bc", "STUCK ab ea", "OK"]
+      == ["ANSWERED 1 3", "BLOCKED 1 b", "HALT 1 5 bc", "STUCK ab ea", "FORECAST", "OK"]
     expect send("ann", "END 1") == ["ENDED 1 b", "REOPEN 1 6 ab", "REOPEN 1 7 cw", "OK"]
   })
 }
@@ -1660,7 +1726,7 @@ test "other calls' valves reopen as usual if water already reaches an alarm's pi
     expect ask("ann", "PASSING zone") == ["PLAN 1 main", "AFFECTS 1 5A 4A 3A", "STUCK zone", "OK"]
     expect ask("cy", "END 3") == ["FINISHED 3", "OK"]
     expect send("ann", "PASSING main")
-      == ["BLOCKED 1 riser", "ALARM 1 riser", "STUCK zone main", "OK"]
+      == ["BLOCKED 1 riser", "ALARM 1 riser", "STUCK zone main", "DRY 3A", "FORECAST 3A", "OK"]
     expect ask("bo", "END 2") == ["ENDED 2 branch", "REOPEN 2 4 floor3", "FORECAST", "OK"]
   })
 }
@@ -1678,7 +1744,7 @@ test "a restored backup is believed, until README.md's steps have cleared it" {
     }
 
     expect sign_in("bo/3").has("REOPEN 2 2 floor3")
-    expect send("bo/3", "ANSWER 2 open") == ["FINISHED 2", "ANSWERED 2 2", "OK"]
+    expect send("bo/3", "ANSWER 2 open") == ["FINISHED 2", "ANSWERED 2 2", "DRY", "OK"]
     expect load("bo/3", tower_b) == ["ERR different"]
     expect replace_drawing("bo/3", 1, tower_b) == ["DRAWING 2", "OK"]
 
@@ -1688,8 +1754,10 @@ test "a restored backup is believed, until README.md's steps have cleared it" {
     expect send("ann/3", "REPAIR branch") == [
       "CLOSING 3 branch",
       "PLAN 3 floor3 bypass",
+      "AFFECTS 3 3A",
       "CLOSE 3 3 floor3",
       "CLOSE 3 4 bypass",
+      "FORECAST 3A",
       "OK 3",
     ]
   })
