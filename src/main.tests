@@ -42,6 +42,9 @@ fn replace_drawing(connection: Str, number: Int, drawing: [Text]) -> List<Text> 
 
 fn receive(connection: Str) -> List<Text> { lines_from(connection, "") }
 
+// Drops the lines that have arrived, so that the next `send` returns only what it leads to.
+fn skip_news(connection: Str) { _ = receive(connection) }
+
 // Starts a server on the ring, with ann and bo signed in.
 fn with_ring(scenario: fn()) {
   with_server(() => {
@@ -249,7 +252,7 @@ test "a plumber can't answer another's order, or change their call" {
 test "the pipework can't change under a repair" {
   with_ring(() => {
     _ = send("ann", "REPAIR b")
-    _ = receive("bo")
+    skip_news("bo")
     expect replace_drawing("bo", 1, ring + ["JOINT west b"]) == ["ERR busy"]
     expect load("bo", ring) == ["OK"]
   })
@@ -271,7 +274,7 @@ test "an offer to reopen is withdrawn when a new repair needs the valve" {
     for request in ["REPAIR spur", "ANSWER 1 closed"] { _ = send("ann", request) }
     expect send("ann", "END 1") == ["ENDED 1 spur", "REOPEN 1 2 ds", "FORECAST", "OK"]
 
-    _ = receive("bo")
+    skip_news("bo")
     expect send("bo", "REPAIR spur")
       == ["CLOSING 2 spur", "PLAN 2 ds", "AFFECTS 2 1S", "WAITING 2 ds ann", "FORECAST 1S", "OK 2"]
     expect receive("ann") == ["HALT 1 2 ds", "FORECAST 1S"]
@@ -449,7 +452,7 @@ test "an answer that can't be saved isolates nothing" {
   with_ring(() => {
     for who in ["ann", "bo"] { _ = send(who, "REPAIR spur") }
 
-    _ = receive("ann")
+    skip_news("ann")
     set_disk_fault(:full)
     expect last_words("ann", "ANSWER 1 closed") == "ERR down\n"
     expect send("bo", "PING") == ["OK"]
@@ -592,7 +595,7 @@ test "a drawing that's cut off isn't loaded" {
   with_server(() => {
     for who in ["ann", "bo"] { _ = sign_in(who) }
     if not is_first { _ = load("bo", ring) }
-    _ = receive("ann")
+    skip_news("ann")
 
     request = if is_first { "LOAD 4" } else { "REPLACE 1 4" }
     expect send("ann", "{request}\nTANK t\nPIPE p\nVALVE v t p") == []
@@ -890,7 +893,7 @@ test "a drawing that was saved without a number is number 1" {
 test "a drawing is the same if its pipes, its links and its apartments are each in the same order" {
   with_tower(tower_a, () => {
     interleaved = [1, 2, 6, 4, 3, 7, 5].map(line => copy tower_a[line - 1])
-    expect ask("bo", "LOAD 7\n{interleaved.join("\n")}") == ["OK"]
+    expect send("bo", "LOAD 7\n{interleaved.join("\n")}") == ["OK"]
 
     var turned_round = copy tower_a
     turned_round[3] = "VALVE main riser roof"
@@ -1012,16 +1015,11 @@ fn with_tower(drawing: [Text], scenario: fn()) {
   })
 }
 
-// Returns every line that the request leads to, and none that had arrived before it.
-fn ask(connection: Str, request: Str) -> List<Text> {
-  _ = receive(connection)
-  lines_from(connection, "{request}\n")
-}
-
 fn isolate(connection: Str, pipe: Str) {
-  for line in ask(connection, "REPAIR {pipe}") {
+  skip_news(connection)
+  for line in send(connection, "REPAIR {pipe}") {
     if line.words().list() is ["CLOSE", _, order, _] {
-      _ = ask(connection, "ANSWER {order} closed")
+      _ = send(connection, "ANSWER {order} closed")
     }
   }
 }
@@ -1033,21 +1031,22 @@ test "a repair that loses its isolation has an alarm until it's isolated again" 
     own: List<Text> = [
       "CLOSING 1 branch", "ALARM 1 branch", "PLAN 1 main", "AFFECTS 1 4A 3A", "CLOSE 1 2 main",
     ]
-    expect ask("bo", "PASSING floor3") == lists + ["OK"]
+    skip_news("bo")
+    expect send("bo", "PASSING floor3") == lists + ["OK"]
     expect receive("ann") == own + lists
 
     if each(false, true) { power_loss() } else { kill() }
     start([])
     expect notices_at_sign_in("ann/2")
       == ["DRAWING 1"] + own + ["STUCK floor3", "JAMMED", "DRY", "FORECAST 4A 3A", "OK"]
-    expect ask("ann/2", "ANSWER 2 closed")
+    expect send("ann/2", "ANSWER 2 closed")
       == ["ANSWERED 1 2", "ISOLATED 1 branch", "DRY 4A 3A", "OK"]
     expect not sign_in("ann/3").has("ALARM 1 branch")
 
-    expect ask("ann/3", "END 1")
+    expect send("ann/3", "END 1")
       == ["ENDED 1 branch", "REOPEN 1 3 floor3", "REOPEN 1 4 main", "FORECAST", "OK"]
-    expect ask("ann/3", "ANSWER 4 open") == ["ANSWERED 1 4", "DRY", "OK"]
-    expect ask("ann/3", "ANSWER 3 open") == ["FINISHED 1", "ANSWERED 1 3", "OK"]
+    expect send("ann/3", "ANSWER 4 open") == ["ANSWERED 1 4", "DRY", "OK"]
+    expect send("ann/3", "ANSWER 3 open") == ["FINISHED 1", "ANSWERED 1 3", "OK"]
     expect sign_in("ann/4").has("STUCK floor3")
   })
 }
@@ -1055,7 +1054,7 @@ test "a repair that loses its isolation has an alarm until it's isolated again" 
 test "an alarm ends with its repair" {
   with_tower(tower_a, () => {
     isolate("ann", "riser")
-    for request in ["PASSING main", "END 1"] { _ = ask("ann", request) }
+    for request in ["PASSING main", "END 1"] { _ = send("ann", request) }
     expect sign_in("ann/2") == [
       "DRAWING 1", "ENDED 1 riser", "REOPEN 1 2 main", "STUCK main", "JAMMED", "DRY", "FORECAST",
       "OK",
@@ -1094,19 +1093,21 @@ test "when a valve is reported as passing just as another repair ends, it isn't 
 test "a passing valve that's freed isolates nothing until it's confirmed closed again" {
   with_tower(tower_a, () => {
     isolate("ann", "riser")
-    expect ask("ann", "PASSING main")
+    expect send("ann", "PASSING main")
       == ["BLOCKED 1 riser", "ALARM 1 riser", "STUCK main", "DRY", "FORECAST", "OK"]
-    expect ask("bo", "FREED main") == ["STUCK", "FORECAST 4A 3A", "OK"]
+    skip_news("bo")
+    expect send("bo", "FREED main") == ["STUCK", "FORECAST 4A 3A", "OK"]
     expect receive("ann") == [
       "CLOSING 1 riser", "PLAN 1 main", "AFFECTS 1 4A 3A", "CLOSE 1 2 main", "STUCK",
       "FORECAST 4A 3A",
     ]
     expect sign_in("ann/2").has("ALARM 1 riser")
-    expect ask("ann/2", "ANSWER 2 passing")
+    expect send("ann/2", "ANSWER 2 passing")
       == ["ANSWERED 1 2", "BLOCKED 1 riser", "STUCK main", "FORECAST", "OK"]
 
-    _ = ask("bo", "FREED main")
-    expect ask("ann/2", "ANSWER 3 closed")
+    _ = send("bo", "FREED main")
+    skip_news("ann/2")
+    expect send("ann/2", "ANSWER 3 closed")
       == ["ANSWERED 1 3", "ISOLATED 1 riser", "DRY 4A 3A", "OK"]
   })
 }
@@ -1114,31 +1115,31 @@ test "a passing valve that's freed isolates nothing until it's confirmed closed 
 test "a passing valve that's freed gets a halted order, if no plan has it" {
   with_tower(tower_a, () => {
     isolate("ann", "branch")
-    _ = ask("ann", "PASSING floor3")
-    expect ask("ann", "FREED floor3") == ["HALT 1 3 floor3", "STUCK", "OK"]
-    expect ask("ann", "ANSWER 3 closed") == ["ANSWERED 1 3", "DRY 3A", "OK"]
+    _ = send("ann", "PASSING floor3")
+    expect send("ann", "FREED floor3") == ["HALT 1 3 floor3", "STUCK", "OK"]
+    expect send("ann", "ANSWER 3 closed") == ["ANSWERED 1 3", "DRY 3A", "OK"]
   })
 }
 
 test "a valve that passes as it's closed widens the plan, and is still reopened in the end" {
   with_tower(tower_a, () => {
-    _ = ask("ann", "REPAIR branch")
+    _ = send("ann", "REPAIR branch")
     for valve in ["floor3", "main", "nope"] {
-      expect ask("ann", "PASSING {valve}") == ["ERR not_closed"]
+      expect send("ann", "PASSING {valve}") == ["ERR not_closed"]
     }
 
-    expect ask("ann", "ANSWER 1 passing") == [
+    expect send("ann", "ANSWER 1 passing") == [
       "ANSWERED 1 1", "PLAN 1 main", "AFFECTS 1 4A 3A", "CLOSE 1 2 main", "STUCK floor3",
       "FORECAST 4A 3A", "OK",
     ]
-    expect ask("ann", "PASSING floor3") == ["ERR not_closed"]
-    expect ask("ann", "CANCEL 1")
+    expect send("ann", "PASSING floor3") == ["ERR not_closed"]
+    expect send("ann", "CANCEL 1")
       == ["ENDED 1 branch", "REOPEN 1 3 floor3", "HALT 1 2 main", "FORECAST", "OK"]
-    expect ask("ann", "FREED floor3") == ["ERR busy"]
-    expect ask("ann", "ANSWER 3 closed") == ["ANSWERED 1 3", "REOPEN 1 4 floor3", "OK"]
+    expect send("ann", "FREED floor3") == ["ERR busy"]
+    expect send("ann", "ANSWER 3 closed") == ["ANSWERED 1 3", "REOPEN 1 4 floor3", "OK"]
 
     // It's jammed as well as stuck, and dries nothing out.
-    expect ask("ann", "ANSWER 4 jammed") == ["ANSWERED 1 4", "JAMMED floor3", "OK"]
+    expect send("ann", "ANSWER 4 jammed") == ["ANSWERED 1 4", "JAMMED floor3", "OK"]
   })
 }
 
@@ -1146,13 +1147,14 @@ test "a repair that's blocked by a passing valve still relies on the plan that i
   with_tower(tower_c, () => {
     isolate("ann", "b")
     isolate("bo", "c")
-    _ = receive("ann")
-    expect ask("bo", "PASSING cw")
+    skip_news("ann")
+    expect send("bo", "PASSING cw")
       == ["BLOCKED 2 c", "ALARM 2 c", "STUCK cw", "DRY 1B", "FORECAST 1B", "OK"]
     expect receive("ann") == ["STUCK cw", "DRY 1B", "FORECAST 1B"]
-    expect ask("ann", "END 1") == ["ENDED 1 b", "REOPEN 1 4 ab", "FORECAST", "OK"]
-    expect ask("ann", "ANSWER 4 open") == ["FINISHED 1", "ANSWERED 1 4", "DRY", "OK"]
-    expect ask("bo", "END 2") == ["ENDED 2 c", "REOPEN 2 5 bc", "REOPEN 2 6 cw", "OK"]
+    expect send("ann", "END 1") == ["ENDED 1 b", "REOPEN 1 4 ab", "FORECAST", "OK"]
+    expect send("ann", "ANSWER 4 open") == ["FINISHED 1", "ANSWERED 1 4", "DRY", "OK"]
+    skip_news("bo")
+    expect send("bo", "END 2") == ["ENDED 2 c", "REOPEN 2 5 bc", "REOPEN 2 6 cw", "OK"]
   })
 }
 
@@ -1161,10 +1163,10 @@ test "repairs whose wider plan is closed already stay isolated, and still rely o
     isolate("ann", "b")
     isolate("bo", "a")
     expect receive("ann").last() == "DRY 1A 1B"
-    expect ask("bo", "PASSING ab") == ["PLAN 2 ea bc", "AFFECTS 2 1A 1B", "STUCK ab", "OK"]
+    expect send("bo", "PASSING ab") == ["PLAN 2 ea bc", "AFFECTS 2 1A 1B", "STUCK ab", "OK"]
     expect receive("ann") == ["PLAN 1 ea bc", "AFFECTS 1 1A 1B", "STUCK ab"]
-    expect ask("ann", "END 1") == ["FINISHED 1", "OK"]
-    expect ask("bo", "END 2")
+    expect send("ann", "END 1") == ["FINISHED 1", "OK"]
+    expect send("bo", "END 2")
       == ["ENDED 2 a", "REOPEN 2 4 ab", "REOPEN 2 5 bc", "REOPEN 2 6 ea", "FORECAST", "OK"]
   })
 }
@@ -1174,10 +1176,11 @@ fn with_offer_in_a_lost_plan(scenario: fn()) {
   with_tower(tower_c, () => {
     isolate("ann", "b")
     isolate("bo", "c")
-    expect ask("bo", "END 2").has("REOPEN 2 4 cw")
-    expect ask("ann", "PASSING bc").has("PLAN 1 ab cw")
-    expect ask("ann", "PASSING ab").has("PLAN 1 ea cw")
-    expect ask("ann", "ANSWER 5 passing").has("BLOCKED 1 b")
+    expect send("bo", "END 2").has("REOPEN 2 4 cw")
+    skip_news("ann")
+    expect send("ann", "PASSING bc").has("PLAN 1 ab cw")
+    expect send("ann", "PASSING ab").has("PLAN 1 ea cw")
+    expect send("ann", "ANSWER 5 passing").has("BLOCKED 1 b")
     scenario()
   })
 }
@@ -1185,7 +1188,7 @@ fn with_offer_in_a_lost_plan(scenario: fn()) {
 test "an offer to reopen stays halted while it's for a valve of a lost plan" {
   with_offer_in_a_lost_plan(() => {
     expect receive("bo").filter(line => line.ends_with(" 4 cw")) == ["HALT 2 4 cw"]
-    _ = ask("ann", "END 1")
+    _ = send("ann", "END 1")
     expect receive("bo") == ["REOPEN 2 4 cw"]
   })
 }
@@ -1194,8 +1197,8 @@ test "an offer to reopen stays halted while it's for a valve of a lost plan" {
 fn with_floor3_jammed(scenario: fn()) {
   with_tower(tower_a, () => {
     isolate("ann", "branch")
-    _ = ask("ann", "END 1")
-    expect ask("ann", "ANSWER 2 jammed")
+    _ = send("ann", "END 1")
+    expect send("ann", "ANSWER 2 jammed")
       == ["FINISHED 1", "ANSWERED 1 2", "JAMMED floor3", "FORECAST 3A", "OK"]
     scenario()
   })
@@ -1204,17 +1207,17 @@ fn with_floor3_jammed(scenario: fn()) {
 test "a jammed valve lets its call finish, and stays shut in a new drawing until it's retried" {
   with_floor3_jammed(() => {
     drawing = tower_a + ["APARTMENT 3B branch"]
-    expect ask("ann", "REPLACE 1 8\n{drawing.join("\n")}")
+    expect send("ann", "REPLACE 1 8\n{drawing.join("\n")}")
       == ["DRAWING 2", "DRY 3A 3B", "FORECAST 3A 3B", "OK"]
 
     if each(false, true) { power_loss() } else { kill() }
     start([])
     expect sign_in("bo/2")
       == ["DRAWING 2", "STUCK", "JAMMED floor3", "DRY 3A 3B", "FORECAST 3A 3B", "OK"]
-    expect ask("bo/2", "RETRY floor3")
+    expect send("bo/2", "RETRY floor3")
       == ["ENDED 2 riser", "REOPEN 2 3 floor3", "JAMMED", "FORECAST", "OK 2"]
-    expect ask("bo/2", "ANSWER 3 open") == ["FINISHED 2", "ANSWERED 2 3", "DRY", "OK"]
-    expect ask("bo/2", "RETRY floor3") == ["ERR not_jammed"]
+    expect send("bo/2", "ANSWER 3 open") == ["FINISHED 2", "ANSWERED 2 3", "DRY", "OK"]
+    expect send("bo/2", "RETRY floor3") == ["ERR not_jammed"]
   })
 }
 
@@ -1223,16 +1226,16 @@ test "a drawing that lacks a bad valve is refused, until the valve has been reop
   with_floor3_jammed(() => {
     expect replace_drawing("ann", 1, []) == ["ERR missing_valve"]
     expect replace_drawing("ann", 5, []) == ["ERR outdated"]
-    expect ask("ann", "PASSING floor3") == ["STUCK floor3", "DRY", "FORECAST", "OK"]
+    expect send("ann", "PASSING floor3") == ["STUCK floor3", "DRY", "FORECAST", "OK"]
     expect sign_in("ann/2")
       == ["DRAWING 1", "STUCK floor3", "JAMMED floor3", "DRY", "FORECAST", "OK"]
 
-    expect ask("ann/2", "RETRY floor3").last() == "OK 2"
+    expect send("ann/2", "RETRY floor3").last() == "OK 2"
     expect replace_drawing("ann/2", 1, []) == ["ERR busy"]
-    expect ask("ann/2", "ANSWER 3 open").has("FINISHED 2")
+    expect send("ann/2", "ANSWER 3 open").has("FINISHED 2")
     expect replace_drawing("ann/2", 1, renamed) == ["ERR missing_valve"]
 
-    _ = ask("ann/2", "FREED floor3")
+    _ = send("ann/2", "FREED floor3")
     expect replace_drawing("ann/2", 1, renamed) == ["DRAWING 2", "OK"]
   })
 }
@@ -1246,12 +1249,14 @@ test "a pipe or an apartment with a bad valve's name doesn't stand in for it" {
 
 test "a jammed valve isolates nothing until somebody has looked at it again" {
   with_floor3_jammed(() => {
-    expect ask("cy", "REPAIR branch")
+    skip_news("cy")
+    expect send("cy", "REPAIR branch")
       == ["CLOSING 2 branch", "PLAN 2 floor3", "AFFECTS 2 3A", "CLOSE 2 3 floor3", "OK 2"]
-    expect ask("bo", "RETRY floor3") == ["ERR busy"]
-    expect ask("cy", "ANSWER 3 jammed") == ["ERR not_reopening"]
-    expect ask("cy", "ANSWER 3 closed") == ["ANSWERED 2 3", "ISOLATED 2 branch", "JAMMED", "OK"]
-    expect ask("cy", "END 2") == ["ENDED 2 branch", "REOPEN 2 4 floor3", "FORECAST", "OK"]
+    skip_news("bo")
+    expect send("bo", "RETRY floor3") == ["ERR busy"]
+    expect send("cy", "ANSWER 3 jammed") == ["ERR not_reopening"]
+    expect send("cy", "ANSWER 3 closed") == ["ANSWERED 2 3", "ISOLATED 2 branch", "JAMMED", "OK"]
+    expect send("cy", "END 2") == ["ENDED 2 branch", "REOPEN 2 4 floor3", "FORECAST", "OK"]
   })
 }
 
@@ -1270,9 +1275,11 @@ test "when a retry races a repair and another retry, just one plumber is sent to
 
 test "a retry's order is halted while a repair that lost its plan relies on the valve" {
   with_offer_in_a_lost_plan(() => {
-    expect ask("bo", "ANSWER 4 jammed").has("JAMMED cw")
-    expect ask("cy", "RETRY cw") == ["ENDED 3 c", "HALT 3 6 cw", "JAMMED", "OK 3"]
-    _ = ask("ann", "END 1")
+    skip_news("bo")
+    expect send("bo", "ANSWER 4 jammed").has("JAMMED cw")
+    skip_news("cy")
+    expect send("cy", "RETRY cw") == ["ENDED 3 c", "HALT 3 6 cw", "JAMMED", "OK 3"]
+    _ = send("ann", "END 1")
     expect receive("cy") == ["REOPEN 3 6 cw"]
   })
 }
@@ -1280,18 +1287,20 @@ test "a retry's order is halted while a repair that lost its plan relies on the 
 test "a leak can be reported while its valve is on offer, and no repair is isolated behind it" {
   with_tower(tower_a, () => {
     isolate("ann", "branch")
-    _ = ask("ann", "END 1")
-    expect ask("bo", "PASSING floor3") == ["STUCK floor3", "DRY", "OK"]
+    _ = send("ann", "END 1")
+    skip_news("bo")
+    expect send("bo", "PASSING floor3") == ["STUCK floor3", "DRY", "OK"]
     expect sign_in("ann/2").has("REOPEN 1 2 floor3")
-    expect ask("bo", "PASSING floor3") == ["ERR not_closed"]
+    expect send("bo", "PASSING floor3") == ["ERR not_closed"]
 
-    _ = receive("cy")
+    skip_news("cy")
     expect send("cy", "REPAIR branch") == [
       "CLOSING 2 branch", "PLAN 2 main", "AFFECTS 2 4A 3A", "CLOSE 2 3 main", "FORECAST 4A 3A",
       "OK 2",
     ]
-    expect ask("cy", "PASSING main") == ["ERR not_closed"]
-    expect ask("ann/2", "ANSWER 2 closed") == ["ANSWERED 1 2", "REOPEN 1 4 floor3", "OK"]
+    expect send("cy", "PASSING main") == ["ERR not_closed"]
+    skip_news("ann/2")
+    expect send("ann/2", "ANSWER 2 closed") == ["ANSWERED 1 2", "REOPEN 1 4 floor3", "OK"]
     expect receive("cy") == []
   })
 }
@@ -1299,11 +1308,13 @@ test "a leak can be reported while its valve is on offer, and no repair is isola
 test "a repair that waits at a halted offer goes round the valve once its leak is reported" {
   with_tower(tower_a, () => {
     isolate("ann", "branch")
-    _ = ask("ann", "END 1")
-    expect ask("cy", "REPAIR branch").has("WAITING 2 floor3 ann")
+    _ = send("ann", "END 1")
+    skip_news("cy")
+    expect send("cy", "REPAIR branch").has("WAITING 2 floor3 ann")
     expect receive("ann") == ["HALT 1 2 floor3", "FORECAST 3A"]
 
-    expect ask("bo", "PASSING floor3").last() == "OK"
+    skip_news("bo")
+    expect send("bo", "PASSING floor3").last() == "OK"
     expect receive("cy") == [
       "CLEARED 2 floor3", "PLAN 2 main", "AFFECTS 2 4A 3A", "CLOSE 2 3 main", "STUCK floor3", "DRY",
       "FORECAST 4A 3A",
@@ -1315,8 +1326,8 @@ test "a repair that waits at a halted offer goes round the valve once its leak i
 test "when a leak is reported just as its halted offer is answered, nobody is left behind it" {
   with_tower(tower_a, () => {
     isolate("ann", "branch")
-    _ = ask("ann", "END 1")
-    _ = ask("cy", "REPAIR branch")
+    _ = send("ann", "END 1")
+    _ = send("cy", "REPAIR branch")
     (_, to_bo) = simulate(only: [], () => {
       tasks.all(() => send("ann", "ANSWER 2 closed"), () => send("bo", "PASSING floor3"))
     })
@@ -1328,19 +1339,21 @@ test "when a leak is reported just as its halted offer is answered, nobody is le
 
 test "a jammed valve's leak can be reported, and it stays jammed" {
   with_floor3_jammed(() => {
-    expect ask("bo", "PASSING floor3") == ["STUCK floor3", "DRY", "FORECAST", "OK"]
+    skip_news("bo")
+    expect send("bo", "PASSING floor3") == ["STUCK floor3", "DRY", "FORECAST", "OK"]
 
     if each(false, true) { power_loss() } else { kill() }
     start([])
     expect sign_in("cy/2")
       == ["DRAWING 1", "STUCK floor3", "JAMMED floor3", "DRY", "FORECAST", "OK"]
-    expect ask("cy/2", "REPAIR branch").has("PLAN 2 main")
+    expect send("cy/2", "REPAIR branch").has("PLAN 2 main")
   })
 }
 
 test "an order to close a jammed valve is halted once its leak is reported" {
   with_floor3_jammed(() => {
-    expect ask("cy", "REPAIR branch").has("CLOSE 2 3 floor3")
+    skip_news("cy")
+    expect send("cy", "REPAIR branch").has("CLOSE 2 3 floor3")
     expect send("cy", "PASSING floor3") == [
       "PLAN 2 main", "AFFECTS 2 4A 3A", "HALT 2 3 floor3", "CLOSE 2 4 main", "STUCK floor3", "DRY",
       "FORECAST 4A 3A", "OK",
@@ -1370,10 +1383,11 @@ test "a repair that was isolated by the earlier program can lose its isolation" 
 // Starts a server on tower A, where ann's plan has gone from floor3 to main, and back.
 fn with_branch_narrowed(scenario: fn()) {
   with_tower(tower_a, () => {
-    for request in ["REPAIR branch", "ANSWER 1 stuck"] { _ = ask("ann", request) }
-    expect ask("bo", "FREED floor3") == ["STUCK", "OK"]
+    for request in ["REPAIR branch", "ANSWER 1 stuck"] { _ = send("ann", request) }
+    skip_news("bo")
+    expect send("bo", "FREED floor3") == ["STUCK", "OK"]
     expect receive("ann") == ["STUCK"]
-    expect ask("ann", "NARROW 1")
+    expect send("ann", "NARROW 1")
       == ["PLAN 1 floor3", "AFFECTS 1 3A", "HALT 1 2 main", "CLOSE 1 3 floor3", "FORECAST 3A", "OK"]
     scenario()
   })
@@ -1381,15 +1395,15 @@ fn with_branch_narrowed(scenario: fn()) {
 
 test "a plan moves back to a mended valve when its plumber narrows it" {
   with_branch_narrowed(() => {
-    expect ask("ann", "ANSWER 2 open") == ["ANSWERED 1 2", "OK"]
-    expect ask("ann", "ANSWER 3 closed") == ["ANSWERED 1 3", "ISOLATED 1 branch", "DRY 3A", "OK"]
-    expect ask("ann", "END 1") == ["ENDED 1 branch", "REOPEN 1 4 floor3", "FORECAST", "OK"]
+    expect send("ann", "ANSWER 2 open") == ["ANSWERED 1 2", "OK"]
+    expect send("ann", "ANSWER 3 closed") == ["ANSWERED 1 3", "ISOLATED 1 branch", "DRY 3A", "OK"]
+    expect send("ann", "END 1") == ["ENDED 1 branch", "REOPEN 1 4 floor3", "FORECAST", "OK"]
   })
 }
 
 test "a valve that was closed before its order was halted is reopened, and the repair goes on" {
   with_branch_narrowed(() => {
-    expect ask("ann", "ANSWER 2 closed") == ["ANSWERED 1 2", "REOPEN 1 4 main", "DRY 4A 3A", "OK"]
+    expect send("ann", "ANSWER 2 closed") == ["ANSWERED 1 2", "REOPEN 1 4 main", "DRY 4A 3A", "OK"]
 
     if each(false, true) { power_loss() } else { kill() }
     start([])
@@ -1397,8 +1411,8 @@ test "a valve that was closed before its order was halted is reopened, and the r
       "DRAWING 1", "CLOSING 1 branch", "PLAN 1 floor3", "AFFECTS 1 3A", "REOPEN 1 4 main",
       "CLOSE 1 3 floor3", "STUCK", "JAMMED", "DRY 4A 3A", "FORECAST 3A", "OK",
     ]
-    expect ask("ann/2", "ANSWER 4 closed") == ["ANSWERED 1 4", "REOPEN 1 5 main", "OK"]
-    expect ask("ann/2", "ANSWER 5 open") == ["ANSWERED 1 5", "DRY", "OK"]
+    expect send("ann/2", "ANSWER 4 closed") == ["ANSWERED 1 4", "REOPEN 1 5 main", "OK"]
+    expect send("ann/2", "ANSWER 5 open") == ["ANSWERED 1 5", "DRY", "OK"]
   })
 }
 
@@ -1406,10 +1420,10 @@ test "a valve that was closed before its order was halted is reopened, and the r
 fn with_ea_offered(scenario: fn()) {
   with_tower(tower_c, () => {
     for request in ["REPAIR b", "ANSWER 1 stuck", "ANSWER 3 closed", "FREED ab"] {
-      _ = ask("ann", request)
+      _ = send("ann", request)
     }
 
-    expect ask("ann", "NARROW 1")
+    expect send("ann", "NARROW 1")
       == ["PLAN 1 ab bc", "AFFECTS 1 1B", "REOPEN 1 5 ea", "CLOSE 1 4 ab", "FORECAST 1B", "OK"]
     scenario()
   })
@@ -1417,17 +1431,17 @@ fn with_ea_offered(scenario: fn()) {
 
 test "narrowing offers a closed valve for reopening at once, and is safe to send twice" {
   with_ea_offered(() => {
-    expect ask("ann", "NARROW 1") == ["OK"]
+    expect send("ann", "NARROW 1") == ["OK"]
     expect sign_in("ann/2").has("CLOSE 1 2 bc")
   })
 }
 
 test "a valve that jams after a plan is narrowed leaves the call, which goes on" {
   with_ea_offered(() => {
-    expect ask("ann", "ANSWER 5 jammed") == ["ANSWERED 1 5", "JAMMED ea", "FORECAST 1A 1B", "OK"]
-    expect ask("ann", "ANSWER 4 closed") == ["ANSWERED 1 4", "DRY 1A", "OK"]
-    expect ask("ann", "ANSWER 2 closed") == ["ANSWERED 1 2", "ISOLATED 1 b", "DRY 1A 1B", "OK"]
-    expect ask("ann", "END 1") == ["ENDED 1 b", "REOPEN 1 6 bc", "REOPEN 1 7 ab", "FORECAST", "OK"]
+    expect send("ann", "ANSWER 5 jammed") == ["ANSWERED 1 5", "JAMMED ea", "FORECAST 1A 1B", "OK"]
+    expect send("ann", "ANSWER 4 closed") == ["ANSWERED 1 4", "DRY 1A", "OK"]
+    expect send("ann", "ANSWER 2 closed") == ["ANSWERED 1 2", "ISOLATED 1 b", "DRY 1A 1B", "OK"]
+    expect send("ann", "END 1") == ["ENDED 1 b", "REOPEN 1 6 bc", "REOPEN 1 7 ab", "FORECAST", "OK"]
   })
 }
 
@@ -1444,10 +1458,10 @@ test "an offer to reopen is halted if the narrowed plan has to widen again" {
 fn with_isolation_narrowed(scenario: fn()) {
   with_tower(tower_a, () => {
     for request in ["REPAIR branch", "ANSWER 1 stuck", "ANSWER 2 closed", "FREED floor3"] {
-      _ = ask("ann", request)
+      _ = send("ann", request)
     }
 
-    expect ask("ann", "NARROW 1")
+    expect send("ann", "NARROW 1")
       == ["PLAN 1 floor3", "AFFECTS 1 3A", "CLOSE 1 3 floor3", "FORECAST 3A", "OK"]
     scenario()
   })
@@ -1455,8 +1469,8 @@ fn with_isolation_narrowed(scenario: fn()) {
 
 test "an isolated repair stays behind its old valves until its new ones are closed" {
   with_isolation_narrowed(() => {
-    expect ask("ann", "NARROW 1") == ["OK"]
-    expect ask("ann", "ANSWER 3 open") == ["ANSWERED 1 3", "CLOSE 1 4 floor3", "OK"]
+    expect send("ann", "NARROW 1") == ["OK"]
+    expect send("ann", "ANSWER 3 open") == ["ANSWERED 1 3", "CLOSE 1 4 floor3", "OK"]
 
     if each(false, true) { power_loss() } else { kill() }
     start([])
@@ -1464,15 +1478,15 @@ test "an isolated repair stays behind its old valves until its new ones are clos
       "DRAWING 1", "ISOLATED 1 branch", "PLAN 1 floor3", "AFFECTS 1 3A", "CLOSE 1 4 floor3",
       "STUCK", "JAMMED", "DRY 4A 3A", "FORECAST 3A", "OK",
     ]
-    expect ask("ann/2", "ANSWER 4 closed") == ["ANSWERED 1 4", "REOPEN 1 5 main", "OK"]
-    expect ask("ann/2", "ANSWER 5 open") == ["ANSWERED 1 5", "DRY 3A", "OK"]
+    expect send("ann/2", "ANSWER 4 closed") == ["ANSWERED 1 4", "REOPEN 1 5 main", "OK"]
+    expect send("ann/2", "ANSWER 5 open") == ["ANSWERED 1 5", "DRY 3A", "OK"]
   })
 }
 
 test "an isolated repair goes back to its outgoing plan if the new one can't be closed" {
   request = each("ANSWER 3 stuck", "ANSWER 3 passing", "AVOID 1 floor3")
   with_isolation_narrowed(() => {
-    news = ask("ann", request)
+    news = send("ann", request)
     expect news.has("PLAN 1 main") and news.has("FORECAST 4A 3A")
     expect not news.any(line => line.cut(' ').0 is "CLOSING" | "ALARM" | "CLOSE" | "REOPEN")
   })
@@ -1480,17 +1494,17 @@ test "an isolated repair goes back to its outgoing plan if the new one can't be 
 
 test "if an old valve fails before the new ones are closed, there's an alarm and it stays shut" {
   with_isolation_narrowed(() => {
-    expect ask("ann", "PASSING main")
+    expect send("ann", "PASSING main")
       == ["CLOSING 1 branch", "ALARM 1 branch", "STUCK main", "DRY", "OK"]
-    expect ask("ann", "ANSWER 3 closed") == ["ANSWERED 1 3", "ISOLATED 1 branch", "DRY 3A", "OK"]
-    expect ask("ann", "END 1")
+    expect send("ann", "ANSWER 3 closed") == ["ANSWERED 1 3", "ISOLATED 1 branch", "DRY 3A", "OK"]
+    expect send("ann", "END 1")
       == ["ENDED 1 branch", "REOPEN 1 4 main", "REOPEN 1 5 floor3", "FORECAST", "OK"]
   })
 }
 
 test "a repair that ends before its new valves are closed gives up its old ones" {
   with_isolation_narrowed(() => {
-    expect ask("ann", "END 1")
+    expect send("ann", "END 1")
       == ["ENDED 1 branch", "REOPEN 1 4 main", "HALT 1 3 floor3", "FORECAST", "OK"]
   })
 }
@@ -1498,11 +1512,11 @@ test "a repair that ends before its new valves are closed gives up its old ones"
 test "when repairs behind one valve are narrowed and ended at once, it isn't reopened" {
   with_tower(tower_a, () => {
     for request in ["REPAIR branch", "ANSWER 1 stuck", "ANSWER 2 closed"] {
-      _ = ask("ann", request)
+      _ = send("ann", request)
     }
 
     for who in ["bo", "cy"] { isolate(who, "branch") }
-    _ = ask("cy", "FREED floor3")
+    _ = send("cy", "FREED floor3")
 
     requests = [("ann", "END 1"), ("bo", "NARROW 2"), ("cy", "NARROW 3")]
     news = simulate(only: [], () => tasks.map(requests, ((who, request)) => send(who, request)))
@@ -1514,10 +1528,10 @@ test "when repairs behind one valve are narrowed and ended at once, it isn't reo
 
 test "a narrowed plan still goes round an avoided valve" {
   with_tower(tower_c, () => {
-    for request in ["REPAIR b", "AVOID 1 ab"] { _ = ask("ann", request) }
-    expect ask("ann", "ANSWER 2 stuck").has("PLAN 1 ea cw")
-    _ = ask("ann", "FREED bc")
-    expect ask("ann", "NARROW 1")
+    for request in ["REPAIR b", "AVOID 1 ab"] { _ = send("ann", request) }
+    expect send("ann", "ANSWER 2 stuck").has("PLAN 1 ea cw")
+    _ = send("ann", "FREED bc")
+    expect send("ann", "NARROW 1")
       == ["PLAN 1 ea bc", "AFFECTS 1 1A 1B", "HALT 1 4 cw", "CLOSE 1 5 bc", "FORECAST 1A 1B", "OK"]
     expect sign_in("ann/2").has("HALT 1 1 ab")
   })
@@ -1529,26 +1543,27 @@ test "narrowing gives up a spare valve even if the plan comes out the same" {
       "REPAIR b", "ANSWER 1 stuck", "ANSWER 3 closed", "ANSWER 2 stuck", "ANSWER 4 stuck",
       "FREED ab", "FREED bc", "ANSWER 5 closed",
     ] {
-      _ = ask("ann", request)
+      _ = send("ann", request)
     }
 
-    expect ask("ann", "ANSWER 6 closed").has("ISOLATED 1 b")
-    expect ask("ann", "NARROW 1") == ["REOPEN 1 7 ea", "FORECAST 1B", "OK"]
-    expect ask("ann", "NARROW 1") == ["OK"]
-    expect ask("ann", "ANSWER 7 open") == ["ANSWERED 1 7", "DRY 1B", "OK"]
+    expect send("ann", "ANSWER 6 closed").has("ISOLATED 1 b")
+    expect send("ann", "NARROW 1") == ["REOPEN 1 7 ea", "FORECAST 1B", "OK"]
+    expect send("ann", "NARROW 1") == ["OK"]
+    expect send("ann", "ANSWER 7 open") == ["ANSWERED 1 7", "DRY 1B", "OK"]
   })
 }
 
 test "only a call's own plumber can narrow it, and only while it has a plan" {
   with_tower(tower_a, () => {
-    expect ask("ann", "NARROW 1") == ["ERR no_call"]
-    _ = ask("ann", "REPAIR riser")
-    expect ask("ann", "ANSWER 1 stuck").has("BLOCKED 1 riser")
-    expect ask("bo", "NARROW 1") == ["ERR not_yours"]
-    expect ask("ann", "NARROW 1") == ["ERR no_plan"]
+    expect send("ann", "NARROW 1") == ["ERR no_call"]
+    _ = send("ann", "REPAIR riser")
+    expect send("ann", "ANSWER 1 stuck").has("BLOCKED 1 riser")
+    skip_news("bo")
+    expect send("bo", "NARROW 1") == ["ERR not_yours"]
+    expect send("ann", "NARROW 1") == ["ERR no_plan"]
 
-    for request in ["REPAIR branch", "CANCEL 2"] { _ = ask("ann", request) }
-    expect ask("ann", "NARROW 2") == ["ERR no_plan"]
+    for request in ["REPAIR branch", "CANCEL 2"] { _ = send("ann", request) }
+    expect send("ann", "NARROW 2") == ["ERR no_plan"]
   })
 }
 
@@ -1575,7 +1590,8 @@ fn with_alarm_behind_main(scenario: fn()) {
   with_tower(tower_d, () => {
     isolate("ann", "branch")
     isolate("bo", "top")
-    news = ask("ann", "PASSING floor3")
+    skip_news("ann")
+    news = send("ann", "PASSING floor3")
     expect news.has("ALARM 1 branch") and news.has("CLOSE 1 3 zone")
     scenario()
   })
@@ -1583,12 +1599,13 @@ fn with_alarm_behind_main(scenario: fn()) {
 
 test "a valve that keeps an alarm's pipe dry passes to that repair when its own ends" {
   with_alarm_behind_main(() => {
-    expect ask("bo", "END 2") == ["FINISHED 2", "OK"]
+    skip_news("bo")
+    expect send("bo", "END 2") == ["FINISHED 2", "OK"]
     expect receive("ann") == []
     expect send("cy/2", "HELLO {token_of("cy")}")
       == ["DRAWING 1", "STUCK floor3", "JAMMED", "DRY 5A 4A 3A", "FORECAST 5A 4A 3A", "OK"]
-    expect ask("ann", "ANSWER 3 closed") == ["ANSWERED 1 3", "ISOLATED 1 branch", "OK"]
-    expect ask("ann", "NARROW 1") == ["REOPEN 1 4 main", "FORECAST 4A 3A", "OK"]
+    expect send("ann", "ANSWER 3 closed") == ["ANSWERED 1 3", "ISOLATED 1 branch", "OK"]
+    expect send("ann", "NARROW 1") == ["REOPEN 1 4 main", "FORECAST 4A 3A", "OK"]
   })
 }
 
@@ -1602,7 +1619,7 @@ test "an offer that the earlier program made is halted if it would flood an alar
       "DRAWING 1", "ENDED 2 top", "HALT 2 4 main", "STUCK floor3", "JAMMED", "DRY 5A 4A 3A",
       "FORECAST 5A 4A 3A", "OK",
     ]
-    expect ask("bo", "ANSWER 4 closed") == ["FINISHED 2", "ANSWERED 2 4", "OK"]
+    expect send("bo", "ANSWER 4 closed") == ["FINISHED 2", "ANSWERED 2 4", "OK"]
   })
 }
 
@@ -1610,12 +1627,13 @@ test "an offer to reopen is halted for as long as its valve keeps an alarm's pip
   with_tower(tower_d, () => {
     isolate("ann", "branch")
     isolate("bo", "top")
-    expect ask("bo", "END 2").has("REOPEN 2 3 main")
+    expect send("bo", "END 2").has("REOPEN 2 3 main")
 
     own: List<Text> = [
       "CLOSING 1 branch", "ALARM 1 branch", "PLAN 1 zone", "AFFECTS 1 4A 3A", "CLOSE 1 4 zone",
     ]
-    expect ask("ann", "PASSING floor3") == own + ["STUCK floor3", "FORECAST 5A 4A 3A", "OK"]
+    skip_news("ann")
+    expect send("ann", "PASSING floor3") == own + ["STUCK floor3", "FORECAST 5A 4A 3A", "OK"]
     expect receive("bo") == ["HALT 2 3 main", "STUCK floor3", "FORECAST 5A 4A 3A"]
 
     if each(false, true) { power_loss() } else { kill() }
@@ -1624,7 +1642,7 @@ test "an offer to reopen is halted for as long as its valve keeps an alarm's pip
     expect notices_at_sign_in("ann/2") == ["DRAWING 1"] + own + lists
     expect notices_at_sign_in("bo/2") == ["DRAWING 1", "ENDED 2 top", "HALT 2 3 main"] + lists
 
-    _ = ask("ann/2", "ANSWER 4 closed")
+    _ = send("ann/2", "ANSWER 4 closed")
     expect receive("bo/2") == ["REOPEN 2 3 main", "FORECAST 4A 3A"]
   })
 }
@@ -1646,14 +1664,15 @@ test "when a valve fails just as the repair above it ends, the valve above isn't
 test "a retry's order is halted for as long as its jammed valve keeps an alarm's pipe dry" {
   with_tower(tower_d, () => {
     isolate("bo", "top")
-    for request in ["END 1", "ANSWER 2 jammed"] { _ = ask("bo", request) }
+    for request in ["END 1", "ANSWER 2 jammed"] { _ = send("bo", request) }
     isolate("ann", "branch")
-    news = ask("ann", "PASSING floor3")
+    news = send("ann", "PASSING floor3")
     expect news.has("ALARM 2 branch") and news.has("CLOSE 2 4 zone")
 
-    expect ask("cy", "RETRY main") == ["ENDED 3 roof", "HALT 3 5 main", "JAMMED", "OK 3"]
+    skip_news("cy")
+    expect send("cy", "RETRY main") == ["ENDED 3 roof", "HALT 3 5 main", "JAMMED", "OK 3"]
     expect receive("ann") == ["JAMMED"]  // She gets no WAITING.
-    _ = ask("ann", "ANSWER 4 closed")
+    _ = send("ann", "ANSWER 4 closed")
     expect receive("cy") == ["REOPEN 3 5 main", "FORECAST 4A 3A"]
   })
 }
@@ -1661,16 +1680,17 @@ test "a retry's order is halted for as long as its jammed valve keeps an alarm's
 test "when the valve that keeps an alarm's pipe dry is opened, the next one's offer is halted" {
   with_tower(tower_d, () => {
     for (who, pipe) in [("ann", "branch"), ("bo", "riser"), ("cy", "top")] { isolate(who, pipe) }
-    _ = ask("bo", "END 2")
-    expect ask("cy", "END 3").has("REOPEN 3 5 main")
-    _ = receive("bo")
+    _ = send("bo", "END 2")
+    expect send("cy", "END 3").has("REOPEN 3 5 main")
+    skip_news("bo")
 
-    news = ask("ann", "PASSING floor3")
+    skip_news("ann")
+    news = send("ann", "PASSING floor3")
     expect news.has("ALARM 1 branch") and news.has("WAITING 1 zone bo")
     expect receive("bo") == ["HALT 2 4 zone", "STUCK floor3", "FORECAST 4A 3A"]
     expect receive("cy") == ["STUCK floor3", "FORECAST 4A 3A"]  // Cy's REOPEN stands.
 
-    _ = ask("bo", "ANSWER 4 open")
+    _ = send("bo", "ANSWER 4 open")
     expect receive("cy") == ["HALT 3 5 main", "FORECAST 5A 4A 3A"]
     expect receive("ann") == ["CLEARED 1 zone", "CLOSE 1 6 zone", "FORECAST 5A 4A 3A"]
   })
@@ -1679,10 +1699,11 @@ test "when the valve that keeps an alarm's pipe dry is opened, the next one's of
 test "an alarm waits while its app is sending a drawing, and comes before the reply" {
   with_tower(tower_a, () => {
     isolate("ann", "branch")
-    expect ask("ann", "LOAD 7\n{tower_a[..2].join("\n")}") == []
-    expect ask("bo", "PASSING floor3").last() == "OK"
+    expect send("ann", "LOAD 7\n{tower_a[..2].join("\n")}") == []
+    skip_news("bo")
+    expect send("bo", "PASSING floor3").last() == "OK"
     expect receive("ann") == []
-    expect ask("ann", tower_a[2..].join("\n")) == [
+    expect send("ann", tower_a[2..].join("\n")) == [
       "CLOSING 1 branch", "ALARM 1 branch", "PLAN 1 main", "AFFECTS 1 4A 3A", "CLOSE 1 2 main",
       "STUCK floor3", "DRY", "FORECAST 4A 3A", "OK",
     ]
@@ -1694,10 +1715,10 @@ fn with_alarm_narrowed(scenario: fn()) {
   with_tower(tower_c, () => {
     isolate("ann", "b")
     for request in ["PASSING ab", "PASSING bc", "ANSWER 4 closed", "FREED bc"] {
-      _ = ask("ann", request)
+      _ = send("ann", request)
     }
 
-    expect ask("ann", "NARROW 1") == ["PLAN 1 ea bc", "AFFECTS 1 1A 1B", "CLOSE 1 5 bc", "OK"]
+    expect send("ann", "NARROW 1") == ["PLAN 1 ea bc", "AFFECTS 1 1A 1B", "CLOSE 1 5 bc", "OK"]
     expect send("cy/2", "HELLO {token_of("cy")}")
       == ["DRAWING 1", "STUCK ab", "JAMMED", "DRY", "FORECAST 1A 1B 1C", "OK"]
     scenario()
@@ -1706,8 +1727,8 @@ fn with_alarm_narrowed(scenario: fn()) {
 
 test "a narrowed call keeps all its valves until its alarm is over" {
   with_alarm_narrowed(() => {
-    expect ask("ann", "ANSWER 5 closed") == ["ANSWERED 1 5", "DRY 1C", "OK"]
-    expect ask("ann", "ANSWER 3 closed")
+    expect send("ann", "ANSWER 5 closed") == ["ANSWERED 1 5", "DRY 1C", "OK"]
+    expect send("ann", "ANSWER 3 closed")
       == ["ANSWERED 1 3", "ISOLATED 1 b", "REOPEN 1 6 cw", "DRY 1A 1B 1C", "FORECAST 1A 1B", "OK"]
   })
 }
@@ -1723,11 +1744,14 @@ test "a narrowed call that's blocked during its alarm keeps all its valves until
 test "other calls' valves reopen as usual if water already reaches an alarm's pipe" {
   with_tower(tower_d, () => {
     for (who, pipe) in [("ann", "riser"), ("bo", "branch"), ("cy", "top")] { isolate(who, pipe) }
-    expect ask("ann", "PASSING zone") == ["PLAN 1 main", "AFFECTS 1 5A 4A 3A", "STUCK zone", "OK"]
-    expect ask("cy", "END 3") == ["FINISHED 3", "OK"]
+    skip_news("ann")
+    expect send("ann", "PASSING zone") == ["PLAN 1 main", "AFFECTS 1 5A 4A 3A", "STUCK zone", "OK"]
+    skip_news("cy")
+    expect send("cy", "END 3") == ["FINISHED 3", "OK"]
     expect send("ann", "PASSING main")
       == ["BLOCKED 1 riser", "ALARM 1 riser", "STUCK zone main", "DRY 3A", "FORECAST 3A", "OK"]
-    expect ask("bo", "END 2") == ["ENDED 2 branch", "REOPEN 2 4 floor3", "FORECAST", "OK"]
+    skip_news("bo")
+    expect send("bo", "END 2") == ["ENDED 2 branch", "REOPEN 2 4 floor3", "FORECAST", "OK"]
   })
 }
 
@@ -1767,13 +1791,13 @@ test "README.md's steps also clear a jammed valve, whether or not a call has cha
   is_in_charge = each(false, true)
   with_floor3_jammed(() => {
     if is_in_charge {
-      _ = ask("bo", "REPAIR branch")
-      expect ask("bo", "END 2").has("HALT 2 3 floor3")
+      _ = send("bo", "REPAIR branch")
+      expect send("bo", "END 2").has("HALT 2 3 floor3")
     }
 
     (request, order) = if is_in_charge { ("ANSWER 3 closed", 4) } else { ("RETRY floor3", 3) }
-    expect ask("bo", request).has("REOPEN 2 {order} floor3")
-    _ = ask("bo", "ANSWER {order} open")
+    expect send("bo", request).has("REOPEN 2 {order} floor3")
+    _ = send("bo", "ANSWER {order} open")
     expect notices_at_sign_in("bo/2") == ["DRAWING 1", "STUCK", "JAMMED", "DRY", "FORECAST", "OK"]
   })
 }
