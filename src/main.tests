@@ -28,8 +28,19 @@ fn lines_from(connection: Str, sent: Str) -> List<Text> {
 fn send(connection: Str, request: Str) -> List<Text> { lines_from(connection, "{request}\n") }
 
 // A connection is named after its plumber, with a suffix such as "/2" if it isn't their first.
-fn sign_in(connection: Str) -> List<Text> {
-  send(connection, "HELLO {token_of(connection.cut('/').0)}")
+fn hello(connection: Str) -> Text { "HELLO {token_of(connection.cut('/').0)}" }
+
+// Returns the notices and the OK. Nothing may follow the OK.
+fn sign_in(connection: Str, patience: Duration = 2s) -> List<Text> {
+  reply = write_bytes_until(
+    connection,
+    "{hello(connection)}\n",
+    patience,
+    reply => reply.bytes().contains("OK\n"),
+  )
+  lines = reply.bytes().utf8_lossy().lines().map(line => "{line}")
+  expect lines.last() == "OK"
+  lines
 }
 
 fn load(connection: Str, drawing: [Text]) -> List<Text> {
@@ -45,14 +56,33 @@ fn receive(connection: Str) -> List<Text> { lines_from(connection, "") }
 // Drops the lines that have arrived, so that the next `send` returns only what it leads to.
 fn skip_news(connection: Str) { _ = receive(connection) }
 
-// Starts a server on the ring, with ann and bo signed in.
-fn with_ring(scenario: fn()) {
+// Starts a server on the drawing, with everyone signed in.
+fn with_tower(drawing: [Text], scenario: fn()) {
   with_server(() => {
     _ = sign_in("ann")
-    expect load("ann", ring) == ["DRAWING 1", "OK"]
-    _ = sign_in("bo")
+    expect load("ann", drawing) == ["DRAWING 1", "OK"]
+    for who in ["bo", "cy"] { _ = sign_in(who) }
     scenario()
   })
+}
+
+// Opens a repair, and answers each of its orders with `closed`.
+fn isolate(connection: Str, pipe: Str) {
+  skip_news(connection)
+  var heard = send(connection, "REPAIR {pipe}")
+  for line in copy heard {
+    if line.words().list() is ["CLOSE", _, order, _] {
+      heard.append(send(connection, "ANSWER {order} closed"))
+    }
+  }
+
+  expect heard.any(line => line.starts_with("ISOLATED ") and line.ends_with(" {pipe}"))
+}
+
+// A scene that calls this is run twice: with a power cut, and with the server killed.
+fn crash_and_restart() {
+  if each(false, true) { power_loss() } else { kill() }
+  start([])
 }
 
 // Sends a request that should end the connection, and returns the last thing that the server said.
@@ -64,7 +94,7 @@ fn last_words(connection: Str, request: Str) -> Text {
 
 test "nothing can be done without a plumber's token" {
   with_server(() => {
-    expect last_words("stranger", "HELLO {token_of("eve")}") == "ERR token\n"
+    expect last_words("stranger", hello("eve")) == "ERR token\n"
     expect last_words("hasty", "LOAD 0") == "ERR token\n"
   })
 }
@@ -177,7 +207,7 @@ test "a plumber may be silent for hours, but doesn't hold up a shutdown" {
 }
 
 test "the server calls back for each valve, and then declares the pipe isolated" {
-  with_ring(() => {
+  with_tower(ring, () => {
     expect send("ann", "REPAIR b") == [
       "CLOSING 1 b", "PLAN 1 ab bc", "AFFECTS 1 1B", "CLOSE 1 1 ab", "CLOSE 1 2 bc", "FORECAST 1B",
       "OK 1",
@@ -189,7 +219,7 @@ test "the server calls back for each valve, and then declares the pipe isolated"
 }
 
 test "a plumber who waits for another's valve hears when it's closed" {
-  with_ring(() => {
+  with_tower(ring, () => {
     _ = send("ann", "REPAIR spur")
     expect send("bo", "REPAIR spur")
       == ["FORECAST 1S", "CLOSING 2 spur", "PLAN 2 ds", "AFFECTS 2 1S", "WAITING 2 ds ann", "OK 2"]
@@ -212,7 +242,7 @@ test "a plumber's name is one word in a notice, even if it has spaces" {
 }
 
 test "a call also waits for a valve whose order is on another of its plumber's calls" {
-  with_ring(() => {
+  with_tower(ring, () => {
     _ = send("ann", "REPAIR b")
     expect send("ann", "REPAIR c") == [
       "CLOSING 2 c", "PLAN 2 e bc cd", "AFFECTS 2 1C", "WAITING 2 bc ann", "CLOSE 2 3 e",
@@ -223,7 +253,7 @@ test "a call also waits for a valve whose order is on another of its plumber's c
 }
 
 test "an app that reconnects is told its calls and orders again" {
-  with_ring(() => {
+  with_tower(ring, () => {
     _ = send("ann", "REPAIR b")
     _ = send("ann", "ANSWER 1 closed")
     close("ann")
@@ -235,7 +265,7 @@ test "an app that reconnects is told its calls and orders again" {
 }
 
 test "a plumber can't answer another's order, or change their call" {
-  with_ring(() => {
+  with_tower(ring, () => {
     _ = send("ann", "REPAIR spur")
     _ = send("bo", "REPAIR spur")
     for request in ["ANSWER 1 closed", "ANSWER 1 stuck", "AVOID 1 ds", "END 1", "CANCEL 1"] {
@@ -250,7 +280,7 @@ test "a plumber can't answer another's order, or change their call" {
 }
 
 test "the pipework can't change under a repair" {
-  with_ring(() => {
+  with_tower(ring, () => {
     _ = send("ann", "REPAIR b")
     skip_news("bo")
     expect replace_drawing("bo", 1, ring + ["JOINT west b"]) == ["ERR busy"]
@@ -259,7 +289,7 @@ test "the pipework can't change under a repair" {
 }
 
 test "a cancellation halts its orders, and reopens what was closed anyway" {
-  with_ring(() => {
+  with_tower(ring, () => {
     _ = send("ann", "REPAIR b")
     expect send("ann", "CANCEL 1") == ["ENDED 1 b", "HALT 1 1 ab", "HALT 1 2 bc", "FORECAST", "OK"]
     expect send("ann", "CANCEL 1") == ["OK"]
@@ -270,7 +300,7 @@ test "a cancellation halts its orders, and reopens what was closed anyway" {
 }
 
 test "an offer to reopen is withdrawn when a new repair needs the valve" {
-  with_ring(() => {
+  with_tower(ring, () => {
     for request in ["REPAIR spur", "ANSWER 1 closed"] { _ = send("ann", request) }
     expect send("ann", "END 1") == ["ENDED 1 spur", "REOPEN 1 2 ds", "FORECAST", "OK"]
 
@@ -284,7 +314,7 @@ test "an offer to reopen is withdrawn when a new repair needs the valve" {
 }
 
 test "when one repair ends just as another begins, the valve is either handed over or halted" {
-  with_ring(() => {
+  with_tower(ring, () => {
     for request in ["REPAIR spur", "ANSWER 1 closed"] { _ = send("ann", request) }
     (to_ann, to_bo) = simulate(only: [], () => {
       tasks.all(() => send("ann", "END 1"), () => send("bo", "REPAIR spur"))
@@ -300,7 +330,7 @@ test "when one repair ends just as another begins, the valve is either handed ov
 }
 
 test "a stuck valve widens the plan, until there's no way to isolate the pipe" {
-  with_ring(() => {
+  with_tower(ring, () => {
     _ = send("ann", "REPAIR b")
     expect send("ann", "ANSWER 1 stuck") == [
       "ANSWERED 1 1", "PLAN 1 w bc ad", "AFFECTS 1 1A 1B", "CLOSE 1 3 w", "CLOSE 1 4 ad",
@@ -317,7 +347,7 @@ test "a stuck valve widens the plan, until there's no way to isolate the pipe" {
 }
 
 test "a new drawing has to have every stuck valve, and they stay stuck" {
-  with_ring(() => {
+  with_tower(ring, () => {
     for request in [
       "REPAIR b", "ANSWER 1 stuck", "ANSWER 3 stuck", "CANCEL 1", "ANSWER 2 open", "ANSWER 4 open",
     ] {
@@ -333,7 +363,7 @@ test "a new drawing has to have every stuck valve, and they stay stuck" {
 
 test "an answer from before a new drawing can't confirm one of its valves" {
   is_restarted = each(false, true)
-  with_ring(() => {
+  with_tower(ring, () => {
     for request in ["REPAIR spur", "ANSWER 1 closed", "END 1", "ANSWER 2 open"] {
       _ = send("ann", request)
     }
@@ -353,7 +383,7 @@ test "an answer from before a new drawing can't confirm one of its valves" {
 }
 
 test "apartments are forecast to lose water at once, and are dry only while their valves are shut" {
-  with_ring(() => {
+  with_tower(ring, () => {
     expect send("ann", "REPAIR d") == [
       "CLOSING 1 d", "PLAN 1 cd ad", "AFFECTS 1 1D 1S", "CLOSE 1 1 cd", "CLOSE 1 2 ad",
       "FORECAST 1D 1S", "OK 1",
@@ -362,13 +392,13 @@ test "apartments are forecast to lose water at once, and are dry only while thei
     expect send("ann", "ANSWER 2 closed") == ["ANSWERED 1 2", "ISOLATED 1 d", "DRY 1D 1S", "OK"]
     expect send("ann", "END 1") == ["ENDED 1 d", "REOPEN 1 3 cd", "REOPEN 1 4 ad", "FORECAST", "OK"]
     expect send("ann", "ANSWER 3 open") == ["ANSWERED 1 3", "DRY", "OK"]
-    expect send("ann/2", "HELLO {token_of("ann")}")
+    expect sign_in("ann/2")
       == ["DRAWING 1", "ENDED 1 d", "REOPEN 1 4 ad", "STUCK", "JAMMED", "DRY", "FORECAST", "OK"]
   })
 }
 
 test "two repairs together dry out apartments that neither would alone, and everyone is told" {
-  with_ring(() => {
+  with_tower(ring, () => {
     expect send("ann", "REPAIR a") == [
       "CLOSING 1 a", "PLAN 1 w ab ad", "AFFECTS 1 1A", "CLOSE 1 1 w", "CLOSE 1 2 ab",
       "CLOSE 1 3 ad", "FORECAST 1A", "OK 1",
@@ -389,7 +419,7 @@ test "two repairs together dry out apartments that neither would alone, and ever
 }
 
 test "a plumber can go round a valve whose order nobody answers" {
-  with_ring(() => {
+  with_tower(ring, () => {
     _ = send("ann", "REPAIR spur")
     close("ann")
     _ = send("bo", "REPAIR spur")
@@ -422,8 +452,7 @@ test "a plumber who has left TOKENS keeps their order, which holds others up unt
 }
 
 test "when three plumbers need one valve at once, just one is sent to it" {
-  with_ring(() => {
-    _ = sign_in("cy")
+  with_tower(ring, () => {
     heard =
       simulate(only: [], () => tasks.map(["ann", "bo", "cy"], who => send(who, "REPAIR spur")))
     verbs = heard.flat_map(lines => lines.map(line => "{line.cut(' ').0}"))
@@ -432,7 +461,7 @@ test "when three plumbers need one valve at once, just one is sent to it" {
 }
 
 test "calls, orders and stuck valves survive a power cut" {
-  with_ring(() => {
+  with_tower(ring, () => {
     for request in ["REPAIR spur", "ANSWER 1 stuck", "ANSWER 2 closed"] { _ = send("ann", request) }
 
     power_loss()
@@ -449,7 +478,7 @@ test "calls, orders and stuck valves survive a power cut" {
 }
 
 test "an answer that can't be saved isolates nothing" {
-  with_ring(() => {
+  with_tower(ring, () => {
     for who in ["ann", "bo"] { _ = send(who, "REPAIR spur") }
 
     skip_news("ann")
@@ -464,7 +493,7 @@ test "an answer that can't be saved isolates nothing" {
 }
 
 test "a reply and its news don't wait for the requests behind them to be saved" {
-  with_ring(() => {
+  with_tower(ring, () => {
     _ = send("ann", "REPAIR spur")
     set_disk_fault(:slow(1500ms))
     expect send("ann", "ANSWER 1 closed\nREPAIR a\nREPAIR b")
@@ -474,12 +503,12 @@ test "a reply and its news don't wait for the requests behind them to be saved" 
 }
 
 test "an answer that's still being saved when its app reconnects is shown before the OK" {
-  with_ring(() => {
+  with_tower(ring, () => {
     _ = send("ann", "REPAIR spur")
     set_disk_fault(:slow(5s))
     expect send("ann", "ANSWER 1 closed") == []
     close("ann")
-    expect sign_in("ann") == []
+    expect send("ann", hello("ann")) == []
 
     set_disk_fault(:ok)
     wait(5s)
@@ -491,7 +520,7 @@ test "an answer that's still being saved when its app reconnects is shown before
 }
 
 test "once an answer has been sent again, the one from the old connection changes nothing" {
-  with_ring(() => {
+  with_tower(ring, () => {
     for request in ["REPAIR spur", "ANSWER 1 closed", "END 1"] { _ = send("ann", request) }
     expect lines_from("ann", "ANSWER 2 closed") == []  // The end of the line is held up.
 
@@ -518,7 +547,7 @@ const spur_isolated: List<Text> = [
 ]
 
 test "whatever fails, a valve that was offered for reopening never counts as closed again" {
-  with_ring(() => {
+  with_tower(ring, () => {
     for request in ["REPAIR spur", "ANSWER 1 closed"] { _ = send("ann", request) }
     was_offered = send_despite_faults("END 1").has("REOPEN 1 2 ds")
 
@@ -534,7 +563,7 @@ test "whatever fails, a valve that was offered for reopening never counts as clo
 }
 
 test "whatever fails, a closure that was confirmed is kept, and one that wasn't is still asked for" {
-  with_ring(() => {
+  with_tower(ring, () => {
     _ = send("ann", "REPAIR spur")
     heard = send_despite_faults("ANSWER 1 closed")
     was_told = heard.any(line => line != "ERR down")
@@ -549,7 +578,7 @@ test "whatever fails, a closure that was confirmed is kept, and one that wasn't 
 }
 
 test "whatever fails, the number of an order that was sent is never given to another valve" {
-  with_ring(() => {
+  with_tower(ring, () => {
     was_sent = send_despite_faults("REPAIR spur").has("CLOSE 1 1 ds")
     is_saved = sign_in("ann/2").has("CLOSE 1 1 ds")
     expect is_saved or not was_sent
@@ -560,7 +589,7 @@ test "whatever fails, the number of an order that was sent is never given to ano
 }
 
 test "an answer that's sent on two connections at once counts only once" {
-  with_ring(() => {
+  with_tower(ring, () => {
     _ = send("ann", "REPAIR spur")
     _ = sign_in("ann/2")
     heard = simulate(only: [], () => tasks.map(["ann", "ann/2"], app => send(app, "ANSWER 1 open")))
@@ -572,7 +601,7 @@ test "an answer that's sent on two connections at once counts only once" {
 
 // It could be the start of "END 12".
 test "a request that's cut off isn't run" {
-  with_ring(() => {
+  with_tower(ring, () => {
     for request in ["REPAIR spur", "ANSWER 1 closed"] { _ = send("ann", request) }
     expect lines_from("ann", "END 1") == []
     close("ann")
@@ -581,7 +610,7 @@ test "a request that's cut off isn't run" {
 }
 
 test "news that comes in the middle of a request doesn't lose either" {
-  with_ring(() => {
+  with_tower(ring, () => {
     for request in ["REPAIR spur", "ANSWER 1 closed", "END 1"] { _ = send("ann", request) }
     expect lines_from("ann", "ANSWER 2 cl") == []
     _ = send("bo", "REPAIR spur")
@@ -606,25 +635,15 @@ test "a drawing that's cut off isn't loaded" {
 
 // ## One connection for each plumber
 
-// Starts a server on tower A, where ann's call 1 has isolated the branch.
-fn with_branch_isolated(scenario: fn()) {
-  with_server(() => {
-    _ = sign_in("ann")
-    _ = load("ann", tower_a)
-    _ = send("ann", "REPAIR branch")
-    expect send("ann", "ANSWER 1 closed").has("ISOLATED 1 branch")
-    scenario()
-  })
-}
-
 test "an answer from an old connection doesn't isolate a pipe whose valve has been opened" {
-  with_branch_isolated(() => {
+  with_tower(tower_a, () => {
+    isolate("ann", "branch")
     _ = send("ann", "END 1")
     expect sign_in("ann/2") == [
       "DRAWING 1", "ENDED 1 branch", "REOPEN 1 2 floor3", "STUCK", "JAMMED", "DRY 3A", "FORECAST",
       "OK",
     ]
-    _ = sign_in("cy")
+    skip_news("cy")
     expect send("cy", "REPAIR branch") == [
       "CLOSING 2 branch",
       "PLAN 2 floor3",
@@ -642,15 +661,6 @@ test "an answer from an old connection doesn't isolate a pipe whose valve has be
     expect receive("cy") == ["CLEARED 2 floor3", "CLOSE 2 3 floor3", "DRY"]
     expect send("cy", "ANSWER 3 closed") == ["ANSWERED 2 3", "ISOLATED 2 branch", "DRY 3A", "OK"]
   })
-}
-
-// Returns the notices and the OK, however long the disk takes. Nothing may follow the OK.
-fn notices_at_sign_in(connection: Str) -> List<Text> {
-  hello = "HELLO {token_of(connection.cut('/').0)}\n"
-  reply = write_bytes_until(connection, hello, 30s, reply => reply.bytes().contains("OK\n"))
-  lines = reply.bytes().utf8_lossy().lines().map(line => "{line}")
-  expect lines.last() == "OK"
-  lines
 }
 
 // Each kind of request that changes something, and what has to be sent before it.
@@ -679,7 +689,7 @@ fn expect_no_change_from(shown: [Text], connection: Str) {
   expect send(connection, "PING") == ["OK"]
   power_loss()
   start([])
-  expect notices_at_sign_in("ann/last") == shown
+  expect sign_in("ann/last") == shown
 }
 
 test "once a plumber has been shown their notices, their old connection changes nothing" {
@@ -687,12 +697,12 @@ test "once a plumber has been shown their notices, their old connection changes 
   (earlier, request) = each(changes)
   bytes = "{request}\n"
   sent = each(0, bytes.size / 2, bytes.size - 1, bytes.size)
-  with_ring(() => {
+  with_tower(ring, () => {
     for line in earlier { _ = send("ann", line) }
 
     if each(false, true) { set_disk_fault(:slow(3s), optional: true) }
     _ = lines_from("ann", bytes[..sent])
-    shown = notices_at_sign_in("ann/2")
+    shown = sign_in("ann/2", patience: 30s)
     _ = lines_from("ann", bytes[sent..])
     set_disk_fault(:ok)
     expect_no_change_from(shown, "ann/2")
@@ -702,11 +712,11 @@ test "once a plumber has been shown their notices, their old connection changes 
 test "a request that races a new sign-in is shown before its OK, or never takes effect" {
   set_time_limit(120s)
   (earlier, request) = each(changes)
-  with_ring(() => {
+  with_tower(ring, () => {
     for line in earlier { _ = send("ann", line) }
 
     (_, shown) = simulate(only: [], () => {
-      tasks.all(() => send("ann", request), () => notices_at_sign_in("ann/2"))
+      tasks.all(() => send("ann", request), () => sign_in("ann/2", patience: 30s))
     })
 
     expect_no_change_from(shown, "ann/2")
@@ -717,7 +727,7 @@ test "a first drawing that races a new sign-in is shown before its OK, or is nev
   with_server(() => {
     _ = sign_in("ann")
     (_, shown) = simulate(only: [], () => {
-      tasks.all(() => load("ann", ring), () => notices_at_sign_in("ann/2"))
+      tasks.all(() => load("ann", ring), () => sign_in("ann/2", patience: 30s))
     })
 
     expect_no_change_from(shown, "ann/2")
@@ -725,9 +735,10 @@ test "a first drawing that races a new sign-in is shown before its OK, or is nev
 }
 
 test "an END that races a new sign-in either shows at once, or leaves the pipe isolated" {
-  with_branch_isolated(() => {
+  with_tower(tower_a, () => {
+    isolate("ann", "branch")
     (to_old, shown) = simulate(only: [], () => {
-      tasks.all(() => send("ann", "END 1"), () => notices_at_sign_in("ann/2"))
+      tasks.all(() => send("ann", "END 1"), () => sign_in("ann/2", patience: 30s))
     })
 
     is_ended = shown.has("ENDED 1 branch")
@@ -748,7 +759,7 @@ test "only a plumber's own successful sign-in replaces their connection, and the
     _ = sign_in("bo")
     expect send("ann", "PING") == ["OK"]
 
-    _ = simulate(only: [], () => tasks.map(["ann/2", "ann/3"], app => sign_in(app)))
+    _ = simulate(only: [], () => tasks.map(["ann/2", "ann/3"], app => send(app, hello(app))))
     expect last_words("ann", "PING") == "ERR replaced\n"
     expect ["ann/2", "ann/3"].count(app => send(app, "PING").has("OK")) == 1
     expect send("bo", "PING") == ["OK"]
@@ -787,8 +798,9 @@ test "signing in doesn't wait for an app that has stopped reading" {
 }
 
 test "a plumber can sign in while the disk is full, and that still replaces their connection" {
-  with_branch_isolated(() => {
-    _ = sign_in("bo")
+  with_tower(tower_a, () => {
+    isolate("ann", "branch")
+    skip_news("bo")
     set_disk_fault(:full)
     expect last_words("bo", "REPAIR riser") == "ERR down\n"
     expect sign_in("ann/2").has("ISOLATED 1 branch")
@@ -799,31 +811,31 @@ test "a plumber can sign in while the disk is full, and that still replaces thei
 }
 
 test "a request whose save failed doesn't come back after its plumber has been shown that it didn't" {
-  with_branch_isolated(() => {
+  with_tower(tower_a, () => {
+    isolate("ann", "branch")
     set_disk_fault(:error)
     expect last_words("ann", "END 1") == "ERR down\n"
 
     // Until the disk works again, there's no telling whether the END was saved.
-    if each(false, true) {
-      expect last_words("ann/early", "HELLO {token_of("ann")}") == "ERR down\n"
-    }
+    if each(false, true) { expect last_words("ann/early", hello("ann")) == "ERR down\n" }
 
     set_disk_fault(:ok)
-    shown = notices_at_sign_in("ann/2")
+    shown = sign_in("ann/2", patience: 30s)
 
-    if each(false, true) { power_loss() } else { kill() }
-    start([])
-    expect notices_at_sign_in("ann/3") == shown
+    crash_and_restart()
+    expect sign_in("ann/3") == shown
   })
 }
 
 test "a sign-in that a failing disk turns away replaces nothing, and revives no old connection" {
-  with_branch_isolated(() => {
-    for app in ["ann/2", "bo"] { _ = sign_in(app) }
+  with_tower(tower_a, () => {
+    isolate("ann", "branch")
+    _ = sign_in("ann/2")
+    skip_news("bo")
 
     set_disk_fault(:error)
     expect last_words("bo", "REPAIR riser") == "ERR down\n"
-    expect last_words("ann/3", "HELLO {token_of("ann")}") == "ERR down\n"
+    expect last_words("ann/3", hello("ann")) == "ERR down\n"
 
     set_disk_fault(:ok)
     expect last_words("ann", "END 1") == "ERR replaced\n"
@@ -832,14 +844,14 @@ test "a sign-in that a failing disk turns away replaces nothing, and revives no 
 }
 
 test "whatever fails, what a plumber is shown at sign-in stays true" {
-  with_branch_isolated(() => {
+  with_tower(tower_a, () => {
+    isolate("ann", "branch")
     (_, shown) = simulate(() => {
-      tasks.all(() => send("ann", "END 1"), () => sign_in("ann/2"))
+      tasks.all(() => send("ann", "END 1"), () => send("ann/2", hello("ann")))
     })
 
     wait(30s)
-    if each(false, true) { power_loss() } else { kill() }
-    start([])
+    crash_and_restart()
     if shown.has("OK") { expect sign_in("ann/3") == shown }
   })
 }
@@ -879,7 +891,7 @@ const old_data = embed "../test/unnumbered_drawing/"
 
 test "a drawing that was saved without a number is number 1" {
   with_server_on(old_data, () => {
-    expect notices_at_sign_in("ann") == [
+    expect sign_in("ann") == [
       "DRAWING 1", "ISOLATED 1 branch", "PLAN 1 floor3", "AFFECTS 1 3A", "STUCK", "JAMMED",
       "DRY 3A", "FORECAST 3A", "OK",
     ]
@@ -915,18 +927,14 @@ test "a drawing whose count is too low is saved without its last line" {
 }
 
 test "a drawing is replaced by naming its number, which is never used again" {
-  with_server(() => {
-    _ = sign_in("ann")
-    _ = load("ann", tower_a)
-    _ = sign_in("bo")
+  with_tower(tower_a, () => {
     expect replace_drawing("ann", 1, tower_b) == ["DRAWING 2", "OK"]
     expect receive("bo") == ["DRAWING 2"]
     expect replace_drawing("ann", 1, tower_b) == ["OK"]
     expect replace_drawing("bo", 1, tower_a) == ["ERR outdated"]
     expect replace_drawing("bo", 2, tower_a) == ["DRAWING 3", "OK"]
 
-    if each(false, true) { power_loss() } else { kill() }
-    start([])
+    crash_and_restart()
     expect sign_in("ann/2") == ["DRAWING 3", "STUCK", "JAMMED", "DRY", "FORECAST", "OK"]
 
     // Tower A is back, but not its number.
@@ -954,7 +962,7 @@ test "a bad drawing is refused first, then an outdated number, and then a change
 }
 
 test "when two plumbers replace the same drawing at once, just one of them does" {
-  with_ring(() => {
+  with_tower(ring, () => {
     heard = simulate(only: [], () => {
       tasks.map(
         [("ann", tower_a), ("bo", tower_b)],
@@ -968,7 +976,7 @@ test "when two plumbers replace the same drawing at once, just one of them does"
 }
 
 test "whatever fails, a drawing and its number are saved together" {
-  with_ring(() => {
+  with_tower(ring, () => {
     was_told = send_despite_faults("REPLACE 1 7\n{tower_a.join("\n")}").has("DRAWING 2")
     is_replaced = sign_in("ann/2").has("DRAWING 2")
     expect is_replaced or not was_told
@@ -977,9 +985,7 @@ test "whatever fails, a drawing and its number are saved together" {
 }
 
 test "a replacement that's half sent when its plumber signs in again is dropped" {
-  with_server(() => {
-    _ = sign_in("ann")
-    _ = load("ann", tower_a)
+  with_tower(tower_a, () => {
     expect send("ann", "REPLACE 1 8\n{tower_b[..4].join("\n")}") == []
     expect sign_in("ann/2") == ["DRAWING 1", "STUCK", "JAMMED", "DRY", "FORECAST", "OK"]
     expect last_words("ann", tower_b[4..].join("\n")) == "ERR replaced\n"
@@ -1005,25 +1011,6 @@ test "an app that loads its old drawing doesn't hide a bypass from a repair" {
 
 // ## Valves that fail after they've been closed
 
-// Starts a server on the drawing, with everyone signed in.
-fn with_tower(drawing: [Text], scenario: fn()) {
-  with_server(() => {
-    _ = sign_in("ann")
-    expect load("ann", drawing) == ["DRAWING 1", "OK"]
-    for who in ["bo", "cy"] { _ = sign_in(who) }
-    scenario()
-  })
-}
-
-fn isolate(connection: Str, pipe: Str) {
-  skip_news(connection)
-  for line in send(connection, "REPAIR {pipe}") {
-    if line.words().list() is ["CLOSE", _, order, _] {
-      _ = send(connection, "ANSWER {order} closed")
-    }
-  }
-}
-
 test "a repair that loses its isolation has an alarm until it's isolated again" {
   with_tower(tower_a, () => {
     isolate("ann", "branch")
@@ -1035,9 +1022,8 @@ test "a repair that loses its isolation has an alarm until it's isolated again" 
     expect send("bo", "PASSING floor3") == lists + ["OK"]
     expect receive("ann") == own + lists
 
-    if each(false, true) { power_loss() } else { kill() }
-    start([])
-    expect notices_at_sign_in("ann/2")
+    crash_and_restart()
+    expect sign_in("ann/2")
       == ["DRAWING 1"] + own + ["STUCK floor3", "JAMMED", "DRY", "FORECAST 4A 3A", "OK"]
     expect send("ann/2", "ANSWER 2 closed")
       == ["ANSWERED 1 2", "ISOLATED 1 branch", "DRY 4A 3A", "OK"]
@@ -1063,7 +1049,8 @@ test "an alarm ends with its repair" {
 }
 
 test "whatever fails, a passing valve and its alarm are saved together" {
-  with_branch_isolated(() => {
+  with_tower(tower_a, () => {
+    isolate("ann", "branch")
     was_told = send_despite_faults("PASSING floor3").any(line => line != "ERR down")
     shown = sign_in("ann/2")
     is_saved = shown.has("STUCK floor3")
@@ -1210,8 +1197,7 @@ test "a jammed valve lets its call finish, and stays shut in a new drawing until
     expect send("ann", "REPLACE 1 8\n{drawing.join("\n")}")
       == ["DRAWING 2", "DRY 3A 3B", "FORECAST 3A 3B", "OK"]
 
-    if each(false, true) { power_loss() } else { kill() }
-    start([])
+    crash_and_restart()
     expect sign_in("bo/2")
       == ["DRAWING 2", "STUCK", "JAMMED floor3", "DRY 3A 3B", "FORECAST 3A 3B", "OK"]
     expect send("bo/2", "RETRY floor3")
@@ -1342,8 +1328,7 @@ test "a jammed valve's leak can be reported, and it stays jammed" {
     skip_news("bo")
     expect send("bo", "PASSING floor3") == ["STUCK floor3", "DRY", "FORECAST", "OK"]
 
-    if each(false, true) { power_loss() } else { kill() }
-    start([])
+    crash_and_restart()
     expect sign_in("cy/2")
       == ["DRAWING 1", "STUCK floor3", "JAMMED floor3", "DRY", "FORECAST", "OK"]
     expect send("cy/2", "REPAIR branch").has("PLAN 2 main")
@@ -1367,7 +1352,7 @@ const data_without_failures = embed "../test/no_failed_valves/"
 
 test "a repair that was isolated by the earlier program can lose its isolation" {
   with_server_on(data_without_failures, () => {
-    expect notices_at_sign_in("ann") == [
+    expect sign_in("ann") == [
       "DRAWING 1", "ISOLATED 1 branch", "PLAN 1 floor3", "AFFECTS 1 3A", "STUCK", "JAMMED",
       "DRY 3A", "FORECAST 3A", "OK",
     ]
@@ -1405,9 +1390,8 @@ test "a valve that was closed before its order was halted is reopened, and the r
   with_branch_narrowed(() => {
     expect send("ann", "ANSWER 2 closed") == ["ANSWERED 1 2", "REOPEN 1 4 main", "DRY 4A 3A", "OK"]
 
-    if each(false, true) { power_loss() } else { kill() }
-    start([])
-    expect notices_at_sign_in("ann/2") == [
+    crash_and_restart()
+    expect sign_in("ann/2") == [
       "DRAWING 1", "CLOSING 1 branch", "PLAN 1 floor3", "AFFECTS 1 3A", "REOPEN 1 4 main",
       "CLOSE 1 3 floor3", "STUCK", "JAMMED", "DRY 4A 3A", "FORECAST 3A", "OK",
     ]
@@ -1472,9 +1456,8 @@ test "an isolated repair stays behind its old valves until its new ones are clos
     expect send("ann", "NARROW 1") == ["OK"]
     expect send("ann", "ANSWER 3 open") == ["ANSWERED 1 3", "CLOSE 1 4 floor3", "OK"]
 
-    if each(false, true) { power_loss() } else { kill() }
-    start([])
-    expect notices_at_sign_in("ann/2") == [
+    crash_and_restart()
+    expect sign_in("ann/2") == [
       "DRAWING 1", "ISOLATED 1 branch", "PLAN 1 floor3", "AFFECTS 1 3A", "CLOSE 1 4 floor3",
       "STUCK", "JAMMED", "DRY 4A 3A", "FORECAST 3A", "OK",
     ]
@@ -1573,7 +1556,7 @@ const data_without_narrowing = embed "../test/no_narrowing/"
 
 test "a plan that was widened by the earlier program can be narrowed" {
   with_server_on(data_without_narrowing, () => {
-    expect notices_at_sign_in("ann") == [
+    expect sign_in("ann") == [
       "DRAWING 1", "ISOLATED 1 branch", "PLAN 1 main", "AFFECTS 1 4A 3A", "STUCK", "JAMMED",
       "DRY 4A 3A", "FORECAST 4A 3A", "OK",
     ]
@@ -1602,7 +1585,7 @@ test "a valve that keeps an alarm's pipe dry passes to that repair when its own 
     skip_news("bo")
     expect send("bo", "END 2") == ["FINISHED 2", "OK"]
     expect receive("ann") == []
-    expect send("cy/2", "HELLO {token_of("cy")}")
+    expect sign_in("cy/2")
       == ["DRAWING 1", "STUCK floor3", "JAMMED", "DRY 5A 4A 3A", "FORECAST 5A 4A 3A", "OK"]
     expect send("ann", "ANSWER 3 closed") == ["ANSWERED 1 3", "ISOLATED 1 branch", "OK"]
     expect send("ann", "NARROW 1") == ["REOPEN 1 4 main", "FORECAST 4A 3A", "OK"]
@@ -1615,7 +1598,7 @@ const data_with_unsafe_offer = embed "../test/reopening_during_alarm/"
 
 test "an offer that the earlier program made is halted if it would flood an alarm's pipe" {
   with_server_on(data_with_unsafe_offer, () => {
-    expect notices_at_sign_in("bo") == [
+    expect sign_in("bo") == [
       "DRAWING 1", "ENDED 2 top", "HALT 2 4 main", "STUCK floor3", "JAMMED", "DRY 5A 4A 3A",
       "FORECAST 5A 4A 3A", "OK",
     ]
@@ -1636,11 +1619,10 @@ test "an offer to reopen is halted for as long as its valve keeps an alarm's pip
     expect send("ann", "PASSING floor3") == own + ["STUCK floor3", "FORECAST 5A 4A 3A", "OK"]
     expect receive("bo") == ["HALT 2 3 main", "STUCK floor3", "FORECAST 5A 4A 3A"]
 
-    if each(false, true) { power_loss() } else { kill() }
-    start([])
+    crash_and_restart()
     lists: List<Text> = ["STUCK floor3", "JAMMED", "DRY 5A 4A 3A", "FORECAST 5A 4A 3A", "OK"]
-    expect notices_at_sign_in("ann/2") == ["DRAWING 1"] + own + lists
-    expect notices_at_sign_in("bo/2") == ["DRAWING 1", "ENDED 2 top", "HALT 2 3 main"] + lists
+    expect sign_in("ann/2") == ["DRAWING 1"] + own + lists
+    expect sign_in("bo/2") == ["DRAWING 1", "ENDED 2 top", "HALT 2 3 main"] + lists
 
     _ = send("ann/2", "ANSWER 4 closed")
     expect receive("bo/2") == ["REOPEN 2 3 main", "FORECAST 4A 3A"]
@@ -1655,7 +1637,7 @@ test "when a valve fails just as the repair above it ends, the valve above isn't
       tasks.all(() => send("bo", "END 2"), () => send("cy", "PASSING floor3"))
     })
 
-    shown = notices_at_sign_in("ann/2") + notices_at_sign_in("bo/2")
+    shown = sign_in("ann/2") + sign_in("bo/2")
     expect shown.has("ALARM 1 branch") and shown.has("FORECAST 5A 4A 3A")
     expect not shown.any(line => line.starts_with("REOPEN"))
   })
@@ -1719,8 +1701,7 @@ fn with_alarm_narrowed(scenario: fn()) {
     }
 
     expect send("ann", "NARROW 1") == ["PLAN 1 ea bc", "AFFECTS 1 1A 1B", "CLOSE 1 5 bc", "OK"]
-    expect send("cy/2", "HELLO {token_of("cy")}")
-      == ["DRAWING 1", "STUCK ab", "JAMMED", "DRY", "FORECAST 1A 1B 1C", "OK"]
+    expect sign_in("cy/2") == ["DRAWING 1", "STUCK ab", "JAMMED", "DRY", "FORECAST 1A 1B 1C", "OK"]
     scenario()
   })
 }
@@ -1774,7 +1755,7 @@ test "a restored backup is believed, until README.md's steps have cleared it" {
 
     send_sigterm()
     start([])
-    expect notices_at_sign_in("ann/3") == ["DRAWING 2", "STUCK", "JAMMED", "DRY", "FORECAST", "OK"]
+    expect sign_in("ann/3") == ["DRAWING 2", "STUCK", "JAMMED", "DRY", "FORECAST", "OK"]
     expect send("ann/3", "REPAIR branch") == [
       "CLOSING 3 branch",
       "PLAN 3 floor3 bypass",
@@ -1798,6 +1779,6 @@ test "README.md's steps also clear a jammed valve, whether or not a call has cha
     (request, order) = if is_in_charge { ("ANSWER 3 closed", 4) } else { ("RETRY floor3", 3) }
     expect send("bo", request).has("REOPEN 2 {order} floor3")
     _ = send("bo", "ANSWER {order} open")
-    expect notices_at_sign_in("bo/2") == ["DRAWING 1", "STUCK", "JAMMED", "DRY", "FORECAST", "OK"]
+    expect sign_in("bo/2") == ["DRAWING 1", "STUCK", "JAMMED", "DRY", "FORECAST", "OK"]
   })
 }
