@@ -19,13 +19,21 @@ fn with_server_on(files: [(Str, [u8])], scenario: fn()) {
   scenarios.run(main, settings: settings, files: files, scenario)
 }
 
-fn lines_from(connection: Str, sent: Str) -> List<Text> {
+// Sends the text as it is, which may be only part of a line.
+fn send_raw(connection: Str, sent: Str) -> List<Text> {
   write_bytes(connection, sent, 2s).bytes().utf8_lossy().lines().map(line => "{line}")
 }
 
 // Sends a request on the named connection, which stays open. Returns every line that has arrived
 // since it was last read, so any earlier news comes first.
-fn send(connection: Str, request: Str) -> List<Text> { lines_from(connection, "{request}\n") }
+fn send(connection: Str, request: Str) -> List<Text> { send_raw(connection, "{request}\n") }
+
+// Sends each request in turn, and expects it to be accepted.
+fn send_all(connection: Str, requests: [Text]) {
+  for request in requests {
+    expect send(connection, request).last()?.starts_with("OK") == true
+  }
+}
 
 // A connection is named after its plumber, with a suffix such as "/2" if it isn't their first.
 fn hello(connection: Str) -> Text { "HELLO {token_of(connection.cut('/').0)}" }
@@ -51,7 +59,7 @@ fn replace_drawing(connection: Str, number: Int, drawing: [Text]) -> List<Text> 
   send(connection, (["REPLACE {number} {drawing.size}"] + drawing).join("\n"))
 }
 
-fn receive(connection: Str) -> List<Text> { lines_from(connection, "") }
+fn receive(connection: Str) -> List<Text> { send_raw(connection, "") }
 
 // Drops the lines that have arrived, so that the next `send` returns only what it leads to.
 fn skip_news(connection: Str) { _ = receive(connection) }
@@ -301,7 +309,7 @@ test "a cancellation halts its orders, and reopens what was closed anyway" {
 
 test "an offer to reopen is withdrawn when a new repair needs the valve" {
   with_tower(ring, () => {
-    for request in ["REPAIR spur", "ANSWER 1 closed"] { _ = send("ann", request) }
+    send_all("ann", ["REPAIR spur", "ANSWER 1 closed"])
     expect send("ann", "END 1") == ["ENDED 1 spur", "REOPEN 1 2 ds", "FORECAST", "OK"]
 
     skip_news("bo")
@@ -315,7 +323,7 @@ test "an offer to reopen is withdrawn when a new repair needs the valve" {
 
 test "when one repair ends just as another begins, the valve is either handed over or halted" {
   with_tower(ring, () => {
-    for request in ["REPAIR spur", "ANSWER 1 closed"] { _ = send("ann", request) }
+    send_all("ann", ["REPAIR spur", "ANSWER 1 closed"])
     (to_ann, to_bo) = simulate(only: [], () => {
       tasks.all(() => send("ann", "END 1"), () => send("bo", "REPAIR spur"))
     })
@@ -348,11 +356,9 @@ test "a stuck valve widens the plan, until there's no way to isolate the pipe" {
 
 test "a new drawing has to have every stuck valve, and they stay stuck" {
   with_tower(ring, () => {
-    for request in [
+    send_all("ann", [
       "REPAIR b", "ANSWER 1 stuck", "ANSWER 3 stuck", "CANCEL 1", "ANSWER 2 open", "ANSWER 4 open",
-    ] {
-      _ = send("ann", request)
-    }
+    ])
 
     drawing: List<Text> = ["TANK t", "PIPE p", "VALVE w t p"]
     expect replace_drawing("ann", 1, drawing) == ["ERR missing_valve"]
@@ -364,9 +370,7 @@ test "a new drawing has to have every stuck valve, and they stay stuck" {
 test "an answer from before a new drawing can't confirm one of its valves" {
   is_restarted = each(false, true)
   with_tower(ring, () => {
-    for request in ["REPAIR spur", "ANSWER 1 closed", "END 1", "ANSWER 2 open"] {
-      _ = send("ann", request)
-    }
+    send_all("ann", ["REPAIR spur", "ANSWER 1 closed", "END 1", "ANSWER 2 open"])
 
     expect replace_drawing("ann", 1, ["TANK t", "PIPE p", "VALVE v t p"]) == ["DRAWING 2", "OK"]
     if is_restarted {
@@ -462,7 +466,7 @@ test "when three plumbers need one valve at once, just one is sent to it" {
 
 test "calls, orders and stuck valves survive a power cut" {
   with_tower(ring, () => {
-    for request in ["REPAIR spur", "ANSWER 1 stuck", "ANSWER 2 closed"] { _ = send("ann", request) }
+    send_all("ann", ["REPAIR spur", "ANSWER 1 stuck", "ANSWER 2 closed"])
 
     power_loss()
     start([])
@@ -521,8 +525,8 @@ test "an answer that's still being saved when its app reconnects is shown before
 
 test "once an answer has been sent again, the one from the old connection changes nothing" {
   with_tower(ring, () => {
-    for request in ["REPAIR spur", "ANSWER 1 closed", "END 1"] { _ = send("ann", request) }
-    expect lines_from("ann", "ANSWER 2 closed") == []  // The end of the line is held up.
+    send_all("ann", ["REPAIR spur", "ANSWER 1 closed", "END 1"])
+    expect send_raw("ann", "ANSWER 2 closed") == []  // The end of the line is held up.
 
     expect sign_in("ann/2").has("REOPEN 1 2 ds")
     expect send("ann/2", "ANSWER 2 closed") == ["ANSWERED 1 2", "REOPEN 1 3 ds", "OK"]
@@ -548,7 +552,7 @@ const spur_isolated: List<Text> = [
 
 test "whatever fails, a valve that was offered for reopening never counts as closed again" {
   with_tower(ring, () => {
-    for request in ["REPAIR spur", "ANSWER 1 closed"] { _ = send("ann", request) }
+    send_all("ann", ["REPAIR spur", "ANSWER 1 closed"])
     was_offered = send_despite_faults("END 1").has("REOPEN 1 2 ds")
 
     shown = sign_in("ann/2")
@@ -602,8 +606,8 @@ test "an answer that's sent on two connections at once counts only once" {
 // It could be the start of "END 12".
 test "a request that's cut off isn't run" {
   with_tower(ring, () => {
-    for request in ["REPAIR spur", "ANSWER 1 closed"] { _ = send("ann", request) }
-    expect lines_from("ann", "END 1") == []
+    send_all("ann", ["REPAIR spur", "ANSWER 1 closed"])
+    expect send_raw("ann", "END 1") == []
     close("ann")
     expect sign_in("ann").has("ISOLATED 1 spur")
   })
@@ -611,8 +615,8 @@ test "a request that's cut off isn't run" {
 
 test "news that comes in the middle of a request doesn't lose either" {
   with_tower(ring, () => {
-    for request in ["REPAIR spur", "ANSWER 1 closed", "END 1"] { _ = send("ann", request) }
-    expect lines_from("ann", "ANSWER 2 cl") == []
+    send_all("ann", ["REPAIR spur", "ANSWER 1 closed", "END 1"])
+    expect send_raw("ann", "ANSWER 2 cl") == []
     _ = send("bo", "REPAIR spur")
     expect receive("ann") == ["HALT 1 2 ds", "FORECAST 1S"]
     expect send("ann", "osed") == ["FINISHED 1", "ANSWERED 1 2", "OK"]
@@ -698,12 +702,12 @@ test "once a plumber has been shown their notices, their old connection changes 
   bytes = "{request}\n"
   sent = each(0, bytes.size / 2, bytes.size - 1, bytes.size)
   with_tower(ring, () => {
-    for line in earlier { _ = send("ann", line) }
+    send_all("ann", earlier)
 
     if each(false, true) { set_disk_fault(:slow(3s), optional: true) }
-    _ = lines_from("ann", bytes[..sent])
+    _ = send_raw("ann", bytes[..sent])
     shown = sign_in("ann/2", patience: 30s)
-    _ = lines_from("ann", bytes[sent..])
+    _ = send_raw("ann", bytes[sent..])
     set_disk_fault(:ok)
     expect_no_change_from(shown, "ann/2")
   })
@@ -713,7 +717,7 @@ test "a request that races a new sign-in is shown before its OK, or never takes 
   set_time_limit(120s)
   (earlier, request) = each(changes)
   with_tower(ring, () => {
-    for line in earlier { _ = send("ann", line) }
+    send_all("ann", earlier)
 
     (_, shown) = simulate(only: [], () => {
       tasks.all(() => send("ann", request), () => sign_in("ann/2", patience: 30s))
@@ -770,7 +774,7 @@ test "a connection is closed as soon as it's replaced, whatever it's in the midd
   unfinished = each("", "PIN", "LOAD 7\n", "LOAD 7\nTANK roof\n", "LOAD 7\nTANK roof\nPIPE ri")
   with_server(() => {
     _ = sign_in("ann")
-    expect lines_from("ann", unfinished) == []
+    expect send_raw("ann", unfinished) == []
     expect sign_in("ann/2") == ["STUCK", "JAMMED", "DRY", "FORECAST", "OK"]
     to_old = write_bytes("ann", "", 1s)
     expect to_old.bytes().utf8_lossy() == "ERR replaced\n" and to_old.is_closed()
@@ -786,9 +790,7 @@ test "signing in doesn't wait for an app that has stopped reading" {
     // Ann is sent far more than her connection can hold.
     _ = sign_in("bo")
     for call in 1..=8 {
-      for request in ["REPAIR branch", "END {call}", "ANSWER {call} open"] {
-        _ = send("bo", request)
-      }
+      send_all("bo", ["REPAIR branch", "END {call}", "ANSWER {call} open"])
     }
 
     expect sign_in("ann/2") == ["DRAWING 1", "STUCK", "JAMMED", "DRY", "FORECAST", "OK"]
@@ -897,7 +899,7 @@ test "a drawing that was saved without a number is number 1" {
     ]
     expect load("ann", tower_a) == ["OK"]
 
-    for request in ["END 1", "ANSWER 2 open"] { _ = send("ann", request) }
+    send_all("ann", ["END 1", "ANSWER 2 open"])
     expect replace_drawing("ann", 1, ring) == ["DRAWING 2", "OK"]
   })
 }
@@ -1040,7 +1042,7 @@ test "a repair that loses its isolation has an alarm until it's isolated again" 
 test "an alarm ends with its repair" {
   with_tower(tower_a, () => {
     isolate("ann", "riser")
-    for request in ["PASSING main", "END 1"] { _ = send("ann", request) }
+    send_all("ann", ["PASSING main", "END 1"])
     expect sign_in("ann/2") == [
       "DRAWING 1", "ENDED 1 riser", "REOPEN 1 2 main", "STUCK main", "JAMMED", "DRY", "FORECAST",
       "OK",
@@ -1368,7 +1370,7 @@ test "a repair that was isolated by the earlier program can lose its isolation" 
 // Starts a server on tower A, where ann's plan has gone from floor3 to main, and back.
 fn with_branch_narrowed(scenario: fn()) {
   with_tower(tower_a, () => {
-    for request in ["REPAIR branch", "ANSWER 1 stuck"] { _ = send("ann", request) }
+    send_all("ann", ["REPAIR branch", "ANSWER 1 stuck"])
     skip_news("bo")
     expect send("bo", "FREED floor3") == ["STUCK", "OK"]
     expect receive("ann") == ["STUCK"]
@@ -1403,9 +1405,7 @@ test "a valve that was closed before its order was halted is reopened, and the r
 // Starts a server on tower C, where ann's plan has gone back from ea, which is closed, to ab.
 fn with_ea_offered(scenario: fn()) {
   with_tower(tower_c, () => {
-    for request in ["REPAIR b", "ANSWER 1 stuck", "ANSWER 3 closed", "FREED ab"] {
-      _ = send("ann", request)
-    }
+    send_all("ann", ["REPAIR b", "ANSWER 1 stuck", "ANSWER 3 closed", "FREED ab"])
 
     expect send("ann", "NARROW 1")
       == ["PLAN 1 ab bc", "AFFECTS 1 1B", "REOPEN 1 5 ea", "CLOSE 1 4 ab", "FORECAST 1B", "OK"]
@@ -1441,9 +1441,7 @@ test "an offer to reopen is halted if the narrowed plan has to widen again" {
 // Starts a server on tower A, where ann was isolated behind main, and has narrowed her plan.
 fn with_isolation_narrowed(scenario: fn()) {
   with_tower(tower_a, () => {
-    for request in ["REPAIR branch", "ANSWER 1 stuck", "ANSWER 2 closed", "FREED floor3"] {
-      _ = send("ann", request)
-    }
+    send_all("ann", ["REPAIR branch", "ANSWER 1 stuck", "ANSWER 2 closed", "FREED floor3"])
 
     expect send("ann", "NARROW 1")
       == ["PLAN 1 floor3", "AFFECTS 1 3A", "CLOSE 1 3 floor3", "FORECAST 3A", "OK"]
@@ -1494,9 +1492,7 @@ test "a repair that ends before its new valves are closed gives up its old ones"
 
 test "when repairs behind one valve are narrowed and ended at once, it isn't reopened" {
   with_tower(tower_a, () => {
-    for request in ["REPAIR branch", "ANSWER 1 stuck", "ANSWER 2 closed"] {
-      _ = send("ann", request)
-    }
+    send_all("ann", ["REPAIR branch", "ANSWER 1 stuck", "ANSWER 2 closed"])
 
     for who in ["bo", "cy"] { isolate(who, "branch") }
     _ = send("cy", "FREED floor3")
@@ -1511,7 +1507,7 @@ test "when repairs behind one valve are narrowed and ended at once, it isn't reo
 
 test "a narrowed plan still goes round an avoided valve" {
   with_tower(tower_c, () => {
-    for request in ["REPAIR b", "AVOID 1 ab"] { _ = send("ann", request) }
+    send_all("ann", ["REPAIR b", "AVOID 1 ab"])
     expect send("ann", "ANSWER 2 stuck").has("PLAN 1 ea cw")
     _ = send("ann", "FREED bc")
     expect send("ann", "NARROW 1")
@@ -1522,12 +1518,10 @@ test "a narrowed plan still goes round an avoided valve" {
 
 test "narrowing gives up a spare valve even if the plan comes out the same" {
   with_tower(tower_c, () => {
-    for request in [
+    send_all("ann", [
       "REPAIR b", "ANSWER 1 stuck", "ANSWER 3 closed", "ANSWER 2 stuck", "ANSWER 4 stuck",
       "FREED ab", "FREED bc", "ANSWER 5 closed",
-    ] {
-      _ = send("ann", request)
-    }
+    ])
 
     expect send("ann", "ANSWER 6 closed").has("ISOLATED 1 b")
     expect send("ann", "NARROW 1") == ["REOPEN 1 7 ea", "FORECAST 1B", "OK"]
@@ -1545,7 +1539,7 @@ test "only a call's own plumber can narrow it, and only while it has a plan" {
     expect send("bo", "NARROW 1") == ["ERR not_yours"]
     expect send("ann", "NARROW 1") == ["ERR no_plan"]
 
-    for request in ["REPAIR branch", "CANCEL 2"] { _ = send("ann", request) }
+    send_all("ann", ["REPAIR branch", "CANCEL 2"])
     expect send("ann", "NARROW 2") == ["ERR no_plan"]
   })
 }
@@ -1646,7 +1640,7 @@ test "when a valve fails just as the repair above it ends, the valve above isn't
 test "a retry's order is halted for as long as its jammed valve keeps an alarm's pipe dry" {
   with_tower(tower_d, () => {
     isolate("bo", "top")
-    for request in ["END 1", "ANSWER 2 jammed"] { _ = send("bo", request) }
+    send_all("bo", ["END 1", "ANSWER 2 jammed"])
     isolate("ann", "branch")
     news = send("ann", "PASSING floor3")
     expect news.has("ALARM 2 branch") and news.has("CLOSE 2 4 zone")
@@ -1696,9 +1690,7 @@ test "an alarm waits while its app is sending a drawing, and comes before the re
 fn with_alarm_narrowed(scenario: fn()) {
   with_tower(tower_c, () => {
     isolate("ann", "b")
-    for request in ["PASSING ab", "PASSING bc", "ANSWER 4 closed", "FREED bc"] {
-      _ = send("ann", request)
-    }
+    send_all("ann", ["PASSING ab", "PASSING bc", "ANSWER 4 closed", "FREED bc"])
 
     expect send("ann", "NARROW 1") == ["PLAN 1 ea bc", "AFFECTS 1 1A 1B", "CLOSE 1 5 bc", "OK"]
     expect sign_in("cy/2") == ["DRAWING 1", "STUCK ab", "JAMMED", "DRY", "FORECAST 1A 1B 1C", "OK"]
