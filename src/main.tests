@@ -6,6 +6,7 @@ import server/scenarios {
   stored_rows, wait, write_bytes, write_bytes_until,
 }
 import ./samples { ring, tower_a, tower_b, tower_c, tower_d }
+import ./scenes/old_data { before_drawing_numbers }
 
 with scenarios
 
@@ -13,7 +14,7 @@ fn token_of(plumber: Str) -> Text { "{plumber}-0123456789abcdef" }
 
 fn with_server(scenario: fn()) { with_server_on([], scenario) }
 
-fn with_server_on(files: [(Str, [u8])], scenario: fn()) {
+pub fn with_server_on(files: [(Str, [u8])], scenario: fn()) {
   tokens = ["ann", "bo", "cy"].map(plumber => "{plumber}:{token_of(plumber)}").join(",")
   settings: List<Str> = ["--listen", "127.0.0.1:8090", "TOKENS={tokens}"]
   scenarios.run(main, settings: settings, files: files, scenario)
@@ -26,10 +27,10 @@ fn send_raw(connection: Str, sent: Str) -> List<Text> {
 
 // Sends a request on the named connection, which stays open. Returns every line that has arrived
 // since it was last read, so any earlier news comes first.
-fn send(connection: Str, request: Str) -> List<Text> { send_raw(connection, "{request}\n") }
+pub fn send(connection: Str, request: Str) -> List<Text> { send_raw(connection, "{request}\n") }
 
 // Sends each request in turn, and expects it to be accepted.
-fn send_all(connection: Str, requests: [Text]) {
+pub fn send_all(connection: Str, requests: [Text]) {
   for request in requests {
     expect send(connection, request).last()?.starts_with("OK") == true
   }
@@ -39,7 +40,7 @@ fn send_all(connection: Str, requests: [Text]) {
 fn hello(connection: Str) -> Text { "HELLO {token_of(connection.cut('/').0)}" }
 
 // Returns the notices and the OK. Nothing may follow the OK.
-fn sign_in(connection: Str, patience: Duration = 2s) -> List<Text> {
+pub fn sign_in(connection: Str, patience: Duration = 2s) -> List<Text> {
   reply = write_bytes_until(
     connection,
     "{hello(connection)}\n",
@@ -51,11 +52,11 @@ fn sign_in(connection: Str, patience: Duration = 2s) -> List<Text> {
   lines
 }
 
-fn load(connection: Str, drawing: [Text]) -> List<Text> {
+pub fn load(connection: Str, drawing: [Text]) -> List<Text> {
   send(connection, (["LOAD {drawing.size}"] + drawing).join("\n"))
 }
 
-fn replace_drawing(connection: Str, number: Int, drawing: [Text]) -> List<Text> {
+pub fn replace_drawing(connection: Str, number: Int, drawing: [Text]) -> List<Text> {
   send(connection, (["REPLACE {number} {drawing.size}"] + drawing).join("\n"))
 }
 
@@ -888,22 +889,6 @@ test "every app is told the drawing's number, once there is a drawing" {
   })
 }
 
-// The server saved this before it numbered its drawings. It has tower A, and ann's branch isolated.
-const old_data = embed "../test/unnumbered_drawing/"
-
-test "a drawing that was saved without a number is number 1" {
-  with_server_on(old_data, () => {
-    expect sign_in("ann") == [
-      "DRAWING 1", "ISOLATED 1 branch", "PLAN 1 floor3", "AFFECTS 1 3A", "STUCK", "JAMMED",
-      "DRY 3A", "FORECAST 3A", "OK",
-    ]
-    expect load("ann", tower_a) == ["OK"]
-
-    send_all("ann", ["END 1", "ANSWER 2 open"])
-    expect replace_drawing("ann", 1, ring) == ["DRAWING 2", "OK"]
-  })
-}
-
 test "a drawing is the same if its pipes, its links and its apartments are each in the same order" {
   with_tower(tower_a, () => {
     interleaved = [1, 2, 6, 4, 3, 7, 5].map(line => copy tower_a[line - 1])
@@ -1349,22 +1334,6 @@ test "an order to close a jammed valve is halted once its leak is reported" {
   })
 }
 
-// The server saved this before valves could pass or jam. It has tower A, and ann's branch isolated.
-const data_without_failures = embed "../test/no_failed_valves/"
-
-test "a repair that was isolated by the earlier program can lose its isolation" {
-  with_server_on(data_without_failures, () => {
-    expect sign_in("ann") == [
-      "DRAWING 1", "ISOLATED 1 branch", "PLAN 1 floor3", "AFFECTS 1 3A", "STUCK", "JAMMED",
-      "DRY 3A", "FORECAST 3A", "OK",
-    ]
-    expect send("ann", "PASSING floor3") == [
-      "CLOSING 1 branch", "ALARM 1 branch", "PLAN 1 main", "AFFECTS 1 4A 3A", "CLOSE 1 2 main",
-      "STUCK floor3", "DRY", "FORECAST 4A 3A", "OK",
-    ]
-  })
-}
-
 // ## Narrowing a plan
 
 // Starts a server on tower A, where ann's plan has gone from floor3 to main, and back.
@@ -1544,22 +1513,6 @@ test "only a call's own plumber can narrow it, and only while it has a plan" {
   })
 }
 
-// The server saved this before plans could be narrowed. It has tower A, and ann's branch isolated
-// behind main. floor3 was stuck, and has been freed.
-const data_without_narrowing = embed "../test/no_narrowing/"
-
-test "a plan that was widened by the earlier program can be narrowed" {
-  with_server_on(data_without_narrowing, () => {
-    expect sign_in("ann") == [
-      "DRAWING 1", "ISOLATED 1 branch", "PLAN 1 main", "AFFECTS 1 4A 3A", "STUCK", "JAMMED",
-      "DRY 4A 3A", "FORECAST 4A 3A", "OK",
-    ]
-    expect send("ann", "NARROW 1")
-      == ["PLAN 1 floor3", "AFFECTS 1 3A", "CLOSE 1 3 floor3", "FORECAST 3A", "OK"]
-    expect send("ann", "ANSWER 3 closed") == ["ANSWERED 1 3", "REOPEN 1 4 main", "OK"]
-  })
-}
-
 // ## What a repair with an alarm relies on
 
 // Starts a server on tower D, where ann has an alarm, and only bo's main keeps her branch dry.
@@ -1583,20 +1536,6 @@ test "a valve that keeps an alarm's pipe dry passes to that repair when its own 
       == ["DRAWING 1", "STUCK floor3", "JAMMED", "DRY 5A 4A 3A", "FORECAST 5A 4A 3A", "OK"]
     expect send("ann", "ANSWER 3 closed") == ["ANSWERED 1 3", "ISOLATED 1 branch", "OK"]
     expect send("ann", "NARROW 1") == ["REOPEN 1 4 main", "FORECAST 4A 3A", "OK"]
-  })
-}
-
-// The server saved this when an alarm relied only on its plans. It has tower D, where ann has an
-// alarm, and bo has been told to reopen main.
-const data_with_unsafe_offer = embed "../test/reopening_during_alarm/"
-
-test "an offer that the earlier program made is halted if it would flood an alarm's pipe" {
-  with_server_on(data_with_unsafe_offer, () => {
-    expect sign_in("bo") == [
-      "DRAWING 1", "ENDED 2 top", "HALT 2 4 main", "STUCK floor3", "JAMMED", "DRY 5A 4A 3A",
-      "FORECAST 5A 4A 3A", "OK",
-    ]
-    expect send("bo", "ANSWER 4 closed") == ["FINISHED 2", "ANSWERED 2 4", "OK"]
   })
 }
 
@@ -1731,7 +1670,8 @@ test "other calls' valves reopen as usual if water already reaches an alarm's pi
 // ## Backups
 
 test "a restored backup is believed, until README.md's steps have cleared it" {
-  with_server_on(old_data, () => {
+  backup = before_drawing_numbers  // It has tower A, and ann's branch isolated.
+  with_server_on(backup, () => {
     _ = sign_in("bo")
     expect send("bo", "REPAIR branch").has("ISOLATED 2 branch")
 
