@@ -6,7 +6,6 @@ import server/scenarios {
   stored_rows, wait, write_bytes, write_bytes_until,
 }
 import ./samples { ring, tower_a, tower_b, tower_c, tower_d }
-import ./scenes/old_data { before_drawing_numbers }
 
 with scenarios
 
@@ -63,10 +62,10 @@ pub fn replace_drawing(connection: Str, number: Int, drawing: [Text]) -> List<Te
 fn receive(connection: Str) -> List<Text> { send_raw(connection, "") }
 
 // Drops the lines that have arrived, so that the next `send` returns only what it leads to.
-fn skip_news(connection: Str) { _ = receive(connection) }
+pub fn skip_news(connection: Str) { _ = receive(connection) }
 
 // Starts a server on the drawing, with everyone signed in.
-fn with_tower(drawing: [Text], scenario: fn()) {
+pub fn with_tower(drawing: [Text], scenario: fn()) {
   with_server(() => {
     _ = sign_in("ann")
     expect load("ann", drawing) == ["DRAWING 1", "OK"]
@@ -76,7 +75,7 @@ fn with_tower(drawing: [Text], scenario: fn()) {
 }
 
 // Opens a repair, and answers each of its orders with `closed`.
-fn isolate(connection: Str, pipe: Str) {
+pub fn isolate(connection: Str, pipe: Str) {
   skip_news(connection)
   var heard = send(connection, "REPAIR {pipe}")
   for line in copy heard {
@@ -89,7 +88,7 @@ fn isolate(connection: Str, pipe: Str) {
 }
 
 // A scene that calls this is run twice: with a power cut, and with the server killed.
-fn crash_and_restart() {
+pub fn crash_and_restart() {
   if each(false, true) { power_loss() } else { kill() }
   start([])
 }
@@ -1167,85 +1166,6 @@ test "an offer to reopen stays halted while it's for a valve of a lost plan" {
   })
 }
 
-// Starts a server on tower A, where floor3 is jammed and no call is open.
-fn with_floor3_jammed(scenario: fn()) {
-  with_tower(tower_a, () => {
-    isolate("ann", "branch")
-    _ = send("ann", "END 1")
-    expect send("ann", "ANSWER 2 jammed")
-      == ["FINISHED 1", "ANSWERED 1 2", "JAMMED floor3", "FORECAST 3A", "OK"]
-    scenario()
-  })
-}
-
-test "a jammed valve lets its call finish, and stays shut in a new drawing until it's retried" {
-  with_floor3_jammed(() => {
-    drawing = tower_a + ["APARTMENT 3B branch"]
-    expect send("ann", "REPLACE 1 8\n{drawing.join("\n")}")
-      == ["DRAWING 2", "DRY 3A 3B", "FORECAST 3A 3B", "OK"]
-
-    crash_and_restart()
-    expect sign_in("bo/2")
-      == ["DRAWING 2", "STUCK", "JAMMED floor3", "DRY 3A 3B", "FORECAST 3A 3B", "OK"]
-    expect send("bo/2", "RETRY floor3")
-      == ["ENDED 2 riser", "REOPEN 2 3 floor3", "JAMMED", "FORECAST", "OK 2"]
-    expect send("bo/2", "ANSWER 3 open") == ["FINISHED 2", "ANSWERED 2 3", "DRY", "OK"]
-    expect send("bo/2", "RETRY floor3") == ["ERR not_jammed"]
-  })
-}
-
-test "a drawing that lacks a bad valve is refused, until the valve has been reopened and freed" {
-  renamed = tower_a.map(line => line.replace("floor3", "f3"))
-  with_floor3_jammed(() => {
-    expect replace_drawing("ann", 1, []) == ["ERR missing_valve"]
-    expect replace_drawing("ann", 5, []) == ["ERR outdated"]
-    expect send("ann", "PASSING floor3") == ["STUCK floor3", "DRY", "FORECAST", "OK"]
-    expect sign_in("ann/2")
-      == ["DRAWING 1", "STUCK floor3", "JAMMED floor3", "DRY", "FORECAST", "OK"]
-
-    expect send("ann/2", "RETRY floor3").last() == "OK 2"
-    expect replace_drawing("ann/2", 1, []) == ["ERR busy"]
-    expect send("ann/2", "ANSWER 3 open").has("FINISHED 2")
-    expect replace_drawing("ann/2", 1, renamed) == ["ERR missing_valve"]
-
-    _ = send("ann/2", "FREED floor3")
-    expect replace_drawing("ann/2", 1, renamed) == ["DRAWING 2", "OK"]
-  })
-}
-
-test "a pipe or an apartment with a bad valve's name doesn't stand in for it" {
-  with_floor3_jammed(() => {
-    drawing: List<Text> = ["TANK t", "PIPE floor3", "JOINT t floor3", "APARTMENT floor3 floor3"]
-    expect replace_drawing("ann", 1, drawing) == ["ERR missing_valve"]
-  })
-}
-
-test "a jammed valve isolates nothing until somebody has looked at it again" {
-  with_floor3_jammed(() => {
-    skip_news("cy")
-    expect send("cy", "REPAIR branch")
-      == ["CLOSING 2 branch", "PLAN 2 floor3", "AFFECTS 2 3A", "CLOSE 2 3 floor3", "OK 2"]
-    skip_news("bo")
-    expect send("bo", "RETRY floor3") == ["ERR busy"]
-    expect send("cy", "ANSWER 3 jammed") == ["ERR not_reopening"]
-    expect send("cy", "ANSWER 3 closed") == ["ANSWERED 2 3", "ISOLATED 2 branch", "JAMMED", "OK"]
-    expect send("cy", "END 2") == ["ENDED 2 branch", "REOPEN 2 4 floor3", "FORECAST", "OK"]
-  })
-}
-
-test "when a retry races a repair and another retry, just one plumber is sent to the valve" {
-  with_floor3_jammed(() => {
-    requests = [("ann", "RETRY floor3"), ("bo", "RETRY floor3"), ("cy", "REPAIR branch")]
-    _ = simulate(only: [], () => tasks.map(requests, ((who, request)) => send(who, request)))
-
-    shown = ["ann/2", "bo/2", "cy/2"].flat_map(app => sign_in(app))
-    verbs = shown.map(line => "{line.cut(' ').0}")
-    orders = verbs.filter(verb => verb is "CLOSE" | "REOPEN" | "HALT" | "WAITING")
-    expect orders == ["CLOSE"] or orders == ["HALT", "WAITING"]
-    expect not verbs.has("ISOLATED")
-  })
-}
-
 test "a retry's order is halted while a repair that lost its plan relies on the valve" {
   with_offer_in_a_lost_plan(() => {
     skip_news("bo")
@@ -1307,30 +1227,6 @@ test "when a leak is reported just as its halted offer is answered, nobody is le
 
     shown = sign_in("cy/2")
     expect to_bo.has("OK") and shown.has("CLOSING 2 branch") and shown.has("PLAN 2 main")
-  })
-}
-
-test "a jammed valve's leak can be reported, and it stays jammed" {
-  with_floor3_jammed(() => {
-    skip_news("bo")
-    expect send("bo", "PASSING floor3") == ["STUCK floor3", "DRY", "FORECAST", "OK"]
-
-    crash_and_restart()
-    expect sign_in("cy/2")
-      == ["DRAWING 1", "STUCK floor3", "JAMMED floor3", "DRY", "FORECAST", "OK"]
-    expect send("cy/2", "REPAIR branch").has("PLAN 2 main")
-  })
-}
-
-test "an order to close a jammed valve is halted once its leak is reported" {
-  with_floor3_jammed(() => {
-    skip_news("cy")
-    expect send("cy", "REPAIR branch").has("CLOSE 2 3 floor3")
-    expect send("cy", "PASSING floor3") == [
-      "PLAN 2 main", "AFFECTS 2 4A 3A", "HALT 2 3 floor3", "CLOSE 2 4 main", "STUCK floor3", "DRY",
-      "FORECAST 4A 3A", "OK",
-    ]
-    expect send("cy", "ANSWER 3 closed") == ["ANSWERED 2 3", "JAMMED", "OK"]
   })
 }
 
@@ -1664,53 +1560,5 @@ test "other calls' valves reopen as usual if water already reaches an alarm's pi
       == ["BLOCKED 1 riser", "ALARM 1 riser", "STUCK zone main", "DRY 3A", "FORECAST 3A", "OK"]
     skip_news("bo")
     expect send("bo", "END 2") == ["ENDED 2 branch", "REOPEN 2 4 floor3", "FORECAST", "OK"]
-  })
-}
-
-// ## Backups
-
-test "a restored backup is believed, until README.md's steps have cleared it" {
-  backup = before_drawing_numbers  // It has tower A, and ann's branch isolated.
-  with_server_on(backup, () => {
-    _ = sign_in("bo")
-    expect send("bo", "REPAIR branch").has("ISOLATED 2 branch")
-
-    for (who, call) in [("ann", 1), ("bo", 2)] {
-      _ = sign_in("{who}/2")
-      expect send("{who}/2", "END {call}").last() == "OK"
-    }
-
-    expect sign_in("bo/3").has("REOPEN 2 2 floor3")
-    expect send("bo/3", "ANSWER 2 open") == ["FINISHED 2", "ANSWERED 2 2", "DRY", "OK"]
-    expect load("bo/3", tower_b) == ["ERR different"]
-    expect replace_drawing("bo/3", 1, tower_b) == ["DRAWING 2", "OK"]
-
-    send_sigterm()
-    start([])
-    expect sign_in("ann/3") == ["DRAWING 2", "STUCK", "JAMMED", "DRY", "FORECAST", "OK"]
-    expect send("ann/3", "REPAIR branch") == [
-      "CLOSING 3 branch",
-      "PLAN 3 floor3 bypass",
-      "AFFECTS 3 3A",
-      "CLOSE 3 3 floor3",
-      "CLOSE 3 4 bypass",
-      "FORECAST 3A",
-      "OK 3",
-    ]
-  })
-}
-
-test "README.md's steps also clear a jammed valve, whether or not a call has charge of it" {
-  is_in_charge = each(false, true)
-  with_floor3_jammed(() => {
-    if is_in_charge {
-      _ = send("bo", "REPAIR branch")
-      expect send("bo", "END 2").has("HALT 2 3 floor3")
-    }
-
-    (request, order) = if is_in_charge { ("ANSWER 3 closed", 4) } else { ("RETRY floor3", 3) }
-    expect send("bo", request).has("REOPEN 2 {order} floor3")
-    _ = send("bo", "ANSWER {order} open")
-    expect sign_in("bo/2") == ["DRAWING 1", "STUCK", "JAMMED", "DRY", "FORECAST", "OK"]
   })
 }
