@@ -1,12 +1,15 @@
-// These tests run the real main on a simulated network, disk and clock.
+// A scene runs the real main on a simulated network, disk and clock. This file has the helpers that
+// all scenes share, and the scenes about the server's edges. The rest are in scenes/, by subject.
 import random
 import server/scenarios {
-  checkpoint, close, kill, power_loss, send_sigterm, set_disk_fault, start, start_command, wait,
-  write_bytes, write_bytes_until,
+  checkpoint, close, kill, power_loss, send_sigterm, start, start_command, wait, write_bytes,
+  write_bytes_until,
 }
 import ./samples { ring, tower_a }
 
 with scenarios
+
+// ## Starting a scene
 
 pub fn token_of(plumber: Str) -> Text { "{plumber}-0123456789abcdef" }
 
@@ -17,6 +20,18 @@ pub fn with_server_on(files: [(Str, [u8])], scenario: fn()) {
   settings: List<Str> = ["--listen", "127.0.0.1:8090", "TOKENS={tokens}"]
   scenarios.run(main, settings: settings, files: files, scenario)
 }
+
+// Starts a server on the drawing, with everyone signed in.
+pub fn with_tower(drawing: [Text], scenario: fn()) {
+  with_server(() => {
+    _ = sign_in("ann")
+    expect load("ann", drawing) == ["DRAWING 1", "OK"]
+    for who in ["bo", "cy"] { _ = sign_in(who) }
+    scenario()
+  })
+}
+
+// ## Talking to the server
 
 // Sends the text as it is, which may be only part of a line.
 pub fn send_raw(connection: Str, sent: Str) -> List<Text> {
@@ -32,6 +47,18 @@ pub fn send_all(connection: Str, requests: [Text]) {
   for request in requests {
     expect send(connection, request).last()?.starts_with("OK") == true
   }
+}
+
+pub fn receive(connection: Str) -> List<Text> { send_raw(connection, "") }
+
+// Drops the lines that have arrived, so that the next `send` returns only what it leads to.
+pub fn skip_news(connection: Str) { _ = receive(connection) }
+
+// Sends a request that should end the connection, and returns the last thing that the server said.
+pub fn last_words(connection: Str, request: Str) -> Text {
+  reply = write_bytes(connection, "{request}\nPING\n", 5s)
+  expect reply.is_closed()
+  reply.bytes().utf8_lossy()
 }
 
 // A connection is named after its plumber, with a suffix such as "/2" if it isn't their first.
@@ -58,21 +85,6 @@ pub fn replace_drawing(connection: Str, number: Int, drawing: [Text]) -> List<Te
   send(connection, (["REPLACE {number} {drawing.size}"] + drawing).join("\n"))
 }
 
-pub fn receive(connection: Str) -> List<Text> { send_raw(connection, "") }
-
-// Drops the lines that have arrived, so that the next `send` returns only what it leads to.
-pub fn skip_news(connection: Str) { _ = receive(connection) }
-
-// Starts a server on the drawing, with everyone signed in.
-pub fn with_tower(drawing: [Text], scenario: fn()) {
-  with_server(() => {
-    _ = sign_in("ann")
-    expect load("ann", drawing) == ["DRAWING 1", "OK"]
-    for who in ["bo", "cy"] { _ = sign_in(who) }
-    scenario()
-  })
-}
-
 // Opens a repair, and answers each of its orders with `closed`.
 pub fn isolate(connection: Str, pipe: Str) {
   skip_news(connection)
@@ -86,33 +98,23 @@ pub fn isolate(connection: Str, pipe: Str) {
   expect heard.any(line => line.starts_with("ISOLATED ") and line.ends_with(" {pipe}"))
 }
 
+// ## Faults
+
 // A scene that calls this is run twice: with a power cut, and with the server killed.
 pub fn crash_and_restart() {
   if each(false, true) { power_loss() } else { kill() }
   start([])
 }
 
-// Sends a request that should end the connection, and returns the last thing that the server said.
-pub fn last_words(connection: Str, request: Str) -> Text {
-  reply = write_bytes(connection, "{request}\nPING\n", 5s)
-  expect reply.is_closed()
-  reply.bytes().utf8_lossy()
+// Sends ann's request many times over, with a crash, a power cut or a bad disk at each step in
+// turn. If she hears nothing it may still be being saved, so this waits for that to end.
+pub fn send_despite_faults(request: Str) -> List<Text> {
+  heard = simulate(() => send("ann", request))
+  if heard.is_empty() { wait(30s) }
+  heard
 }
 
-test "nothing can be done without a plumber's token" {
-  with_server(() => {
-    expect last_words("stranger", hello("eve")) == "ERR token\n"
-    expect last_words("hasty", "LOAD 0") == "ERR token\n"
-  })
-}
-
-test "a plumber's name, or a token that's nearly theirs, gets the same refusal as any other" {
-  token = token_of("ann")
-  guess = each("ann", "{token[..token.size - 1]}", "{token}0", token.upper_ascii(), "ann:{token}")
-  with_server(() => {
-    expect last_words("stranger", "HELLO {guess}") == "ERR token\n"
-  })
-}
+// ## Tests of starting, signing in and stopping
 
 // Starts the server with this TOKENS. Returns what it said if it refuses, or none if it listens.
 fn refusal_of(listed: Str) -> Text? {
@@ -170,6 +172,49 @@ test "however TOKENS is written, the server starts only if each token is a diffe
   }
 }
 
+test "a plumber's name is one word in a notice, even if it has spaces" {
+  with_server(() => {
+    send_sigterm()
+    start(["TOKENS=Ann Lee:{token_of("ann")},bo:{token_of("bo")}"])
+    _ = sign_in("ann")
+    _ = load("ann", ring)
+    _ = send("ann", "REPAIR spur")
+    _ = sign_in("bo")
+    expect send("bo", "REPAIR spur")
+      == ["CLOSING 2 spur", "PLAN 2 ds", "AFFECTS 2 1S", "WAITING 2 ds Ann_Lee", "OK 2"]
+  })
+}
+
+test "nothing can be done without a plumber's token" {
+  with_server(() => {
+    expect last_words("stranger", hello("eve")) == "ERR token\n"
+    expect last_words("hasty", "LOAD 0") == "ERR token\n"
+  })
+}
+
+test "a plumber's name, or a token that's nearly theirs, gets the same refusal as any other" {
+  token = token_of("ann")
+  guess = each("ann", "{token[..token.size - 1]}", "{token}0", token.upper_ascii(), "ann:{token}")
+  with_server(() => {
+    expect last_words("stranger", "HELLO {guess}") == "ERR token\n"
+  })
+}
+
+test "a plumber may be silent for hours, but doesn't hold up a shutdown" {
+  with_server(() => {
+    _ = sign_in("ann")
+    wait(3h)
+    expect send("ann", "PING") == ["OK"]
+
+    since = checkpoint()
+    send_sigterm()
+    expect since.exit_codes() == [0]
+    expect checkpoint().at - since.at < 1000
+  })
+}
+
+// ## Tests of reading requests
+
 test "a line that isn't a request closes the connection" {
   line = each("FLOOD", "", "LOAD -1", "LOAD 20001", "LOAD 18446744073709551615", "x".repeat(257))
   with_server(() => {
@@ -187,130 +232,6 @@ test "a request may end with CR LF and have extra white space, but has to be in 
     expect write_bytes("ann", "  REPAIR\tbranch \r\n", 2s).bytes().utf8_lossy()
       == "CLOSING 1 branch\nPLAN 1 floor3\nAFFECTS 1 3A\nCLOSE 1 1 floor3\nFORECAST 3A\nOK 1\n"
     expect last_words("ann", "ping\r") == "ERR syntax\n"
-  })
-}
-
-test "a plumber may be silent for hours, but doesn't hold up a shutdown" {
-  with_server(() => {
-    _ = sign_in("ann")
-    wait(3h)
-    expect send("ann", "PING") == ["OK"]
-
-    since = checkpoint()
-    send_sigterm()
-    expect since.exit_codes() == [0]
-    expect checkpoint().at - since.at < 1000
-  })
-}
-
-test "a plumber's name is one word in a notice, even if it has spaces" {
-  with_server(() => {
-    send_sigterm()
-    start(["TOKENS=Ann Lee:{token_of("ann")},bo:{token_of("bo")}"])
-    _ = sign_in("ann")
-    _ = load("ann", ring)
-    _ = send("ann", "REPAIR spur")
-    _ = sign_in("bo")
-    expect send("bo", "REPAIR spur")
-      == ["CLOSING 2 spur", "PLAN 2 ds", "AFFECTS 2 1S", "WAITING 2 ds Ann_Lee", "OK 2"]
-  })
-}
-
-test "calls, orders and stuck valves survive a power cut" {
-  with_tower(ring, () => {
-    send_all("ann", ["REPAIR spur", "ANSWER 1 stuck", "ANSWER 2 closed"])
-
-    power_loss()
-    start([])
-    expect sign_in("ann/2") == [
-      "DRAWING 1", "CLOSING 1 spur", "PLAN 1 cd ad", "AFFECTS 1 1D 1S", "CLOSE 1 3 ad", "STUCK ds",
-      "JAMMED", "DRY", "FORECAST 1D 1S", "OK",
-    ]
-    expect send("ann/2", "ANSWER 3 closed")
-      == ["ANSWERED 1 3", "ISOLATED 1 spur", "DRY 1D 1S", "OK"]
-    expect send("ann/2", "END 1")
-      == ["ENDED 1 spur", "REOPEN 1 4 cd", "REOPEN 1 5 ad", "FORECAST", "OK"]
-  })
-}
-
-test "an answer that can't be saved isolates nothing" {
-  with_tower(ring, () => {
-    for who in ["ann", "bo"] { _ = send(who, "REPAIR spur") }
-
-    skip_news("ann")
-    set_disk_fault(:full)
-    expect last_words("ann", "ANSWER 1 closed") == "ERR down\n"
-    expect send("bo", "PING") == ["OK"]
-
-    set_disk_fault(:ok)
-    expect sign_in("ann/2").has("CLOSE 1 1 ds")
-    expect send("ann/2", "ANSWER 1 closed").has("ISOLATED 1 spur")
-  })
-}
-
-test "a reply and its news don't wait for the requests behind them to be saved" {
-  with_tower(ring, () => {
-    _ = send("ann", "REPAIR spur")
-    set_disk_fault(:slow(1500ms))
-    expect send("ann", "ANSWER 1 closed\nREPAIR a\nREPAIR b")
-      == ["ANSWERED 1 1", "ISOLATED 1 spur", "DRY 1S", "OK"]
-    expect send("bo", "PING\nREPAIR c") == ["FORECAST 1S", "DRY 1S", "OK"]
-  })
-}
-
-// Sends ann's request many times over, with a crash, a power cut or a bad disk at each step in
-// turn. If she hears nothing it may still be being saved, so this waits for that to end.
-pub fn send_despite_faults(request: Str) -> List<Text> {
-  heard = simulate(() => send("ann", request))
-  if heard.is_empty() { wait(30s) }
-  heard
-}
-
-// What ann is shown at sign-in, once she has isolated the ring's spur.
-const spur_isolated: List<Text> = [
-  "DRAWING 1", "ISOLATED 1 spur", "PLAN 1 ds", "AFFECTS 1 1S", "STUCK", "JAMMED", "DRY 1S",
-  "FORECAST 1S", "OK",
-]
-
-test "whatever fails, a valve that was offered for reopening never counts as closed again" {
-  with_tower(ring, () => {
-    send_all("ann", ["REPAIR spur", "ANSWER 1 closed"])
-    was_offered = send_despite_faults("END 1").has("REOPEN 1 2 ds")
-
-    shown = sign_in("ann/2")
-    is_ended = shown == [
-      "DRAWING 1", "ENDED 1 spur", "REOPEN 1 2 ds", "STUCK", "JAMMED", "DRY 1S", "FORECAST", "OK",
-    ]
-    expect is_ended or (not was_offered and shown == spur_isolated)
-
-    _ = sign_in("bo/2")
-    expect send("bo/2", "REPAIR spur").has("ISOLATED 2 spur") == not is_ended
-  })
-}
-
-test "whatever fails, a closure that was confirmed is kept, and one that wasn't is still asked for" {
-  with_tower(ring, () => {
-    _ = send("ann", "REPAIR spur")
-    heard = send_despite_faults("ANSWER 1 closed")
-    was_told = heard.any(line => line != "ERR down")
-    shown = sign_in("ann/2")
-    expect shown == spur_isolated
-      or (not was_told
-        and shown == [
-          "DRAWING 1", "CLOSING 1 spur", "PLAN 1 ds", "AFFECTS 1 1S", "CLOSE 1 1 ds", "STUCK",
-          "JAMMED", "DRY", "FORECAST 1S", "OK",
-        ])
-  })
-}
-
-test "whatever fails, the number of an order that was sent is never given to another valve" {
-  with_tower(ring, () => {
-    was_sent = send_despite_faults("REPAIR spur").has("CLOSE 1 1 ds")
-    is_saved = sign_in("ann/2").has("CLOSE 1 1 ds")
-    expect is_saved or not was_sent
-
-    _ = sign_in("bo/2")
-    expect send("bo/2", "REPAIR b").has(if is_saved { "CLOSE 2 2 ab" } else { "CLOSE 1 1 ab" })
   })
 }
 
