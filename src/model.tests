@@ -1,10 +1,10 @@
 // A slow, plain model of a tower, written from the spec. It calls none of the server's code.
 import random
 
-pub data Connection { ends: (Text, Text), valve: Text? }
+pub data Link { ends: (Text, Text), valve: Text? }
 
 // Every pipe has one apartment, which is named after it.
-pub data Tower { tanks: List<Text>, pipes: List<Text>, connections: List<Connection> }
+pub data Tower { tanks: List<Text>, pipes: List<Text>, links: List<Link> }
 
 // Makes a small tower with loops, dead ends, joints and parallel valves. In a tall one, each pipe
 // hangs from the last, so that many valves stand behind others.
@@ -21,36 +21,34 @@ pub fn random_tower(edit rng: random.Rng, is_tall: Bool = false) -> Tower {
 
   for _ in 0..rng.below(5) { pairs.push((rng.below(places.size), rng.below(places.size))) }
 
-  var connections = List<Connection>()
+  var links = List<Link>()
   for i, (a, b) in pairs {
     valve: Text? = if rng.below(6) == 0 { none } else { "v{i}" }
-    if a != b {
-      connections.push(Connection { ends: (places[a], places[b]), valve })
-    }
+    if a != b { links.push(Link { ends: (places[a], places[b]), valve }) }
   }
 
-  Tower { tanks, pipes, connections }
+  Tower { tanks, pipes, links }
 }
 
-pub fn Tower.valves(self) -> List<Text> { @connections.filter_map(connection => connection.valve) }
+pub fn Tower.valves(self) -> List<Text> { @links.filter_map(link => link.valve) }
 
 pub fn Tower.drawing(self) -> List<Text> {
-  links = @connections.map(connection => {
-    (a, b) = connection.ends
-    if connection.valve is some(name) { "VALVE {name} {a} {b}" } else { "JOINT {a} {b}" }
+  links = @links.map(link => {
+    (a, b) = link.ends
+    if link.valve is some(name) { "VALVE {name} {a} {b}" } else { "JOINT {a} {b}" }
   })
 
   places = @tanks.map(name => "TANK {name}") + @pipes.map(name => "PIPE {name}")
   places + links + @pipes.map(name => "APARTMENT {name} {name}")
 }
 
-// Lets water seep through every connection, as many times as a path could be long.
+// Lets water seep through every link, as many times as a path could be long.
 pub fn Tower.dry_pipes(self, closed: [Text]) -> List<Text> {
   var wet = copy @tanks
   for _ in @pipes {
-    for connection in @connections {
-      (a, b) = connection.ends
-      if connection.valve is some(name) and closed.has(name) { continue }
+    for link in @links {
+      (a, b) = link.ends
+      if link.valve is some(name) and closed.has(name) { continue }
       if wet.has(a) or wet.has(b) {
         wet.push_unique(a)
         wet.push_unique(b)

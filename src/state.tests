@@ -10,13 +10,13 @@ import ./protocol
 
 data Answer { who: Int, login: Login, order: Text, position: Text }
 
-type Connection {
+type App {
   feed: Feed = Feed.new(),
   screen: Screen = Screen {},
   unreplied: List<Answer> = [],  // the answers that the app has sent, and has had no reply to
 }
 
-fn Connection.catch_up(edit self, state: State, plumber: Str) {
+fn App.catch_up(edit self, state: State, plumber: Str) {
   news = @feed.advance(state.notices_for(plumber))
   for line in news.lines() { @screen.hear(line) }
 }
@@ -24,8 +24,8 @@ fn Connection.catch_up(edit self, state: State, plumber: Str) {
 type Plumber {
   name: Text,
   login: Login,
-  app: Connection = Connection {},
-  slow_app: Connection = Connection {},  // It misses most states, as a busy connection does.
+  app: App = App {},
+  slow_app: App = App {},  // It misses most states, as a busy connection does.
 }
 
 fn Plumber.screen(self) -> read Screen { @app.screen }
@@ -149,7 +149,7 @@ fn World.reconnect(edit self, who: Int) {
   expect plumber.slow_app.screen == plumber.screen()
 
   plumber.login = @state.log_in(plumber.name)
-  plumber.app = Connection {}
+  plumber.app = App {}
   plumber.app.catch_up(@state, plumber.name)
   expect plumber.screen() == plumber.slow_app.screen
 }
@@ -311,7 +311,7 @@ fn World.retry(edit self, who: Int, valve: Str) {
     call = reply.strip_prefix("OK ") else panic("a retry was refused")
     (status, pipe) = @plumbers[who].screen().calls[call]
     expect status == "ENDED" and not @opened.has(call)
-    expect @tower.connections.any(link => link.valve == valve and link.ends.0 == pipe)
+    expect @tower.links.any(link => link.valve == valve and link.ends.0 == pipe)
     @opened[call] = @plumbers[who].name
     set_member(edit @jammed, valve, false)
     @reported.push(valve)
@@ -389,40 +389,69 @@ fn World.meddle(edit self, who: Int, edit rng: random.Rng) {
 
 fn pick(edit rng: random.Rng, names: [Text]) -> Text? { try rng.choice(names) }
 
+// Each kind of step, and how often it's taken. A request about any valve is usually refused, so
+// there's also a step that picks a likely one.
+table Step               | weight: Int {
+  repair                 | 2
+  end                    | 1
+  free_any_valve         | 1
+  avoid_any_valve        | 1
+  avoid_planned_valve    | 1
+  answer_without_turning | 1
+  reconnect              | 1
+  meddle                 | 1
+  offer_drawing          | 1
+  answer_slowly          | 2
+  deliver_slow_answer    | 1
+  report_any_valve       | 1
+  report_closed_valve    | 1
+  spring_leak            | 1
+  free_stuck_valve       | 1
+  retry_any_valve        | 1
+  retry_jammed_valve     | 1
+  narrow                 | 2
+  turn_without_answering | 2
+  turn_and_answer        | 4
+}
+
+const weighted_steps = Step.all.flat_map(step => List.filled(step.weight, step))
+
 // Does nothing if the chosen plumber has nothing of the chosen kind to act on.
 fn World.take_step(edit self, edit rng: random.Rng) {
   who = rng.below(@plumbers.size)
   call = pick(edit rng, @plumbers[who].screen().calls.keys())
   order = pick(edit rng, @plumbers[who].orders_to_do())
   valve = pick(edit rng, @tower.valves())
-  match rng.below(27) {
-    0 | 1 => @repair(who, @tower.pipes[rng.below(@tower.pipes.size)])
-    2 => @end(who, call else return)
-    3 => @free(who, valve else return, is_left_open: rng.below(2) == 0)
-    4 => @avoid(who, call else return, valve else return)
-    5 => {
+  match weighted_steps[rng.below(weighted_steps.size)] {
+    :repair => @repair(who, @tower.pipes[rng.below(@tower.pipes.size)])
+    :end => @end(who, call else return)
+    :free_any_valve => @free(who, valve else return, is_left_open: rng.below(2) == 0)
+    :avoid_any_valve => @avoid(who, call else return, valve else return)
+    :avoid_planned_valve => {
       plan = copy @plumbers[who].screen().plans.get(call else return) else return
       @avoid(who, call else return, pick(edit rng, plan) else return)
     }
-    6 => @answer(who, order else return, is_stuck: rng.below(2) == 0)
-    7 => @reconnect(who)
-    8 => @meddle(who, edit rng)
-    9 => @offer_at_random(who, edit rng)
-    10 | 11 => @answer_slowly(who, order else return, is_stuck: rng.below(2) == 0)
-    12 => if not @in_transit.is_empty() {
+    :answer_without_turning => @answer(who, order else return, is_stuck: rng.below(2) == 0)
+    :reconnect => @reconnect(who)
+    :meddle => @meddle(who, edit rng)
+    :offer_drawing => @offer_at_random(who, edit rng)
+    :answer_slowly => @answer_slowly(who, order else return, is_stuck: rng.below(2) == 0)
+    :deliver_slow_answer => if not @in_transit.is_empty() {
       @deliver(@in_transit.remove(rng.below(@in_transit.size)))
     }
-    13 => @report_passing(who, valve else return)
-    14 => @report_passing(who, pick(edit rng, @closed) else return)
-    15 => @leaking.push_unique(copy @given[order else return].valve)
-    16 => @free(who, pick(edit rng, @stuck) else return, is_left_open: rng.below(2) == 0)
-    17 => @retry(who, valve else return)
-    18 => @retry(who, pick(edit rng, @jammed) else return)
-    19 | 20 => @narrow(who, call else return)
-    kind => {
+    :report_any_valve => @report_passing(who, valve else return)
+    :report_closed_valve => @report_passing(who, pick(edit rng, @closed) else return)
+    :spring_leak => @leaking.push_unique(copy @given[order else return].valve)
+    :free_stuck_valve =>
+      @free(who, pick(edit rng, @stuck) else return, is_left_open: rng.below(2) == 0)
+    :retry_any_valve => @retry(who, valve else return)
+    :retry_jammed_valve => @retry(who, pick(edit rng, @jammed) else return)
+    :narrow => @narrow(who, call else return)
+    :turn_without_answering => @carry_out(order else return)
+    :turn_and_answer => {
       number = order else return
       @carry_out(number)
-      if kind > 22 { @answer(who, number, is_stuck: false) }
+      @answer(who, number, is_stuck: false)
     }
   }
 }
@@ -713,8 +742,8 @@ test "however isolations are lost, no offer to reopen floods a pipe that has an 
 
 test "an answer from before a reconnection doesn't isolate a pipe whose valve is open" {
   (ann, bo, cy) = (0, 1, 2)
-  main = model.Connection { ends: ("t", "p"), valve: "main" }
-  var world = World.new(Tower { tanks: ["t"], pipes: ["p"], connections: [main] })
+  main = model.Link { ends: ("t", "p"), valve: "main" }
+  var world = World.new(Tower { tanks: ["t"], pipes: ["p"], links: [main] })
   world.repair(ann, "p")
   world.carry_out("1")
   world.answer(ann, "1", is_stuck: false)
