@@ -4,44 +4,16 @@
 import random
 import ./screen { Order, Screen }
 import ./drawing
-import ./feed { Feed }
 import ./model { Tower }
 import ./protocol
-
-data Answer { who: Int, login: Login, order: Text, position: Text }
-
-type App {
-  feed: Feed = Feed.new(),
-  screen: Screen = Screen {},
-  unreplied: List<Answer> = [],  // the answers that the app has sent, and has had no reply to
-}
-
-fn App.catch_up(edit self, state: State, plumber: Str) {
-  news = @feed.advance(state.notices_for(plumber))
-  for line in news.lines() { @screen.hear(line) }
-}
-
-type Plumber {
-  name: Text,
-  login: Login,
-  app: App = App {},
-  slow_app: App = App {},  // It misses most states, as a busy connection does.
-}
-
-fn Plumber.screen(self) -> read Screen { @app.screen }
-
-// A plumber doesn't touch a valve after answering its order.
-fn Plumber.orders_to_do(self) -> List<Text> {
-  @screen().orders.keys().filter(order => not @app.unreplied.any(answer => answer.order == order))
-}
+import ./random_plumbers/apps { Answer, App, Apps, Plumber }
+import ./random_plumbers/site { Site }
 
 type World {
-  tower: Tower,
-  drawing_number: Int = 1,
   state: State = State {},
-  plumbers: List<Plumber> = [],
-  closed: List<Text> = [],  // the valves that really are
-  leaking: List<Text> = [],  // those that really let water by when they're closed
+  site: Site,
+  apps: Apps = Apps {},
+  drawing_number: Int = 1,
   reported: List<Text> = [],  // those that were when a plumber last answered for them
   stuck: List<Text> = [],  // those that were reported so, and haven't been freed
   jammed: List<Text> = [],  // those that were reported so, and haven't had an answer or a retry
@@ -56,22 +28,21 @@ type World {
   in_charge: Map<Text, Text> = Map(),  // the call that last had each valve
   given: Map<Text, Order> = Map(),  // every order so far, as its plumber first heard it
   answered: Set<Text> = Set(),
-  in_transit: List<Answer> = [],  // These may arrive even after their app has reconnected.
 }
 
 fn World.new(take tower: Tower) -> World {
-  var world = World { tower }
+  var world = World { site: Site { tower } }
   for name in ["ann", "bo", "cy"] {
-    world.plumbers.push(Plumber { name, login: world.state.log_in(name) })
+    world.apps.plumbers.push(Plumber { name, login: world.state.log_in(name) })
   }
 
-  world.state.load(world.plumbers[0].login, drawing.parse(world.tower.drawing()))
+  world.state.load(world.apps.plumbers[0].login, drawing.parse(world.site.tower.drawing()))
   world.tell_everyone()
   world
 }
 
 fn World.tell_everyone(edit self) {
-  for edit plumber in @plumbers {
+  for edit plumber in @apps.plumbers {
     plumber.app.catch_up(@state, plumber.name)
     for number, order in plumber.screen().orders {
       if not @given.has(number) { @given[number] = order }
@@ -80,7 +51,7 @@ fn World.tell_everyone(edit self) {
 }
 
 // Returns the reply.
-fn World.send(edit self, who: Int, line: Str) -> Text { @send_on(@plumbers[who].login, line) }
+fn World.send(edit self, who: Int, line: Str) -> Text { @send_on(@apps.plumbers[who].login, line) }
 
 fn World.send_on(edit self, login: Login, line: Str) -> Text {
   some(:command(command)) = protocol.parse_request(line) else panic("not a command")
@@ -97,14 +68,12 @@ fn World.send_on(edit self, login: Login, line: Str) -> Text {
   if opened is some(call) { "OK {call}" } else { "OK" }
 }
 
-fn World.is_idle(self) -> Bool { @plumbers.all(plumber => plumber.screen().calls.is_empty()) }
-
 // An app offers another tower's drawing, as it starts or by a number that may be out of date. The
 // real tower is only rebuilt if the number is right. Its valves then have the same names as before,
 // but stand in other places.
 fn World.offer(edit self, who: Int, take tower: Tower, number: Int?) {
   pipework = drawing.parse(tower.drawing())
-  login = @plumbers[who].login
+  login = @apps.plumbers[who].login
   reply = {
     if number is some(named) {
       @state.replace_drawing(login, named, pipework)
@@ -117,34 +86,34 @@ fn World.offer(edit self, who: Int, take tower: Tower, number: Int?) {
     "ERR {reason.name}"
   }
 
-  if pipework == drawing.parse(@tower.drawing()) {
+  if pipework == drawing.parse(@site.tower.drawing()) {
     expect reply == "OK"
   } else if number is none {
     expect reply == "ERR different"
   } else if number != @drawing_number {
     expect reply == "ERR outdated"
-  } else if not @is_idle() {
+  } else if not @apps.is_idle() {
     expect reply == "ERR busy"
   } else if (@stuck + @jammed).any(name => not tower.valves().has(name)) {
     expect reply == "ERR missing_valve"
   } else {
     expect reply == "OK"
     @drawing_number += 1
-    @tower = tower
+    @site.tower = tower
   }
 
   @tell_everyone()
 }
 
 fn World.offer_at_random(edit self, who: Int, edit rng: random.Rng) {
-  tower = if rng.below(5) == 0 { copy @tower } else { model.random_tower(edit rng) }
+  tower = if rng.below(5) == 0 { copy @site.tower } else { model.random_tower(edit rng) }
   numbers: List<Int?> = [none, @drawing_number - 1, @drawing_number, @drawing_number + 1]
   @offer(who, tower, numbers[rng.below(numbers.size)])
 }
 
 // An app ends up showing the same, however much it has missed. It forgets its unreplied answers.
 fn World.reconnect(edit self, who: Int) {
-  edit plumber = @plumbers[who]
+  edit plumber = @apps.plumbers[who]
   plumber.slow_app.catch_up(@state, plumber.name)
   expect plumber.slow_app.screen == plumber.screen()
 
@@ -162,30 +131,30 @@ fn set_member(edit names: List<Text>, name: Str, is_member: Bool) {
 // Says how the order's valve stands now.
 fn World.write_answer(self, who: Int, order: Str, is_stuck: Bool) -> Answer {
   Order { valve, verb: first_verb, .. } = copy @given[order]
-  position = if @closed.has(valve) and is_stuck and first_verb == "REOPEN" {
+  position = if @site.closed.has(valve) and is_stuck and first_verb == "REOPEN" {
     "jammed"
-  } else if @closed.has(valve) {
+  } else if @site.closed.has(valve) {
     // Nobody has to say so twice.
-    if @leaking.has(valve) and not @stuck.has(valve) { "passing" } else { "closed" }
+    if @site.leaking.has(valve) and not @stuck.has(valve) { "passing" } else { "closed" }
   } else if is_stuck and first_verb != "REOPEN" {
     "stuck"
   } else {
     "open"
   }
 
-  Answer { who, login: @plumbers[who].login, order, position }
+  Answer { who, login: @apps.plumbers[who].login, order, position }
 }
 
 // An answer counts only if its app hasn't reconnected since.
 fn World.deliver(edit self, answer: Answer) {
-  plans = @plans()
+  plans = @apps.plans()
   reply = @send_on(answer.login, "ANSWER {answer.order} {answer.position}")
-  if answer.login != @plumbers[answer.who].login {
+  if answer.login != @apps.plumbers[answer.who].login {
     expect reply == "ERR replaced"
     return
   }
 
-  @plumbers[answer.who].app.unreplied.retain(other => other != answer)
+  @apps.plumbers[answer.who].app.unreplied.retain(other => other != answer)
   expect reply == "OK" and @answered.add(answer.order)
 
   valve = copy @given[answer.order].valve
@@ -194,11 +163,6 @@ fn World.deliver(edit self, answer: Answer) {
   @in_charge[valve] = @given[answer.order].call
   if answer.position is "stuck" | "passing" { @stuck.push_unique(valve) }
   if answer.position == "passing" { @lose(plans, valve) }
-}
-
-// Each call's plan, as its plumber sees it.
-fn World.plans(self) -> List<(Text, List<Text>)> {
-  @plumbers.flat_map(plumber => plumber.screen().plans.map((call, plan) => ("{call}", copy plan)))
 }
 
 fn World.lose(edit self, plans: [(Text, List<Text>)], failed: Str) {
@@ -232,11 +196,11 @@ fn World.is_confirmed(self, valve: Str) -> Bool {
 
 fn World.report_passing(edit self, who: Int, valve: Str) {
   is_closed = @counts_as_closed(valve)
-  plans = @plans()
+  plans = @apps.plans()
   expect @send(who, "PASSING {valve}") == if is_closed { "OK" } else { "ERR not_closed" }
   if not is_closed { return }
 
-  @leaking.push_unique(valve)
+  @site.leaking.push_unique(valve)
   @stuck.push(valve)
   @lose(plans, valve)
 }
@@ -248,20 +212,19 @@ fn World.answer(edit self, who: Int, order: Str, is_stuck: Bool) {
 // The answer is held up, by a bad signal or a slow disk.
 fn World.answer_slowly(edit self, who: Int, order: Str, is_stuck: Bool) {
   answer = @write_answer(who, order, is_stuck)
-  @plumbers[who].app.unreplied.push(answer)
-  @in_transit.push(answer)
+  @apps.plumbers[who].app.unreplied.push(answer)
+  @apps.in_transit.push(answer)
 }
 
 // Turns the valve as the order first said, even if it has since been halted. One that was halted
 // from the start is an order to close.
 fn World.carry_out(edit self, order: Str) {
   given = copy @given[order]
-  set_member(edit @closed, given.valve, given.verb != "REOPEN")
+  @site.turn(given.valve, is_closed: given.verb != "REOPEN")
 }
 
 fn World.repair(edit self, who: Int, pipe: Str) {
-  is_duplicate =
-    @plumbers[who].screen().calls.any((_, call) => call.0 != "ENDED" and call.1 == pipe)
+  is_duplicate = @apps.screen(who).calls.any((_, call) => call.0 != "ENDED" and call.1 == pipe)
   reply = @send(who, "REPAIR {pipe}")
   if is_duplicate {
     expect reply == "ERR duplicate"
@@ -269,8 +232,8 @@ fn World.repair(edit self, who: Int, pipe: Str) {
   }
 
   call = reply.strip_prefix("OK ") else panic("a repair was refused")
-  expect not @opened.has(call) and @plumbers[who].screen().calls[call].1 == pipe
-  @opened[call] = @plumbers[who].name
+  expect not @opened.has(call) and @apps.screen(who).calls[call].1 == pipe
+  @opened[call] = @apps.plumbers[who].name
 }
 
 fn World.end(edit self, who: Int, call: Str) {
@@ -291,11 +254,11 @@ fn World.free(edit self, who: Int, valve: Str, is_left_open: Bool) {
   } else {
     expect reply == "OK"
     set_member(edit @stuck, valve, false)
-    set_member(edit @leaking, valve, false)
+    @site.mend(valve)
     if @reported.has(valve) {
       expect @has_order(valve)
       set_member(edit @reported, valve, false)
-      set_member(edit @closed, valve, not is_left_open)
+      @site.turn(valve, is_closed: not is_left_open)
     }
   }
 }
@@ -309,10 +272,10 @@ fn World.retry(edit self, who: Int, valve: Str) {
     expect reply == "ERR busy"
   } else {
     call = reply.strip_prefix("OK ") else panic("a retry was refused")
-    (status, pipe) = @plumbers[who].screen().calls[call]
+    (status, pipe) = @apps.screen(who).calls[call]
     expect status == "ENDED" and not @opened.has(call)
-    expect @tower.links.any(link => link.valve == valve and link.ends.0 == pipe)
-    @opened[call] = @plumbers[who].name
+    expect @site.tower.links.any(link => link.valve == valve and link.ends.0 == pipe)
+    @opened[call] = @apps.plumbers[who].name
     set_member(edit @jammed, valve, false)
     @reported.push(valve)
     @in_charge[valve] = call
@@ -325,25 +288,25 @@ fn World.retry(edit self, who: Int, valve: Str) {
 }
 
 fn World.avoid(edit self, who: Int, call: Str, valve: Str) {
-  pipe = copy @plumbers[who].screen().calls[call].1
-  plan = copy @plumbers[who].screen().plans.get(call) else []
+  pipe = copy @apps.screen(who).calls[call].1
+  plan = copy @apps.screen(who).plans.get(call) else []
   has_order = @has_order(valve)
   unwanted = (@avoided.get(call) else []).filter(name => not plan.has(name)) + ["{valve}"]
-  usable = @tower.valves().filter(name => not @stuck.has(name) and not unwanted.has(name))
+  usable = @site.tower.valves().filter(name => not @stuck.has(name) and not unwanted.has(name))
 
   reply = @send(who, "AVOID {call} {valve}")
   if not plan.has(valve) or not has_order {
     expect reply == "ERR not_pending"
-  } else if not @tower.dry_pipes(usable).has(pipe) {
+  } else if not @site.tower.dry_pipes(usable).has(pipe) {
     expect reply == "ERR no_way_round"
   } else {
-    expect reply == "OK" and @plumbers[who].screen().plans[call].all(name => usable.has(name))
+    expect reply == "OK" and @apps.screen(who).plans[call].all(name => usable.has(name))
     @avoided.get_or_insert(call, []).push(valve)
   }
 }
 
 fn World.narrow(edit self, who: Int, call: Str) {
-  before = copy @plumbers[who].screen()
+  before = copy @apps.screen(who)
   reply = @send(who, "NARROW {call}")
   plan = before.plans.get(call) else {
     expect reply == "ERR no_plan"
@@ -351,9 +314,9 @@ fn World.narrow(edit self, who: Int, call: Str) {
   }
 
   (status, pipe) = before.calls[call]
-  nearest = @tower.nearest_valves(pipe, @stuck + (@avoided.get(call) else []))
-    else @tower.nearest_valves(pipe, @stuck)
-  expect reply == "OK" and @plumbers[who].screen().plans[call] == nearest
+  nearest = @site.tower.nearest_valves(pipe, @stuck + (@avoided.get(call) else []))
+    else @site.tower.nearest_valves(pipe, @stuck)
+  expect reply == "OK" and @apps.screen(who).plans[call] == nearest
   @narrowed.add(call)
   if status == "ISOLATED" and not @outgoing.has(call) { @outgoing[call] = plan }
 
@@ -367,7 +330,7 @@ fn World.narrow(edit self, who: Int, call: Str) {
 fn World.meddle(edit self, who: Int, edit rng: random.Rng) {
   number = pick(edit rng, @given.keys()) else return
   Order { call, valve, .. } = copy @given[number]
-  is_own = @opened[call] == @plumbers[who].name
+  is_own = @opened[call] == @apps.plumbers[who].name
 
   answer = "ANSWER {number} {["closed", "open", "stuck", "passing", "jammed"][rng.below(5)]}"
   if @answered.has(number) {
@@ -380,7 +343,7 @@ fn World.meddle(edit self, who: Int, edit rng: random.Rng) {
     expect @send(who, "ANSWER {number} jammed") == "ERR not_reopening"
   }
 
-  is_open = @plumbers.any(plumber => plumber.screen().calls.has(call))
+  is_open = @apps.plumbers.any(plumber => plumber.screen().calls.has(call))
   if is_open and is_own { return }
   for line in ["END {call}", "AVOID {call} {valve}", "NARROW {call}"] {
     expect @send(who, line) == if is_open { "ERR not_yours" } else { "ERR no_call" }
@@ -418,17 +381,17 @@ const weighted_steps = Step.all.flat_map(step => List.filled(step.weight, step))
 
 // Does nothing if the chosen plumber has nothing of the chosen kind to act on.
 fn World.take_step(edit self, edit rng: random.Rng) {
-  who = rng.below(@plumbers.size)
-  call = pick(edit rng, @plumbers[who].screen().calls.keys())
-  order = pick(edit rng, @plumbers[who].orders_to_do())
-  valve = pick(edit rng, @tower.valves())
+  who = rng.below(@apps.plumbers.size)
+  call = pick(edit rng, @apps.screen(who).calls.keys())
+  order = pick(edit rng, @apps.orders_to_do(who))
+  valve = pick(edit rng, @site.tower.valves())
   match weighted_steps[rng.below(weighted_steps.size)] {
-    :repair => @repair(who, @tower.pipes[rng.below(@tower.pipes.size)])
+    :repair => @repair(who, @site.tower.pipes[rng.below(@site.tower.pipes.size)])
     :end => @end(who, call else return)
     :free_any_valve => @free(who, valve else return, is_left_open: rng.below(2) == 0)
     :avoid_any_valve => @avoid(who, call else return, valve else return)
     :avoid_planned_valve => {
-      plan = copy @plumbers[who].screen().plans.get(call else return) else return
+      plan = copy @apps.screen(who).plans.get(call else return) else return
       @avoid(who, call else return, pick(edit rng, plan) else return)
     }
     :answer_without_turning => @answer(who, order else return, is_stuck: rng.below(2) == 0)
@@ -436,12 +399,12 @@ fn World.take_step(edit self, edit rng: random.Rng) {
     :meddle => @meddle(who, edit rng)
     :offer_drawing => @offer_at_random(who, edit rng)
     :answer_slowly => @answer_slowly(who, order else return, is_stuck: rng.below(2) == 0)
-    :deliver_slow_answer => if not @in_transit.is_empty() {
-      @deliver(@in_transit.remove(rng.below(@in_transit.size)))
+    :deliver_slow_answer => if not @apps.in_transit.is_empty() {
+      @deliver(@apps.in_transit.remove(rng.below(@apps.in_transit.size)))
     }
     :report_any_valve => @report_passing(who, valve else return)
-    :report_closed_valve => @report_passing(who, pick(edit rng, @closed) else return)
-    :spring_leak => @leaking.push_unique(copy @given[order else return].valve)
+    :report_closed_valve => @report_passing(who, pick(edit rng, @site.closed) else return)
+    :spring_leak => @site.leaking.push_unique(copy @given[order else return].valve)
     :free_stuck_valve =>
       @free(who, pick(edit rng, @stuck) else return, is_left_open: rng.below(2) == 0)
     :retry_any_valve => @retry(who, valve else return)
@@ -459,7 +422,7 @@ fn World.take_step(edit self, edit rng: random.Rng) {
 // A call waits at each valve of its plan that has another call's order, whoever's call that is.
 fn World.waits_of(self, screen: Screen) -> Map<(Text, Text), Text> {
   var waits = Map<(Text, Text), Text>()
-  for holder in @plumbers {
+  for holder in @apps.plumbers {
     for _, order in holder.screen().orders {
       for call, plan in screen.plans {
         if call != order.call and plan.has(order.valve) { waits[(call, order.valve)] = holder.name }
@@ -471,16 +434,16 @@ fn World.waits_of(self, screen: Screen) -> Map<(Text, Text), Text> {
 }
 
 fn World.dry_behind(self, closed: [Text]) -> List<Text> {
-  @tower.dry_pipes((closed + @jammed).filter(name => not @stuck.has(name)))
+  @site.tower.dry_pipes((closed + @jammed).filter(name => not @stuck.has(name)))
 }
 
 // The nearest valves that keep each alarm's pipe dry, of those that DRY counts as closed.
 fn World.find_barriers(self) -> Map<Text, List<Text>> {
-  open = @tower.valves().filter(name => not @counts_as_closed(name))
+  open = @site.tower.valves().filter(name => not @counts_as_closed(name))
   var barriers = Map<Text, List<Text>>()
-  for plumber in @plumbers {
+  for plumber in @apps.plumbers {
     for call, pipe in plumber.screen().alarms {
-      barriers[call] = @tower.nearest_valves(pipe, open) else []
+      barriers[call] = @site.tower.nearest_valves(pipe, open) else []
     }
   }
 
@@ -493,23 +456,19 @@ fn World.alarm_relies_on(self, call: Str, valve: Text) -> Bool {
 }
 
 fn World.relies_on(self, call: Str, valve: Text) -> Bool {
-  @plumbers.any(plumber => plumber.screen().plans.get(call) is some(plan) and plan.has(valve))
+  @apps.plumbers.any(plumber => plumber.screen().plans.get(call) is some(plan) and plan.has(valve))
     or (@lost.get(call) is some(valves) and valves.has(valve))
     or (@outgoing.get(call) is some(valves) and valves.has(valve))
     or @alarm_relies_on(call, valve)
 }
 
-fn World.is_under_way(self, call: Str) -> Bool {
-  @plumbers.any(plumber => plumber.screen().calls.get(call) is some(shown) and shown.0 != "ENDED")
-}
-
 fn World.is_done_with(self, call: Str, valve: Text) -> Bool {
-  not @is_under_way(call) or (@narrowed.has(call) and not @relies_on(call, valve))
+  not @apps.is_under_way(call) or (@narrowed.has(call) and not @relies_on(call, valve))
 }
 
 // A closed valve that its call is done with has an order, unless another repair relies on it.
 fn World.hand_over(edit self) {
-  for (call, plan) in @plans() {
+  for (call, plan) in @apps.plans() {
     if @outgoing.has(call) and plan.all(name => @is_confirmed(name)) { @outgoing.swap_remove(call) }
   }
 
@@ -522,11 +481,9 @@ fn World.hand_over(edit self) {
 
 // A plumber who has an alarm may have their pipe cut open.
 fn World.check_no_offer_floods_an_alarm(self) {
-  offers = @plumbers
-    .flat_map(plumber => plumber.screen().orders.values())
-    .filter(order => order.verb == "REOPEN")
+  offers = @apps.orders().filter(order => order.verb == "REOPEN")
   left_closed = @reported.filter(name => not offers.any(offer => offer.valve == name))
-  for plumber in @plumbers {
+  for plumber in @apps.plumbers {
     for call, pipe in plumber.screen().alarms {
       expect not offers.any(offer => offer.call == call)
       if @dry_behind(@reported).has(pipe) { expect @dry_behind(left_closed).has(pipe) }
@@ -538,12 +495,13 @@ fn World.check_rules(edit self) {
   @check_no_offer_floods_an_alarm()
   @barriers = @find_barriers()
   @hand_over()
-  really_dry = @tower.dry_pipes(@closed.filter(name => not @leaking.has(name)))
-  planned = @plumbers.flat_map(plumber => plumber.screen().plans.values().flat_map(plan => plan))
+  really_dry = @site.dry_pipes()
+  planned =
+    @apps.plumbers.flat_map(plumber => plumber.screen().plans.values().flat_map(plan => plan))
   held = @reported.filter(name => @barriers.any((call, _) => @alarm_relies_on(call, name)))
   needed = planned + @lost.values().flat_map(valves => valves) + held
   relied_on = needed + @outgoing.values().flat_map(valves => valves)
-  ordered = @plumbers.flat_map(plumber => plumber.screen().orders.values())
+  ordered = @apps.orders()
   valves_with_orders = ordered.map(order => order.valve)
 
   expect ordered.size == @given.size - @answered.size
@@ -564,19 +522,19 @@ fn World.check_rules(edit self) {
   }
 
   // Work never stalls: a planned valve is closed, or somebody has been asked about it.
-  expect planned.all(name => @closed.has(name) or valves_with_orders.has(name))
+  expect planned.all(name => @site.closed.has(name) or valves_with_orders.has(name))
 
   // No valve is closed without the server knowing, or having asked.
-  expect @closed.all(
+  expect @site.closed.all(
     name => @reported.has(name) or @jammed.has(name) or valves_with_orders.has(name)
   )
   closed_soon = planned
     + @reported.filter(name => needed.has(name))
-    + @closed.filter(
+    + @site.closed.filter(
       name => not valves_with_orders.has(name) and not @narrowed.has(@in_charge[name])
     )
 
-  for plumber in @plumbers {
+  for plumber in @apps.plumbers {
     screen = plumber.screen()
     expect screen.drawing == "{@drawing_number}"
     expect screen.lists["STUCK"] == @stuck and screen.lists["JAMMED"] == @jammed
@@ -590,7 +548,7 @@ fn World.check_rules(edit self) {
     expect screen.lists["DRY"] == @dry_behind(@reported)
     expect screen.lists["FORECAST"] == @dry_behind(closed_soon)
     expect screen.alarms.all((call, _) => screen.calls.has(call))
-    for call, plan in screen.plans { expect screen.affected[call] == @tower.dry_pipes(plan) }
+    for call, plan in screen.plans { expect screen.affected[call] == @site.tower.dry_pipes(plan) }
 
     for call, (status, pipe) in screen.calls {
       if status == "ISOLATED" {
@@ -611,26 +569,26 @@ fn World.check_rules(edit self) {
         expect screen.plans[call].any(name => valves_with_orders.has(name))
       }
 
-      working = @tower.valves().filter(name => not screen.lists["STUCK"].has(name))
+      working = @site.tower.valves().filter(name => not screen.lists["STUCK"].has(name))
       expect (status == "BLOCKED")
-        == (status != "ENDED" and not @tower.dry_pipes(working).has(pipe))
+        == (status != "ENDED" and not @site.tower.dry_pipes(working).has(pipe))
     }
   }
 }
 
 // Everyone ends their calls, and then does as they're told. The `seized` valves won't reopen.
 fn World.go_home(edit self, seized: [Text]) {
-  while @in_transit.pop() is some(answer) { @deliver(answer) }
+  while @apps.in_transit.pop() is some(answer) { @deliver(answer) }
 
-  for who in 0..@plumbers.size {
-    for call in @plumbers[who].screen().calls.keys() { @end(who, call) }
+  for who in 0..@apps.plumbers.size {
+    for call in @apps.screen(who).calls.keys() { @end(who, call) }
   }
 
   for _ in 0..2 {
-    for who in 0..@plumbers.size {
-      for number, order in copy @plumbers[who].screen().orders {
+    for who in 0..@apps.plumbers.size {
+      for number, order in copy @apps.screen(who).orders {
         is_seized = seized.has(order.valve)
-        if order.verb == "REOPEN" and not is_seized { set_member(edit @closed, order.valve, false) }
+        if order.verb == "REOPEN" and not is_seized { @site.turn(order.valve, is_closed: false) }
         @answer(who, number, is_stuck: is_seized)
       }
     }
@@ -646,9 +604,9 @@ test "whatever the plumbers do, nobody is flooded and no valve is forgotten" (se
       world.check_rules()
     }
 
-    world.go_home(seized: world.tower.valves().filter(_ => rng.below(3) == 0))
-    expect world.closed.sorted() == world.jammed.sorted() and world.is_idle()
-    for who in 0..world.plumbers.size { world.offer_at_random(who, edit rng) }
+    world.go_home(seized: world.site.tower.valves().filter(_ => rng.below(3) == 0))
+    expect world.site.closed.sorted() == world.jammed.sorted() and world.apps.is_idle()
+    for who in 0..world.apps.plumbers.size { world.offer_at_random(who, edit rng) }
 
     // Many of these lack a bad valve, so it can take a few to rebuild the tower.
     for _ in 0..4 {
@@ -663,19 +621,19 @@ test "whatever the plumbers do, nobody is flooded and no valve is forgotten" (se
     world.go_home(seized: [])
   }
 
-  expect world.closed.is_empty() and world.is_idle()
+  expect world.site.closed.is_empty() and world.apps.is_idle()
 }
 
 // Everyone does as they're told, until there are no orders left.
 fn World.obey(edit self) {
-  while @in_transit.pop() is some(answer) {
+  while @apps.in_transit.pop() is some(answer) {
     @deliver(answer)
     @check_rules()
   }
 
-  while @plumbers.find_where(plumber => not plumber.screen().orders.is_empty()) is some(who) {
-    number = @plumbers[who].screen().orders.keys()[0]
-    if @plumbers[who].screen().orders[number].verb != "HALT" { @carry_out(number) }
+  while @apps.plumbers.find_where(plumber => not plumber.screen().orders.is_empty()) is some(who) {
+    number = @apps.screen(who).orders.keys()[0]
+    if @apps.screen(who).orders[number].verb != "HALT" { @carry_out(number) }
     @answer(who, number, is_stuck: false)
     @check_rules()
   }
@@ -687,18 +645,20 @@ test "however plans are narrowed, nobody is flooded and no valve is kept shut fo
 ) {
   var rng = random.new(seed)
   var world = World.new(model.random_tower(edit rng))
-  for valve in world.tower.valves().filter(_ => rng.below(2) == 0) { world.leaking.push(valve) }
+  for valve in world.site.tower.valves().filter(_ => rng.below(2) == 0) {
+    world.site.leaking.push(valve)
+  }
 
-  for who in 0..world.plumbers.size {
-    world.repair(who, world.tower.pipes[rng.below(world.tower.pipes.size)])
+  for who in 0..world.apps.plumbers.size {
+    world.repair(who, world.site.tower.pipes[rng.below(world.site.tower.pipes.size)])
   }
 
   world.obey()
   for valve in copy world.stuck {
     world.free(0, valve, is_left_open: rng.below(2) == 0)
     world.check_rules()
-    for who in 0..world.plumbers.size {
-      world.narrow(who, pick(edit rng, world.plumbers[who].screen().calls.keys()) else continue)
+    for who in 0..world.apps.plumbers.size {
+      world.narrow(who, pick(edit rng, world.apps.screen(who).calls.keys()) else continue)
       world.check_rules()
     }
 
@@ -718,18 +678,18 @@ test "however isolations are lost, no offer to reopen floods a pipe that has an 
   (ann, bo) = (0, 1)
   var rng = random.new(seed)
   var world = World.new(model.random_tower(edit rng, is_tall: true))
-  for pipe in copy world.tower.pipes {
+  for pipe in copy world.site.tower.pipes {
     if rng.below(2) == 0 { world.repair(rng.below(2), pipe) }
   }
 
   world.obey()
-  for call in world.plumbers[ann].screen().calls.keys() {
-    plan = copy world.plumbers[ann].screen().plans.get(call) else continue
+  for call in world.apps.screen(ann).calls.keys() {
+    plan = copy world.apps.screen(ann).plans.get(call) else continue
     world.report_passing(bo, pick(edit rng, plan) else continue)
     world.check_rules()
   }
 
-  for call in world.plumbers[bo].screen().calls.keys() {
+  for call in world.apps.screen(bo).calls.keys() {
     if rng.below(4) > 0 { world.end(bo, call) } else { world.narrow(bo, call) }
     world.check_rules()
   }
@@ -754,10 +714,10 @@ test "an answer from before a reconnection doesn't isolate a pipe whose valve is
   world.answer_slowly(ann, "2", is_stuck: false)
   world.end(bo, "2")
   world.reconnect(ann)
-  for order in world.plumbers[ann].orders_to_do() { world.carry_out(order) }
+  for order in world.apps.orders_to_do(ann) { world.carry_out(order) }
 
   world.repair(cy, "p")
-  world.deliver(world.in_transit.remove(0))
-  expect world.plumbers[cy].screen().calls["3"].0 == "CLOSING"
+  world.deliver(world.apps.in_transit.remove(0))
+  expect world.apps.screen(cy).calls["3"].0 == "CLOSING"
   world.check_rules()
 }
