@@ -7,27 +7,14 @@ import ./drawing
 import ./model { Tower }
 import ./protocol
 import ./random_plumbers/apps { Answer, App, Apps, Plumber }
+import ./random_plumbers/belief { Belief }
 import ./random_plumbers/site { Site }
 
 type World {
-  state: State = State {},
+  state: State = State {},  // the server's
   site: Site,
   apps: Apps = Apps {},
-  drawing_number: Int = 1,
-  reported: List<Text> = [],  // those that were when a plumber last answered for them
-  stuck: List<Text> = [],  // those that were reported so, and haven't been freed
-  jammed: List<Text> = [],  // those that were reported so, and haven't had an answer or a retry
-  isolated: Set<Text> = Set(),  // the calls that were told so, and haven't been ended
-  lost: Map<Text, List<Text>> = Map(),  // for each of those, the plans that failed valves took
-  may_be_wet: Set<Text> = Set(),  // those that haven't been told so again since
-  opened: Map<Text, Text> = Map(),  // every call so far, and its plumber
-  avoided: Map<Text, List<Text>> = Map(),  // the valves that each call has gone round
-  narrowed: Set<Text> = Set(),  // the calls that have had a NARROW accepted
-  outgoing: Map<Text, List<Text>> = Map(),  // the plans that isolate them until the new ones do
-  barriers: Map<Text, List<Text>> = Map(),  // for each call that has an alarm
-  in_charge: Map<Text, Text> = Map(),  // the call that last had each valve
-  given: Map<Text, Order> = Map(),  // every order so far, as its plumber first heard it
-  answered: Set<Text> = Set(),
+  belief: Belief = Belief {},
 }
 
 fn World.new(take tower: Tower) -> World {
@@ -44,9 +31,7 @@ fn World.new(take tower: Tower) -> World {
 fn World.tell_everyone(edit self) {
   for edit plumber in @apps.plumbers {
     plumber.app.catch_up(@state, plumber.name)
-    for number, order in plumber.screen().orders {
-      if not @given.has(number) { @given[number] = order }
-    }
+    @belief.note_orders(plumber.screen())
   }
 }
 
@@ -90,15 +75,15 @@ fn World.offer(edit self, who: Int, take tower: Tower, number: Int?) {
     expect reply == "OK"
   } else if number is none {
     expect reply == "ERR different"
-  } else if number != @drawing_number {
+  } else if number != @belief.drawing_number {
     expect reply == "ERR outdated"
   } else if not @apps.is_idle() {
     expect reply == "ERR busy"
-  } else if (@stuck + @jammed).any(name => not tower.valves().has(name)) {
+  } else if (@belief.stuck + @belief.jammed).any(name => not tower.valves().has(name)) {
     expect reply == "ERR missing_valve"
   } else {
     expect reply == "OK"
-    @drawing_number += 1
+    @belief.drawing_number += 1
     @site.tower = tower
   }
 
@@ -107,7 +92,12 @@ fn World.offer(edit self, who: Int, take tower: Tower, number: Int?) {
 
 fn World.offer_at_random(edit self, who: Int, edit rng: random.Rng) {
   tower = if rng.below(5) == 0 { copy @site.tower } else { model.random_tower(edit rng) }
-  numbers: List<Int?> = [none, @drawing_number - 1, @drawing_number, @drawing_number + 1]
+  numbers: List<Int?> = [
+    none,
+    @belief.drawing_number - 1,
+    @belief.drawing_number,
+    @belief.drawing_number + 1,
+  ]
   @offer(who, tower, numbers[rng.below(numbers.size)])
 }
 
@@ -123,19 +113,14 @@ fn World.reconnect(edit self, who: Int) {
   expect plumber.screen() == plumber.slow_app.screen
 }
 
-fn set_member(edit names: List<Text>, name: Str, is_member: Bool) {
-  names.retain(other => other != name)
-  if is_member { names.push(name) }
-}
-
 // Says how the order's valve stands now.
 fn World.write_answer(self, who: Int, order: Str, is_stuck: Bool) -> Answer {
-  Order { valve, verb: first_verb, .. } = copy @given[order]
+  Order { valve, verb: first_verb, .. } = copy @belief.given[order]
   position = if @site.closed.has(valve) and is_stuck and first_verb == "REOPEN" {
     "jammed"
   } else if @site.closed.has(valve) {
     // Nobody has to say so twice.
-    if @site.leaking.has(valve) and not @stuck.has(valve) { "passing" } else { "closed" }
+    if @site.leaking.has(valve) and not @belief.stuck.has(valve) { "passing" } else { "closed" }
   } else if is_stuck and first_verb != "REOPEN" {
     "stuck"
   } else {
@@ -155,54 +140,19 @@ fn World.deliver(edit self, answer: Answer) {
   }
 
   @apps.plumbers[answer.who].app.unreplied.retain(other => other != answer)
-  expect reply == "OK" and @answered.add(answer.order)
+  expect reply == "OK" and not @belief.answered.has(answer.order)
 
-  valve = copy @given[answer.order].valve
-  set_member(edit @reported, valve, answer.position is "closed" | "passing")
-  set_member(edit @jammed, valve, answer.position == "jammed")
-  @in_charge[valve] = @given[answer.order].call
-  if answer.position is "stuck" | "passing" { @stuck.push_unique(valve) }
-  if answer.position == "passing" { @lose(plans, valve) }
-}
-
-fn World.lose(edit self, plans: [(Text, List<Text>)], failed: Str) {
-  for (call, plan) in plans {
-    if plan.has(failed) and @isolated.has(call) {
-      @lost.get_or_insert(call, []).extend(plan)
-      if not @outgoing.has(call) { @may_be_wet.add(call) }
-    }
-  }
-
-  for call, plan in copy @outgoing {
-    if plan.has(failed) {
-      @lost.get_or_insert(call, []).extend(plan)
-      @may_be_wet.add(call)
-      @outgoing.swap_remove(call)
-    }
-  }
-}
-
-fn World.has_order(self, valve: Str) -> Bool {
-  @given.any((number, order) => order.valve == valve and not @answered.has(number))
-}
-
-fn World.counts_as_closed(self, valve: Str) -> Bool {
-  (@reported.has(valve) or @jammed.has(valve)) and not @stuck.has(valve)
-}
-
-fn World.is_confirmed(self, valve: Str) -> Bool {
-  @reported.has(valve) and not @stuck.has(valve) and not @has_order(valve)
+  @belief.note_answer(answer, plans)
 }
 
 fn World.report_passing(edit self, who: Int, valve: Str) {
-  is_closed = @counts_as_closed(valve)
+  is_closed = @belief.counts_as_closed(valve)
   plans = @apps.plans()
   expect @send(who, "PASSING {valve}") == if is_closed { "OK" } else { "ERR not_closed" }
   if not is_closed { return }
 
   @site.leaking.push_unique(valve)
-  @stuck.push(valve)
-  @lose(plans, valve)
+  @belief.note_passing(valve, plans)
 }
 
 fn World.answer(edit self, who: Int, order: Str, is_stuck: Bool) {
@@ -219,7 +169,7 @@ fn World.answer_slowly(edit self, who: Int, order: Str, is_stuck: Bool) {
 // Turns the valve as the order first said, even if it has since been halted. One that was halted
 // from the start is an order to close.
 fn World.carry_out(edit self, order: Str) {
-  given = copy @given[order]
+  given = copy @belief.given[order]
   @site.turn(given.valve, is_closed: given.verb != "REOPEN")
 }
 
@@ -232,67 +182,64 @@ fn World.repair(edit self, who: Int, pipe: Str) {
   }
 
   call = reply.strip_prefix("OK ") else panic("a repair was refused")
-  expect not @opened.has(call) and @apps.screen(who).calls[call].1 == pipe
-  @opened[call] = @apps.plumbers[who].name
+  expect not @belief.opened.has(call) and @apps.screen(who).calls[call].1 == pipe
+  @belief.opened[call] = @apps.plumbers[who].name
 }
 
 fn World.end(edit self, who: Int, call: Str) {
-  @isolated.swap_remove(call)
-  @lost.swap_remove(call)
-  @outgoing.swap_remove(call)
+  @belief.note_end(call)
   expect @send(who, "CANCEL {call}") == "OK"
 }
 
 // Whoever mends a passing valve may leave it open.
 fn World.free(edit self, who: Int, valve: Str, is_left_open: Bool) {
-  is_busy = @has_order(valve)
+  is_busy = @belief.has_order(valve)
   reply = @send(who, "FREED {valve}")
-  if not @stuck.has(valve) {
+  if not @belief.stuck.has(valve) {
     expect reply == "ERR not_stuck"
   } else if is_busy {
     expect reply == "ERR busy"
   } else {
     expect reply == "OK"
-    set_member(edit @stuck, valve, false)
     @site.mend(valve)
-    if @reported.has(valve) {
-      expect @has_order(valve)
-      set_member(edit @reported, valve, false)
+    if @belief.reported.has(valve) {
+      expect @belief.has_order(valve)
       @site.turn(valve, is_closed: not is_left_open)
     }
+
+    @belief.note_freed(valve)
   }
 }
 
 fn World.retry(edit self, who: Int, valve: Str) {
-  is_busy = @has_order(valve)
+  is_busy = @belief.has_order(valve)
   reply = @send(who, "RETRY {valve}")
-  if not @jammed.has(valve) {
+  if not @belief.jammed.has(valve) {
     expect reply == "ERR not_jammed"
   } else if is_busy {
     expect reply == "ERR busy"
   } else {
     call = reply.strip_prefix("OK ") else panic("a retry was refused")
     (status, pipe) = @apps.screen(who).calls[call]
-    expect status == "ENDED" and not @opened.has(call)
+    expect status == "ENDED" and not @belief.opened.has(call)
     expect @site.tower.links.any(link => link.valve == valve and link.ends.0 == pipe)
-    @opened[call] = @apps.plumbers[who].name
-    set_member(edit @jammed, valve, false)
-    @reported.push(valve)
-    @in_charge[valve] = call
+    @belief.opened[call] = @apps.plumbers[who].name
+    @belief.note_retry(valve, call)
 
     // It's an order to reopen, even if it's halted from the start.
-    number = @given.keys().last() else panic("a retry has an order")
-    expect @given[number].call == call and @given[number].valve == valve
-    @given[number].verb = "REOPEN"
+    number = @belief.given.keys().last() else panic("a retry has an order")
+    expect @belief.given[number].call == call and @belief.given[number].valve == valve
+    @belief.given[number].verb = "REOPEN"
   }
 }
 
 fn World.avoid(edit self, who: Int, call: Str, valve: Str) {
   pipe = copy @apps.screen(who).calls[call].1
   plan = copy @apps.screen(who).plans.get(call) else []
-  has_order = @has_order(valve)
-  unwanted = (@avoided.get(call) else []).filter(name => not plan.has(name)) + ["{valve}"]
-  usable = @site.tower.valves().filter(name => not @stuck.has(name) and not unwanted.has(name))
+  has_order = @belief.has_order(valve)
+  unwanted = (@belief.avoided.get(call) else []).filter(name => not plan.has(name)) + ["{valve}"]
+  usable =
+    @site.tower.valves().filter(name => not @belief.stuck.has(name) and not unwanted.has(name))
 
   reply = @send(who, "AVOID {call} {valve}")
   if not plan.has(valve) or not has_order {
@@ -301,7 +248,7 @@ fn World.avoid(edit self, who: Int, call: Str, valve: Str) {
     expect reply == "ERR no_way_round"
   } else {
     expect reply == "OK" and @apps.screen(who).plans[call].all(name => usable.has(name))
-    @avoided.get_or_insert(call, []).push(valve)
+    @belief.avoided.get_or_insert(call, []).push(valve)
   }
 }
 
@@ -314,11 +261,11 @@ fn World.narrow(edit self, who: Int, call: Str) {
   }
 
   (status, pipe) = before.calls[call]
-  nearest = @site.tower.nearest_valves(pipe, @stuck + (@avoided.get(call) else []))
-    else @site.tower.nearest_valves(pipe, @stuck)
+  nearest = @site.tower.nearest_valves(pipe, @belief.stuck + (@belief.avoided.get(call) else []))
+    else @site.tower.nearest_valves(pipe, @belief.stuck)
   expect reply == "OK" and @apps.screen(who).plans[call] == nearest
-  @narrowed.add(call)
-  if status == "ISOLATED" and not @outgoing.has(call) { @outgoing[call] = plan }
+  @belief.narrowed.add(call)
+  if status == "ISOLATED" and not @belief.outgoing.has(call) { @belief.outgoing[call] = plan }
 
   // A second one straight after changes nothing.
   once = copy @state.works
@@ -328,16 +275,16 @@ fn World.narrow(edit self, who: Int, call: Str) {
 // Sends a request about any call or order so far that's over, or is another plumber's, or an
 // answer that doesn't suit its order.
 fn World.meddle(edit self, who: Int, edit rng: random.Rng) {
-  number = pick(edit rng, @given.keys()) else return
-  Order { call, valve, .. } = copy @given[number]
-  is_own = @opened[call] == @apps.plumbers[who].name
+  number = pick(edit rng, @belief.given.keys()) else return
+  Order { call, valve, .. } = copy @belief.given[number]
+  is_own = @belief.opened[call] == @apps.plumbers[who].name
 
   answer = "ANSWER {number} {["closed", "open", "stuck", "passing", "jammed"][rng.below(5)]}"
-  if @answered.has(number) {
+  if @belief.answered.has(number) {
     expect @send(who, answer) == "ERR no_order"
   } else if not is_own {
     expect @send(who, answer) == "ERR not_yours"
-  } else if @given[number].verb == "REOPEN" {
+  } else if @belief.given[number].verb == "REOPEN" {
     expect @send(who, "ANSWER {number} stuck") == "ERR was_closed"
   } else {
     expect @send(who, "ANSWER {number} jammed") == "ERR not_reopening"
@@ -404,11 +351,11 @@ fn World.take_step(edit self, edit rng: random.Rng) {
     }
     :report_any_valve => @report_passing(who, valve else return)
     :report_closed_valve => @report_passing(who, pick(edit rng, @site.closed) else return)
-    :spring_leak => @site.leaking.push_unique(copy @given[order else return].valve)
+    :spring_leak => @site.leaking.push_unique(copy @belief.given[order else return].valve)
     :free_stuck_valve =>
-      @free(who, pick(edit rng, @stuck) else return, is_left_open: rng.below(2) == 0)
+      @free(who, pick(edit rng, @belief.stuck) else return, is_left_open: rng.below(2) == 0)
     :retry_any_valve => @retry(who, valve else return)
-    :retry_jammed_valve => @retry(who, pick(edit rng, @jammed) else return)
+    :retry_jammed_valve => @retry(who, pick(edit rng, @belief.jammed) else return)
     :narrow => @narrow(who, call else return)
     :turn_without_answering => @carry_out(order else return)
     :turn_and_answer => {
@@ -433,87 +380,54 @@ fn World.waits_of(self, screen: Screen) -> Map<(Text, Text), Text> {
   waits
 }
 
-fn World.dry_behind(self, closed: [Text]) -> List<Text> {
-  @site.tower.dry_pipes((closed + @jammed).filter(name => not @stuck.has(name)))
-}
-
-// The nearest valves that keep each alarm's pipe dry, of those that DRY counts as closed.
-fn World.find_barriers(self) -> Map<Text, List<Text>> {
-  open = @site.tower.valves().filter(name => not @counts_as_closed(name))
-  var barriers = Map<Text, List<Text>>()
-  for plumber in @apps.plumbers {
-    for call, pipe in plumber.screen().alarms {
-      barriers[call] = @site.tower.nearest_valves(pipe, open) else []
-    }
-  }
-
-  barriers
-}
-
-fn World.alarm_relies_on(self, call: Str, valve: Text) -> Bool {
-  @barriers.get(call) is some(valves)
-    and (valves.has(valve) or (@reported.has(valve) and @in_charge[valve] == call))
-}
-
-fn World.relies_on(self, call: Str, valve: Text) -> Bool {
-  @apps.plumbers.any(plumber => plumber.screen().plans.get(call) is some(plan) and plan.has(valve))
-    or (@lost.get(call) is some(valves) and valves.has(valve))
-    or (@outgoing.get(call) is some(valves) and valves.has(valve))
-    or @alarm_relies_on(call, valve)
-}
-
-fn World.is_done_with(self, call: Str, valve: Text) -> Bool {
-  not @apps.is_under_way(call) or (@narrowed.has(call) and not @relies_on(call, valve))
-}
-
-// A closed valve that its call is done with has an order, unless another repair relies on it.
-fn World.hand_over(edit self) {
-  for (call, plan) in @apps.plans() {
-    if @outgoing.has(call) and plan.all(name => @is_confirmed(name)) { @outgoing.swap_remove(call) }
-  }
-
-  for valve in copy @reported {
-    if @has_order(valve) or not @is_done_with(@in_charge[valve], valve) { continue }
-    heir = @opened.keys().first_where(call => @relies_on(call, valve))
-    @in_charge[valve] = heir else panic("a valve is kept shut that isn't needed")
-  }
-}
-
 // A plumber who has an alarm may have their pipe cut open.
 fn World.check_no_offer_floods_an_alarm(self) {
   offers = @apps.orders().filter(order => order.verb == "REOPEN")
-  left_closed = @reported.filter(name => not offers.any(offer => offer.valve == name))
+  left_closed = @belief.reported.filter(name => not offers.any(offer => offer.valve == name))
   for plumber in @apps.plumbers {
     for call, pipe in plumber.screen().alarms {
       expect not offers.any(offer => offer.call == call)
-      if @dry_behind(@reported).has(pipe) { expect @dry_behind(left_closed).has(pipe) }
+      if @belief.dry_behind(@site.tower, @belief.reported).has(pipe) {
+        expect @belief.dry_behind(@site.tower, left_closed).has(pipe)
+      }
     }
   }
 }
 
-fn World.check_rules(edit self) {
+// Every step ends with this.
+fn World.advance_and_check(edit self) {
+  @belief.advance(@site.tower, @apps)
+  @check_rules()
+}
+
+fn World.check_rules(self) {
   @check_no_offer_floods_an_alarm()
-  @barriers = @find_barriers()
-  @hand_over()
+  for valve in @belief.reported {
+    expect @belief.has_order(valve)
+      or not @belief.is_done_with(@apps, @belief.in_charge[valve], valve)
+  }
+
   really_dry = @site.dry_pipes()
   planned =
     @apps.plumbers.flat_map(plumber => plumber.screen().plans.values().flat_map(plan => plan))
-  held = @reported.filter(name => @barriers.any((call, _) => @alarm_relies_on(call, name)))
-  needed = planned + @lost.values().flat_map(valves => valves) + held
-  relied_on = needed + @outgoing.values().flat_map(valves => valves)
+  held = @belief.reported.filter(
+    name => @belief.barriers.any((call, _) => @belief.alarm_relies_on(call, name))
+  )
+  needed = planned + @belief.lost.values().flat_map(valves => valves) + held
+  relied_on = needed + @belief.outgoing.values().flat_map(valves => valves)
   ordered = @apps.orders()
   valves_with_orders = ordered.map(order => order.valve)
 
-  expect ordered.size == @given.size - @answered.size
+  expect ordered.size == @belief.given.size - @belief.answered.size
   expect Set.of(valves_with_orders).size == ordered.size
   for order in ordered {
     if order.verb == "REOPEN" {
-      expect not relied_on.has(order.valve) and @is_done_with(order.call, order.valve)
+      expect not relied_on.has(order.valve) and @belief.is_done_with(@apps, order.call, order.valve)
     }
 
     if order.verb == "CLOSE" { expect planned.has(order.valve) }
     if order.verb == "HALT" {
-      expect if @reported.has(order.valve) {
+      expect if @belief.reported.has(order.valve) {
         relied_on.has(order.valve)
       } else {
         not planned.has(order.valve)
@@ -526,42 +440,42 @@ fn World.check_rules(edit self) {
 
   // No valve is closed without the server knowing, or having asked.
   expect @site.closed.all(
-    name => @reported.has(name) or @jammed.has(name) or valves_with_orders.has(name)
+    name => @belief.reported.has(name) or @belief.jammed.has(name) or valves_with_orders.has(name)
   )
   closed_soon = planned
-    + @reported.filter(name => needed.has(name))
+    + @belief.reported.filter(name => needed.has(name))
     + @site.closed.filter(
-      name => not valves_with_orders.has(name) and not @narrowed.has(@in_charge[name])
+      name => not valves_with_orders.has(name) and not @belief.narrowed.has(@belief.in_charge[name])
     )
 
   for plumber in @apps.plumbers {
     screen = plumber.screen()
-    expect screen.drawing == "{@drawing_number}"
-    expect screen.lists["STUCK"] == @stuck and screen.lists["JAMMED"] == @jammed
-    expect screen.calls.all((call, _) => @opened[call] == plumber.name)
+    expect screen.drawing == "{@belief.drawing_number}"
+    expect screen.lists["STUCK"] == @belief.stuck and screen.lists["JAMMED"] == @belief.jammed
+    expect screen.calls.all((call, _) => @belief.opened[call] == plumber.name)
     for number, order in screen.orders {
-      expect not @answered.has(number)
-      expect Order { ..order, verb: @given[number].verb } == @given[number]
+      expect not @belief.answered.has(number)
+      expect Order { ..order, verb: @belief.given[number].verb } == @belief.given[number]
     }
 
     expect screen.waits == @waits_of(screen)
-    expect screen.lists["DRY"] == @dry_behind(@reported)
-    expect screen.lists["FORECAST"] == @dry_behind(closed_soon)
+    expect screen.lists["DRY"] == @belief.dry_behind(@site.tower, @belief.reported)
+    expect screen.lists["FORECAST"] == @belief.dry_behind(@site.tower, closed_soon)
     expect screen.alarms.all((call, _) => screen.calls.has(call))
     for call, plan in screen.plans { expect screen.affected[call] == @site.tower.dry_pipes(plan) }
 
     for call, (status, pipe) in screen.calls {
       if status == "ISOLATED" {
-        @isolated.add(call)
-        @may_be_wet.swap_remove(call)
-        expect (@outgoing.get(call) else screen.plans[call]).all(name => @is_confirmed(name))
+        expect (@belief.outgoing.get(call) else screen.plans[call]).all(
+          name => @belief.is_confirmed(name)
+        )
       }
 
-      has_alarm = @isolated.has(call) and @may_be_wet.has(call)
+      has_alarm = @belief.isolated.has(call) and @belief.may_be_wet.has(call)
       expect screen.alarms.has(call) == has_alarm
       if has_alarm {
         expect screen.alarms[call] == pipe and status is "CLOSING" | "BLOCKED"
-      } else if @isolated.has(call) {
+      } else if @belief.isolated.has(call) {
         expect status == "ISOLATED" and really_dry.has(pipe)
       }
 
@@ -601,22 +515,22 @@ test "whatever the plumbers do, nobody is flooded and no valve is forgotten" (se
   for step_count in [250, 95] {
     for _ in 0..step_count {
       world.take_step(edit rng)
-      world.check_rules()
+      world.advance_and_check()
     }
 
     world.go_home(seized: world.site.tower.valves().filter(_ => rng.below(3) == 0))
-    expect world.site.closed.sorted() == world.jammed.sorted() and world.apps.is_idle()
+    expect world.site.closed.sorted() == world.belief.jammed.sorted() and world.apps.is_idle()
     for who in 0..world.apps.plumbers.size { world.offer_at_random(who, edit rng) }
 
     // Many of these lack a bad valve, so it can take a few to rebuild the tower.
     for _ in 0..4 {
-      world.offer(0, model.random_tower(edit rng), world.drawing_number)
+      world.offer(0, model.random_tower(edit rng), world.belief.drawing_number)
     }
 
-    world.check_rules()
+    world.advance_and_check()
   }
 
-  for valve in copy world.jammed {
+  for valve in copy world.belief.jammed {
     world.retry(0, valve)
     world.go_home(seized: [])
   }
@@ -628,14 +542,14 @@ test "whatever the plumbers do, nobody is flooded and no valve is forgotten" (se
 fn World.obey(edit self) {
   while @apps.in_transit.pop() is some(answer) {
     @deliver(answer)
-    @check_rules()
+    @advance_and_check()
   }
 
   while @apps.plumbers.find_where(plumber => not plumber.screen().orders.is_empty()) is some(who) {
     number = @apps.screen(who).orders.keys()[0]
     if @apps.screen(who).orders[number].verb != "HALT" { @carry_out(number) }
     @answer(who, number, is_stuck: false)
-    @check_rules()
+    @advance_and_check()
   }
 }
 
@@ -654,22 +568,22 @@ test "however plans are narrowed, nobody is flooded and no valve is kept shut fo
   }
 
   world.obey()
-  for valve in copy world.stuck {
+  for valve in copy world.belief.stuck {
     world.free(0, valve, is_left_open: rng.below(2) == 0)
-    world.check_rules()
+    world.advance_and_check()
     for who in 0..world.apps.plumbers.size {
       world.narrow(who, pick(edit rng, world.apps.screen(who).calls.keys()) else continue)
-      world.check_rules()
+      world.advance_and_check()
     }
 
     for _ in 0..rng.below(20) {
       world.take_step(edit rng)
-      world.check_rules()
+      world.advance_and_check()
     }
   }
 
   world.obey()
-  expect world.outgoing.is_empty()
+  expect world.belief.outgoing.is_empty()
 }
 
 // Random steps seldom leave a repair that has an alarm behind another's valves. Here ann loses her
@@ -686,17 +600,17 @@ test "however isolations are lost, no offer to reopen floods a pipe that has an 
   for call in world.apps.screen(ann).calls.keys() {
     plan = copy world.apps.screen(ann).plans.get(call) else continue
     world.report_passing(bo, pick(edit rng, plan) else continue)
-    world.check_rules()
+    world.advance_and_check()
   }
 
   for call in world.apps.screen(bo).calls.keys() {
     if rng.below(4) > 0 { world.end(bo, call) } else { world.narrow(bo, call) }
-    world.check_rules()
+    world.advance_and_check()
   }
 
   for _ in 0..40 {
     world.take_step(edit rng)
-    world.check_rules()
+    world.advance_and_check()
   }
 }
 
@@ -719,5 +633,5 @@ test "an answer from before a reconnection doesn't isolate a pipe whose valve is
   world.repair(cy, "p")
   world.deliver(world.apps.in_transit.remove(0))
   expect world.apps.screen(cy).calls["3"].0 == "CLOSING"
-  world.check_rules()
+  world.advance_and_check()
 }
