@@ -1,14 +1,20 @@
 // Plumbers work at random in a model tower. They know only the lines that their apps were sent, and
 // may act on an order that has since been halted. Their answers may be slow to arrive. The rules
 // are checked against the real valves.
+//
+// This file has what the plumbers do, and the reply that each request should get. The parts of
+// their world, and the rules, are in random_plumbers/.
 import random
-import ./screen { Order, Screen }
 import ./drawing
 import ./model { Tower }
 import ./protocol
 import ./random_plumbers/apps { Answer, App, Apps, Plumber }
 import ./random_plumbers/belief { Belief }
+import ./random_plumbers/rules
 import ./random_plumbers/site { Site }
+import ./screen { Order }
+
+// ## The world
 
 type World {
   state: State = State {},  // the server's
@@ -52,6 +58,8 @@ fn World.send_on(edit self, login: Login, line: Str) -> Text {
   @tell_everyone()
   if opened is some(call) { "OK {call}" } else { "OK" }
 }
+
+// ## What a plumber can do
 
 // An app offers another tower's drawing, as it starts or by a number that may be out of date. The
 // real tower is only rebuilt if the number is right. Its valves then have the same names as before,
@@ -297,6 +305,8 @@ fn World.meddle(edit self, who: Int, edit rng: random.Rng) {
   }
 }
 
+// ## Working at random
+
 fn pick(edit rng: random.Rng, names: [Text]) -> Text? { try rng.choice(names) }
 
 // Each kind of step, and how often it's taken. A request about any valve is usually refused, so
@@ -366,128 +376,10 @@ fn World.take_step(edit self, edit rng: random.Rng) {
   }
 }
 
-// A call waits at each valve of its plan that has another call's order, whoever's call that is.
-fn World.waits_of(self, screen: Screen) -> Map<(Text, Text), Text> {
-  var waits = Map<(Text, Text), Text>()
-  for holder in @apps.plumbers {
-    for _, order in holder.screen().orders {
-      for call, plan in screen.plans {
-        if call != order.call and plan.has(order.valve) { waits[(call, order.valve)] = holder.name }
-      }
-    }
-  }
-
-  waits
-}
-
-// A plumber who has an alarm may have their pipe cut open.
-fn World.check_no_offer_floods_an_alarm(self) {
-  offers = @apps.orders().filter(order => order.verb == "REOPEN")
-  left_closed = @belief.reported.filter(name => not offers.any(offer => offer.valve == name))
-  for plumber in @apps.plumbers {
-    for call, pipe in plumber.screen().alarms {
-      expect not offers.any(offer => offer.call == call)
-      if @belief.dry_behind(@site.tower, @belief.reported).has(pipe) {
-        expect @belief.dry_behind(@site.tower, left_closed).has(pipe)
-      }
-    }
-  }
-}
-
 // Every step ends with this.
 fn World.advance_and_check(edit self) {
   @belief.advance(@site.tower, @apps)
-  @check_rules()
-}
-
-fn World.check_rules(self) {
-  @check_no_offer_floods_an_alarm()
-  for valve in @belief.reported {
-    expect @belief.has_order(valve)
-      or not @belief.is_done_with(@apps, @belief.in_charge[valve], valve)
-  }
-
-  really_dry = @site.dry_pipes()
-  planned =
-    @apps.plumbers.flat_map(plumber => plumber.screen().plans.values().flat_map(plan => plan))
-  held = @belief.reported.filter(
-    name => @belief.barriers.any((call, _) => @belief.alarm_relies_on(call, name))
-  )
-  needed = planned + @belief.lost.values().flat_map(valves => valves) + held
-  relied_on = needed + @belief.outgoing.values().flat_map(valves => valves)
-  ordered = @apps.orders()
-  valves_with_orders = ordered.map(order => order.valve)
-
-  expect ordered.size == @belief.given.size - @belief.answered.size
-  expect Set.of(valves_with_orders).size == ordered.size
-  for order in ordered {
-    if order.verb == "REOPEN" {
-      expect not relied_on.has(order.valve) and @belief.is_done_with(@apps, order.call, order.valve)
-    }
-
-    if order.verb == "CLOSE" { expect planned.has(order.valve) }
-    if order.verb == "HALT" {
-      expect if @belief.reported.has(order.valve) {
-        relied_on.has(order.valve)
-      } else {
-        not planned.has(order.valve)
-      }
-    }
-  }
-
-  // Work never stalls: a planned valve is closed, or somebody has been asked about it.
-  expect planned.all(name => @site.closed.has(name) or valves_with_orders.has(name))
-
-  // No valve is closed without the server knowing, or having asked.
-  expect @site.closed.all(
-    name => @belief.reported.has(name) or @belief.jammed.has(name) or valves_with_orders.has(name)
-  )
-  closed_soon = planned
-    + @belief.reported.filter(name => needed.has(name))
-    + @site.closed.filter(
-      name => not valves_with_orders.has(name) and not @belief.narrowed.has(@belief.in_charge[name])
-    )
-
-  for plumber in @apps.plumbers {
-    screen = plumber.screen()
-    expect screen.drawing == "{@belief.drawing_number}"
-    expect screen.lists["STUCK"] == @belief.stuck and screen.lists["JAMMED"] == @belief.jammed
-    expect screen.calls.all((call, _) => @belief.opened[call] == plumber.name)
-    for number, order in screen.orders {
-      expect not @belief.answered.has(number)
-      expect Order { ..order, verb: @belief.given[number].verb } == @belief.given[number]
-    }
-
-    expect screen.waits == @waits_of(screen)
-    expect screen.lists["DRY"] == @belief.dry_behind(@site.tower, @belief.reported)
-    expect screen.lists["FORECAST"] == @belief.dry_behind(@site.tower, closed_soon)
-    expect screen.alarms.all((call, _) => screen.calls.has(call))
-    for call, plan in screen.plans { expect screen.affected[call] == @site.tower.dry_pipes(plan) }
-
-    for call, (status, pipe) in screen.calls {
-      if status == "ISOLATED" {
-        expect (@belief.outgoing.get(call) else screen.plans[call]).all(
-          name => @belief.is_confirmed(name)
-        )
-      }
-
-      has_alarm = @belief.isolated.has(call) and @belief.may_be_wet.has(call)
-      expect screen.alarms.has(call) == has_alarm
-      if has_alarm {
-        expect screen.alarms[call] == pipe and status is "CLOSING" | "BLOCKED"
-      } else if @belief.isolated.has(call) {
-        expect status == "ISOLATED" and really_dry.has(pipe)
-      }
-
-      if status == "CLOSING" {
-        expect screen.plans[call].any(name => valves_with_orders.has(name))
-      }
-
-      working = @site.tower.valves().filter(name => not screen.lists["STUCK"].has(name))
-      expect (status == "BLOCKED")
-        == (status != "ENDED" and not @site.tower.dry_pipes(working).has(pipe))
-    }
-  }
+  rules.check(@site, @belief, @apps)
 }
 
 // Everyone ends their calls, and then does as they're told. The `seized` valves won't reopen.
@@ -508,6 +400,23 @@ fn World.go_home(edit self, seized: [Text]) {
     }
   }
 }
+
+// Everyone does as they're told, until there are no orders left.
+fn World.obey(edit self) {
+  while @apps.in_transit.pop() is some(answer) {
+    @deliver(answer)
+    @advance_and_check()
+  }
+
+  while @apps.plumbers.find_where(plumber => not plumber.screen().orders.is_empty()) is some(who) {
+    number = @apps.screen(who).orders.keys()[0]
+    if @apps.screen(who).orders[number].verb != "HALT" { @carry_out(number) }
+    @answer(who, number, is_stuck: false)
+    @advance_and_check()
+  }
+}
+
+// ## Tests
 
 test "whatever the plumbers do, nobody is flooded and no valve is forgotten" (seed: u32) {
   var rng = random.new(seed)
@@ -536,21 +445,6 @@ test "whatever the plumbers do, nobody is flooded and no valve is forgotten" (se
   }
 
   expect world.site.closed.is_empty() and world.apps.is_idle()
-}
-
-// Everyone does as they're told, until there are no orders left.
-fn World.obey(edit self) {
-  while @apps.in_transit.pop() is some(answer) {
-    @deliver(answer)
-    @advance_and_check()
-  }
-
-  while @apps.plumbers.find_where(plumber => not plumber.screen().orders.is_empty()) is some(who) {
-    number = @apps.screen(who).orders.keys()[0]
-    if @apps.screen(who).orders[number].verb != "HALT" { @carry_out(number) }
-    @answer(who, number, is_stuck: false)
-    @advance_and_check()
-  }
 }
 
 // Random steps seldom mend a valve that a plan has gone round, so here that's all but certain.
