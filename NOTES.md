@@ -1,7 +1,7 @@
 # Notes
 
 ## Open questions
-There are none about the spec. REVIEWS.md has the gaps that are for the owner to decide.
+There are none.
 
 ## Rules that must always hold
 1. I'm told that my pipe is isolated only when every path to it, from every tank, goes through a valve that's confirmed closed.
@@ -27,22 +27,20 @@ The server believes a restored backup, so these hold again only after README.md'
 ## Other rules
 - Water can flow either way through any pipe, and every tank is full. Heights and check valves aren't modeled.
 - An apartment draws from one pipe. One with two supplies can be drawn as two, such as `12A.kitchen` and `12A.bath`.
-- A plan leaves out the valves that lead only to dead ends, such as an apartment's own stopcock. The water that's standing in those can still drain back to the repair.
-- One server holds one tower. A valve is known by its name, so it stays stuck or jammed wherever a new drawing puts it.
+- A valve is known by its name, so it stays stuck or jammed wherever a new drawing puts it.
 - Two drawings are the same if they have the same pipes, links and apartments, each in the same order, and each link's ends the same way round. An empty drawing counts as a drawing, so after `LOAD 0` it takes a `REPLACE` to load another.
 - A drawing that was saved before drawings had numbers is number 1.
 - A drawing is refused if some pipe has no path from a tank, since that pipe would count as isolated with nothing closed.
-- A drawing has at most 20,000 lines and 1,000 loops. A name has up to 32 ASCII letters, digits and `-_./`, and a line up to 256 bytes. A plumber may have 32 open calls, and one repair under way on each pipe.
-- A lost connection ends nothing, and neither calls nor orders expire. To take over an absent plumber's calls, sign in with their token. Calls are kept under the plumber's name, so one who is renamed or removed in `TOKENS` leaves calls that nobody can end until the name is back. A token stands for one person, so two people who share one replace each other's connections, and could both act on the same order.
+- A lost connection ends no call or order.
+- A token stands for one person, so two people who share one replace each other's connections, and could both act on the same order.
 - Names in `TOKENS` are compared exactly, so `Ann` and `ann` are two plumbers. To change a plumber's token, replace it, since the old and the new can't both be listed.
 - Signing in ends no call or order, and never waits for the earlier app. It does wait for changes that are being saved. It works on a full disk, but gets `ERR down` while a failing disk leaves it unknown whether a change was saved.
 - The server doesn't refuse requests that were sent before `HELLO`'s `OK`, and the last `HELLO` to arrive wins. It's up to an app to wait.
 - A request that took effect just before its connection was replaced gets its own reply, and then `ERR replaced`.
-- A connection is closed without a reply if it's silent for a minute in the middle of a request, or takes five minutes over one. While a drawing is arriving, that app's notices wait.
 - A valve has one order at a time. Other repairs that need it wait for the answer, even if its call was canceled, or go round it with `AVOID`.
 - A repair that needs a valve which was already offered for reopening halts that offer, and waits for its answer. A halted order comes back if it's needed again before it's answered.
 - An order that's answered with the valve unmoved is given again, under a new number, if it's still needed.
-- A valve that's both passing and jammed has no call, unless it still has an order from before its leak was reported. Once it's freed it counts as closed, like any jammed valve.
+- A valve that's both passing and jammed has no call, unless it still has an order from before its leak was reported.
 - The order that follows `FREED` is an order to close, even if it's halted, and so is a plan's order for a jammed valve. Either may be answered `stuck`, which says that the valve stands open, and neither may be answered `jammed`.
 - A repair relies on a lost plan's valves staying as they are. Nobody is told to close one that's open, unless a plan has it. One that had already been offered for reopening stays halted until the repair ends. If it's answered `jammed`, a `RETRY` is accepted, but its order starts as a `HALT` too.
 - The nearest closed valves that an `ALARM` relies on are chosen again after every change, and may include a jammed one, whose `RETRY` then starts as a `HALT`. The repair gets no `WAITING` for one that isn't in its plan.

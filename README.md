@@ -154,6 +154,35 @@ An `ANSWER`, `END` or `CANCEL` that gets no reply, or `ERR down`, may have taken
 
 The same goes for `PASSING`, `RETRY` and `NARROW`. Send `PASSING` again if the valve isn't in `STUCK`, since others may still be shown `ISOLATED` behind it.
 
+## Limits
+
+### Sizes and times
+
+- One server holds one tower. Its drawing has at most 20,000 lines and 1,000 loops.
+- A name in a drawing has up to 32 ASCII letters, digits and `-_./`, and a line that you send has up to 256 bytes.
+- A plumber may have 32 open calls, and one repair under way on each pipe.
+- A connection is closed without a reply if it's silent for a minute in the middle of a request, or takes five minutes over one.
+
+### How someone could still be flooded
+
+- The server believes its data folder. One that was copied after a crash may be cut short, and is then taken for an earlier state with no warning, so it needs the steps under "Restoring a backup" too.
+- A drawing whose count is too low is saved without its last lines, which may hide a bypass. It gets `OK`, and only the next line gets `ERR syntax`. No request reads the drawing back.
+- Whoever reports a leak isn't told whom to warn, since no request shows another plumber's repairs.
+- A `PASSING` that can't be saved raises no `ALARM`, so the repairs behind that valve are still shown `ISOLATED`.
+- An app's notices wait while it's sending a drawing, so an `ALARM` can be five minutes late.
+- While a narrowed repair is behind its outgoing plan, no notice names the valves that isolate it. `PLAN` shows the new ones, which may still be open.
+- A plan leaves out the valves that lead only to dead ends, such as an apartment's own stopcock. The water that's standing in those can still drain back to the repair.
+- Only the app can prevent a stale `HELLO` and `ANSWER` from counting, as "Reconnecting" explains.
+
+### How neighbors could stay dry, or work be held up
+
+- A lost plan's valves stay shut until the repair ends, even once everything has been mended.
+- `AVOID` can't be taken back. The wider plan stays, even if the avoided valve is closed after all.
+- If there's no way round all of a call's avoided valves, a stuck valve or a `NARROW` may bring back more of them than are needed, even one that the plan was doing without.
+- A valve that's both passing and jammed counts as closed once it's freed, and nobody is asked to look. If whoever mended it left it open, `DRY` is wrong.
+- `FORECAST` counts a jammed valve as staying shut while its order to close is halted, though answering that with `closed` brings a `REOPEN`.
+- Neither calls nor orders expire, so an absent plumber's order can hold up a repair indefinitely if there's no way round its valve. To take over their calls, sign in with their token. Calls are kept under the plumber's name, so if that has left `TOKENS`, put it back first.
+
 ## Restoring a backup
 
 The server believes a restored backup. It would declare pipes isolated behind valves that have since been opened, even for new repairs, and it gives out the numbers of calls, orders and drawings again. So before work resumes:
