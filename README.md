@@ -1,15 +1,23 @@
 # Which Valves to Close
 
-A TCP server that plans water shutoffs for concurrent repairs in a tower. A plumber's app loads the pipework and opens a call for each repair. The server calls back to have the nearest valves closed, widens the plan if one sticks, names the apartments that lose water, and says which valves can reopen.
+This is a TCP server that plans water shutoffs for the repairs in an apartment tower. With roof tanks and looped pipes, isolating one leak can take several valves, and two plumbers may need the same ones at once. The server tells each plumber which valves to close, finds others if one sticks, names the apartments that lose water, and says which valves can reopen afterward.
+
+It makes three promises, and "What's proved" says how far each one goes:
+
+1. A pipe is declared isolated only when confirmed closures cut every path from every tank.
+2. No valve is offered for reopening while another repair still needs it shut, even after a cancellation.
+3. The list of dry apartments is exact.
 
 ## Running it
+
+Build the server, and start it with two plumbers:
 
     stet build
     TOKENS=ann:0123456789abcdef,bo:fedcba9876543210 tmp/main --listen 127.0.0.1:7000 --data data
 
-`TOKENS` lists the plumbers. Give each their own, made from 16 random bytes and written in hex, since `HELLO` takes one word. Each needs their own name too. If a name has more than one token, the server says which name, and exits with status 2. There's no TLS, so use a network that you trust. Everything is saved in the `--data` folder before anyone is told of it. After the first start, also set `DATA_THERE=1`, or a missing folder is taken for a tower with every valve open.
+Connect with any client that sends lines, such as `nc 127.0.0.1 7000`, and type the lines that are marked `>`, without the mark. Have the first one ready, since it has to come within 10 seconds.
 
-Connect with any client that sends lines, and type those that are marked `>`:
+In this example, Ann describes a tower of two apartments, and repairs the pipe that feeds 3A. The nearest valve won't close, so the server sends her to the one above it, and 4A loses its water too.
 
 ```text
 > HELLO 0123456789abcdef
@@ -60,7 +68,39 @@ Connect with any client that sends lines, and type those that are marked `>`:
   OK
 ```
 
+### Settings
+
+`TOKENS` lists the plumbers, as `name:token` pairs with commas between them. It can also be a JSON object that maps each token to a name, as in `TOKENS='{"0123456789abcdef":"ann"}'`. Make each token from 16 random bytes and write it in hex, since `HELLO` takes one word. Each plumber needs their own token and their own name. If a name has more than one token, the server says which name, and exits with status 2.
+
+Everything is saved in the `--data` folder before anyone is told of it. After the first start, also set `DATA_THERE=1`, or a missing folder is taken for a tower with every valve open. There's no TLS, so use a network that you trust.
+
+## How a repair works
+
+An app describes the tower's tanks, pipes, valves and apartments in a **drawing**. For each repair, a plumber opens a **call**, and the server makes it a **plan**, which is the nearest valves that cut its pipe off from every tank.
+
+The server gives a numbered **order** for each valve that has to be turned, and the plumber answers with how they left it. A valve is *confirmed closed* from when it's answered `closed` until it gets another order or is found to leak. Once its whole plan is confirmed closed, the repair is **isolated**, and work can begin. When the plumber ends the repair, they get orders to reopen its valves, and the call is finished once it has none left.
+
+Repairs share valves, but only one plumber is sent to each. A call **has charge of** a valve from its first order for it until the valve is reported open, stuck or jammed, or passes to another call. Only that call gets the valve's orders, and any other that needs it waits for the answer.
+
+A valve can fail in three ways. A **stuck** one stands open and won't close, a **passing** one is wound shut but lets water by, and a **jammed** one is shut and won't open. Plans go round the stuck and passing ones. If a passing valve leaves an isolated repair unprotected, the repair gets an **alarm**, since its pipe may be cut open.
+
+### What a repair relies on
+
+Nobody is told to reopen a valve that a repair **relies on**. Until it ends, a repair relies on:
+
+- **Its plan.**
+- **Each plan that it has lost.** If a repair is isolated or has been, it *loses* a plan when one of that plan's valves is reported as passing. It goes on relying on all of them, including the passing one.
+- **Its outgoing plan.** Once a bad valve is mended, a plumber can *narrow* their call, which moves it back to the nearest valves. If the repair was isolated, the plan that it was behind becomes its outgoing plan, until every valve of the new one is confirmed closed.
+- **During an alarm, every valve in its call's charge,** even if it's narrowed or blocked.
+- **During an alarm, its barrier.** That's the nearest valves that keep its pipe dry. They're chosen as for a plan, but from all the valves that count as closed, whoever closed them and even if the plumber had asked to avoid them.
+
+When a call is done with a closed valve, the valve passes to the oldest repair that relies on it, and is only offered for reopening if there's none. An offer that has already been made is halted for as long as a repair relies on its valve.
+
 ## The protocol
+
+### Requests
+
+A request is one line of words, and the first is in capitals. Spaces or tabs separate them, and the line ends with a line feed, which may follow a carriage return. The server's lines end with a line feed alone.
 
 Each request gets one reply, `OK` or `ERR reason`. src/rejection.stet explains the reasons, and a refused request changes nothing. The server closes the connection after `ERR token`, `ERR syntax`, `ERR replaced` (see "Reconnecting"), `ERR full` (too many connections) and `ERR down` (the request may or may not have been saved).
 
@@ -70,7 +110,7 @@ Each request gets one reply, `OK` or `ERR reason`. src/rejection.stet explains t
 | `LOAD n` | The next n lines are the first drawing. Once there is one, any other gets `ERR different`. |
 | `REPLACE number n` | The next n lines replace the drawing that has this number. The refusals, in order, are `ERR outdated` if there's no drawing or that isn't its number, `ERR busy` if a call is open, and `ERR missing_valve` if the new one lacks a valve that's in `STUCK` or `JAMMED`. |
 | `REPAIR pipe` | Opens a call. The reply is `OK call`. |
-| `ANSWER order closed`, `open`, `stuck`, `passing` or `jammed` | Says how you left an order's valve. Don't touch it afterward. `stuck` means that it stands open and won't close, `passing` that it's wound shut but lets water by, and `jammed` that it's shut and won't open. |
+| `ANSWER order closed`, `open`, `stuck`, `passing` or `jammed` | Says how you left an order's valve. Don't touch it afterward. An order can be answered only once. |
 | `PASSING valve` | Says that a closed valve lets water by. It gets `ERR not_closed` unless `DRY` counts the valve as closed, as it does one that's jammed or has an order to reopen, but none that's in `STUCK`. |
 | `AVOID call valve` | Widens your plan past a valve that nobody is closing. |
 | `NARROW call` | Moves your plan to the nearest valves that work now. The refusals, in order, are `ERR no_call`, `ERR not_yours`, and `ERR no_plan` if the call is blocked or has ended. |
@@ -79,13 +119,17 @@ Each request gets one reply, `OK` or `ERR reason`. src/rejection.stet explains t
 | `RETRY valve` | Asks for an order to reopen a jammed valve. The reply is `OK call`. The refusals, in order, are `ERR not_jammed`, `ERR busy` if a call has charge of the valve, and `ERR too_many`. |
 | `PING` | Does nothing. |
 
+### Drawings
+
 A drawing's lines are `TANK name`, `PIPE name`, `VALVE name from to`, `JOINT from to` (a link with no valve) and `APARTMENT name pipe`. Declare a pipe or a tank before you use it. A bad drawing gets `ERR drawing line fault` before any other refusal, and src/drawing.stet explains the faults. One that's the same as the current one always gets `OK` and changes nothing, so `LOAD` and `REPLACE` are safe to send twice.
 
 Any plumber may send `REPLACE`, but it's a person's decision, and never something that an app sends as it starts. An app that gets `ERR different` or `ERR outdated` should tell its plumber, since its copy may be the one that's out of date.
 
 To remove or rename a valve that's in `STUCK`, first send `FREED`. For one that's in `JAMMED`, first send `RETRY`, and answer `open`. A valve that's in both needs both. The server then takes it for a good one, under any name.
 
-Notices can come at any time, and an app that has its reply has had all the notices up to then. Each replaces the last one on the same subject. After `HELLO`, an app gets all that still apply, so it should forget the notices that it had before.
+### Notices
+
+A notice is a line that tells an app how things stand. Notices can come at any time, and an app that has its reply has had all the notices up to then. Each replaces the last one on the same subject. After `HELLO`, an app gets all that still apply, so it should forget the notices that it had before.
 
 | Notice | Meaning |
 |-|-|
@@ -114,7 +158,7 @@ Notices can come at any time, and an app that has its reply has had all the noti
 
 Each of the call's closed valves that no repair relies on then gets a `REOPEN`, without waiting for `END`, and so does one whose halted order is answered `closed`. The repair stays under way. One that another repair relies on passes to that repair.
 
-**A repair that's isolated stays `ISOLATED`.** The plan that it was behind becomes its *outgoing plan*. It relies on that until every valve of the new one is confirmed closed, and only then do the old valves get their `REOPEN`s. If a new valve sticks, it's planned again as usual. If an old one is reported as passing meanwhile, it gets `ALARM`, and has lost that plan.
+**A repair that's isolated stays `ISOLATED`.** The valves of its outgoing plan only get their `REOPEN`s once every valve of the new one is confirmed closed. If a new valve sticks, it's planned again as usual. If an outgoing one is reported as passing meanwhile, it gets `ALARM`, and has lost that plan.
 
 A lost plan's valves are never reopened by `NARROW`. A repair that has an `ALARM` keeps its other valves too, until the `ALARM` is over.
 
@@ -122,16 +166,9 @@ A lost plan's valves are never reopened by `NARROW`. A repair that has an `ALARM
 
 Any plumber may report one, by `PASSING` or in answer to any order. It joins `STUCK`, and every repair whose plan has it is planned again. After `PASSING`, any order for the valve stays, with its number, and a jammed valve stays in `JAMMED`. A repair that was isolated, and now isn't, gets `ALARM`. An app that's offline, or is sending a drawing, hears of it late, so whoever reports a valve should also warn anyone who's working behind it.
 
-A repair that has been isolated may have its pipe cut open. So until it ends, it still relies on every valve of each plan that it loses this way, including the passing one, and nobody is told to reopen those.
+No valve gets a `CLOSE` for being in an alarm's barrier. **If water already reaches the pipe, it has no barrier, so other calls' valves reopen as usual,** even if that lets more water in.
 
-For as long as it has an `ALARM`, it also relies on:
-
-- every valve in its call's charge, even if it's narrowed or blocked
-- the nearest valves that keep its pipe dry, chosen as for a plan, but from all that `DRY` now counts as closed, avoided or not.
-
-A `REOPEN` for one of those is halted, and one that another call is done with passes to the oldest repair that relies on it. None gets a `CLOSE` for this reason. **If water already reaches the pipe, no valves keep it dry, so other calls' valves reopen as usual,** even if that lets more water in.
-
-The passing valve is still wound shut. Like any closed valve, it stays in a call's charge, passes to the oldest repair that relies on it, and is offered for reopening in the end. While it's in `STUCK`, answering `closed` means `passing`, and answering `open` leaves it there. After `FREED`, the call that has charge of it gets a `CLOSE` if any plan has the valve, or else a `HALT`, and it counts as open until that's answered.
+The passing valve is still wound shut. Like any closed valve, it stays in a call's charge, passes to the oldest repair that relies on it, and is offered for reopening in the end. While it's in `STUCK`, answering `closed` means `passing`, and answering `open` leaves it there. After `FREED`, the call that has charge of it gets a `CLOSE` if any plan has the valve, or else a `HALT`, and it counts as open until that's answered, unless it's also jammed.
 
 ### A valve that won't reopen
 

@@ -213,6 +213,24 @@ test "a plumber may be silent for hours, but doesn't hold up a shutdown" {
   })
 }
 
+const readme: [u8] = embed "../README.md"
+
+test "README.md's example runs as shown" {
+  page = readme.utf8_lossy()
+  example = (try page.cut_text("```text\n> ").1).cut_text("```").0
+  expect example.ends_with("  OK\n")
+  scenarios.run(
+    main,
+    settings: ["--listen", "127.0.0.1:8090", "TOKENS=ann:0123456789abcdef"],
+    () => {
+      for exchange in example.split_text("\n> ") {
+        lines = exchange.lines()
+        expect send("ann", lines[0]) == lines[1..].map(line => "{line.trim()}")
+      }
+    },
+  )
+}
+
 // ## Tests of reading requests
 
 test "a line that isn't a request closes the connection" {
