@@ -166,7 +166,7 @@ A lost plan's valves are never reopened by `NARROW`. A repair that has an `ALARM
 
 Any plumber may report one, by `PASSING` or in answer to any order. It joins `STUCK`, and every repair whose plan has it is planned again. After `PASSING`, any order for the valve stays, with its number, and a jammed valve stays in `JAMMED`. A repair that was isolated, and now isn't, gets `ALARM`. An app that's offline, or is sending a drawing, hears of it late, so whoever reports a valve should also warn anyone who's working behind it.
 
-No valve gets a `CLOSE` for being in an alarm's barrier. **If water already reaches the pipe, it has no barrier, so other calls' valves reopen as usual,** even if that lets more water in.
+No valve gets a `CLOSE` just because an `ALARM` relies on it. **If water already reaches the pipe, it has no barrier, so other calls' valves reopen as usual,** even if that lets more water in.
 
 The passing valve is still wound shut. Like any closed valve, it stays in a call's charge, passes to the oldest repair that relies on it, and is offered for reopening in the end. While it's in `STUCK`, answering `closed` means `passing`, and answering `open` leaves it there. After `FREED`, the call that has charge of it gets a `CLOSE` if any plan has the valve, or else a `HALT`, and it counts as open until that's answered, unless it's also jammed.
 
@@ -235,56 +235,48 @@ The server believes a restored backup. It would declare pipes isolated behind va
 
 ## What's proved
 
-These hold for any pipework and any sequence of requests, starting from an empty data folder. They take the drawing as true, and each answer as still true when it arrives, and assume that the store works.
+The proofs hold for any pipework and any sequence of requests, starting from an empty data folder. They take the drawing as true, and each answer as still true when it arrives, and they assume that the store works. `stet prove --list-claims` prints the exact claims.
 
-A call *has charge of* a valve from its first order until it's reported open, stuck or jammed, or passes to another call. A call is *narrowed* once a `NARROW` for it has been accepted. A plan is *lost* when one of its valves is reported as passing, if its repair is isolated or has been.
+### The three promises
 
-Of the notices that are worked out from the saved state:
+**A pipe is declared isolated only when confirmed closures cut every path from every tank.** A valve only becomes confirmed closed when the plumber who has its order says so. An isolated repair stays so, even through `NARROW`, until its own plumber ends it or anyone sends `PASSING` for a valve that isolates it. A repair has an `ALARM` exactly when it has been isolated, isn't now and hasn't ended.
 
-- A pipe is declared isolated only if every path to it, from every tank, goes through a valve that's confirmed closed, and hasn't since been offered for reopening or reported as passing. A passing or jammed valve only counts again once it's answered `closed` while it isn't in `STUCK`.
-- A valve is never offered for reopening while a repair under way relies on it, whoever else has finished or canceled. A repair relies on its plan, on any plan that it has lost, and after `NARROW`, on an outgoing plan that still isolates it. During an `ALARM`, it also relies on its call's valves, and on closed ones that keep its pipe dry. That those are the nearest is only tested.
-- A call that has an `ALARM` has no `REOPEN`. If its pipe is dry, going by the valves that `DRY` counts as closed, carrying out every `REOPEN` in the tower would leave it dry.
-- A plumber has an `ALARM` for each repair of theirs that has been isolated, isn't now and hasn't ended, and no other.
-- `DRY` lists exactly the apartments that no tank can reach, with each valve as a plumber last reported it. A valve in `STUCK` counts as open, and any other in `JAMMED` as closed. A passing valve that's freed counts as open until its new order is answered, unless it's also jammed.
-- `AFFECTS` lists exactly the apartments that its plan's valves cut off.
-- `FORECAST` lists exactly those that are cut off by all the plans together, with the valves that are jammed or staying closed. A valve counts as open there if it's in `STUCK`, or if a narrowed call is only keeping it until a new plan is closed, and no `ALARM` relies on it.
-- A plumber's notices have the status and any plan of each of their calls, each of their orders and each `WAITING`, and no status, order or wait of anyone else's. An order's notice names the valve that an answer to it will be recorded for.
-- Every plumber's notices have the current drawing's number, if there's a drawing, and no other.
-- No plan has a stuck valve, and `BLOCKED` means that no set of working valves would do.
+**No valve is offered for reopening while a repair relies on it,** whoever else has finished or canceled. That covers everything under "What a repair relies on", though it's only tested that a barrier has the nearest valves. A repair remembers each plan that it has lost, and only loses one to a passing valve. A call that has an `ALARM` has no `REOPEN`, and if its pipe is dry, carrying out every `REOPEN` in the tower would leave it dry.
 
-Of the changes that are saved:
+**The list of dry apartments is exact.** `DRY` has just the apartments that no tank can reach, with each valve as a plumber last reported it, and with stuck, jammed and freed ones counted as the protocol says. `AFFECTS` has just those that its plan cuts off. `FORECAST` has just those that all the plans cut off, together with the valves that are jammed or staying closed.
 
-- A repair that's isolated stays so until its own plumber ends it, or anyone sends `PASSING` for a valve of the plan that isolates it. After a `NARROW`, that's its outgoing plan until the new one is closed.
-- A repair remembers every valve of each plan that it has lost, and nothing but a passing valve makes it lose one. That includes an outgoing plan that was still isolating it.
-- `NARROW` plans the repair again with today's stuck and avoided valves, and never blocks it. Only a call's own plumber can narrow it.
-- After `NARROW`, each closed valve in the call's charge has an order, or is one that the repair relies on, even if the plan is the same. If the call was narrowed already, and the plan is the same, no call or valve changes.
-- Once every order in the tower has been answered, a narrowed call has charge only of valves in its plan, or in one that it has lost, unless it has an `ALARM`. A call that isn't narrowed has no order to reopen until it has ended.
-- A drawing is replaced only by a `REPLACE` that names its number, and never while a call is open. Each new drawing gets the next number, and sending the current one again changes nothing. A new one has every valve that's in `STUCK` or `JAMMED`, and leaves both lists as they are.
-- `PASSING` is accepted for exactly the valves that `DRY` counts as closed. The valve joins `STUCK`, every order stays with its number, and `JAMMED` keeps its valves.
-- A valve is confirmed closed, or stops being in any call's charge, only when the plumber who has its order answers it.
-- Freeing a passing valve gives a new order to the call that has charge of it, if there is one. `RETRY` gives its order to a new call that has already ended, on the valve's `from` pipe.
-- A valve counts as jammed only from when the plumber who has its order to reopen says so, and stays so until its next answer or a `RETRY`.
-- A valve counts as stuck only from when the plumber who has its order says that it's stuck or passing, or anyone sends `PASSING`, and stays so until it's freed.
-- A call's or an order's number is never reused, even with a new drawing. An order stands for one valve, and can be answered only once.
-- A valve that's closed, or may be, is always in an open call's charge or in `JAMMED`. Each valve in a plan is closed or has an order. Once a repair ends, each of its valves has an order or passes to another repair.
-- A call remembers every valve that it has avoided, and `AVOID` never brings one back into its plan. Nor does anything else while there's a way round them all. If there isn't, a stuck valve or a `NARROW` may bring back more of them than are needed.
+### Also proved
 
-Of requests, once they've been parsed:
+- **Plans work.** No plan has a stuck valve, and `BLOCKED` means that no set of working valves would do. `AVOID` never brings back a valve that the call has avoided, and nothing else does while there's a way round them all.
+- **No valve is forgotten.** One that's closed, or may be, is always in an open call's charge or in `JAMMED`. Each valve of a plan is closed or has an order. Once a repair ends, each of its valves has an order or passes to another repair.
+- **A bad valve stays on record.** It's in `STUCK` from its report until it's freed, and in `JAMMED` from its report until its next answer or a `RETRY`. No new drawing changes either list.
+- **Narrowing leaves no spare valve.** Once every order in the tower has been answered, a narrowed call has charge only of valves in its plan or a lost one, unless it has an `ALARM`. A call that isn't narrowed has no order to reopen until it has ended.
+- **Numbers are never reused,** for calls, orders or drawings. An order stands for one valve, and can be answered only once. A drawing is replaced only by a `REPLACE` that names its number, and never while a call is open.
+- **A plumber's notices are complete, and their own.** They have the drawing's number, and the status, plan, orders and waits of each of that plumber's calls, and of nobody else's.
+- **Requests come from the right plumber.** Each is run for the plumber whose token signed in on its connection, and a change succeeds only if it's saved. After a new sign-in, nothing from that plumber's earlier connection changes anything.
+- **Of the requests that are run, a valid one is never refused, and an invalid one is never accepted.** A refused one changes no call, valve or drawing. `State.run`, `State.load` and `State.replace_drawing` in src/state.stet say which are valid, and what each records.
 
-- A request is only run for the plumber whose token signed in on its connection, and a change succeeds only if the store has saved it.
-- Signing in replaces that plumber's earlier connection and nobody else's, and changes no call, valve or drawing. From then on, no request from the earlier connection changes anything. The new one gets no notice before then.
-- Of the requests that are run, a valid one is never refused, and an invalid one never accepted. `State.run`, `State.load` and `State.replace_drawing` in src/state.stet say which are valid. A refused one changes no call, valve or drawing.
+The proofs start from a request that has been parsed, and stop at the notices, before those are turned into lines. They don't rule out a panic, which would close the connection, or a store that can't save. Nor do they cover a restored backup, or a data file that's cut short. As the server runs, it checks only that a drawing's links and apartments name its pipes, and that the saved calls and valves that it reads fit together.
 
-The proofs stop there. They don't rule out a panic, which would close the connection, or a store that can't save. They don't cover restoring a backup, or a data file that's cut short after a crash, which the server may take for an earlier state without warning. As the server runs, it checks only that a drawing's links and apartments name its pipes, and that the saved calls and valves that it reads fit together.
+### Only tested
 
-The rest is only tested:
+- A model that tries every set of valves checks that plans and barriers are the nearest, and have no valve to spare.
+- Random plumbers work in model towers, whose valves stick, pass and jam. They check that each refusal has the right reason, that a closed valve passes to the oldest repair that relies on it, that `RETRY` finds its valve in the drawing, and that all valves reopen in the end.
+- Scenes run the whole server on a simulated network and disk. They check tokens, reading requests and drawings, sending the right lines to the right app, simultaneous requests, and surviving crashes and power cuts. They also check that the notices before `HELLO`'s `OK` have all that the earlier connection did, that data from earlier versions still opens, and that this page's example and its steps for a backup work.
+- A script runs the built server on the largest drawing, with a full quota of repairs, 1,001 jammed valves, every plan narrowed and 31 alarms.
 
-- That plans, including narrowed ones, and the valves that keep an `ALARM`'s pipe dry, are the nearest and have none to spare, against a model that tries every set of valves.
-- That without `NARROW` or an `ALARM`, plans and orders are otherwise as they were before those were added.
-- That a closed valve passes to the oldest of the repairs that rely on it, and that `RETRY` finds its valve in the drawing, without which it would panic.
-- That each refusal has the right reason, and all valves reopen in the end. Random plumbers check those in model towers, whose valves stick, pass and jam. They also narrow their plans, act on stale orders, send slow and repeated answers, meddle with each other's calls, reconnect with answers still on their way, and offer new and outdated drawings.
-- Turning notices into lines, including `ANSWERED`, `CLEARED` and `FINISHED`, and sending them and the replies to the right app.
-- Reading requests and drawings, including cut-off ones, that each request is run and gets the right reply, checking tokens, refusing a name that has two, simultaneous requests, surviving crashes and power cuts, and opening data from before drawings had numbers, valves could fail, plans could be narrowed or an `ALARM` relied on more than its plans.
-- That the notices before `HELLO`'s `OK` have everything that the earlier connection did, and that it's told and closed.
-- The steps after restoring a backup, on one example.
-- The largest drawing, with a full quota of repairs, a passing valve, 1,001 jammed ones, every plan narrowed and 31 alarms behind 1,001 valves, on the built server.
+## Finding your way in the code
+
+| Where | What |
+|-|-|
+| src/main.stet, src/talk.stet, src/plumbers.stet | Starting up, and one app's connection |
+| src/protocol.stet, src/drawing.stet | Reading requests and drawings |
+| src/state.stet | What's saved, and the rules for every change to it |
+| src/works.stet, src/works/ | Calls, valves and orders. reliance.stet has the central idea, and terms.stet has the words that claims use |
+| src/pipework.stet | Where water goes, and the nearest valves that stop it |
+| src/notices.stet, src/feed.stet | What each app is told |
+| src/main.tests, src/scenes/ | The scenes |
+| src/state.tests, src/random_plumbers/ | The random plumbers |
+| test/run.stet | The script |
+
+To check a change, run `stet prove --thorough` and then `stet test --thorough --scripts`. NOTES.md has the rules that it has to keep.
