@@ -10,7 +10,7 @@ import ./model { Tower }
 import ./protocol
 import ./random_plumbers/apps { Answer, App, Apps, Plumber }
 import ./random_plumbers/belief { Belief }
-import ./random_plumbers/rules
+import ./random_plumbers/rules { Snapshot }
 import ./random_plumbers/site { Site }
 import ./screen { Order }
 
@@ -379,7 +379,43 @@ fn World.take_step(edit self, edit rng: random.Rng) {
 // Every step ends with this.
 fn World.advance_and_check(edit self) {
   @belief.advance(@site.tower, @apps)
-  rules.check(@site, @belief, @apps)
+  @check_rules()
+}
+
+// The list is in this file because a failure only quotes its `expect` if that's in the test's own.
+fn World.check_rules(self) {
+  now = Snapshot.new(@site, @belief, @apps)
+  expect now.no_call_with_an_alarm_has_an_offer()
+  expect now.no_offer_floods_an_alarm()
+  expect now.no_offer_is_for_a_valve_that_is_relied_on()
+  expect now.only_a_call_that_is_done_with_a_valve_offers_it()
+  expect now.only_planned_valves_are_to_be_closed()
+  expect now.only_overtaken_orders_are_halted()
+  expect now.every_unanswered_order_is_shown()
+  expect now.no_valve_has_two_orders()
+  expect now.every_planned_valve_is_closed_or_ordered()
+  expect now.no_closed_valve_is_forgotten()
+  expect now.no_valve_is_kept_shut_for_nothing()
+
+  for plumber in @apps.plumbers {
+    screen = plumber.screen()
+    expect screen.drawing == "{@belief.drawing_number}"
+    expect screen.lists["STUCK"] == @belief.stuck
+    expect screen.lists["JAMMED"] == @belief.jammed
+    expect screen.lists["DRY"] == @belief.dry_behind(@site.tower, @belief.reported)
+    expect screen.lists["FORECAST"] == @belief.dry_behind(@site.tower, now.closed_soon())
+    expect screen.waits == now.waits_of(screen)
+    for call, plan in screen.plans { expect screen.affected[call] == @site.tower.dry_pipes(plan) }
+
+    expect now.shows_only_own_calls(screen, plumber.name)
+    expect now.shows_only_unanswered_orders_as_first_given(screen)
+    expect rules.alarms_are_on_calls_that_are_closing_or_blocked(screen)
+    expect now.alarms_are_for_exactly_the_lost_isolations(screen)
+    expect now.isolated_means_confirmed_closed(screen)
+    expect now.an_isolated_pipe_stays_so_and_is_really_dry(screen)
+    expect now.closing_means_that_an_order_is_unanswered(screen)
+    expect now.blocked_means_that_no_working_valves_would_do(screen)
+  }
 }
 
 // Everyone ends their calls, and then does as they're told. The `seized` valves won't reopen.
